@@ -1,0 +1,15 @@
+// The sizes and units that the parts of the instrument share.
+
+pub const voice_count = 16
+
+// Below 32 kHz, the top keys would be above half the sample rate. Above 384 kHz, the longest
+// envelope would have more samples than an F32 can count.
+pub type SampleRate = Int where 32_000 <= it <= 384_000
+
+// A sample's position, counted from the first that was rendered, or a number of samples.
+pub type Time = Size
+
+// The most samples that are rendered in one go. A longer buffer is cut into blocks.
+pub const block_size = 64
+
+pub type BlockSize = Int where 0 <= it <= block_size
