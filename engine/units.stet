@@ -13,3 +13,6 @@ pub type Time = Size
 pub const block_size = 64
 
 pub type BlockSize = Int where 0 <= it <= block_size
+
+// Which of the voices, counted from 0. It's also the voice's lane in a vector.
+pub type Lane = Int where 0 <= it < voice_count

@@ -1,0 +1,110 @@
+// Decides which voice plays each note. It works only with whole samples, and never listens to the
+// sound, so its choices can't depend on rounding.
+import ./units { Lane, Time, voice_count }
+
+// MIDI's numbers. Key 60 is middle C, and key 69 is 440 Hz.
+pub type Key = Int where 0 <= it <= 127
+pub type Velocity = Int where 1 <= it <= 127
+
+// The id tells apart two notes that are otherwise alike. Later calls get larger ids.
+pub data Note { id: Int, key: Key, velocity: Velocity, start: Time }
+
+// A note that was still sounding when it had to give up its voice, on the sample `by.start`.
+// `was_held` is false if it had been released, and only lost the end of its tail.
+pub data Steal { note: Note, by: Note, voice: Lane, was_held: Bool }
+
+// A released voice is silent from the sample that it holds.
+pub type Voice = unused | held(Note) | released(Note, Int)
+
+// The note that a voice is sounding, if there is one.
+pub fn Voice.sounding(self, now: Time) -> Note? {
+  match self {
+    :unused => none
+    :held(note) => note
+    :released(note, silent_from) => if now < silent_from { note } else { none }
+  }
+}
+
+// Whether this voice should be reused before the other one. Taking the voice that has been silent
+// longest makes a melody visit all sixteen, so that their differences are heard.
+fn Voice.is_more_expendable(self, other: Voice) -> Bool {
+  match (self, other) {
+    (_, :unused) => false
+    (:unused, _) => true
+    (:released(_, ends), :released(_, other_ends)) => ends < other_ends
+    (:released(_, _), :held(_)) => true
+    (:held(_), :released(_, _)) => false
+    (:held(a), :held(b)) => a.start < b.start or (a.start == b.start and a.id < b.id)
+  }
+}
+
+pub type Allocator { pub readonly voices: [Voice; voice_count] }
+
+pub fn Allocator.new() -> Allocator { Allocator { voices: [Voice.unused; voice_count] } }
+
+// Gives a note a voice. Returns that voice, and the theft if another note was sounding there.
+pub fn Allocator.start(edit self, note: Note) -> (Lane, Steal?) {
+  spec before = old @voices
+
+  // The note gets a voice, and no other voice is disturbed.
+  claim @voices[result.0] == :held(note)
+  claim every lane in 0..voice_count { lane == result.0 or @voices[lane] == before[lane] }
+
+  // A held note is stolen only if all the voices are held, and then none is older.
+  claim if before[result.0] is :held(victim) {
+    every voice in before { voice is :held(other) and victim.start <= other.start }
+  }
+
+  // A tail is cut short only if no voice is silent, and then no other tail would end sooner.
+  claim if before[result.0] is :released(_, ends) and note.start < ends {
+    every voice in before {
+      voice is :held(_) or (voice is :released(_, other_ends) and ends <= other_ends)
+    }
+  }
+
+  // The theft is reported exactly when there is one.
+  claim result.1 == match before[result.0] {
+    :held(victim) => some(Steal { note: victim, by: note, voice: result.0, was_held: true })
+    :released(victim, ends) if note.start < ends =>
+      some(Steal { note: victim, by: note, voice: result.0, was_held: false })
+    else => none
+  }
+
+  lane = @most_expendable()
+  previous = @voices[lane]
+  @voices[lane] = :held(note)
+  victim = previous.sounding(note.start) else return (lane, none)
+  (lane, Steal { note: victim, by: note, voice: lane, was_held: previous is :held(_) })
+}
+
+fn Allocator.most_expendable(self) -> Lane {
+  claim every voice in @voices { not voice.is_more_expendable(@voices[result]) }
+
+  var best: Lane = 0
+  for lane in 1..voice_count {
+    invariant every seen in 0..lane { not @voices[seen].is_more_expendable(@voices[best]) }
+
+    if @voices[lane].is_more_expendable(@voices[best]) { best = lane }
+  }
+
+  best
+}
+
+// Lets go of a note, and returns its voice. Returns none if the note was stolen or already
+// released.
+pub fn Allocator.release(edit self, note: Note, silent_from: Int) -> Lane? {
+  spec before = old @voices
+
+  claim (result is none) == every voice in before { voice != :held(note) }
+  claim every lane in 0..voice_count {
+    if result == lane {
+      before[lane] == :held(note) and @voices[lane] == :released(note, silent_from)
+    } else {
+      @voices[lane] == before[lane]
+    }
+  }
+
+  lane = try @voices.find(:held(note))
+  @voices[lane] = :released(note, silent_from)
+  lane
+}

@@ -1,0 +1,54 @@
+fn note_at(start: Time) -> Note { Note { id: start, key: 60, velocity: 100, start } }
+
+// Voice n holds the note that started on sample n.
+fn all_held() -> Allocator {
+  var allocator = Allocator()
+  for lane in 0..voice_count { _ = allocator.start(note_at(lane)) }
+  allocator
+}
+
+test "short notes go round all the voices, and nothing is stolen" {
+  var allocator = Allocator()
+  for start in 0..40 {
+    expect allocator.start(note_at(start)) == (start % 16, none)
+    expect allocator.release(note_at(start), start + 1) == start % 16
+  }
+}
+
+test "the oldest note is stolen when all are held" {
+  var allocator = all_held()
+  for lane in 0..voice_count {
+    by = note_at(100 + lane)
+    expect allocator.start(by).1 == Steal { note: note_at(lane), by, voice: lane, was_held: true }
+  }
+}
+
+test "of a chord's notes, the one that was scheduled first is stolen first" {
+  var allocator = Allocator()
+  for id in reverse 0..voice_count { _ = allocator.start(Note { ..note_at(0), id }) }
+  expect allocator.start(note_at(99)).1?.note.id == 0
+}
+
+test "the tail that would end soonest is stolen before an older note that's held" {
+  var allocator = all_held()
+  _ = allocator.release(note_at(5), 900)
+  _ = allocator.release(note_at(9), 800)
+  by = note_at(100)
+  expect allocator.start(by).1 == Steal { note: note_at(9), by, voice: 9, was_held: false }
+  expect allocator.start(note_at(101)).0 == 5
+}
+
+test "a tail counts as stolen until its last sample has played" {
+  var allocator = all_held()
+  _ = allocator.release(note_at(3), 100)
+  (start, is_stolen) = each((99, true), (100, false))
+  (lane, steal) = allocator.start(note_at(start))
+  expect lane == 3 and (steal is not none) == is_stolen
+}
+
+test "releasing a stolen note leaves the thief alone, though they share a key" {
+  var allocator = all_held()
+  _ = allocator.start(note_at(100))
+  expect allocator.release(note_at(0), 200) is none
+  expect allocator.voices[0] == :held(note_at(100))
+}
