@@ -1,0 +1,55 @@
+// Arithmetic on one number for each voice. Everything here compiles to a few vector instructions
+// when it's called in a loop over a row's lanes.
+import ./units { voice_count }
+
+pub type Row = [F32; voice_count]
+
+pub const zeros: Row = [0.0; voice_count]
+
+// Each of these is one instruction. `min` and `max` take several, to handle NaN and -0.
+pub inline fn at_most(x: F32, limit: F32) -> F32 {
+  if x < limit { x } else { limit }
+}
+
+pub inline fn at_least(x: F32, limit: F32) -> F32 {
+  if x > limit { x } else { limit }
+}
+
+// 2 to the power x, for x from -100 to 100, to within 3 parts in 10 million.
+pub inline fn exp2(x: F32) -> F32 {
+  whole = x.round_half_even()
+  f = x - whole
+  ff = f * f
+
+  // The Taylor series of 2^f, in pairs of terms that can be worked out side by side.
+  high = ff.mul_add(1.540353e-4, f.mul_add(1.3333558e-3, 9.618129e-3))
+  middle = ff.mul_add(high, f.mul_add(5.550411e-2, 0.2402265))
+  series = ff.mul_add(middle, f.mul_add(0.6931472, 1.0))
+  series * F32.from_bits(u32(whole.to_int_clamped(-126, 127) + 127) << 23)
+}
+
+// The Padé approximant that both functions below use. They return a numerator and a denominator, so
+// that the caller can fold the division into one of its own.
+inline fn pade(x: F32, square: F32) -> (F32, F32) {
+  fourth = square * square
+  above = fourth.mul_add(
+    square.mul_add(1.0 / 135_135.0, 378.0 / 135_135.0),
+    square.mul_add(17_325.0 / 135_135.0, 1.0),
+  )
+
+  below = fourth.mul_add(
+    square.mul_add(28.0 / 135_135.0, 3150.0 / 135_135.0),
+    square.mul_add(62_370.0 / 135_135.0, 1.0),
+  )
+
+  (x * above, below)
+}
+
+// tan(x), for x from 0 to 1.42, to within 2 parts in a million.
+pub inline fn tan_fraction(x: F32) -> (F32, F32) { pade(x, -(x * x)) }
+
+// tanh(x), for any x that isn't negative, to within 0.0001. The approximant reaches 1 at 4.97.
+pub inline fn tanh_fraction(x: F32) -> (F32, F32) {
+  limited = at_most(x, 4.97)
+  pade(limited, limited * limited)
+}
