@@ -1,8 +1,7 @@
 import math { tau }
 import random
 import ../plain/ladder as plain
-
-const rate = 48_000
+import ./measure { amplitude_at, rate }
 
 fn Ladders.tick_all(edit self, input: F64, hertz: F64, resonance: F64) -> Row {
   cutoff = F32(cutoff_control(hertz, rate))
@@ -10,24 +9,14 @@ fn Ladders.tick_all(edit self, input: F64, hertz: F64, resonance: F64) -> Row {
 }
 
 // A tenth of a second of the response to a sine, after it has had as long to settle.
-fn response(level: F64, hertz: F64, cutoff: F64, resonance: F64) -> List<F64> {
-  var ladders = Ladders(rate), samples = List<F64>()
+fn response(level: F64, hertz: F64, cutoff: F64, resonance: F64) -> List<F32> {
+  var ladders = Ladders(rate), samples = List<F32>()
   for at in 0..9600 {
     output = ladders.tick_all(level * (tau * hertz * F64(at) / F64(rate)).sin(), cutoff, resonance)
-    if at >= 4800 { samples.push(F64(output[0])) }
+    if at >= 4800 { samples.push(output[0]) }
   }
 
   samples
-}
-
-fn amplitude_at(samples: [F64], hertz: F64) -> F64 {
-  var real = 0.0, imaginary = 0.0
-  for at, sample in samples {
-    real += sample * (tau * hertz * F64(at) / F64(rate)).cos()
-    imaginary += sample * (tau * hertz * F64(at) / F64(rate)).sin()
-  }
-
-  2.0 * real.hypot(imaginary) / F64(samples.size)
 }
 
 // These gains come from the analog circuit's formula, 1 / ((1 + s)⁴ + 4 × resonance).
@@ -56,7 +45,7 @@ test "past a resonance of 1 the filter sings at its cutoff, and below it falls s
   (resonance, sings) = each((0.95, false), (1.05, true))
   var ladders = Ladders(rate)
   _ = ladders.tick_all(1.0, 4000.0, resonance)
-  samples = List.filled_by(9600, _ => F64(ladders.tick_all(0.0, 4000.0, resonance)[0]))
+  samples = List.filled_by(9600, _ => ladders.tick_all(0.0, 4000.0, resonance)[0])
   level = amplitude_at(samples[4800..], 4000.0)
   expect if sings { level > 0.05 } else { level < 1e-6 }
 }
