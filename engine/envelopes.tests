@@ -1,0 +1,37 @@
+fn Envelopes.levels(edit self, count: Size, sustain: F32 = 0.5) -> List<F32> {
+  List.filled_by(count, _ => @tick(sustain)[7])
+}
+
+test "each stage arrives on its last sample" {
+  var envelopes = Envelopes()
+  expect envelopes.levels(2) == [0.0, 0.0]
+  envelopes.start(7, 1.0, 2, 2)
+  expect envelopes.levels(6) == [0.875, 1.0, 0.5625, 0.5, 0.5, 0.5]
+  envelopes.release(7, 2)
+  expect envelopes.levels(4) == [0.0625, 0.0, 0.0, 0.0]
+}
+
+test "a release or a new attack starts from the present level" {
+  var envelopes = Envelopes()
+  envelopes.start(7, 1.0, 2, 2)
+  expect envelopes.levels(1) == [0.875]
+  envelopes.release(7, 2)
+  expect envelopes.levels(1) == [0.875 / 8.0]
+  envelopes.start(7, 0.5, 2, 2)
+  expect envelopes.levels(2) == [0.5 - (0.5 - 0.875 / 8.0) / 8.0, 0.5]
+}
+
+test "a held note follows the sustain knob" {
+  var envelopes = Envelopes()
+  envelopes.start(7, 0.5, 1, 1)
+  expect envelopes.levels(2, sustain: 0.0) == [0.5, 0.0]
+  expect envelopes.levels(1, sustain: 0.5) == [0.25]
+}
+
+type StageLength = Int where 1 <= it <= 7_680_000
+
+test "even the slowest attack is above 0 on its first sample" (a: StageLength, d: StageLength) {
+  var envelopes = Envelopes()
+  envelopes.start(7, 1.0 / 127.0, 7_680_001 - a, d)
+  expect envelopes.levels(1, sustain: 0.0)[0] > 0.0
+}
