@@ -1,0 +1,121 @@
+// The sixteen voices, side by side in the lanes of a vector. Each is wired like this:
+//
+//     oscillators ── drive ── ladder ── coupling capacitor ── amplifier ── pan
+//                               │                                 │
+//                       brightness envelope               loudness envelope
+import arrays
+import math { tau }
+import ./allocator { Note }
+import ./envelopes { Envelopes }
+import ./knobs { Panel }
+import ./ladder { Ladders }
+import ./oscillators { Oscillators }
+import ./parts { Parts }
+import ./rows { Row, zeros }
+import ./units { Lane, SampleRate, Time, block_size, voice_count }
+
+// A lopsided pulse comes out of the tanh with a steady offset, which the amplifier would turn into
+// a thump. The coupling capacitor blocks what's below this.
+const coupling_hertz = 5.0
+
+// From -1 for left to 1 for right. The voices take turns on each side, moving outward.
+const pans: Row = arrays.filled_by(lane => F32((lane % 2 * 2 - 1) * (lane / 2 + 1)) / 8.0)
+
+pub type Bank {
+  pub readonly parts: [Parts; voice_count],
+  oscillators: Oscillators,
+  ladders: Ladders,
+  coupling_speed: F32,
+  coupling_charge: Row = zeros,
+  brightness: Envelopes = Envelopes(),
+  loudness: Envelopes = Envelopes(),
+  key_octaves: Row = zeros,  // Above middle C.
+  gain: Row,
+}
+
+pub fn Bank.new(sample_rate: SampleRate, parts: [Parts; voice_count]) -> Bank {
+  var ladders = Ladders(sample_rate)
+  for lane, fitted in parts { ladders.fit(lane, fitted.capacitors, fitted.feedback) }
+  Bank {
+    parts,
+    oscillators: Oscillators(sample_rate),
+    ladders,
+    coupling_speed: F32(tau * coupling_hertz / F64(sample_rate)),
+    gain: arrays.map(parts, fitted => F32(fitted.gain)),
+  }
+}
+
+// Clears what earlier notes left in a voice. That would click if the voice were still sounding.
+pub fn Bank.reset(edit self, lane: Lane) {
+  @oscillators.rewind(lane)
+  @ladders.discharge(lane)
+  @coupling_charge[lane] = 0.0
+  @brightness.discharge(lane)
+  @loudness.discharge(lane)
+}
+
+// Makes a note sound from the next sample that's rendered.
+pub fn Bank.start(edit self, lane: Lane, note: Note, panel: Panel) {
+  parts = @parts[lane]
+  @oscillators.tune(lane, pitch(note, parts.saw_cents), pitch(note, parts.pulse_cents))
+  @key_octaves[lane] = F32(note.key - 60) / 12.0
+
+  peak = F32(note.velocity) / 127.0
+  now = note.start
+  @loudness.start(lane, peak, panel.stage_length(:attack, now), panel.stage_length(:decay, now))
+  filter_attack = panel.stage_length(:filter_attack, now)
+  @brightness.start(lane, peak, filter_attack, panel.stage_length(:filter_decay, now))
+}
+
+fn pitch(note: Note, cents: F64) -> F64 {
+  440.0 * (F64(note.key - 69) / 12.0 + cents / 1200.0).exp2()
+}
+
+pub fn Bank.release(edit self, lane: Lane, panel: Panel, now: Time) {
+  @loudness.release(lane, panel.stage_length(:release, now))
+  @brightness.release(lane, panel.stage_length(:filter_release, now))
+}
+
+// Renders the block that the panel has prepared. Silent voices cost as much as sounding ones.
+pub simd fn Bank.render(edit self, panel: Panel, edit left: [F32], edit right: [F32]) {
+  require left.size <= block_size, right.size == left.size
+
+  for at in 0..left.size {
+    wave = @oscillators.tick(
+      panel.control(:pulse_mix, at),
+      panel.control(:pulse_width, at),
+      panel.control(:detune, at),
+    )
+
+    brightness = @brightness.tick(panel.control(:filter_sustain, at))
+    var input = zeros, cutoff = zeros
+    for k in 0..voice_count {
+      input[k] = wave[k] * panel.control(:drive, at)
+      tracked = @key_octaves[k].mul_add(panel.control(:tracking, at), panel.control(:cutoff, at))
+      cutoff[k] = brightness[k].mul_add(panel.control(:sweep, at), tracked)
+    }
+
+    filtered = @ladders.tick(input, cutoff, panel.control(:resonance, at))
+    loudness = @loudness.tick(panel.control(:sustain, at))
+    var voices = zeros, panned = zeros
+    for k in 0..voice_count {
+      coupled = filtered[k] - @coupling_charge[k]
+      @coupling_charge[k] = coupled.mul_add(@coupling_speed, @coupling_charge[k])
+      voices[k] = coupled * (loudness[k] * @gain[k])
+      panned[k] = voices[k] * pans[k]
+    }
+
+    middle = total(voices)
+    side = total(panned) * panel.control(:spread, at)
+    left[at] = (middle - side) * panel.control(:volume, at)
+    right[at] = (middle + side) * panel.control(:volume, at)
+  }
+}
+
+// Adds the lanes by folding the row in half, which takes four additions and not fifteen.
+inline fn total(row: Row) -> F32 {
+  var eight = [F32(0); 8], four = [F32(0); 4]
+  for k in 0..8 { eight[k] = row[k] + row[k + 8] }
+  for k in 0..4 { four[k] = eight[k] + eight[k + 4] }
+  (four[0] + four[2]) + (four[1] + four[3])
+}

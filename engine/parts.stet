@@ -1,0 +1,35 @@
+// The slight differences between sixteen boards that were built from the same schematic.
+import arrays
+import random
+import ./units { voice_count }
+
+// How far a part may be from its nominal value, as a fraction. The loosest grade sold is 20%.
+pub type Tolerance = F64 where 0.0 <= it <= 0.2
+
+// The parts in one voice. Apart from the cents, each is a multiple of its nominal value.
+pub data Parts {
+  saw_cents: F64,
+  pulse_cents: F64,
+  capacitors: [F64; 4],  // One for each stage of the filter. A larger one lowers its cutoff.
+  feedback: F64,
+  gain: F64,
+}
+
+// Oscillators get tuned after they're built, so each 1% of tolerance leaves only a cent of error.
+const cents_per_tolerance = 100.0
+
+// The same seed gives the same parts, and a tolerance only scales their errors.
+pub fn pick_parts(seed: u64, tolerance: Tolerance) -> [Parts; voice_count] {
+  var rng = random.new(seed)
+  arrays.filled_by(_ => Parts {
+    saw_cents: cents_per_tolerance * error(edit rng, tolerance),
+    pulse_cents: cents_per_tolerance * error(edit rng, tolerance),
+    capacitors: arrays.filled_by(_ => 1.0 + error(edit rng, tolerance)),
+    feedback: 1.0 + error(edit rng, tolerance),
+    gain: 1.0 + error(edit rng, tolerance),
+  })
+}
+
+fn error(edit rng: random.Rng, tolerance: Tolerance) -> F64 {
+  tolerance * (2.0 * rng.float() - 1.0)
+}
