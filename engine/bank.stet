@@ -22,6 +22,7 @@ const coupling_hertz = 5.0
 const pans: Row = arrays.filled_by(lane => F32((lane % 2 * 2 - 1) * (lane / 2 + 1)) / 8.0)
 
 pub type Bank {
+  pub readonly now: Time = 0,  // How many samples have been rendered.
   pub readonly parts: [Parts; voice_count],
   oscillators: Oscillators,
   ladders: Ladders,
@@ -34,6 +35,8 @@ pub type Bank {
 }
 
 pub fn Bank.new(sample_rate: SampleRate, parts: [Parts; voice_count]) -> Bank {
+  claim result.now == 0
+
   var ladders = Ladders(sample_rate)
   for lane, fitted in parts { ladders.fit(lane, fitted.capacitors, fitted.feedback) }
   Bank {
@@ -56,28 +59,38 @@ pub fn Bank.reset(edit self, lane: Lane) {
 
 // Makes a note sound from the next sample that's rendered.
 pub fn Bank.start(edit self, lane: Lane, note: Note, panel: Panel) {
+  proved require note.start == @now
+
   parts = @parts[lane]
   @oscillators.tune(lane, pitch(note, parts.saw_cents), pitch(note, parts.pulse_cents))
   @key_octaves[lane] = F32(note.key - 60) / 12.0
 
   peak = F32(note.velocity) / 127.0
-  now = note.start
-  @loudness.start(lane, peak, panel.stage_length(:attack, now), panel.stage_length(:decay, now))
-  filter_attack = panel.stage_length(:filter_attack, now)
-  @brightness.start(lane, peak, filter_attack, panel.stage_length(:filter_decay, now))
+  @loudness.start(lane, peak, panel.stage_length(:attack, @now), panel.stage_length(:decay, @now))
+  filter_attack = panel.stage_length(:filter_attack, @now)
+  @brightness.start(lane, peak, filter_attack, panel.stage_length(:filter_decay, @now))
 }
 
 fn pitch(note: Note, cents: F64) -> F64 {
   440.0 * (F64(note.key - 69) / 12.0 + cents / 1200.0).exp2()
 }
 
-pub fn Bank.release(edit self, lane: Lane, panel: Panel, now: Time) {
-  @loudness.release(lane, panel.stage_length(:release, now))
-  @brightness.release(lane, panel.stage_length(:filter_release, now))
+pub fn Bank.release(edit self, lane: Lane, panel: Panel) {
+  @loudness.release(lane, panel.stage_length(:release, @now))
+  @brightness.release(lane, panel.stage_length(:filter_release, @now))
 }
 
-// Renders the block that the panel has prepared. Silent voices cost as much as sounding ones.
-pub simd fn Bank.render(edit self, panel: Panel, edit left: [F32], edit right: [F32]) {
+// Renders the next block. Silent voices cost as much as sounding ones.
+pub fn Bank.render(edit self, edit panel: Panel, edit left: [F32], edit right: [F32]) {
+  require left.size <= block_size, right.size == left.size
+  claim @now == old @now + left.size
+
+  panel.prepare(@now, left.size)
+  @run_voices(panel, edit left, edit right)
+  @now += left.size
+}
+
+simd fn Bank.run_voices(edit self, panel: Panel, edit left: [F32], edit right: [F32]) {
   require left.size <= block_size, right.size == left.size
 
   for at in 0..left.size {

@@ -6,8 +6,7 @@ fn note_on_key(key: Int) -> Note { Note { id: 0, key, velocity: 127, start: 0 } 
 fn Bank.listen(edit self, edit panel: Panel, blocks: Size) -> (List<F32>, List<F32>) {
   var left = List.filled(blocks * block_size, F32(0)), right = copy left
   for at in 0..left.size by block_size {
-    panel.prepare(at, block_size)
-    @render(panel, edit left[at..at + block_size], edit right[at..at + block_size])
+    @render(edit panel, edit left[at..at + block_size], edit right[at..at + block_size])
   }
 
   (left, right)
@@ -55,7 +54,7 @@ test "a voice that's reset has no memory of its last note" {
   used.start(2, note_on_key(30), panel)
   _ = used.listen(edit panel, 3)
   used.reset(2)
-  used.start(2, note_on_key(60), panel)
+  used.start(2, Note { ..note_on_key(60), start: used.now }, panel)
   fresh.start(2, note_on_key(60), panel)
   expect used.listen(edit panel, 3) == fresh.listen(edit panel, 3)
 }

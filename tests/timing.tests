@@ -1,0 +1,84 @@
+import overdrive { Synth }
+import ./recording { record }
+
+test "a note starts on its exact sample, whatever the buffer size" {
+  start = each(0, 1, 63, 64, 65, 299)
+  var synth = Synth(48_000)
+  synth.play(60, 100, start, 1000)
+  sound = record(edit synth, 300, each(1, 7, 64, 100, 300))
+  expect sound.left.find_where(sample => sample != 0.0) == start
+  expect sound.right.find_where(sample => sample != 0.0) == start
+}
+
+test "a knob turns on its exact sample" {
+  var synth = Synth(48_000)
+  synth.play(60, 100, 0, 1000)
+  synth.turn(:volume, 0.0, 77)
+  expect record(edit synth, 100).left.find(0.0) == 77
+}
+
+test "a tail lasts as long as the release knob says, and then the synthesizer is finished" {
+  var synth = Synth(48_000)
+  expect synth.is_finished()
+  synth.turn(:release, 0.001, 0)
+  note = synth.note_on(60, 100, 0)
+  _ = record(edit synth, 100)
+  expect not synth.is_finished()
+
+  // The release's 48th sample is its first at 0.
+  synth.note_off(note, 110)
+  expect not record(edit synth, 10 + 47).left.has(0.0) and not synth.is_finished()
+  expect record(edit synth, 1).left == [0.0] and synth.is_finished()
+  expect record(edit synth, 100).left.all(sample => sample == 0.0)
+}
+
+test "a note with no length doesn't hang" {
+  var synth = Synth(48_000)
+  synth.turn(:release, 0.0, 0)
+  synth.play(60, 100, 5, 0)
+  _ = record(edit synth, 6)
+  expect synth.is_finished()
+}
+
+test "an empty buffer leaves the next sample open" {
+  var synth = Synth(48_000)
+  var left = List<F32>()
+  var right = List<F32>()
+  var steals = List<overdrive.Steal>()
+  synth.play(60, 100, 0, 10)
+  synth.render(edit left, edit right, edit steals)
+  synth.turn(:volume, 0.0, 0)
+  expect record(edit synth, 1).left == [0.0]
+}
+
+test "a note at the end of time waits its turn" {
+  var synth = Synth(48_000)
+  synth.play(60, 100, 1 << 56, 1 << 56)
+  expect record(edit synth, 100).left.all(sample => sample == 0.0) and not synth.is_finished()
+}
+
+test "what can't happen as asked is refused" {
+  var synth = Synth(48_000)
+  _ = record(edit synth, 10)
+  note = synth.note_on(60, 100, 20)
+  expect synth.play(60, 100, 9, 5) fails :already_rendered(9)
+  expect synth.turn(:drive, 2.0, 9) fails :already_rendered(9)
+  expect synth.note_off(note, 9) fails :already_rendered(9)
+  expect synth.note_off(note, 19) fails :release_before_start(_)
+  expect synth.turn(:drive, each(51.0, F64.nan()), 10) fails :out_of_range(:drive, _)
+}
+
+test "a refusal says what was wrong" {
+  note = Synth(48_000).note_on(60, 100, 20)
+  refusals: List<overdrive.Refusal> = [
+    :already_rendered(9),
+    :release_before_start(note),
+    :out_of_range(:drive, 51.0),
+  ]
+
+  expect refusals.map(refusal => "{refusal}") == [
+    "sample 9 has already been rendered",
+    "the note can't be released before sample 20",
+    "drive goes from 0.1 to 50, not 51",
+  ]
+}
