@@ -1,0 +1,122 @@
+// Plays random scores that crowd the voices, in random buffers.
+import overdrive { Knob, Note, Steal, Synth }
+import random
+import ./recording { Recording, record }
+
+const length = 600
+
+data Played { note: Note, end: Int }
+
+// The times are multiples of 10, so that many things fall on the same sample.
+fn play_random_notes(edit synth: Synth, edit rng: random.Rng) -> List<Played> {
+  longest = rng.between(1, 60)
+  List.filled_by(rng.between(10, 90), _ => {
+    held_for = 10 * rng.below(longest)
+    note = synth.play(rng.between(58, 62), rng.between(1, 127), 10 * rng.below(60), held_for)
+    Played { note, end: note.start + held_for }
+  })
+}
+
+fn turn_random_knobs(edit synth: Synth, edit rng: random.Rng) {
+  for _ in 0..30 {
+    knob = Knob.all[rng.below(Knob.all.size)]
+    value = knob.low + (knob.high - knob.low) * rng.float().powi(skew(knob))
+    synth.turn(knob, value, rng.below(length), rng.below(3) * rng.below(150))
+  }
+}
+
+// Envelopes have to be very short for their stages to end inside a score.
+fn skew(knob: Knob) -> Int {
+  if knob.high == 20.0 { 20 } else { 1 }
+}
+
+fn Recording.bits(self) -> List<u32> { (@left + @right).map(sample => sample.bits()) }
+
+test "the sound and the log are the same, bit for bit, however the buffers are cut" (seed: u64) {
+  var rng = random.new(seed), whole = Synth(48_000, seed)
+  _ = play_random_notes(edit whole, edit rng)
+  turn_random_knobs(edit whole, edit rng)
+  var cut = copy whole
+  expected = record(edit whole, length, buffer_size: length)
+
+  var joined = Recording { left: [], right: [], steals: [] }
+  largest = rng.between(1, 130)
+  while cut.now() < length {
+    piece = record(edit cut, min(rng.between(1, largest), length - cut.now()))
+    joined.left += piece.left
+    joined.right += piece.right
+    joined.steals += piece.steals
+  }
+
+  expect joined.bits() == expected.bits()
+  expect joined.steals == expected.steals
+}
+
+// The model knows nothing about voices. It keeps a list of the notes that are sounding, and when
+// there are sixteen, drops the tail that ends first, or else the oldest note.
+test "the log names exactly the notes that had to give up their voices" (seed: u64) {
+  var rng = random.new(seed), synth = Synth(50_000, seed)
+  tail = rng.between(1, 30) * 10
+  synth.turn(:release, F64(tail) / 50_000.0, 0)
+  score = play_random_notes(edit synth, edit rng)
+  var log = record(edit synth, length, rng.between(1, 300)).steals
+
+  var sounding = List<Played>()
+  for played in score.sorted_by(played => (played.note.start, played.note.id)) {
+    now = played.note.start
+    sounding.retain(other => now < other.end + tail)
+    if sounding.size == 16 {
+      steal = log.remove(0)
+      victim = sounding.find_where(other => other.note == steal.note) else panic("it was sounding")
+      first_end = sounding.map(other => other.end).min() else panic("there are sixteen")
+      expect steal.by == played.note
+      expect steal.was_held == (first_end > now)
+      expect if steal.was_held { victim == 0 } else { sounding[victim].end == first_end }
+      _ = sounding.remove(victim)
+    }
+
+    sounding.push(played)
+  }
+
+  expect log.is_empty()
+}
+
+// Sixteen notes from sample 0, of which only the fifth ends early.
+fn full_chord(early_end: Int) -> Synth {
+  var synth = Synth(48_000)
+  for index in 0..16 {
+    synth.play(48 + index, 100, 0, if index == 4 { early_end } else { 9999 })
+  }
+
+  synth
+}
+
+fn summary(steal: Steal) -> (Int, Bool) { (steal.note.key, steal.was_held) }
+
+test "a note that's released on the very sample of a theft spares the held ones" {
+  (early_end, key, was_held) = each((100, 52, false), (101, 48, true))
+  var synth = full_chord(early_end)
+  synth.play(90, 100, 100, 50)
+  expect record(edit synth, 200).steals.map(summary) == [(key, was_held)]
+}
+
+test "a note that has to steal a voice still starts on its exact sample" {
+  var without = full_chord(each(50, 9999)), stealing = copy without
+  stealing.play(90, 100, 100, 50)
+  a = record(edit without, 120).left
+  b = record(edit stealing, 120, each(1, 33, 120)).left
+  expect a[..100] == b[..100] and a[100] != b[100]
+}
+
+test "stealing a voice doesn't click" {
+  var without = Synth(48_000)
+  without.turn(:sweep, 0.0, 0)
+  without.turn(:cutoff, 300.0, 0)
+  for index in 0..16 { without.play(48 + index, 127, 0, 9999) }
+  var stealing = copy without
+  at = each(700, 800, 900)
+  stealing.play(60, 20, at, 50)
+  a = record(edit without, at + 1).left[at]
+  b = record(edit stealing, at + 1).left[at]
+  expect a.is_near(b, 0.002)
+}
