@@ -1,8 +1,10 @@
 # Notes
 
 ## Open questions
-- The spec gives no tolerance for "a lone voice matches the plain version". It has to be chosen once
-  there are two versions to measure.
+- The spec gives no tolerance for "a lone voice matches the plain version". It's taken as 0.001 on
+  every sample at full volume, for a resonance up to 0.9 and the default parts. Higher up, a driven
+  filter can be chaotic, so that no two versions stay together. There the rule is that each single
+  step of the filter matches to 0.0001, and the loudness to 1%.
 
 ## Rules that must always hold
 1. Every note starts on its exact sample.

@@ -1,6 +1,7 @@
 // Plays random scores that crowd the voices, in random buffers.
-import overdrive { Knob, Note, Steal, Synth }
+import overdrive { Note, Steal, Synth }
 import random
+import ./patches { random_knob, random_value }
 import ./recording { Recording, record }
 
 const length = 600
@@ -19,15 +20,10 @@ fn play_random_notes(edit synth: Synth, edit rng: random.Rng) -> List<Played> {
 
 fn turn_random_knobs(edit synth: Synth, edit rng: random.Rng) {
   for _ in 0..30 {
-    knob = Knob.all[rng.below(Knob.all.size)]
-    value = knob.low + (knob.high - knob.low) * rng.float().powi(skew(knob))
+    knob = random_knob(edit rng)
+    value = random_value(knob, edit rng)
     synth.turn(knob, value, rng.below(length), rng.below(3) * rng.below(150))
   }
-}
-
-// Envelopes have to be very short for their stages to end inside a score.
-fn skew(knob: Knob) -> Int {
-  if knob.high == 20.0 { 20 } else { 1 }
 }
 
 fn Recording.bits(self) -> List<u32> { (@left + @right).map(sample => sample.bits()) }

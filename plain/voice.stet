@@ -1,0 +1,129 @@
+// One voice playing one note, written to be obviously right. It works in F64, a sample at a time,
+// and shares nothing with the engine but the list of knobs and the parts that it's given.
+import math { tau }
+import overdrive { Knob, Parts }
+import ./ladder { Ladder }
+
+pub data Turn { knob: Knob, to: F64, at: Int, over: Int = 0 }
+
+pub data Solo {
+  sample_rate: Int,
+  voice: Int,
+  key: Int,
+  velocity: Int,
+  start: Int,
+  end: Int,           // The sample on which the note is released.
+  turns: List<Turn>,  // In order of time.
+}
+
+// Returns the left and right of each sample.
+pub fn Solo.render(self, parts: Parts, length: Size) -> List<(F64, F64)> {
+  rate = F64(@sample_rate)
+  var ladder = Ladder { sample_rate: rate, capacitors: parts.capacitors, feedback: parts.feedback }
+  var saw_phase = 0.0, pulse_phase = 0.0, coupling_charge = 0.0
+  pan = F64(@voice / 2 + 1) / if @voice % 2 == 0 { -8.0 } else { 8.0 }
+
+  List.filled_by(length, now => {
+    if now < @start { return (0.0, 0.0) }
+
+    saw_step = @phase_step(parts.saw_cents)
+    saw_phase = (saw_phase + saw_step).floor_mod(1.0)
+    saw = sawtooth(saw_phase, saw_step)
+
+    pulse_step = detuned(@phase_step(parts.pulse_cents), @knob(:detune, now))
+    pulse_phase = (pulse_phase + pulse_step).floor_mod(1.0)
+    delayed_phase = (pulse_phase - rounded_width(@knob(:pulse_width, now))).floor_mod(1.0)
+    pulse = sawtooth(pulse_phase, pulse_step) - sawtooth(delayed_phase, pulse_step)
+
+    mix = @knob(:pulse_mix, now)
+    input = @knob(:drive, now) * ((1.0 - mix) * saw + mix * pulse)
+    brightness = @envelope([:filter_attack, :filter_decay, :filter_sustain, :filter_release], now)
+    octaves = @knob(:sweep, now) * brightness + @knob(:tracking, now) * F64(@key - 60) / 12.0
+    filtered = ladder.tick(input, @knob(:cutoff, now) * octaves.exp2(), @knob(:resonance, now))
+
+    coupled = filtered - coupling_charge
+    coupling_charge += coupled * tau * 5.0 / rate
+
+    loudness = @envelope([:attack, :decay, :sustain, :release], now)
+    sample = coupled * loudness * parts.gain * @knob(:volume, now)
+    position = pan * @knob(:spread, now)
+    (sample * (1.0 - position), sample * (1.0 + position))
+  })
+}
+
+// The next three functions say where the waves' edges fall, and round just as the instrument does.
+// A difference in pitch too small to hear would otherwise pile up, until the edges missed each
+// other.
+const cycle = 4_294_967_296.0
+
+fn Solo.phase_step(self, cents: F64) -> F64 {
+  hertz = 440.0 * (2.0).pow((F64(@key - 69) + cents / 100.0) / 12.0)
+  (hertz / F64(@sample_rate) * cycle).round() / cycle
+}
+
+fn detuned(step: F64, cents: F64) -> F64 {
+  step + F64(F32(step * cycle) * F32((cents / 1200.0).exp2() - 1.0)).trunc() / cycle
+}
+
+fn rounded_width(width: F64) -> F64 { 0.5 + (F64(F32(width - 0.5)) * cycle).trunc() / cycle }
+
+// The textbook polyBLEP sawtooth.
+fn sawtooth(phase: F64, step: F64) -> F64 {
+  naive = 2.0 * phase - 1.0
+  if phase < step {
+    t = phase / step
+    naive - (2.0 * t - t * t - 1.0)
+  } else if phase > 1.0 - step {
+    t = (phase - 1.0) / step
+    naive - (t * t + 2.0 * t + 1.0)
+  } else {
+    naive
+  }
+}
+
+fn Solo.envelope(self, knobs: [Knob; 4], now: Int) -> F64 {
+  [attack, decay, sustain, release] = knobs
+  last_held = min(now, @end - 1)
+  age = F64(last_held + 1 - @start)
+  rise = @stage_length(attack, @start)
+  held = if age <= rise {
+    approach(0.0, 1.0, age / rise)
+  } else {
+    approach(1.0, @knob(sustain, last_held), (age - rise) / @stage_length(decay, @start))
+  }
+
+  F64(@velocity) / 127.0 * approach(held, 0.0, F64(now - last_held) / @stage_length(release, @end))
+}
+
+fn approach(from: F64, to: F64, progress: F64) -> F64 {
+  to + (from - to) * (1.0 - min(progress, 1.0)).powi(3)
+}
+
+fn Solo.stage_length(self, knob: Knob, now: Int) -> F64 {
+  max((@knob(knob, now) * F64(@sample_rate)).round(), 1.0)
+}
+
+// Replays the knob's turns up to this sample.
+fn Solo.knob(self, knob: Knob, now: Int) -> F64 {
+  var from = knob.initial, latest = Turn { knob, to: knob.initial, at: 0 }
+  for turn in @turns {
+    if turn.knob == knob and turn.at <= now {
+      from = latest.value(from, turn.at)
+      latest = turn
+    }
+  }
+
+  latest.value(from, now)
+}
+
+fn Turn.value(self, from: F64, now: Int) -> F64 {
+  if now >= @at + @over { return @to }
+  progress = F64(now - @at) / F64(@over)
+  match @knob {
+    :cutoff => from * (@to / from).pow(progress)
+    :detune => 1200.0 * blend((from / 1200.0).exp2(), (@to / 1200.0).exp2(), progress).log2()
+    else => blend(from, @to, progress)
+  }
+}
+
+fn blend(from: F64, to: F64, progress: F64) -> F64 { from + (to - from) * progress }

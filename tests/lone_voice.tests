@@ -1,0 +1,88 @@
+// Compares one note with the plain version.
+import overdrive { Knob, Synth }
+import random
+import ../plain/voice { Solo, Turn }
+import ./patches { random_knob, random_rate, random_value }
+import ./recording { record }
+
+// On any one sample, at full volume. It's 60 dB under full scale.
+const tolerance = 0.001
+
+// Each sample of both channels, from the engine and from the plain version.
+fn both_versions(solo: Solo, seed: u64, length: Size) -> List<(F64, F64)> {
+  var synth = Synth(solo.sample_rate, seed)
+  for turn in solo.turns { synth.turn(turn.knob, turn.to, turn.at, turn.over) }
+
+  // Notes with no length make no sound, and use up the voices before the one that's wanted.
+  for _ in 0..solo.voice { synth.play(60, 100, 0, 0) }
+  synth.play(solo.key, solo.velocity, solo.start, solo.end - solo.start)
+
+  sound = record(edit synth, length)
+  var pairs = List<(F64, F64)>()
+  for at, (left, right) in solo.render(synth.parts()[solo.voice], length) {
+    pairs.extend([(F64(sound.left[at]), left), (F64(sound.right[at]), right)])
+  }
+
+  pairs
+}
+
+fn worst_error(pairs: [(F64, F64)]) -> F64 {
+  pairs.map(((fast, plain)) => (fast - plain).abs()).max() else panic("there are samples")
+}
+
+fn solo_with(settings: [(Knob, F64)], end: Int) -> Solo {
+  var turns = settings.map(((knob, to)) => Turn { knob, to, at: 0 })
+  turns.push(Turn { knob: :volume, to: 1.0, at: 0 })
+  Solo { sample_rate: 48_000, voice: 0, key: 45, velocity: 127, start: 3, end, turns }
+}
+
+test "a whole note matches the plain version, from its attack to the end of its tail" {
+  drive = each(1.5, 50.0)
+  solo = solo_with([(:drive, drive), (:resonance, 0.8), (:decay, 0.1), (:release, 0.1)], 9000)
+  pairs = both_versions(solo, 1, 14_400)
+  expect pairs.any(((_, plain)) => plain.abs() > 0.3)
+  expect worst_error(pairs) <= tolerance
+}
+
+// Where the filter oscillates by itself it can be chaotic, and there any rounding grows without
+// limit. So this stays below that, and the next test and the ladder's own cover the rest.
+fn stable_value(knob: Knob, edit rng: random.Rng) -> F64 {
+  random_value(knob, edit rng) * if knob == :resonance { 0.9 / knob.high } else { 1.0 }
+}
+
+test "any voice matches the plain version, with its knobs anywhere and moving" (seed: u64) {
+  length = 700
+  var rng = random.new(seed)
+  var turns = Knob.all.map(knob => Turn { knob, to: stable_value(knob, edit rng), at: 0 })
+  turns.push(Turn { knob: :volume, to: 1.0, at: 0 })
+  for _ in 0..12 {
+    knob = random_knob(edit rng)
+    over = rng.below(2) * rng.below(length)
+    turns.push(Turn { knob, to: stable_value(knob, edit rng), at: rng.below(length), over })
+  }
+
+  solo = Solo {
+    sample_rate: random_rate(edit rng),
+    voice: rng.below(16),
+    key: rng.below(128),
+    velocity: rng.between(1, 127),
+    start: rng.below(100),
+    end: rng.between(100, length),
+    turns: turns.sorted_by(turn => turn.at),
+  }
+
+  expect worst_error(both_versions(solo, seed, length)) <= tolerance
+}
+
+test "a voice whose filter oscillates is as loud as the plain version, to within 1%" {
+  settings: List<(Knob, F64)> = [
+    (:resonance, 1.2),
+    (:drive, each(0.1, 10.0)),
+    (:cutoff, each(500.0, 20_000.0)),
+  ]
+
+  pairs = both_versions(solo_with(settings, 9999), 1, 4800)
+  fast = pairs.sum(pair => pair.0 * pair.0).sqrt()
+  plain = pairs.sum(pair => pair.1 * pair.1).sqrt()
+  expect (fast / plain).is_near(1.0, 0.01)
+}

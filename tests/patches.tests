@@ -1,0 +1,28 @@
+// Random knob settings for the other tests.
+import overdrive { Knob }
+import random
+
+// A third of the values are at an end of the knob's range. The rest are spread as a player would
+// hear them, apart from envelope times, which are mostly short enough to end within a test.
+pub fn random_value(knob: Knob, edit rng: random.Rng) -> F64 {
+  position = rng.float()
+  match rng.below(6) {
+    0 => knob.low
+    1 => knob.high
+    else => if knob is :cutoff | :drive {
+      knob.low * (knob.high / knob.low).pow(position)
+    } else {
+      knob.low + (knob.high - knob.low) * position.powi(if is_time(knob) { 20 } else { 1 })
+    }
+  }
+}
+
+fn is_time(knob: Knob) -> Bool {
+  knob is :attack | :decay | :release | :filter_attack | :filter_decay | :filter_release
+}
+
+pub fn random_knob(edit rng: random.Rng) -> Knob { Knob.all[rng.below(Knob.all.size)] }
+
+pub fn random_rate(edit rng: random.Rng) -> Int {
+  [32_000, 44_100, 48_000, 96_000, 384_000][rng.below(5)]
+}
