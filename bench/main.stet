@@ -28,7 +28,10 @@ fn filters_closed() -> Synth {
 // Scheduled in no order, and nearly every one steals a voice.
 fn flood_of_notes() -> Synth {
   var synth = Synth(sample_rate), rng = random.new(1)
-  for _ in 0..1_000_000 { synth.play(rng.below(128), 100, rng.below(length), rng.below(100)) }
+  for _ in 0..1_000_000 {
+    synth.play(rng.below(128), 100, rng.below(length), rng.below(100))
+  }
+
   synth
 }
 

@@ -8,7 +8,7 @@ import math { tau }
 import ./allocator { Note }
 import ./envelopes { Envelopes }
 import ./knobs { Panel }
-import ./ladder { Ladders }
+import ./ladder { Ladders, StageGains }
 import ./oscillators { Oscillators }
 import ./parts { Parts }
 import ./rows { Row, zeros }
@@ -32,6 +32,7 @@ pub type Bank {
   loudness: Envelopes = Envelopes(),
   key_octaves: Row = zeros,  // Above middle C.
   gain: Row,
+  stage_gains: [StageGains; block_size] = [[zeros; 4]; block_size],  // Scratch space for a block.
 }
 
 pub fn Bank.new(sample_rate: SampleRate, parts: [Parts; voice_count]) -> Bank {
@@ -93,6 +94,20 @@ pub fn Bank.render(edit self, edit panel: Panel, edit left: [F32], edit right: [
 simd fn Bank.run_voices(edit self, panel: Panel, edit left: [F32], edit right: [F32]) {
   require left.size <= block_size, right.size == left.size
 
+  // A filter's Newton steps each wait for the last, and they set the pace. The gains take a long
+  // chain of work too, which would add to that wait if it were in the same loop. The rest is short
+  // enough to be done while the filters wait.
+  for at in 0..left.size {
+    brightness = @brightness.tick(panel.control(:filter_sustain, at))
+    var cutoff = zeros
+    for k in 0..voice_count {
+      tracked = @key_octaves[k].mul_add(panel.control(:tracking, at), panel.control(:cutoff, at))
+      cutoff[k] = brightness[k].mul_add(panel.control(:sweep, at), tracked)
+    }
+
+    @stage_gains[at] = @ladders.stage_gains(cutoff)
+  }
+
   for at in 0..left.size {
     wave = @oscillators.tick(
       panel.control(:pulse_mix, at),
@@ -100,15 +115,9 @@ simd fn Bank.run_voices(edit self, panel: Panel, edit left: [F32], edit right: [
       panel.control(:detune, at),
     )
 
-    brightness = @brightness.tick(panel.control(:filter_sustain, at))
-    var input = zeros, cutoff = zeros
-    for k in 0..voice_count {
-      input[k] = wave[k] * panel.control(:drive, at)
-      tracked = @key_octaves[k].mul_add(panel.control(:tracking, at), panel.control(:cutoff, at))
-      cutoff[k] = brightness[k].mul_add(panel.control(:sweep, at), tracked)
-    }
-
-    filtered = @ladders.tick(input, cutoff, panel.control(:resonance, at))
+    var input = zeros
+    for k in 0..voice_count { input[k] = wave[k] * panel.control(:drive, at) }
+    filtered = @ladders.tick(input, @stage_gains[at], panel.control(:resonance, at))
     loudness = @loudness.tick(panel.control(:sustain, at))
     var voices = zeros, panned = zeros
     for k in 0..voice_count {

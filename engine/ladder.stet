@@ -7,7 +7,7 @@
 // sample's output depends on itself. Newton's method solves that equation.
 import math { pi }
 import ./knobs { cutoff_control }
-import ./rows { Row, at_least, at_most, exp2, tan_fraction, tanh_fraction, zeros }
+import ./rows { Row, at_least, at_most, exp2, tan_fraction, tanh_fraction, tanh_limit, zeros }
 import ./units { Lane, SampleRate, voice_count }
 
 const stage_count = 4
@@ -16,6 +16,9 @@ const stage_count = 4
 // 0.45 of the sample rate, since a stage's gain has no limit as it nears a half.
 const lowest_hertz = 10.0
 const highest_cutoff = F32((0.45 * pi).log2())
+
+// How far each stage's output moves toward its input on one sample, from 0 to under 1.
+pub type StageGains = [Row; stage_count]
 
 pub type Ladders {
   lowest_cutoff: F32,
@@ -38,10 +41,8 @@ pub fn Ladders.discharge(edit self, lane: Lane) {
   for edit charge in @charges { charge[lane] = 0.0 }
 }
 
-// Filters one sample of every voice. A cutoff is in the form that `cutoff_control` gives.
-pub inline fn Ladders.tick(edit self, input: Row, cutoff: Row, resonance: F32) -> Row {
-  gains = @stage_gains(cutoff)
-
+// Filters one sample of every voice.
+pub inline fn Ladders.tick(edit self, input: Row, gains: StageGains, resonance: F32) -> Row {
   // The stages are linear, so if u enters the first, each one's output is slope × u + offset.
   var slopes = [zeros; stage_count], offsets = [zeros; stage_count]
   for k in 0..voice_count {
@@ -76,8 +77,8 @@ pub inline fn Ladders.tick(edit self, input: Row, cutoff: Row, resonance: F32) -
   output
 }
 
-// How far each stage's output moves toward its input on this sample, from 0 to under 1.
-inline fn Ladders.stage_gains(self, cutoff: Row) -> [Row; stage_count] {
+// A cutoff is in the form that `cutoff_control` gives.
+pub inline fn Ladders.stage_gains(self, cutoff: Row) -> StageGains {
   var above = zeros, below = zeros
   for k in 0..voice_count {
     angle = exp2(at_most(at_least(cutoff[k], @lowest_cutoff), highest_cutoff))
@@ -105,9 +106,11 @@ const newton_steps = 3
 // take the same steps, with no test for convergence.
 inline fn solve_feedback(push: Row, loop_gain: Row) -> Row {
   // v is what goes into the tanh. tanh(v) is under both v and 1, and each gives a v that's too low.
+  // A push that would take v past `tanh_limit` gives the same u as one that just reaches it, so
+  // limiting the push once saves limiting v at each step.
   var size = zeros, v = zeros, u = zeros
   for k in 0..voice_count {
-    size[k] = push[k].abs()
+    size[k] = at_most(push[k].abs(), loop_gain[k] + tanh_limit)
     v[k] = at_least(size[k] * (1.0 / (1.0 + loop_gain[k])), size[k] - loop_gain[k])
   }
 

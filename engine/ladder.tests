@@ -5,7 +5,7 @@ import ./measure { amplitude_at, rate }
 
 fn Ladders.tick_all(edit self, input: F64, hertz: F64, resonance: F64) -> Row {
   cutoff = F32(cutoff_control(hertz, rate))
-  @tick([F32(input); voice_count], [cutoff; voice_count], F32(resonance))
+  @tick([F32(input); voice_count], @stage_gains([cutoff; voice_count]), F32(resonance))
 }
 
 // A tenth of a second of the response to a sine, after it has had as long to settle.
@@ -60,6 +60,12 @@ test "Newton's steps solve the feedback at every loop gain" {
       expect u.is_near((F64(push) - F64(loop_gain) * u).tanh(), 1.1e-4)
     }
   }
+}
+
+test "the largest push saturates the feedback" {
+  push = each(F32.max_value(), -F32.max_value())
+  u = solve_feedback([push; voice_count], [each(F32(0), 3.6); voice_count])[0]
+  expect u.is_near(push.sign(), 1e-4)
 }
 
 // Starting both from the same charges on each sample lets this cover the settings at which the

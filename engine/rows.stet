@@ -48,8 +48,8 @@ inline fn pade(x: F32, square: F32) -> (F32, F32) {
 // tan(x), for x from 0 to 1.42, to within 2 parts in a million.
 pub inline fn tan_fraction(x: F32) -> (F32, F32) { pade(x, -(x * x)) }
 
-// tanh(x), for any x that isn't negative, to within 0.0001. The approximant reaches 1 at 4.97.
-pub inline fn tanh_fraction(x: F32) -> (F32, F32) {
-  limited = at_most(x, 4.97)
-  pade(limited, limited * limited)
-}
+// Here the approximant reaches 1, and tanh is within 0.0001 of it from then on.
+pub const tanh_limit: F32 = 4.97
+
+// tanh(x), for x from 0 to `tanh_limit`, to within 0.0001.
+pub inline fn tanh_fraction(x: F32) -> (F32, F32) { pade(x, x * x) }
