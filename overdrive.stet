@@ -5,6 +5,8 @@
 
 pub module
 
+must only panic explicitly
+
 import ./engine/agenda { Agenda, Event, Turn }
 import ./engine/allocator { Allocator }
 import ./engine/bank { Bank }
@@ -61,6 +63,18 @@ Refusal is Shown {
 pub type Synth { agenda: Agenda, allocator: Allocator, panel: Panel, bank: Bank, next_id: Int = 0 }
   // Nothing is ever overdue.
   claim every event in @agenda.events() { event.at() >= @bank.now }
+  // No note is dropped before its sample comes.
+  claim every pub method { @has_kept_notes_of(old self) }
+
+spec fn Synth.has_kept_notes_of(self, before: Synth) -> Bool {
+  every note: Note {
+    if before.is_waiting(note) and note.start >= @now() { @is_waiting(note) }
+  }
+}
+
+spec fn Synth.is_waiting(self, note: Note) -> Bool {
+  any event in @agenda.events() { event is :start(waiting) and waiting == note }
+}
 
 // Builds an instrument. The seed picks its parts, so the same seed always gives the same sound.
 pub fn Synth.new(sample_rate: SampleRate, seed: u64 = 0, tolerance: Tolerance = 0.02) -> Synth {
@@ -82,6 +96,11 @@ pub fn Synth.play(edit self, key: Key, velocity: Velocity, at: Time, length: Tim
     fails Refusal {
   claim fails == (at < old @now())
   claim if fails { identical(self, old self) }
+  claim if succeeds {
+    result.key == key and result.velocity == velocity and result.start == at
+  }
+
+  claim if succeeds { @is_waiting(result) }
 
   note = @note_on(key, velocity, at)
   @agenda.add(:release(note, at + length))
@@ -134,10 +153,12 @@ fn Synth.new_id(edit self) -> Int {
 pub fn Synth.render(edit self, edit left: [F32], edit right: [F32], edit steals: List<Steal>) {
   require right.size == left.size
   claim @now() == old @now() + left.size
+  claim terminates
 
   var done: Size = 0
   while done < left.size {
     invariant @now() == old @now() + done
+    invariant @has_kept_notes_of(old self)
     decreases left.size - done
 
     @apply_due_events(edit steals)
@@ -153,11 +174,21 @@ pub fn Synth.render(edit self, edit left: [F32], edit right: [F32], edit steals:
 fn Synth.apply_due_events(edit self, edit steals: List<Steal>) {
   claim @now() == old @now()
   claim every event in @agenda.events() { event.at() > @now() }
+  claim every note: Note {
+    if (old self).is_waiting(note) and note.start > @now() { @is_waiting(note) }
+  }
+
+  claim after Agenda.take_due(_, _) returned some(:start(due)) { Bank.start(note: due) called }
 
   now = @now()
-  while @agenda.take_due(now) is some(event) {
+  loop {
+    invariant every note: Note {
+      if (old self).is_waiting(note) and note.start > now { @is_waiting(note) }
+    }
+
     decreases @agenda.events().size
 
+    event = @agenda.take_due(now) else break
     match event {
       :turn(turn) => @panel.turn(turn.knob, turn.value, now, turn.length)
       :start(note) => {

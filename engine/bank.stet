@@ -85,10 +85,11 @@ pub fn Bank.release(edit self, lane: Lane, panel: Panel) {
 pub fn Bank.render(edit self, edit panel: Panel, edit left: [F32], edit right: [F32]) {
   require left.size <= block_size, right.size == left.size
   claim @now == old @now + left.size
+  claim never allocates
 
   panel.prepare(@now, left.size)
   @run_voices(panel, edit left, edit right)
-  @now += left.size
+  @now = Time.of(@now + left.size) else panic("nobody renders 2^56 samples, or 6,000 years")
 }
 
 simd fn Bank.run_voices(edit self, panel: Panel, edit left: [F32], edit right: [F32]) {

@@ -48,9 +48,11 @@ pub fn cutoff_control(hertz: F64, sample_rate: SampleRate) -> F64 {
 // grouped.
 type Glide { from: F64, to: F64, start: Time, length: Time }
 
-fn Glide.is_over(self, now: Time) -> Bool { now - @start >= @length }
+fn Glide.is_over(self, now: Int) -> Bool { now >= @start + @length }
 
-fn Glide.at(self, now: Time) -> F64 {
+fn Glide.at(self, now: Int) -> F64 {
+  require now >= 0
+
   if @is_over(now) { @to } else { @from + (@to - @from) * (F64(now - @start) / F64(@length)) }
 }
 
