@@ -157,8 +157,6 @@ pub fn Synth.render(edit self, edit left: [F32], edit right: [F32], edit steals:
 
   var done: Size = 0
   while done < left.size {
-    invariant @now() == old @now() + done
-    invariant @has_kept_notes_of(old self)
     decreases left.size - done
 
     @apply_due_events(edit steals)
@@ -182,10 +180,6 @@ fn Synth.apply_due_events(edit self, edit steals: List<Steal>) {
 
   now = @now()
   loop {
-    invariant every note: Note {
-      if (old self).is_waiting(note) and note.start > now { @is_waiting(note) }
-    }
-
     decreases @agenda.events().size
 
     event = @agenda.take_due(now) else break

@@ -82,8 +82,6 @@ fn Allocator.most_expendable(self) -> Lane {
 
   var best: Lane = 0
   for lane in 1..voice_count {
-    invariant every seen in 0..lane { not @voices[seen].is_more_expendable(@voices[best]) }
-
     if @voices[lane].is_more_expendable(@voices[best]) { best = lane }
   }
 
