@@ -3,7 +3,6 @@
 //     oscillators ── drive ── ladder ── coupling capacitor ── amplifier ── pan
 //                               │                                 │
 //                       brightness envelope               loudness envelope
-import arrays
 import math { tau }
 import ./allocator { Note }
 import ./envelopes { Envelopes }
@@ -19,7 +18,10 @@ import ./units { Lane, SampleRate, Time, block_size, voice_count }
 const coupling_hertz = 5.0
 
 // From -1 for left to 1 for right. The voices take turns on each side, moving outward.
-const pans: Row = arrays.filled_by(lane => F32((lane % 2 * 2 - 1) * (lane / 2 + 1)) / 8.0)
+const pans: Row = [
+  -0.125, 0.125, -0.25, 0.25, -0.375, 0.375, -0.5, 0.5,
+  -0.625, 0.625, -0.75, 0.75, -0.875, 0.875, -1.0, 1.0,
+]
 
 pub type Bank {
   pub readonly now: Time = 0,  // How many samples have been rendered.
@@ -38,14 +40,18 @@ pub type Bank {
 pub fn Bank.new(sample_rate: SampleRate, parts: [Parts; voice_count]) -> Bank {
   claim result.now == 0
 
-  var ladders = Ladders(sample_rate)
-  for lane, fitted in parts { ladders.fit(lane, fitted.capacitors, fitted.feedback) }
+  var ladders = Ladders(sample_rate), gain = zeros
+  for lane, fitted in parts {
+    ladders.fit(lane, fitted.capacitors, fitted.feedback)
+    gain[lane] = F32(fitted.gain)
+  }
+
   Bank {
     parts,
     oscillators: Oscillators(sample_rate),
     ladders,
     coupling_speed: F32(tau * coupling_hertz / F64(sample_rate)),
-    gain: arrays.map(parts, fitted => F32(fitted.gain)),
+    gain,
   }
 }
 

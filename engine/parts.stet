@@ -1,5 +1,4 @@
 // The slight differences between sixteen boards that were built from the same schematic.
-import arrays
 import random
 import ./units { voice_count }
 
@@ -21,13 +20,18 @@ const cents_per_tolerance = 100.0
 // The same seed gives the same parts, and a tolerance only scales their errors.
 pub fn pick_parts(seed: u64, tolerance: Tolerance) -> [Parts; voice_count] {
   var rng = random.new(seed)
-  arrays.filled_by(_ => Parts {
-    saw_cents: cents_per_tolerance * error(edit rng, tolerance),
-    pulse_cents: cents_per_tolerance * error(edit rng, tolerance),
-    capacitors: arrays.filled_by(_ => 1.0 + error(edit rng, tolerance)),
-    feedback: 1.0 + error(edit rng, tolerance),
-    gain: 1.0 + error(edit rng, tolerance),
-  })
+  var voices = [pick_voice(edit rng, tolerance); voice_count]
+  for edit parts in voices[1..] { parts = pick_voice(edit rng, tolerance) }
+  voices
+}
+
+fn pick_voice(edit rng: random.Rng, tolerance: Tolerance) -> Parts {
+  saw_cents = cents_per_tolerance * error(edit rng, tolerance)
+  pulse_cents = cents_per_tolerance * error(edit rng, tolerance)
+  var capacitors = [1.0; 4]
+  for edit capacitor in capacitors { capacitor += error(edit rng, tolerance) }
+  feedback = 1.0 + error(edit rng, tolerance)
+  Parts { saw_cents, pulse_cents, capacitors, feedback, gain: 1.0 + error(edit rng, tolerance) }
 }
 
 fn error(edit rng: random.Rng, tolerance: Tolerance) -> F64 {
