@@ -116,6 +116,8 @@ pub fn Synth.note_on(edit self, key: Key, velocity: Velocity, at: Time) -> Note 
     result.key == key and result.velocity == velocity and result.start == at
   }
 
+  claim if succeeds { @is_waiting(result) }
+
   if at < @now() { fail :already_rendered(at) }
   note = Note { id: @new_id(), key, velocity, start: at }
   @agenda.add(:start(note))
@@ -155,6 +157,9 @@ pub fn Synth.render(edit self, edit left: [F32], edit right: [F32], edit steals:
   claim @now() == old @now() + left.size
   claim terminates
 
+  // Each note that comes due is given to a voice, which accepts it only on its exact sample.
+  claim after Agenda.take_due(_, _) returned some(:start(due)) { Bank.start(note: due) called }
+
   var done: Size = 0
   while done < left.size {
     decreases left.size - done
@@ -175,8 +180,6 @@ fn Synth.apply_due_events(edit self, edit steals: List<Steal>) {
   claim every note: Note {
     if (old self).is_waiting(note) and note.start > @now() { @is_waiting(note) }
   }
-
-  claim after Agenda.take_due(_, _) returned some(:start(due)) { Bank.start(note: due) called }
 
   now = @now()
   loop {
