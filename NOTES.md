@@ -14,3 +14,21 @@
 4. Every note that has to give up its voice is in the log, and no other note is.
 5. Output stays finite at every knob setting.
 6. A lone voice matches the plain version within tolerance.
+
+## Other rules
+- A new note takes a voice that has never played, or else the one that has been silent longest. A
+  held note counts as sounding even if its sustain is 0.
+- Of held notes that started together, the one that was scheduled first is stolen first.
+- Cutting a released note's tail short is logged too, with `was_held` false.
+- A stolen voice carries on from its present level, phase and charges, so it needs no fade and the
+  new note isn't delayed. A silent voice starts afresh.
+- On one sample, knobs turn first, in the order they were scheduled. Then older notes are released,
+  and then new ones start.
+- A note with no length is released before it can rise. It still takes a voice, by theft if need be,
+  for its release time.
+- Attack and decay times are read when a note starts, and release times when it's released. The other
+  knobs act on sounding notes at once.
+- The cutoff glides evenly in octaves, the detuning evenly in hertz, and other knobs in their units.
+- A swept cutoff stops at 10 Hz, and at 0.45 of the sample rate.
+- Resonance thins the bass, as it does in a real ladder. Nothing makes up for that.
+- Each voice has a fixed place in the stereo field: even ones left, odd ones right, moving outward.
