@@ -5,6 +5,8 @@
 import math { pi }
 import overdrive { Knob, Refusal, Synth }
 import random
+import ../plain/ensemble { Cue, Played }
+import ../plain/voice { Turn }
 
 pub const seconds = 600
 
@@ -45,11 +47,15 @@ pub fn Performance.new(sample_rate: Int, is_jumpy: Bool = false) -> Performance 
 
 // Schedules whatever is left that starts before the sample `end`, one track after another.
 pub fn Performance.schedule(edit self, edit synth: Synth, end: Int) fails Refusal {
-  if @parts[0].1.tick == 0 { synth.turn(:release, 1.0, 0) }
+  @read(end, cue => cue.schedule(edit synth))
+}
+
+pub fn Performance.read<E>(edit self, end: Int, accept: fn(Cue) fails E) fails E {
+  if @parts[0].1.tick == 0 { accept(:turn(Turn { knob: :release, to: 1.0, at: 0 })) }
   tick_size = @sample_rate / 100
   for edit (part, cursor) in @parts {
     while cursor.tick * tick_size < end and cursor.tick < 100 * seconds {
-      part.play(edit cursor, edit synth, tick_size)
+      part.play(edit cursor, tick_size, accept)
     }
   }
 
@@ -58,7 +64,7 @@ pub fn Performance.schedule(edit self, edit synth: Synth, end: Int) fails Refusa
     delay = index * tick_size / 4
     while hand.cursor.tick * tick_size + delay < end and hand.cursor.tick < 100 * seconds {
       at = hand.cursor.tick * tick_size + delay
-      synth.turn(hand.knob, hand.next_value(@is_jumpy), at, over: tick_size)
+      accept(:turn(Turn { knob: hand.knob, to: hand.next_value(@is_jumpy), at, over: tick_size }))
     }
   }
 }
@@ -67,7 +73,7 @@ pub fn Performance.schedule(edit self, edit synth: Synth, end: Int) fails Refusa
 const harmony = [[45, 48, 52, 55], [41, 45, 48, 52], [48, 52, 55, 59], [43, 47, 50, 53]]
 
 // Plays one note or chord, and moves on to the next.
-fn Part.play(self, edit cursor: Cursor, edit synth: Synth, tick_size: Int) fails Refusal {
+fn Part.play<E>(self, edit cursor: Cursor, tick_size: Int, accept: fn(Cue) fails E) fails E {
   is_crowded = cursor.tick % 6000 < 4000
   chord = harmony[cursor.tick / 200 % 4]
 
@@ -91,7 +97,7 @@ fn Part.play(self, edit cursor: Cursor, edit synth: Synth, tick_size: Int) fails
   for key in keys {
     // A player is up to 10 ms late.
     at = cursor.tick * tick_size + cursor.rng.below(tick_size)
-    synth.play(key + shift, cursor.rng.between(60, 127), at, length)
+    accept(:note(Played { key: key + shift, velocity: cursor.rng.between(60, 127), at, length }))
   }
 
   cursor.tick += gap

@@ -14,42 +14,73 @@ pub data Solo {
   start: Int,
   end: Int,           // The sample on which the note is released.
   turns: List<Turn>,  // In order of time.
+
+  // The levels that the envelopes rise from, which are 0 unless the voice was stolen.
+  first_brightness: F64 = 0.0,
+  first_loudness: F64 = 0.0,
+}
+
+// What a voice carries from one sample to the next.
+pub type Circuit {
+  parts: Parts,
+  ladder: Ladder,
+  saw_phase: F64 = 0.0,
+  pulse_phase: F64 = 0.0,
+  coupling_charge: F64 = 0.0,
+}
+
+pub fn Circuit.new(sample_rate: Int, parts: Parts) -> Circuit {
+  rate = F64(sample_rate)
+  Circuit {
+    parts,
+    ladder: Ladder { sample_rate: rate, capacitors: parts.capacitors, feedback: parts.feedback },
+  }
 }
 
 // Returns the left and right of each sample.
 pub fn Solo.render(self, parts: Parts, length: Size) -> List<(F64, F64)> {
-  rate = F64(@sample_rate)
-  var ladder = Ladder { sample_rate: rate, capacitors: parts.capacitors, feedback: parts.feedback }
-  var saw_phase = 0.0, pulse_phase = 0.0, coupling_charge = 0.0
-  pan = F64(@voice / 2 + 1) / if @voice % 2 == 0 { -8.0 } else { 8.0 }
-
-  List.filled_by(length, now => {
-    if now < @start { return (0.0, 0.0) }
-
-    saw_step = @phase_step(parts.saw_cents)
-    saw_phase = (saw_phase + saw_step).floor_mod(1.0)
-    saw = sawtooth(saw_phase, saw_step)
-
-    pulse_step = detuned(@phase_step(parts.pulse_cents), @knob(:detune, now))
-    pulse_phase = (pulse_phase + pulse_step).floor_mod(1.0)
-    delayed_phase = (pulse_phase - rounded_width(@knob(:pulse_width, now))).floor_mod(1.0)
-    pulse = sawtooth(pulse_phase, pulse_step) - sawtooth(delayed_phase, pulse_step)
-
-    mix = @knob(:pulse_mix, now)
-    input = @knob(:drive, now) * ((1.0 - mix) * saw + mix * pulse)
-    brightness = @envelope([:filter_attack, :filter_decay, :filter_sustain, :filter_release], now)
-    octaves = @knob(:sweep, now) * brightness + @knob(:tracking, now) * F64(@key - 60) / 12.0
-    filtered = ladder.tick(input, @knob(:cutoff, now) * octaves.exp2(), @knob(:resonance, now))
-
-    coupled = filtered - coupling_charge
-    coupling_charge += coupled * tau * 5.0 / rate
-
-    loudness = @envelope([:attack, :decay, :sustain, :release], now)
-    sample = coupled * loudness * parts.gain * @knob(:volume, now)
-    position = pan * @knob(:spread, now)
-    (sample * (1.0 - position), sample * (1.0 + position))
-  })
+  var circuit = Circuit(@sample_rate, parts)
+  List.filled_by(length, now => if now < @start { (0.0, 0.0) } else { @tick(edit circuit, now) })
 }
+
+pub fn Solo.tick(self, edit circuit: Circuit, now: Int) -> (F64, F64) {
+  parts = circuit.parts
+  saw_step = @phase_step(parts.saw_cents)
+  circuit.saw_phase = (circuit.saw_phase + saw_step).floor_mod(1.0)
+  saw = sawtooth(circuit.saw_phase, saw_step)
+
+  pulse_step = detuned(@phase_step(parts.pulse_cents), @knob(:detune, now))
+  circuit.pulse_phase = (circuit.pulse_phase + pulse_step).floor_mod(1.0)
+  delayed_phase = (circuit.pulse_phase - rounded_width(@knob(:pulse_width, now))).floor_mod(1.0)
+  pulse = sawtooth(circuit.pulse_phase, pulse_step) - sawtooth(delayed_phase, pulse_step)
+
+  mix = @knob(:pulse_mix, now)
+  input = @knob(:drive, now) * ((1.0 - mix) * saw + mix * pulse)
+  tracked = @knob(:tracking, now) * F64(@key - 60) / 12.0
+  octaves = @knob(:sweep, now) * @brightness(now) + tracked
+  filtered =
+    circuit.ladder.tick(input, @knob(:cutoff, now) * octaves.exp2(), @knob(:resonance, now))
+
+  coupled = filtered - circuit.coupling_charge
+  circuit.coupling_charge += coupled * tau * 5.0 / F64(@sample_rate)
+
+  sample = coupled * @loudness(now) * parts.gain * @knob(:volume, now)
+  pan = F64(@voice / 2 + 1) / if @voice % 2 == 0 { -8.0 } else { 8.0 }
+  position = pan * @knob(:spread, now)
+  (sample * (1.0 - position), sample * (1.0 + position))
+}
+
+pub fn Solo.brightness(self, now: Int) -> F64 {
+  knobs = [Knob.filter_attack, :filter_decay, :filter_sustain, :filter_release]
+  @envelope(knobs, @first_brightness, now)
+}
+
+pub fn Solo.loudness(self, now: Int) -> F64 {
+  @envelope([:attack, :decay, :sustain, :release], @first_loudness, now)
+}
+
+// The first sample after the note's tail.
+pub fn Solo.silent_from(self) -> Int { @end + @stage_length(:release, @end).to_int_clamped() }
 
 // The next three functions say where the waves' edges fall, and round just as the instrument does.
 // A difference in pitch too small to hear would otherwise pile up, until the edges missed each
@@ -81,18 +112,19 @@ fn sawtooth(phase: F64, step: F64) -> F64 {
   }
 }
 
-fn Solo.envelope(self, knobs: [Knob; 4], now: Int) -> F64 {
+fn Solo.envelope(self, knobs: [Knob; 4], first: F64, now: Int) -> F64 {
   [attack, decay, sustain, release] = knobs
   last_held = min(now, @end - 1)
   age = F64(last_held + 1 - @start)
   rise = @stage_length(attack, @start)
+  peak = F64(@velocity) / 127.0
   held = if age <= rise {
-    approach(0.0, 1.0, age / rise)
+    approach(first, peak, age / rise)
   } else {
-    approach(1.0, @knob(sustain, last_held), (age - rise) / @stage_length(decay, @start))
+    peak * approach(1.0, @knob(sustain, last_held), (age - rise) / @stage_length(decay, @start))
   }
 
-  F64(@velocity) / 127.0 * approach(held, 0.0, F64(now - last_held) / @stage_length(release, @end))
+  approach(held, 0.0, F64(now - last_held) / @stage_length(release, @end))
 }
 
 fn approach(from: F64, to: F64, progress: F64) -> F64 {

@@ -2,7 +2,7 @@
 import overdrive { Knob, Synth }
 import random
 import ../plain/voice { Solo, Turn }
-import ./patches { random_knob, random_rate, random_value }
+import ./patches { random_knob, random_rate, stable_value }
 import ./recording { record }
 
 // On any one sample, at full volume. It's 60 dB under full scale.
@@ -42,12 +42,6 @@ test "a whole note matches the plain version, from its attack to the end of its 
   pairs = both_versions(solo, 1, 14_400)
   expect pairs.any(((_, plain)) => plain.abs() > 0.3)
   expect worst_error(pairs) <= tolerance
-}
-
-// Where the filter oscillates by itself it can be chaotic, and there any rounding grows without
-// limit. So this stays below that, and the next test and the ladder's own cover the rest.
-fn stable_value(knob: Knob, edit rng: random.Rng) -> F64 {
-  random_value(knob, edit rng) * if knob == :resonance { 0.9 / knob.high } else { 1.0 }
 }
 
 test "any voice matches the plain version, with its knobs anywhere and moving" (seed: u64) {

@@ -17,6 +17,12 @@ pub fn random_value(knob: Knob, edit rng: random.Rng) -> F64 {
   }
 }
 
+// Where the filter oscillates by itself it can be chaotic, and there any rounding grows without
+// limit. So this stays below that, and other tests cover the rest.
+pub fn stable_value(knob: Knob, edit rng: random.Rng) -> F64 {
+  random_value(knob, edit rng) * if knob == :resonance { 0.9 / knob.high } else { 1.0 }
+}
+
 fn is_time(knob: Knob) -> Bool {
   knob is :attack | :decay | :release | :filter_attack | :filter_decay | :filter_release
 }
