@@ -8,20 +8,15 @@ import ./allocator { Note }
 import ./envelopes { Envelopes }
 import ./knobs { Panel }
 import ./ladder { Ladders, StageGains }
+import ./mixer { Voices, mix }
 import ./oscillators { Oscillators }
 import ./parts { Parts }
 import ./rows { Row, zeros }
-import ./units { Lane, SampleRate, Time, block_size, voice_count }
+import ./units { BlockSize, Lane, SampleRate, Time, block_size, voice_count }
 
 // A lopsided pulse comes out of the tanh with a steady offset, which the amplifier would turn into
 // a thump. The coupling capacitor blocks what's below this.
 const coupling_hertz = 5.0
-
-// From -1 for left to 1 for right. The voices take turns on each side, moving outward.
-const pans: Row = [
-  -0.125, 0.125, -0.25, 0.25, -0.375, 0.375, -0.5, 0.5,
-  -0.625, 0.625, -0.75, 0.75, -0.875, 0.875, -1.0, 1.0,
-]
 
 pub type Bank {
   pub readonly now: Time = 0,  // How many samples have been rendered.
@@ -35,6 +30,7 @@ pub type Bank {
   key_octaves: Row = zeros,  // Above middle C.
   gain: Row,
   stage_gains: [StageGains; block_size] = [[zeros; 4]; block_size],  // Scratch space for a block.
+  voices: Voices = [zeros; block_size],
 }
 
 pub fn Bank.new(sample_rate: SampleRate, parts: [Parts; voice_count]) -> Bank {
@@ -94,17 +90,16 @@ pub fn Bank.render(edit self, edit panel: Panel, edit left: [F32], edit right: [
   claim never allocates
 
   panel.prepare(@now, left.size)
-  @run_voices(panel, edit left, edit right)
+  @run_voices(panel, left.size)
+  mix(@voices, panel.track(:spread), panel.track(:volume), edit left, edit right)
   @now = Time.of(@now + left.size) else panic("nobody renders 2^56 samples, or 6,000 years")
 }
 
-simd fn Bank.run_voices(edit self, panel: Panel, edit left: [F32], edit right: [F32]) {
-  require left.size <= block_size, right.size == left.size
-
+simd fn Bank.run_voices(edit self, panel: Panel, size: BlockSize) {
   // A filter's Newton steps each wait for the last, and they set the pace. The gains take a long
   // chain of work too, which would add to that wait if it were in the same loop. The rest is short
   // enough to be done while the filters wait.
-  for at in 0..left.size {
+  for at in 0..size {
     brightness = @brightness.tick(panel.control(:filter_sustain, at))
     var cutoff = zeros
     for k in 0..voice_count {
@@ -115,7 +110,7 @@ simd fn Bank.run_voices(edit self, panel: Panel, edit left: [F32], edit right: [
     @stage_gains[at] = @ladders.stage_gains(cutoff)
   }
 
-  for at in 0..left.size {
+  for at in 0..size {
     wave = @oscillators.tick(
       panel.control(:pulse_mix, at),
       panel.control(:pulse_width, at),
@@ -126,25 +121,13 @@ simd fn Bank.run_voices(edit self, panel: Panel, edit left: [F32], edit right: [
     for k in 0..voice_count { input[k] = wave[k] * panel.control(:drive, at) }
     filtered = @ladders.tick(input, @stage_gains[at], panel.control(:resonance, at))
     loudness = @loudness.tick(panel.control(:sustain, at))
-    var voices = zeros, panned = zeros
+    var voices = zeros
     for k in 0..voice_count {
       coupled = filtered[k] - @coupling_charge[k]
       @coupling_charge[k] = coupled.mul_add(@coupling_speed, @coupling_charge[k])
       voices[k] = coupled * (loudness[k] * @gain[k])
-      panned[k] = voices[k] * pans[k]
     }
 
-    middle = total(voices)
-    side = total(panned) * panel.control(:spread, at)
-    left[at] = (middle - side) * panel.control(:volume, at)
-    right[at] = (middle + side) * panel.control(:volume, at)
+    @voices[at] = voices
   }
-}
-
-// Adds the lanes by folding the row in half, which takes four additions and not fifteen.
-inline fn total(row: Row) -> F32 {
-  var eight = [F32(0); 8], four = [F32(0); 4]
-  for k in 0..8 { eight[k] = row[k] + row[k + 8] }
-  for k in 0..4 { four[k] = eight[k] + eight[k + 4] }
-  (four[0] + four[2]) + (four[1] + four[3])
 }

@@ -57,7 +57,7 @@ fn Glide.at(self, now: Int) -> F64 {
 }
 
 // A knob's control on each sample of a block.
-type Track = [F32; block_size]
+pub type Track = [F32; block_size]
 
 pub type Panel {
   sample_rate: SampleRate,
@@ -93,6 +93,8 @@ pub fn Panel.prepare(edit self, now: Time, size: BlockSize) {
     }
   }
 }
+
+pub fn Panel.track(self, knob: Knob) -> read Track { @tracks[Int(knob)] }
 
 // A knob's control on one sample of the block that was prepared last.
 pub inline fn Panel.control(self, knob: Knob, offset: Size) -> F32 {

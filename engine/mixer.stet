@@ -1,0 +1,77 @@
+// Pans the voices and adds them up.
+//
+// Adding across one row wastes most of a vector, so this takes sixteen samples' rows at a time, and
+// folds them into one row that has a sample in each lane.
+import ./knobs { Track }
+import ./rows { Row, zeros }
+import ./units { block_size, voice_count }
+
+// What each voice sounds on each sample of a block.
+pub type Voices = [Row; block_size]
+
+// The voices take turns on each side, moving outward. This is how far out each pair of them is,
+// from 0 for the middle to 1, for two samples.
+const pair_pans: Row = [
+  0.125, 0.25, 0.375, 0.5, 0.625, 0.75, 0.875, 1.0,
+  0.125, 0.25, 0.375, 0.5, 0.625, 0.75, 0.875, 1.0,
+]
+
+pub simd fn mix(voices: Voices, spread: Track, volume: Track, edit left: [F32], edit right: [F32]) {
+  require left.size <= block_size, right.size == left.size
+
+  for group in 0..(left.size + 15) / 16 {
+    at = 16 * group
+    var sums = [zeros; 8], differences = [zeros; 8]
+    for i in 0..8 {
+      (lefts, rights) = deal(voices[at + 2 * i], voices[at + 2 * i + 1])
+      for k in 0..voice_count {
+        sums[i][k] = rights[k] + lefts[k]
+        differences[i][k] = (rights[k] - lefts[k]) * pair_pans[k]
+      }
+    }
+
+    middle = totals(sums)
+    side = totals(differences)
+    var new_left = zeros, new_right = zeros
+    for k in 0..16 {
+      new_left[k] = (-side[k]).mul_add(spread[at + k], middle[k]) * volume[at + k]
+      new_right[k] = side[k].mul_add(spread[at + k], middle[k]) * volume[at + k]
+    }
+
+    if at + 16 <= left.size {
+      for k in 0..16 { left[at + k] = new_left[k] }
+      for k in 0..16 { right[at + k] = new_right[k] }
+    } else {
+      left[at..].copy_from(new_left[..left.size - at])
+      right[at..].copy_from(new_right[..left.size - at])
+    }
+  }
+}
+
+// The even lanes of both rows, and the odd ones.
+inline fn deal(a: Row, b: Row) -> (Row, Row) {
+  var even = zeros, odd = zeros
+  for k in 0..16 {
+    even[k] = if k < 8 { a[2 * k] } else { b[2 * k - 16] }
+  }
+
+  for k in 0..16 {
+    odd[k] = if k < 8 { a[2 * k + 1] } else { b[2 * k - 15] }
+  }
+
+  (even, odd)
+}
+
+// Adds each pair of neighbors, which makes one row out of two.
+inline fn fold(a: Row, b: Row) -> Row {
+  (even, odd) = deal(a, b)
+  var sums = zeros
+  for k in 0..16 { sums[k] = even[k] + odd[k] }
+  sums
+}
+
+// The total of each half of each row.
+inline fn totals(rows: [Row; 8]) -> Row {
+  first = fold(fold(rows[0], rows[1]), fold(rows[2], rows[3]))
+  fold(first, fold(fold(rows[4], rows[5]), fold(rows[6], rows[7])))
+}
