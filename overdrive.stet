@@ -169,7 +169,7 @@ pub fn Synth.render(edit self, edit left: [F32], edit right: [F32], edit steals:
     // A block stops short of the next event, so that event falls on the start of another.
     var size = min(left.size - done, block_size)
     if @agenda.next_at() is some(next) { size = min(size, next - @now()) }
-    @bank.render(edit @panel, edit left[done..done + size], edit right[done..done + size])
+    @bank.render(@panel, edit left[done..done + size], edit right[done..done + size])
     done += size
   }
 }

@@ -6,10 +6,10 @@
 import math { tau }
 import ./allocator { Note }
 import ./envelopes { Envelopes }
-import ./knobs { Panel }
+import ./knobs { Knob, Panel }
 import ./ladder { Ladders, StageGains }
-import ./mixer { Voices, mix }
-import ./oscillators { Oscillators }
+import ./mixer { Mixer }
+import ./oscillators { Oscillators, Waveform }
 import ./parts { Parts }
 import ./rows { Row, zeros }
 import ./units { BlockSize, Lane, SampleRate, Time, block_size, voice_count }
@@ -30,7 +30,8 @@ pub type Bank {
   key_octaves: Row = zeros,  // Above middle C.
   gain: Row,
   stage_gains: [StageGains; block_size] = [[zeros; 4]; block_size],  // Scratch space for a block.
-  voices: Voices = [zeros; block_size],
+  waveform: Waveform = Waveform(),
+  mixer: Mixer = Mixer(),
 }
 
 pub fn Bank.new(sample_rate: SampleRate, parts: [Parts; voice_count]) -> Bank {
@@ -84,43 +85,44 @@ pub fn Bank.release(edit self, lane: Lane, panel: Panel) {
 }
 
 // Renders the next block. Silent voices cost as much as sounding ones.
-pub fn Bank.render(edit self, edit panel: Panel, edit left: [F32], edit right: [F32]) {
+pub fn Bank.render(edit self, panel: Panel, edit left: [F32], edit right: [F32]) {
   require left.size <= block_size, right.size == left.size
   claim @now == old @now + left.size
   claim never allocates
 
-  panel.prepare(@now, left.size)
+  @waveform.prepare(panel, @now, left.size)
   @run_voices(panel, left.size)
-  mix(@voices, panel.track(:spread), panel.track(:volume), edit left, edit right)
+  @mixer.mix(panel, @now, edit left, edit right)
   @now = Time.of(@now + left.size) else panic("nobody renders 2^56 samples, or 6,000 years")
 }
 
 simd fn Bank.run_voices(edit self, panel: Panel, size: BlockSize) {
+  var tracks = [[F32(0); block_size]; 6]
+  for index, knob in [Knob.filter_sustain, :tracking, :cutoff, :sweep, :resonance, :sustain] {
+    panel.record(knob, @now, size, edit tracks[index])
+  }
+
+  @oscillators.begin_block(panel.control(:detune, @now))
+
   // A filter's Newton steps each wait for the last, and they set the pace. The gains take a long
   // chain of work too, which would add to that wait if it were in the same loop. The rest is short
   // enough to be done while the filters wait.
   for at in 0..size {
-    brightness = @brightness.tick(panel.control(:filter_sustain, at))
+    brightness = @brightness.tick(tracks[0][at])
     var cutoff = zeros
     for k in 0..voice_count {
-      tracked = @key_octaves[k].mul_add(panel.control(:tracking, at), panel.control(:cutoff, at))
-      cutoff[k] = brightness[k].mul_add(panel.control(:sweep, at), tracked)
+      tracked = @key_octaves[k].mul_add(tracks[1][at], tracks[2][at])
+      cutoff[k] = brightness[k].mul_add(tracks[3][at], tracked)
     }
 
     @stage_gains[at] = @ladders.stage_gains(cutoff)
   }
 
   for at in 0..size {
-    wave = @oscillators.tick(
-      panel.control(:pulse_mix, at),
-      panel.control(:pulse_width, at),
-      panel.control(:detune, at),
-    )
-
-    var input = zeros
-    for k in 0..voice_count { input[k] = wave[k] * panel.control(:drive, at) }
-    filtered = @ladders.tick(input, @stage_gains[at], panel.control(:resonance, at))
-    loudness = @loudness.tick(panel.control(:sustain, at))
+    if @waveform.is_detuning { @oscillators.detune(@waveform.detunes[at]) }
+    input = @oscillators.tick(@waveform, at)
+    filtered = @ladders.tick(input, @stage_gains[at], tracks[4][at])
+    loudness = @loudness.tick(tracks[5][at])
     var voices = zeros
     for k in 0..voice_count {
       coupled = filtered[k] - @coupling_charge[k]
@@ -128,6 +130,6 @@ simd fn Bank.run_voices(edit self, panel: Panel, size: BlockSize) {
       voices[k] = coupled * (loudness[k] * @gain[k])
     }
 
-    @voices[at] = voices
+    @mixer.voices[at] = voices
   }
 }

@@ -1,6 +1,6 @@
 // The instrument's front panel: what each knob is, and where it stands on each sample.
 import math { pi }
-import ./units { BlockSize, SampleRate, Time, block_size }
+import ./units { BlockSize, SampleRate, Time, block_size, groups_in }
 
 pub table Knob   | low: F64 | high: F64 | initial: F64 {
   pulse_mix      | 0.0      | 1.0       | 0.5  // 0 is all sawtooth, and 1 is all pulse.
@@ -45,30 +45,24 @@ pub fn cutoff_control(hertz: F64, sample_rate: SampleRate) -> F64 {
 }
 
 // A knob's latest movement. Its control depends only on the time, so not on how samples are
-// grouped.
-type Glide { from: F64, to: F64, start: Time, length: Time }
+// grouped. `slope` is its change on each sample.
+type Glide { from: F64, to: F64, slope: F64, start: Time, length: Time }
 
-fn Glide.is_over(self, now: Int) -> Bool { now >= @start + @length }
+fn Glide.is_over(self, now: Time) -> Bool { now >= @start + @length }
 
-fn Glide.at(self, now: Int) -> F64 {
-  require now >= 0
+fn Glide.at(self, now: Time) -> F64 { @after(F64(now - @start)) }
 
-  if @is_over(now) { @to } else { @from + (@to - @from) * (F64(now - @start) / F64(@length)) }
+inline fn Glide.after(self, samples: F64) -> F64 {
+  if samples < F64(@length) { samples.mul_add(@slope, @from) } else { @to }
 }
 
 // A knob's control on each sample of a block.
 pub type Track = [F32; block_size]
 
-pub type Panel {
-  sample_rate: SampleRate,
-  glides: [Glide; knob_count],
-  tracks: [Track; knob_count] = [[0.0; block_size]; knob_count],
-  // A settled knob's whole track holds its final control, so it needs no work until it's turned.
-  is_settled: [Bool; knob_count] = [false; knob_count],
-}
+pub type Panel { sample_rate: SampleRate, glides: [Glide; knob_count] }
 
 pub fn Panel.new(sample_rate: SampleRate) -> Panel {
-  unset = Glide { from: 0.0, to: 0.0, start: 0, length: 0 }
+  unset = Glide { from: 0.0, to: 0.0, slope: 0.0, start: 0, length: 0 }
   var panel = Panel { sample_rate, glides: [unset; knob_count] }
   for knob in Knob.all { panel.turn(knob, knob.initial, 0, 0) }
   panel
@@ -77,30 +71,33 @@ pub fn Panel.new(sample_rate: SampleRate) -> Panel {
 // Moves a knob from wherever it stands now, so that it reaches `value` after `length` samples.
 pub fn Panel.turn(edit self, knob: Knob, value: F64, now: Time, length: Time) {
   edit glide = @glides[Int(knob)]
-  glide = Glide { from: glide.at(now), to: knob.control(value, @sample_rate), start: now, length }
-  @is_settled[Int(knob)] = false
+  (from, to) = (glide.at(now), knob.control(value, @sample_rate))
+  glide = Glide { from, to, slope: (to - from) / F64(max(length, 1)), start: now, length }
 }
 
-// Works out the controls for a block that starts at `now`.
-pub fn Panel.prepare(edit self, now: Time, size: BlockSize) {
-  for index, glide in @glides {
-    if @is_settled[index] { continue }
-    if glide.is_over(now) {
-      @tracks[index].fill(F32(glide.to))
-      @is_settled[index] = true
-    } else {
-      for offset in 0..size { @tracks[index][offset] = F32(glide.at(now + offset)) }
+pub fn Panel.control(self, knob: Knob, now: Time) -> F32 { F32(@glides[Int(knob)].at(now)) }
+
+pub fn Panel.is_moving(self, knob: Knob, now: Time) -> Bool { not @glides[Int(knob)].is_over(now) }
+
+const lane_numbers: [F64; 16] = [
+  0.0, 1.0, 2.0, 3.0, 4.0, 5.0, 6.0, 7.0, 8.0, 9.0, 10.0, 11.0, 12.0, 13.0, 14.0, 15.0,
+]
+
+// Writes a knob's controls for a block that starts at `now`, and perhaps a few more.
+pub inline fn Panel.record(self, knob: Knob, now: Time, size: BlockSize, edit track: Track) {
+  glide = @glides[Int(knob)]
+  if glide.is_over(now) {
+    for group in 0..groups_in(size) {
+      for k in 0..16 { track[16 * group + k] = F32(glide.to) }
+    }
+  } else {
+    for group in 0..groups_in(size) {
+      first = F64(now - glide.start + 16 * group)
+      for k in 0..16 {
+        track[16 * group + k] = F32(glide.after(first + lane_numbers[k]))
+      }
     }
   }
-}
-
-pub fn Panel.track(self, knob: Knob) -> read Track { @tracks[Int(knob)] }
-
-// A knob's control on one sample of the block that was prepared last.
-pub inline fn Panel.control(self, knob: Knob, offset: Size) -> F32 {
-  require offset < block_size
-
-  @tracks[Int(knob)][offset]
 }
 
 // The samples in the envelope stage that a knob sets. Even an instant stage takes one.

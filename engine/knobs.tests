@@ -1,6 +1,8 @@
-fn Panel.controls(edit self, knob: Knob, now: Time, size: BlockSize) -> List<F32> {
-  @prepare(now, size)
-  List.filled_by(size, offset => @control(knob, offset))
+fn Panel.controls(self, knob: Knob, now: Time, size: BlockSize) -> List<F32> {
+  var track = [F32.nan(); block_size]
+  @record(knob, now, size, edit track)
+  expect track[..size] == List.filled_by(size, offset => @control(knob, now + offset))
+  copy track[..size]
 }
 
 test "a knob allows its own range and nothing else" {

@@ -2,12 +2,18 @@
 //
 // Adding across one row wastes most of a vector, so this takes sixteen samples' rows at a time, and
 // folds them into one row that has a sample in each lane.
-import ./knobs { Track }
+import ./knobs { Panel, Track }
 import ./rows { Row, zeros }
-import ./units { block_size, voice_count }
+import ./units { Time, block_size, groups_in, voice_count }
 
-// What each voice sounds on each sample of a block.
-pub type Voices = [Row; block_size]
+// Scratch space for one block.
+pub type Mixer {
+  pub voices: [Row; block_size] = [zeros; block_size],  // What each voice sounds on each sample.
+  spread: Track = [0.0; block_size],
+  volume: Track = [0.0; block_size],
+}
+
+pub fn Mixer.new() -> Mixer { Mixer {} }
 
 // The voices take turns on each side, moving outward. This is how far out each pair of them is,
 // from 0 for the middle to 1, for two samples.
@@ -16,14 +22,17 @@ const pair_pans: Row = [
   0.125, 0.25, 0.375, 0.5, 0.625, 0.75, 0.875, 1.0,
 ]
 
-pub simd fn mix(voices: Voices, spread: Track, volume: Track, edit left: [F32], edit right: [F32]) {
+// Mixes the block that starts at `now`.
+pub simd fn Mixer.mix(edit self, panel: Panel, now: Time, edit left: [F32], edit right: [F32]) {
   require left.size <= block_size, right.size == left.size
 
-  for group in 0..(left.size + 15) / 16 {
+  panel.record(:spread, now, left.size, edit @spread)
+  panel.record(:volume, now, left.size, edit @volume)
+  for group in 0..groups_in(left.size) {
     at = 16 * group
     var sums = [zeros; 8], differences = [zeros; 8]
     for i in 0..8 {
-      (lefts, rights) = deal(voices[at + 2 * i], voices[at + 2 * i + 1])
+      (lefts, rights) = deal(@voices[at + 2 * i], @voices[at + 2 * i + 1])
       for k in 0..voice_count {
         sums[i][k] = rights[k] + lefts[k]
         differences[i][k] = (rights[k] - lefts[k]) * pair_pans[k]
@@ -34,8 +43,8 @@ pub simd fn mix(voices: Voices, spread: Track, volume: Track, edit left: [F32], 
     side = totals(differences)
     var new_left = zeros, new_right = zeros
     for k in 0..16 {
-      new_left[k] = (-side[k]).mul_add(spread[at + k], middle[k]) * volume[at + k]
-      new_right[k] = side[k].mul_add(spread[at + k], middle[k]) * volume[at + k]
+      new_left[k] = (-side[k]).mul_add(@spread[at + k], middle[k]) * @volume[at + k]
+      new_right[k] = side[k].mul_add(@spread[at + k], middle[k]) * @volume[at + k]
     }
 
     if at + 16 <= left.size {

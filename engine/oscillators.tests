@@ -1,10 +1,15 @@
 import math { pi }
 import ./measure { amplitude_at, rate }
 
-fn wave(hertz: F64, pulse_mix: F32, width: F32 = 0.5, detune: F32 = 0.0) -> List<F32> {
-  var oscillators = Oscillators(rate)
+fn wave(hertz: F64, pulse_mix: F64, width: F64 = 0.5, detune: F32 = 0.0) -> List<F32> {
+  var oscillators = Oscillators(rate), panel = Panel(rate), waveform = Waveform()
+  panel.turn(:drive, 1.0, 0, 0)
+  panel.turn(:pulse_mix, pulse_mix, 0, 0)
+  panel.turn(:pulse_width, width, 0, 0)
+  waveform.prepare(panel, 0, 1)
   oscillators.tune(5, hertz, hertz)
-  List.filled_by(4800, _ => oscillators.tick(pulse_mix, width - 0.5, detune)[5])
+  oscillators.begin_block(detune)
+  List.filled_by(4800, _ => oscillators.tick(waveform, 0)[5])
 }
 
 test "a sawtooth has every harmonic, falling as 1/n" {
@@ -14,7 +19,7 @@ test "a sawtooth has every harmonic, falling as 1/n" {
 
 test "a pulse's harmonics follow its width, and it averages 0" {
   width = each(0.05, 0.25, 0.5, 0.95)
-  samples = wave(100.0, 1.0, F32(width))
+  samples = wave(100.0, 1.0, width)
   expect amplitude_at(samples, 0.0) < 0.001
   for n in [1.0, 2.0, 3.0, 4.0] {
     expected = 4.0 / (pi * n) * (pi * n * width).sin().abs()

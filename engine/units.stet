@@ -10,9 +10,13 @@ pub type SampleRate = Int where 32_000 <= it <= 384_000
 pub type Time = Size
 
 // The most samples that are rendered in one go. A longer buffer is cut into blocks.
-pub const block_size = 64
+pub const block_size = 256
 
 pub type BlockSize = Int where 0 <= it <= block_size
+
+// Work that's the same for all the voices is done for sixteen samples at once. This is how many
+// such groups it takes to cover a block.
+pub inline fn groups_in(size: BlockSize) -> Int { (size + 15) / 16 }
 
 // Which of the voices, counted from 0. It's also the voice's lane in a vector.
 pub type Lane = Int where 0 <= it < voice_count
