@@ -10,7 +10,7 @@ must only panic explicitly
 import ./engine/agenda { Agenda, Event, Turn }
 import ./engine/allocator { Allocator }
 import ./engine/bank { Bank }
-import ./engine/knobs { Panel }
+import ./engine/knobs
 import ./engine/parts { pick_parts }
 import ./engine/units { block_size }
 
@@ -60,7 +60,7 @@ Refusal is Shown {
   }
 }
 
-pub type Synth { agenda: Agenda, allocator: Allocator, panel: Panel, bank: Bank, next_id: Int = 0 }
+pub type Synth { agenda: Agenda, allocator: Allocator, bank: Bank, next_id: Int = 0 }
   // Nothing is ever overdue.
   claim every event in @agenda.events() { event.at() >= @bank.now }
   // No note is dropped before its sample comes.
@@ -81,7 +81,6 @@ pub fn Synth.new(sample_rate: SampleRate, seed: u64 = 0, tolerance: Tolerance = 
   Synth {
     agenda: Agenda(),
     allocator: Allocator(),
-    panel: Panel(sample_rate),
     bank: Bank(sample_rate, pick_parts(seed, tolerance)),
   }
 }
@@ -169,7 +168,7 @@ pub fn Synth.render(edit self, edit left: [F32], edit right: [F32], edit steals:
     // A block stops short of the next event, so that event falls on the start of another.
     var size = min(left.size - done, block_size)
     if @agenda.next_at() is some(next) { size = min(size, next - @now()) }
-    @bank.render(@panel, edit left[done..done + size], edit right[done..done + size])
+    @bank.render(edit left[done..done + size], edit right[done..done + size])
     done += size
   }
 }
@@ -187,15 +186,15 @@ fn Synth.apply_due_events(edit self, edit steals: List<Steal>) {
 
     event = @agenda.take_due(now) else break
     match event {
-      :turn(turn) => @panel.turn(turn.knob, turn.value, now, turn.length)
+      :turn(turn) => @bank.turn(turn.knob, turn.value, turn.length)
       :start(note) => {
         (lane, steal) = @allocator.start(note)
         if steal is some(theft) { steals.push(theft) } else { @bank.reset(lane) }
-        @bank.start(lane, note, @panel)
+        @bank.start(lane, note)
       }
       :release(note, _) => {
-        silent_from = now + @panel.stage_length(:release, now)
-        if @allocator.release(note, silent_from) is some(lane) { @bank.release(lane, @panel) }
+        silent_from = now + @bank.panel.stage_length(:release, now)
+        if @allocator.release(note, silent_from) is some(lane) { @bank.release(lane) }
       }
     }
   }

@@ -3,38 +3,34 @@ import ./parts { pick_parts }
 
 fn note_on_key(key: Int) -> Note { Note { id: 0, key, velocity: 127, start: 0 } }
 
-fn Bank.listen(edit self, panel: Panel, blocks: Size) -> (List<F32>, List<F32>) {
+fn Bank.listen(edit self, blocks: Size) -> (List<F32>, List<F32>) {
   var left = List.filled(blocks * 64, F32(0)), right = copy left
-  for at in 0..left.size by 64 {
-    @render(panel, edit left[at..at + 64], edit right[at..at + 64])
-  }
+  for at in 0..left.size by 64 { @render(edit left[at..at + 64], edit right[at..at + 64]) }
 
   (left, right)
 }
 
 test "voices that have no note are silent" {
   var bank = Bank(rate, pick_parts(1, 0.2))
-  panel = Panel(rate)
-  (left, right) = bank.listen(panel, 2)
+  (left, right) = bank.listen(2)
   expect (left + right).all(sample => sample == 0.0)
 }
 
 test "key 69 sounds at 440 Hz" {
   var bank = Bank(rate, pick_parts(1, 0.0))
-  panel = Panel(rate)
-  bank.start(3, note_on_key(69), panel)
-  (left, _) = bank.listen(panel, 75)
+  bank.start(3, note_on_key(69))
+  (left, _) = bank.listen(75)
   expect [220.0, 415.0, 466.0].all(other => {
     amplitude_at(left, 440.0) > 5.0 * amplitude_at(left, other)
   })
 }
 
 test "at full spread, the last two voices are hard left and hard right" {
-  var bank = Bank(rate, pick_parts(1, 0.02)), panel = Panel(rate)
-  panel.turn(:spread, 1.0, 0, 0)
+  var bank = Bank(rate, pick_parts(1, 0.02))
+  bank.turn(:spread, 1.0, 0)
   lane = each(14, 15)
-  bank.start(lane, note_on_key(60), panel)
-  (left, right) = bank.listen(panel, 2)
+  bank.start(lane, note_on_key(60))
+  (left, right) = bank.listen(2)
   expect left.all(sample => sample == 0.0) == (lane == 15)
   expect right.all(sample => sample == 0.0) == (lane == 14)
 }
@@ -42,10 +38,10 @@ test "at full spread, the last two voices are hard left and hard right" {
 test "two voices sound alike only if their parts are perfect" {
   tolerance = each(0.0, 0.02)
   sounds = [0, 9].map(lane => {
-    var bank = Bank(rate, pick_parts(1, tolerance)), panel = Panel(rate)
-    panel.turn(:spread, 0.0, 0, 0)
-    bank.start(lane, note_on_key(60), panel)
-    bank.listen(panel, 4)
+    var bank = Bank(rate, pick_parts(1, tolerance))
+    bank.turn(:spread, 0.0, 0)
+    bank.start(lane, note_on_key(60))
+    bank.listen(4)
   })
 
   expect (sounds[0] == sounds[1]) == (tolerance == 0.0)
@@ -53,11 +49,10 @@ test "two voices sound alike only if their parts are perfect" {
 
 test "a voice that's reset has no memory of its last note" {
   var used = Bank(rate, pick_parts(1, 0.02)), fresh = copy used
-  panel = Panel(rate)
-  used.start(2, note_on_key(30), panel)
-  _ = used.listen(panel, 3)
+  used.start(2, note_on_key(30))
+  _ = used.listen(3)
   used.reset(2)
-  used.start(2, Note { ..note_on_key(60), start: used.now }, panel)
-  fresh.start(2, note_on_key(60), panel)
-  expect used.listen(panel, 3) == fresh.listen(panel, 3)
+  used.start(2, Note { ..note_on_key(60), start: used.now })
+  fresh.start(2, note_on_key(60))
+  expect used.listen(3) == fresh.listen(3)
 }

@@ -40,12 +40,11 @@ fn Envelopes.approach(edit self, lane: Lane, goal: F32, length: Time) {
 // Makes the next attack start from 0.
 pub fn Envelopes.discharge(edit self, lane: Lane) { @level[lane] = 0.0 }
 
-// The next level of every voice. `sustain` is a fraction of the peak.
-pub inline fn Envelopes.tick(edit self, sustain: F32) -> Row {
+// Every voice's level, `time` samples after the next one. `sustain` is a fraction of the peak.
+pub inline fn Envelopes.level_at(self, time: F32, sustain: F32) -> Row {
   var level = zeros
   for k in 0..voice_count {
-    remaining = at_least(@remaining[k] - 1.0, 0.0)
-    @remaining[k] = remaining
+    remaining = at_least(@remaining[k] - (time + 1.0), 0.0)
 
     // Each falls from 1 to 0 during its own stage.
     approach = at_least(remaining - @decay_length[k], 0.0) * @approach_rate[k]
@@ -54,6 +53,39 @@ pub inline fn Envelopes.tick(edit self, sustain: F32) -> Row {
     level[k] = (approach * approach).mul_add(approach * @gap[k], decayed * @goal[k])
   }
 
-  @level = level
   level
+}
+
+// Moves on by some samples. `sustain` is as it was on the last of them.
+pub inline fn Envelopes.advance(edit self, samples: Size, sustain: F32) {
+  @level = @level_at(F32(samples - 1), sustain)
+  for k in 0..voice_count { @remaining[k] = at_least(@remaining[k] - F32(samples), 0.0) }
+}
+
+// Whether a voice is held, or has some of its tail still to come.
+pub inline fn Envelopes.is_open(self, lane: Lane) -> Bool { @goal[lane] + @remaining[lane] > 0.0 }
+
+// The stage that the next sample is in. An envelope that has come to rest has a rate of 0.
+pub data Stage {
+  left: F32,    // How many samples come before the one on which it arrives.
+  rate: F32,    // 1 / its length.
+  height: F32,  // At least how far it moves in all.
+  speed: F32,   // At least how far it moves on any sample from now on.
+}
+
+pub inline fn Envelopes.stage(self, lane: Lane) -> Stage {
+  remaining = @remaining[lane] - 1.0
+  approach_left = remaining - @decay_length[lane]
+  is_approaching = approach_left > 0.0
+  left = if is_approaching { approach_left } else { remaining }
+  rate = if is_approaching { @approach_rate[lane] } else { @decay_rate[lane] }
+  height = if is_approaching { @gap[lane].abs() } else { @goal[lane] }
+  is_moving = remaining > 0.0
+  share = at_least(left, 0.0) * rate
+  Stage {
+    left: if is_moving { left } else { F32.max_value() },
+    rate: if is_moving { rate } else { 0.0 },
+    height,
+    speed: 3.0 * height * rate * (share * share),
+  }
 }

@@ -1,5 +1,7 @@
 fn Envelopes.levels(edit self, count: Size, sustain: F32 = 0.5) -> List<F32> {
-  List.filled_by(count, _ => @tick(sustain)[7])
+  levels = List.filled_by(count, time => @level_at(F32(time), sustain)[7])
+  @advance(count, sustain)
+  levels
 }
 
 test "each stage arrives on its last sample" {

@@ -79,6 +79,21 @@ pub fn Panel.control(self, knob: Knob, now: Time) -> F32 { F32(@glides[Int(knob)
 
 pub fn Panel.is_moving(self, knob: Knob, now: Time) -> Bool { not @glides[Int(knob)].is_over(now) }
 
+// A knob's course from some sample on. It's straight for `length` samples.
+pub data Line { start: F32, slope: F32, length: Size }
+
+pub inline fn Line.at(self, time: F32) -> F32 { @slope.mul_add(time, @start) }
+
+pub inline fn Panel.line(self, knob: Knob, now: Time) -> Line {
+  glide = @glides[Int(knob)]
+  if glide.is_over(now) {
+    return Line { start: F32(glide.to), slope: 0.0, length: 1 << 56 }
+  }
+
+  length = Size.of(glide.start + glide.length - now) else panic("a glide starts when it's turned")
+  Line { start: F32(glide.at(now)), slope: F32(glide.slope), length }
+}
+
 const lane_numbers: [F64; 16] = [
   0.0, 1.0, 2.0, 3.0, 4.0, 5.0, 6.0, 7.0, 8.0, 9.0, 10.0, 11.0, 12.0, 13.0, 14.0, 15.0,
 ]

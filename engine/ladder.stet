@@ -15,13 +15,13 @@ const stage_count = 4
 // The envelope and the key can push a cutoff far past its knob's range. It stops at 10 Hz, and at
 // 0.45 of the sample rate, since a stage's gain has no limit as it nears a half.
 const lowest_hertz = 10.0
-const highest_cutoff = F32((0.45 * pi).log2())
+pub const highest_cutoff = F32((0.45 * pi).log2())
 
 // How far each stage's output moves toward its input on one sample, from 0 to under 1.
 pub type StageGains = [Row; stage_count]
 
 pub type Ladders {
-  lowest_cutoff: F32,
+  pub readonly lowest_cutoff: F32,
   stage_speeds: [Row; stage_count] = [[1.0; voice_count]; stage_count],
   feedback: Row = [4.0; voice_count],  // The gain around the loop, when the resonance is 1.
   charges: [Row; stage_count] = [zeros; stage_count],

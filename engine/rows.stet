@@ -15,6 +15,14 @@ pub inline fn at_least(x: F32, limit: F32) -> F32 {
   if x > limit { x } else { limit }
 }
 
+// The greatest of the lanes, found by folding the row in half four times.
+pub inline fn greatest(row: Row) -> F32 {
+  var eight = [F32(0); 8], four = [F32(0); 4]
+  for k in 0..8 { eight[k] = at_least(row[k], row[k + 8]) }
+  for k in 0..4 { four[k] = at_least(eight[k], eight[k + 4]) }
+  at_least(at_least(four[0], four[2]), at_least(four[1], four[3]))
+}
+
 // 2 to the power x, for x from -100 to 100, to within 3 parts in 10 million.
 pub inline fn exp2(x: F32) -> F32 {
   whole = x.round_half_even()

@@ -1,0 +1,135 @@
+// What moves each voice's cutoff and loudness: its key, its two envelopes, and the knobs. This
+// gives their exact values at any time, and says how long they'll stay smooth enough to
+// interpolate.
+import ./allocator { Note }
+import ./curves { Span, longest_span, span_reach }
+import ./envelopes { Envelopes }
+import ./knobs { Knob, Line, Panel }
+import ./ladder { highest_cutoff }
+import ./rows { Row, at_least, at_most, greatest, zeros }
+import ./units { Lane, Time, voice_count }
+
+// Where the knobs that matter here are heading, from some sample on.
+pub type Course {
+  cutoff: Line,
+  pub readonly resonance: Line,
+  sweep: Line,
+  tracking: Line,
+  filter_sustain: Line,
+  sustain: Line,
+}
+
+// Whether turning this knob changes the course.
+pub fn follows(knob: Knob) -> Bool {
+  knob is :cutoff | :resonance | :sweep | :tracking | :filter_sustain | :sustain
+}
+
+pub inline fn Course.new(panel: Panel, now: Time) -> Course {
+  Course {
+    cutoff: panel.line(:cutoff, now),
+    resonance: panel.line(:resonance, now),
+    sweep: panel.line(:sweep, now),
+    tracking: panel.line(:tracking, now),
+    filter_sustain: panel.line(:filter_sustain, now),
+    sustain: panel.line(:sustain, now),
+  }
+}
+
+// How many samples all of it stays straight for.
+inline fn Course.length(self) -> Size {
+  filter = min(min(@cutoff.length, @resonance.length), min(@sweep.length, @tracking.length))
+  min(filter, min(@filter_sustain.length, @sustain.length))
+}
+
+pub type Modulation {
+  lowest_cutoff: F32,
+  brightness: Envelopes = Envelopes(),
+  loudness: Envelopes = Envelopes(),
+  key_octaves: Row = zeros,  // Above middle C.
+}
+
+pub fn Modulation.new(lowest_cutoff: F32) -> Modulation { Modulation { lowest_cutoff } }
+
+pub fn Modulation.discharge(edit self, lane: Lane) {
+  @brightness.discharge(lane)
+  @loudness.discharge(lane)
+}
+
+pub fn Modulation.start(edit self, lane: Lane, note: Note, panel: Panel) {
+  (now, peak) = (note.start, F32(note.velocity) / 127.0)
+  @key_octaves[lane] = F32(note.key - 60) / 12.0
+  @loudness.start(lane, peak, panel.stage_length(:attack, now), panel.stage_length(:decay, now))
+  filter_attack = panel.stage_length(:filter_attack, now)
+  @brightness.start(lane, peak, filter_attack, panel.stage_length(:filter_decay, now))
+}
+
+pub fn Modulation.release(edit self, lane: Lane, panel: Panel, now: Time) {
+  @loudness.release(lane, panel.stage_length(:release, now))
+  @brightness.release(lane, panel.stage_length(:filter_release, now))
+}
+
+// Moves on by some samples, of which `last` was the last.
+pub inline fn Modulation.advance(edit self, samples: Size, panel: Panel, last: Time) {
+  @brightness.advance(samples, panel.control(:filter_sustain, last))
+  @loudness.advance(samples, panel.control(:sustain, last))
+}
+
+// Here and below, a time is in samples after the next one, which is where the course starts.
+pub inline fn Modulation.loudness_at(self, course: Course, time: F32) -> Row {
+  @loudness.level_at(time, course.sustain.at(time))
+}
+
+// Nobody hears a silent voice, and it starts afresh. So its filter is held shut, where it asks
+// nothing of the others.
+pub inline fn Modulation.cutoff_at(self, course: Course, time: F32) -> Row {
+  brightness = @brightness.level_at(time, course.filter_sustain.at(time))
+  var cutoff = zeros
+  for k in 0..voice_count {
+    tracked = @key_octaves[k].mul_add(course.tracking.at(time), course.cutoff.at(time))
+    swept = brightness[k].mul_add(course.sweep.at(time), tracked)
+    cutoff[k] = if @loudness.is_open(k) { swept } else { -100.0 }
+  }
+
+  cutoff
+}
+
+const ln_2: F32 = 0.6931472
+
+// The longest span, from the next sample, over which every sounding voice can be interpolated. It
+// stops at any corner: the end of a glide or of an envelope's stage, or a cutoff reaching its stop.
+pub inline fn Modulation.next_span(self, course: Course) -> Span {
+  straight = min(course.length(), longest_span)
+  sweep = at_least(course.sweep.start.abs(), course.sweep.at(F32(straight)).abs())
+
+  // In octaves a sample, apart from what depends on the voice.
+  drift =
+    course.cutoff.slope.abs() + course.sweep.slope.abs() + sweep * course.filter_sustain.slope.abs()
+
+  cutoff = @cutoff_at(course, 0.0)
+  var paces = zeros, corners = zeros
+  for k in 0..voice_count {
+    (bright, loud) = (@brightness.stage(k), @loudness.stage(k))
+    octaves = drift + (@key_octaves[k] * course.tracking.slope).abs() + sweep * bright.speed
+
+    // The filter's settings bend more sharply as its cutoff nears half the sample rate.
+    sharpness = 1.0 + 2.0 * at_least(cutoff[k] + 1.5, 0.0)
+    bending = bright.rate * (1.5 + 0.4 * ln_2 * sharpness * sweep * bright.height)
+    sweeping = ln_2 * sharpness * octaves + bending
+
+    // This is negative if the cutoff is held at a stop. The small addition lets it ever get there.
+    room = at_most(cutoff[k] - @lowest_cutoff, highest_cutoff - cutoff[k])
+    nearing = span_reach * octaves / (room.abs() + 1e-5)
+    filter = at_least(if room > 0.0 { sweeping } else { 0.0 }, nearing)
+    amplifier = 2.0 * loud.rate + course.sustain.slope.abs()
+    is_open = @loudness.is_open(k)
+    paces[k] = if is_open {
+      at_least(filter + course.resonance.slope.abs(), amplifier)
+    } else {
+      0.0
+    }
+
+    corners[k] = if is_open { -at_most(bright.left, loud.left) } else { -F32(longest_span) }
+  }
+
+  Span(greatest(paces), min(straight, (-greatest(corners)).to_int_clamped(1, longest_span)))
+}
