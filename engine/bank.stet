@@ -7,20 +7,53 @@ import math { tau }
 import ./allocator { Note }
 import ./curves { Curves, Span, step }
 import ./knobs { Knob, Panel }
-import ./ladder { Ladders }
+import ./ladder { Charges, Ladders, Position, Tuning }
 import ./mixer { Mixer }
 import ./modulation { Modulation }
+import ./newton { Solver }
 import ./oscillators { Oscillators, Waveform }
 import ./parts { Parts }
-import ./rows { Row, zeros }
+import ./rows { Row, at_least, greatest, zeros }
 import ./units { BlockSize, Lane, SampleRate, Time, block_size, voice_count }
 
 // A lopsided pulse comes out of the tanh with a steady offset, which the amplifier would turn into
 // a thump. The coupling capacitor blocks what's below this.
 const coupling_hertz = 5.0
 
-// The four stages' gains, and then the amplifier's.
-const setting_count = 5
+// The filters' tuning and the amplifiers' gain, as plain rows that can be interpolated.
+const setting_count = 12
+
+type Settings = [Row; setting_count]
+
+inline fn pack(tuning: Tuning, amplifier: Row) -> Settings {
+  (gains, weights) = (tuning.gains, tuning.late_weights)
+  [
+    gains[0],
+    gains[1],
+    gains[2],
+    gains[3],
+    tuning.loop_gain,
+    tuning.echo,
+    tuning.late_echo,
+    weights[0],
+    weights[1],
+    weights[2],
+    weights[3],
+    amplifier,
+  ]
+}
+
+inline fn unpack(rows: Settings) -> (Tuning, Row) {
+  tuning = Tuning {
+    gains: [rows[0], rows[1], rows[2], rows[3]],
+    loop_gain: rows[4],
+    echo: rows[5],
+    late_echo: rows[6],
+    late_weights: [rows[7], rows[8], rows[9], rows[10]],
+  }
+
+  (tuning, rows[11])
+}
 
 pub type Bank {
   pub readonly now: Time = 0,  // How many samples have been rendered.
@@ -28,6 +61,7 @@ pub type Bank {
   pub readonly panel: Panel,
   oscillators: Oscillators,
   ladders: Ladders,
+  charges: Charges = Charges(),
   coupling_speed: F32,
   coupling_charge: Row = zeros,
   modulation: Modulation,
@@ -36,7 +70,8 @@ pub type Bank {
   // The plan for the present span, and how far it has got.
   span: Span = Span.empty(),
   curves: Curves<setting_count> = Curves.flat(),
-  settings: [Row; setting_count] = [zeros; setting_count],
+  settings: Settings = [zeros; setting_count],
+  solver: Solver = :four_steps,
   waveform: Waveform = Waveform(),
   mixer: Mixer = Mixer(),
 }
@@ -70,7 +105,7 @@ pub fn Bank.turn(edit self, knob: Knob, value: F64, length: Time) {
 // Clears what earlier notes left in a voice. That would click if the voice were still sounding.
 pub fn Bank.reset(edit self, lane: Lane) {
   @oscillators.rewind(lane)
-  @ladders.discharge(lane)
+  @charges.discharge(lane)
   @coupling_charge[lane] = 0.0
   @modulation.discharge(lane)
   @span = Span.empty()
@@ -120,36 +155,83 @@ pub fn Bank.render(edit self, edit left: [F32], edit right: [F32]) {
 simd fn Bank.plan(edit self, now: Time) {
   course = modulation.Course(@panel, now)
   @span = @modulation.next_span(course)
-  var points = [[zeros; setting_count]; 3]
+  times = @span.times()
+  var exact_gains = [[zeros; 4]; 3]
   for i in 0..3 {
-    time = @span.times()[i]
-    gains = @ladders.stage_gains(@modulation.cutoff_at(course, time))
-    for stage in 0..4 { points[i][stage] = gains[stage] }
-    loudness = @modulation.loudness_at(course, time)
-    for k in 0..voice_count { points[i][4][k] = loudness[k] * @gain[k] }
+    exact_gains[i] = @ladders.stage_gains(@modulation.cutoff_at(course, times[i]))
+  }
+
+  gains = Curves.through(exact_gains, @span)
+
+  var points = [[zeros; setting_count]; 3], demand = zeros
+  for i in 0..3 {
+    time = times[i]
+    first = Position { gains: exact_gains[i], resonance: course.resonance.at(time) }
+    second = Position { gains: gains.at(time + 1.0), resonance: course.resonance.at(time + 1.0) }
+    third = Position { gains: gains.at(time + 2.0), resonance: course.resonance.at(time + 2.0) }
+    if i == 0 { @charges.forecast(@ladders, first, second) }
+    tuning = @ladders.tuning([first, second, third])
+    var amplifier = @modulation.loudness_at(course, time)
+    for k in 0..voice_count {
+      amplifier[k] *= @gain[k]
+      demand[k] = at_least(demand[k], tuning.demand(k))
+    }
+
+    points[i] = pack(tuning, amplifier)
   }
 
   @curves = Curves.through(points, @span)
+  @solver = Solver.for_gain(greatest(demand))
 }
 
-// Runs the voices for part of a block, all in one span.
+// Runs the voices for part of a block, all in one span. Each case gets a loop of its own.
 simd fn Bank.run_voices(edit self, from: BlockSize, to: BlockSize) {
   require from < to
 
-  var settings = @settings, at = from
-  @oscillators.begin_block(@panel.control(:detune, @now + from))
+  match (@solver, @waveform.is_detuning) {
+    (:overlapped, false) => @run_with(:overlapped, false, from, to)
+    (:two_steps, false) => @run_with(:two_steps, false, from, to)
+    (:three_steps, false) => @run_with(:three_steps, false, from, to)
+    (:four_steps, false) => @run_with(:four_steps, false, from, to)
+    (:overlapped, true) => @run_with(:overlapped, true, from, to)
+    (:two_steps, true) => @run_with(:two_steps, true, from, to)
+    (:three_steps, true) => @run_with(:three_steps, true, from, to)
+    (:four_steps, true) => @run_with(:four_steps, true, from, to)
+  }
+
+  @modulation.advance(to - from, @panel, @now + to - 1)
+}
+
+inline fn Bank.run_with(
+  edit self,
+  solver: Solver,
+  is_detuning: Bool,
+  from: BlockSize,
+  to: BlockSize,
+) {
+  require from < to
+
+  // These copies stay in registers.
+  var settings = copy @settings, charges = copy @charges, oscillators = copy @oscillators
+  var coupling_charge = copy @coupling_charge, at = from
+  oscillators.begin_block(@panel.control(:detune, @now + from))
+  var input = oscillators.tick(@waveform, from)
   while at < to {
     (count, slopes) = @span.walk(to - at, @curves, edit settings)
     for _ in 0..count {
-      if @waveform.is_detuning { @oscillators.detune(@waveform.detunes[at]) }
-      input = @oscillators.tick(@waveform, at)
-      gains = [settings[0], settings[1], settings[2], settings[3]]
-      filtered = @ladders.tick(input, gains, @panel.control(:resonance, @now + at))
+      (tuning, amplifier) = unpack(settings)
+      tangent = charges.begin(input, tuning, solver)
+      if at + 1 < to {
+        if is_detuning { oscillators.detune(@waveform.detunes[at + 1]) }
+        input = oscillators.tick(@waveform, at + 1)
+      }
+
+      filtered = charges.finish(tangent, tuning)
       var voices = zeros
       for k in 0..voice_count {
-        coupled = filtered[k] - @coupling_charge[k]
-        @coupling_charge[k] = coupled.mul_add(@coupling_speed, @coupling_charge[k])
-        voices[k] = coupled * settings[4][k]
+        coupled = filtered[k] - coupling_charge[k]
+        coupling_charge[k] = coupled.mul_add(@coupling_speed, coupling_charge[k])
+        voices[k] = coupled * amplifier[k]
       }
 
       @mixer.voices[at] = voices
@@ -158,6 +240,6 @@ simd fn Bank.run_voices(edit self, from: BlockSize, to: BlockSize) {
     }
   }
 
-  @settings = settings
-  @modulation.advance(to - from, @panel, @now + to - 1)
+  (@settings, @charges, @oscillators) = (settings, charges, oscillators)
+  @coupling_charge = coupling_charge
 }

@@ -5,9 +5,14 @@
 //
 // The stages are integrated by the trapezoidal rule, and the feedback has no delay in it, so each
 // sample's output depends on itself. Newton's method solves that equation.
+//
+// The stages are linear, so what they'll feed back is a weighted sum of their charges and of what
+// has entered them since. Taking that sum two samples ahead gives the same feedback as running the
+// stages would, but a sample's Newton steps no longer wait for the stages to pass on the last one.
 import math { pi }
 import ./knobs { cutoff_control }
-import ./rows { Row, at_least, at_most, exp2, tan_fraction, tanh_fraction, tanh_limit, zeros }
+import ./newton { Solver, Tangent }
+import ./rows { Row, at_least, at_most, exp2, tan_fraction, zeros }
 import ./units { Lane, SampleRate, voice_count }
 
 const stage_count = 4
@@ -24,7 +29,6 @@ pub type Ladders {
   pub readonly lowest_cutoff: F32,
   stage_speeds: [Row; stage_count] = [[1.0; voice_count]; stage_count],
   feedback: Row = [4.0; voice_count],  // The gain around the loop, when the resonance is 1.
-  charges: [Row; stage_count] = [zeros; stage_count],
 }
 
 pub fn Ladders.new(sample_rate: SampleRate) -> Ladders {
@@ -35,46 +39,6 @@ pub fn Ladders.new(sample_rate: SampleRate) -> Ladders {
 pub fn Ladders.fit(edit self, lane: Lane, capacitors: [F64; stage_count], feedback: F64) {
   for stage, capacitor in capacitors { @stage_speeds[stage][lane] = F32(1.0 / capacitor) }
   @feedback[lane] = F32(4.0 * feedback)
-}
-
-pub fn Ladders.discharge(edit self, lane: Lane) {
-  for edit charge in @charges { charge[lane] = 0.0 }
-}
-
-// Filters one sample of every voice.
-pub inline fn Ladders.tick(edit self, input: Row, gains: StageGains, resonance: F32) -> Row {
-  // The stages are linear, so if u enters the first, each one's output is slope × u + offset.
-  var slopes = [zeros; stage_count], offsets = [zeros; stage_count]
-  for k in 0..voice_count {
-    slopes[0][k] = gains[0][k]
-    offsets[0][k] = (1.0 - gains[0][k]) * @charges[0][k]
-  }
-
-  for stage in 1..stage_count {
-    for k in 0..voice_count {
-      gain = gains[stage][k]
-      slopes[stage][k] = gain * slopes[stage - 1][k]
-      offsets[stage][k] = gain.mul_add(offsets[stage - 1][k], (1.0 - gain) * @charges[stage][k])
-    }
-  }
-
-  var push = zeros, loop_gain = zeros
-  for k in 0..voice_count {
-    feedback = resonance * @feedback[k]
-    push[k] = (-feedback).mul_add(offsets[3][k], input[k])
-    loop_gain[k] = feedback * slopes[3][k]
-  }
-
-  saturated = solve_feedback(push, loop_gain)
-  var output = zeros
-  for stage in 0..stage_count {
-    for k in 0..voice_count {
-      output[k] = slopes[stage][k].mul_add(saturated[k], offsets[stage][k])
-      @charges[stage][k] = output[k].mul_add(2.0, -@charges[stage][k])
-    }
-  }
-
-  output
 }
 
 // A cutoff is in the form that `cutoff_control` gives.
@@ -96,36 +60,136 @@ pub inline fn Ladders.stage_gains(self, cutoff: Row) -> StageGains {
   gains
 }
 
-// Three steps reach the precision of an F32 at the highest loop gain that the knobs allow.
-const newton_steps = 3
+// What something adds to a sample's push: a weight for each stage's charge, and one for the input.
+type Weights { charges: [Row; stage_count], input: Row }
 
-// Finds the u for which u = tanh(push − loop_gain × u).
-//
-// The equation is odd, so it's solved for a positive push. There tanh is concave, and Newton's
-// method can't overshoot or cycle as long as it starts below the answer. Every lane can therefore
-// take the same steps, with no test for convergence.
-inline fn solve_feedback(push: Row, loop_gain: Row) -> Row {
-  // v is what goes into the tanh. tanh(v) is under both v and 1, and each gives a v that's too low.
-  // A push that would take v past `tanh_limit` gives the same u as one that just reaches it, so
-  // limiting the push once saves limiting v at each step.
-  var size = zeros, v = zeros, u = zeros
-  for k in 0..voice_count {
-    size[k] = at_most(push[k].abs(), loop_gain[k] + tanh_limit)
-    v[k] = at_least(size[k] * (1.0 / (1.0 + loop_gain[k])), size[k] - loop_gain[k])
-  }
-
-  for _ in 0..newton_steps {
+// The weights of a sample's own charges and input.
+inline fn Ladders.weights(self, gains: StageGains, resonance: F32) -> Weights {
+  var charges = [zeros; stage_count], carried = zeros
+  for k in 0..voice_count { carried[k] = -resonance * @feedback[k] }
+  for stage in reverse 0..stage_count {
     for k in 0..voice_count {
-      // This puts the tangent at v in place of tanh, and solves for u. With t = tanh(v), that's
-      // (t + (1 − t²)(size − v)) / (1 + (1 − t²) loop_gain), here with just one division.
-      (above, below) = tanh_fraction(v[k])
-      one = below * below
-      slope = (-above).mul_add(above, one)
-      u[k] = slope.mul_add(size[k] - v[k], above * below) / slope.mul_add(loop_gain[k], one)
-      v[k] = (-loop_gain[k]).mul_add(u[k], size[k])
+      charges[stage][k] = (-gains[stage][k]).mul_add(carried[k], carried[k])
+      carried[k] *= gains[stage][k]
     }
   }
 
-  for k in 0..voice_count { u[k] = u[k].copysign(push[k]) }
-  u
+  Weights { charges, input: carried }
+}
+
+// The weights, in that same push, of the charges and input of one sample earlier.
+inline fn Weights.earlier(self, gains: StageGains) -> Weights {
+  var charges = [zeros; stage_count], carried = zeros
+  for stage in reverse 0..stage_count {
+    for k in 0..voice_count {
+      output = @charges[stage][k].mul_add(2.0, carried[k])
+      carried[k] = gains[stage][k] * output
+      charges[stage][k] = (output - @charges[stage][k]) - carried[k]
+    }
+  }
+
+  Weights { charges, input: carried }
+}
+
+inline fn weigh(weights: [Row; stage_count], charges: [Row; stage_count]) -> Row {
+  var sum = zeros
+  for k in 0..voice_count { sum[k] = weights[0][k] * charges[0][k] }
+  for stage in 1..stage_count {
+    for k in 0..voice_count {
+      sum[k] = weights[stage][k].mul_add(charges[stage][k], sum[k])
+    }
+  }
+
+  sum
+}
+
+// The cutoffs and the resonance on one sample.
+pub data Position { gains: StageGains, resonance: F32 }
+
+// All that the filters need to know on one sample.
+pub data Tuning {
+  gains: StageGains,
+  loop_gain: Row,
+  echo: Row,                         // The weight of this sample's input in the next one's push.
+  late_echo: Row,                    // And in the push after that.
+  late_weights: [Row; stage_count],  // The weights of this sample's charges in that push too.
+}
+
+// The loop gain to choose a solver by. The solvers count on an echo of at most 8 times that, as it
+// always is while the knobs are steady.
+pub inline fn Tuning.demand(self, lane: Lane) -> F32 {
+  at_least(@loop_gain[lane], 0.125 * @echo[lane].abs())
+}
+
+// The positions are this sample's and the next two's.
+pub inline fn Ladders.tuning(self, positions: [Position; 3]) -> Tuning {
+  [first, second, third] = positions
+  own = @weights(first.gains, first.resonance).input
+  next = @weights(second.gains, second.resonance).earlier(first.gains)
+  late = @weights(third.gains, third.resonance).earlier(second.gains).earlier(first.gains)
+  var loop_gain = zeros
+  for k in 0..voice_count { loop_gain[k] = -own[k] }
+  Tuning {
+    gains: first.gains,
+    loop_gain,
+    echo: next.input,
+    late_echo: late.input,
+    late_weights: late.charges,
+  }
+}
+
+// What the filters carry from one sample to the next.
+pub type Charges {
+  stages: [Row; stage_count] = [zeros; stage_count],
+
+  // What they'll add to the next sample's push, in the two parts that a solver takes.
+  expected: Row = zeros,
+  surprise: Row = zeros,
+
+  // What they'll add to the push after that, apart from the next sample's echo.
+  later: Row = zeros,
+}
+
+pub fn Charges.new() -> Charges { Charges {} }
+
+// Call `forecast` before the next sample.
+pub fn Charges.discharge(edit self, lane: Lane) {
+  for edit charge in @stages { charge[lane] = 0.0 }
+}
+
+// Works out the next two pushes afresh, for when those samples' positions aren't as foreseen.
+pub inline fn Charges.forecast(edit self, ladders: Ladders, first: Position, second: Position) {
+  @expected = weigh(ladders.weights(first.gains, first.resonance).charges, @stages)
+  @surprise = zeros
+  next = ladders.weights(second.gains, second.resonance).earlier(first.gains)
+  @later = weigh(next.charges, @stages)
+}
+
+// Starts to filter one sample of every voice. The caller can do other work before it calls
+// `finish`.
+pub inline fn Charges.begin(self, input: Row, tuning: Tuning, solver: Solver) -> Tangent {
+  var expected = zeros
+  for k in 0..voice_count { expected[k] = input[k] + @expected[k] }
+  solver.begin(expected, @surprise, tuning.loop_gain)
+}
+
+// Returns the filters' output.
+pub inline fn Charges.finish(edit self, tangent: Tangent, tuning: Tuning) -> Row {
+  late = weigh(tuning.late_weights, @stages)
+  var signal = tangent.finish(tuning.loop_gain)
+  for k in 0..voice_count {
+    @expected[k] = tuning.echo[k].mul_add(tangent.rough[k], @later[k])
+    @surprise[k] = tuning.echo[k] * (signal[k] - tangent.rough[k])
+    @later[k] = tuning.late_echo[k].mul_add(signal[k], late[k])
+  }
+
+  for stage in 0..stage_count {
+    for k in 0..voice_count {
+      (gain, charge) = (tuning.gains[stage][k], @stages[stage][k])
+      signal[k] = gain.mul_add(signal[k], (-gain).mul_add(charge, charge))
+      @stages[stage][k] = signal[k].mul_add(2.0, -charge)
+    }
+  }
+
+  signal
 }

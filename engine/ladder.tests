@@ -3,16 +3,27 @@ import random
 import ../plain/ladder as plain
 import ./measure { amplitude_at, rate }
 
-fn Ladders.tick_all(edit self, input: F64, hertz: F64, resonance: F64) -> Row {
+fn Ladders.position(self, hertz: F64, resonance: F64) -> Position {
   cutoff = F32(cutoff_control(hertz, rate))
-  @tick([F32(input); voice_count], @stage_gains([cutoff; voice_count]), F32(resonance))
+  Position { gains: @stage_gains([cutoff; voice_count]), resonance: F32(resonance) }
+}
+
+fn Charges.tick(edit self, input: F64, tuning: Tuning, chosen: Solver? = none) -> Row {
+  solver = chosen else Solver.for_gain(tuning.demand(0))
+  @finish(@begin([F32(input); voice_count], tuning, solver), tuning)
+}
+
+fn steady_tuning(cutoff: F64, resonance: F64) -> Tuning {
+  ladders = Ladders(rate)
+  ladders.tuning([ladders.position(cutoff, resonance); 3])
 }
 
 // A tenth of a second of the response to a sine, after it has had as long to settle.
 fn response(level: F64, hertz: F64, cutoff: F64, resonance: F64) -> List<F32> {
-  var ladders = Ladders(rate), samples = List<F32>()
+  tuning = steady_tuning(cutoff, resonance)
+  var charges = Charges(), samples = List<F32>()
   for at in 0..9600 {
-    output = ladders.tick_all(level * (tau * hertz * F64(at) / F64(rate)).sin(), cutoff, resonance)
+    output = charges.tick(level * (tau * hertz * F64(at) / F64(rate)).sin(), tuning)
     if at >= 4800 { samples.push(output[0]) }
   }
 
@@ -43,49 +54,55 @@ test "a loud signal distorts, and a quiet one doesn't" {
 
 test "past a resonance of 1 the filter sings at its cutoff, and below it falls silent" {
   (resonance, sings) = each((0.95, false), (1.05, true))
-  var ladders = Ladders(rate)
-  _ = ladders.tick_all(1.0, 4000.0, resonance)
-  samples = List.filled_by(9600, _ => ladders.tick_all(0.0, 4000.0, resonance)[0])
+  tuning = steady_tuning(4000.0, resonance)
+  var charges = Charges()
+  _ = charges.tick(1.0, tuning)
+  samples = List.filled_by(9600, _ => charges.tick(0.0, tuning)[0])
   level = amplitude_at(samples[4800..], 4000.0)
   expect if sings { level > 0.05 } else { level < 1e-6 }
 }
 
-// The highest loop gain is 3.6, with the cutoff, the resonance and every part at their limits.
-test "Newton's steps solve the feedback at every loop gain" {
-  for tenths in 0..=40 {
-    loop_gain = F32(tenths) / 10.0
-    for step in -250..=250 {
-      push = F32(step * step.abs()) / 500.0
-      u = F64(solve_feedback([push; voice_count], [loop_gain; voice_count])[0])
-      expect u.is_near((F64(push) - F64(loop_gain) * u).tanh(), 1.1e-4)
-    }
-  }
-}
-
-test "the largest push saturates the feedback" {
-  push = each(F32.max_value(), -F32.max_value())
-  u = solve_feedback([push; voice_count], [each(F32(0), 3.6); voice_count])[0]
-  expect u.is_near(push.sign(), 1e-4)
-}
-
 // Starting both from the same charges on each sample lets this cover the settings at which the
 // filter oscillates or is chaotic, where any two versions would drift apart.
-test "each sample matches the plain filter's, however wildly the inputs jump" (seed: u64) {
-  var rng = random.new(seed), ladders = Ladders(rate)
+// `knobs` has the cutoff and the resonance of 202 samples.
+fn expect_steps_to_match(knobs: [(F64, F64)], span_length: Size, edit rng: random.Rng) {
+  var ladders = Ladders(rate)
   lane = rng.below(voice_count)
   var capacitors = [0.0; 4]
   for edit capacitor in capacitors { capacitor = 0.8 + 0.4 * rng.float() }
   var model = plain.Ladder { sample_rate: F64(rate), capacitors, feedback: 0.8 + 0.4 * rng.float() }
   ladders.fit(lane, capacitors, model.feedback)
-  for _ in 0..200 {
+  positions = knobs.map(((hertz, resonance)) => ladders.position(hertz, resonance))
+  tunings =
+    List.filled_by(200, at => ladders.tuning([positions[at], positions[at + 1], positions[at + 2]]))
+  var charges = Charges(), solver = Solver.four_steps
+  for at, tuning in tunings {
+    if at % span_length == 0 {
+      charges.forecast(ladders, positions[at], positions[at + 1])
+      demands = tunings[at..].first_items(span_length).map(later => later.demand(lane))
+      solver = Solver.for_gain(demands.max() else panic("a span has a sample"))
+    }
+
     input = (rng.float() - 0.5) * (8.0 * rng.float()).exp2()
-    hertz = (17.0 * rng.float()).exp2()
-    resonance = 1.2 * rng.float()
-    for stage in 0..4 { model.charges[stage] = F64(ladders.charges[stage][lane]) }
-    output = ladders.tick_all(input, hertz, resonance)[lane]
+    (hertz, resonance) = knobs[at]
+    for stage in 0..4 { model.charges[stage] = F64(charges.stages[stage][lane]) }
+    output = charges.tick(input, tuning, solver)[lane]
     expect F64(output).is_near(model.tick(input, hertz, resonance), 1e-4)
     for stage in 0..4 {
-      expect F64(ladders.charges[stage][lane]).is_near(model.charges[stage], 2e-4)
+      expect F64(charges.stages[stage][lane]).is_near(model.charges[stage], 2e-4)
     }
   }
+}
+
+test "each sample matches the plain filter's, however wildly the inputs jump" (seed: u64) {
+  var rng = random.new(seed)
+  knobs = List.filled_by(202, _ => ((17.0 * rng.float()).exp2(), 1.2 * rng.float()))
+  expect_steps_to_match(knobs, rng.between(1, 5), edit rng)
+}
+
+// The loop gain is tiny on both samples, though the first echoes loudly in the second.
+test "each sample matches as the cutoff drops and the resonance leaps from 0" {
+  var rng = random.new(1)
+  knobs = List.filled_by(202, at => if at % 2 == 0 { (20_000.0, 0.0) } else { (3000.0, 1.2) })
+  expect_steps_to_match(knobs, 2, edit rng)
 }

@@ -15,6 +15,9 @@ pub inline fn at_least(x: F32, limit: F32) -> F32 {
   if x > limit { x } else { limit }
 }
 
+// Keeps x between −limit and limit.
+pub inline fn clamp(x: F32, limit: F32) -> F32 { at_least(at_most(x, limit), -limit) }
+
 // The greatest of the lanes, found by folding the row in half four times.
 pub inline fn greatest(row: Row) -> F32 {
   var eight = [F32(0); 8], four = [F32(0); 4]
@@ -36,9 +39,12 @@ pub inline fn exp2(x: F32) -> F32 {
   series * F32.from_bits(u32(whole.to_int_clamped(-126, 127) + 127) << 23)
 }
 
-// The Padé approximant that both functions below use. They return a numerator and a denominator, so
-// that the caller can fold the division into one of its own.
-inline fn pade(x: F32, square: F32) -> (F32, F32) {
+// The next two return a numerator and a denominator, so that the caller can fold the division into
+// one of its own.
+
+// tan(x), for x from 0 to 1.42, to within 2 parts in a million. It's a Padé approximant.
+pub inline fn tan_fraction(x: F32) -> (F32, F32) {
+  square = -(x * x)
   fourth = square * square
   above = fourth.mul_add(
     square.mul_add(1.0 / 135_135.0, 378.0 / 135_135.0),
@@ -53,11 +59,14 @@ inline fn pade(x: F32, square: F32) -> (F32, F32) {
   (x * above, below)
 }
 
-// tan(x), for x from 0 to 1.42, to within 2 parts in a million.
-pub inline fn tan_fraction(x: F32) -> (F32, F32) { pade(x, -(x * x)) }
+// Here the fraction below is at its highest, and tanh is within 0.00001 of it from then on.
+pub const tanh_limit: F32 = 5.75
 
-// Here the approximant reaches 1, and tanh is within 0.0001 of it from then on.
-pub const tanh_limit: F32 = 4.97
-
-// tanh(x), for x from 0 to `tanh_limit`, to within 0.0001.
-pub inline fn tanh_fraction(x: F32) -> (F32, F32) { pade(x, x * x) }
+// tanh(x), to within 0.00002 up to `tanh_limit`, and 0.0001 for another half. The coefficients are
+// a weighted minimax fit, which is closest near 0.
+pub inline fn tanh_fraction(x: F32) -> (F32, F32) {
+  square = x * x
+  above = (x * square).mul_add(square.mul_add(1.5740294e-3, 0.115806456), x)
+  high = square.mul_add(5.987294e-5, 1.7972809e-2)
+  (above, (square * square).mul_add(high, square.mul_add(0.44912636, 1.0)))
+}
