@@ -5,7 +5,7 @@
 //                       brightness envelope               loudness envelope
 import math { tau }
 import ./allocator { Note }
-import ./curves { Curves, Span, step }
+import ./curves { Curves, Walk }
 import ./knobs { Knob, Panel }
 import ./ladder { Charges, Ladders, Position, Tuning }
 import ./mixer { Mixer }
@@ -32,7 +32,7 @@ inline fn pack(tuning: Tuning, amplifier: Row) -> Settings {
     gains[1],
     gains[2],
     gains[3],
-    tuning.loop_gain,
+    tuning.next_loop_gain,
     tuning.echo,
     tuning.late_echo,
     weights[0],
@@ -46,7 +46,7 @@ inline fn pack(tuning: Tuning, amplifier: Row) -> Settings {
 inline fn unpack(rows: Settings) -> (Tuning, Row) {
   tuning = Tuning {
     gains: [rows[0], rows[1], rows[2], rows[3]],
-    loop_gain: rows[4],
+    next_loop_gain: rows[4],
     echo: rows[5],
     late_echo: rows[6],
     late_weights: [rows[7], rows[8], rows[9], rows[10]],
@@ -68,10 +68,10 @@ pub type Bank {
   gain: Row,
 
   // The plan for the present span, and how far it has got.
-  span: Span = Span.empty(),
-  curves: Curves<setting_count> = Curves.flat(),
-  settings: Settings = [zeros; setting_count],
+  walk: Walk<setting_count> = Walk(),
   solver: Solver = :four_steps,
+
+  // Scratch space for a block.
   waveform: Waveform = Waveform(),
   mixer: Mixer = Mixer(),
 }
@@ -99,7 +99,7 @@ pub fn Bank.new(sample_rate: SampleRate, parts: [Parts; voice_count]) -> Bank {
 // Starts a knob moving, from the next sample that's rendered.
 pub fn Bank.turn(edit self, knob: Knob, value: F64, length: Time) {
   @panel.turn(knob, value, @now, length)
-  if modulation.follows(knob) { @span = Span.empty() }
+  if modulation.follows(knob) { @walk.abandon() }
 }
 
 // Clears what earlier notes left in a voice. That would click if the voice were still sounding.
@@ -108,7 +108,7 @@ pub fn Bank.reset(edit self, lane: Lane) {
   @charges.discharge(lane)
   @coupling_charge[lane] = 0.0
   @modulation.discharge(lane)
-  @span = Span.empty()
+  @walk.abandon()
 }
 
 // Makes a note sound from the next sample that's rendered.
@@ -118,7 +118,7 @@ pub fn Bank.start(edit self, lane: Lane, note: Note) {
   parts = @parts[lane]
   @oscillators.tune(lane, pitch(note, parts.saw_cents), pitch(note, parts.pulse_cents))
   @modulation.start(lane, note, @panel)
-  @span = Span.empty()
+  @walk.abandon()
 }
 
 fn pitch(note: Note, cents: F64) -> F64 {
@@ -127,7 +127,7 @@ fn pitch(note: Note, cents: F64) -> F64 {
 
 pub fn Bank.release(edit self, lane: Lane) {
   @modulation.release(lane, @panel, @now)
-  @span = Span.empty()
+  @walk.abandon()
 }
 
 // Renders the next block. Silent voices cost as much as sounding ones.
@@ -140,8 +140,8 @@ pub fn Bank.render(edit self, edit left: [F32], edit right: [F32]) {
   @waveform.prepare(@panel, @now, left.size)
   var done: BlockSize = 0
   while done < left.size {
-    if @span.is_over() { @plan(@now + done) }
-    until = min(left.size, done + @span.length - @span.age)
+    if @walk.samples_left() <= 0 { @plan(@now + done) }
+    until = min(left.size, done + @walk.samples_left())
     @run_voices(done, until)
     done = until
   }
@@ -154,14 +154,14 @@ pub fn Bank.render(edit self, edit left: [F32], edit right: [F32]) {
 // never on the buffers, so neither does the sound.
 simd fn Bank.plan(edit self, now: Time) {
   course = modulation.Course(@panel, now)
-  @span = @modulation.next_span(course)
-  times = @span.times()
+  span = @modulation.next_span(course)
+  times = span.times()
   var exact_gains = [[zeros; 4]; 3]
   for i in 0..3 {
     exact_gains[i] = @ladders.stage_gains(@modulation.cutoff_at(course, times[i]))
   }
 
-  gains = Curves.through(exact_gains, @span)
+  gains = Curves.through(exact_gains, span)
 
   var points = [[zeros; setting_count]; 3], demand = zeros
   for i in 0..3 {
@@ -169,7 +169,11 @@ simd fn Bank.plan(edit self, now: Time) {
     first = Position { gains: exact_gains[i], resonance: course.resonance.at(time) }
     second = Position { gains: gains.at(time + 1.0), resonance: course.resonance.at(time + 1.0) }
     third = Position { gains: gains.at(time + 2.0), resonance: course.resonance.at(time + 2.0) }
-    if i == 0 { @charges.forecast(@ladders, first, second) }
+    if i == 0 {
+      @charges.forecast(@ladders, first, second)
+      demand = copy @charges.loop_gain
+    }
+
     tuning = @ladders.tuning([first, second, third])
     var amplifier = @modulation.loudness_at(course, time)
     for k in 0..voice_count {
@@ -180,7 +184,7 @@ simd fn Bank.plan(edit self, now: Time) {
     points[i] = pack(tuning, amplifier)
   }
 
-  @curves = Curves.through(points, @span)
+  @walk.begin(span, points)
   @solver = Solver.for_gain(greatest(demand))
 }
 
@@ -202,6 +206,9 @@ simd fn Bank.run_voices(edit self, from: BlockSize, to: BlockSize) {
   @modulation.advance(to - from, @panel, @now + to - 1)
 }
 
+// The processor can only look so far ahead for work that isn't waiting, so the loop is staggered.
+// Each pass outputs one sample, solves the next, and runs the oscillators for the one after that.
+// The last pass's solution is thrown away, since the next input isn't known yet.
 inline fn Bank.run_with(
   edit self,
   solver: Solver,
@@ -212,34 +219,41 @@ inline fn Bank.run_with(
   require from < to
 
   // These copies stay in registers.
-  var settings = copy @settings, charges = copy @charges, oscillators = copy @oscillators
-  var coupling_charge = copy @coupling_charge, at = from
+  var settings = @walk.resume(), charges = copy @charges, oscillators = copy @oscillators
+  var coupling_charge = copy @coupling_charge
   oscillators.begin_block(@panel.control(:detune, @now + from))
   var input = oscillators.tick(@waveform, from)
-  while at < to {
-    (count, slopes) = @span.walk(to - at, @curves, edit settings)
-    for _ in 0..count {
-      (tuning, amplifier) = unpack(settings)
-      tangent = charges.begin(input, tuning, solver)
-      if at + 1 < to {
-        if is_detuning { oscillators.detune(@waveform.detunes[at + 1]) }
-        input = oscillators.tick(@waveform, at + 1)
-      }
-
-      filtered = charges.finish(tangent, tuning)
-      var voices = zeros
-      for k in 0..voice_count {
-        coupled = filtered[k] - coupling_charge[k]
-        coupling_charge[k] = coupled.mul_add(@coupling_speed, coupling_charge[k])
-        voices[k] = coupled * amplifier[k]
-      }
-
-      @mixer.voices[at] = voices
-      step(edit settings, slopes)
-      at += 1
-    }
+  var solved = charges.begin(input, solver).finish()
+  if from + 1 < to {
+    if is_detuning { oscillators.detune(@waveform.detunes[from + 1]) }
+    input = oscillators.tick(@waveform, from + 1)
   }
 
-  (@settings, @charges, @oscillators) = (settings, charges, oscillators)
+  for at in from..to {
+    @walk.arrive(edit settings)
+    (tuning, amplifier) = unpack(settings)
+    charges.echo(solved, tuning)
+    tangent = charges.begin(input, solver)
+    if at + 2 < to {
+      if is_detuning { oscillators.detune(@waveform.detunes[at + 2]) }
+      input = oscillators.tick(@waveform, at + 2)
+    }
+
+    filtered = charges.pass(solved, tuning)
+    var voices = zeros
+    for k in 0..voice_count {
+      coupled = filtered[k] - coupling_charge[k]
+      coupling_charge[k] = coupled.mul_add(@coupling_speed, coupling_charge[k])
+      voices[k] = coupled * amplifier[k]
+    }
+
+    @mixer.voices[at] = voices
+    solved = tangent.finish()
+    @walk.depart(edit settings)
+  }
+
+  @walk.pause(settings)
+  @charges.copy_from(charges)
+  @oscillators.keep_phases(oscillators)
   @coupling_charge = coupling_charge
 }

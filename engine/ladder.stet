@@ -11,8 +11,8 @@
 // stages would, but a sample's Newton steps no longer wait for the stages to pass on the last one.
 import math { pi }
 import ./knobs { cutoff_control }
-import ./newton { Solver, Tangent }
-import ./rows { Row, at_least, at_most, exp2, tan_fraction, zeros }
+import ./newton { Solution, Solver, Tangent }
+import ./rows { Row, at_least, at_most, copy_rows, exp2, tan_fraction, zeros }
 import ./units { Lane, SampleRate, voice_count }
 
 const stage_count = 4
@@ -77,6 +77,12 @@ inline fn Ladders.weights(self, gains: StageGains, resonance: F32) -> Weights {
   Weights { charges, input: carried }
 }
 
+inline fn Weights.loop_gain(self) -> Row {
+  var gain = zeros
+  for k in 0..voice_count { gain[k] = -@input[k] }
+  gain
+}
+
 // The weights, in that same push, of the charges and input of one sample earlier.
 inline fn Weights.earlier(self, gains: StageGains) -> Weights {
   var charges = [zeros; stage_count], carried = zeros
@@ -109,48 +115,56 @@ pub data Position { gains: StageGains, resonance: F32 }
 // All that the filters need to know on one sample.
 pub data Tuning {
   gains: StageGains,
-  loop_gain: Row,
+  next_loop_gain: Row,
   echo: Row,                         // The weight of this sample's input in the next one's push.
   late_echo: Row,                    // And in the push after that.
   late_weights: [Row; stage_count],  // The weights of this sample's charges in that push too.
 }
 
-// The loop gain to choose a solver by. The solvers count on an echo of at most 8 times that, as it
-// always is while the knobs are steady.
+// The loop gain to choose the next sample's solver by. The solvers count on an echo of at most 8
+// times that, as it always is while the knobs are steady.
 pub inline fn Tuning.demand(self, lane: Lane) -> F32 {
-  at_least(@loop_gain[lane], 0.125 * @echo[lane].abs())
+  at_least(@next_loop_gain[lane], 0.125 * @echo[lane].abs())
 }
 
 // The positions are this sample's and the next two's.
 pub inline fn Ladders.tuning(self, positions: [Position; 3]) -> Tuning {
   [first, second, third] = positions
-  own = @weights(first.gains, first.resonance).input
-  next = @weights(second.gains, second.resonance).earlier(first.gains)
+  next = @weights(second.gains, second.resonance)
   late = @weights(third.gains, third.resonance).earlier(second.gains).earlier(first.gains)
-  var loop_gain = zeros
-  for k in 0..voice_count { loop_gain[k] = -own[k] }
   Tuning {
     gains: first.gains,
-    loop_gain,
-    echo: next.input,
+    next_loop_gain: next.loop_gain(),
+    echo: next.earlier(first.gains).input,
     late_echo: late.input,
     late_weights: late.charges,
   }
 }
 
 // What the filters carry from one sample to the next.
+//
+// A sample takes four calls: `begin` and its tangent's `finish` solve it, and then `echo` and
+// `pass` apply the solution. The next sample can begin as soon as this one has echoed.
 pub type Charges {
   stages: [Row; stage_count] = [zeros; stage_count],
 
   // What they'll add to the next sample's push, in the two parts that a solver takes.
   expected: Row = zeros,
   surprise: Row = zeros,
+  pub readonly loop_gain: Row = zeros,
 
   // What they'll add to the push after that, apart from the next sample's echo.
   later: Row = zeros,
 }
 
 pub fn Charges.new() -> Charges { Charges {} }
+
+// This does as `=` would, for the reason that `copy_rows` gives.
+pub inline fn Charges.copy_from(edit self, other: Charges) {
+  copy_rows(other.stages, edit @stages)
+  (@expected, @surprise) = (other.expected, other.surprise)
+  (@loop_gain, @later) = (other.loop_gain, other.later)
+}
 
 // Call `forecast` before the next sample.
 pub fn Charges.discharge(edit self, lane: Lane) {
@@ -159,30 +173,32 @@ pub fn Charges.discharge(edit self, lane: Lane) {
 
 // Works out the next two pushes afresh, for when those samples' positions aren't as foreseen.
 pub inline fn Charges.forecast(edit self, ladders: Ladders, first: Position, second: Position) {
-  @expected = weigh(ladders.weights(first.gains, first.resonance).charges, @stages)
-  @surprise = zeros
+  own = ladders.weights(first.gains, first.resonance)
+  (@expected, @surprise, @loop_gain) = (weigh(own.charges, @stages), zeros, own.loop_gain())
   next = ladders.weights(second.gains, second.resonance).earlier(first.gains)
   @later = weigh(next.charges, @stages)
 }
 
-// Starts to filter one sample of every voice. The caller can do other work before it calls
-// `finish`.
-pub inline fn Charges.begin(self, input: Row, tuning: Tuning, solver: Solver) -> Tangent {
+pub inline fn Charges.begin(self, input: Row, solver: Solver) -> Tangent {
   var expected = zeros
   for k in 0..voice_count { expected[k] = input[k] + @expected[k] }
-  solver.begin(expected, @surprise, tuning.loop_gain)
+  solver.begin(expected, @surprise, @loop_gain)
 }
 
-// Returns the filters' output.
-pub inline fn Charges.finish(edit self, tangent: Tangent, tuning: Tuning) -> Row {
-  late = weigh(tuning.late_weights, @stages)
-  var signal = tangent.finish(tuning.loop_gain)
+pub inline fn Charges.echo(edit self, solved: Solution, tuning: Tuning) {
   for k in 0..voice_count {
-    @expected[k] = tuning.echo[k].mul_add(tangent.rough[k], @later[k])
-    @surprise[k] = tuning.echo[k] * (signal[k] - tangent.rough[k])
-    @later[k] = tuning.late_echo[k].mul_add(signal[k], late[k])
+    @expected[k] = tuning.echo[k].mul_add(solved.rough[k], @later[k])
+    @surprise[k] = tuning.echo[k] * (solved.exact[k] - solved.rough[k])
   }
 
+  @loop_gain = tuning.next_loop_gain
+}
+
+// Runs the stages, and returns the last one's output.
+pub inline fn Charges.pass(edit self, solved: Solution, tuning: Tuning) -> Row {
+  late = weigh(tuning.late_weights, @stages)
+  var signal = solved.exact
+  for k in 0..voice_count { @later[k] = tuning.late_echo[k].mul_add(signal[k], late[k]) }
   for stage in 0..stage_count {
     for k in 0..voice_count {
       (gain, charge) = (tuning.gains[stage][k], @stages[stage][k])

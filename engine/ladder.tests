@@ -10,18 +10,24 @@ fn Ladders.position(self, hertz: F64, resonance: F64) -> Position {
 
 fn Charges.tick(edit self, input: F64, tuning: Tuning, chosen: Solver? = none) -> Row {
   solver = chosen else Solver.for_gain(tuning.demand(0))
-  @finish(@begin([F32(input); voice_count], tuning, solver), tuning)
+  solved = @begin([F32(input); voice_count], solver).finish()
+  @echo(solved, tuning)
+  @pass(solved, tuning)
 }
 
-fn steady_tuning(cutoff: F64, resonance: F64) -> Tuning {
+// Filters at rest, whose knobs won't move.
+fn steady(cutoff: F64, resonance: F64) -> (Charges, Tuning) {
   ladders = Ladders(rate)
-  ladders.tuning([ladders.position(cutoff, resonance); 3])
+  position = ladders.position(cutoff, resonance)
+  var charges = Charges()
+  charges.forecast(ladders, position, position)
+  (charges, ladders.tuning([position; 3]))
 }
 
 // A tenth of a second of the response to a sine, after it has had as long to settle.
 fn response(level: F64, hertz: F64, cutoff: F64, resonance: F64) -> List<F32> {
-  tuning = steady_tuning(cutoff, resonance)
-  var charges = Charges(), samples = List<F32>()
+  (at_rest, tuning) = steady(cutoff, resonance)
+  var charges = copy at_rest, samples = List<F32>()
   for at in 0..9600 {
     output = charges.tick(level * (tau * hertz * F64(at) / F64(rate)).sin(), tuning)
     if at >= 4800 { samples.push(output[0]) }
@@ -54,8 +60,8 @@ test "a loud signal distorts, and a quiet one doesn't" {
 
 test "past a resonance of 1 the filter sings at its cutoff, and below it falls silent" {
   (resonance, sings) = each((0.95, false), (1.05, true))
-  tuning = steady_tuning(4000.0, resonance)
-  var charges = Charges()
+  (at_rest, tuning) = steady(4000.0, resonance)
+  var charges = copy at_rest
   _ = charges.tick(1.0, tuning)
   samples = List.filled_by(9600, _ => charges.tick(0.0, tuning)[0])
   level = amplitude_at(samples[4800..], 4000.0)
@@ -79,7 +85,8 @@ fn expect_steps_to_match(knobs: [(F64, F64)], span_length: Size, edit rng: rando
   for at, tuning in tunings {
     if at % span_length == 0 {
       charges.forecast(ladders, positions[at], positions[at + 1])
-      demands = tunings[at..].first_items(span_length).map(later => later.demand(lane))
+      var demands = tunings[at..].first_items(span_length - 1).map(later => later.demand(lane))
+      demands.push(charges.loop_gain[lane])
       solver = Solver.for_gain(demands.max() else panic("a span has a sample"))
     }
 

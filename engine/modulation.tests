@@ -1,6 +1,6 @@
 import random
 import ../tests/patches { random_rate, random_value }
-import ./curves { Curves, step }
+import ./curves { Walk }
 import ./ladder { Ladders }
 
 // The first stage's gain, and the loudness.
@@ -37,15 +37,16 @@ test "the interpolated gain and loudness stay close to the exact ones on every s
     if index == release_after { modulation.release(5, panel, now) }
     if now > 3000 { break }
     course = Course(panel, now)
-    var span = modulation.next_span(course), points = [[zeros; 2]; 3], values = [zeros; 2]
+    span = modulation.next_span(course)
+    var walk = Walk<2>.new(), points = [[zeros; 2]; 3], values = [zeros; 2]
     for i, time in span.times() { points[i] = modulation.settings(ladders, course, time) }
-    curves = Curves.through(points, span)
+    walk.begin(span, points)
     for time in 0..span.length {
-      (_, slopes) = span.walk(1, curves, edit values)
+      walk.arrive(edit values)
       exact = modulation.settings(ladders, Course(panel, now + time), 0.0)
       expect (values[0][5] / exact[0][5]).is_near(1.0, 3e-5) or not modulation.loudness.is_open(5)
       expect values[1][5].is_near(exact[1][5], 3e-5)
-      step(edit values, slopes)
+      walk.depart(edit values)
       modulation.advance(1, panel, now + time)
     }
 

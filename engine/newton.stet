@@ -34,10 +34,13 @@ const first_step_limit: F32 = 0.85
 
 // All but the last step. `rough` is the first step's answer. At the last tangent, the tanh is
 // above / below, and the push is `beyond` further on.
-pub data Tangent { pub rough: Row, above: Row, below: Row, beyond: Row }
+pub type Tangent { rough: Row, above: Row, below: Row, beyond: Row, loop_gain: Row }
+
+// The first step's answer, and the last one's.
+pub data Solution { rough: Row, exact: Row }
 
 // The push is `expected + surprise`. The surprise is the last to be known, and is never more than a
-// fraction of the loop gain, so the two-step solvers do what they can without it.
+// little over the loop gain, so the two-step solvers do what they can without it.
 pub inline fn Solver.begin(self, expected: Row, surprise: Row, loop_gain: Row) -> Tangent {
   var rough = zeros, v = zeros, beyond = zeros
   for k in 0..voice_count {
@@ -75,13 +78,13 @@ pub inline fn Solver.begin(self, expected: Row, surprise: Row, loop_gain: Row) -
 
   var above = zeros, below = zeros
   for k in 0..voice_count { (above[k], below[k]) = tanh_fraction(v[k]) }
-  Tangent { rough, above, below, beyond }
+  Tangent { rough, above, below, beyond, loop_gain }
 }
 
-pub inline fn Tangent.finish(self, loop_gain: Row) -> Row {
+pub inline fn Tangent.finish(self) -> Solution {
   var u = zeros
-  for k in 0..voice_count { u[k] = step(@above[k], @below[k], @beyond[k], loop_gain[k]) }
-  u
+  for k in 0..voice_count { u[k] = step(@above[k], @below[k], @beyond[k], @loop_gain[k]) }
+  Solution { rough: @rough, exact: u }
 }
 
 // With t = above / below, this is (t + (1 − t²) beyond) / (1 + (1 − t²) gain), in just one

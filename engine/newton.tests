@@ -1,6 +1,6 @@
 fn Solver.solve(self, expected: F32, surprise: F32, loop_gain: F32) -> F64 {
   gains = [loop_gain; voice_count]
-  F64(@begin([expected; voice_count], [surprise; voice_count], gains).finish(gains)[0])
+  F64(@begin([expected; voice_count], [surprise; voice_count], gains).finish().exact[0])
 }
 
 // The echo is at most 8 times the loop gain, and the first step is out by at most 0.17.

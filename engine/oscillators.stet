@@ -98,6 +98,11 @@ pub fn Oscillators.rewind(edit self, lane: Lane) {
   @pulse.phase[lane] = 0
 }
 
+// Takes over from a copy that has been running in registers.
+pub inline fn Oscillators.keep_phases(edit self, other: Oscillators) {
+  (@saw.phase, @pulse.phase) = (other.saw.phase, other.pulse.phase)
+}
+
 // `detune` is the control of the knob with that name.
 pub inline fn Oscillators.begin_block(edit self, detune: F32) {
   @saw.set_steps(@saw.step)

@@ -18,6 +18,12 @@ pub inline fn at_least(x: F32, limit: F32) -> F32 {
 // Keeps x between −limit and limit.
 pub inline fn clamp(x: F32, limit: F32) -> F32 { at_least(at_most(x, limit), -limit) }
 
+// Copying a row at a time lets a local array live in registers. If it's assigned as a whole, the
+// compiler keeps it in memory, and stores every change to it.
+pub inline fn copy_rows<n>(from: [Row; n], edit to: [Row; n]) {
+  for i in 0..n { to[i] = from[i] }
+}
+
 // The greatest of the lanes, found by folding the row in half four times.
 pub inline fn greatest(row: Row) -> F32 {
   var eight = [F32(0); 8], four = [F32(0); 4]
