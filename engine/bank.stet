@@ -219,14 +219,14 @@ inline fn Bank.run_with(
   require from < to
 
   // These copies stay in registers.
-  var settings = @walk.resume(), charges = copy @charges, oscillators = copy @oscillators
+  var settings = @walk.resume(), charges = copy @charges
   var coupling_charge = copy @coupling_charge
-  oscillators.begin_block(@panel.control(:detune, @now + from))
-  var input = oscillators.tick(@waveform, from)
+  var waves = @oscillators.resume(@panel.control(:detune, @now + from))
+  var input = waves.tick(@waveform, from)
   var solved = charges.begin(input, solver).finish()
   if from + 1 < to {
-    if is_detuning { oscillators.detune(@waveform.detunes[from + 1]) }
-    input = oscillators.tick(@waveform, from + 1)
+    if is_detuning { waves.detune(@waveform.detunes[from + 1]) }
+    input = waves.tick(@waveform, from + 1)
   }
 
   for at in from..to {
@@ -235,8 +235,8 @@ inline fn Bank.run_with(
     charges.echo(solved, tuning)
     tangent = charges.begin(input, solver)
     if at + 2 < to {
-      if is_detuning { oscillators.detune(@waveform.detunes[at + 2]) }
-      input = oscillators.tick(@waveform, at + 2)
+      if is_detuning { waves.detune(@waveform.detunes[at + 2]) }
+      input = waves.tick(@waveform, at + 2)
     }
 
     filtered = charges.pass(solved, tuning)
@@ -254,6 +254,6 @@ inline fn Bank.run_with(
 
   @walk.pause(settings)
   @charges.copy_from(charges)
-  @oscillators.keep_phases(oscillators)
+  @oscillators.pause(waves)
   @coupling_charge = coupling_charge
 }

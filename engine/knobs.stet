@@ -75,7 +75,7 @@ pub fn Panel.turn(edit self, knob: Knob, value: F64, now: Time, length: Time) {
   glide = Glide { from, to, slope: (to - from) / F64(max(length, 1)), start: now, length }
 }
 
-pub fn Panel.control(self, knob: Knob, now: Time) -> F32 { F32(@glides[Int(knob)].at(now)) }
+pub inline fn Panel.control(self, knob: Knob, now: Time) -> F32 { F32(@glides[Int(knob)].at(now)) }
 
 pub fn Panel.is_moving(self, knob: Knob, now: Time) -> Bool { not @glides[Int(knob)].is_over(now) }
 

@@ -29,7 +29,8 @@ pub simd fn Mixer.mix(edit self, panel: Panel, now: Time, edit left: [F32], edit
   panel.record(:spread, now, left.size, edit @spread)
   panel.record(:volume, now, left.size, edit @volume)
   for group in 0..groups_in(left.size) {
-    at = 16 * group
+    // The last group overlaps the one before, so that it can be stored whole.
+    at = max(min(16 * group, left.size - 16), 0)
     var sums = [zeros; 8], differences = [zeros; 8]
     for i in 0..8 {
       (lefts, rights) = deal(@voices[at + 2 * i], @voices[at + 2 * i + 1])
@@ -47,12 +48,12 @@ pub simd fn Mixer.mix(edit self, panel: Panel, now: Time, edit left: [F32], edit
       new_right[k] = side[k].mul_add(@spread[at + k], middle[k]) * @volume[at + k]
     }
 
-    if at + 16 <= left.size {
+    if left.size >= 16 {
       for k in 0..16 { left[at + k] = new_left[k] }
       for k in 0..16 { right[at + k] = new_right[k] }
     } else {
-      left[at..].copy_from(new_left[..left.size - at])
-      right[at..].copy_from(new_right[..left.size - at])
+      left.copy_from(new_left[..left.size])
+      right.copy_from(new_right[..left.size])
     }
   }
 }

@@ -22,11 +22,7 @@ pub table Solver | steps: Int | highest_loop_gain: F32 {
 
 // The cheapest one that's good enough.
 pub inline fn Solver.for_gain(loop_gain: F32) -> Solver {
-  for solver in Solver.all {
-    if loop_gain <= solver.highest_loop_gain { return solver }
-  }
-
-  :four_steps
+  Solver.all.first_where(solver => loop_gain <= solver.highest_loop_gain) else :four_steps
 }
 
 // The tangent at 0 soon overshoots the tanh. Stopping the first step here leaves the least error.

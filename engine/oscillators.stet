@@ -39,24 +39,19 @@ pub simd fn Waveform.prepare(edit self, panel: Panel, now: Time, size: BlockSize
   if @is_detuning { panel.record(:detune, now, size, edit @detunes) }
 }
 
-// One oscillator in each voice. The rows after `step` are the shape of its edge.
-type Clocks {
-  phase: Phases = [0; voice_count],
-  step: Phases = [0; voice_count],
-  before: Row = zeros,
-  after: Row = zeros,
-  steepness: Row = zeros,
-  bend: Row = zeros,
-}
+// One running oscillator in each voice. The rows after `step` are the shape of its edge.
+type Clocks { phase: Phases, step: Phases, before: Row, after: Row, steepness: Row, bend: Row }
 
-inline fn Clocks.set_steps(edit self, steps: Phases) {
-  @step = steps
+inline fn Clocks.new(phase: Phases, step: Phases) -> Clocks {
+  var before = zeros, after = zeros, steepness = zeros, bend = zeros
   for k in 0..voice_count {
-    step = F32(steps[k])
-    (@before[k], @after[k]) = (-step, step)
-    @steepness[k] = F32(-cycle) / step
-    @bend[k] = @steepness[k] * @steepness[k] * F32(0.5 / cycle)
+    after[k] = F32(step[k])
+    before[k] = -after[k]
+    steepness[k] = F32(-cycle) / after[k]
+    bend[k] = steepness[k] * steepness[k] * F32(0.5 / cycle)
   }
+
+  Clocks { phase, step, before, after, steepness, bend }
 }
 
 // Rises from -2^31 to 2^31. Its drop is rounded off over one sample on each side (polyBLEP), which
@@ -69,8 +64,9 @@ inline fn Clocks.sawtooth(self, lane: Lane, phase: i32) -> F32 {
 
 pub type Oscillators {
   sample_rate: SampleRate,
-  saw: Clocks = Clocks {},
-  pulse: Clocks = Clocks {},
+  saw_phase: Phases = [0; voice_count],
+  saw_step: Phases = [0; voice_count],
+  pulse_phase: Phases = [0; voice_count],
   pulse_step: Phases = [0; voice_count],  // Before it's detuned.
 }
 
@@ -82,9 +78,8 @@ pub fn Oscillators.new(sample_rate: SampleRate) -> Oscillators {
   oscillators
 }
 
-// The new pitches take effect at the next `begin_block`.
 pub fn Oscillators.tune(edit self, lane: Lane, saw_hertz: F64, pulse_hertz: F64) {
-  @saw.step[lane] = @step_for(saw_hertz)
+  @saw_step[lane] = @step_for(saw_hertz)
   @pulse_step[lane] = @step_for(pulse_hertz)
 }
 
@@ -94,32 +89,38 @@ fn Oscillators.step_for(self, hertz: F64) -> i32 {
 }
 
 pub fn Oscillators.rewind(edit self, lane: Lane) {
-  @saw.phase[lane] = 0
-  @pulse.phase[lane] = 0
+  @saw_phase[lane] = 0
+  @pulse_phase[lane] = 0
 }
 
-// Takes over from a copy that has been running in registers.
-pub inline fn Oscillators.keep_phases(edit self, other: Oscillators) {
-  (@saw.phase, @pulse.phase) = (other.saw.phase, other.pulse.phase)
-}
+// The oscillators while they run, as a local value that can stay in registers.
+pub type Waves { saw: Clocks, pulse: Clocks, pulse_step: Phases }
 
 // `detune` is the control of the knob with that name.
-pub inline fn Oscillators.begin_block(edit self, detune: F32) {
-  @saw.set_steps(@saw.step)
-  @detune(detune)
+pub inline fn Oscillators.resume(self, detune: F32) -> Waves {
+  Waves {
+    saw: Clocks(@saw_phase, @saw_step),
+    pulse: Clocks(@pulse_phase, detuned(@pulse_step, detune)),
+    pulse_step: @pulse_step,
+  }
 }
 
-pub inline fn Oscillators.detune(edit self, detune: F32) {
-  var steps = [i32(0); voice_count]
-  for k in 0..voice_count {
-    steps[k] = @pulse_step[k] +% whole(F32(@pulse_step[k]) * detune)
-  }
+pub inline fn Oscillators.pause(edit self, waves: Waves) {
+  (@saw_phase, @pulse_phase) = (waves.saw.phase, waves.pulse.phase)
+}
 
-  @pulse.set_steps(steps)
+pub inline fn Waves.detune(edit self, detune: F32) {
+  @pulse = Clocks(@pulse.phase, detuned(@pulse_step, detune))
+}
+
+inline fn detuned(steps: Phases, detune: F32) -> Phases {
+  var moved = [i32(0); voice_count]
+  for k in 0..voice_count { moved[k] = steps[k] +% whole(F32(steps[k]) * detune) }
+  moved
 }
 
 // The next sample of every voice, with the drive applied.
-pub inline fn Oscillators.tick(edit self, waveform: Waveform, at: Size) -> Row {
+pub inline fn Waves.tick(edit self, waveform: Waveform, at: Size) -> Row {
   require at < block_size
 
   var output = zeros

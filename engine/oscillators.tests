@@ -8,8 +8,8 @@ fn wave(hertz: F64, pulse_mix: F64, width: F64 = 0.5, detune: F32 = 0.0) -> List
   panel.turn(:pulse_width, width, 0, 0)
   waveform.prepare(panel, 0, 1)
   oscillators.tune(5, hertz, hertz)
-  oscillators.begin_block(detune)
-  List.filled_by(4800, _ => oscillators.tick(waveform, 0)[5])
+  var waves = oscillators.resume(detune)
+  List.filled_by(4800, _ => waves.tick(waveform, 0)[5])
 }
 
 test "a sawtooth has every harmonic, falling as 1/n" {
