@@ -17,9 +17,9 @@ pub type SpanLength = Int where 1 <= it <= longest_span
 // first derivative, on the square root of the second, and on the cube root of the third.
 //
 // A parabola is out by at most (pace × length)³ / 125, and a stride by (pace × length)² / 8. These
-// limits keep each of the two under a part in 100,000.
-pub const span_reach: F32 = 0.1
-const stride_reach: F32 = 0.0085
+// limits keep each of the two under 3 parts in 100,000.
+pub const span_reach: F32 = 0.15
+const stride_reach: F32 = 0.014
 
 pub type Span { pub readonly length: SpanLength, stride: SpanLength }
 

@@ -26,8 +26,8 @@ test "a span is shorter at a faster pace, and never passes its limit" {
   (pace, limit, length, stride) = each(
     (F32(0), longest_span, longest_span, longest_stride),
     (0.0, 1, 1, longest_stride),
-    (0.0009, longest_span, 111, 9),
-    (0.0009, 50, 50, 9),
+    (0.0009, longest_span, 166, 15),
+    (0.0009, 50, 50, 15),
     (1e9, longest_span, 2, 1),
   )
 

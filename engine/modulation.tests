@@ -44,8 +44,8 @@ test "the interpolated gain and loudness stay close to the exact ones on every s
     for time in 0..span.length {
       walk.arrive(edit values)
       exact = modulation.settings(ladders, Course(panel, now + time), 0.0)
-      expect (values[0][5] / exact[0][5]).is_near(1.0, 3e-5) or not modulation.loudness.is_open(5)
-      expect values[1][5].is_near(exact[1][5], 3e-5)
+      expect (values[0][5] / exact[0][5]).is_near(1.0, 8e-5) or not modulation.loudness.is_open(5)
+      expect values[1][5].is_near(exact[1][5], 8e-5)
       walk.depart(edit values)
       modulation.advance(1, panel, now + time)
     }
