@@ -7,11 +7,12 @@ pub module
 
 must only panic explicitly
 
-import ./engine/agenda { Agenda, Event, Turn }
+import ./engine/agenda { Agenda, Event }
 import ./engine/allocator { Allocator }
 import ./engine/bank { Bank }
 import ./engine/knobs
 import ./engine/parts { pick_parts }
+import ./engine/turns { Turn, Turns }
 import ./engine/units { block_size }
 
 pub const voice_count = units.voice_count
@@ -60,7 +61,7 @@ Refusal is Shown {
   }
 }
 
-pub type Synth { agenda: Agenda, allocator: Allocator, bank: Bank, next_id: Int = 0 }
+pub type Synth { agenda: Agenda, turns: Turns, allocator: Allocator, bank: Bank, next_id: Int = 0 }
   // Nothing is ever overdue.
   claim every event in @agenda.events() { event.at() >= @bank.now }
   // No note is dropped before its sample comes.
@@ -80,6 +81,7 @@ spec fn Synth.is_waiting(self, note: Note) -> Bool {
 pub fn Synth.new(sample_rate: SampleRate, seed: u64 = 0, tolerance: Tolerance = 0.02) -> Synth {
   Synth {
     agenda: Agenda(),
+    turns: Turns(),
     allocator: Allocator(),
     bank: Bank(sample_rate, pick_parts(seed, tolerance)),
   }
@@ -141,7 +143,8 @@ pub fn Synth.turn(edit self, knob: Knob, to: F64, at: Time, over: Time = 0) fail
 
   if at < @now() { fail :already_rendered(at) }
   if not knob.allows(to) { fail :out_of_range(knob, to) }
-  @agenda.add(:turn(Turn { id: @new_id(), knob, value: to, start: at, length: over }))
+  id = @new_id()
+  @turns.add(knob, Turn { value: knob.rounded(to), start: at, length: over }, id)
 }
 
 fn Synth.new_id(edit self) -> Int {
@@ -168,6 +171,7 @@ pub fn Synth.render(edit self, edit left: [F32], edit right: [F32], edit steals:
     // A block stops short of the next event, so that event falls on the start of another.
     var size = min(left.size - done, block_size)
     if @agenda.next_at() is some(next) { size = min(size, next - @now()) }
+    if @turns.next_at() is some(next) { size = min(size, next - @now()) }
     @bank.render(edit left[done..done + size], edit right[done..done + size])
     done += size
   }
@@ -180,13 +184,14 @@ fn Synth.apply_due_events(edit self, edit steals: List<Steal>) {
     if (old self).is_waiting(note) and note.start > @now() { @is_waiting(note) }
   }
 
+  // Knobs turn first, so that notes on the same sample get the new settings.
   now = @now()
+  @turns.take_due(now, (knob, turn) => @bank.turn(knob, turn.value, turn.length))
   loop {
     decreases @agenda.events().size
 
     event = @agenda.take_due(now) else break
     match event {
-      :turn(turn) => @bank.turn(turn.knob, turn.value, turn.length)
       :start(note) => {
         (lane, steal) = @allocator.start(note)
         if steal is some(theft) { steals.push(theft) } else { @bank.reset(lane) }
@@ -202,5 +207,7 @@ fn Synth.apply_due_events(edit self, edit steals: List<Steal>) {
 
 // Whether nothing is scheduled and every tail has ended, so that only silence is left to render.
 pub fn Synth.is_finished(self) -> Bool {
-  @agenda.next_at() is none and @allocator.voices.all(voice => voice.sounding(@now()) is none)
+  @agenda.next_at() is none
+    and @turns.next_at() is none
+    and @allocator.voices.all(voice => voice.sounding(@now()) is none)
 }

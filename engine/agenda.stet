@@ -1,28 +1,22 @@
-// What's still to happen, in the order in which it will.
+// The notes' starts and releases that are still to happen, in the order in which they will.
 import ./allocator { Note }
-import ./knobs { Knob }
 import ./units { Time }
 
-// Later calls get larger ids.
-pub data Turn { id: Int, knob: Knob, value: F64, start: Time, length: Time }
-
 // A release holds its sample.
-pub type Event = turn(Turn) | start(Note) | release(Note, Int)
+pub type Event = start(Note) | release(Note, Int)
 
 pub fn Event.at(self) -> Int {
   match self {
-    :turn(turn) => turn.start
     :start(note) => note.start
     :release(_, at) => at
   }
 }
 
-// On one sample, knobs turn first, so that notes get the new settings. Then older notes are
-// released, so that no held note is stolen while another is about to be let go. Then notes start.
-// A note with no length is released straight after its own start.
+// On one sample, older notes are released first, so that no held note is stolen while another is
+// about to be let go. Then notes start. A note with no length is released straight after its own
+// start.
 fn Event.order(self) -> (Int, Int, Int, Int) {
   match self {
-    :turn(turn) => (turn.start, -1, turn.id, 0)
     :start(note) => (note.start, note.start, note.id, 0)
     :release(note, at) => (at, note.start, note.id, 1)
   }

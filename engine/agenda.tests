@@ -2,20 +2,14 @@ import random
 
 fn note(id: Int, start: Time) -> Note { Note { id, key: 60, velocity: 100, start } }
 
-fn turn(id: Int, start: Time) -> Event {
-  :turn(Turn { id, knob: :volume, value: 0.0, start, length: 0 })
-}
-
 test "events come out in order, whatever order they went in" (seed: u64) {
   in_order: List<Event> = [
     :start(note(8, 3)),
-    turn(6, 5),
-    turn(7, 5),
     :release(note(8, 3), 5),
     :start(note(1, 5)),
     :release(note(1, 5), 5),
     :start(note(2, 5)),
-    turn(0, 6),
+    :start(note(0, 6)),
   ]
 
   var shuffled = copy in_order, rng = random.new(seed), agenda = Agenda(), taken = List<Event>()

@@ -23,10 +23,21 @@ pub table Knob   | low: F64 | high: F64 | initial: F64 {
   volume         | 0.0      | 1.0       | 0.2
 }
 
-const knob_count = Knob.all.size
+pub const knob_count = Knob.all.size
 
 // Whether the knob can be turned to this value. A NaN is never allowed.
 pub fn Knob.allows(self, value: F64) -> Bool { @low <= value <= @high }
+
+// Drops the digits that the voices can't use, so that a waiting turn takes less room. A knob keeps
+// them all if it says where a wave's edge falls, or on which sample a stage ends.
+pub fn Knob.rounded(self, value: F64) -> F64 {
+  match self {
+    :pulse_mix | :drive | :cutoff | :resonance | :sweep | :tracking => F64(F32(value))
+    :filter_sustain | :sustain | :spread | :volume => F64(F32(value))
+    :pulse_width | :detune => value
+    :filter_attack | :filter_decay | :filter_release | :attack | :decay | :release => value
+  }
+}
 
 // Converts a knob's value to its *control*, which is the form that the voices use, and in which it
 // glides evenly.

@@ -17,6 +17,23 @@ test "a knob turns on its exact sample" {
   expect record(edit synth, 100).left.find(0.0) == 77
 }
 
+test "a turn that's waiting keeps the synthesizer from being finished" {
+  var synth = Synth(48_000)
+  synth.turn(:volume, 0.0, 50)
+  _ = record(edit synth, 50)
+  expect not synth.is_finished()
+  _ = record(edit synth, 1)
+  expect synth.is_finished()
+}
+
+test "a knob turns before a note on the same sample, though it was scheduled after" {
+  var synth = Synth(48_000)
+  synth.play(60, 100, 5, 0)
+  synth.turn(:release, 0.0, 5)
+  _ = record(edit synth, 6)
+  expect synth.is_finished()
+}
+
 test "a tail lasts as long as the release knob says, and then the synthesizer is finished" {
   var synth = Synth(48_000)
   expect synth.is_finished()

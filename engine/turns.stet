@@ -1,0 +1,142 @@
+// The knob turns that are still to come.
+//
+// A recorded controller gives hundreds of thousands of them, and each knob's usually arrive in
+// order of time. So each knob has a queue, where a turn takes five bytes or so. A turn that's
+// earlier than its queue's last goes into a heap instead.
+import leb128
+import ./knobs { Knob, knob_count }
+import ./units { Time }
+
+pub data Turn { value: F64, start: Time, length: Time }
+
+// Later than any sample.
+const no_time = Int.max_value()
+
+// What the writer and the reader of a queue each remember of the turn that they saw last.
+type Rhythm { start: Time = 0, gap: Int = 0, length: Time = 0 }
+
+// Each turn begins with a varint: its change of gap, shifted up to make room for these two flags.
+// Then come its length, if that has changed, and its value, as an F32 if that loses nothing.
+const new_length_flag: u64 = 1
+const wide_value_flag: u64 = 2
+
+fn Rhythm.write(edit self, turn: Turn, edit bytes: List<u8>) {
+  gap = turn.start - @start
+  is_wide = F64(F32(turn.value)) != turn.value
+  var header = leb128.zigzag(gap - @gap) << 2
+  if turn.length != @length { header |= new_length_flag }
+  if is_wide { header |= wide_value_flag }
+  leb128.put(edit bytes, header)
+  if turn.length != @length { leb128.put(edit bytes, u64(turn.length)) }
+  if is_wide { bytes.put_le64(turn.value.bits()) } else { bytes.put_le32(F32(turn.value).bits()) }
+  self = Rhythm { start: turn.start, gap, length: turn.length }
+}
+
+// Returns none only for bytes that `write` didn't write.
+fn Rhythm.read(edit self, bytes: [u8], edit at: Int) -> Turn? {
+  header = try leb128.read(bytes, edit at)
+  @gap = try @gap.checked_add(leb128.from_zigzag(header >> 2))
+  @start = try Time.of(try @gap.checked_add(@start))
+  if header & new_length_flag != 0 { @length = try Time.of(try leb128.read(bytes, edit at)) }
+  is_wide = header & wide_value_flag != 0
+  value = if is_wide {
+    F64.from_bits(try bytes.le64(at))
+  } else {
+    F64(F32.from_bits(try bytes.le32(at)))
+  }
+
+  at += if is_wide { 8 } else { 4 }
+  Turn { value, start: @start, length: @length }
+}
+
+// One knob's turns, in order of time. The first is kept unpacked, and the rest are in
+// `bytes[at..]`.
+type Queue {
+  first: Turn? = none,
+  bytes: List<u8> = [],
+  at: Size = 0,
+  writer: Rhythm = Rhythm {},
+  reader: Rhythm = Rhythm {},
+} where at <= bytes.size
+
+fn Queue.next_at(self) -> Int { @first?.start else no_time }
+
+// Returns false if the turn is earlier than the last one here.
+fn Queue.push(edit self, turn: Turn) -> Bool {
+  if @first is none {
+    @first = turn
+    @writer = Rhythm { start: turn.start, length: turn.length }
+    @reader = @writer
+    return true
+  }
+
+  if turn.start < @writer.start { return false }
+
+  // Reclaiming the space waits until now, so that rendering never has to.
+  if @at > @bytes.size / 2 {
+    done = replace(edit @at, 0)
+    @bytes.remove_range(0, done)
+  }
+
+  @writer.write(turn, edit @bytes)
+  true
+}
+
+fn Queue.take_due(edit self, now: Time) -> Turn? {
+  due = try @first
+  if due.start > now { return none }
+  @first = none
+  if @at < @bytes.size {
+    var at: Int = @at
+    @first = @reader.read(@bytes, edit at) else panic("a queue reads what it wrote")
+    @at = at
+  }
+
+  due
+}
+
+// Later calls get larger ids.
+type Straggler { turn: Turn, knob: Knob, id: Int }
+
+fn is_earlier(a: Straggler, b: Straggler) -> Bool { (a.turn.start, a.id) < (b.turn.start, b.id) }
+
+pub type Turns { queues: [Queue; knob_count], stragglers: Heap<Straggler>, soonest: Int = no_time }
+
+pub fn Turns.new() -> Turns { Turns { queues: [Queue {}; knob_count], stragglers: Heap() } }
+
+// The sample of the next turn.
+pub fn Turns.next_at(self) -> Int? {
+  if @soonest == no_time { none } else { @soonest }
+}
+
+pub fn Turns.add(edit self, knob: Knob, turn: Turn, id: Int) {
+  if not @queues[Int(knob)].push(turn) {
+    @stragglers.push(Straggler { turn, knob, id }, is_earlier)
+  }
+
+  @soonest = min(@soonest, turn.start)
+}
+
+// Removes the turns that are due, and passes on each knob's in the order they were added.
+pub fn Turns.take_due(edit self, now: Time, apply: fn(Knob, Turn)) {
+  if @soonest > now { return }
+
+  // The queues come first. Once a turn has straggled, its knob's queue ends after it, so no turn
+  // that's added later can join that queue on the same sample.
+  @soonest = no_time
+  for knob in Knob.all {
+    edit queue = @queues[Int(knob)]
+    while queue.take_due(now) is some(turn) { apply(knob, turn) }
+    @soonest = min(@soonest, queue.next_at())
+  }
+
+  while @stragglers.peek() is some(next) {
+    if next.turn.start > now {
+      @soonest = min(@soonest, next.turn.start)
+      break
+    }
+
+    apply(next.knob, next.turn)
+    @stragglers.pop(is_earlier)
+  }
+}
