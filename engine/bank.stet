@@ -192,15 +192,11 @@ simd fn Bank.plan(edit self, now: Time) {
 simd fn Bank.run_voices(edit self, from: BlockSize, to: BlockSize) {
   require from < to
 
-  match (@solver, @waveform.is_detuning) {
-    (:overlapped, false) => @run_with(:overlapped, false, from, to)
-    (:two_steps, false) => @run_with(:two_steps, false, from, to)
-    (:three_steps, false) => @run_with(:three_steps, false, from, to)
-    (:four_steps, false) => @run_with(:four_steps, false, from, to)
-    (:overlapped, true) => @run_with(:overlapped, true, from, to)
-    (:two_steps, true) => @run_with(:two_steps, true, from, to)
-    (:three_steps, true) => @run_with(:three_steps, true, from, to)
-    (:four_steps, true) => @run_with(:four_steps, true, from, to)
+  match @solver {
+    :overlapped => @run_with(:overlapped, from, to)
+    :two_steps => @run_with(:two_steps, from, to)
+    :three_steps => @run_with(:three_steps, from, to)
+    :four_steps => @run_with(:four_steps, from, to)
   }
 
   @modulation.advance(to - from, @panel, @now + to - 1)
@@ -209,13 +205,7 @@ simd fn Bank.run_voices(edit self, from: BlockSize, to: BlockSize) {
 // The processor can only look so far ahead for work that isn't waiting, so the loop is staggered.
 // Each pass outputs one sample, solves the next, and runs the oscillators for the one after that.
 // The last pass's solution is thrown away, since the next input isn't known yet.
-inline fn Bank.run_with(
-  edit self,
-  solver: Solver,
-  is_detuning: Bool,
-  from: BlockSize,
-  to: BlockSize,
-) {
+inline fn Bank.run_with(edit self, solver: Solver, from: BlockSize, to: BlockSize) {
   require from < to
 
   // These copies stay in registers.
@@ -225,7 +215,7 @@ inline fn Bank.run_with(
   var input = waves.tick(@waveform, from)
   var solved = charges.begin(input, solver).finish()
   if from + 1 < to {
-    if is_detuning { waves.detune(@waveform.detunes[from + 1]) }
+    if @waveform.is_detuning { waves.detune(@waveform.detunes[from + 1]) }
     input = waves.tick(@waveform, from + 1)
   }
 
@@ -235,7 +225,7 @@ inline fn Bank.run_with(
     charges.echo(solved, tuning)
     tangent = charges.begin(input, solver)
     if at + 2 < to {
-      if is_detuning { waves.detune(@waveform.detunes[at + 2]) }
+      if @waveform.is_detuning { waves.detune(@waveform.detunes[at + 2]) }
       input = waves.tick(@waveform, at + 2)
     }
 
