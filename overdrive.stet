@@ -74,7 +74,7 @@ spec fn Synth.has_kept_notes_of(self, before: Synth) -> Bool {
 }
 
 spec fn Synth.is_waiting(self, note: Note) -> Bool {
-  any event in @agenda.events() { event is :start(waiting) and waiting == note }
+  any event in @agenda.events() { not event.is_release() and event.note() == note }
 }
 
 // Builds an instrument. The seed picks its parts, so the same seed always gives the same sound.
@@ -103,8 +103,9 @@ pub fn Synth.play(edit self, key: Key, velocity: Velocity, at: Time, length: Tim
 
   claim if succeeds { @is_waiting(result) }
 
-  note = @note_on(key, velocity, at)
-  @agenda.add(:release(note, at + length))
+  if at < @now() { fail :already_rendered(at) }
+  note = Note { id: @new_id(), key, velocity, start: at }
+  @agenda.add(Event(:play, note, at + length))
   note
 }
 
@@ -121,7 +122,7 @@ pub fn Synth.note_on(edit self, key: Key, velocity: Velocity, at: Time) -> Note 
 
   if at < @now() { fail :already_rendered(at) }
   note = Note { id: @new_id(), key, velocity, start: at }
-  @agenda.add(:start(note))
+  @agenda.add(Event(:start, note, at))
   note
 }
 
@@ -132,7 +133,7 @@ pub fn Synth.note_off(edit self, note: Note, at: Time) fails Refusal {
 
   if at < @now() { fail :already_rendered(at) }
   if at < note.start { fail :release_before_start(note) }
-  @agenda.add(:release(note, at))
+  @agenda.add(Event(:release, note, at))
 }
 
 // Schedules a knob to start moving at a sample, and to reach `to` `over` samples later. A later
@@ -160,7 +161,9 @@ pub fn Synth.render(edit self, edit left: [F32], edit right: [F32], edit steals:
   claim terminates
 
   // Each note that comes due is given to a voice, which accepts it only on its exact sample.
-  claim after Agenda.take_due(_, _) returned some(:start(due)) { Bank.start(note: due) called }
+  claim after Agenda.take_due(_, _) returned some(due) {
+    due.is_release() or Bank.start(note: due.note()) called
+  }
 
   var done: Size = 0
   while done < left.size {
@@ -188,16 +191,17 @@ fn Synth.apply_due_events(edit self, edit steals: List<Steal>) {
   now = @now()
   @turns.take_due(now, (knob, turn) => @bank.turn(knob, turn.value, turn.length))
   loop {
-    decreases @agenda.events().size
+    decreases @agenda.work()
 
     event = @agenda.take_due(now) else break
-    match event {
-      :start(note) => {
+    note = event.note()
+    match event.action {
+      :start | :play => {
         (lane, steal) = @allocator.start(note)
         if steal is some(theft) { steals.push(theft) } else { @bank.reset(lane) }
         @bank.start(lane, note)
       }
-      :release(note, _) => {
+      :release => {
         silent_from = now + @bank.panel.stage_length(:release, now)
         if @allocator.release(note, silent_from) is some(lane) { @bank.release(lane) }
       }

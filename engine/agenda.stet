@@ -2,25 +2,51 @@
 import ./allocator { Note }
 import ./units { Time }
 
-// A release holds its sample.
-pub type Event = start(Note) | release(Note, Int)
+// A `play` is a start that knows its release, and turns into that release once it has happened. So
+// a note that's waiting takes one event and not two.
+pub type Action = start | play | release
+
+type KeyByte = u8 where it <= 127
+type VelocityByte = u8 where 1 <= it <= 127
+
+// This holds a note's fields and not the note, which packs them into 32 bytes. `end` is the sample
+// of the release, and means nothing for a `start`.
+pub type Event {
+  pub readonly action: Action,
+  key: KeyByte,
+  velocity: VelocityByte,
+  id: Int,
+  start: Time,
+  end: Int,
+} where end >= start
+
+pub fn Event.new(action: Action, note: Note, end: Int) -> Event {
+  require end >= note.start
+
+  Event {
+    action,
+    key: u8(note.key),
+    velocity: u8(note.velocity),
+    id: note.id,
+    start: note.start,
+    end,
+  }
+}
+
+pub fn Event.note(self) -> Note {
+  Note { id: @id, key: Int(@key), velocity: Int(@velocity), start: @start }
+}
+
+pub fn Event.is_release(self) -> Bool { @action is :release }
 
 pub fn Event.at(self) -> Int {
-  match self {
-    :start(note) => note.start
-    :release(_, at) => at
-  }
+  if @is_release() { @end } else { @start }
 }
 
 // On one sample, older notes are released first, so that no held note is stolen while another is
 // about to be let go. Then notes start. A note with no length is released straight after its own
 // start.
-fn Event.order(self) -> (Int, Int, Int, Int) {
-  match self {
-    :start(note) => (note.start, note.start, note.id, 0)
-    :release(note, at) => (at, note.start, note.id, 1)
-  }
-}
+fn Event.order(self) -> (Int, Int, Int, Int) { (@at(), @start, @id, Int(@is_release())) }
 
 fn is_earlier(a: Event, b: Event) -> Bool { a.order() < b.order() }
 
@@ -55,21 +81,41 @@ pub fn Agenda.next_at(self) -> Int? {
   @heap.peek()?.at()
 }
 
-// Removes the next event, if it's on this sample.
+// How many starts and releases are left.
+pub spec fn Agenda.work(self) -> Int {
+  @events().size + @events().count(event => event.action is :play)
+}
+
+// Removes the next event, if it's on this sample. It never allocates.
 pub fn Agenda.take_due(edit self, now: Time) -> Event? {
+  spec before = (old self).events()
+
   claim if result is some(due) {
-    due.at() == now and is_permutation(@events() + [due], (old self).events())
+    due.at() == now and @work() < (old self).work()
   } else {
-    identical(@events(), (old self).events()) and @next_at() != now
+    identical(@events(), before) and @next_at() != now
   }
 
-  // A note doesn't start while an older note's release is still due on that sample.
-  claim if result is some(:start(_)) {
-    every event in @events() {
-      not (event is :release(note, at) and note.start < at and at == now)
+  claim if result is some(due) {
+    if due.action is :play {
+      is_permutation(@events() + [due], before + [Event { ..due, action: :release }])
+    } else {
+      is_permutation(@events() + [due], before)
     }
   }
 
-  if @next_at() != now { return none }
+  // A note doesn't start while an older note's release is still due on that sample.
+  claim if result is some(due) and not due.is_release() {
+    every event in @events() {
+      not (event.is_release() and event.start < now and event.end == now)
+    }
+  }
+
+  due = try @heap.peek()
+  if due.at() != now { return none }
+  if due.action is :play {
+    return @heap.replace_first(Event { ..due, action: :release }, is_earlier)
+  }
+
   @heap.pop(is_earlier)
 }
