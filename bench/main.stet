@@ -35,6 +35,18 @@ fn flood_of_notes() -> Synth {
   synth
 }
 
+// The worst case for interpolation, since no span can outlast a turn.
+fn cutoff_turned_every(gap: Size, over: Size) -> Synth {
+  require gap > 0
+
+  var synth = full_chord(), rng = random.new(1)
+  for index in 0..length / gap {
+    synth.turn(:cutoff, 100.0 * (200.0).pow(rng.float()), index * gap, over)
+  }
+
+  synth
+}
+
 fn time(name: Str, take synth: Synth, buffer_size: Size = 256) {
   var left = List.filled(buffer_size, F32(0)), right = copy left, steals = List<Steal>()
   var is_finite = true
@@ -46,6 +58,20 @@ fn time(name: Str, take synth: Synth, buffer_size: Size = 256) {
 
   report(name, Clock.monotonic() - start, length)
   if not is_finite { panic("the output wasn't finite") }
+}
+
+// Each is a new instrument, one note and one sample.
+fn time_tiny_pieces() {
+  var left = [F32(0)], right = [F32(0)], steals = List<Steal>(), heard = 0
+  start = Clock.monotonic()
+  for seed in 0..100_000 {
+    var synth = Synth(sample_rate, u64(seed))
+    synth.play(60, 100, 0, 1)
+    synth.render(edit left, edit right, edit steals)
+    heard += Int(left[0] != 0.0)
+  }
+
+  report("one-sample pieces", Clock.monotonic() - start, heard)
 }
 
 fn time_plain_version() {
@@ -69,5 +95,8 @@ fn main() {
   time("filters closed", filters_closed())
   time("silence", Synth(sample_rate))
   time("a million notes", flood_of_notes())
+  time("a jump every sample", cutoff_turned_every(1, over: 0))
+  time("a leap every 1 ms", cutoff_turned_every(48, over: 48))
+  time_tiny_pieces()
   time_plain_version()
 }
