@@ -64,6 +64,7 @@ Refusal is Shown {
 pub type Synth { agenda: Agenda, turns: Turns, allocator: Allocator, bank: Bank, next_id: Int = 0 }
   // Nothing is ever overdue.
   claim every event in @agenda.events() { event.at() >= @bank.now }
+  claim if @turns.next_at() is some(next) { next >= @bank.now }
   // No note is dropped before its sample comes.
   claim every pub method { @has_kept_notes_of(old self) }
 
@@ -183,6 +184,7 @@ pub fn Synth.render(edit self, edit left: [F32], edit right: [F32], edit steals:
 fn Synth.apply_due_events(edit self, edit steals: List<Steal>) {
   claim @now() == old @now()
   claim every event in @agenda.events() { event.at() > @now() }
+  claim if @turns.next_at() is some(next) { next > @now() }
   claim every note: Note {
     if (old self).is_waiting(note) and note.start > @now() { @is_waiting(note) }
   }

@@ -140,8 +140,10 @@ pub fn Bank.render(edit self, edit left: [F32], edit right: [F32]) {
   @waveform.prepare(@panel, @now, left.size)
   var done: BlockSize = 0
   while done < left.size {
-    if @walk.samples_left() <= 0 { @plan(@now + done) }
-    until = min(left.size, done + @walk.samples_left())
+    decreases left.size - done
+
+    if @walk.samples_left == 0 { @plan(@now + done) }
+    until = min(left.size, done + @walk.samples_left)
     @run_voices(done, until)
     done = until
   }
@@ -153,6 +155,8 @@ pub fn Bank.render(edit self, edit left: [F32], edit right: [F32]) {
 // Begins a new span. Where spans end depends only on what has been played and turned so far, and
 // never on the buffers, so neither does the sound.
 simd fn Bank.plan(edit self, now: Time) {
+  claim @walk.samples_left > 0
+
   course = modulation.Course(@panel, now)
   span = @modulation.next_span(course)
   times = span.times()
@@ -190,7 +194,7 @@ simd fn Bank.plan(edit self, now: Time) {
 
 // Runs the voices for part of a block, all in one span. Each case gets a loop of its own.
 simd fn Bank.run_voices(edit self, from: BlockSize, to: BlockSize) {
-  require from < to
+  require from < to <= from + @walk.samples_left, @now + to <= 1 << 56
 
   match @solver {
     :overlapped => @run_with(:overlapped, from, to)
@@ -206,7 +210,7 @@ simd fn Bank.run_voices(edit self, from: BlockSize, to: BlockSize) {
 // Each pass outputs one sample, solves the next, and runs the oscillators for the one after that.
 // The last pass's solution is thrown away, since the next input isn't known yet.
 inline fn Bank.run_with(edit self, solver: Solver, from: BlockSize, to: BlockSize) {
-  require from < to
+  require from < to <= from + @walk.samples_left, @now + to <= 1 << 56
 
   // These copies stay in registers.
   var settings = @walk.resume(), charges = copy @charges
@@ -242,7 +246,7 @@ inline fn Bank.run_with(edit self, solver: Solver, from: BlockSize, to: BlockSiz
     @walk.depart(edit settings)
   }
 
-  @walk.pause(settings)
+  @walk.pause(settings, to - from)
   @charges.copy_from(charges)
   @oscillators.pause(waves)
   @coupling_charge = coupling_charge

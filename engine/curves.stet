@@ -89,9 +89,9 @@ inline fn Curves.slopes_at(self, time: F32) -> [Row; n] {
 // `pause`.
 pub type Walk<n> {
   curves: Curves<n> = Curves {},
-  length: Size = 0,
+  pub readonly samples_left: Size = 0,  // As of the last pause.
   stride: SpanLength = 1,
-  age: Int = 0,  // How many samples it has departed from.
+  next_stride: F32 = 0.0,  // The time at which it starts.
   stride_left: Int = 0,
   values: [Row; n] = [zeros; n],
   steps: [Row; n] = [zeros; n],
@@ -102,13 +102,11 @@ pub fn Walk.new() -> Walk<n> { Walk {} }
 
 pub inline fn Walk.begin(edit self, span: Span, points: [[Row; n]; 3]) {
   @curves.fit(points, span)
-  (@length, @stride, @age, @stride_left) = (span.length, span.stride, 0, 0)
+  (@samples_left, @stride, @next_stride, @stride_left) = (span.length, span.stride, 0.0, 0)
 }
 
 // Cuts the span short, for when its points no longer hold.
-pub fn Walk.abandon(edit self) { @length = 0 }
-
-pub inline fn Walk.samples_left(self) -> Int { @length - @age }
+pub fn Walk.abandon(edit self) { @samples_left = 0 }
 
 pub inline fn Walk.resume(self) -> [Row; n] {
   var values = [zeros; n]
@@ -120,10 +118,10 @@ pub inline fn Walk.resume(self) -> [Row; n] {
 pub inline fn Walk.arrive(edit self, edit values: [Row; n]) {
   if @stride_left > 0 { return }
   hint.cold_path()
-  time = F32(@age)
+  time = @next_stride
   copy_rows(@curves.at(time), edit values)
   copy_rows(@curves.slopes_at(time + 0.5 * F32(@stride)), edit @steps)
-  @stride_left = @stride
+  (@next_stride, @stride_left) = (time + F32(@stride), @stride)
 }
 
 pub inline fn Walk.depart(edit self, edit values: [Row; n]) {
@@ -131,8 +129,12 @@ pub inline fn Walk.depart(edit self, edit values: [Row; n]) {
     for k in 0..voice_count { values[i][k] += @steps[i][k] }
   }
 
-  @age += 1
   @stride_left -= 1
 }
 
-pub inline fn Walk.pause(edit self, values: [Row; n]) { copy_rows(values, edit @values) }
+pub inline fn Walk.pause(edit self, values: [Row; n], walked: Size) {
+  require walked <= @samples_left
+
+  copy_rows(values, edit @values)
+  @samples_left -= walked
+}

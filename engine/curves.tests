@@ -3,15 +3,16 @@ fn walked_squares(span: Span, piece: Size) -> List<F32> {
   var points = [[zeros]; 3], walk = Walk<1>.new(), seen = List<F32>()
   for i, time in span.times() { points[i][0][3] = time * time }
   walk.begin(span, points)
-  while walk.samples_left() > 0 {
+  while walk.samples_left > 0 {
     var values = walk.resume()
-    for _ in 0..min(piece, walk.samples_left()) {
+    count = min(piece, walk.samples_left)
+    for _ in 0..count {
       walk.arrive(edit values)
       seen.push(values[0][3])
       walk.depart(edit values)
     }
 
-    walk.pause(values)
+    walk.pause(values, count)
   }
 
   seen

@@ -91,18 +91,21 @@ pub inline fn Panel.control(self, knob: Knob, now: Time) -> F32 { F32(@glides[In
 pub fn Panel.is_moving(self, knob: Knob, now: Time) -> Bool { not @glides[Int(knob)].is_over(now) }
 
 // A knob's course from some sample on. It's straight for `length` samples.
-pub data Line { start: F32, slope: F32, length: Size }
+pub data Line { start: F32, slope: F32, length: Int } where length >= 1
 
 pub inline fn Line.at(self, time: F32) -> F32 { @slope.mul_add(time, @start) }
 
 pub inline fn Panel.line(self, knob: Knob, now: Time) -> Line {
   glide = @glides[Int(knob)]
   if glide.is_over(now) {
-    return Line { start: F32(glide.to), slope: 0.0, length: 1 << 56 }
+    return Line { start: F32(glide.to), slope: 0.0, length: Int.max_value() }
   }
 
-  length = Size.of(glide.start + glide.length - now) else panic("a glide starts when it's turned")
-  Line { start: F32(glide.at(now)), slope: F32(glide.slope), length }
+  Line {
+    start: F32(glide.at(now)),
+    slope: F32(glide.slope),
+    length: glide.start + glide.length - now,
+  }
 }
 
 const lane_numbers: [F64; 16] = [

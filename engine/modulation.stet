@@ -36,7 +36,7 @@ pub inline fn Course.new(panel: Panel, now: Time) -> Course {
 }
 
 // How many samples all of it stays straight for.
-inline fn Course.length(self) -> Size {
+inline fn Course.length(self) -> Int {
   filter = min(min(@cutoff.length, @resonance.length), min(@sweep.length, @tracking.length))
   min(filter, min(@filter_sustain.length, @sustain.length))
 }

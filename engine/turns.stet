@@ -13,7 +13,7 @@ pub data Turn { value: F64, start: Time, length: Time }
 const no_time = Int.max_value()
 
 // What the writer and the reader of a queue each remember of the turn that they saw last.
-type Rhythm { start: Time = 0, gap: Int = 0, length: Time = 0 }
+type Rhythm { start: Time = 0, gap: Time = 0, length: Time = 0 }
 
 // Each turn begins with a varint: its change of gap, shifted up to make room for these two flags.
 // Then come its length, if that has changed, and its value, as an F32 if that loses nothing.
@@ -21,6 +21,8 @@ const new_length_flag: u64 = 1
 const wide_value_flag: u64 = 2
 
 fn Rhythm.write(edit self, turn: Turn, edit bytes: List<u8>) {
+  require turn.start >= @start
+
   gap = turn.start - @start
   is_wide = F64(F32(turn.value)) != turn.value
   var header = leb128.zigzag(gap - @gap) << 2
@@ -35,8 +37,8 @@ fn Rhythm.write(edit self, turn: Turn, edit bytes: List<u8>) {
 // Returns none only for bytes that `write` didn't write.
 fn Rhythm.read(edit self, bytes: [u8], edit at: Int) -> Turn? {
   header = try leb128.read(bytes, edit at)
-  @gap = try @gap.checked_add(leb128.from_zigzag(header >> 2))
-  @start = try Time.of(try @gap.checked_add(@start))
+  @gap = try Time.of(try leb128.from_zigzag(header >> 2).checked_add(@gap))
+  @start = try Time.of(@start + @gap)
   if header & new_length_flag != 0 { @length = try Time.of(try leb128.read(bytes, edit at)) }
   is_wide = header & wide_value_flag != 0
   value = if is_wide {
@@ -82,7 +84,11 @@ fn Queue.push(edit self, turn: Turn) -> Bool {
   true
 }
 
+spec fn Queue.backlog(self) -> Int { @bytes.size - @at + Int(@first is not none) }
+
 fn Queue.take_due(edit self, now: Time) -> Turn? {
+  claim if result is not none { @backlog() < (old self).backlog() }
+
   due = try @first
   if due.start > now { return none }
   @first = none
@@ -119,6 +125,8 @@ pub fn Turns.add(edit self, knob: Knob, turn: Turn, id: Int) {
 
 // Removes the turns that are due, and passes on each knob's in the order they were added.
 pub fn Turns.take_due(edit self, now: Time, apply: fn(Knob, Turn)) {
+  claim if @next_at() is some(next) { next > now }
+
   if @soonest > now { return }
 
   // The queues come first. Once a turn has straggled, its knob's queue ends after it, so no turn
@@ -126,11 +134,18 @@ pub fn Turns.take_due(edit self, now: Time, apply: fn(Knob, Turn)) {
   @soonest = no_time
   for knob in Knob.all {
     edit queue = @queues[Int(knob)]
-    while queue.take_due(now) is some(turn) { apply(knob, turn) }
+    loop {
+      decreases queue.backlog()
+
+      apply(knob, queue.take_due(now) else break)
+    }
+
     @soonest = min(@soonest, queue.next_at())
   }
 
   while @stragglers.peek() is some(next) {
+    decreases @stragglers.size
+
     if next.turn.start > now {
       @soonest = min(@soonest, next.turn.start)
       break
