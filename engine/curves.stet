@@ -3,7 +3,6 @@
 // Time is cut into *spans*. The settings are worked out exactly at a span's start, middle and end,
 // and in between they follow the parabola through those points. That's walked in straight
 // *strides*, so most samples take just one addition for each setting.
-import hint
 import ./rows { Row, copy_rows, zeros }
 import ./units { voice_count }
 
@@ -116,20 +115,19 @@ pub inline fn Walk.resume(self) -> [Row; n] {
 
 // Each stride starts afresh from the parabola, so that rounding errors don't pile up.
 pub inline fn Walk.arrive(edit self, edit values: [Row; n]) {
-  if @stride_left > 0 { return }
-  hint.cold_path()
-  time = @next_stride
-  copy_rows(@curves.at(time), edit values)
-  copy_rows(@curves.slopes_at(time + 0.5 * F32(@stride)), edit @steps)
-  (@next_stride, @stride_left) = (time + F32(@stride), @stride)
+  @stride_left -= 1
+  if @stride_left < 0 {
+    time = @next_stride
+    copy_rows(@curves.at(time), edit values)
+    copy_rows(@curves.slopes_at(time + 0.5 * F32(@stride)), edit @steps)
+    (@next_stride, @stride_left) = (time + F32(@stride), @stride - 1)
+  }
 }
 
-pub inline fn Walk.depart(edit self, edit values: [Row; n]) {
+pub inline fn Walk.depart(self, edit values: [Row; n]) {
   for i in 0..n {
     for k in 0..voice_count { values[i][k] += @steps[i][k] }
   }
-
-  @stride_left -= 1
 }
 
 pub inline fn Walk.pause(edit self, values: [Row; n], walked: Size) {
