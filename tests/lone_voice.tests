@@ -2,7 +2,7 @@
 import overdrive { Knob, Synth }
 import random
 import ../plain/voice { Solo, Turn }
-import ./patches { random_knob, random_rate, stable_value }
+import ./patches { gentle_value, random_knob, random_rate, stable_value }
 import ./recording { record }
 
 // On any one sample, at full volume. It's 60 dB under full scale.
@@ -53,6 +53,29 @@ test "any voice matches the plain version, with its knobs anywhere and moving" (
     knob = random_knob(edit rng)
     over = rng.below(2) * rng.below(length)
     turns.push(Turn { knob, to: stable_value(knob, edit rng), at: rng.below(length), over })
+  }
+
+  solo = Solo {
+    sample_rate: random_rate(edit rng),
+    voice: rng.below(16),
+    key: rng.below(128),
+    velocity: rng.between(1, 127),
+    start: rng.below(100),
+    end: rng.between(100, length),
+    turns: turns.sorted_by(turn => turn.at),
+  }
+
+  expect worst_error(both_versions(solo, seed, length)) <= tolerance
+}
+
+test "any voice matches the plain version through slow stages and long glides" (seed: u64) {
+  length = 2500
+  var rng = random.new(seed)
+  var turns = Knob.all.map(knob => Turn { knob, to: gentle_value(knob, edit rng), at: 0 })
+  turns.push(Turn { knob: :volume, to: 1.0, at: 0 })
+  for _ in 0..8 {
+    (knob, over) = (random_knob(edit rng), rng.below(1 << rng.between(8, 16)))
+    turns.push(Turn { knob, to: gentle_value(knob, edit rng), at: rng.below(length), over })
   }
 
   solo = Solo {

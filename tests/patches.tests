@@ -23,6 +23,11 @@ pub fn stable_value(knob: Knob, edit rng: random.Rng) -> F64 {
   random_value(knob, edit rng) * if knob == :resonance { 0.9 / knob.high } else { 1.0 }
 }
 
+// The same, but an envelope's time is from 1 to 200 ms, which is slow enough to be interpolated.
+pub fn gentle_value(knob: Knob, edit rng: random.Rng) -> F64 {
+  if is_time(knob) { 0.001 * (200.0).pow(rng.float()) } else { stable_value(knob, edit rng) }
+}
+
 fn is_time(knob: Knob) -> Bool {
   knob is :attack | :decay | :release | :filter_attack | :filter_decay | :filter_release
 }

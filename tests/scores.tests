@@ -1,7 +1,7 @@
 // Plays random scores that crowd the voices, in random buffers.
-import overdrive { Note, Steal, Synth }
+import overdrive { Knob, Note, Steal, Synth }
 import random
-import ./patches { random_knob, random_value }
+import ./patches { gentle_value, random_knob, random_rate, random_value }
 import ./recording { Recording, record }
 
 const length = 600
@@ -46,6 +46,25 @@ test "the sound and the log are the same, bit for bit, however the buffers are c
 
   expect joined.bits() == expected.bits()
   expect joined.steals == expected.steals
+}
+
+// With so few events, spans and strides are long, and the buffers end partway through them.
+test "a slow piece is the same, bit for bit, however the buffers are cut" (seed: u64) {
+  var rng = random.new(seed), whole = Synth(random_rate(edit rng), seed)
+  for knob in Knob.all {
+    whole.turn(knob, gentle_value(knob, edit rng), 0)
+    if rng.chance(0.3) {
+      over = rng.below(1 << rng.between(8, 18))
+      whole.turn(knob, gentle_value(knob, edit rng), rng.below(1000), over)
+    }
+  }
+
+  for _ in 0..3 {
+    whole.play(rng.below(128), 100, rng.below(500), rng.below(4000))
+  }
+
+  var cut = copy whole
+  expect record(edit cut, 2500, rng.between(1, 300)).bits() == record(edit whole, 2500, 2500).bits()
 }
 
 // The model knows nothing about voices. It keeps a list of the notes that are sounding, and when
