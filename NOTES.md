@@ -4,7 +4,12 @@
 - The spec gives no tolerance for "a lone voice matches the plain version". It's taken as 0.001 on
   every sample at full volume, for a resonance up to 0.9 and the default parts. Higher up, a driven
   filter can be chaotic, so that no two versions stay together. There the rule is that each single
-  step of the filter matches to 0.0001, and the loudness to 1%.
+  step of the filter matches to 0.0001, given exact settings, and the loudness to 1%.
+- The spec asks for "a few Newton steps on every sample". That's taken as two to four, as many as the
+  loop gain needs to get within about 0.00003. The first starts from 0, where it has a closed form, so
+  at a low cutoff only one step evaluates the tanh. `Solver` in engine/newton.stet has the thresholds.
+- The tuning ticket says to keep every answer. That's taken as the same log, and the same sound to
+  well within the tolerance, but not the same bits.
 
 ## Rules that must always hold
 1. Every note starts on its exact sample.
@@ -30,5 +35,7 @@
   knobs act on sounding notes at once.
 - The cutoff glides evenly in octaves, the detuning evenly in hertz, and other knobs in their units.
 - A swept cutoff stops at 10 Hz, and at 0.45 of the sample rate.
+- The voices share their choice of Newton steps and of points to interpolate between. So a chord
+  isn't the sum of its notes bit for bit, though it is within the tolerance.
 - Resonance thins the bass, as it does in a real ladder. Nothing makes up for that.
 - Each voice has a fixed place in the stereo field: even ones left, odd ones right, moving outward.

@@ -3,8 +3,8 @@ A sixteen-voice synthesizer, as a Stet package, for hearing an instrument before
 it timed notes and knob turns, and it returns stereo samples and a log of stolen voices.
 
 Each voice has a sawtooth and a pulse oscillator, two envelopes, and a four-stage ladder filter whose
-feedback passes through a tanh. The voices run side by side in SIMD lanes, and three Newton steps
-solve each one's feedback on every sample. Their tuning, capacitors, feedback and gain all differ
+feedback passes through a tanh. The voices run side by side in SIMD lanes, and two to four Newton
+steps solve each one's feedback on every sample. Their tuning, capacitors, feedback and gain all differ
 slightly, as real parts do.
 
 ## Using it
@@ -59,10 +59,26 @@ The sample rate can be from 32 to 384 kHz. Nothing is oversampled, so high notes
 driven hard. To hear what the circuit would do there, render at 192 kHz.
 
 ## Speed
-`stet build bench/main.stet -o tmp/bench && tmp/bench` times a minute of sound. On one core of a
-busy Xeon, all sixteen voices take 80 to 130 ns a sample, which at 48 kHz is 160 to 260 times as fast
-as real time. The plain version takes about 3,500 ns for one voice. Scheduling can allocate, but
-`render` does so only to grow the list of steals.
+`stet build bench/concert.stet -o tmp/concert && tmp/concert` times a ten-minute performance of
+12,000 notes and 240,000 turns, in buffers of 256. These are the best times on one core of an EPYC,
+which was up to 30% slower when it was busy.
+
+| | With AVX-512 | With AVX2 | Peak memory |
+|-|-|-|-|
+| 48 kHz, scheduled beforehand | 0.48 s, or 17 ns a sample | 1.0 s | 2.4 MB |
+| 192 kHz, scheduled as it goes | 1.23 s, or 11 ns a sample | 3.3 s | less |
+
+bench/main.stet times other loads. What a sample costs depends on two things:
+- **The highest cutoff that's sounding.** Above about a fifth of the sample rate, a resonant filter
+  needs more Newton steps, and a sample takes 25 to 35 ns.
+- **How fast the cutoffs and the envelopes move.** The filters' settings and the loudness are worked
+  out exactly at a few points and interpolated between them, and faster movement needs more points.
+  A cutoff that leaps across its range every millisecond takes 75 ns a sample, and one that jumps on
+  every sample takes 255.
+
+A waiting note takes 32 bytes. A waiting turn takes 5 to 9 if its knob's turns come steadily and in
+order of time, and 40 if it's out of order. Scheduling can allocate, but `render` does so only to grow
+the list of steals.
 
 ## What's proved
 - A note that's accepted stays scheduled until its sample comes, and is then started in a voice, when
@@ -80,11 +96,15 @@ as real time. The plain version takes about 3,500 ns for one voice. Scheduling c
 ## What's only tested
 - The sound and the log are the same, bit for bit, however the buffers are cut.
 - The log agrees with a simple model, on crowded random scores.
+- Each turn comes out of its queue as it went in, on its sample and in the order it was scheduled.
 - The output stays finite at every combination of the tone knobs' ends, and while knobs jump on
   every sample.
 - A lone voice stays within 0.001 of the plain version in plain/, on every sample, for a resonance up
   to 0.9 and 2% parts. That version uses F64, the real tanh and bisection. At higher resonance the
   filter can be chaotic, so the tests compare its single steps and its loudness.
+- Crowded scores, with their stolen voices, stay as close to the plain version as a lone voice must.
+- The interpolated gain of a filter's stage, and the loudness, are within 8 parts in 100,000 of the
+  exact ones on every sample.
 - The filter and the oscillators have their textbook spectra.
 
 The ranges of keys, velocities, times, the sample rate and the tolerance are checked at run time, as

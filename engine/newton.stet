@@ -8,7 +8,7 @@ import ./rows { Row, clamp, tanh_fraction, tanh_limit, zeros }
 import ./units { voice_count }
 
 // A step's error is about the square of the last one's times the loop gain, which is tiny unless
-// the cutoff is high. Each row gets to within 0.00003, up to the loop gain that it gives. The
+// the cutoff is high. Each row is out by about 0.00003, at the loop gain that it gives. The
 // highest that the knobs and parts allow is 3.6.
 //
 // An `overlapped` solver takes two steps, like `two_steps`, but places its second tangent before
