@@ -4,8 +4,8 @@ it timed notes and knob turns, and it returns stereo samples and a log of stolen
 
 Each voice has a sawtooth and a pulse oscillator, two envelopes, and a four-stage ladder filter whose
 feedback passes through a tanh. The voices run side by side in SIMD lanes, and two to four Newton
-steps solve each one's feedback on every sample. Their tuning, capacitors, feedback and gain all differ
-slightly, as real parts do.
+steps solve each one's feedback on every sample. Their tuning, capacitors, feedback and gain all
+differ slightly, as real parts do.
 
 ## Using it
 Add this folder to your project with `stet add DIR synth/overdrive`.
@@ -69,7 +69,7 @@ which was up to 30% slower when it was busy.
 | 192 kHz, scheduled as it goes | 1.23 s, or 11 ns a sample | 3.3 s | less |
 
 bench/main.stet times other loads. What a sample costs depends on two things:
-- **The highest cutoff that's sounding.** Above about a fifth of the sample rate, a resonant filter
+- **The highest cutoff that's sounding.** Above about a sixth of the sample rate, a resonant filter
   needs more Newton steps, and a sample takes 25 to 35 ns.
 - **How fast the cutoffs and the envelopes move.** The filters' settings and the loudness are worked
   out exactly at a few points and interpolated between them, and faster movement needs more points.
@@ -103,8 +103,8 @@ the list of steals.
   to 0.9 and 2% parts. That version uses F64, the real tanh and bisection. At higher resonance the
   filter can be chaotic, so the tests compare its single steps and its loudness.
 - Crowded scores, with their stolen voices, stay as close to the plain version as a lone voice must.
-- The interpolated gain of a filter's stage, and the loudness, are within 8 parts in 100,000 of the
-  exact ones on every sample.
+- On every sample, the interpolated gain of a filter's stage is within 8 parts in 100,000 of the exact
+  one, and the loudness is within 0.00008.
 - The filter and the oscillators have their textbook spectra.
 
 The ranges of keys, velocities, times, the sample rate and the tolerance are checked at run time, as
