@@ -3,6 +3,8 @@
 // A recorded controller gives hundreds of thousands of them, and each knob's usually arrive in
 // order of time. So each knob has a queue, where a turn takes five bytes or so. A turn that's
 // earlier than its queue's last goes into a heap instead.
+part proofs/turns
+
 import leb128
 import ./knobs { Knob, knob_count }
 import ./units { Time }
@@ -22,49 +24,87 @@ const wide_value_flag: u64 = 2
 
 fn Rhythm.write(edit self, turn: Turn, edit bytes: List<u8>) {
   require turn.start >= @start
+  claim bytes == old bytes + (old self).encoding(turn)
+  claim self == (old self).after(turn)
 
   gap = turn.start - @start
-  is_wide = F64(F32(turn.value)) != turn.value
+  needs_f64 = F64(F32(turn.value)).bits() != turn.value.bits()
   var header = leb128.zigzag(gap - @gap) << 2
   if turn.length != @length { header |= new_length_flag }
-  if is_wide { header |= wide_value_flag }
+  if needs_f64 { header |= wide_value_flag }
+  prove header == @header(turn)
   leb128.put(edit bytes, header)
   if turn.length != @length { leb128.put(edit bytes, u64(turn.length)) }
-  if is_wide { bytes.put_le64(turn.value.bits()) } else { bytes.put_le32(F32(turn.value).bits()) }
+  if needs_f64 { bytes.put_le64(turn.value.bits()) } else { bytes.put_le32(F32(turn.value).bits()) }
   self = Rhythm { start: turn.start, gap, length: turn.length }
 }
 
-// Returns none only for bytes that `write` didn't write.
-fn Rhythm.read(edit self, bytes: [u8], edit at: Int) -> Turn? {
+// Returns none only for bytes that `write` didn't write, which the claims rule out.
+fn Rhythm.read(edit self, bytes: [u8], edit at: Int, written: ProofOnly<Turn>) -> Turn? {
+  proved require written.start >= @start, appears_at(bytes, @encoding(written), at)
+  claim result is some(turn) and identical(turn, written)
+  claim at == old at + (old self).encoding(written).size
+  claim self == (old self).after(written)
+
+  spec before = self
+  proof header_reads_back(self, written)
+  proof parts_appear(
+    bytes,
+    leb128.encoding(Int(@header(written))),
+    @length_bytes(written),
+    value_bytes(written.value),
+    at,
+  )
+  proof varint_reads_back(bytes, at, @header(written))
   header = try leb128.read(bytes, edit at)
+  prove header == before.header(written)
   @gap = try Time.of(try leb128.from_zigzag(header >> 2).checked_add(@gap))
   @start = try Time.of(@start + @gap)
-  if header & new_length_flag != 0 { @length = try Time.of(try leb128.read(bytes, edit at)) }
-  is_wide = header & wide_value_flag != 0
-  value = if is_wide {
+  if header & new_length_flag != 0 {
+    proof varint_reads_back(bytes, at, u64(written.length))
+    @length = try Time.of(try leb128.read(bytes, edit at))
+  }
+
+  proof value_reads_back(bytes, at, written.value)
+  has_f64 = header & wide_value_flag != 0
+  value = if has_f64 {
     F64.from_bits(try bytes.le64(at))
   } else {
     F64(F32.from_bits(try bytes.le32(at)))
   }
 
-  at += if is_wide { 8 } else { 4 }
+  at += if has_f64 { 8 } else { 4 }
   Turn { value, start: @start, length: @length }
 }
 
 // One knob's turns, in order of time. The first is kept unpacked, and the rest are in
-// `bytes[at..]`.
+// `bytes[at..]`. `rest` is what those bytes stand for, and takes no memory.
 type Queue {
   first: Turn? = none,
+  rest: ProofOnly<List<Turn>> = proof_only([]),
   bytes: List<u8> = [],
   at: Size = 0,
   writer: Rhythm = Rhythm {},
   reader: Rhythm = Rhythm {},
 } where at <= bytes.size
+  claim is_packing(@bytes[@at..], @rest, @reader, @writer)
+  claim if @first is some(first) { first.start == @reader.start } else { @rest.size == 0 }
 
-fn Queue.next_at(self) -> Int { @first?.start else no_time }
+spec fn Queue.turns(self) -> [Turn] {
+  if @first is some(first) { [first] + @rest } else { [] }
+}
+
+fn Queue.next_at(self) -> Int {
+  claim result == if @turns().size == 0 { no_time } else { @turns()[0].start }
+  claim every turn in @turns() { result <= turn.start }
+
+  @first?.start else no_time
+}
 
 // Returns false if the turn is earlier than the last one here.
 fn Queue.push(edit self, turn: Turn) -> Bool {
+  claim identical(@turns(), if result { (old self).turns() + [turn] } else { (old self).turns() })
+
   if @first is none {
     @first = turn
     @writer = Rhythm { start: turn.start, length: turn.length }
@@ -73,6 +113,8 @@ fn Queue.push(edit self, turn: Turn) -> Bool {
   }
 
   if turn.start < @writer.start { return false }
+  spec packed = @bytes[@at..]
+  proof packs_one_more(packed, @rest, @reader, @writer, turn)
 
   // Reclaiming the space waits until now, so that rendering never has to.
   if @at > @bytes.size / 2 {
@@ -80,22 +122,30 @@ fn Queue.push(edit self, turn: Turn) -> Bool {
     @bytes.remove_range(0, done)
   }
 
+  prove @bytes[@at..] == packed
   @writer.write(turn, edit @bytes)
+  prove @bytes[@at..] == packed + (old @writer).encoding(turn)
+  @rest = proof_only(@rest + [turn])
   true
 }
 
-spec fn Queue.backlog(self) -> Int { @bytes.size - @at + Int(@first is not none) }
-
 fn Queue.take_due(edit self, now: Time) -> Turn? {
-  claim if result is not none { @backlog() < (old self).backlog() }
+  spec before = (old self).turns()
+
+  claim (result is not none) == ((old self).next_at() <= now)
+  claim identical(before, if result is some(due) { [due] + @turns() } else { @turns() })
+  claim never panics
 
   due = try @first
   if due.start > now { return none }
   @first = none
   if @at < @bytes.size {
     var at: Int = @at
-    @first = @reader.read(@bytes, edit at) else panic("a queue reads what it wrote")
+    @first =
+      @reader.read(@bytes, edit at, proof_only(@rest[0])) else panic("a queue reads what it wrote")
+    prove @bytes[at..] == @bytes[@at..][at - @at..]
     @at = at
+    @rest = proof_only(@rest[1..])
   }
 
   due
@@ -135,7 +185,7 @@ pub fn Turns.take_due(edit self, now: Time, apply: fn(Knob, Turn)) {
   for knob in Knob.all {
     edit queue = @queues[Int(knob)]
     loop {
-      decreases queue.backlog()
+      decreases queue.turns().size
 
       apply(knob, queue.take_due(now) else break)
     }
