@@ -64,13 +64,21 @@ Refusal is Shown {
 pub type Synth { agenda: Agenda, turns: Turns, allocator: Allocator, bank: Bank, next_id: Int = 0 }
   // Nothing is ever overdue.
   claim every event in @agenda.events() { event.at() >= @bank.now }
-  claim if @turns.next_at() is some(next) { next >= @bank.now }
-  // No note is dropped before its sample comes.
-  claim every pub method { @has_kept_notes_of(old self) }
+  claim @turns.are_all_from(@bank.now)
+  // No note or turn is dropped before its sample comes.
+  claim every pub method {
+    @has_kept_notes_of(old self) and @has_kept_turns_of(old self)
+  }
 
 spec fn Synth.has_kept_notes_of(self, before: Synth) -> Bool {
   every note: Note {
     if before.is_waiting(note) and note.start >= @now() { @is_waiting(note) }
+  }
+}
+
+spec fn Synth.has_kept_turns_of(self, before: Synth) -> Bool {
+  every knob: Knob, turn: Turn {
+    if turn.start >= @now() { @turns.count(knob, turn) >= before.turns.count(knob, turn) }
   }
 }
 
@@ -142,6 +150,9 @@ pub fn Synth.note_off(edit self, note: Note, at: Time) fails Refusal {
 pub fn Synth.turn(edit self, knob: Knob, to: F64, at: Time, over: Time = 0) fails Refusal {
   claim succeeds == (at >= old @now() and knob.low <= to <= knob.high)
   claim if fails { identical(self, old self) }
+  claim if succeeds {
+    @turns.count(knob, Turn { value: knob.rounded(to), start: at, length: over }) > 0
+  }
 
   if at < @now() { fail :already_rendered(at) }
   if not knob.allows(to) { fail :out_of_range(knob, to) }
@@ -166,10 +177,32 @@ pub fn Synth.render(edit self, edit left: [F32], edit right: [F32], edit steals:
     due.is_release() or Bank.start(note: due.note()) called
   }
 
+  // The same goes for turns and the panel, and no other turn is made.
+  claim every knob: Knob, turn: Turn {
+    if (old @turns).count(knob, turn) > 0 and turn.start < @now() {
+      Bank.turn(knob: knob, turn: turn) called
+    }
+  }
+
+  claim before Bank.turn(_, knob, turn) { (old @turns).count(knob, turn) > 0 }
+
   var done: Size = 0
   while done < left.size {
+    invariant every knob: Knob, turn: Turn {
+      @turns.count(knob, turn)
+        == if turn.start < @now() { 0 } else { (old @turns).count(knob, turn) }
+    }
+
+    invariant every knob: Knob, turn: Turn {
+      if (old @turns).count(knob, turn) > 0 and turn.start < @now() {
+        Bank.turn(knob: knob, turn: turn) called
+      }
+    }
+
     decreases left.size - done
 
+    // Knobs turn first, so that notes on the same sample get the new settings.
+    @apply_due_turns()
     @apply_due_events(edit steals)
 
     // A block stops short of the next event, so that event falls on the start of another.
@@ -181,17 +214,49 @@ pub fn Synth.render(edit self, edit left: [F32], edit right: [F32], edit steals:
   }
 }
 
+fn Synth.apply_due_turns(edit self) {
+  spec waiting = old @turns
+
+  claim @now() == old @now() and @turns.are_all_from(@now() + 1)
+  claim every knob: Knob, turn: Turn {
+    @turns.count(knob, turn) == if turn.start == @now() { 0 } else { waiting.count(knob, turn) }
+  }
+
+  claim every knob: Knob, turn: Turn {
+    if waiting.count(knob, turn) > 0 and turn.start == @now() {
+      Bank.turn(knob: knob, turn: turn) called
+    }
+  }
+
+  claim before Bank.turn(_, knob, turn) { (old @turns).count(knob, turn) > 0 }
+
+  loop {
+    invariant every knob: Knob, turn: Turn {
+      @turns.count(knob, turn) == waiting.count(knob, turn)
+        or (turn.start == @now() and @turns.count(knob, turn) < waiting.count(knob, turn))
+    }
+
+    invariant every knob: Knob, turn: Turn {
+      if @turns.count(knob, turn) < waiting.count(knob, turn) {
+        Bank.turn(knob: knob, turn: turn) called
+      }
+    }
+
+    decreases @turns.size()
+
+    (knob, turn) = @turns.take_due(@now()) else break
+    @bank.turn(knob, turn)
+  }
+}
+
 fn Synth.apply_due_events(edit self, edit steals: List<Steal>) {
   claim @now() == old @now()
   claim every event in @agenda.events() { event.at() > @now() }
-  claim if @turns.next_at() is some(next) { next > @now() }
   claim every note: Note {
     if (old self).is_waiting(note) and note.start > @now() { @is_waiting(note) }
   }
 
-  // Knobs turn first, so that notes on the same sample get the new settings.
   now = @now()
-  @turns.take_due(now, (knob, turn) => @bank.turn(knob, turn.value, turn.length))
   loop {
     decreases @agenda.work()
 

@@ -14,6 +14,7 @@ import ./newton { Solver }
 import ./oscillators { Oscillators, Waveform }
 import ./parts { Parts }
 import ./rows { Row, at_least, greatest, zeros }
+import ./turns { Turn }
 import ./units { BlockSize, Lane, SampleRate, Time, block_size, voice_count }
 
 // A lopsided pulse comes out of the tanh with a steady offset, which the amplifier would turn into
@@ -97,8 +98,10 @@ pub fn Bank.new(sample_rate: SampleRate, parts: [Parts; voice_count]) -> Bank {
 }
 
 // Starts a knob moving, from the next sample that's rendered.
-pub fn Bank.turn(edit self, knob: Knob, value: F64, length: Time) {
-  @panel.turn(knob, value, @now, length)
+pub fn Bank.turn(edit self, knob: Knob, turn: Turn) {
+  proved require turn.start == @now
+
+  @panel.turn(knob, turn.value, @now, turn.length)
   if modulation.follows(knob) { @walk.abandon() }
 }
 

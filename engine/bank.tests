@@ -27,7 +27,7 @@ test "key 69 sounds at 440 Hz" {
 
 test "at full spread, the last two voices are hard left and hard right" {
   var bank = Bank(rate, pick_parts(1, 0.02))
-  bank.turn(:spread, 1.0, 0)
+  bank.turn(:spread, Turn { value: 1.0, start: 0, length: 0 })
   lane = each(14, 15)
   bank.start(lane, note_on_key(60))
   (left, right) = bank.listen(2)
@@ -39,7 +39,7 @@ test "two voices sound alike only if their parts are perfect" {
   tolerance = each(0.0, 0.02)
   sounds = [0, 9].map(lane => {
     var bank = Bank(rate, pick_parts(1, tolerance))
-    bank.turn(:spread, 0.0, 0)
+    bank.turn(:spread, Turn { value: 0.0, start: 0, length: 0 })
     bank.start(lane, note_on_key(60))
     bank.listen(4)
   })

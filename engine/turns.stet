@@ -157,15 +157,49 @@ type Straggler { turn: Turn, knob: Knob, id: Int }
 fn is_earlier(a: Straggler, b: Straggler) -> Bool { (a.turn.start, a.id) < (b.turn.start, b.id) }
 
 pub type Turns { queues: [Queue; knob_count], stragglers: Heap<Straggler>, soonest: Int = no_time }
+  claim is_heap(@stragglers.items(), is_earlier)
+  claim is_earliest(@soonest, @queues, @stragglers.items())
 
-pub fn Turns.new() -> Turns { Turns { queues: [Queue {}; knob_count], stragglers: Heap() } }
+// How many times this very turn is waiting.
+pub spec fn Turns.count(self, knob: Knob, turn: Turn) -> Int {
+  opaque
+
+  claim result >= 0
+
+  @queues[Int(knob)].turns().count_of(turn)
+    + @stragglers.items().count(late => late.knob == knob and identical(late.turn, turn))
+}
+
+// Whether no waiting turn starts before this sample.
+pub spec fn Turns.are_all_from(self, sample: Int) -> Bool {
+  every knob: Knob, turn: Turn {
+    if @count(knob, turn) > 0 { turn.start >= sample }
+  }
+}
+
+pub fn Turns.new() -> Turns {
+  claim every knob: Knob, turn: Turn { result.count(knob, turn) == 0 }
+
+  Turns { queues: [Queue {}; knob_count], stragglers: Heap() }
+}
 
 // The sample of the next turn.
 pub fn Turns.next_at(self) -> Int? {
+  claim if result is some(at) {
+    @are_all_from(at) and not @are_all_from(at + 1)
+  } else {
+    every knob: Knob, turn: Turn { @count(knob, turn) == 0 }
+  }
+
+  proof soonest_is_first(self)
   if @soonest == no_time { none } else { @soonest }
 }
 
 pub fn Turns.add(edit self, knob: Knob, turn: Turn, id: Int) {
+  claim every k: Knob, t: Turn {
+    @count(k, t) == (old self).count(k, t) + Int(k == knob and identical(t, turn))
+  }
+
   if not @queues[Int(knob)].push(turn) {
     @stragglers.push(Straggler { turn, knob, id }, is_earlier)
   }
@@ -173,35 +207,42 @@ pub fn Turns.add(edit self, knob: Knob, turn: Turn, id: Int) {
   @soonest = min(@soonest, turn.start)
 }
 
-// Removes the turns that are due, and passes on each knob's in the order they were added.
-pub fn Turns.take_due(edit self, now: Time, apply: fn(Knob, Turn)) {
-  claim if @next_at() is some(next) { next > now }
+// Removes the next turn, if it's on this sample. Each knob's come in the order they were added.
+pub fn Turns.take_due(edit self, now: Time) -> (Knob, Turn)? {
+  claim (result is not none) == ((old self).next_at() == now)
+  claim if result is some((knob, turn)) {
+    turn.start == now and @size() < (old self).size() and every k: Knob, t: Turn {
+      @count(k, t) == (old self).count(k, t) - Int(k == knob and identical(t, turn))
+    }
+  } else {
+    identical(self, old self) and (not @are_all_from(now) or @are_all_from(now + 1))
+  }
 
-  if @soonest > now { return }
+  claim never panics
+
+  proof soonest_is_first(self)
+  if @soonest != now { return none }
 
   // The queues come first. Once a turn has straggled, its knob's queue ends after it, so no turn
   // that's added later can join that queue on the same sample.
-  @soonest = no_time
-  for knob in Knob.all {
-    edit queue = @queues[Int(knob)]
-    loop {
-      decreases queue.turns().size
-
-      apply(knob, queue.take_due(now) else break)
-    }
-
-    @soonest = min(@soonest, queue.next_at())
+  due = if Knob.all.first_where(knob => @queues[Int(knob)].next_at() == now) is some(knob) {
+    (knob, @queues[Int(knob)].take_due(now) else never)
+  } else {
+    late = @stragglers.pop(is_earlier) else never
+    (late.knob, late.turn)
   }
 
-  while @stragglers.peek() is some(next) {
-    decreases @stragglers.size
+  @soonest = earliest(@queues, @stragglers)
+  due
+}
 
-    if next.turn.start > now {
-      @soonest = min(@soonest, next.turn.start)
-      break
-    }
+pub spec fn Turns.size(self) -> Int { @queues.sum(queue => queue.turns().size) + @stragglers.size }
 
-    apply(next.knob, next.turn)
-    @stragglers.pop(is_earlier)
-  }
+fn earliest(queues: [Queue; knob_count], stragglers: Heap<Straggler>) -> Int {
+  proved require is_heap(stragglers.items(), is_earlier)
+  claim is_earliest(result, queues, stragglers.items())
+
+  var soonest = stragglers.peek()?.turn.start else no_time
+  for queue in queues { soonest = min(soonest, queue.next_at()) }
+  soonest
 }

@@ -28,7 +28,7 @@ test "each knob's turns come out on their samples, in the order they went in" (s
       expect turns.next_at() == soonest
       now = min(soonest else now, if id < 300 { min(now + 3, 1 << 56) } else { 1 << 56 })
       var taken = List<(Knob, Turn)>()
-      turns.take_due(now, (knob, turn) => taken.push((knob, turn)))
+      while turns.take_due(now) is some(entry) { taken.push(entry) }
       due = model.filter(entry => entry.1.start == now)
       expect taken.sorted_by(entry => Int(entry.0)) == due.sorted_by(entry => Int(entry.0))
       model.retain(entry => entry.1.start != now)

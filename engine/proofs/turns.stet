@@ -1,4 +1,4 @@
-// What a queue's bytes mean, and why they read back as they were written.
+// Why a queue's bytes read back as they were written, and why the cached `soonest` is right.
 part of turns
 
 // The rhythm once it has seen this turn.
@@ -83,4 +83,42 @@ proof fn packs_one_more(bytes: [u8], turns: [Turn], from: Rhythm, to: Rhythm, la
     prove (bytes + to.encoding(last))[size..] == bytes[size..] + to.encoding(last)
     prove identical((turns + [last])[1..], turns[1..] + [last])
   }
+}
+
+spec fn is_earliest(at: Int, queues: [Queue; knob_count], stragglers: [Straggler]) -> Bool {
+  (every queue in queues { at <= queue.next_at() })
+    and (every late in stragglers { at <= late.turn.start })
+    and (any queue in queues { at == queue.next_at() }
+      or any late in stragglers { at == late.turn.start })
+}
+
+proof fn soonest_is_first(turns: Turns) {
+  claim turns.are_all_from(turns.soonest) by {
+    prove every knob: Knob, turn: Turn {
+      if turns.count(knob, turn) > 0 { turn.start >= turns.soonest }
+    } by {
+      none_is_sooner(turns, knob, turn)
+    }
+  }
+
+  claim turns.soonest == no_time or not turns.are_all_from(turns.soonest + 1)
+
+  if turns.soonest != no_time {
+    if turns.queues.find_where(queue => queue.next_at() == turns.soonest) is some(i) {
+      prove turns.count(Knob.all[i], turns.queues[i].turns()[0]) > 0
+    } else {
+      if turns.stragglers.items().first_where(late => late.turn.start == turns.soonest)
+          is some(late) {
+        prove turns.count(late.knob, late.turn) > 0
+      }
+    }
+  }
+}
+
+proof fn none_is_sooner(turns: Turns, knob: Knob, turn: Turn) {
+  claim if turns.count(knob, turn) > 0 { turn.start >= turns.soonest }
+
+  prove turns.soonest <= turns.queues[Int(knob)].next_at()
+
+  cases turns.queues[Int(knob)].turns().count_of(turn) > 0
 }
