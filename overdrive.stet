@@ -177,6 +177,12 @@ pub fn Synth.render(edit self, edit left: [F32], edit right: [F32], edit steals:
     due.is_release() or Bank.start(note: due.note()) called
   }
 
+  // The list gains just the thefts that choosing voices reports, and no voice is taken otherwise.
+  claim steals == old steals + thefts()
+  claim before Bank.start(_, lane, note) {
+    last Allocator.start(_, chosen) returned choice and chosen == note and choice.0 == lane
+  }
+
   // The same goes for turns and the panel, and no other turn is made.
   claim every knob: Knob, turn: Turn {
     if (old @turns).count(knob, turn) > 0 and turn.start < @now() {
@@ -188,6 +194,7 @@ pub fn Synth.render(edit self, edit left: [F32], edit right: [F32], edit steals:
 
   var done: Size = 0
   while done < left.size {
+    invariant steals == old steals + thefts()
     invariant every knob: Knob, turn: Turn {
       @turns.count(knob, turn)
         == if turn.start < @now() { 0 } else { (old @turns).count(knob, turn) }
@@ -213,6 +220,9 @@ pub fn Synth.render(edit self, edit left: [F32], edit right: [F32], edit steals:
     done += size
   }
 }
+
+// The thefts so far in a call, in order.
+spec fn thefts() -> [Steal] { Allocator.start.calls.filter_map(call => call.result?.1) }
 
 fn Synth.apply_due_turns(edit self) {
   spec waiting = old @turns
@@ -256,8 +266,11 @@ fn Synth.apply_due_events(edit self, edit steals: List<Steal>) {
     if (old self).is_waiting(note) and note.start > @now() { @is_waiting(note) }
   }
 
+  claim steals == old steals + thefts()
+
   now = @now()
   loop {
+    invariant steals == old steals + thefts()
     decreases @agenda.work()
 
     event = @agenda.take_due(now) else break
