@@ -63,17 +63,21 @@ Refusal is Shown {
 
 pub type Synth { agenda: Agenda, turns: Turns, allocator: Allocator, bank: Bank, next_id: Int = 0 }
   // Nothing is ever overdue.
-  claim every event in @agenda.events() { event.at() >= @bank.now }
-  claim @turns.are_all_from(@bank.now)
-  // No note or turn is dropped before its sample comes.
+  claim @agenda.is_all_from(@bank.now) and @turns.is_all_from(@bank.now)
+  // A note sounds in one voice at most, so one release is enough for it.
+  claim every note: Note { @copies(note) <= Int(note.id <= @next_id) }
+  // No note, release or turn is dropped before its sample comes.
   claim every pub method {
     @has_kept_notes_of(old self) and @has_kept_turns_of(old self)
   }
 
 spec fn Synth.has_kept_notes_of(self, before: Synth) -> Bool {
-  every note: Note {
+  (every note: Note {
     if before.is_waiting(note) and note.start >= @now() { @is_waiting(note) }
-  }
+  })
+    and every note: Note, at: Int {
+      if before.agenda.releases(note, at) and at >= @now() { @agenda.releases(note, at) }
+    }
 }
 
 spec fn Synth.has_kept_turns_of(self, before: Synth) -> Bool {
@@ -82,8 +86,15 @@ spec fn Synth.has_kept_turns_of(self, before: Synth) -> Bool {
   }
 }
 
-spec fn Synth.is_waiting(self, note: Note) -> Bool {
-  any event in @agenda.events() { not event.is_release() and event.note() == note }
+spec fn Synth.is_waiting(self, note: Note) -> Bool { @agenda.starts(note) > 0 }
+
+spec fn Synth.copies(self, note: Note) -> Int { @agenda.starts(note) + @allocator.holders(note) }
+
+// Whether the releases are those from before, and this one.
+spec fn Synth.has_added_release(self, before: Synth, note: Note, at: Int) -> Bool {
+  every n: Note, a: Int {
+    @agenda.releases(n, a) == (before.agenda.releases(n, a) or (n == note and a == at))
+  }
 }
 
 // Builds an instrument. The seed picks its parts, so the same seed always gives the same sound.
@@ -110,7 +121,9 @@ pub fn Synth.play(edit self, key: Key, velocity: Velocity, at: Time, length: Tim
     result.key == key and result.velocity == velocity and result.start == at
   }
 
-  claim if succeeds { @is_waiting(result) }
+  claim if succeeds {
+    @is_waiting(result) and @has_added_release(old self, result, at + length)
+  }
 
   if at < @now() { fail :already_rendered(at) }
   note = Note { id: @new_id(), key, velocity, start: at }
@@ -128,6 +141,7 @@ pub fn Synth.note_on(edit self, key: Key, velocity: Velocity, at: Time) -> Note 
   }
 
   claim if succeeds { @is_waiting(result) }
+  claim every n: Note, a: Int { @agenda.releases(n, a) == (old @agenda).releases(n, a) }
 
   if at < @now() { fail :already_rendered(at) }
   note = Note { id: @new_id(), key, velocity, start: at }
@@ -138,7 +152,7 @@ pub fn Synth.note_on(edit self, key: Key, velocity: Velocity, at: Time) -> Note 
 // Schedules a note's release. It does nothing if by then the note has been stolen or released.
 pub fn Synth.note_off(edit self, note: Note, at: Time) fails Refusal {
   claim fails == (at < old @now() or at < note.start)
-  claim if fails { identical(self, old self) }
+  claim if fails { identical(self, old self) } else { @has_added_release(old self, note, at) }
 
   if at < @now() { fail :already_rendered(at) }
   if at < note.start { fail :release_before_start(note) }
@@ -172,10 +186,14 @@ pub fn Synth.render(edit self, edit left: [F32], edit right: [F32], edit steals:
   claim @now() == old @now() + left.size
   claim terminates
 
-  // Each note that comes due is given to a voice, which accepts it only on its exact sample.
-  claim after Agenda.take_due(_, _) returned some(due) {
-    due.is_release() or Bank.start(note: due.note()) called
-  }
+  // Each start, release and turn that the buffer passes is made, and no other is. The three
+  // functions that are named here accept one only on its exact sample.
+  claim has_started_notes_of(old @agenda, @now())
+  claim has_made_releases_of(old @agenda, @now())
+  claim has_made_turns_of(old @turns, @now())
+  claim before Synth.start(_, note, _) { (old @agenda).starts(note) > 0 }
+  claim before Synth.release(_, note, at) { (old @agenda).releases(note, at) }
+  claim before Bank.turn(_, knob, turn) { (old @turns).count(knob, turn) > 0 }
 
   // The list gains just the thefts that choosing voices reports, and no voice is taken otherwise.
   claim steals == old steals + thefts()
@@ -183,61 +201,59 @@ pub fn Synth.render(edit self, edit left: [F32], edit right: [F32], edit steals:
     last Allocator.start(_, chosen) returned choice and chosen == note and choice.0 == lane
   }
 
-  // The same goes for turns and the panel, and no other turn is made.
-  claim every knob: Knob, turn: Turn {
-    if (old @turns).count(knob, turn) > 0 and turn.start < @now() {
-      Bank.turn(knob: knob, turn: turn) called
-    }
-  }
-
-  claim before Bank.turn(_, knob, turn) { (old @turns).count(knob, turn) > 0 }
-
   var done: Size = 0
   while done < left.size {
     invariant steals == old steals + thefts()
-    invariant every knob: Knob, turn: Turn {
-      @turns.count(knob, turn)
-        == if turn.start < @now() { 0 } else { (old @turns).count(knob, turn) }
-    }
-
-    invariant every knob: Knob, turn: Turn {
-      if (old @turns).count(knob, turn) > 0 and turn.start < @now() {
-        Bank.turn(knob: knob, turn: turn) called
-      }
-    }
-
+    invariant @agenda.is_rest_of(old @agenda, @now()) and @turns.is_rest_of(old @turns, @now())
+    invariant has_started_notes_of(old @agenda, @now())
+    invariant has_made_releases_of(old @agenda, @now())
+    invariant has_made_turns_of(old @turns, @now())
     decreases left.size - done
 
     // Knobs turn first, so that notes on the same sample get the new settings.
     @apply_due_turns()
-    @apply_due_events(edit steals)
+    @apply_due_notes(edit steals)
 
     // A block stops short of the next event, so that event falls on the start of another.
     var size = min(left.size - done, block_size)
+    prove @agenda.is_all_from(@now() + 1)
     if @agenda.next_at() is some(next) { size = min(size, next - @now()) }
     if @turns.next_at() is some(next) { size = min(size, next - @now()) }
+    prove @agenda.is_all_from(@now() + size) and @turns.is_all_from(@now() + size)
+    prove has_started_notes_of(old @agenda, @now() + 1)
+    prove has_started_notes_of(old @agenda, @now() + size)
     @bank.render(edit left[done..done + size], edit right[done..done + size])
     done += size
   }
 }
 
-// The thefts so far in a call, in order.
+// These four are about the calls that have been made so far.
+spec fn has_started_notes_of(agenda: Agenda, end: Int) -> Bool {
+  every note: Note {
+    if agenda.starts(note) > 0 and note.start < end { Synth.start(note: note) called }
+  }
+}
+
+spec fn has_made_releases_of(agenda: Agenda, end: Int) -> Bool {
+  every note: Note, at: Time {
+    if agenda.releases(note, at) and at < end { Synth.release(note: note, at: at) called }
+  }
+}
+
+spec fn has_made_turns_of(turns: Turns, end: Int) -> Bool {
+  every knob: Knob, turn: Turn {
+    if turns.count(knob, turn) > 0 and turn.start < end { Bank.turn(knob: knob, turn: turn) called }
+  }
+}
+
 spec fn thefts() -> [Steal] { Allocator.start.calls.filter_map(call => call.result?.1) }
 
 fn Synth.apply_due_turns(edit self) {
   spec waiting = old @turns
 
-  claim @now() == old @now() and @turns.are_all_from(@now() + 1)
-  claim every knob: Knob, turn: Turn {
-    @turns.count(knob, turn) == if turn.start == @now() { 0 } else { waiting.count(knob, turn) }
-  }
-
-  claim every knob: Knob, turn: Turn {
-    if waiting.count(knob, turn) > 0 and turn.start == @now() {
-      Bank.turn(knob: knob, turn: turn) called
-    }
-  }
-
+  claim @now() == old @now() and @turns.is_all_from(@now() + 1)
+  claim @turns.is_rest_of(waiting, @now() + 1)
+  claim has_made_turns_of(waiting, @now() + 1)
   claim before Bank.turn(_, knob, turn) { (old @turns).count(knob, turn) > 0 }
 
   loop {
@@ -259,34 +275,69 @@ fn Synth.apply_due_turns(edit self) {
   }
 }
 
-fn Synth.apply_due_events(edit self, edit steals: List<Steal>) {
-  claim @now() == old @now()
-  claim every event in @agenda.events() { event.at() > @now() }
-  claim every note: Note {
-    if (old self).is_waiting(note) and note.start > @now() { @is_waiting(note) }
-  }
+fn Synth.apply_due_notes(edit self, edit steals: List<Steal>) {
+  spec waiting = old @agenda
 
+  claim @now() == old @now() and @agenda.is_all_from(@now() + 1)
+  claim @agenda.is_rest_of(waiting, @now() + 1)
+  claim has_started_notes_of(waiting, @now() + 1)
+  claim has_made_releases_of(waiting, @now() + 1)
+  claim before Synth.start(_, note, _) { (old @agenda).starts(note) > 0 }
+  claim before Synth.release(_, note, at) { (old @agenda).releases(note, at) }
   claim steals == old steals + thefts()
 
   now = @now()
   loop {
+    invariant @now() == now
     invariant steals == old steals + thefts()
+    invariant every note: Note {
+      @agenda.starts(note) == waiting.starts(note)
+        or (note.start == now and @agenda.starts(note) < waiting.starts(note))
+    }
+
+    invariant every note: Note, at: Int {
+      @agenda.releases(note, at) == waiting.releases(note, at)
+        or (at == now and waiting.releases(note, at))
+    }
+
+    invariant every note: Note {
+      if @agenda.starts(note) < waiting.starts(note) { Synth.start(note: note) called }
+    }
+
+    invariant every note: Note {
+      if waiting.releases(note, now) and not @agenda.releases(note, now) {
+        Synth.release(note: note, at: now) called
+      }
+    }
+
     decreases @agenda.work()
 
     event = @agenda.take_due(now) else break
-    note = event.note()
     match event.action {
-      :start | :play => {
-        (lane, steal) = @allocator.start(note)
-        if steal is some(theft) { steals.push(theft) } else { @bank.reset(lane) }
-        @bank.start(lane, note)
-      }
-      :release => {
-        silent_from = now + @bank.panel.stage_length(:release, now)
-        if @allocator.release(note, silent_from) is some(lane) { @bank.release(lane) }
-      }
+      :start | :play => @start(event.note(), edit steals)
+      :release => @release(event.note(), now)
     }
   }
+}
+
+fn Synth.start(edit self, note: Note, edit steals: List<Steal>) {
+  proved require note.start == @now(), @copies(note) == 0, note.id <= @next_id
+  claim @now() == old @now() and @allocator.holders(note) == 1
+  claim Bank.start(note: note) called
+  claim steals == old steals + thefts()
+
+  (lane, steal) = @allocator.start(note)
+  if steal is some(theft) { steals.push(theft) } else { @bank.reset(lane) }
+  @bank.start(lane, note)
+}
+
+// Afterward no voice holds the note, and it isn't waiting for one.
+fn Synth.release(edit self, note: Note, at: Time) {
+  proved require at == @now(), not @is_waiting(note)
+  claim @now() == old @now() and @copies(note) == 0
+
+  silent_from = at + @bank.panel.stage_length(:release, at)
+  if @allocator.release(note, silent_from) is some(lane) { @bank.release(lane) }
 }
 
 // Whether nothing is scheduled and every tail has ended, so that only silence is left to render.

@@ -43,6 +43,12 @@ pub fn Event.at(self) -> Int {
   if @is_release() { @end } else { @start }
 }
 
+pub spec fn Event.starts(self, note: Note) -> Bool { @action is :start | :play and @note() == note }
+
+pub spec fn Event.releases(self, note: Note, at: Int) -> Bool {
+  @action is :play | :release and @note() == note and @end == at
+}
+
 // On one sample, older notes are released first, so that no held note is stolen while another is
 // about to be let go. Then notes start. A note with no length is released straight after its own
 // start.
@@ -55,14 +61,62 @@ pub type Agenda { heap: Heap<Event> }
 
 pub spec fn Agenda.events(self) -> [Event] { @heap.items() }
 
+// How many times this note is waiting to start.
+pub spec fn Agenda.starts(self, note: Note) -> Int {
+  opaque
+
+  claim result >= 0
+
+  @events().count(event => event.starts(note))
+}
+
+// Whether this note is to be released on this sample.
+pub spec fn Agenda.releases(self, note: Note, at: Int) -> Bool {
+  opaque
+
+  any event in @events() { event.releases(note, at) }
+}
+
+// Whether nothing that's waiting belongs before this sample.
+pub spec fn Agenda.is_all_from(self, sample: Int) -> Bool {
+  claim if result {
+    (every note: Note {
+      if @starts(note) > 0 { note.start >= sample }
+    })
+      and every note: Note, at: Int {
+        if @releases(note, at) { at >= sample }
+      }
+  }
+
+  every event in @events() { event.at() >= sample }
+}
+
+// Whether this holds just what the other one does from this sample on.
+pub spec fn Agenda.is_rest_of(self, other: Agenda, sample: Int) -> Bool {
+  (every note: Note {
+    @starts(note) == if note.start < sample { 0 } else { other.starts(note) }
+  })
+    and every note: Note, at: Int {
+      @releases(note, at) == (other.releases(note, at) and at >= sample)
+    }
+}
+
 pub fn Agenda.new() -> Agenda {
   claim result.events().size == 0
+  claim every note: Note, at: Int { result.starts(note) == 0 and not result.releases(note, at) }
 
   Agenda { heap: Heap() }
 }
 
 pub fn Agenda.add(edit self, event: Event) {
   claim is_permutation(@events(), (old self).events() + [event])
+  claim every note: Note {
+    @starts(note) == (old self).starts(note) + Int(event.starts(note))
+  }
+
+  claim every note: Note, at: Int {
+    @releases(note, at) == ((old self).releases(note, at) or event.releases(note, at))
+  }
 
   @heap.push(event, is_earlier)
 }
@@ -70,13 +124,7 @@ pub fn Agenda.add(edit self, event: Event) {
 // The sample of the next event.
 pub fn Agenda.next_at(self) -> Int? {
   claim (result is none) == (@events().size == 0)
-  claim if result is some(at) {
-    every event in @events() { at <= event.at() }
-  }
-
-  claim if result is some(at) {
-    any event in @events() { at == event.at() }
-  }
+  claim if result is some(at) { @is_all_from(at) and not @is_all_from(at + 1) }
 
   @heap.peek()?.at()
 }
@@ -103,6 +151,20 @@ pub fn Agenda.take_due(edit self, now: Time) -> Event? {
       is_permutation(@events() + [due], before)
     }
   }
+
+  // Nothing else is lost or made up.
+  claim every note: Note {
+    (old self).starts(note) == @starts(note) + Int(result is some(due) and due.starts(note))
+  }
+
+  claim every note: Note, at: Int {
+    (old self).releases(note, at)
+      == (@releases(note, at)
+        or (result is some(due) and due.is_release() and due.note() == note and at == now))
+  }
+
+  // A release never overtakes its own note's start, which would leave the note stuck.
+  claim if result is some(due) and due.is_release() { @starts(due.note()) == 0 }
 
   // A note doesn't start while an older note's release is still due on that sample.
   claim if result is some(due) and not due.is_release() {

@@ -40,7 +40,20 @@ fn Voice.is_more_expendable(self, other: Voice) -> Bool {
 
 pub type Allocator { pub readonly voices: [Voice; voice_count] }
 
-pub fn Allocator.new() -> Allocator { Allocator { voices: [Voice.unused; voice_count] } }
+// How many voices are holding this note.
+pub spec fn Allocator.holders(self, note: Note) -> Int {
+  opaque
+
+  claim result >= 0
+
+  @voices.count_of(:held(note))
+}
+
+pub fn Allocator.new() -> Allocator {
+  claim every note: Note { result.holders(note) == 0 }
+
+  Allocator { voices: [Voice.unused; voice_count] }
+}
 
 // Gives a note a voice. Returns that voice, and the theft if another note was sounding there.
 pub fn Allocator.start(edit self, note: Note) -> (Lane, Steal?) {
@@ -49,6 +62,10 @@ pub fn Allocator.start(edit self, note: Note) -> (Lane, Steal?) {
   // The note gets a voice, and no other voice is disturbed.
   claim @voices[result.0] == :held(note)
   claim every lane in 0..voice_count { lane == result.0 or @voices[lane] == before[lane] }
+  claim @holders(note) > 0
+  claim every other: Note {
+    @holders(other) <= (old self).holders(other) + Int(other == note)
+  }
 
   // A held note is stolen only if all the voices are held, and then none is older.
   claim if before[result.0] is :held(victim) {
@@ -100,6 +117,10 @@ pub fn Allocator.release(edit self, note: Note, silent_from: Int) -> Lane? {
     } else {
       @voices[lane] == before[lane]
     }
+  }
+
+  claim every other: Note {
+    @holders(other) == max((old self).holders(other) - Int(other == note), 0)
   }
 
   lane = try @voices.find(:held(note))

@@ -171,9 +171,16 @@ pub spec fn Turns.count(self, knob: Knob, turn: Turn) -> Int {
 }
 
 // Whether no waiting turn starts before this sample.
-pub spec fn Turns.are_all_from(self, sample: Int) -> Bool {
+pub spec fn Turns.is_all_from(self, sample: Int) -> Bool {
   every knob: Knob, turn: Turn {
     if @count(knob, turn) > 0 { turn.start >= sample }
+  }
+}
+
+// Whether this holds just what the other one does from this sample on.
+pub spec fn Turns.is_rest_of(self, other: Turns, sample: Int) -> Bool {
+  every knob: Knob, turn: Turn {
+    @count(knob, turn) == if turn.start < sample { 0 } else { other.count(knob, turn) }
   }
 }
 
@@ -186,7 +193,7 @@ pub fn Turns.new() -> Turns {
 // The sample of the next turn.
 pub fn Turns.next_at(self) -> Int? {
   claim if result is some(at) {
-    @are_all_from(at) and not @are_all_from(at + 1)
+    @is_all_from(at) and not @is_all_from(at + 1)
   } else {
     every knob: Knob, turn: Turn { @count(knob, turn) == 0 }
   }
@@ -215,7 +222,7 @@ pub fn Turns.take_due(edit self, now: Time) -> (Knob, Turn)? {
       @count(k, t) == (old self).count(k, t) - Int(k == knob and identical(t, turn))
     }
   } else {
-    identical(self, old self) and (not @are_all_from(now) or @are_all_from(now + 1))
+    identical(self, old self) and (not @is_all_from(now) or @is_all_from(now + 1))
   }
 
   claim never panics

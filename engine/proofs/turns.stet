@@ -93,7 +93,7 @@ spec fn is_earliest(at: Int, queues: [Queue; knob_count], stragglers: [Straggler
 }
 
 proof fn soonest_is_first(turns: Turns) {
-  claim turns.are_all_from(turns.soonest) by {
+  claim turns.is_all_from(turns.soonest) by {
     prove every knob: Knob, turn: Turn {
       if turns.count(knob, turn) > 0 { turn.start >= turns.soonest }
     } by {
@@ -101,7 +101,7 @@ proof fn soonest_is_first(turns: Turns) {
     }
   }
 
-  claim turns.soonest == no_time or not turns.are_all_from(turns.soonest + 1)
+  claim turns.soonest == no_time or not turns.is_all_from(turns.soonest + 1)
 
   if turns.soonest != no_time {
     if turns.queues.find_where(queue => queue.next_at() == turns.soonest) is some(i) {
