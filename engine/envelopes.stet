@@ -5,13 +5,16 @@
 // silence.
 // There's no state for which stage it's in: a countdown gives every stage's share, with no branch.
 import ./rows { Row, at_least, at_most, zeros }
-import ./units { Lane, Time, voice_count }
+import ./units { BlockSize, Lane, StageLength, block_size, voice_count }
+
+// It's at most 2^24, so an F32 holds it exactly.
+type Countdown = i32 where 0 <= it <= 1 << 24
 
 pub type Envelopes {
   level: Row = zeros,
-  goal: Row = zeros,       // Where the attack or the release is heading.
-  gap: Row = zeros,        // How far above its goal that stage began.
-  remaining: Row = zeros,  // Samples until the last stage ends. It's under 2^24, so it's exact.
+  goal: Row = zeros,  // Where the attack or the release is heading.
+  gap: Row = zeros,  // How far above its goal that stage began.
+  remaining: [Countdown; voice_count] = [0; voice_count],  // Samples until the last stage ends.
   decay_length: Row = zeros,
   approach_rate: Row = zeros,  // 1 / the length of the attack or the release.
   decay_rate: Row = zeros,
@@ -20,19 +23,21 @@ pub type Envelopes {
 pub fn Envelopes.new() -> Envelopes { Envelopes {} }
 
 // Rises to `peak` from the present level, so that a stolen voice doesn't click, and then decays.
-pub fn Envelopes.start(edit self, lane: Lane, peak: F32, attack: Time, decay: Time) {
+pub fn Envelopes.start(edit self, lane: Lane, peak: F32, attack: StageLength, decay: StageLength) {
   @approach(lane, peak, attack)
-  @remaining[lane] += F32(decay)
+  @remaining[lane] = i32(attack + decay)
   @decay_length[lane] = F32(decay)
   @decay_rate[lane] = 1.0 / F32(decay)
 }
 
-pub fn Envelopes.release(edit self, lane: Lane, length: Time) { @approach(lane, 0.0, length) }
+pub fn Envelopes.release(edit self, lane: Lane, length: StageLength) {
+  @approach(lane, 0.0, length)
+}
 
-fn Envelopes.approach(edit self, lane: Lane, goal: F32, length: Time) {
+fn Envelopes.approach(edit self, lane: Lane, goal: F32, length: StageLength) {
   @goal[lane] = goal
   @gap[lane] = @level[lane] - goal
-  @remaining[lane] = F32(length)
+  @remaining[lane] = i32(length)
   @decay_length[lane] = 0.0
   @approach_rate[lane] = 1.0 / F32(length)
 }
@@ -44,7 +49,7 @@ pub fn Envelopes.discharge(edit self, lane: Lane) { @level[lane] = 0.0 }
 pub inline fn Envelopes.level_at(self, time: F32, sustain: F32) -> Row {
   var level = zeros
   for k in 0..voice_count {
-    remaining = at_least(@remaining[k] - (time + 1.0), 0.0)
+    remaining = at_least(F32(@remaining[k]) - (time + 1.0), 0.0)
 
     // Each falls from 1 to 0 during its own stage.
     approach = at_least(remaining - @decay_length[k], 0.0) * @approach_rate[k]
@@ -57,13 +62,33 @@ pub inline fn Envelopes.level_at(self, time: F32, sustain: F32) -> Row {
 }
 
 // Moves on by some samples. `sustain` is as it was on the last of them.
-pub inline fn Envelopes.advance(edit self, samples: Size, sustain: F32) {
-  @level = @level_at(F32(samples - 1), sustain)
-  for k in 0..voice_count { @remaining[k] = at_least(@remaining[k] - F32(samples), 0.0) }
+pub inline fn Envelopes.advance(edit self, samples: BlockSize, sustain: F32) {
+  for k in 0..voice_count { @remaining[k] = max(@remaining[k] - i32(samples), 0) }
+  @level = @level_at(-1.0, sustain)
+}
+
+pub spec fn Envelopes.advanced(self, samples: BlockSize, sustain: F32) -> Envelopes {
+  var moved = self
+  moved.advance(samples, sustain)
+  moved
+}
+
+// Moving on in two goes is the same as in one.
+pub proof fn advances_add_up(
+  envelopes: Envelopes,
+  a: BlockSize,
+  b: BlockSize,
+  early: F32,
+  late: F32,
+) {
+  require a + b <= block_size
+  claim identical(envelopes.advanced(a, early).advanced(b, late), envelopes.advanced(a + b, late))
 }
 
 // Whether a voice is held, or has some of its tail still to come.
-pub inline fn Envelopes.is_open(self, lane: Lane) -> Bool { @goal[lane] + @remaining[lane] > 0.0 }
+pub inline fn Envelopes.is_open(self, lane: Lane) -> Bool {
+  @goal[lane] + F32(@remaining[lane]) > 0.0
+}
 
 // The stage that the next sample is in. An envelope that has come to rest has a rate of 0.
 pub data Stage {
@@ -74,7 +99,7 @@ pub data Stage {
 }
 
 pub inline fn Envelopes.stage(self, lane: Lane) -> Stage {
-  remaining = @remaining[lane] - 1.0
+  remaining = F32(@remaining[lane]) - 1.0
   approach_left = remaining - @decay_length[lane]
   is_approaching = approach_left > 0.0
   left = if is_approaching { approach_left } else { remaining }

@@ -1,4 +1,4 @@
-fn Envelopes.levels(edit self, count: Size, sustain: F32 = 0.5) -> List<F32> {
+fn Envelopes.levels(edit self, count: BlockSize, sustain: F32 = 0.5) -> List<F32> {
   levels = List.filled_by(count, time => @level_at(F32(time), sustain)[7])
   @advance(count, sustain)
   levels
@@ -30,9 +30,9 @@ test "a held note follows the sustain knob" {
   expect envelopes.levels(1, sustain: 0.5) == [0.25]
 }
 
-type StageLength = Int where 1 <= it <= 7_680_000
+type KnobLength = Int where 1 <= it <= 7_680_000
 
-test "even the slowest attack is above 0 on its first sample" (a: StageLength, d: StageLength) {
+test "even the slowest attack is above 0 on its first sample" (a: KnobLength, d: KnobLength) {
   var envelopes = Envelopes()
   envelopes.start(7, 1.0 / 127.0, 7_680_001 - a, d)
   expect envelopes.levels(1, sustain: 0.0)[0] > 0.0

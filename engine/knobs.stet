@@ -1,6 +1,6 @@
 // The instrument's front panel: what each knob is, and where it stands on each sample.
 import math { pi }
-import ./units { BlockSize, SampleRate, Time, block_size, groups_in }
+import ./units { BlockSize, SampleRate, StageLength, Time, block_size, groups_in }
 
 pub table Knob   | low: F64 | high: F64 | initial: F64 {
   pulse_mix      | 0.0      | 1.0       | 0.5  // 0 is all sawtooth, and 1 is all pulse.
@@ -129,8 +129,8 @@ pub inline fn Panel.record(self, knob: Knob, now: Time, size: BlockSize, edit tr
   }
 }
 
-// The samples in the envelope stage that a knob sets. Even an instant stage takes one.
-pub fn Panel.stage_length(self, knob: Knob, now: Time) -> Time {
+// The samples in the envelope stage that a knob sets.
+pub fn Panel.stage_length(self, knob: Knob, now: Time) -> StageLength {
   samples = (@glides[Int(knob)].at(now) * F64(@sample_rate)).round()
   max(samples.to_int(0, 1 << 23) else panic("a stage's knob is within its range"), 1)
 }

@@ -7,7 +7,7 @@ import ./envelopes { Envelopes }
 import ./knobs { Knob, Line, Panel }
 import ./ladder { highest_cutoff }
 import ./rows { Row, at_least, at_most, greatest, zeros }
-import ./units { Lane, Time, voice_count }
+import ./units { BlockSize, Lane, Time, voice_count }
 
 // Where the knobs that matter here are heading, from some sample on.
 pub type Course {
@@ -69,7 +69,7 @@ pub fn Modulation.release(edit self, lane: Lane, panel: Panel, now: Time) {
 }
 
 // Moves on by some samples, of which `last` was the last.
-pub inline fn Modulation.advance(edit self, samples: Size, panel: Panel, last: Time) {
+pub inline fn Modulation.advance(edit self, samples: BlockSize, panel: Panel, last: Time) {
   @brightness.advance(samples, panel.control(:filter_sustain, last))
   @loudness.advance(samples, panel.control(:sustain, last))
 }

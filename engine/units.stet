@@ -9,6 +9,9 @@ pub type SampleRate = Int where 32_000 <= it <= 384_000
 // A sample's position, counted from the first that was rendered, or a number of samples.
 pub type Time = Size
 
+// The samples in one stage of an envelope. Even an instant stage takes one.
+pub type StageLength = Int where 1 <= it <= 1 << 23
+
 // The most samples that are rendered in one go. A longer buffer is cut into blocks.
 pub const block_size = 256
 
