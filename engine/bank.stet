@@ -15,7 +15,7 @@ import ./oscillators { Oscillators, Waveform }
 import ./parts { Parts }
 import ./rows { Row, at_least, greatest, zeros }
 import ./turns { Turn }
-import ./units { BlockSize, Lane, SampleRate, Time, block_size, voice_count }
+import ./units { BlockSize, Elapsed, Lane, SampleRate, Time, block_size, voice_count }
 
 // A lopsided pulse comes out of the tanh with a steady offset, which the amplifier would turn into
 // a thump. The coupling capacitor blocks what's below this.
@@ -57,7 +57,7 @@ inline fn unpack(rows: Settings) -> (Tuning, Row) {
 }
 
 pub type Bank {
-  pub readonly now: Time = 0,  // How many samples have been rendered.
+  pub readonly now: Elapsed = 0,  // How many samples have been rendered.
   pub readonly parts: [Parts; voice_count],
   pub readonly panel: Panel,
   oscillators: Oscillators,
@@ -139,7 +139,7 @@ pub fn Bank.render(edit self, edit left: [F32], edit right: [F32]) {
   claim @now == old @now + left.size
   claim never allocates
 
-  end = Time.of(@now + left.size) else panic("nobody renders 2^56 samples, or 6,000 years")
+  end = Elapsed.of(@now + left.size) else panic("nobody renders 2^52 samples, or 370 years")
   @waveform.prepare(@panel, @now, left.size)
   var done: BlockSize = 0
   while done < left.size {
@@ -219,11 +219,11 @@ inline fn Bank.run_with(edit self, solver: Solver, from: BlockSize, to: BlockSiz
   var settings = @walk.resume(), charges = copy @charges
   var coupling_charge = copy @coupling_charge
   var waves = @oscillators.resume(@panel.control(:detune, @now + from))
-  var input = waves.tick(@waveform, from)
+  var input = waves.tick(@waveform.shape(from))
   var solved = charges.begin(input, solver).finish()
   if from + 1 < to {
     if @waveform.is_detuning { waves.detune(@waveform.detunes[from + 1]) }
-    input = waves.tick(@waveform, from + 1)
+    input = waves.tick(@waveform.shape(from + 1))
   }
 
   for at in from..to {
@@ -233,7 +233,7 @@ inline fn Bank.run_with(edit self, solver: Solver, from: BlockSize, to: BlockSiz
     tangent = charges.begin(input, solver)
     if at + 2 < to {
       if @waveform.is_detuning { waves.detune(@waveform.detunes[at + 2]) }
-      input = waves.tick(@waveform, at + 2)
+      input = waves.tick(@waveform.shape(at + 2))
     }
 
     filtered = charges.pass(solved, tuning)

@@ -1,6 +1,6 @@
 // The instrument's front panel: what each knob is, and where it stands on each sample.
 import math { pi }
-import ./units { BlockSize, SampleRate, StageLength, Time, block_size, groups_in }
+import ./units { BlockSize, Elapsed, SampleRate, StageLength, Time, block_size, groups_in }
 
 pub table Knob   | low: F64 | high: F64 | initial: F64 {
   pulse_mix      | 0.0      | 1.0       | 0.5  // 0 is all sawtooth, and 1 is all pulse.
@@ -57,7 +57,7 @@ pub fn cutoff_control(hertz: F64, sample_rate: SampleRate) -> F64 {
 
 // A knob's latest movement. Its control depends only on the time, so not on how samples are
 // grouped. `slope` is its change on each sample.
-type Glide { from: F64, to: F64, slope: F64, start: Time, length: Time }
+type Glide { from: F64, to: F64, slope: F64, start: Elapsed, length: Time }
 
 fn Glide.is_over(self, now: Time) -> Bool { now >= @start + @length }
 
@@ -80,7 +80,7 @@ pub fn Panel.new(sample_rate: SampleRate) -> Panel {
 }
 
 // Moves a knob from wherever it stands now, so that it reaches `value` after `length` samples.
-pub fn Panel.turn(edit self, knob: Knob, value: F64, now: Time, length: Time) {
+pub fn Panel.turn(edit self, knob: Knob, value: F64, now: Elapsed, length: Time) {
   edit glide = @glides[Int(knob)]
   (from, to) = (glide.at(now), knob.control(value, @sample_rate))
   glide = Glide { from, to, slope: (to - from) / F64(max(length, 1)), start: now, length }
@@ -113,7 +113,9 @@ const lane_numbers: [F64; 16] = [
 ]
 
 // Writes a knob's controls for a block that starts at `now`, and perhaps a few more.
-pub inline fn Panel.record(self, knob: Knob, now: Time, size: BlockSize, edit track: Track) {
+pub inline fn Panel.record(self, knob: Knob, now: Elapsed, size: BlockSize, edit track: Track) {
+  claim every at in 0..16 * groups_in(size) { identical(track[at], @control(knob, now + at)) }
+
   glide = @glides[Int(knob)]
   if glide.is_over(now) {
     for group in 0..groups_in(size) {
@@ -121,8 +123,14 @@ pub inline fn Panel.record(self, knob: Knob, now: Time, size: BlockSize, edit tr
     }
   } else {
     for group in 0..groups_in(size) {
+      invariant every at in 0..16 * group { identical(track[at], @control(knob, now + at)) }
+
       first = F64(now - glide.start + 16 * group)
       for k in 0..16 {
+        invariant every at in 0..16 * group + k { identical(track[at], @control(knob, now + at)) }
+
+        prove identical(lane_numbers[k], F64(k))
+        prove identical(first + F64(k), F64(now - glide.start + 16 * group + k))
         track[16 * group + k] = F32(glide.after(first + lane_numbers[k]))
       }
     }

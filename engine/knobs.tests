@@ -1,4 +1,4 @@
-fn Panel.controls(self, knob: Knob, now: Time, size: BlockSize) -> List<F32> {
+fn Panel.controls(self, knob: Knob, now: Elapsed, size: BlockSize) -> List<F32> {
   var track = [F32.nan(); block_size]
   @record(knob, now, size, edit track)
   expect track[..size] == List.filled_by(size, offset => @control(knob, now + offset))

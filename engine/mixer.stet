@@ -4,7 +4,7 @@
 // folds them into one row that has a sample in each lane.
 import ./knobs { Panel, Track }
 import ./rows { Row, zeros }
-import ./units { Time, block_size, groups_in, voice_count }
+import ./units { Elapsed, Time, block_size, groups_in, voice_count }
 
 // Scratch space for one block.
 pub type Mixer {
@@ -22,30 +22,56 @@ const pair_pans: Row = [
   0.125, 0.25, 0.375, 0.5, 0.625, 0.75, 0.875, 1.0,
 ]
 
+// The left and right of one sample. They depend on nothing else in its block.
+pub spec fn mixed(voices: Row, panel: Panel, now: Time) -> (F32, F32) {
+  opaque
+
+  (spread, volume) = (panel.control(:spread, now), panel.control(:volume, now))
+  (middle, side) = (middle_of(voices), side_of(voices))
+  ((-side).mul_add(spread, middle) * volume, side.mul_add(spread, middle) * volume)
+}
+
+spec fn middle_of(v: Row) -> F32 {
+  ((v[1] + v[0] + (v[3] + v[2])) + (v[5] + v[4] + (v[7] + v[6])))
+    + ((v[9] + v[8] + (v[11] + v[10])) + (v[13] + v[12] + (v[15] + v[14])))
+}
+
+spec fn side_of(v: Row) -> F32 {
+  ((lean(v, 0) + lean(v, 1)) + (lean(v, 2) + lean(v, 3)))
+    + ((lean(v, 4) + lean(v, 5)) + (lean(v, 6) + lean(v, 7)))
+}
+
+spec fn lean(v: Row, pair: Int) -> F32 {
+  require 0 <= pair < 8
+
+  (v[2 * pair + 1] - v[2 * pair]) * pair_pans[pair]
+}
+
 // Mixes the block that starts at `now`.
-pub simd fn Mixer.mix(edit self, panel: Panel, now: Time, edit left: [F32], edit right: [F32]) {
+pub simd fn Mixer.mix(edit self, panel: Panel, now: Elapsed, edit left: [F32], edit right: [F32]) {
   require left.size <= block_size, right.size == left.size
+  claim every at in 0..left.size {
+    identical((left[at], right[at]), mixed(@voices[at], panel, now + at))
+  }
 
   panel.record(:spread, now, left.size, edit @spread)
   panel.record(:volume, now, left.size, edit @volume)
   for group in 0..groups_in(left.size) {
-    // The last group overlaps the one before, so that it can be stored whole.
-    at = max(min(16 * group, left.size - 16), 0)
-    var sums = [zeros; 8], differences = [zeros; 8]
-    for i in 0..8 {
-      (lefts, rights) = deal(@voices[at + 2 * i], @voices[at + 2 * i + 1])
-      for k in 0..voice_count {
-        sums[i][k] = rights[k] + lefts[k]
-        differences[i][k] = (rights[k] - lefts[k]) * pair_pans[k]
-      }
+    invariant every i in 0..min(16 * group, left.size) {
+      identical((left[i], right[i]), mixed(@voices[i], panel, now + i))
     }
 
-    middle = totals(sums)
-    side = totals(differences)
+    // The last group overlaps the one before, so that it can be stored whole.
+    at = max(min(16 * group, left.size - 16), 0)
+    (middle, side) = middles_and_sides(@voices, at)
     var new_left = zeros, new_right = zeros
     for k in 0..16 {
       new_left[k] = (-side[k]).mul_add(@spread[at + k], middle[k]) * @volume[at + k]
       new_right[k] = side[k].mul_add(@spread[at + k], middle[k]) * @volume[at + k]
+    }
+
+    prove every k in 0..16 {
+      identical((new_left[k], new_right[k]), mixed(@voices[at + k], panel, now + at + k))
     }
 
     if left.size >= 16 {
@@ -56,6 +82,24 @@ pub simd fn Mixer.mix(edit self, panel: Panel, now: Time, edit left: [F32], edit
       right.copy_from(new_right[..left.size])
     }
   }
+}
+
+// Each lane of the results is one of the sixteen samples from `at` on.
+inline fn middles_and_sides(voices: [Row; block_size], at: Size) -> (Row, Row) {
+  require at + 16 <= block_size
+  claim every k in 0..16 { identical(result.0[k], middle_of(voices[at + k])) }
+  claim every k in 0..16 { identical(result.1[k], side_of(voices[at + k])) }
+
+  var sums = [zeros; 8], differences = [zeros; 8]
+  for i in 0..8 {
+    (lefts, rights) = deal(voices[at + 2 * i], voices[at + 2 * i + 1])
+    for k in 0..voice_count {
+      sums[i][k] = rights[k] + lefts[k]
+      differences[i][k] = (rights[k] - lefts[k]) * pair_pans[k]
+    }
+  }
+
+  (totals(sums), totals(differences))
 }
 
 // The even lanes of both rows, and the odd ones.

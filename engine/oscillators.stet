@@ -1,7 +1,7 @@
 // Each voice's two oscillators: a sawtooth, and a pulse that can be detuned from it.
 import ./knobs { Panel, Track }
 import ./rows { Row, at_least, at_most, zeros }
-import ./units { BlockSize, Lane, SampleRate, Time, block_size, groups_in, voice_count }
+import ./units { BlockSize, Elapsed, Lane, SampleRate, Time, block_size, groups_in, voice_count }
 
 // A phase counts 2^32 to a cycle and is meant to wrap, so it never gathers rounding errors. It's
 // signed and a wave's edge is at 0, which is where its conversion to a float is most precise.
@@ -20,7 +20,46 @@ pub type Waveform {
 
 pub fn Waveform.new() -> Waveform { Waveform {} }
 
-pub simd fn Waveform.prepare(edit self, panel: Panel, now: Time, size: BlockSize) {
+// The same for one sample.
+pub data Shape { saw_gain: F32, pulse_gain: F32, width: i32 }
+
+pub inline fn Waveform.shape(self, at: Size) -> Shape {
+  require at < block_size
+
+  Shape { saw_gain: @saw_gains[at], pulse_gain: @pulse_gains[at], width: @widths[at] }
+}
+
+inline fn Shape.new(width: F32, drive: F32, mix: F32) -> Shape {
+  gain = drive * F32(2.0 / cycle)
+  Shape {
+    saw_gain: gain * (1.0 - mix),
+    pulse_gain: gain * mix,
+    width: whole(width * F32(cycle)) +% i32.min_value(),
+  }
+}
+
+pub spec fn shape_at(panel: Panel, now: Time) -> Shape {
+  Shape(
+    panel.control(:pulse_width, now),
+    panel.control(:drive, now),
+    panel.control(:pulse_mix, now),
+  )
+}
+
+// Whether each sample has what the knobs ask for at its time, wherever the block started.
+pub spec fn Waveform.follows(self, panel: Panel, start: Elapsed, size: BlockSize) -> Bool {
+  (every at in 0..size { identical(@shape(at), shape_at(panel, start + at)) })
+    and every at in 0..size {
+      identical(
+        panel.control(:detune, start + at),
+        if @is_detuning { @detunes[at] } else { panel.control(:detune, start) },
+      )
+    }
+}
+
+pub simd fn Waveform.prepare(edit self, panel: Panel, now: Elapsed, size: BlockSize) {
+  claim @follows(panel, now, size)
+
   // The tracks hold the knobs' controls at first, and are then converted in place.
   panel.record(:pulse_width, now, size, edit @detunes)
   panel.record(:drive, now, size, edit @saw_gains)
@@ -28,10 +67,10 @@ pub simd fn Waveform.prepare(edit self, panel: Panel, now: Time, size: BlockSize
   for group in 0..groups_in(size) {
     for k in 0..16 {
       at = 16 * group + k
-      @widths[at] = whole(@detunes[at] * F32(cycle)) +% i32.min_value()
-      (gain, mix) = (@saw_gains[at] * F32(2.0 / cycle), @pulse_gains[at])
-      @saw_gains[at] = gain * (1.0 - mix)
-      @pulse_gains[at] = gain * mix
+      shape = Shape(@detunes[at], @saw_gains[at], @pulse_gains[at])
+      @widths[at] = shape.width
+      @saw_gains[at] = shape.saw_gain
+      @pulse_gains[at] = shape.pulse_gain
     }
   }
 
@@ -120,9 +159,7 @@ inline fn detuned(steps: Phases, detune: F32) -> Phases {
 }
 
 // The next sample of every voice, with the drive applied.
-pub inline fn Waves.tick(edit self, waveform: Waveform, at: Size) -> Row {
-  require at < block_size
-
+pub inline fn Waves.tick(edit self, shape: Shape) -> Row {
   var output = zeros
   for k in 0..voice_count {
     @saw.phase[k] = @saw.phase[k] +% @saw.step[k]
@@ -131,8 +168,8 @@ pub inline fn Waves.tick(edit self, waveform: Waveform, at: Size) -> Row {
     // A pulse is a sawtooth less a delayed copy of itself, so it averages 0 at any width.
     phase = @pulse.phase[k] +% @pulse.step[k]
     @pulse.phase[k] = phase
-    pulse = @pulse.sawtooth(k, phase) - @pulse.sawtooth(k, phase -% waveform.widths[at])
-    output[k] = pulse.mul_add(waveform.pulse_gains[at], saw * waveform.saw_gains[at])
+    pulse = @pulse.sawtooth(k, phase) - @pulse.sawtooth(k, phase -% shape.width)
+    output[k] = pulse.mul_add(shape.pulse_gain, saw * shape.saw_gain)
   }
 
   output

@@ -9,7 +9,7 @@ fn wave(hertz: F64, pulse_mix: F64, width: F64 = 0.5, detune: F32 = 0.0) -> List
   waveform.prepare(panel, 0, 1)
   oscillators.tune(5, hertz, hertz)
   var waves = oscillators.resume(detune)
-  List.filled_by(4800, _ => waves.tick(waveform, 0)[5])
+  List.filled_by(4800, _ => waves.tick(waveform.shape(0))[5])
 }
 
 test "a sawtooth has every harmonic, falling as 1/n" {

@@ -9,6 +9,12 @@ pub type SampleRate = Int where 32_000 <= it <= 384_000
 // A sample's position, counted from the first that was rendered, or a number of samples.
 pub type Time = Size
 
+// A sample that's really reached. The limit is 370 years at the highest rate, and an F64 holds the
+// distance between any two exactly.
+pub const last_sample = 1 << 52
+
+pub type Elapsed = Int where 0 <= it <= last_sample
+
 // The samples in one stage of an envelope. Even an instant stage takes one.
 pub type StageLength = Int where 1 <= it <= 1 << 23
 
