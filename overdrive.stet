@@ -9,7 +9,7 @@ must only panic explicitly
 
 import ./engine/agenda { Agenda, Event }
 import ./engine/allocator { Allocator }
-import ./engine/bank { Bank }
+import ./engine/bank { Bank, Scratch }
 import ./engine/knobs
 import ./engine/parts { pick_parts }
 import ./engine/turns { Turn, Turns }
@@ -61,7 +61,14 @@ Refusal is Shown {
   }
 }
 
-pub type Synth { agenda: Agenda, turns: Turns, allocator: Allocator, bank: Bank, next_id: Int = 0 }
+pub type Synth {
+  agenda: Agenda,
+  turns: Turns,
+  allocator: Allocator,
+  bank: Bank,
+  scratch: Scratch = Scratch(),
+  next_id: Int = 0,
+}
   // Nothing is ever overdue.
   claim @agenda.is_all_from(@bank.now) and @turns.is_all_from(@bank.now)
   // A note sounds in one voice at most, so one release is enough for it.
@@ -222,7 +229,7 @@ pub fn Synth.render(edit self, edit left: [F32], edit right: [F32], edit steals:
     prove @agenda.is_all_from(@now() + size) and @turns.is_all_from(@now() + size)
     prove has_started_notes_of(old @agenda, @now() + 1)
     prove has_started_notes_of(old @agenda, @now() + size)
-    @bank.render(edit left[done..done + size], edit right[done..done + size])
+    @bank.render(edit left[done..done + size], edit right[done..done + size], edit @scratch)
     done += size
   }
 }

@@ -3,6 +3,8 @@
 //     oscillators ── drive ── ladder ── coupling capacitor ── amplifier ── pan
 //                               │                                 │
 //                       brightness envelope               loudness envelope
+part proofs/bank
+
 import math { tau }
 import ./allocator { Note }
 import ./curves { Curves, Walk }
@@ -10,12 +12,12 @@ import ./knobs { Knob, Panel }
 import ./ladder { Charges, Ladders, Position, Tuning }
 import ./mixer { Mixer }
 import ./modulation { Modulation }
-import ./newton { Solver }
-import ./oscillators { Oscillators, Waveform }
+import ./newton { Solution, Solver }
+import ./oscillators { Oscillators, Paused, Waveform }
 import ./parts { Parts }
 import ./rows { Row, at_least, greatest, zeros }
 import ./turns { Turn }
-import ./units { BlockSize, Elapsed, Lane, SampleRate, Time, block_size, voice_count }
+import ./units { BlockSize, Elapsed, Lane, SampleRate, Time, block_size, last_sample, voice_count }
 
 // A lopsided pulse comes out of the tanh with a steady offset, which the amplifier would turn into
 // a thump. The coupling capacitor blocks what's below this.
@@ -71,11 +73,13 @@ pub type Bank {
   // The plan for the present span, and how far it has got.
   walk: Walk<setting_count> = Walk(),
   solver: Solver = :four_steps,
-
-  // Scratch space for a block.
-  waveform: Waveform = Waveform(),
-  mixer: Mixer = Mixer(),
 }
+
+// Room to work on a block. Nothing in it carries over to the next, so it's kept apart from the
+// bank.
+pub type Scratch { waveform: Waveform = Waveform(), mixer: Mixer = Mixer() }
+
+pub fn Scratch.new() -> Scratch { Scratch {} }
 
 pub fn Bank.new(sample_rate: SampleRate, parts: [Parts; voice_count]) -> Bank {
   claim result.now == 0
@@ -134,33 +138,49 @@ pub fn Bank.release(edit self, lane: Lane) {
 }
 
 // Renders the next block. Silent voices cost as much as sounding ones.
-pub fn Bank.render(edit self, edit left: [F32], edit right: [F32]) {
+pub fn Bank.render(edit self, edit left: [F32], edit right: [F32], edit scratch: Scratch) {
   require left.size <= block_size, right.size == left.size
   claim @now == old @now + left.size
   claim never allocates
 
-  end = Elapsed.of(@now + left.size) else panic("nobody renders 2^52 samples, or 370 years")
-  @waveform.prepare(@panel, @now, left.size)
+  // It does just what that many single samples would.
+  claim identical(self, (old self).after(left.size))
+  claim every at in 0..left.size {
+    identical((left[at], right[at]), (old self).after(at).sound())
+  }
+
+  start = @now
+  if start + left.size > last_sample { panic("nobody renders 2^52 samples, or 370 years") }
+  scratch.waveform.prepare(@panel, start, left.size)
   var done: BlockSize = 0
   while done < left.size {
+    invariant @now == start + done and identical(@panel, old @panel)
+    invariant scratch.waveform.follows(@panel, start, left.size)
+    invariant identical(self, (old self).after(done))
+    invariant every at in 0..done {
+      identical(scratch.mixer.voices[at], (old self).after(at).voices())
+    }
+
     decreases left.size - done
 
-    if @walk.samples_left == 0 { @plan(@now + done) }
+    spec unplanned = self
+    if @walk.samples_left == 0 { @plan() }
+    prove identical(self, unplanned.planned())
     until = min(left.size, done + @walk.samples_left)
-    @run_voices(done, until)
+    proof stays_in_span(old self, done, until - done)
+    @run_voices(done, until, scratch.waveform, edit scratch.mixer)
     done = until
   }
 
-  @mixer.mix(@panel, @now, edit left, edit right)
-  @now = end
+  scratch.mixer.mix(@panel, start, edit left, edit right)
 }
 
 // Begins a new span. Where spans end depends only on what has been played and turned so far, and
 // never on the buffers, so neither does the sound.
-simd fn Bank.plan(edit self, now: Time) {
+simd fn Bank.plan(edit self) {
   claim @walk.samples_left > 0
 
-  course = modulation.Course(@panel, now)
+  course = modulation.Course(@panel, @now)
   span = @modulation.next_span(course)
   times = span.times()
   var exact_gains = [[zeros; 4]; 3]
@@ -196,55 +216,91 @@ simd fn Bank.plan(edit self, now: Time) {
 }
 
 // Runs the voices for part of a block, all in one span. Each case gets a loop of its own.
-simd fn Bank.run_voices(edit self, from: BlockSize, to: BlockSize) {
-  require from < to <= from + @walk.samples_left, @now + to <= 1 << 56
+simd fn Bank.run_voices(
+  edit self,
+  from: BlockSize,
+  to: BlockSize,
+  waveform: Waveform,
+  edit mixer: Mixer,
+) {
+  require from < to <= from + @walk.samples_left, from <= @now, @now + to - from <= last_sample
+  proved require waveform.follows(@panel, @now - from, to)
+  claim @now == old @now + to - from and identical(@panel, old @panel)
+  claim identical(self, (old self).ticked(to - from))
+  claim (old self).has_filled(mixer, old mixer, from, to)
 
   match @solver {
-    :overlapped => @run_with(:overlapped, from, to)
-    :two_steps => @run_with(:two_steps, from, to)
-    :three_steps => @run_with(:three_steps, from, to)
-    :four_steps => @run_with(:four_steps, from, to)
+    :overlapped => @run_with(:overlapped, from, to, waveform, edit mixer)
+    :two_steps => @run_with(:two_steps, from, to, waveform, edit mixer)
+    :three_steps => @run_with(:three_steps, from, to, waveform, edit mixer)
+    :four_steps => @run_with(:four_steps, from, to, waveform, edit mixer)
   }
 
-  @modulation.advance(to - from, @panel, @now + to - 1)
+  proof ticks_in_span(old self, to - from)
+  @now += to - from
+  @modulation.advance(to - from, @panel, @now - 1)
 }
 
 // The processor can only look so far ahead for work that isn't waiting, so the loop is staggered.
 // Each pass outputs one sample, solves the next, and runs the oscillators for the one after that.
 // The last pass's solution is thrown away, since the next input isn't known yet.
-inline fn Bank.run_with(edit self, solver: Solver, from: BlockSize, to: BlockSize) {
-  require from < to <= from + @walk.samples_left, @now + to <= 1 << 56
+inline fn Bank.run_with(
+  edit self,
+  solver: Solver,
+  from: BlockSize,
+  to: BlockSize,
+  waveform: Waveform,
+  edit mixer: Mixer,
+) {
+  require from < to <= from + @walk.samples_left, from <= @now, @now + to - from <= last_sample
+  proved require solver == @solver, waveform.follows(@panel, @now - from, to)
+  claim identical(self, Bank {
+    ..(old self).ticked(to - from),
+    now: old @now,
+    modulation: old @modulation,
+  })
+
+  claim (old self).has_filled(mixer, old mixer, from, to)
+
+  spec first = self
 
   // These copies stay in registers.
   var settings = @walk.resume(), charges = copy @charges
   var coupling_charge = copy @coupling_charge
-  var waves = @oscillators.resume(@panel.control(:detune, @now + from))
-  var input = waves.tick(@waveform.shape(from))
+  var waves = @oscillators.resume(@panel.control(:detune, @now))
+  var input = waves.tick(waveform.shape(from))
   var solved = charges.begin(input, solver).finish()
   if from + 1 < to {
-    if @waveform.is_detuning { waves.detune(@waveform.detunes[from + 1]) }
-    input = waves.tick(@waveform.shape(from + 1))
+    input = waves.next(waveform, from + 1, proof_only(first.ticked(1).paused()))
   }
 
   for at in from..to {
+    spec plain = first.ticked(at - from)
+    spec made = min(at + 2, to) - from
+
+    invariant identical(self, Bank { ..first, walk: @walk })
+      and @walk.samples_left == first.walk.samples_left
+    invariant identical(@walk.paused(settings, at - from), plain.walk)
+    invariant identical(charges, plain.charges)
+      and identical(coupling_charge, plain.coupling_charge)
+    invariant if at < to { identical(solved, plain.solution()) }
+    invariant if at + 1 < to { identical(input, first.ticked(at + 1 - from).input()) }
+    invariant identical(
+      waves,
+      first.ticked(made).oscillators.resume(first.panel.control(:detune, first.now + made - 1)),
+    )
+    invariant first.has_filled(mixer, old mixer, from, at)
+
     @walk.arrive(edit settings)
     (tuning, amplifier) = unpack(settings)
     charges.echo(solved, tuning)
     tangent = charges.begin(input, solver)
     if at + 2 < to {
-      if @waveform.is_detuning { waves.detune(@waveform.detunes[at + 2]) }
-      input = waves.tick(@waveform.shape(at + 2))
+      input = waves.next(waveform, at + 2, proof_only(first.ticked(at + 2 - from).paused()))
     }
 
     filtered = charges.pass(solved, tuning)
-    var voices = zeros
-    for k in 0..voice_count {
-      coupled = filtered[k] - coupling_charge[k]
-      coupling_charge[k] = coupled.mul_add(@coupling_speed, coupling_charge[k])
-      voices[k] = coupled * amplifier[k]
-    }
-
-    @mixer.voices[at] = voices
+    mixer.voices[at] = amplify(filtered, amplifier, @coupling_speed, edit coupling_charge)
     solved = tangent.finish()
     @walk.depart(edit settings)
   }
@@ -253,4 +309,16 @@ inline fn Bank.run_with(edit self, solver: Solver, from: BlockSize, to: BlockSiz
   @charges.copy_from(charges)
   @oscillators.pause(waves)
   @coupling_charge = coupling_charge
+}
+
+// Takes the filters' output through the coupling capacitors and the amplifiers.
+inline fn amplify(filtered: Row, amplifier: Row, speed: F32, edit charge: Row) -> Row {
+  var voices = zeros
+  for k in 0..voice_count {
+    coupled = filtered[k] - charge[k]
+    charge[k] = coupled.mul_add(speed, charge[k])
+    voices[k] = coupled * amplifier[k]
+  }
+
+  voices
 }

@@ -4,8 +4,10 @@ import ./parts { pick_parts }
 fn note_on_key(key: Int) -> Note { Note { id: 0, key, velocity: 127, start: 0 } }
 
 fn Bank.listen(edit self, blocks: Size) -> (List<F32>, List<F32>) {
-  var left = List.filled(blocks * 64, F32(0)), right = copy left
-  for at in 0..left.size by 64 { @render(edit left[at..at + 64], edit right[at..at + 64]) }
+  var left = List.filled(blocks * 64, F32(0)), right = copy left, scratch = Scratch()
+  for at in 0..left.size by 64 {
+    @render(edit left[at..at + 64], edit right[at..at + 64], edit scratch)
+  }
 
   (left, right)
 }

@@ -3,6 +3,8 @@
 // Time is cut into *spans*. The settings are worked out exactly at a span's start, middle and end,
 // and in between they follow the parabola through those points. That's walked in straight
 // *strides*, so most samples take just one addition for each setting.
+part proofs/curves
+
 import ./rows { Row, copy_rows, zeros }
 import ./units { voice_count }
 
@@ -124,9 +126,11 @@ pub inline fn Walk.arrive(edit self, edit values: [Row; n]) {
   }
 }
 
-pub inline fn Walk.depart(self, edit values: [Row; n]) {
+pub inline fn Walk.depart(self, edit values: [Row; n]) { add_rows(@steps, edit values) }
+
+inline fn add_rows<n>(steps: [Row; n], edit values: [Row; n]) {
   for i in 0..n {
-    for k in 0..voice_count { values[i][k] += @steps[i][k] }
+    for k in 0..voice_count { values[i][k] += steps[i][k] }
   }
 }
 

@@ -4,6 +4,8 @@
 // on an exact sample. So a stage's length never depends on rounding, and a tail ends in true
 // silence.
 // There's no state for which stage it's in: a countdown gives every stage's share, with no branch.
+part proofs/envelopes
+
 import ./rows { Row, at_least, at_most, zeros }
 import ./units { BlockSize, Lane, StageLength, block_size, voice_count }
 
@@ -65,24 +67,6 @@ pub inline fn Envelopes.level_at(self, time: F32, sustain: F32) -> Row {
 pub inline fn Envelopes.advance(edit self, samples: BlockSize, sustain: F32) {
   for k in 0..voice_count { @remaining[k] = max(@remaining[k] - i32(samples), 0) }
   @level = @level_at(-1.0, sustain)
-}
-
-pub spec fn Envelopes.advanced(self, samples: BlockSize, sustain: F32) -> Envelopes {
-  var moved = self
-  moved.advance(samples, sustain)
-  moved
-}
-
-// Moving on in two goes is the same as in one.
-pub proof fn advances_add_up(
-  envelopes: Envelopes,
-  a: BlockSize,
-  b: BlockSize,
-  early: F32,
-  late: F32,
-) {
-  require a + b <= block_size
-  claim identical(envelopes.advanced(a, early).advanced(b, late), envelopes.advanced(a + b, late))
 }
 
 // Whether a voice is held, or has some of its tail still to come.

@@ -9,6 +9,8 @@
 // The stages are linear, so what they'll feed back is a weighted sum of their charges and of what
 // has entered them since. Taking that sum two samples ahead gives the same feedback as running the
 // stages would, but a sample's Newton steps no longer wait for the stages to pass on the last one.
+part proofs/ladder
+
 import math { pi }
 import ./knobs { cutoff_control }
 import ./newton { Solution, Solver, Tangent }

@@ -2,6 +2,8 @@
 //
 // Adding across one row wastes most of a vector, so this takes sixteen samples' rows at a time, and
 // folds them into one row that has a sample in each lane.
+part proofs/mixer
+
 import ./knobs { Panel, Track }
 import ./rows { Row, zeros }
 import ./units { Elapsed, Time, block_size, groups_in, voice_count }
@@ -21,31 +23,6 @@ const pair_pans: Row = [
   0.125, 0.25, 0.375, 0.5, 0.625, 0.75, 0.875, 1.0,
   0.125, 0.25, 0.375, 0.5, 0.625, 0.75, 0.875, 1.0,
 ]
-
-// The left and right of one sample. They depend on nothing else in its block.
-pub spec fn mixed(voices: Row, panel: Panel, now: Time) -> (F32, F32) {
-  opaque
-
-  (spread, volume) = (panel.control(:spread, now), panel.control(:volume, now))
-  (middle, side) = (middle_of(voices), side_of(voices))
-  ((-side).mul_add(spread, middle) * volume, side.mul_add(spread, middle) * volume)
-}
-
-spec fn middle_of(v: Row) -> F32 {
-  ((v[1] + v[0] + (v[3] + v[2])) + (v[5] + v[4] + (v[7] + v[6])))
-    + ((v[9] + v[8] + (v[11] + v[10])) + (v[13] + v[12] + (v[15] + v[14])))
-}
-
-spec fn side_of(v: Row) -> F32 {
-  ((lean(v, 0) + lean(v, 1)) + (lean(v, 2) + lean(v, 3)))
-    + ((lean(v, 4) + lean(v, 5)) + (lean(v, 6) + lean(v, 7)))
-}
-
-spec fn lean(v: Row, pair: Int) -> F32 {
-  require 0 <= pair < 8
-
-  (v[2 * pair + 1] - v[2 * pair]) * pair_pans[pair]
-}
 
 // Mixes the block that starts at `now`.
 pub simd fn Mixer.mix(edit self, panel: Panel, now: Elapsed, edit left: [F32], edit right: [F32]) {

@@ -1,13 +1,15 @@
 // What moves each voice's cutoff and loudness: its key, its two envelopes, and the knobs. This
 // gives their exact values at any time, and says how long they'll stay smooth enough to
 // interpolate.
+part proofs/modulation
+
 import ./allocator { Note }
 import ./curves { Span, longest_span, span_reach }
 import ./envelopes { Envelopes }
 import ./knobs { Knob, Line, Panel }
 import ./ladder { highest_cutoff }
 import ./rows { Row, at_least, at_most, greatest, zeros }
-import ./units { BlockSize, Lane, Time, voice_count }
+import ./units { BlockSize, Elapsed, Lane, Time, block_size, voice_count }
 
 // Where the knobs that matter here are heading, from some sample on.
 pub type Course {

@@ -1,4 +1,6 @@
 // Each voice's two oscillators: a sawtooth, and a pulse that can be detuned from it.
+part proofs/oscillators
+
 import ./knobs { Panel, Track }
 import ./rows { Row, at_least, at_most, zeros }
 import ./units { BlockSize, Elapsed, Lane, SampleRate, Time, block_size, groups_in, voice_count }
@@ -36,25 +38,6 @@ inline fn Shape.new(width: F32, drive: F32, mix: F32) -> Shape {
     pulse_gain: gain * mix,
     width: whole(width * F32(cycle)) +% i32.min_value(),
   }
-}
-
-pub spec fn shape_at(panel: Panel, now: Time) -> Shape {
-  Shape(
-    panel.control(:pulse_width, now),
-    panel.control(:drive, now),
-    panel.control(:pulse_mix, now),
-  )
-}
-
-// Whether each sample has what the knobs ask for at its time, wherever the block started.
-pub spec fn Waveform.follows(self, panel: Panel, start: Elapsed, size: BlockSize) -> Bool {
-  (every at in 0..size { identical(@shape(at), shape_at(panel, start + at)) })
-    and every at in 0..size {
-      identical(
-        panel.control(:detune, start + at),
-        if @is_detuning { @detunes[at] } else { panel.control(:detune, start) },
-      )
-    }
 }
 
 pub simd fn Waveform.prepare(edit self, panel: Panel, now: Elapsed, size: BlockSize) {
@@ -148,7 +131,7 @@ pub inline fn Oscillators.pause(edit self, waves: Waves) {
   (@saw_phase, @pulse_phase) = (waves.saw.phase, waves.pulse.phase)
 }
 
-pub inline fn Waves.detune(edit self, detune: F32) {
+inline fn Waves.detune(edit self, detune: F32) {
   @pulse = Clocks(@pulse.phase, detuned(@pulse_step, detune))
 }
 
@@ -173,6 +156,28 @@ pub inline fn Waves.tick(edit self, shape: Shape) -> Row {
   }
 
   output
+}
+
+// The same, for any sample of a block after the one on which the oscillators were resumed.
+// Running on gives just what pausing and resuming would.
+pub inline fn Waves.next(
+  edit self,
+  waveform: Waveform,
+  at: Size,
+  paused: ProofOnly<Paused>,
+) -> Row {
+  spec still = paused.oscillators
+  spec panel = paused.panel
+  spec now = paused.now
+
+  require at < block_size
+  proved require 0 < at <= now, waveform.follows(panel, now - at, at + 1)
+  proved require identical(self, still.resume(panel.control(:detune, now - 1)))
+  claim identical(result, still.sample(panel, now))
+  claim identical(self, still.stepped(panel, now).resume(panel.control(:detune, now)))
+
+  if waveform.is_detuning { @detune(waveform.detunes[at]) }
+  @tick(waveform.shape(at))
 }
 
 // Drops the fraction of a part of a cycle. The knobs' ranges keep it under half a cycle, so the

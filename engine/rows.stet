@@ -21,6 +21,8 @@ pub inline fn clamp(x: F32, limit: F32) -> F32 { at_least(at_most(x, limit), -li
 // Copying a row at a time lets a local array live in registers. If it's assigned as a whole, the
 // compiler keeps it in memory, and stores every change to it.
 pub inline fn copy_rows<n>(from: [Row; n], edit to: [Row; n]) {
+  claim identical(to, from)
+
   for i in 0..n { to[i] = from[i] }
 }
 

@@ -1,0 +1,110 @@
+// The bank as it would be if it made one sample at a time, with no blocks and no staggering.
+part of bank
+
+// The bank some samples later.
+pub spec fn Bank.after(self, samples: Int) -> Bank {
+  claim result.now == min(@now + max(samples, 0), last_sample) and identical(result.panel, @panel)
+  decreases samples
+
+  if samples <= 0 { self } else { @after(samples - 1).planned().tick().0 }
+}
+
+// The left and right of the next sample.
+pub spec fn Bank.sound(self) -> (F32, F32) { mixer.mixed(@voices(), @panel, @now) }
+
+// What each voice adds to it.
+spec fn Bank.voices(self) -> Row { @planned().tick().1 }
+
+// A span begins only where the last one has ended.
+spec fn Bank.planned(self) -> Bank {
+  opaque
+
+  claim result.now == @now and identical(result.panel, @panel)
+  claim if @walk.samples_left > 0 { identical(result, self) }
+
+  var next = self
+  if @walk.samples_left == 0 { next.plan() }
+  next
+}
+
+spec fn Bank.input(self) -> Row { @oscillators.sample(@panel, @now) }
+
+spec fn Bank.solution(self) -> Solution { @charges.solution(@input(), @solver) }
+
+// One sample of a span: the bank after it, and what each voice sounds.
+spec fn Bank.tick(self) -> (Bank, Row) {
+  (tuning, amplifier) = unpack(@walk.settings())
+  (charges, filtered) = @charges.echoed(@solution(), tuning).passed(@solution(), tuning)
+  var coupling_charge = @coupling_charge
+  voices = amplify(filtered, amplifier, @coupling_speed, edit coupling_charge)
+  next = Bank {
+    ..self,
+    now: min(@now + 1, last_sample),
+    oscillators: @oscillators.stepped(@panel, @now),
+    charges,
+    coupling_charge,
+    modulation: @modulation.advanced(1, @panel, @now),
+    walk: @walk.stepped(),
+  }
+
+  (next, voices)
+}
+
+// The bank some samples further along its span.
+spec fn Bank.ticked(self, samples: Int) -> Bank {
+  claim result.now == min(@now + max(samples, 0), last_sample)
+  claim result.walk.samples_left == max(@walk.samples_left - max(samples, 0), 0)
+  claim identical(result.panel, @panel)
+    and identical(result.parts, @parts)
+    and identical(result.ladders, @ladders)
+  claim identical(result.gain, @gain)
+    and identical(result.coupling_speed, @coupling_speed)
+    and result.solver == @solver
+  claim result.oscillators.is_tuned_like(@oscillators)
+  decreases samples
+
+  if samples <= 0 { self } else { @ticked(samples - 1).tick().0 }
+}
+
+spec fn Bank.paused(self) -> Paused {
+  Paused { oscillators: @oscillators, panel: @panel, now: @now }
+}
+
+// Whether the mixer has this span's next samples at `from..to`, and has kept those before them.
+spec fn Bank.has_filled(self, mixer: Mixer, before: Mixer, from: BlockSize, to: BlockSize) -> Bool {
+  every at in 0..to {
+    identical(
+      mixer.voices[at],
+      if at < from { before.voices[at] } else { @ticked(at - from).tick().1 },
+    )
+  }
+}
+
+proof fn ticks_in_span(bank: Bank, samples: BlockSize) {
+  require samples >= 1, bank.now + samples <= last_sample
+  claim identical(
+    bank.ticked(samples).modulation,
+    bank.modulation.advanced(samples, bank.panel, bank.now + samples - 1),
+  )
+  decreases samples
+
+  if samples > 1 {
+    ticks_in_span(bank, samples - 1)
+    modulation.advances_add_up(bank.modulation, samples - 1, bank.panel, bank.now + samples - 2)
+  }
+}
+
+proof fn stays_in_span(bank: Bank, done: Int, samples: Int) {
+  spec start = bank.after(done).planned()
+
+  require done >= 0, 1 <= samples <= bank.after(done).planned().walk.samples_left
+
+  claim identical(bank.after(done + samples), start.ticked(samples))
+  claim every at in done..done + samples {
+    identical(bank.after(at).voices(), start.ticked(at - done).tick().1)
+  }
+
+  decreases samples
+
+  if samples > 1 { stays_in_span(bank, done, samples - 1) }
+}

@@ -1,0 +1,20 @@
+// How the envelopes move on, for the bank's proofs.
+part of envelopes
+
+pub spec fn Envelopes.advanced(self, samples: BlockSize, sustain: F32) -> Envelopes {
+  var moved = self
+  moved.advance(samples, sustain)
+  moved
+}
+
+// Moving on in two goes is the same as in one.
+pub proof fn advances_add_up(
+  envelopes: Envelopes,
+  a: BlockSize,
+  b: BlockSize,
+  early: F32,
+  late: F32,
+) {
+  require a + b <= block_size
+  claim identical(envelopes.advanced(a, early).advanced(b, late), envelopes.advanced(a + b, late))
+}

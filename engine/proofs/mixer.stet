@@ -1,0 +1,27 @@
+// What the mixer does on one sample.
+part of mixer
+
+// The left and right of one sample. They depend on nothing else in its block.
+pub spec fn mixed(voices: Row, panel: Panel, now: Time) -> (F32, F32) {
+  opaque
+
+  (spread, volume) = (panel.control(:spread, now), panel.control(:volume, now))
+  (middle, side) = (middle_of(voices), side_of(voices))
+  ((-side).mul_add(spread, middle) * volume, side.mul_add(spread, middle) * volume)
+}
+
+spec fn middle_of(v: Row) -> F32 {
+  ((v[1] + v[0] + (v[3] + v[2])) + (v[5] + v[4] + (v[7] + v[6])))
+    + ((v[9] + v[8] + (v[11] + v[10])) + (v[13] + v[12] + (v[15] + v[14])))
+}
+
+spec fn side_of(v: Row) -> F32 {
+  ((lean(v, 0) + lean(v, 1)) + (lean(v, 2) + lean(v, 3)))
+    + ((lean(v, 4) + lean(v, 5)) + (lean(v, 6) + lean(v, 7)))
+}
+
+spec fn lean(v: Row, pair: Int) -> F32 {
+  require 0 <= pair < 8
+
+  (v[2 * pair + 1] - v[2 * pair]) * pair_pans[pair]
+}

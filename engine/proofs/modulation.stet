@@ -1,0 +1,38 @@
+// How the modulation moves on, for the bank's proofs.
+part of modulation
+
+pub spec fn Modulation.advanced(self, samples: BlockSize, panel: Panel, last: Time) -> Modulation {
+  opaque
+
+  var moved = self
+  moved.advance(samples, panel, last)
+  moved
+}
+
+pub proof fn advances_add_up(
+  modulation: Modulation,
+  samples: BlockSize,
+  panel: Panel,
+  last: Elapsed,
+) {
+  require samples < block_size
+  claim identical(
+    modulation.advanced(samples, panel, last).advanced(1, panel, last + 1),
+    modulation.advanced(samples + 1, panel, last + 1),
+  )
+
+  envelopes.advances_add_up(
+    modulation.brightness,
+    samples,
+    1,
+    panel.control(:filter_sustain, last),
+    panel.control(:filter_sustain, last + 1),
+  )
+  envelopes.advances_add_up(
+    modulation.loudness,
+    samples,
+    1,
+    panel.control(:sustain, last),
+    panel.control(:sustain, last + 1),
+  )
+}
