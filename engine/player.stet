@@ -1,0 +1,249 @@
+// Plays the notes and turns that are waiting, each on its own sample. This is all that a
+// synthesizer carries from one buffer to the next.
+import ./agenda { Agenda, Event }
+import ./allocator { Allocator, Key, Note, Steal, Velocity }
+import ./bank { Bank, Scratch }
+import ./knobs { Knob }
+import ./parts { Parts }
+import ./turns { Turn, Turns }
+import ./units { SampleRate, Time, block_size, voice_count }
+
+pub type Player {
+  pub readonly agenda: Agenda,
+  pub readonly turns: Turns,
+  pub readonly allocator: Allocator,
+  pub readonly bank: Bank,
+  next_id: Int = 0,
+}
+  // Nothing is ever overdue.
+  claim @agenda.is_all_from(@bank.now) and @turns.is_all_from(@bank.now)
+  // A note sounds in one voice at most, so one release is enough for it.
+  claim every note: Note { @copies(note) <= Int(note.id <= @next_id) }
+
+spec fn Player.copies(self, note: Note) -> Int { @agenda.starts(note) + @allocator.holders(note) }
+
+// Whether each start, release and turn whose sample is still to come is still waiting.
+pub spec fn Player.has_kept_all_of(self, before: Player) -> Bool {
+  (every note: Note {
+    if note.start >= @now() { @agenda.starts(note) >= before.agenda.starts(note) }
+  })
+    and (every note: Note, at: Int {
+      if at >= @now() and before.agenda.releases(note, at) { @agenda.releases(note, at) }
+    })
+    and every knob: Knob, turn: Turn {
+      if turn.start >= @now() { @turns.count(knob, turn) >= before.turns.count(knob, turn) }
+    }
+}
+
+pub fn Player.new(sample_rate: SampleRate, parts: [Parts; voice_count]) -> Player {
+  Player {
+    agenda: Agenda(),
+    turns: Turns(),
+    allocator: Allocator(),
+    bank: Bank(sample_rate, parts),
+  }
+}
+
+pub fn Player.now(self) -> Time { @bank.now }
+
+// With no length, the note is held until a release is added for it.
+pub fn Player.add_note(edit self, key: Key, velocity: Velocity, at: Time, length: Time?) -> Note {
+  proved require at >= @now()
+
+  note = Note { id: @new_id(), key, velocity, start: at }
+  @agenda.add(
+    if length is some(held) { Event(:play, note, at + held) } else { Event(:start, note, at) }
+  )
+  note
+}
+
+pub fn Player.add_release(edit self, note: Note, at: Time) {
+  require at >= note.start
+  proved require at >= @now()
+
+  @agenda.add(Event(:release, note, at))
+}
+
+pub fn Player.add_turn(edit self, knob: Knob, turn: Turn) {
+  proved require turn.start >= @now()
+
+  id = @new_id()
+  @turns.add(knob, turn, id)
+}
+
+fn Player.new_id(edit self) -> Int {
+  @next_id += 1
+  @next_id
+}
+
+pub fn Player.render(
+  edit self,
+  edit left: [F32],
+  edit right: [F32],
+  edit steals: List<Steal>,
+  edit scratch: Scratch,
+) {
+  require right.size == left.size
+  claim @now() == old @now() + left.size
+  claim @has_kept_all_of(old self)
+  claim terminates
+
+  // Each start, release and turn that the buffer passes is made, and no other is. The three
+  // functions that are named here accept one only on its exact sample.
+  claim has_started_notes_of(old @agenda, @now())
+  claim has_made_releases_of(old @agenda, @now())
+  claim has_made_turns_of(old @turns, @now())
+  claim before Player.start(_, note, _) { (old @agenda).starts(note) > 0 }
+  claim before Player.release(_, note, at) { (old @agenda).releases(note, at) }
+  claim before Bank.turn(_, knob, turn) { (old @turns).count(knob, turn) > 0 }
+
+  // The list gains just the thefts that choosing voices reports, and no voice is taken otherwise.
+  claim steals == old steals + thefts()
+  claim before Bank.start(_, lane, note) {
+    last Allocator.start(_, chosen) returned choice and chosen == note and choice.0 == lane
+  }
+
+  var done: Size = 0
+  while done < left.size {
+    invariant steals == old steals + thefts()
+    invariant @agenda.is_rest_of(old @agenda, @now()) and @turns.is_rest_of(old @turns, @now())
+    invariant has_started_notes_of(old @agenda, @now())
+    invariant has_made_releases_of(old @agenda, @now())
+    invariant has_made_turns_of(old @turns, @now())
+    decreases left.size - done
+
+    // Knobs turn first, so that notes on the same sample get the new settings.
+    @apply_due_turns()
+    @apply_due_notes(edit steals)
+
+    // A block stops short of the next event, so that event falls on the start of another.
+    var size = min(left.size - done, block_size)
+    prove @agenda.is_all_from(@now() + 1)
+    if @agenda.next_at() is some(next) { size = min(size, next - @now()) }
+    if @turns.next_at() is some(next) { size = min(size, next - @now()) }
+    prove @agenda.is_all_from(@now() + size) and @turns.is_all_from(@now() + size)
+    prove has_started_notes_of(old @agenda, @now() + 1)
+    prove has_started_notes_of(old @agenda, @now() + size)
+    @bank.render(edit left[done..done + size], edit right[done..done + size], edit scratch)
+    done += size
+  }
+}
+
+// These four are about the calls that have been made so far.
+spec fn has_started_notes_of(agenda: Agenda, end: Int) -> Bool {
+  every note: Note {
+    if agenda.starts(note) > 0 and note.start < end { Player.start(note: note) called }
+  }
+}
+
+spec fn has_made_releases_of(agenda: Agenda, end: Int) -> Bool {
+  every note: Note, at: Time {
+    if agenda.releases(note, at) and at < end { Player.release(note: note, at: at) called }
+  }
+}
+
+spec fn has_made_turns_of(turns: Turns, end: Int) -> Bool {
+  every knob: Knob, turn: Turn {
+    if turns.count(knob, turn) > 0 and turn.start < end { Bank.turn(knob: knob, turn: turn) called }
+  }
+}
+
+spec fn thefts() -> [Steal] { Allocator.start.calls.filter_map(call => call.result?.1) }
+
+fn Player.apply_due_turns(edit self) {
+  spec waiting = old @turns
+
+  claim @now() == old @now() and @turns.is_all_from(@now() + 1)
+  claim @turns.is_rest_of(waiting, @now() + 1)
+  claim has_made_turns_of(waiting, @now() + 1)
+  claim before Bank.turn(_, knob, turn) { (old @turns).count(knob, turn) > 0 }
+
+  loop {
+    invariant every knob: Knob, turn: Turn {
+      @turns.count(knob, turn) == waiting.count(knob, turn)
+        or (turn.start == @now() and @turns.count(knob, turn) < waiting.count(knob, turn))
+    }
+
+    invariant every knob: Knob, turn: Turn {
+      if @turns.count(knob, turn) < waiting.count(knob, turn) {
+        Bank.turn(knob: knob, turn: turn) called
+      }
+    }
+
+    decreases @turns.size()
+
+    (knob, turn) = @turns.take_due(@now()) else break
+    @bank.turn(knob, turn)
+  }
+}
+
+fn Player.apply_due_notes(edit self, edit steals: List<Steal>) {
+  spec waiting = old @agenda
+
+  claim @now() == old @now() and @agenda.is_all_from(@now() + 1)
+  claim @agenda.is_rest_of(waiting, @now() + 1)
+  claim has_started_notes_of(waiting, @now() + 1)
+  claim has_made_releases_of(waiting, @now() + 1)
+  claim before Player.start(_, note, _) { (old @agenda).starts(note) > 0 }
+  claim before Player.release(_, note, at) { (old @agenda).releases(note, at) }
+  claim steals == old steals + thefts()
+
+  now = @now()
+  loop {
+    invariant @now() == now
+    invariant steals == old steals + thefts()
+    invariant every note: Note {
+      @agenda.starts(note) == waiting.starts(note)
+        or (note.start == now and @agenda.starts(note) < waiting.starts(note))
+    }
+
+    invariant every note: Note, at: Int {
+      @agenda.releases(note, at) == waiting.releases(note, at)
+        or (at == now and waiting.releases(note, at))
+    }
+
+    invariant every note: Note {
+      if @agenda.starts(note) < waiting.starts(note) { Player.start(note: note) called }
+    }
+
+    invariant every note: Note {
+      if waiting.releases(note, now) and not @agenda.releases(note, now) {
+        Player.release(note: note, at: now) called
+      }
+    }
+
+    decreases @agenda.work()
+
+    event = @agenda.take_due(now) else break
+    match event.action {
+      :start | :play => @start(event.note(), edit steals)
+      :release => @release(event.note(), now)
+    }
+  }
+}
+
+fn Player.start(edit self, note: Note, edit steals: List<Steal>) {
+  proved require note.start == @now(), @copies(note) == 0, note.id <= @next_id
+  claim @now() == old @now() and @allocator.holders(note) == 1
+  claim Bank.start(note: note) called
+  claim steals == old steals + thefts()
+
+  (lane, steal) = @allocator.start(note)
+  if steal is some(theft) { steals.push(theft) } else { @bank.reset(lane) }
+  @bank.start(lane, note)
+}
+
+// Afterward no voice holds the note, and it isn't waiting for one.
+fn Player.release(edit self, note: Note, at: Time) {
+  proved require at == @now(), @agenda.starts(note) == 0
+  claim @now() == old @now() and @copies(note) == 0
+
+  silent_from = at + @bank.panel.stage_length(:release, at)
+  if @allocator.release(note, silent_from) is some(lane) { @bank.release(lane) }
+}
+
+pub fn Player.is_finished(self) -> Bool {
+  @agenda.next_at() is none
+    and @turns.next_at() is none
+    and @allocator.voices.all(voice => voice.sounding(@now()) is none)
+}
