@@ -7,11 +7,13 @@ pub module
 
 must only panic explicitly
 
+part proofs/buffers
+
 import ./engine/allocator
 import ./engine/bank { Scratch }
 import ./engine/knobs
 import ./engine/parts { pick_parts }
-import ./engine/player { Player }
+import ./engine/player { Player, Session }
 import ./engine/turns { Turn }
 import ./engine/units
 
@@ -146,9 +148,15 @@ pub fn Synth.turn(edit self, knob: Knob, to: F64, at: Time, over: Time = 0) fail
 // Overwrites `left` and `right` with the next samples, and appends any thefts of voices to
 // `steals`. It doesn't allocate unless that list has to grow.
 pub fn Synth.render(edit self, edit left: [F32], edit right: [F32], edit steals: List<Steal>) {
+  spec first = Session { player: old @player, steals: old steals }
+
   require right.size == left.size
   claim @now() == old @now() + left.size
   claim terminates
+
+  // It does just what that many single samples would, so the buffers' sizes make no difference.
+  claim identical(Session { player: @player, steals }, first.after(left.size))
+  claim every at in 0..left.size { identical((left[at], right[at]), first.after(at).sound()) }
 
   @player.render(edit left, edit right, edit steals, edit @scratch)
 }

@@ -1,5 +1,7 @@
 // Plays the notes and turns that are waiting, each on its own sample. This is all that a
 // synthesizer carries from one buffer to the next.
+part proofs/player
+
 import ./agenda { Agenda, Event }
 import ./allocator { Allocator, Key, Note, Steal, Velocity }
 import ./bank { Bank, Scratch }
@@ -83,6 +85,8 @@ pub fn Player.render(
   edit steals: List<Steal>,
   edit scratch: Scratch,
 ) {
+  spec first = Session { player: old self, steals: old steals }
+
   require right.size == left.size
   claim @now() == old @now() + left.size
   claim @has_kept_all_of(old self)
@@ -103,8 +107,14 @@ pub fn Player.render(
     last Allocator.start(_, chosen) returned choice and chosen == note and choice.0 == lane
   }
 
+  // It does just what that many single samples would.
+  claim identical(Session { player: self, steals }, first.after(left.size))
+  claim every at in 0..left.size { identical((left[at], right[at]), first.after(at).sound()) }
+
   var done: Size = 0
   while done < left.size {
+    invariant identical(Session { player: self, steals }, first.after(done))
+    invariant every at in 0..done { identical((left[at], right[at]), first.after(at).sound()) }
     invariant steals == old steals + thefts()
     invariant @agenda.is_rest_of(old @agenda, @now()) and @turns.is_rest_of(old @turns, @now())
     invariant has_started_notes_of(old @agenda, @now())
@@ -112,9 +122,8 @@ pub fn Player.render(
     invariant has_made_turns_of(old @turns, @now())
     decreases left.size - done
 
-    // Knobs turn first, so that notes on the same sample get the new settings.
-    @apply_due_turns()
-    @apply_due_notes(edit steals)
+    if not @is_clear() { @catch_up(edit steals) }
+    prove identical(Session { player: self, steals }, first.after(done).caught_up())
 
     // A block stops short of the next event, so that event falls on the start of another.
     var size = min(left.size - done, block_size)
@@ -124,9 +133,25 @@ pub fn Player.render(
     prove @agenda.is_all_from(@now() + size) and @turns.is_all_from(@now() + size)
     prove has_started_notes_of(old @agenda, @now() + 1)
     prove has_started_notes_of(old @agenda, @now() + size)
+    proof plays_on(first, done, size)
     @bank.render(edit left[done..done + size], edit right[done..done + size], edit scratch)
     done += size
   }
+}
+
+// Whether nothing is due on the next sample.
+fn Player.is_clear(self) -> Bool {
+  claim result == @is_clear_for(1)
+
+  @agenda.next_at() != @now() and @turns.next_at() != @now()
+}
+
+// Knobs turn first, so that notes on the same sample get the new settings.
+fn Player.catch_up(edit self, edit steals: List<Steal>) {
+  claim @now() == old @now() and @is_clear_for(1)
+
+  @apply_due_turns()
+  @apply_due_notes(edit steals)
 }
 
 // These four are about the calls that have been made so far.
