@@ -13,8 +13,8 @@ part proofs/ladder
 
 import math { pi }
 import ./knobs { cutoff_control }
-import ./newton { Solution, Solver, Tangent }
-import ./rows { Row, at_least, at_most, copy_rows, exp2, tan_fraction, zeros }
+import ./newton { Solution, Solver, Tangent, safe_loop_gains }
+import ./rows { Limits, Row, at_least, at_most, copy_rows, exp2, is_within, tan_fraction, zeros }
 import ./units { Lane, SampleRate, voice_count }
 
 const stage_count = 4
@@ -26,6 +26,10 @@ pub const highest_cutoff = F32((0.45 * pi).log2())
 
 // How far each stage's output moves toward its input on one sample, from 0 to under 1.
 pub type StageGains = [Row; stage_count]
+
+// A stage is proved never to run away while its gain is in here, however that changes. The exact
+// gains go from 0.00007 to 0.89.
+pub const safe_gains = Limits { low: 1e-5, high: 0.981 }
 
 pub type Ladders {
   pub readonly lowest_cutoff: F32,
@@ -188,6 +192,10 @@ pub inline fn Charges.begin(self, input: Row, solver: Solver) -> Tangent {
 }
 
 pub inline fn Charges.echo(edit self, solved: Solution, tuning: Tuning) {
+  claim every solver: Solver {
+    if solved.is_tame(solver) and tuning.is_safe(solver) { solver.can_take(@surprise, @loop_gain) }
+  }
+
   for k in 0..voice_count {
     @expected[k] = tuning.echo[k].mul_add(solved.rough[k], @later[k])
     @surprise[k] = tuning.echo[k] * (solved.exact[k] - solved.rough[k])
@@ -198,16 +206,36 @@ pub inline fn Charges.echo(edit self, solved: Solution, tuning: Tuning) {
 
 // Runs the stages, and returns the last one's output.
 pub inline fn Charges.pass(edit self, solved: Solution, tuning: Tuning) -> Row {
+  claim if (old self).has_tame_stages()
+      and is_within(solved.exact, 3000.0)
+      and tuning.has_safe_gains() {
+    @has_tame_stages() and is_within(result, highest_output)
+  }
+
   late = weigh(tuning.late_weights, @stages)
   var signal = solved.exact
   for k in 0..voice_count { @later[k] = tuning.late_echo[k].mul_add(signal[k], late[k]) }
   for stage in 0..stage_count {
     for k in 0..voice_count {
-      (gain, charge) = (tuning.gains[stage][k], @stages[stage][k])
-      signal[k] = gain.mul_add(signal[k], (-gain).mul_add(charge, charge))
-      @stages[stage][k] = signal[k].mul_add(2.0, -charge)
+      (signal[k], @stages[stage][k]) = lag(tuning.gains[stage][k], @stages[stage][k], signal[k])
     }
   }
 
   signal
+}
+
+// One stage's output, and its new charge.
+inline fn lag(gain: F32, charge: F32, input: F32) -> (F32, F32) {
+  claim every stage in 0..stage_count {
+    if safe_gains.has(gain)
+        and input.abs() <= signal_limits[stage]
+        and charge.abs() <= charge_limits[stage] {
+      result.0.abs() <= signal_limits[stage + 1] and result.1.abs() <= charge_limits[stage]
+    }
+  } by {
+    cases stage
+  }
+
+  output = gain.mul_add(input, (-gain).mul_add(charge, charge))
+  (output, output.mul_add(2.0, -charge))
 }

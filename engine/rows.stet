@@ -15,8 +15,22 @@ pub inline fn at_least(x: F32, limit: F32) -> F32 {
   if x > limit { x } else { limit }
 }
 
-// Keeps x between −limit and limit.
+// Keeps x between −limit and limit, even if it's a NaN.
 pub inline fn clamp(x: F32, limit: F32) -> F32 { at_least(at_most(x, limit), -limit) }
+
+// A range of values, which never has a NaN in it.
+pub data Limits { low: F32, high: F32 }
+
+pub inline fn Limits.has(self, x: F32) -> Bool { @low <= x <= @high }
+
+pub spec fn Limits.has_all(self, row: Row) -> Bool {
+  every k in 0..voice_count { @has(row[k]) }
+}
+
+// Whether every lane is at most this far from 0.
+pub spec fn is_within(row: Row, limit: F32) -> Bool {
+  every k in 0..voice_count { row[k].abs() <= limit }
+}
 
 // Copying a row at a time lets a local array live in registers. If it's assigned as a whole, the
 // compiler keeps it in memory, and stores every change to it.
@@ -70,9 +84,18 @@ pub inline fn tan_fraction(x: F32) -> (F32, F32) {
 // Here the fraction below is at its highest, and tanh is within 0.00001 of it from then on.
 pub const tanh_limit: F32 = 5.75
 
+// Whether a fraction is about as small as a tanh, and can be squared without overflowing.
+pub spec fn is_tanh_fraction(above: F32, below: F32) -> Bool {
+  0.99 <= below <= 1e14 and above.abs() <= 1.05 * below
+}
+
 // tanh(x), to within 0.00002 up to `tanh_limit`, and 0.0001 for another half. The coefficients are
 // a weighted minimax fit, which is closest near 0.
 pub inline fn tanh_fraction(x: F32) -> (F32, F32) {
+  claim if x.abs() <= 1000.0 { is_tanh_fraction(result.0, result.1) } by {
+    cases x < -8.0, x < -4.0, x < -2.0, x < -1.0, x < 0.0, x < 1.0, x < 2.0, x < 4.0, x < 8.0
+  }
+
   square = x * x
   above = (x * square).mul_add(square.mul_add(1.5740294e-3, 0.115806456), x)
   high = square.mul_add(5.987294e-5, 1.7972809e-2)
