@@ -7,15 +7,15 @@ part proofs/bank
 
 import math { tau }
 import ./allocator { Note }
-import ./curves { Curves, Walk }
+import ./curves { Curves, Walk, inner }
 import ./knobs { Knob, Panel }
-import ./ladder { Charges, Ladders, Position, Tuning }
+import ./ladder { Charges, Ladders, Position, Tuning, safe_gains }
 import ./mixer { Mixer }
 import ./modulation { Modulation }
-import ./newton { Solution, Solver }
+import ./newton { Solution, Solver, safe_loop_gains }
 import ./oscillators { Oscillators, Paused, Waveform }
 import ./parts { Parts }
-import ./rows { Row, at_least, greatest, zeros }
+import ./rows { Limits, Row, at_least, greatest, zeros }
 import ./turns { Turn }
 import ./units { BlockSize, Elapsed, Lane, SampleRate, Time, block_size, last_sample, voice_count }
 
@@ -27,6 +27,14 @@ const coupling_hertz = 5.0
 const setting_count = 12
 
 type Settings = [Row; setting_count]
+
+// Where `pack` puts the settings that have limits, after the four stages' gains.
+const loop_gain_row = 4
+const echo_row = 5
+const amplifier_row = 11
+
+// The exact ones go from 0 to 1.2.
+const safe_amplifiers = Limits { low: -2.0, high: 2.0 }
 
 inline fn pack(tuning: Tuning, amplifier: Row) -> Settings {
   (gains, weights) = (tuning.gains, tuning.late_weights)
@@ -179,6 +187,7 @@ pub fn Bank.render(edit self, edit left: [F32], edit right: [F32], edit scratch:
 // never on the buffers, so neither does the sound.
 simd fn Bank.plan(edit self) {
   claim @walk.samples_left > 0
+  claim @has_safe_plan() and @charges.has_tame_stages() == (old @charges).has_tame_stages()
 
   course = modulation.Course(@panel, @now)
   span = @modulation.next_span(course)
@@ -213,6 +222,42 @@ simd fn Bank.plan(edit self) {
 
   @walk.begin(span, points)
   @solver = Solver.for_gain(greatest(demand))
+  if not @is_plan_safe() { @hold(points[0]) }
+}
+
+// Whether the span that has just begun is sure to keep the voices finite.
+inline fn Bank.is_plan_safe(self) -> Bool {
+  proved require @walk.has_just_begun()
+  claim if result { @has_safe_settings() }
+
+  for stage in 0..4 {
+    if not @walk.keeps_within(stage, safe_gains) { return false }
+  }
+
+  @walk.keeps_within(loop_gain_row, safe_loop_gains)
+    and (not @solver.minds_echo() or @walk.keeps_within(echo_row, @solver.safe_echoes()))
+    and @walk.keeps_within(amplifier_row, safe_amplifiers)
+}
+
+// Does without interpolation for one sample. That's only needed when a knob leaps. Exact settings
+// are within their limits anyway, but keeping them there is what the proof rests on.
+inline fn Bank.hold(edit self, exact: Settings) {
+  claim @has_safe_settings() and @walk.samples_left == 1
+
+  var settings = [zeros; setting_count]
+  for stage in 0..4 { settings[stage] = inner(safe_gains).nearest(exact[stage]) }
+  settings[amplifier_row] = inner(safe_amplifiers).nearest(exact[amplifier_row])
+  proof {
+    prove every stage in 0..4 { @walk.holding(settings).stays_within(stage, safe_gains) } by {
+      curves.holds_within(@walk, settings, stage, safe_gains)
+    }
+
+    curves.holds_within(@walk, settings, loop_gain_row, safe_loop_gains)
+    curves.holds_within(@walk, settings, echo_row, @solver.safe_echoes())
+    curves.holds_within(@walk, settings, amplifier_row, safe_amplifiers)
+  }
+
+  @walk.hold(settings)
 }
 
 // Runs the voices for part of a block, all in one span. Each case gets a loop of its own.

@@ -29,7 +29,7 @@ test "key 69 sounds at 440 Hz" {
 
 test "at full spread, the last two voices are hard left and hard right" {
   var bank = Bank(rate, pick_parts(1, 0.02))
-  bank.turn(:spread, Turn { value: 1.0, start: 0, length: 0 })
+  bank.set(:spread, 1.0)
   lane = each(14, 15)
   bank.start(lane, note_on_key(60))
   (left, right) = bank.listen(2)
@@ -41,7 +41,7 @@ test "two voices sound alike only if their parts are perfect" {
   tolerance = each(0.0, 0.02)
   sounds = [0, 9].map(lane => {
     var bank = Bank(rate, pick_parts(1, tolerance))
-    bank.turn(:spread, Turn { value: 0.0, start: 0, length: 0 })
+    bank.set(:spread, 0.0)
     bank.start(lane, note_on_key(60))
     bank.listen(4)
   })
@@ -57,4 +57,36 @@ test "a voice that's reset has no memory of its last note" {
   used.start(2, Note { ..note_on_key(60), start: used.now })
   fresh.start(2, note_on_key(60))
   expect used.listen(3) == fresh.listen(3)
+}
+
+fn Bank.set(edit self, knob: Knob, value: F64, length: Time = 0) {
+  @turn(knob, Turn { value, start: @now, length })
+}
+
+// So the limits that the proof of finite output rests on never change the sound.
+test "exact settings are inside their limits, even with the worst parts" {
+  var ladders = Ladders(each(32_000, 384_000))
+  ladders.fit(0, [each(0.8, 1.2); 4], 1.2)
+  position = Position { gains: ladders.stage_gains([each(F32(-100), 100.0); 16]), resonance: 1.2 }
+  expect position.gains.all(row => inner(safe_gains).nearest(row) == row)
+  loop_gain = ladders.tuning([position; 3]).next_loop_gain
+  expect safe_loop_gains.nearest(loop_gain) == loop_gain
+  expect inner(safe_amplifiers).has(1.2)
+}
+
+test "a slow sweep is interpolated at either end of the range, and a leap isn't" {
+  (from, to) = each((20.0, 40.0), (40.0, 20.0), (10_000.0, 20_000.0), (20_000.0, 10_000.0))
+  var bank = Bank(each(48_000, 384_000), pick_parts(1, 0.2))
+  for knob in [Knob.attack, :decay, :filter_attack, :filter_decay, :sweep] { bank.set(knob, 0.0) }
+  bank.set(:resonance, 1.2)
+  bank.set(:cutoff, from)
+  bank.start(0, note_on_key(60))
+  _ = bank.listen(1)
+  bank.set(:cutoff, to, 10_000)
+  bank.plan()
+  expect bank.walk.samples_left > 100
+  bank.set(:cutoff, 20.0)
+  bank.set(:cutoff, 20_000.0, 2)
+  bank.plan()
+  expect bank.walk.samples_left == 1
 }

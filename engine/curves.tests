@@ -34,3 +34,17 @@ test "a span is shorter at a faster pace, and never passes its limit" {
 
   expect Span(pace, limit) == Span { length, stride }
 }
+
+test "a span is refused if its parabola could leave the limits between its points" {
+  (values, is_kept) = each(
+    ([F32(0.5), 0.55, 0.6], true),
+    ([F32(0.01), 0.01, 0.9], false),  // This dips below 0.
+    ([F32(0.1), 0.95, 0.95], false),  // This rises past 1.
+    ([F32(0.5), F32.nan(), 0.5], false),
+  )
+
+  var points = [[[F32(0.5); voice_count]]; 3], walk = Walk<1>.new()
+  for i, value in values { points[i][0][9] = value }
+  walk.begin(Span { length: 100, stride: 10 }, points)
+  expect walk.keeps_within(0, Limits { low: 0.0, high: 1.0 }) == is_kept
+}

@@ -179,8 +179,11 @@ pub fn Charges.discharge(edit self, lane: Lane) {
 
 // Works out the next two pushes afresh, for when those samples' positions aren't as foreseen.
 pub inline fn Charges.forecast(edit self, ladders: Ladders, first: Position, second: Position) {
+  claim identical(@stages, old @stages) and every solver: Solver { @is_ready_for(solver) }
+
   own = ladders.weights(first.gains, first.resonance)
-  (@expected, @surprise, @loop_gain) = (weigh(own.charges, @stages), zeros, own.loop_gain())
+  (@expected, @surprise) = (weigh(own.charges, @stages), zeros)
+  @loop_gain = safe_loop_gains.nearest(own.loop_gain())
   next = ladders.weights(second.gains, second.resonance).earlier(first.gains)
   @later = weigh(next.charges, @stages)
 }

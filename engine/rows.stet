@@ -23,6 +23,15 @@ pub data Limits { low: F32, high: F32 }
 
 pub inline fn Limits.has(self, x: F32) -> Bool { @low <= x <= @high }
 
+// Moves each lane to the nearest value in the range. A NaN gives the highest.
+pub inline fn Limits.nearest(self, row: Row) -> Row {
+  claim if @low <= @high { @has_all(result) }
+
+  var kept = zeros
+  for k in 0..voice_count { kept[k] = at_least(at_most(row[k], @high), @low) }
+  kept
+}
+
 pub spec fn Limits.has_all(self, row: Row) -> Bool {
   every k in 0..voice_count { @has(row[k]) }
 }

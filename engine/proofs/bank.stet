@@ -108,3 +108,36 @@ proof fn stays_in_span(bank: Bank, done: Int, samples: Int) {
 
   if samples > 1 { stays_in_span(bank, done, samples - 1) }
 }
+
+// Whether the settings will stay in their limits on every sample that's left in the span.
+spec fn Bank.has_safe_settings(self) -> Bool {
+  (every stage in 0..4 { @walk.stays_within(stage, safe_gains) })
+    and @walk.stays_within(loop_gain_row, safe_loop_gains)
+    and (not @solver.minds_echo() or @walk.stays_within(echo_row, @solver.safe_echoes()))
+    and @walk.stays_within(amplifier_row, safe_amplifiers)
+}
+
+spec fn Bank.has_safe_plan(self) -> Bool { @has_safe_settings() and @charges.is_ready_for(@solver) }
+
+// The next sample's settings are in their limits, and so are the rest of the span's.
+pub proof fn settings_stay_safe(bank: Bank) {
+  spec settings = unpack(bank.walk.settings())
+
+  require bank.walk.samples_left > 0, bank.has_safe_settings()
+
+  claim settings.0.is_safe(bank.solver) and safe_amplifiers.has_all(settings.1)
+  claim Bank { ..bank, walk: bank.walk.stepped() }.has_safe_settings()
+
+  prove every stage in 0..4 {
+    safe_gains.has_all(bank.walk.settings()[stage])
+      and bank.walk.stepped().stays_within(stage, safe_gains)
+  } by {
+    curves.steps_within(bank.walk, stage, safe_gains)
+  }
+
+  curves.steps_within(bank.walk, loop_gain_row, safe_loop_gains)
+  curves.steps_within(bank.walk, amplifier_row, safe_amplifiers)
+  if bank.solver.minds_echo() {
+    curves.steps_within(bank.walk, echo_row, bank.solver.safe_echoes())
+  }
+}
