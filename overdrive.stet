@@ -152,6 +152,7 @@ pub fn Synth.render(edit self, edit left: [F32], edit right: [F32], edit steals:
 
   require right.size == left.size
   claim @now() == old @now() + left.size
+  claim every at in 0..left.size { left[at].is_finite() and right[at].is_finite() }
   claim terminates
 
   // It does just what that many single samples would, so the buffers' sizes make no difference.

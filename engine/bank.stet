@@ -9,13 +9,13 @@ import math { tau }
 import ./allocator { Note }
 import ./curves { Curves, Walk, inner }
 import ./knobs { Knob, Panel }
-import ./ladder { Charges, Ladders, Position, Tuning, safe_gains }
-import ./mixer { Mixer }
+import ./ladder { Charges, Ladders, Position, Tuning, highest_output, safe_gains }
+import ./mixer { Mixer, loudest_voice }
 import ./modulation { Modulation }
 import ./newton { Solution, Solver, safe_loop_gains }
 import ./oscillators { Oscillators, Paused, Waveform }
 import ./parts { Parts }
-import ./rows { Limits, Row, at_least, greatest, zeros }
+import ./rows { Limits, Row, at_least, greatest, is_within, zeros }
 import ./turns { Turn }
 import ./units { BlockSize, Elapsed, Lane, SampleRate, Time, block_size, last_sample, voice_count }
 
@@ -90,7 +90,7 @@ pub type Scratch { waveform: Waveform = Waveform(), mixer: Mixer = Mixer() }
 pub fn Scratch.new() -> Scratch { Scratch {} }
 
 pub fn Bank.new(sample_rate: SampleRate, parts: [Parts; voice_count]) -> Bank {
-  claim result.now == 0
+  claim result.now == 0 and result.is_tame()
 
   var ladders = Ladders(sample_rate), gain = zeros
   for lane, fitted in parts {
@@ -112,6 +112,7 @@ pub fn Bank.new(sample_rate: SampleRate, parts: [Parts; voice_count]) -> Bank {
 // Starts a knob moving, from the next sample that's rendered.
 pub fn Bank.turn(edit self, knob: Knob, turn: Turn) {
   proved require turn.start == @now
+  claim if (old self).is_tame() and knob.is_safe_at(turn.value) { @is_tame() }
 
   @panel.turn(knob, turn.value, @now, turn.length)
   if modulation.follows(knob) { @walk.abandon() }
@@ -119,6 +120,8 @@ pub fn Bank.turn(edit self, knob: Knob, turn: Turn) {
 
 // Clears what earlier notes left in a voice. That would click if the voice were still sounding.
 pub fn Bank.reset(edit self, lane: Lane) {
+  claim if (old self).is_tame() { @is_tame() }
+
   @oscillators.rewind(lane)
   @charges.discharge(lane)
   @coupling_charge[lane] = 0.0
@@ -129,6 +132,7 @@ pub fn Bank.reset(edit self, lane: Lane) {
 // Makes a note sound from the next sample that's rendered.
 pub fn Bank.start(edit self, lane: Lane, note: Note) {
   proved require note.start == @now
+  claim if (old self).is_tame() { @is_tame() }
 
   parts = @parts[lane]
   @oscillators.tune(lane, pitch(note, parts.saw_cents), pitch(note, parts.pulse_cents))
@@ -141,6 +145,8 @@ fn pitch(note: Note, cents: F64) -> F64 {
 }
 
 pub fn Bank.release(edit self, lane: Lane) {
+  claim if (old self).is_tame() { @is_tame() }
+
   @modulation.release(lane, @panel, @now)
   @walk.abandon()
 }
@@ -155,6 +161,15 @@ pub fn Bank.render(edit self, edit left: [F32], edit right: [F32], edit scratch:
   claim identical(self, (old self).after(left.size))
   claim every at in 0..left.size {
     identical((left[at], right[at]), (old self).after(at).sound())
+  }
+
+  claim if (old self).is_tame() {
+    every at in 0..left.size { left[at].is_finite() and right[at].is_finite() }
+  } by {
+    prove every at in 0..left.size { left[at].is_finite() and right[at].is_finite() } by {
+      stays_tame(old self, at)
+      sound_is_finite((old self).after(at))
+    }
   }
 
   start = @now
@@ -358,12 +373,28 @@ inline fn Bank.run_with(
 
 // Takes the filters' output through the coupling capacitors and the amplifiers.
 inline fn amplify(filtered: Row, amplifier: Row, speed: F32, edit charge: Row) -> Row {
+  claim if is_within(filtered, highest_output)
+      and safe_amplifiers.has_all(amplifier)
+      and is_coupling(speed, old charge) {
+    is_within(result, loudest_voice) and is_coupling(speed, charge)
+  }
+
   var voices = zeros
   for k in 0..voice_count {
-    coupled = filtered[k] - charge[k]
-    charge[k] = coupled.mul_add(speed, charge[k])
-    voices[k] = coupled * amplifier[k]
+    (voices[k], charge[k]) = amplify_one(filtered[k], amplifier[k], speed, charge[k])
   }
 
   voices
+}
+
+inline fn amplify_one(filtered: F32, amplifier: F32, speed: F32, charge: F32) -> (F32, F32) {
+  claim if filtered.abs() <= highest_output
+      and safe_amplifiers.has(amplifier)
+      and coupling_speeds.has(speed)
+      and charge.abs() <= highest_coupling {
+    result.0.abs() <= loudest_voice and result.1.abs() <= highest_coupling
+  }
+
+  coupled = filtered - charge
+  (coupled * amplifier, coupled.mul_add(speed, charge))
 }

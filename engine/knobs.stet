@@ -1,4 +1,6 @@
 // The instrument's front panel: what each knob is, and where it stands on each sample.
+part proofs/knobs
+
 import math { pi }
 import ./units { BlockSize, Elapsed, SampleRate, StageLength, Time, block_size, groups_in }
 
@@ -31,6 +33,8 @@ pub fn Knob.allows(self, value: F64) -> Bool { @low <= value <= @high }
 // Drops the digits that the voices can't use, so that a waiting turn takes less room. A knob keeps
 // them all if it says where a wave's edge falls, or on which sample a stage ends.
 pub fn Knob.rounded(self, value: F64) -> F64 {
+  claim if @allows(value) { @is_safe_at(result) }
+
   match self {
     :pulse_mix | :drive | :cutoff | :resonance | :sweep | :tracking => F64(F32(value))
     :filter_sustain | :sustain | :spread | :volume => F64(F32(value))
@@ -73,16 +77,29 @@ pub type Track = [F32; block_size]
 pub type Panel { sample_rate: SampleRate, glides: [Glide; knob_count] }
 
 pub fn Panel.new(sample_rate: SampleRate) -> Panel {
+  claim result.is_tame(0)
+
   unset = Glide { from: 0.0, to: 0.0, slope: 0.0, start: 0, length: 0 }
   var panel = Panel { sample_rate, glides: [unset; knob_count] }
-  for knob in Knob.all { panel.turn(knob, knob.initial, 0, 0) }
+  for knob in Knob.all {
+    invariant panel.is_tame(0)
+
+    panel.turn(knob, knob.initial, 0, 0)
+  }
+
   panel
 }
 
 // Moves a knob from wherever it stands now, so that it reaches `value` after `length` samples.
 pub fn Panel.turn(edit self, knob: Knob, value: F64, now: Elapsed, length: Time) {
+  claim if (old self).is_tame(now) and knob.is_safe_at(value) { @is_tame(now) }
+
   edit glide = @glides[Int(knob)]
-  (from, to) = (glide.at(now), knob.control(value, @sample_rate))
+
+  // Rounding mustn't let a knob creep out of its range, however often it's turned on its way.
+  from = min(max(glide.at(now), min(glide.from, glide.to)), max(glide.from, glide.to))
+  proof if glide.is_tame(now) { glide_is_small(glide, now) }
+  to = knob.control(value, @sample_rate)
   glide = Glide { from, to, slope: (to - from) / F64(max(length, 1)), start: now, length }
 }
 

@@ -5,7 +5,7 @@
 part proofs/mixer
 
 import ./knobs { Panel, Track }
-import ./rows { Row, zeros }
+import ./rows { Row, is_within, zeros }
 import ./units { Elapsed, Time, block_size, groups_in, voice_count }
 
 // Scratch space for one block.

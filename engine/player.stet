@@ -21,6 +21,11 @@ pub type Player {
   claim @agenda.is_all_from(@bank.now) and @turns.is_all_from(@bank.now)
   // A note sounds in one voice at most, so one release is enough for it.
   claim every note: Note { @copies(note) <= Int(note.id <= @next_id) }
+  // Nothing is on its way to overflowing.
+  claim @bank.is_tame()
+  claim every knob: Knob, turn: Turn {
+    if @turns.count(knob, turn) > 0 { knob.is_safe_at(turn.value) }
+  }
 
 spec fn Player.copies(self, note: Note) -> Int { @agenda.starts(note) + @allocator.holders(note) }
 
@@ -67,7 +72,7 @@ pub fn Player.add_release(edit self, note: Note, at: Time) {
 }
 
 pub fn Player.add_turn(edit self, knob: Knob, turn: Turn) {
-  proved require turn.start >= @now()
+  proved require turn.start >= @now(), knob.is_safe_at(turn.value)
 
   id = @new_id()
   @turns.add(knob, turn, id)
@@ -90,6 +95,7 @@ pub fn Player.render(
   require right.size == left.size
   claim @now() == old @now() + left.size
   claim @has_kept_all_of(old self)
+  claim every at in 0..left.size { left[at].is_finite() and right[at].is_finite() }
   claim terminates
 
   // Each start, release and turn that the buffer passes is made, and no other is. The three
@@ -115,6 +121,7 @@ pub fn Player.render(
   while done < left.size {
     invariant identical(Session { player: self, steals }, first.after(done))
     invariant every at in 0..done { identical((left[at], right[at]), first.after(at).sound()) }
+    invariant every at in 0..done { left[at].is_finite() and right[at].is_finite() }
     invariant steals == old steals + thefts()
     invariant @agenda.is_rest_of(old @agenda, @now()) and @turns.is_rest_of(old @turns, @now())
     invariant has_started_notes_of(old @agenda, @now())
@@ -134,6 +141,7 @@ pub fn Player.render(
     prove has_started_notes_of(old @agenda, @now() + 1)
     prove has_started_notes_of(old @agenda, @now() + size)
     proof plays_on(first, done, size)
+    proof bank.stays_tame(@bank, size)
     @bank.render(edit left[done..done + size], edit right[done..done + size], edit scratch)
     done += size
   }

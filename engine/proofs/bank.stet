@@ -21,6 +21,7 @@ spec fn Bank.planned(self) -> Bank {
 
   claim result.now == @now and identical(result.panel, @panel)
   claim if @walk.samples_left > 0 { identical(result, self) }
+  claim result.walk.samples_left > 0 and (not @is_tame() or result.is_tame())
 
   var next = self
   if @walk.samples_left == 0 { next.plan() }
@@ -120,7 +121,7 @@ spec fn Bank.has_safe_settings(self) -> Bool {
 spec fn Bank.has_safe_plan(self) -> Bool { @has_safe_settings() and @charges.is_ready_for(@solver) }
 
 // The next sample's settings are in their limits, and so are the rest of the span's.
-pub proof fn settings_stay_safe(bank: Bank) {
+proof fn settings_stay_safe(bank: Bank) {
   spec settings = unpack(bank.walk.settings())
 
   require bank.walk.samples_left > 0, bank.has_safe_settings()
@@ -140,4 +141,50 @@ pub proof fn settings_stay_safe(bank: Bank) {
   if bank.solver.minds_echo() {
     curves.steps_within(bank.walk, echo_row, bank.solver.safe_echoes())
   }
+}
+
+const coupling_speeds = Limits { low: 5e-5, high: 2e-3 }
+const highest_coupling: F32 = 6e11
+
+spec fn is_coupling(speed: F32, charge: Row) -> Bool {
+  coupling_speeds.has(speed) and is_within(charge, highest_coupling)
+}
+
+// Whether all that could make the output overflow is within its limits.
+pub spec fn Bank.is_tame(self) -> Bool {
+  opaque
+
+  @panel.is_tame(@now)
+    and @charges.has_tame_stages()
+    and is_coupling(@coupling_speed, @coupling_charge)
+    and (@walk.samples_left == 0 or @has_safe_plan())
+}
+
+proof fn tick_is_tame(bank: Bank) {
+  require bank.is_tame(), bank.walk.samples_left > 0
+  claim bank.tick().0.is_tame() and is_within(bank.tick().1, loudest_voice)
+
+  unfold bank.is_tame()
+  settings_stay_safe(bank)
+  ladder.stays_tame(bank.charges, bank.input(), bank.solver, unpack(bank.walk.settings()).0)
+}
+
+pub proof fn stays_tame(bank: Bank, samples: Int) {
+  require bank.is_tame()
+  claim bank.after(samples).is_tame()
+  decreases samples
+
+  if samples > 0 {
+    stays_tame(bank, samples - 1)
+    tick_is_tame(bank.after(samples - 1).planned())
+  }
+}
+
+pub proof fn sound_is_finite(bank: Bank) {
+  require bank.is_tame()
+  claim bank.sound().0.is_finite() and bank.sound().1.is_finite()
+
+  unfold bank.is_tame()
+  tick_is_tame(bank.planned())
+  mixer.mix_is_finite(bank.voices(), bank.panel, bank.now)
 }

@@ -25,3 +25,16 @@ spec fn lean(v: Row, pair: Int) -> F32 {
 
   (v[2 * pair + 1] - v[2 * pair]) * pair_pans[pair]
 }
+
+pub const loudest_voice: F32 = 3e12
+
+pub proof fn mix_is_finite(voices: Row, panel: Panel, now: Time) {
+  require is_within(voices, loudest_voice), panel.is_tame(now)
+  claim mixed(voices, panel, now).0.is_finite() and mixed(voices, panel, now).1.is_finite()
+
+  knobs.scales_are_small(panel, now)
+  unfold mixed(voices, panel, now)
+  prove middle_of(voices).abs() <= 1e14
+  prove every pair in 0..8 { lean(voices, pair).abs() <= 1e13 } by { cases pair }
+  prove side_of(voices).abs() <= 1e14
+}

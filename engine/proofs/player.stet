@@ -38,6 +38,7 @@ spec fn Player.is_clear_for(self, samples: Int) -> Bool {
 // The session after some samples on which nothing is due.
 spec fn Session.waited(self, samples: Size) -> Session {
   if not @player.is_clear_for(samples) { return self }
+  proof bank.stays_tame(@player.bank, samples)
   Session { player: Player { ..@player, bank: @player.bank.after(samples) }, steals: @steals }
 }
 
