@@ -153,6 +153,10 @@ pub fn Synth.render(edit self, edit left: [F32], edit right: [F32], edit steals:
   require right.size == left.size
   claim @now() == old @now() + left.size
   claim every at in 0..left.size { left[at].is_finite() and right[at].is_finite() }
+  claim if (old self).is_finished() {
+    every at in 0..left.size { left[at] == 0.0 and right[at] == 0.0 }
+  }
+
   claim terminates
 
   // It does just what that many single samples would, so the buffers' sizes make no difference.
@@ -160,6 +164,7 @@ pub fn Synth.render(edit self, edit left: [F32], edit right: [F32], edit steals:
   claim every at in 0..left.size { identical((left[at], right[at]), first.after(at).sound()) }
 
   @player.render(edit left, edit right, edit steals, edit @scratch)
+  proof if first.player.is_finished() { player.finished_is_silent(first, left.size) }
 }
 
 // Whether nothing is scheduled and every tail has ended, so that only silence is left to render.

@@ -25,6 +25,15 @@ pub fn Voice.sounding(self, now: Time) -> Note? {
   }
 }
 
+// How many samples of its tail are still to come, or none if it's held.
+pub spec fn Voice.tail(self, now: Int) -> Int? {
+  match self {
+    :unused => 0
+    :held(_) => none
+    :released(_, silent_from) => max(silent_from - now, 0)
+  }
+}
+
 // Whether this voice should be reused before the other one. Taking the voice that has been silent
 // longest makes a melody visit all sixteen, so that their differences are heard.
 fn Voice.is_more_expendable(self, other: Voice) -> Bool {

@@ -91,6 +91,7 @@ pub fn Scratch.new() -> Scratch { Scratch {} }
 
 pub fn Bank.new(sample_rate: SampleRate, parts: [Parts; voice_count]) -> Bank {
   claim result.now == 0 and result.is_tame()
+  claim every lane in 0..voice_count { result.tail(lane) == 0 }
 
   var ladders = Ladders(sample_rate), gain = zeros
   for lane, fitted in parts {
@@ -112,6 +113,7 @@ pub fn Bank.new(sample_rate: SampleRate, parts: [Parts; voice_count]) -> Bank {
 // Starts a knob moving, from the next sample that's rendered.
 pub fn Bank.turn(edit self, knob: Knob, turn: Turn) {
   proved require turn.start == @now
+  claim @has_tails_of(old self)
   claim if (old self).is_tame() and knob.is_safe_at(turn.value) { @is_tame() }
 
   @panel.turn(knob, turn.value, @now, turn.length)
@@ -120,6 +122,8 @@ pub fn Bank.turn(edit self, knob: Knob, turn: Turn) {
 
 // Clears what earlier notes left in a voice. That would click if the voice were still sounding.
 pub fn Bank.reset(edit self, lane: Lane) {
+  proved require @tail(lane) == 0
+  claim @has_tails_of(old self)
   claim if (old self).is_tame() { @is_tame() }
 
   @oscillators.rewind(lane)
@@ -132,6 +136,7 @@ pub fn Bank.reset(edit self, lane: Lane) {
 // Makes a note sound from the next sample that's rendered.
 pub fn Bank.start(edit self, lane: Lane, note: Note) {
   proved require note.start == @now
+  claim @has_changed_tail(old self, lane, none)
   claim if (old self).is_tame() { @is_tame() }
 
   parts = @parts[lane]
@@ -145,6 +150,7 @@ fn pitch(note: Note, cents: F64) -> F64 {
 }
 
 pub fn Bank.release(edit self, lane: Lane) {
+  claim @has_changed_tail(old self, lane, @panel.stage_length(:release, @now))
   claim if (old self).is_tame() { @is_tame() }
 
   @modulation.release(lane, @panel, @now)
@@ -201,7 +207,7 @@ pub fn Bank.render(edit self, edit left: [F32], edit right: [F32], edit scratch:
 // Begins a new span. Where spans end depends only on what has been played and turned so far, and
 // never on the buffers, so neither does the sound.
 simd fn Bank.plan(edit self) {
-  claim @walk.samples_left > 0
+  claim @walk.samples_left > 0 and @ends_tails()
   claim @has_safe_plan() and @charges.has_tame_stages() == (old @charges).has_tame_stages()
 
   course = modulation.Course(@panel, @now)
@@ -216,6 +222,12 @@ simd fn Bank.plan(edit self) {
 
   var points = [[zeros; setting_count]; 3], demand = zeros
   for i in 0..3 {
+    invariant every j in 0..i {
+      every lane in 0..voice_count {
+        if @is_silent(lane) { points[j][amplifier_row][lane] == 0.0 }
+      }
+    }
+
     time = times[i]
     first = Position { gains: exact_gains[i], resonance: course.resonance.at(time) }
     second = Position { gains: gains.at(time + 1.0), resonance: course.resonance.at(time + 1.0) }
@@ -226,13 +238,9 @@ simd fn Bank.plan(edit self) {
     }
 
     tuning = @ladders.tuning([first, second, third])
-    var amplifier = @modulation.loudness_at(course, time)
-    for k in 0..voice_count {
-      amplifier[k] *= @gain[k]
-      demand[k] = at_least(demand[k], tuning.demand(k))
-    }
+    for k in 0..voice_count { demand[k] = at_least(demand[k], tuning.demand(k)) }
 
-    points[i] = pack(tuning, amplifier)
+    points[i] = pack(tuning, @modulation.loudness_at(course, time, @gain))
   }
 
   @walk.begin(span, points)
@@ -258,6 +266,9 @@ inline fn Bank.is_plan_safe(self) -> Bool {
 // are within their limits anyway, but keeping them there is what the proof rests on.
 inline fn Bank.hold(edit self, exact: Settings) {
   claim @has_safe_settings() and @walk.samples_left == 1
+  claim every lane in 0..voice_count {
+    if exact[amplifier_row][lane] == 0.0 { @walk.stays_zero(amplifier_row, lane) }
+  }
 
   var settings = [zeros; setting_count]
   for stage in 0..4 { settings[stage] = inner(safe_gains).nearest(exact[stage]) }
@@ -376,7 +387,9 @@ inline fn amplify(filtered: Row, amplifier: Row, speed: F32, edit charge: Row) -
   claim if is_within(filtered, highest_output)
       and safe_amplifiers.has_all(amplifier)
       and is_coupling(speed, old charge) {
-    is_within(result, loudest_voice) and is_coupling(speed, charge)
+    is_within(result, loudest_voice)
+      and is_coupling(speed, charge)
+      and every k in 0..voice_count { amplifier[k] != 0.0 or result[k] == 0.0 }
   }
 
   var voices = zeros
@@ -392,7 +405,9 @@ inline fn amplify_one(filtered: F32, amplifier: F32, speed: F32, charge: F32) ->
       and safe_amplifiers.has(amplifier)
       and coupling_speeds.has(speed)
       and charge.abs() <= highest_coupling {
-    result.0.abs() <= loudest_voice and result.1.abs() <= highest_coupling
+    result.0.abs() <= loudest_voice
+      and result.1.abs() <= highest_coupling
+      and (amplifier != 0.0 or result.0 == 0.0)
   }
 
   coupled = filtered - charge

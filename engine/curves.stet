@@ -128,6 +128,14 @@ pub type Walk<n> {
 pub fn Walk.new() -> Walk<n> { Walk {} }
 
 pub inline fn Walk.begin(edit self, span: Span, points: [[Row; n]; 3]) {
+  claim every i in 0..n {
+    every k in 0..voice_count {
+      if points[0][i][k] == 0.0 and points[1][i][k] == 0.0 and points[2][i][k] == 0.0 {
+        @stays_zero(i, k)
+      }
+    }
+  }
+
   @curves.fit(points, span)
   (@samples_left, @span, @next_stride, @stride_left) = (span.length, span, 0, 0)
 }

@@ -74,6 +74,11 @@ pub inline fn Envelopes.is_open(self, lane: Lane) -> Bool {
   @goal[lane] + F32(@remaining[lane]) > 0.0
 }
 
+// Whether a voice will be at 0 from the next sample on, until it's started again.
+pub inline fn Envelopes.has_ended(self, lane: Lane) -> Bool {
+  @goal[lane] == 0.0 and @remaining[lane] <= 1
+}
+
 // The stage that the next sample is in. An envelope that has come to rest has a rate of 0.
 pub data Stage {
   left: F32,    // How many samples come before the one on which it arrives.
@@ -83,6 +88,11 @@ pub data Stage {
 }
 
 pub inline fn Envelopes.stage(self, lane: Lane) -> Stage {
+  claim not result.left.is_nan()
+  claim if @tail(lane) is some(tail) and tail > 1 {
+    @is_open(lane) and identical(result.left, F32(tail) - 1.0)
+  }
+
   remaining = F32(@remaining[lane]) - 1.0
   approach_left = remaining - @decay_length[lane]
   is_approaching = approach_left > 0.0

@@ -77,8 +77,17 @@ pub inline fn Modulation.advance(edit self, samples: BlockSize, panel: Panel, la
 }
 
 // Here and below, a time is in samples after the next one, which is where the course starts.
-pub inline fn Modulation.loudness_at(self, course: Course, time: F32) -> Row {
-  @loudness.level_at(time, course.sustain.at(time))
+pub inline fn Modulation.loudness_at(self, course: Course, time: F32, gain: Row) -> Row {
+  claim every lane in 0..voice_count {
+    if @tail(lane) is some(tail) and tail <= 1 { result[lane] == 0.0 }
+  }
+
+  var loudness = @loudness.level_at(time, course.sustain.at(time))
+  for k in 0..voice_count {
+    loudness[k] = if @loudness.has_ended(k) { 0.0 } else { loudness[k] * gain[k] }
+  }
+
+  loudness
 }
 
 // Nobody hears a silent voice, and it starts afresh. So its filter is held shut, where it asks
@@ -100,6 +109,10 @@ const ln_2: F32 = 0.6931472
 // The longest span, from the next sample, over which every sounding voice can be interpolated. It
 // stops at any corner: the end of a glide or of an envelope's stage, or a cutoff reaching its stop.
 pub inline fn Modulation.next_span(self, course: Course) -> Span {
+  claim every lane in 0..voice_count {
+    if @tail(lane) is some(tail) and tail > 1 { result.length < tail }
+  }
+
   straight = min(course.length(), longest_span)
   sweep = at_least(course.sweep.start.abs(), course.sweep.at(F32(straight)).abs())
 
@@ -110,6 +123,15 @@ pub inline fn Modulation.next_span(self, course: Course) -> Span {
   cutoff = @cutoff_at(course, 0.0)
   var paces = zeros, corners = zeros
   for k in 0..voice_count {
+    invariant every lane in 0..k {
+      not corners[lane].is_nan()
+        and if @tail(lane) is some(tail) and tail > 1 {
+          -corners[lane] <= F32(tail) - 1.0
+        } else {
+          true
+        }
+    }
+
     (bright, loud) = (@brightness.stage(k), @loudness.stage(k))
     octaves = drift + (@key_octaves[k] * course.tracking.slope).abs() + sweep * bright.speed
 
@@ -133,5 +155,12 @@ pub inline fn Modulation.next_span(self, course: Course) -> Span {
     corners[k] = if is_open { -at_most(bright.left, loud.left) } else { -F32(longest_span) }
   }
 
-  Span(greatest(paces), min(straight, (-greatest(corners)).to_int_clamped(1, longest_span)))
+  corner = -greatest(corners)
+  prove every lane in 0..voice_count {
+    if @tail(lane) is some(tail) and tail > 1 { corner.to_int_clamped(1, longest_span) < tail }
+  } by {
+    if @tail(lane) is some(tail) and tail > 1 { stops_short(corner, tail) }
+  }
+
+  Span(greatest(paces), min(straight, corner.to_int_clamped(1, longest_span)))
 }

@@ -5,7 +5,7 @@ import ./ladder { Ladders }
 
 // The first stage's gain, and the loudness.
 fn Modulation.settings(self, ladders: Ladders, course: Course, time: F32) -> [Row; 2] {
-  [ladders.stage_gains(@cutoff_at(course, time))[0], @loudness_at(course, time)]
+  [ladders.stage_gains(@cutoff_at(course, time))[0], @loudness_at(course, time, [1.0; voice_count])]
 }
 
 // Anything from one sample to a second or so.

@@ -8,7 +8,7 @@ import ./bank { Bank, Scratch }
 import ./knobs { Knob }
 import ./parts { Parts }
 import ./turns { Turn, Turns }
-import ./units { SampleRate, Time, block_size, voice_count }
+import ./units { SampleRate, Time, block_size, last_sample, voice_count }
 
 pub type Player {
   pub readonly agenda: Agenda,
@@ -21,6 +21,8 @@ pub type Player {
   claim @agenda.is_all_from(@bank.now) and @turns.is_all_from(@bank.now)
   // A note sounds in one voice at most, so one release is enough for it.
   claim every note: Note { @copies(note) <= Int(note.id <= @next_id) }
+  // Each voice is really held, fading or silent when the allocator thinks so, to the sample.
+  claim every lane in 0..voice_count { @bank.tail(lane) == @allocator.voices[lane].tail(@bank.now) }
   // Nothing is on its way to overflowing.
   claim @bank.is_tame()
   claim every knob: Knob, turn: Turn {
@@ -140,9 +142,10 @@ pub fn Player.render(
     prove @agenda.is_all_from(@now() + size) and @turns.is_all_from(@now() + size)
     prove has_started_notes_of(old @agenda, @now() + 1)
     prove has_started_notes_of(old @agenda, @now() + size)
-    proof plays_on(first, done, size)
+    proof bank.tails_run_out(@bank, size)
     proof bank.stays_tame(@bank, size)
     @bank.render(edit left[done..done + size], edit right[done..done + size], edit scratch)
+    proof plays_on(first, done, size)
     done += size
   }
 }
@@ -276,6 +279,12 @@ fn Player.release(edit self, note: Note, at: Time) {
 }
 
 pub fn Player.is_finished(self) -> Bool {
+  claim if result { @is_clear_for(last_sample) }
+  claim result
+    == (@agenda.next_at() is none
+      and @turns.next_at() is none
+      and every lane in 0..voice_count { @bank.tail(lane) == 0 })
+
   @agenda.next_at() is none
     and @turns.next_at() is none
     and @allocator.voices.all(voice => voice.sounding(@now()) is none)

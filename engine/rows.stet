@@ -51,6 +51,10 @@ pub inline fn copy_rows<n>(from: [Row; n], edit to: [Row; n]) {
 
 // The greatest of the lanes, found by folding the row in half four times.
 pub inline fn greatest(row: Row) -> F32 {
+  claim if every x in row { not x.is_nan() } {
+    every x in row { x <= result }
+  }
+
   var eight = [F32(0); 8], four = [F32(0); 4]
   for k in 0..8 { eight[k] = at_least(row[k], row[k + 8]) }
   for k in 0..4 { four[k] = at_least(eight[k], eight[k + 4]) }

@@ -19,7 +19,9 @@ spec fn Bank.voices(self) -> Row { @planned().tick().1 }
 spec fn Bank.planned(self) -> Bank {
   opaque
 
-  claim result.now == @now and identical(result.panel, @panel)
+  claim result.now == @now
+    and identical(result.panel, @panel)
+    and identical(result.modulation, @modulation)
   claim if @walk.samples_left > 0 { identical(result, self) }
   claim result.walk.samples_left > 0 and (not @is_tame() or result.is_tame())
 
@@ -157,16 +159,33 @@ pub spec fn Bank.is_tame(self) -> Bool {
   @panel.is_tame(@now)
     and @charges.has_tame_stages()
     and is_coupling(@coupling_speed, @coupling_charge)
-    and (@walk.samples_left == 0 or @has_safe_plan())
+    and (@walk.samples_left == 0 or (@has_safe_plan() and @ends_tails()))
 }
 
 proof fn tick_is_tame(bank: Bank) {
   require bank.is_tame(), bank.walk.samples_left > 0
   claim bank.tick().0.is_tame() and is_within(bank.tick().1, loudest_voice)
+  claim every lane in 0..voice_count {
+    if bank.is_silent(lane) { bank.tick().1[lane] == 0.0 }
+  }
 
   unfold bank.is_tame()
   settings_stay_safe(bank)
+  prove every lane in 0..voice_count {
+    if bank.walk.stays_zero(amplifier_row, lane) {
+      bank.walk.settings()[amplifier_row][lane] == 0.0
+        and bank.walk.stepped().stays_zero(amplifier_row, lane)
+    }
+  } by {
+    curves.steps_at_zero(bank.walk, amplifier_row, lane)
+  }
+
   ladder.stays_tame(bank.charges, bank.input(), bank.solver, unpack(bank.walk.settings()).0)
+  next = bank.tick().0
+  prove next.ends_tails()
+  prove next.has_safe_plan()
+  prove next.panel.is_tame(next.now) and is_coupling(next.coupling_speed, next.coupling_charge)
+  unfold next.is_tame()
 }
 
 pub proof fn stays_tame(bank: Bank, samples: Int) {
@@ -187,4 +206,61 @@ pub proof fn sound_is_finite(bank: Bank) {
   unfold bank.is_tame()
   tick_is_tame(bank.planned())
   mixer.mix_is_finite(bank.voices(), bank.panel, bank.now)
+}
+
+// How many samples of a voice's tail are still to come, or none if it's held. The last one is 0.
+pub spec fn Bank.tail(self, lane: Lane) -> Int? { @modulation.tail(lane) }
+
+spec fn Bank.is_silent(self, lane: Lane) -> Bool { @tail(lane) is some(tail) and tail <= 1 }
+
+pub spec fn Bank.has_tails_of(self, other: Bank) -> Bool {
+  every lane in 0..voice_count { @tail(lane) == other.tail(lane) }
+}
+
+pub spec fn Bank.has_changed_tail(self, before: Bank, lane: Lane, tail: Int?) -> Bool {
+  every k in 0..voice_count {
+    @tail(k) == if k == lane { tail } else { before.tail(k) }
+  }
+}
+
+// Whether no tail is interpolated past its end. Either the span stops short, or the voice is off.
+spec fn Bank.ends_tails(self) -> Bool {
+  every lane in 0..voice_count {
+    if @tail(lane) is some(tail) {
+      @walk.samples_left < tail or @walk.stays_zero(amplifier_row, lane)
+    }
+  }
+}
+
+pub proof fn tails_run_out(bank: Bank, samples: Size) {
+  claim every lane in 0..voice_count {
+    bank.after(samples).tail(lane) == modulation.shortened(bank.tail(lane), samples)
+  }
+
+  decreases samples
+
+  if samples > 0 { tails_run_out(bank, samples - 1) }
+}
+
+// A voice adds exactly nothing from the last sample of its tail on.
+pub proof fn ended_is_silent(bank: Bank, lane: Lane) {
+  require bank.is_tame(), bank.is_silent(lane)
+  claim bank.voices()[lane] == 0.0
+
+  tick_is_tame(bank.planned())
+}
+
+pub proof fn all_ended_is_silent(bank: Bank, samples: Size) {
+  require bank.is_tame(), every lane in 0..voice_count { bank.tail(lane) == 0 }
+  claim bank.after(samples).sound() == (0.0, 0.0)
+
+  later = bank.after(samples)
+  stays_tame(bank, samples)
+  tails_run_out(bank, samples)
+  unfold later.is_tame()
+  prove every lane in 0..voice_count { later.voices()[lane] == 0.0 } by {
+    ended_is_silent(later, lane)
+  }
+
+  mixer.silence_mixes_to_zero(later.voices(), later.panel, later.now)
 }

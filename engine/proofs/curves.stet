@@ -239,3 +239,19 @@ proof fn flat_fits(start: F32, limits: Limits) {
   require -5.0 <= limits.low <= limits.high <= 5.0, inner(limits).has(start)
   claim Curve { start, slope: 0.0, bend: 0.0 }.fits(Span { length: 1, stride: 1 }, limits)
 }
+
+// Whether a setting will be exactly 0 in one voice for the rest of the span.
+pub spec fn Walk.stays_zero(self, setting: Size, lane: Lane) -> Bool {
+  require setting < n
+
+  curve = @curves.curve(setting, lane)
+  curve.start == 0.0
+    and curve.slope == 0.0
+    and curve.bend == 0.0
+    and (@stride_left < 1 or (@values[setting][lane] == 0.0 and @steps[setting][lane] == 0.0))
+}
+
+pub proof fn steps_at_zero<n>(walk: Walk<n>, setting: Size, lane: Lane) {
+  require setting < n, walk.stays_zero(setting, lane)
+  claim walk.settings()[setting][lane] == 0.0 and walk.stepped().stays_zero(setting, lane)
+}

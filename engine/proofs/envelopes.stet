@@ -18,3 +18,12 @@ pub proof fn advances_add_up(
   require a + b <= block_size
   claim identical(envelopes.advanced(a, early).advanced(b, late), envelopes.advanced(a + b, late))
 }
+
+// How many samples of a voice's tail are still to come, or none if it's held.
+pub spec fn Envelopes.tail(self, lane: Lane) -> Int? {
+  if @goal[lane] == 0.0 and identical(@decay_length[lane], F32(0)) {
+    Int(@remaining[lane])
+  } else {
+    none
+  }
+}

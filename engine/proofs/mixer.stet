@@ -38,3 +38,14 @@ pub proof fn mix_is_finite(voices: Row, panel: Panel, now: Time) {
   prove every pair in 0..8 { lean(voices, pair).abs() <= 1e13 } by { cases pair }
   prove side_of(voices).abs() <= 1e14
 }
+
+pub proof fn silence_mixes_to_zero(voices: Row, panel: Panel, now: Time) {
+  require panel.is_tame(now), every k in 0..voice_count { voices[k] == 0.0 }
+  claim mixed(voices, panel, now) == (0.0, 0.0)
+
+  knobs.scales_are_small(panel, now)
+  unfold mixed(voices, panel, now)
+  prove middle_of(voices) == 0.0
+  prove every pair in 0..8 { lean(voices, pair) == 0.0 } by { cases pair }
+  prove side_of(voices) == 0.0
+}

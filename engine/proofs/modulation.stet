@@ -4,6 +4,8 @@ part of modulation
 pub spec fn Modulation.advanced(self, samples: BlockSize, panel: Panel, last: Time) -> Modulation {
   opaque
 
+  claim every lane in 0..voice_count { result.tail(lane) == shortened(@tail(lane), samples) }
+
   var moved = self
   moved.advance(samples, panel, last)
   moved
@@ -35,4 +37,16 @@ pub proof fn advances_add_up(
     panel.control(:sustain, last),
     panel.control(:sustain, last + 1),
   )
+}
+
+pub spec fn Modulation.tail(self, lane: Lane) -> Int? { @loudness.tail(lane) }
+
+// A tail, some samples later.
+pub spec fn shortened(tail: Int?, samples: Int) -> Int? { max((try tail) - samples, 0) }
+
+proof fn stops_short(corner: F32, tail: Int) {
+  require 1 < tail <= 1 << 24, corner <= F32(tail) - 1.0
+  claim corner.to_int_clamped(1, longest_span) < tail
+
+  if tail <= longest_span { prove F64(corner) <= F64(tail) - 0.5 }
 }

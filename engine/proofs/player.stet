@@ -37,7 +37,8 @@ spec fn Player.is_clear_for(self, samples: Int) -> Bool {
 
 // The session after some samples on which nothing is due.
 spec fn Session.waited(self, samples: Size) -> Session {
-  if not @player.is_clear_for(samples) { return self }
+  if not @player.is_clear_for(samples) or @player.now() + samples > last_sample { return self }
+  proof bank.tails_run_out(@player.bank, samples)
   proof bank.stays_tame(@player.bank, samples)
   Session { player: Player { ..@player, bank: @player.bank.after(samples) }, steals: @steals }
 }
@@ -45,7 +46,9 @@ spec fn Session.waited(self, samples: Size) -> Session {
 proof fn plays_on(first: Session, done: Size, samples: Size) {
   spec start = first.after(done).caught_up()
 
-  require samples >= 1, first.after(done).caught_up().player.is_clear_for(samples)
+  require samples >= 1,
+    start.player.is_clear_for(samples),
+    start.player.now() + samples <= last_sample
 
   claim identical(first.after(done + samples), start.waited(samples))
   claim every at in done..done + samples {
@@ -66,4 +69,16 @@ pub proof fn sessions_add_up(first: Session, a: Size, b: Size) {
   decreases b
 
   if b > 0 { sessions_add_up(first, a, b - 1) }
+}
+
+pub proof fn finished_is_silent(first: Session, samples: Size) {
+  require first.player.is_finished(), first.player.now() + samples <= last_sample
+  claim every at in 0..samples { first.after(at).sound() == (0.0, 0.0) }
+
+  if samples > 0 {
+    plays_on(first, 0, samples)
+    prove every at in 0..samples { first.player.bank.after(at).sound() == (0.0, 0.0) } by {
+      bank.all_ended_is_silent(first.player.bank, at)
+    }
+  }
 }
