@@ -135,8 +135,9 @@ pub inline fn Modulation.next_span(self, course: Course) -> Span {
     (bright, loud) = (@brightness.stage(k), @loudness.stage(k))
     octaves = drift + (@key_octaves[k] * course.tracking.slope).abs() + sweep * bright.speed
 
-    // The filter's settings bend more sharply as its cutoff nears half the sample rate.
-    sharpness = 1.0 + 2.0 * at_least(cutoff[k] + 1.5, 0.0)
+    // The filter's settings bend more sharply as its cutoff nears half the sample rate. In
+    // the last octave it also rings for far longer, and an error in its gains is magnified.
+    sharpness = 1.0 + 2.0 * at_least(cutoff[k] + 1.5, 0.0) + 10.0 * at_least(cutoff[k] + 0.5, 0.0)
     bending = bright.rate * (1.5 + 0.4 * ln_2 * sharpness * sweep * bright.height)
     sweeping = ln_2 * sharpness * octaves + bending
 

@@ -91,6 +91,29 @@ test "any voice matches the plain version through slow stages and long glides" (
   expect worst_error(both_versions(solo, seed, length)) <= tolerance
 }
 
+// A search found these. With spans three times as long near the stop, they were out of tolerance.
+test "a resonant filter that's swept slowly up to its stop matches the plain version" {
+  knobs = [
+    Knob.pulse_mix,
+    :pulse_width,
+    :detune,
+    :drive,
+    :cutoff,
+    :sweep,
+    :tracking,
+    :filter_attack,
+  ]
+  (seed, key, values) = each(
+    (u64(2), 90, [1.0, 0.95, -98.3336, 3.982, 2831.134, 1.18934, 0.78176, 1.39066]),
+    (u64(4), 102, [0.9084, 0.9136, -100.0, 2.7943, 3656.483, 1.7144, 0.4838, 2.3694]),
+  )
+
+  var settings: List<(Knob, F64)> = [(:resonance, 0.9), (:sustain, 1.0), (:spread, 1.0)]
+  for i, knob in knobs { settings.push((knob, values[i])) }
+  solo = Solo { ..solo_with(settings, 9999), sample_rate: 32_000, voice: 15, key, start: 5 }
+  expect worst_error(both_versions(solo, seed, 6000)) <= tolerance
+}
+
 test "a voice whose filter oscillates is as loud as the plain version, to within 1%" {
   settings: List<(Knob, F64)> = [
     (:resonance, 1.2),
