@@ -1,5 +1,5 @@
 // Compares one note with the plain version.
-import overdrive { Knob, Synth }
+import overdrive { Knob, Synth, Tolerance }
 import random
 import ../plain/voice { Solo, Turn }
 import ./patches { gentle_value, random_knob, random_rate, stable_value }
@@ -9,8 +9,8 @@ import ./recording { record }
 const tolerance = 0.001
 
 // Each sample of both channels, from the engine and from the plain version.
-fn both_versions(solo: Solo, seed: u64, length: Size) -> List<(F64, F64)> {
-  var synth = Synth(solo.sample_rate, seed)
+fn both_versions(solo: Solo, seed: u64, length: Size, grade: Tolerance = 0.02) -> List<(F64, F64)> {
+  var synth = Synth(solo.sample_rate, seed, grade)
   for turn in solo.turns { synth.turn(turn.knob, turn.to, turn.at, turn.over) }
 
   // Notes with no length make no sound, and use up the voices before the one that's wanted.
@@ -28,6 +28,26 @@ fn both_versions(solo: Solo, seed: u64, length: Size) -> List<(F64, F64)> {
 
 fn worst_error(pairs: [(F64, F64)]) -> F64 {
   pairs.map(((fast, plain)) => (fast - plain).abs()).max() else panic("there are samples")
+}
+
+// The engine's loudness over the plain version's.
+fn loudness_ratio(pairs: [(F64, F64)]) -> F64 {
+  (pairs.sum(pair => pair.0 * pair.0) / pairs.sum(pair => pair.1 * pair.1)).sqrt()
+}
+
+// Scales the resonance so that the voice feeds back as much as the highest 2% parts would.
+fn made_stable(take solo: Solo, seed: u64, grade: Tolerance) -> Solo {
+  feedback = Synth(solo.sample_rate, seed, grade).parts()[solo.voice].feedback
+  for edit turn in solo.turns {
+    if turn.knob == :resonance { turn.to *= 1.02 / feedback }
+  }
+
+  solo
+}
+
+fn expect_match_with_any_parts(solo: Solo, seed: u64, length: Size) {
+  expect worst_error(both_versions(solo, seed, length)) <= tolerance
+  expect worst_error(both_versions(made_stable(solo, seed, 0.2), seed, length, 0.2)) <= tolerance
 }
 
 fn solo_with(settings: [(Knob, F64)], end: Int) -> Solo {
@@ -65,7 +85,7 @@ test "any voice matches the plain version, with its knobs anywhere and moving" (
     turns: turns.sorted_by(turn => turn.at),
   }
 
-  expect worst_error(both_versions(solo, seed, length)) <= tolerance
+  expect_match_with_any_parts(solo, seed, length)
 }
 
 test "any voice matches the plain version through slow stages and long glides" (seed: u64) {
@@ -88,7 +108,7 @@ test "any voice matches the plain version through slow stages and long glides" (
     turns: turns.sorted_by(turn => turn.at),
   }
 
-  expect worst_error(both_versions(solo, seed, length)) <= tolerance
+  expect_match_with_any_parts(solo, seed, length)
 }
 
 // A search found these. With spans three times as long near the stop, they were out of tolerance.
@@ -121,8 +141,23 @@ test "a voice whose filter oscillates is as loud as the plain version, to within
     (:cutoff, each(500.0, 20_000.0)),
   ]
 
-  pairs = both_versions(solo_with(settings, 9999), 1, 4800)
-  fast = pairs.sum(pair => pair.0 * pair.0).sqrt()
-  plain = pairs.sum(pair => pair.1 * pair.1).sqrt()
-  expect (fast / plain).is_near(1.0, 0.01)
+  expect loudness_ratio(both_versions(solo_with(settings, 9999), 1, 4800)).is_near(1.0, 0.01)
+}
+
+// This voice's feedback is 19% high, so it starts to oscillate at a resonance of 0.84. From there
+// its own tone keeps any slip in its phase, and the two versions drift apart.
+test "with 20% parts, the match ends where resonance times feedback passes 1" {
+  set_time_limit(120s)
+  (resonance, oscillates) = each((0.77, false), (0.83, false), (0.87, true), (0.9, true))
+  expect (resonance * Synth(32_000, 105, 0.2).parts()[0].feedback > 1.0) == oscillates
+  settings: List<(Knob, F64)> = [
+    (:resonance, resonance),
+    (:drive, 0.1),
+    (:cutoff, 2000.0),
+    (:sweep, 2.3),
+  ]
+  solo = Solo { ..solo_with(settings, 50_005), sample_rate: 32_000, key: 85, start: 5 }
+  pairs = both_versions(solo, 105, 50_005, 0.2)
+  expect worst_error(pairs) <= if oscillates { 0.01 } else { tolerance / 10.0 }
+  expect loudness_ratio(pairs).is_near(1.0, 0.01)
 }

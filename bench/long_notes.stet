@@ -1,0 +1,78 @@
+// Compares long notes with the plain version, which would take too long in an unoptimized test.
+//
+// It takes the number of notes, and then a range for each one's resonance times its voice's
+// feedback, such as `100 0.8 0.92`. It prints the worst error, and exits with 1 if that's too much.
+import overdrive { Knob, Steal, Synth, Tolerance }
+import random
+import ../plain/voice { Solo, Turn }
+
+const tolerance = 0.001
+const length = 60_000
+
+fn spread_between(low: F64, high: F64, edit rng: random.Rng) -> F64 {
+  low * (high / low).pow(rng.float())
+}
+
+// Half the patches are the kind that strays furthest: a high note, with a slow sweep near the stop.
+fn random_value(knob: Knob, is_bright: Bool, edit rng: random.Rng) -> F64 {
+  match knob {
+    :volume => 1.0
+    :attack => spread_between(0.001, 0.1, edit rng)
+    :filter_attack if is_bright => spread_between(0.1, 3.0, edit rng)
+    :decay | :release | :filter_attack | :filter_decay | :filter_release =>
+      spread_between(0.001, 3.0, edit rng)
+    :drive => spread_between(knob.low, knob.high, edit rng)
+    :cutoff => spread_between(if is_bright { 2000.0 } else { knob.low }, knob.high, edit rng)
+    :sweep if is_bright => 4.0 * rng.float() - 2.0
+    else => knob.low + (knob.high - knob.low) * rng.float()
+  }
+}
+
+fn worst_error(seed: u64, low: F64, high: F64) -> F64 {
+  var rng = random.new(seed)
+  sample_rate = [32_000, 44_100, 48_000, 96_000, 384_000][rng.below(5)]
+  grade: Tolerance = if rng.chance(0.75) { 0.2 } else { 0.02 }
+  var synth = Synth(sample_rate, seed, grade)
+  (voice, is_bright) = (rng.below(16), rng.chance(0.5))
+  parts = synth.parts()[voice]
+
+  var turns =
+    Knob.all.map(knob => Turn { knob, to: random_value(knob, is_bright, edit rng), at: 0 })
+  resonance = (low + (high - low) * rng.float()) / parts.feedback
+  turns[Int(Knob.resonance)].to = min(resonance, Knob.resonance.high)
+  key = rng.between(if is_bright { 70 } else { 0 }, 127)
+  solo = Solo { sample_rate, voice, key, velocity: 127, start: 5, end: 50_005, turns }
+  for turn in turns { synth.turn(turn.knob, turn.to, turn.at) }
+
+  // Notes with no length make no sound, and use up the voices before the one that's wanted.
+  for _ in 0..voice { synth.play(60, 100, 0, 0) }
+  synth.play(key, solo.velocity, solo.start, solo.end - solo.start)
+  var left = List.filled(length, F32(0)), right = copy left, steals = List<Steal>(), worst = 0.0
+  synth.render(edit left, edit right, edit steals)
+  for at, plain in solo.render(parts, length) {
+    worst = max(worst, max((F64(left[at]) - plain.0).abs(), (F64(right[at]) - plain.1).abs()))
+  }
+
+  worst
+}
+
+fn usage() -> u8 {
+  Log.line("usage: long_notes COUNT LOW HIGH")
+  2
+}
+
+fn main() -> u8 {
+  [count_arg, low_arg, high_arg] = Env.args() else return usage()
+  count = count_arg.to_u64() else return usage()
+  low = low_arg.to_float() else return usage()
+  high = high_arg.to_float() else return usage()
+  var worst = 0.0, strays = 0
+  for seed in 0..count {
+    error = worst_error(seed, low, high)
+    worst = max(worst, error)
+    if not error <= tolerance { strays += 1 }
+  }
+
+  Console.print("{strays} of {count} notes strayed, and the worst error was {worst.to_fixed(6)}")
+  if strays == 0 { 0 } else { 1 }
+}
