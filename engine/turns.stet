@@ -232,7 +232,8 @@ pub fn Turns.take_due(edit self, now: Time) -> (Knob, Turn)? {
 
   // The queues come first. Once a turn has straggled, its knob's queue ends after it, so no turn
   // that's added later can join that queue on the same sample.
-  due = if Knob.all.first_where(knob => @queues[Int(knob)].next_at() == now) is some(knob) {
+  due = if @queues.find_where(queue => queue.next_at() == now) is some(index) {
+    knob = Knob.all[index]
     (knob, @queues[Int(knob)].take_due(now) else never)
   } else {
     late = @stragglers.pop(is_earlier) else never
