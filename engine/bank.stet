@@ -183,8 +183,6 @@ pub fn Bank.render(edit self, edit left: [F32], edit right: [F32], edit scratch:
   scratch.waveform.prepare(@panel, start, left.size)
   var done: BlockSize = 0
   while done < left.size {
-    invariant @now == start + done and identical(@panel, old @panel)
-    invariant scratch.waveform.follows(@panel, start, left.size)
     invariant identical(self, (old self).after(done))
     invariant every at in 0..done {
       identical(scratch.mixer.voices[at], (old self).after(at).voices())
@@ -192,9 +190,7 @@ pub fn Bank.render(edit self, edit left: [F32], edit right: [F32], edit scratch:
 
     decreases left.size - done
 
-    spec unplanned = self
     if @walk.samples_left == 0 { @plan() }
-    prove identical(self, unplanned.planned())
     until = min(left.size, done + @walk.samples_left)
     proof stays_in_span(old self, done, until - done)
     @run_voices(done, until, scratch.waveform, edit scratch.mixer)
@@ -239,7 +235,6 @@ simd fn Bank.plan(edit self) {
 
     tuning = @ladders.tuning([first, second, third])
     for k in 0..voice_count { demand[k] = at_least(demand[k], tuning.demand(k)) }
-
     points[i] = pack(tuning, @modulation.loudness_at(course, time, @gain))
   }
 
@@ -273,6 +268,8 @@ inline fn Bank.hold(edit self, exact: Settings) {
   var settings = [zeros; setting_count]
   for stage in 0..4 { settings[stage] = inner(safe_gains).nearest(exact[stage]) }
   settings[amplifier_row] = inner(safe_amplifiers).nearest(exact[amplifier_row])
+
+  // A setting that stands still stays within any limits that it starts in.
   proof {
     prove every stage in 0..4 { @walk.holding(settings).stays_within(stage, safe_gains) } by {
       curves.holds_within(@walk, settings, stage, safe_gains)

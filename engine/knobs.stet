@@ -81,12 +81,7 @@ pub fn Panel.new(sample_rate: SampleRate) -> Panel {
 
   unset = Glide { from: 0.0, to: 0.0, slope: 0.0, start: 0, length: 0 }
   var panel = Panel { sample_rate, glides: [unset; knob_count] }
-  for knob in Knob.all {
-    invariant panel.is_tame(0)
-
-    panel.turn(knob, knob.initial, 0, 0)
-  }
-
+  for knob in Knob.all { panel.turn(knob, knob.initial, 0, 0) }
   panel
 }
 
@@ -140,13 +135,10 @@ pub inline fn Panel.record(self, knob: Knob, now: Elapsed, size: BlockSize, edit
     }
   } else {
     for group in 0..groups_in(size) {
-      invariant every at in 0..16 * group { identical(track[at], @control(knob, now + at)) }
-
       first = F64(now - glide.start + 16 * group)
       for k in 0..16 {
         invariant every at in 0..16 * group + k { identical(track[at], @control(knob, now + at)) }
 
-        prove identical(lane_numbers[k], F64(k))
         prove identical(first + F64(k), F64(now - glide.start + 16 * group + k))
         track[16 * group + k] = F32(glide.after(first + lane_numbers[k]))
       }

@@ -140,8 +140,8 @@ inline fn step(above: F32, below: F32, beyond: F32, gain: F32) -> F32 {
     0.9 <= square <= 2e28 and (above * below).abs() <= 1.06 * square
   }
 
+  // The fraction can be a little over 1, so the slope can be a little under 0.
   prove if is_safe { -0.11 * square <= slope <= 1.01 * square }
   prove if is_safe { 0.45 * square <= bottom <= 6.0 * square }
-  prove if is_safe { top.abs() <= (1.1 + 1.1 * beyond.abs()) * square }
   top / bottom
 }

@@ -136,12 +136,9 @@ pub fn Player.render(
 
     // A block stops short of the next event, so that event falls on the start of another.
     var size = min(left.size - done, block_size)
-    prove @agenda.is_all_from(@now() + 1)
     if @agenda.next_at() is some(next) { size = min(size, next - @now()) }
     if @turns.next_at() is some(next) { size = min(size, next - @now()) }
     prove @agenda.is_all_from(@now() + size) and @turns.is_all_from(@now() + size)
-    prove has_started_notes_of(old @agenda, @now() + 1)
-    prove has_started_notes_of(old @agenda, @now() + size)
     proof bank.tails_run_out(@bank, size)
     proof bank.stays_tame(@bank, size)
     @bank.render(edit left[done..done + size], edit right[done..done + size], edit scratch)

@@ -48,14 +48,6 @@ fn Rhythm.read(edit self, bytes: [u8], edit at: Int, written: ProofOnly<Turn>) -
 
   spec before = self
   proof header_reads_back(self, written)
-  proof parts_appear(
-    bytes,
-    leb128.encoding(Int(@header(written))),
-    @length_bytes(written),
-    value_bytes(written.value),
-    at,
-  )
-  proof varint_reads_back(bytes, at, @header(written))
   header = try leb128.read(bytes, edit at)
   prove header == before.header(written)
   @gap = try Time.of(try leb128.from_zigzag(header >> 2).checked_add(@gap))
@@ -122,9 +114,7 @@ fn Queue.push(edit self, turn: Turn) -> Bool {
     @bytes.remove_range(0, done)
   }
 
-  prove @bytes[@at..] == packed
   @writer.write(turn, edit @bytes)
-  prove @bytes[@at..] == packed + (old @writer).encoding(turn)
   @rest = proof_only(@rest + [turn])
   true
 }
@@ -143,7 +133,6 @@ fn Queue.take_due(edit self, now: Time) -> Turn? {
     var at: Int = @at
     @first =
       @reader.read(@bytes, edit at, proof_only(@rest[0])) else panic("a queue reads what it wrote")
-    prove @bytes[at..] == @bytes[@at..][at - @at..]
     @at = at
     @rest = proof_only(@rest[1..])
   }

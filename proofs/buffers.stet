@@ -14,8 +14,9 @@ fn is_same_however_cut(synth: Synth, length: Size, sizes: [Size]) -> ProofOnly<B
   var cut = copy synth, cut_steals = List<Steal>(), done: Size = 0
   var cut_left = List.filled(length, F32(1)), cut_right = copy cut_left
   for size in sizes {
-    invariant done <= length and cut_left.size == length and cut_right.size == length
     invariant identical(Session { player: cut.player, steals: cut_steals }, first.after(done))
+
+    // The pieces so far hold what single samples would, as the one buffer does.
     invariant every at in 0..done {
       identical((cut_left[at], cut_right[at]), first.after(at).sound())
     }

@@ -203,7 +203,6 @@ pub proof fn sound_is_finite(bank: Bank) {
   require bank.is_tame()
   claim bank.sound().0.is_finite() and bank.sound().1.is_finite()
 
-  unfold bank.is_tame()
   tick_is_tame(bank.planned())
   mixer.mix_is_finite(bank.voices(), bank.panel, bank.now)
 }
@@ -257,7 +256,6 @@ pub proof fn all_ended_is_silent(bank: Bank, samples: Size) {
   later = bank.after(samples)
   stays_tame(bank, samples)
   tails_run_out(bank, samples)
-  unfold later.is_tame()
   prove every lane in 0..voice_count { later.voices()[lane] == 0.0 } by {
     ended_is_silent(later, lane)
   }

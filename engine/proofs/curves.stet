@@ -202,17 +202,13 @@ proof fn lane_steps_within<n>(walk: Walk<n>, setting: Size, limits: Limits, k: L
     added + 1,
   )
 
-  unfold walk.stays_within(setting, limits)
   (value, step) = (walk.settings()[setting][k], next.steps[setting][k])
   if walk.stride_left == 0 {
-    prove walk.next_stride == walk.walked()
     prove identical(value, curve.at(F32(walk.walked())))
     prove identical(step, curve.slope_at(F32(walk.walked()) + 0.5 * F32(walk.span.stride)))
     stride_starts(curve, walk.span, limits, walk.walked())
   }
 
-  prove curve.is_followed(walk.span, value, step, walk.walked(), added)
-  prove identical(next.values[setting][k], value + step)
   followed_is_within(curve, walk.span, limits, value, step, walk.walked(), added)
   stride_goes_on(curve, walk.span, limits, value, step, walk.walked(), added)
 }

@@ -23,7 +23,6 @@ proof fn glide_is_small(glide: Glide, now: Time) {
   (samples, length) = (F64(now - glide.start), F64(max(glide.length, 1)))
   prove 0.0 <= samples <= 1e17 and 1.0 <= length <= 1e17 and F64(glide.length) <= length
   prove (glide.slope * length).abs() <= 1.1 and glide.slope.abs() <= 1.1
-  prove if samples < length { samples.mul_add(glide.slope, glide.from).abs() <= 3.0 }
 }
 
 pub proof fn scales_are_small(panel: Panel, now: Time) {

@@ -47,6 +47,4 @@ pub spec fn shortened(tail: Int?, samples: Int) -> Int? { max((try tail) - sampl
 proof fn stops_short(corner: F32, tail: Int) {
   require 1 < tail <= 1 << 24, corner <= F32(tail) - 1.0
   claim corner.to_int_clamped(1, longest_span) < tail
-
-  if tail <= longest_span { prove F64(corner) <= F64(tail) - 0.5 }
 }

@@ -59,7 +59,6 @@ proof fn plays_on(first: Session, done: Size, samples: Size) {
 
   if samples > 1 {
     plays_on(first, done, samples - 1)
-    prove start.waited(samples - 1).player.is_clear_for(1)
     prove identical(start.player.bank.after(samples - 1).after(1), start.player.bank.after(samples))
   }
 }

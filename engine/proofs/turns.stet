@@ -27,12 +27,6 @@ spec fn value_bytes(value: F64) -> [u8] {
   if is_wide(value) { value.bits().le_bytes() } else { F32(value).bits().le_bytes() }
 }
 
-proof fn parts_appear(bytes: [u8], a: [u8], b: [u8], c: [u8], at: Int) {
-  require appears_at(bytes, a + b + c, at)
-  claim appears_at(bytes, a, at) and appears_at(bytes, b, at + a.size)
-  claim appears_at(bytes, c, at + a.size + b.size)
-}
-
 proof fn header_reads_back(rhythm: Rhythm, turn: Turn) {
   spec header = rhythm.header(turn)
 
@@ -45,8 +39,6 @@ proof fn varint_reads_back(bytes: [u8], at: Int, n: u64) {
   require appears_at(bytes, leb128.encoding(Int(n)), at)
   claim leb128.end(bytes[at..], 0) == leb128.encoding(Int(n)).size
   claim leb128.first(bytes[at..]) == n
-
-  leb128.reads_back(bytes[at..], n)
 }
 
 proof fn value_reads_back(bytes: [u8], at: Int, value: F64) {
@@ -80,8 +72,6 @@ proof fn packs_one_more(bytes: [u8], turns: [Turn], from: Rhythm, to: Rhythm, la
   if turns.first() is some(turn) {
     size = from.encoding(turn).size
     packs_one_more(bytes[size..], turns[1..], from.after(turn), to, last)
-    prove (bytes + to.encoding(last))[size..] == bytes[size..] + to.encoding(last)
-    prove identical((turns + [last])[1..], turns[1..] + [last])
   }
 }
 
@@ -96,8 +86,6 @@ proof fn soonest_is_first(turns: Turns) {
   claim turns.is_all_from(turns.soonest) by {
     prove every knob: Knob, turn: Turn {
       if turns.count(knob, turn) > 0 { turn.start >= turns.soonest }
-    } by {
-      none_is_sooner(turns, knob, turn)
     }
   }
 
@@ -113,12 +101,4 @@ proof fn soonest_is_first(turns: Turns) {
       }
     }
   }
-}
-
-proof fn none_is_sooner(turns: Turns, knob: Knob, turn: Turn) {
-  claim if turns.count(knob, turn) > 0 { turn.start >= turns.soonest }
-
-  prove turns.soonest <= turns.queues[Int(knob)].next_at()
-
-  cases turns.queues[Int(knob)].turns().count_of(turn) > 0
 }
