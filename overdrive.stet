@@ -67,7 +67,19 @@ pub type Synth { player: Player, scratch: Scratch = Scratch() }
   // No note, release or turn is dropped before its sample comes.
   claim every pub method { @player.has_kept_all_of(old @player) }
 
-spec fn Synth.is_waiting(self, note: Note) -> Bool { @player.agenda.starts(note) > 0 }
+// Whether the notes that are waiting are those from before, and this one.
+spec fn Synth.has_added_note(self, before: Synth, note: Note) -> Bool {
+  every n: Note {
+    @player.agenda.starts(n) == before.player.agenda.starts(n) + Int(n == note)
+  }
+}
+
+spec fn Synth.has_added_turn(self, before: Synth, knob: Knob, turn: Turn) -> Bool {
+  every k: Knob, t: Turn {
+    @player.turns.count(k, t)
+      == before.player.turns.count(k, t) + Int(k == knob and identical(t, turn))
+  }
+}
 
 spec fn Synth.releases(self, note: Note, at: Int) -> Bool { @player.agenda.releases(note, at) }
 
@@ -98,7 +110,7 @@ pub fn Synth.play(edit self, key: Key, velocity: Velocity, at: Time, length: Tim
   }
 
   claim if succeeds {
-    @is_waiting(result) and @has_added_release(old self, result, at + length)
+    @has_added_note(old self, result) and @has_added_release(old self, result, at + length)
   }
 
   if at < @now() { fail :already_rendered(at) }
@@ -114,7 +126,7 @@ pub fn Synth.note_on(edit self, key: Key, velocity: Velocity, at: Time) -> Note 
     result.key == key and result.velocity == velocity and result.start == at
   }
 
-  claim if succeeds { @is_waiting(result) }
+  claim if succeeds { @has_added_note(old self, result) }
   claim every n: Note, a: Int { @releases(n, a) == (old self).releases(n, a) }
 
   if at < @now() { fail :already_rendered(at) }
@@ -137,7 +149,7 @@ pub fn Synth.turn(edit self, knob: Knob, to: F64, at: Time, over: Time = 0) fail
   claim succeeds == (at >= old @now() and knob.low <= to <= knob.high)
   claim if fails { identical(self, old self) }
   claim if succeeds {
-    @player.turns.count(knob, Turn { value: knob.rounded(to), start: at, length: over }) > 0
+    @has_added_turn(old self, knob, Turn { value: knob.rounded(to), start: at, length: over })
   }
 
   if at < @now() { fail :already_rendered(at) }

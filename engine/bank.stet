@@ -113,6 +113,7 @@ pub fn Bank.new(sample_rate: SampleRate, parts: [Parts; voice_count]) -> Bank {
 // Starts a knob moving, from the next sample that's rendered.
 pub fn Bank.turn(edit self, knob: Knob, turn: Turn) {
   proved require turn.start == @now
+  claim Panel.turn(knob: knob, value: turn.value, now: turn.start, length: turn.length) called
   claim @has_tails_of(old self)
   claim if (old self).is_tame() and knob.is_safe_at(turn.value) { @is_tame() }
 

@@ -33,7 +33,9 @@ pub fn Knob.allows(self, value: F64) -> Bool { @low <= value <= @high }
 // Drops the digits that the voices can't use, so that a waiting turn takes less room. A knob keeps
 // them all if it says where a wave's edge falls, or on which sample a stage ends.
 pub fn Knob.rounded(self, value: F64) -> F64 {
-  claim if @allows(value) { @is_safe_at(result) }
+  claim if @allows(value) {
+    @is_safe_at(result) and (result - value).abs() <= 1e-7 * value.abs() + 1e-40
+  }
 
   match self {
     :pulse_mix | :drive | :cutoff | :resonance | :sweep | :tracking => F64(F32(value))

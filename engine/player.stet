@@ -85,6 +85,7 @@ fn Player.new_id(edit self) -> Int {
   @next_id
 }
 
+// Renders in blocks, each of which ends where something is due.
 pub fn Player.render(
   edit self,
   edit left: [F32],
@@ -108,6 +109,7 @@ pub fn Player.render(
   claim before Player.start(_, note, _) { (old @agenda).starts(note) > 0 }
   claim before Player.release(_, note, at) { (old @agenda).releases(note, at) }
   claim before Bank.turn(_, knob, turn) { (old @turns).count(knob, turn) > 0 }
+  claim never uses Allocator.release except [Player.release]
 
   // The list gains just the thefts that choosing voices reports, and no voice is taken otherwise.
   claim steals == old steals + thefts()
@@ -266,10 +268,13 @@ fn Player.start(edit self, note: Note, edit steals: List<Steal>) {
   @bank.start(lane, note)
 }
 
-// Afterward no voice holds the note, and it isn't waiting for one.
+// Afterward no voice holds the note, and it isn't waiting for one. Other notes stay held.
 fn Player.release(edit self, note: Note, at: Time) {
   proved require at == @now(), @agenda.starts(note) == 0
   claim @now() == old @now() and @copies(note) == 0
+  claim every other: Note {
+    other == note or @allocator.holders(other) == (old @allocator).holders(other)
+  }
 
   silent_from = at + @bank.panel.stage_length(:release, at)
   if @allocator.release(note, silent_from) is some(lane) { @bank.release(lane) }
