@@ -2,9 +2,12 @@
 
 ## Open questions
 - The spec gives no tolerance for "a lone voice matches the plain version". It's taken as 0.001 on
-  every sample at full volume, for a resonance up to 0.9 and the default parts. Higher up, a driven
-  filter can be chaotic, so that no two versions stay together. There the rule is that each single
-  step of the filter matches to 0.0001, given exact settings, and the loudness to 1%.
+  every sample at full volume, for any parts, while the resonance times the voice's feedback is at
+  most 0.92. That covers a resonance of 0.9 with the default parts, but only 0.76 with the worst 20%
+  ones. Past 1 the filter oscillates and can be chaotic, so that no two versions stay together. Above
+  0.92 the rule is that each single step of the filter matches to 0.0001, given exact settings, and
+  the loudness to 1%. Should the match be promised at 0.9 with 20% parts too? That would take a
+  limit on a voice's feedback, which would change its sound.
 - The spec asks for "a few Newton steps on every sample". That's taken as two to four, as many as the
   loop gain needs to get within about 0.00003. The first starts from 0, where it has a closed form, so
   at a low cutoff only one step evaluates the tanh. `Solver` in engine/newton.stet has the thresholds.
@@ -12,13 +15,14 @@
   well within the tolerance, but not the same bits.
 
 ## Rules that must always hold
-1. Every note starts on its exact sample.
+1. Every note starts on its exact sample, and so does every release and every turn. None is lost.
 2. The sound and the log are the same whatever the buffer size.
 3. A held note is never stolen while a released voice is available, and no note is stolen while a
    voice is silent.
 4. Every note that has to give up its voice is in the log, and no other note is.
 5. Output stays finite at every knob setting.
 6. A lone voice matches the plain version within tolerance.
+7. A voice is silent from the sample on which the chooser of voices takes its tail to have ended.
 
 ## Other rules
 - A new note takes a voice that has never played, or else the one that has been silent longest. A
@@ -37,5 +41,6 @@
 - A swept cutoff stops at 10 Hz, and at 0.45 of the sample rate.
 - The voices share their choice of Newton steps and of points to interpolate between. So a chord
   isn't the sum of its notes bit for bit, though it is within the tolerance.
+- A synthesizer renders at most 2^52 samples, which is 370 years at the highest rate.
 - Resonance thins the bass, as it does in a real ladder. Nothing makes up for that.
 - Each voice has a fixed place in the stereo field: even ones left, odd ones right, moving outward.

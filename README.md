@@ -70,7 +70,8 @@ which was up to 30% slower when it was busy.
 
 bench/main.stet times other loads. What a sample costs depends on two things:
 - **The highest cutoff that's sounding.** Above about a sixth of the sample rate, a resonant filter
-  needs more Newton steps, and a sample takes 25 to 35 ns.
+  needs more Newton steps, and a sample takes 25 to 35 ns. A cutoff that moves up there also needs
+  more of the points below.
 - **How fast the cutoffs and the envelopes move.** The filters' settings and the loudness are worked
   out exactly at a few points and interpolated between them, and faster movement needs more points.
   A cutoff that leaps across its range every millisecond takes 75 ns a sample, and one that jumps on
@@ -81,28 +82,45 @@ order of time, and 40 if it's out of order. Scheduling can allocate, but `render
 the list of steals.
 
 ## What's proved
-- A note that's accepted stays scheduled until its sample comes, and is then started in a voice, when
-  exactly that many samples have been rendered, whatever the buffers' sizes. That the voice is heard
-  on that very sample is only tested.
-- A held note is stolen only if all sixteen voices are held, and then no held note is older. A tail
-  is cut short only if no voice is silent, and then no other tail would have ended sooner. No note
-  starts while an older note's release is still due on the same sample.
-- Choosing a voice reports a theft exactly when a note was sounding there. That the report reaches
-  your list, and that a tail really ends when the chooser expects, are only tested.
-- Scheduling is refused only for a time that has passed, a release before its note, or a value out of
-  range, and a refusal changes nothing.
-- `render` always ends, and the code that makes the sound never allocates. No index is out of range.
+These hold for any notes, turns, parts, sample rate and buffers, on every call that returns.
+
+- **Timing.** Each note's start, each release and each turn that's accepted stays scheduled until its
+  sample comes, and is made when exactly that many samples have been rendered. None is lost, early,
+  late or made up. A release lets go of its own note and no other. A turn reaches its knob with its
+  length, and with its value to within an F32's rounding. That each is heard on that very sample is
+  only tested.
+- **Buffers.** However a piece is cut into buffers, the samples and the log are the same, bit for bit,
+  and so is all that the synthesizer carries on to the next buffer.
+- **Finite output.** Every sample is finite. This rests on a check that runs each time the settings
+  are worked out: if interpolating could take a filter's gains or the loudness out of a safe range,
+  one exact sample is made instead, with its settings held to that range. It's proved that whatever
+  passes the check stays in range, and that nothing can then overflow. That exact settings are always
+  in range, and that the output is of a sensible size, are only tested.
+- **Choosing a voice.** A held note is stolen only if all sixteen voices are held, and then no held
+  note is older. A tail is cut short only if no voice is silent, and then no other tail would have
+  ended sooner. No note starts while an older note's release is still due on the same sample.
+- **The log.** Your list gains an entry exactly when a note takes a voice that's held or still has
+  some of its tail to come, in order, and nothing else in the list changes.
+- **Tails.** A tail's envelope ends on the very sample that the chooser of voices expects, and from
+  there its voice adds exactly 0. Only such a voice is started afresh. Once `is_finished`, every
+  sample is 0. That a tail can be heard until its end, and lasts as many seconds as the knob says, are
+  only tested.
+- **Refusals.** Scheduling is refused only for a time that has passed, a release before its note, or a
+  value out of range, and a refusal changes nothing.
+- **No hangs or stray panics.** `render` always ends, and the code that makes the sound never
+  allocates. No index is out of range, and a packed turn always reads back as it was written. Three
+  panics aren't ruled out: rendering more than 2^52 samples, an envelope's time outside its knob's
+  range, and a pitch above half the sample rate. No test reaches any of them.
 
 ## What's only tested
-- The sound and the log are the same, bit for bit, however the buffers are cut.
-- The log agrees with a simple model, on crowded random scores.
-- Each turn comes out of its queue as it went in, on its sample and in the order it was scheduled.
-- The output stays finite at every combination of the tone knobs' ends, and while knobs jump on
-  every sample.
-- A lone voice stays within 0.001 of the plain version in plain/, on every sample, for a resonance up
-  to 0.9 and 2% parts. That version uses F64, the real tanh and bisection. At higher resonance the
-  filter can be chaotic, so the tests compare its single steps and its loudness.
+- A lone voice stays within 0.001 of the plain version in plain/, on every sample, as far as the next
+  section says. That version uses F64, the real tanh and bisection.
 - Crowded scores, with their stolen voices, stay as close to the plain version as a lone voice must.
+- The log agrees with a simple model, on crowded random scores.
+- On one sample, knobs turn before notes start, and each knob's turns keep the order in which they
+  were scheduled.
+- The output of sixteen voices stays under 64 at every combination of the tone knobs' ends, and while
+  knobs jump on every sample.
 - On every sample, the interpolated gain of a filter's stage is within 8 parts in 100,000 of the exact
   one, and the loudness is within 0.00008.
 - The filter and the oscillators have their textbook spectra.
@@ -110,3 +128,23 @@ the list of steals.
 The ranges of keys, velocities, times, the sample rate and the tolerance are checked at run time, as
 is that both buffers have the same size. Breaking one is a panic, so pass outside input through
 `Key.of(n)` and the like.
+
+## Where the match with the plain version ends
+It depends on the resonance knob times the voice's own `feedback`, which `synth.parts()` gives. Past 1
+the filter oscillates by itself, and then any slip in its phase stays or grows.
+
+| Resonance × feedback | The knob, with 2% parts | With 20% parts | Notes that strayed past 0.001 | The worst |
+|-|-|-|-|-|
+| up to 0.92 | up to 0.9 | up to 0.76 | none of 1,500 | 0.00015 |
+| 0.92 to 1 | up to 0.98 | up to 0.83 | none of 1,500 | 0.00015 |
+| 1 to 1.1 | higher | higher | 70 of 1,000 | 0.21 |
+
+The knob's figures are for a voice with the highest feedback that its parts allow. The notes were
+random, and 60,000 samples long, and those in the first row were from 0.8 up. A search for the worst
+patch found 0.0003 in the first row and 0.0004 in the second. To survey a range, run
+`stet build bench/long_notes.stet -o tmp/long_notes && tmp/long_notes 1500 0.92 1`.
+
+Only the first row is promised, and the tests cover it with both grades of parts. Above it they check
+the filter's single steps, to 0.0001, and the loudness of a few patches, to 1%. They also follow one
+voice whose feedback is 19% high across the edge: it's within 0.0001 at a resonance of 0.83, and
+strays 0.004 at 0.87.
