@@ -135,3 +135,17 @@ test "stealing a voice doesn't click" {
   b = record(edit stealing, at + 1).left[at]
   expect a.is_near(b, 0.002)
 }
+
+test "a chord with no release leaves its voices free for the next, which rises from silence" {
+  var synth = Synth(48_000)
+  synth.turn(:release, 0.0, 0)
+  synth.turn(:attack, 1.0, 500)
+  for index in 0..16 {
+    synth.play(48 + index, 100, 0, 500)
+    synth.play(50 + index, 100, 500, 500)
+  }
+
+  sound = record(edit synth, 600)
+  expect sound.left[500..].all(sample => sample.abs() < 0.01)
+  expect sound.steals.is_empty()
+}
