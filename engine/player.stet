@@ -263,6 +263,9 @@ fn Player.start(edit self, note: Note, edit steals: List<Steal>) {
   claim Bank.start(note: note) called
   claim steals == old steals + thefts()
 
+  // Nobody is robbed while some voice has nothing left to play.
+  claim if any voice in 0..voice_count { (old @bank).is_silent(voice) } { steals == old steals }
+
   (lane, steal) = @allocator.start(note)
   if steal is some(theft) { steals.push(theft) } else { @bank.reset(lane) }
   @bank.start(lane, note)

@@ -149,3 +149,16 @@ test "a chord with no release leaves its voices free for the next, which rises f
   expect sound.left[500..].all(sample => sample.abs() < 0.01)
   expect sound.steals.is_empty()
 }
+
+// This listens to the note, and has no idea of its own about how long a tail is.
+test "a released note is logged exactly when some of its sound is lost" {
+  var alone = Synth(48_000)
+  alone.turn(:release, each(0.0, 0.4, 1.0, 2.0, 7.0, 30.0) / 48_000.0, 0)
+  alone.play(60, 100, 0, 20)
+  var crowded = copy alone
+  for _ in 0..15 { _ = crowded.note_on(48, 100, 0) }
+  at = each(20..52)
+  _ = crowded.note_on(72, 100, at)
+  is_cut_short = record(edit alone, 60).left[at..].any(sample => sample != 0.0)
+  expect record(edit crowded, 60).steals.size == Int(is_cut_short)
+}

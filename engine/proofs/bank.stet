@@ -210,7 +210,7 @@ pub proof fn sound_is_finite(bank: Bank) {
 // How many samples of a voice's tail are still to come, or none if it's held. The last one is 0.
 pub spec fn Bank.tail(self, lane: Lane) -> Int? { @modulation.tail(lane) }
 
-spec fn Bank.is_silent(self, lane: Lane) -> Bool { @tail(lane) is some(tail) and tail <= 1 }
+pub spec fn Bank.is_silent(self, lane: Lane) -> Bool { @tail(lane) is some(tail) and tail <= 1 }
 
 pub spec fn Bank.has_tails_of(self, other: Bank) -> Bool {
   every lane in 0..voice_count { @tail(lane) == other.tail(lane) }
