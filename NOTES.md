@@ -22,13 +22,14 @@
 4. Every note that has to give up its voice is in the log, and no other note is.
 5. Output stays finite at every knob setting.
 6. A lone voice matches the plain version within tolerance.
-7. A voice is silent from the sample on which the chooser of voices takes its tail to have ended.
+7. The chooser of voices takes a tail to have ended on the very sample that its envelope reaches 0.
 
 ## Other rules
 - A new note takes a voice that has never played, or else the one that has been silent longest. A
   held note counts as sounding even if its sustain is 0.
 - Of held notes that started together, the one that was scheduled first is stolen first.
-- Cutting a released note's tail short is logged too, with `was_held` false.
+- Cutting a released note's tail short is logged too, with `was_held` false. With a release of 0
+  there's no tail, and the voice is free on the sample of the release.
 - A stolen voice carries on from its present level, phase and charges, so it needs no fade and the
   new note isn't delayed. A silent voice starts afresh.
 - On one sample, knobs turn first, in the order they were scheduled. Then older notes are released,

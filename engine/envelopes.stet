@@ -69,7 +69,7 @@ pub inline fn Envelopes.advance(edit self, samples: BlockSize, sustain: F32) {
   @level = @level_at(-1.0, sustain)
 }
 
-// Whether a voice is held, or has some of its tail still to come.
+// Whether a voice is held, or its release has yet to arrive at 0.
 pub inline fn Envelopes.is_open(self, lane: Lane) -> Bool {
   @goal[lane] + F32(@remaining[lane]) > 0.0
 }
@@ -89,11 +89,11 @@ pub data Stage {
 
 pub inline fn Envelopes.stage(self, lane: Lane) -> Stage {
   claim not result.left.is_nan()
-  claim if @tail(lane) is some(tail) and tail > 1 {
-    @is_open(lane) and identical(result.left, F32(tail) - 1.0)
+  claim if @tail(lane) is some(tail) and tail > 0 {
+    @is_open(lane) and identical(result.left, F32(tail))
   }
 
-  remaining = F32(@remaining[lane]) - 1.0
+  remaining = F32(@remaining[lane] - 1)
   approach_left = remaining - @decay_length[lane]
   is_approaching = approach_left > 0.0
   left = if is_approaching { approach_left } else { remaining }

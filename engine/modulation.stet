@@ -79,7 +79,7 @@ pub inline fn Modulation.advance(edit self, samples: BlockSize, panel: Panel, la
 // Here and below, a time is in samples after the next one, which is where the course starts.
 pub inline fn Modulation.loudness_at(self, course: Course, time: F32, gain: Row) -> Row {
   claim every lane in 0..voice_count {
-    if @tail(lane) is some(tail) and tail <= 1 { result[lane] == 0.0 }
+    if @tail(lane) == 0 { result[lane] == 0.0 }
   }
 
   var loudness = @loudness.level_at(time, course.sustain.at(time))
@@ -110,7 +110,7 @@ const ln_2: F32 = 0.6931472
 // stops at any corner: the end of a glide or of an envelope's stage, or a cutoff reaching its stop.
 pub inline fn Modulation.next_span(self, course: Course) -> Span {
   claim every lane in 0..voice_count {
-    if @tail(lane) is some(tail) and tail > 1 { result.length < tail }
+    if @tail(lane) is some(tail) and tail > 0 { result.length <= tail }
   }
 
   straight = min(course.length(), longest_span)
@@ -125,11 +125,7 @@ pub inline fn Modulation.next_span(self, course: Course) -> Span {
   for k in 0..voice_count {
     invariant every lane in 0..k {
       not corners[lane].is_nan()
-        and if @tail(lane) is some(tail) and tail > 1 {
-          -corners[lane] <= F32(tail) - 1.0
-        } else {
-          true
-        }
+        and if @tail(lane) is some(tail) and tail > 0 { -corners[lane] <= F32(tail) } else { true }
     }
 
     (bright, loud) = (@brightness.stage(k), @loudness.stage(k))
@@ -158,9 +154,9 @@ pub inline fn Modulation.next_span(self, course: Course) -> Span {
 
   corner = -greatest(corners)
   prove every lane in 0..voice_count {
-    if @tail(lane) is some(tail) and tail > 1 { corner.to_int_clamped(1, longest_span) < tail }
+    if @tail(lane) is some(tail) and tail > 0 { corner.to_int_clamped(1, longest_span) <= tail }
   } by {
-    if @tail(lane) is some(tail) and tail > 1 { stops_short(corner, tail) }
+    if @tail(lane) is some(tail) and tail > 0 { stops_short(corner, tail) }
   }
 
   Span(greatest(paces), min(straight, corner.to_int_clamped(1, longest_span)))

@@ -279,7 +279,7 @@ fn Player.release(edit self, note: Note, at: Time) {
     other == note or @allocator.holders(other) == (old @allocator).holders(other)
   }
 
-  silent_from = at + @bank.panel.stage_length(:release, at)
+  silent_from = at + @bank.tail_length()
   if @allocator.release(note, silent_from) is some(lane) { @bank.release(lane) }
 }
 

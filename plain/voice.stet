@@ -79,8 +79,8 @@ pub fn Solo.loudness(self, now: Int) -> F64 {
   @envelope([:attack, :decay, :sustain, :release], @first_loudness, now)
 }
 
-// The first sample after the note's tail.
-pub fn Solo.silent_from(self) -> Int { @end + @stage_length(:release, @end).to_int_clamped() }
+// The sample on which the note's release arrives at 0.
+pub fn Solo.silent_from(self) -> Int { @end + @stage_length(:release, @end).to_int_clamped() - 1 }
 
 // The next three functions say where the waves' edges fall, and round just as the instrument does.
 // A difference in pitch too small to hear would otherwise pile up, until the edges missed each

@@ -71,8 +71,10 @@ test "a slow piece is the same, bit for bit, however the buffers are cut" (seed:
 // there are sixteen, drops the tail that ends first, or else the oldest note.
 test "the log names exactly the notes that had to give up their voices" (seed: u64) {
   var rng = random.new(seed), synth = Synth(50_000, seed)
-  tail = rng.between(1, 30) * 10
-  synth.turn(:release, F64(tail) / 50_000.0, 0)
+  tail = rng.between(0, 30) * 10
+
+  // A release takes one more sample than its tail, to arrive at 0.
+  synth.turn(:release, F64(tail + 1) / 50_000.0, 0)
   score = play_random_notes(edit synth, edit rng)
   var log = record(edit synth, length, rng.between(1, 300)).steals
 

@@ -44,8 +44,8 @@ test "a tail lasts as long as the release knob says, and then the synthesizer is
 
   // The release's 48th sample is its first at 0.
   synth.note_off(note, 110)
-  expect not record(edit synth, 10 + 47).left.has(0.0) and not synth.is_finished()
-  expect record(edit synth, 1).left == [0.0] and synth.is_finished()
+  expect not record(edit synth, 10 + 46).left.has(0.0) and not synth.is_finished()
+  expect record(edit synth, 1).left != [0.0] and synth.is_finished()
   expect record(edit synth, 100).left.all(sample => sample == 0.0)
 }
 

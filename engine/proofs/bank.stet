@@ -207,10 +207,10 @@ pub proof fn sound_is_finite(bank: Bank) {
   mixer.mix_is_finite(bank.voices(), bank.panel, bank.now)
 }
 
-// How many samples of a voice's tail are still to come, or none if it's held. The last one is 0.
+// How many samples of a voice's tail are still to come, or none if it's held.
 pub spec fn Bank.tail(self, lane: Lane) -> Int? { @modulation.tail(lane) }
 
-pub spec fn Bank.is_silent(self, lane: Lane) -> Bool { @tail(lane) is some(tail) and tail <= 1 }
+pub spec fn Bank.is_silent(self, lane: Lane) -> Bool { @tail(lane) == 0 }
 
 pub spec fn Bank.has_tails_of(self, other: Bank) -> Bool {
   every lane in 0..voice_count { @tail(lane) == other.tail(lane) }
@@ -222,11 +222,11 @@ pub spec fn Bank.has_changed_tail(self, before: Bank, lane: Lane, tail: Int?) ->
   }
 }
 
-// Whether no tail is interpolated past its end. Either the span stops short, or the voice is off.
+// Whether no tail is interpolated past its end. Either the span stops by then, or the voice is off.
 spec fn Bank.ends_tails(self) -> Bool {
   every lane in 0..voice_count {
     if @tail(lane) is some(tail) {
-      @walk.samples_left < tail or @walk.stays_zero(amplifier_row, lane)
+      @walk.samples_left <= tail or @walk.stays_zero(amplifier_row, lane)
     }
   }
 }
@@ -241,7 +241,7 @@ pub proof fn tails_run_out(bank: Bank, samples: Size) {
   if samples > 0 { tails_run_out(bank, samples - 1) }
 }
 
-// A voice adds exactly nothing from the last sample of its tail on.
+// A voice adds exactly nothing once its tail has ended.
 pub proof fn ended_is_silent(bank: Bank, lane: Lane) {
   require bank.is_tame(), bank.is_silent(lane)
   claim bank.voices()[lane] == 0.0

@@ -45,6 +45,6 @@ pub spec fn Modulation.tail(self, lane: Lane) -> Int? { @loudness.tail(lane) }
 pub spec fn shortened(tail: Int?, samples: Int) -> Int? { max((try tail) - samples, 0) }
 
 proof fn stops_short(corner: F32, tail: Int) {
-  require 1 < tail <= 1 << 24, corner <= F32(tail) - 1.0
-  claim corner.to_int_clamped(1, longest_span) < tail
+  require 0 < tail < 1 << 24, corner <= F32(tail)
+  claim corner.to_int_clamped(1, longest_span) <= tail
 }
