@@ -134,6 +134,27 @@ test "a resonant filter that's swept slowly up to its stop matches the plain ver
   expect worst_error(both_versions(solo, seed, 6000)) <= tolerance
 }
 
+// Only the pulse's steady offset gets through, and the charges take half a second to settle on it.
+test "a nearly shut filter at the highest rate matches the plain version" {
+  set_time_limit(120s)
+  settings: List<(Knob, F64)> = [
+    (:pulse_mix, 1.0),
+    (:pulse_width, 0.225),
+    (:detune, -97.851),
+    (:drive, 17.235),
+    (:cutoff, 20.277),
+    (:resonance, 0.718),
+    (:sweep, -1.0),
+    (:tracking, 0.0),
+    (:filter_sustain, 1.0),
+    (:sustain, 1.0),
+    (:spread, 1.0),
+  ]
+
+  solo = Solo { ..solo_with(settings, 200_000), sample_rate: 384_000, voice: 15, key: 78 }
+  expect worst_error(both_versions(solo, 110, 200_000, 0.2)) <= tolerance
+}
+
 test "a voice whose filter oscillates is as loud as the plain version, to within 1%" {
   settings: List<(Knob, F64)> = [
     (:resonance, 1.2),
