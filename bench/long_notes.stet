@@ -2,12 +2,15 @@
 //
 // It takes the number of notes, and then a range for each one's resonance times its voice's
 // feedback, such as `100 0.8 0.92`. It prints the worst error, and exits with 1 if that's too much.
+// With `dark` after those, the filters are nearly shut, and the notes last until they've settled.
 import overdrive { Knob, Steal, Synth, Tolerance }
 import random
 import ../plain/voice { Solo, Turn }
 
 const tolerance = 0.001
-const length = 60_000
+
+// A search finds errors about three times those of a few random dark notes, so they get less room.
+const dark_tolerance = 0.0003
 
 fn spread_between(low: F64, high: F64, edit rng: random.Rng) -> F64 {
   low * (high / low).pow(rng.float())
@@ -28,20 +31,42 @@ fn random_value(knob: Knob, is_bright: Bool, edit rng: random.Rng) -> F64 {
   }
 }
 
-fn worst_error(seed: u64, low: F64, high: F64) -> F64 {
+// A lopsided pulse that's driven hard has a steady offset, and little else passes such a filter.
+// The charges creep up on that by tiny steps, where rounding does the most harm.
+fn dark_value(knob: Knob, edit rng: random.Rng) -> F64 {
+  match knob {
+    :pulse_mix | :sustain | :filter_sustain | :spread => 1.0
+    :drive => spread_between(5.0, knob.high, edit rng)
+    :cutoff => spread_between(knob.low, 40.0, edit rng)
+    :sweep => -2.0 * rng.float()
+    :tracking => 0.0
+    else => random_value(knob, is_bright: false, edit rng)
+  }
+}
+
+fn worst_error(seed: u64, low: F64, high: F64, is_dark: Bool) -> F64 {
   var rng = random.new(seed)
-  sample_rate = [32_000, 44_100, 48_000, 96_000, 384_000][rng.below(5)]
+  sample_rate = if is_dark {
+    384_000
+  } else {
+    [32_000, 44_100, 48_000, 96_000, 384_000][rng.below(5)]
+  }
+
+  length = if is_dark { 270_000 } else { 60_000 }
   grade: Tolerance = if rng.chance(0.75) { 0.2 } else { 0.02 }
   var synth = Synth(sample_rate, seed, grade)
   (voice, is_bright) = (rng.below(16), rng.chance(0.5))
   parts = synth.parts()[voice]
 
-  var turns =
-    Knob.all.map(knob => Turn { knob, to: random_value(knob, is_bright, edit rng), at: 0 })
+  var turns = Knob.all.map(knob => {
+    to = if is_dark { dark_value(knob, edit rng) } else { random_value(knob, is_bright, edit rng) }
+    Turn { knob, to, at: 0 }
+  })
+
   resonance = (low + (high - low) * rng.float()) / parts.feedback
   turns[Int(Knob.resonance)].to = min(resonance, Knob.resonance.high)
   key = rng.between(if is_bright { 70 } else { 0 }, 127)
-  solo = Solo { sample_rate, voice, key, velocity: 127, start: 5, end: 50_005, turns }
+  solo = Solo { sample_rate, voice, key, velocity: 127, start: 5, end: length - 9995, turns }
   for turn in turns { synth.turn(turn.knob, turn.to, turn.at) }
 
   // Notes with no length make no sound, and use up the voices before the one that's wanted.
@@ -57,20 +82,23 @@ fn worst_error(seed: u64, low: F64, high: F64) -> F64 {
 }
 
 fn usage() -> u8 {
-  Log.line("usage: long_notes COUNT LOW HIGH")
+  Log.line("usage: long_notes COUNT LOW HIGH [dark]")
   2
 }
 
 fn main() -> u8 {
-  [count_arg, low_arg, high_arg] = Env.args() else return usage()
+  args = Env.args()
+  is_dark = args.last() is some(last) and last == "dark"
+  [count_arg, low_arg, high_arg] = args[..args.size - Int(is_dark)] else return usage()
   count = count_arg.to_u64() else return usage()
   low = low_arg.to_float() else return usage()
   high = high_arg.to_float() else return usage()
+  limit = if is_dark { dark_tolerance } else { tolerance }
   var worst = 0.0, strays = 0
   for seed in 0..count {
-    error = worst_error(seed, low, high)
+    error = worst_error(seed, low, high, is_dark)
     worst = max(worst, error)
-    if not error <= tolerance { strays += 1 }
+    if not error <= limit { strays += 1 }
   }
 
   Console.print("{strays} of {count} notes strayed, and the worst error was {worst.to_fixed(6)}")
