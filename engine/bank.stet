@@ -15,7 +15,7 @@ import ./modulation { Modulation }
 import ./newton { Solution, Solver, safe_loop_gains }
 import ./oscillators { Oscillators, Paused, Waveform }
 import ./parts { Parts }
-import ./rows { Limits, Row, at_least, greatest, is_within, zeros }
+import ./rows { Limits, Row, at_least, greatest, is_within, lowered, zeros }
 import ./turns { Turn }
 import ./units { BlockSize, Elapsed, Lane, SampleRate, Time, block_size, last_sample, voice_count }
 
@@ -74,7 +74,7 @@ pub type Bank {
   ladders: Ladders,
   charges: Charges = Charges(),
   coupling_speed: F32,
-  coupling_charge: Row = zeros,
+  coupling_charge: Row = zeros,  // It's measured from the filter's baseline, as its input is.
   modulation: Modulation,
   gain: Row,
 
@@ -209,7 +209,11 @@ pub fn Bank.render(edit self, edit left: [F32], edit right: [F32], edit scratch:
 // never on the buffers, so neither does the sound.
 simd fn Bank.plan(edit self) {
   claim @walk.samples_left > 0 and @ends_tails()
-  claim @has_safe_plan() and @charges.has_tame_stages() == (old @charges).has_tame_stages()
+  claim @has_safe_plan() and @charges.has_tame_stages()
+  claim is_within(@coupling_charge, highest_coupling)
+
+  moved = @charges.recenter()
+  @coupling_charge = lowered(@coupling_charge, moved, highest_coupling)
 
   course = modulation.Course(@panel, @now)
   span = @modulation.next_span(course)

@@ -14,7 +14,9 @@ part proofs/ladder
 import math { pi }
 import ./knobs { cutoff_control }
 import ./newton { Solution, Solver, Tangent, safe_loop_gains }
-import ./rows { Limits, Row, at_least, at_most, copy_rows, exp2, is_within, tan_fraction, zeros }
+import ./rows {
+  Limits, Row, at_least, at_most, clamp, copy_rows, exp2, is_within, lowered, tan_fraction, zeros,
+}
 import ./units { Lane, SampleRate, voice_count }
 
 const stage_count = 4
@@ -152,6 +154,9 @@ pub inline fn Ladders.tuning(self, positions: [Position; 3]) -> Tuning {
 // A sample takes four calls: `begin` and its tangent's `finish` solve it, and then `echo` and
 // `pass` apply the solution. The next sample can begin as soon as this one has echoed.
 pub type Charges {
+  // At a low cutoff, a charge that's settling moves by less on each sample than an F32 near 1 can
+  // show, and would stop short. So each is kept as its distance from a baseline that follows them.
+  baseline: Row = zeros,
   stages: [Row; stage_count] = [zeros; stage_count],
 
   // What they'll add to the next sample's push, in the two parts that a solver takes.
@@ -167,6 +172,7 @@ pub fn Charges.new() -> Charges { Charges {} }
 
 // This does as `=` would, for the reason that `copy_rows` gives.
 pub inline fn Charges.copy_from(edit self, other: Charges) {
+  @baseline = other.baseline
   copy_rows(other.stages, edit @stages)
   (@expected, @surprise) = (other.expected, other.surprise)
   (@loop_gain, @later) = (other.loop_gain, other.later)
@@ -174,18 +180,58 @@ pub inline fn Charges.copy_from(edit self, other: Charges) {
 
 // Call `forecast` before the next sample.
 pub fn Charges.discharge(edit self, lane: Lane) {
+  @baseline[lane] = 0.0
   for edit charge in @stages { charge[lane] = 0.0 }
+}
+
+// The stages' charges, measured from 0.
+inline fn Charges.whole(self) -> [Row; stage_count] {
+  var whole = [zeros; stage_count]
+  for stage in 0..stage_count {
+    for k in 0..voice_count { whole[stage][k] = @baseline[k] + @stages[stage][k] }
+  }
+
+  whole
+}
+
+inline fn Charges.above_baseline(self, input: Row) -> Row {
+  claim if is_within(input, 3000.0) and is_within(@baseline, 1.0) {
+    is_within(result, signal_limits[0])
+  }
+
+  var above = zeros
+  for k in 0..voice_count { above[k] = input[k] - @baseline[k] }
+  above
+}
+
+// Moves the baseline to the last stage's charge, and returns how far it moved. A steady charge is
+// never past 1. None comes near `charge_limits`, but the proof of finite output rests on those.
+pub inline fn Charges.recenter(edit self) -> Row {
+  claim @has_tame_stages()
+
+  var moved = zeros
+  for k in 0..voice_count {
+    baseline = clamp(@baseline[k] + @stages[stage_count - 1][k], 1.0)
+    (moved[k], @baseline[k]) = (baseline - @baseline[k], baseline)
+  }
+
+  for stage in 0..stage_count {
+    @stages[stage] = lowered(@stages[stage], moved, charge_limits[stage])
+  }
+
+  moved
 }
 
 // Works out the next two pushes afresh, for when those samples' positions aren't as foreseen.
 pub inline fn Charges.forecast(edit self, ladders: Ladders, first: Position, second: Position) {
-  claim identical(@stages, old @stages) and every solver: Solver { @is_ready_for(solver) }
+  claim @has_tame_stages() == (old self).has_tame_stages()
+  claim every solver: Solver { @is_ready_for(solver) }
 
   own = ladders.weights(first.gains, first.resonance)
-  (@expected, @surprise) = (weigh(own.charges, @stages), zeros)
+  (@expected, @surprise) = (weigh(own.charges, @whole()), zeros)
   @loop_gain = safe_loop_gains.nearest(own.loop_gain())
   next = ladders.weights(second.gains, second.resonance).earlier(first.gains)
-  @later = weigh(next.charges, @stages)
+  @later = weigh(next.charges, @whole())
 }
 
 pub inline fn Charges.begin(self, input: Row, solver: Solver) -> Tangent {
@@ -207,7 +253,7 @@ pub inline fn Charges.echo(edit self, solved: Solution, tuning: Tuning) {
   @loop_gain = tuning.next_loop_gain
 }
 
-// Runs the stages, and returns the last one's output.
+// Runs the stages, and returns the last one's output, measured from the baseline.
 pub inline fn Charges.pass(edit self, solved: Solution, tuning: Tuning) -> Row {
   claim if (old self).has_tame_stages()
       and is_within(solved.exact, 3000.0)
@@ -215,16 +261,31 @@ pub inline fn Charges.pass(edit self, solved: Solution, tuning: Tuning) -> Row {
     @has_tame_stages() and is_within(result, highest_output)
   }
 
-  late = weigh(tuning.late_weights, @stages)
-  var signal = solved.exact
-  for k in 0..voice_count { @later[k] = tuning.late_echo[k].mul_add(signal[k], late[k]) }
+  late = weigh(tuning.late_weights, @whole())
+  for k in 0..voice_count {
+    @later[k] = tuning.late_echo[k].mul_add(solved.exact[k], late[k])
+  }
+
+  var signal = @above_baseline(solved.exact)
   for stage in 0..stage_count {
-    for k in 0..voice_count {
-      (signal[k], @stages[stage][k]) = lag(tuning.gains[stage][k], @stages[stage][k], signal[k])
-    }
+    (signal, @stages[stage]) = lag_all(tuning.gains[stage], @stages[stage], signal)
   }
 
   signal
+}
+
+inline fn lag_all(gains: Row, charges: Row, input: Row) -> (Row, Row) {
+  claim every stage in 0..stage_count {
+    if safe_gains.has_all(gains)
+        and is_within(input, signal_limits[stage])
+        and is_within(charges, charge_limits[stage]) {
+      is_within(result.0, signal_limits[stage + 1]) and is_within(result.1, charge_limits[stage])
+    }
+  }
+
+  var output = zeros, next = zeros
+  for k in 0..voice_count { (output[k], next[k]) = lag(gains[k], charges[k], input[k]) }
+  (output, next)
 }
 
 // One stage's output, and its new charge.

@@ -84,6 +84,7 @@ fn expect_steps_to_match(knobs: [(F64, F64)], span_length: Size, edit rng: rando
   var charges = Charges(), solver = Solver.four_steps
   for at, tuning in tunings {
     if at % span_length == 0 {
+      _ = charges.recenter()
       charges.forecast(ladders, positions[at], positions[at + 1])
       var demands = tunings[at..].first_items(span_length - 1).map(later => later.demand(lane))
       demands.push(charges.loop_gain[lane])
@@ -92,11 +93,11 @@ fn expect_steps_to_match(knobs: [(F64, F64)], span_length: Size, edit rng: rando
 
     input = (rng.float() - 0.5) * (8.0 * rng.float()).exp2()
     (hertz, resonance) = knobs[at]
-    for stage in 0..4 { model.charges[stage] = F64(charges.stages[stage][lane]) }
-    output = charges.tick(input, tuning, solver)[lane]
+    for stage in 0..4 { model.charges[stage] = F64(charges.whole()[stage][lane]) }
+    output = charges.tick(input, tuning, solver)[lane] + charges.baseline[lane]
     expect F64(output).is_near(model.tick(input, hertz, resonance), 1e-4)
     for stage in 0..4 {
-      expect F64(charges.stages[stage][lane]).is_near(model.charges[stage], 2e-4)
+      expect F64(charges.whole()[stage][lane]).is_near(model.charges[stage], 2e-4)
     }
   }
 }

@@ -41,6 +41,15 @@ pub spec fn is_within(row: Row, limit: F32) -> Bool {
   every k in 0..voice_count { row[k].abs() <= limit }
 }
 
+// One row less another, kept between −limit and limit.
+pub inline fn lowered(row: Row, drop: Row, limit: F32) -> Row {
+  claim if limit >= 0.0 { is_within(result, limit) }
+
+  var rest = zeros
+  for k in 0..voice_count { rest[k] = clamp(row[k] - drop[k], limit) }
+  rest
+}
+
 // Copying a row at a time lets a local array live in registers. If it's assigned as a whole, the
 // compiler keeps it in memory, and stores every change to it.
 pub inline fn copy_rows<n>(from: [Row; n], edit to: [Row; n]) {

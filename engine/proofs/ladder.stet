@@ -20,7 +20,7 @@ pub spec fn Charges.passed(self, solved: Solution, tuning: Tuning) -> (Charges, 
 
 // A gain over a half overshoots, so a stage's charge can be many times its input. These are limits
 // on what enters each stage, and on its charge. They're far above any real signal.
-const signal_limits: [F32; 5] = [3e3, 3e5, 3e7, 3e9, highest_output]
+const signal_limits: [F32; 5] = [3.1e3, 3e5, 3e7, 3e9, highest_output]
 const charge_limits: [F32; stage_count] = [2e5, 2e7, 2e9, 2e11]
 
 pub const highest_output: F32 = 3e11
@@ -36,7 +36,8 @@ pub spec fn Tuning.is_safe(self, solver: Solver) -> Bool {
 }
 
 pub spec fn Charges.has_tame_stages(self) -> Bool {
-  every stage in 0..stage_count { is_within(@stages[stage], charge_limits[stage]) }
+  is_within(@baseline, 1.0)
+    and every stage in 0..stage_count { is_within(@stages[stage], charge_limits[stage]) }
 }
 
 pub spec fn Charges.is_ready_for(self, solver: Solver) -> Bool {
