@@ -114,3 +114,15 @@ test "each sample matches as the cutoff drops and the resonance leaps from 0" {
   knobs = List.filled_by(202, at => if at % 2 == 0 { (20_000.0, 0.0) } else { (3000.0, 1.2) })
   expect_steps_to_match(knobs, 2, edit rng)
 }
+
+// A flat stretch of a pulse is such an input. A denormal float would slow down every lane.
+test "a steady input never leaves a denormal charge" {
+  (at_rest, tuning) = steady(each(500.0, 5000.0, 20_000.0), each(0.0, 0.5))
+  input = each(-50.0, 0.01, 0.7, 50.0)
+  var charges = copy at_rest
+  for at in 0..3000 {
+    if at % 500 == 0 { _ = charges.recenter() }
+    _ = charges.tick(input, tuning)
+    expect charges.stages.all(row => row[0] == 0.0 or row[0].abs() > 1e-30)
+  }
+}
