@@ -204,14 +204,17 @@ inline fn Charges.above_baseline(self, input: Row) -> Row {
   above
 }
 
-// Moves the baseline to the last stage's charge, and returns how far it moved. A steady charge is
-// never past 1. None comes near `charge_limits`, but the proof of finite output rests on those.
+// If the baseline met a steady input exactly, the distances would decay into denormal floats.
+const baseline_share: F32 = 0.99
+
+// Moves the baseline to just short of the last stage's charge, and returns how far it moved. No
+// charge comes near `charge_limits`, but the proof of finite output rests on those.
 pub inline fn Charges.recenter(edit self) -> Row {
   claim @has_tame_stages()
 
   var moved = zeros
   for k in 0..voice_count {
-    baseline = clamp(@baseline[k] + @stages[stage_count - 1][k], 1.0)
+    baseline = clamp(baseline_share * (@baseline[k] + @stages[stage_count - 1][k]), 1.0)
     (moved[k], @baseline[k]) = (baseline - @baseline[k], baseline)
   }
 
