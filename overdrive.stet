@@ -66,6 +66,11 @@ Refusal is Shown {
 pub type Synth { player: Player, scratch: Scratch = Scratch() }
   // No note, release or turn is dropped before its sample comes.
   claim every pub method { @player.has_kept_all_of(old @player) }
+  // Scheduling never touches what's sounding.
+  claim every pub method except [render] {
+    identical(@player.bank, old @player.bank)
+      and identical(@player.allocator, old @player.allocator)
+  }
 
 // Whether the notes that are waiting are those from before, and this one.
 spec fn Synth.has_added_note(self, before: Synth, note: Note) -> Bool {
@@ -113,6 +118,8 @@ pub fn Synth.play(edit self, key: Key, velocity: Velocity, at: Time, length: Tim
     @has_added_note(old self, result) and @has_added_release(old self, result, at + length)
   }
 
+  claim identical(@player.turns, old @player.turns)
+
   if at < @now() { fail :already_rendered(at) }
   @player.add_note(key, velocity, at, length)
 }
@@ -128,6 +135,7 @@ pub fn Synth.note_on(edit self, key: Key, velocity: Velocity, at: Time) -> Note 
 
   claim if succeeds { @has_added_note(old self, result) }
   claim every n: Note, a: Int { @releases(n, a) == (old self).releases(n, a) }
+  claim identical(@player.turns, old @player.turns)
 
   if at < @now() { fail :already_rendered(at) }
   @player.add_note(key, velocity, at, none)
@@ -137,6 +145,8 @@ pub fn Synth.note_on(edit self, key: Key, velocity: Velocity, at: Time) -> Note 
 pub fn Synth.note_off(edit self, note: Note, at: Time) fails Refusal {
   claim fails == (at < old @now() or at < note.start)
   claim if fails { identical(self, old self) } else { @has_added_release(old self, note, at) }
+  claim every n: Note { @player.agenda.starts(n) == (old @player).agenda.starts(n) }
+  claim identical(@player.turns, old @player.turns)
 
   if at < @now() { fail :already_rendered(at) }
   if at < note.start { fail :release_before_start(note) }
@@ -151,6 +161,8 @@ pub fn Synth.turn(edit self, knob: Knob, to: F64, at: Time, over: Time = 0) fail
   claim if succeeds {
     @has_added_turn(old self, knob, Turn { value: knob.rounded(to), start: at, length: over })
   }
+
+  claim identical(@player.agenda, old @player.agenda)
 
   if at < @now() { fail :already_rendered(at) }
   if not knob.allows(to) { fail :out_of_range(knob, to) }

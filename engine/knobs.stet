@@ -91,6 +91,18 @@ pub fn Panel.new(sample_rate: SampleRate) -> Panel {
 pub fn Panel.turn(edit self, knob: Knob, value: F64, now: Elapsed, length: Time) {
   claim if (old self).is_tame(now) and knob.is_safe_at(value) { @is_tame(now) }
 
+  // The knob gets there in time and stays, and no other knob is moved.
+  claim every later: Time {
+    if later >= now + length {
+      identical(@control(knob, later), F32(knob.control(value, @sample_rate)))
+    }
+  }
+
+  claim @is_moving(knob, now) == (length > 0)
+  claim every other: Knob {
+    other == knob or identical(@glides[Int(other)], (old @glides)[Int(other)])
+  }
+
   edit glide = @glides[Int(knob)]
 
   // Rounding mustn't let a knob creep out of its range, however often it's turned on its way.
