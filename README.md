@@ -61,7 +61,8 @@ driven hard. To hear what the circuit would do there, render at 192 kHz.
 ## Speed
 `stet build bench/concert.stet -o tmp/concert && tmp/concert` times a ten-minute performance of
 12,000 notes and 240,000 turns, in buffers of 256. These are the best times on one core of an EPYC,
-which was up to 30% slower when it was busy.
+which was up to 30% slower when it was busy. The present code takes about 8% longer than the version
+that was timed here.
 
 | | With AVX-512 | With AVX2 | Peak memory |
 |-|-|-|-|
@@ -86,19 +87,21 @@ These hold for any notes, turns, parts, sample rate and buffers, on every call t
 
 - **Timing.** Each note's start, each release and each turn that's accepted stays scheduled until its
   sample comes, and is made when exactly that many samples have been rendered. None is lost, early,
-  late or made up. A release lets go of its own note and no other. A turn reaches its knob with its
-  length, and with its value to within an F32's rounding. That each is heard on that very sample is
-  only tested.
+  late or made up. A release lets go of its own note and no other. A turn moves only its own
+  knob, which is at its value, to within an F32's rounding, once its length has passed. That each is
+  heard on that very sample is only tested, and so is the knob's path on the way.
 - **Buffers.** However a piece is cut into buffers, the samples and the log are the same, bit for bit,
   and so is all that the synthesizer carries on to the next buffer.
 - **Finite output.** Every sample is finite. This rests on a check that runs each time the settings
   are worked out: if interpolating could take a filter's gains or the loudness out of a safe range,
-  one exact sample is made instead, with its settings held to that range. It's proved that whatever
-  passes the check stays in range, and that nothing can then overflow. That exact settings are always
-  in range, and that the output is of a sensible size, are only tested.
+  one exact sample is made instead, with its settings held to that range. The filters' charges are
+  held to very wide limits at the same time. It's proved that whatever passes the check stays in
+  range, and that nothing can then overflow. That exact settings are always in range, and that the
+  output is of a sensible size, are only tested.
 - **Choosing a voice.** A held note is stolen only if all sixteen voices are held, and then no held
-  note is older. A tail is cut short only if no voice is silent, and then no other tail would have
-  ended sooner. No note starts while an older note's release is still due on the same sample.
+  note is older. A tail is cut short only if every voice is held or in its tail, and then no other
+  tail would have ended sooner. This goes by time and not by loudness, so a note that has decayed to
+  nothing still counts. No note starts while an older note's release is still due on the same sample.
 - **The log.** Your list gains an entry exactly when a note takes a voice that's held or still has
   some of its tail to come, in order, and nothing else in the list changes.
 - **Tails.** A tail's envelope ends on the very sample that the chooser of voices expects, and from
@@ -115,8 +118,10 @@ These hold for any notes, turns, parts, sample rate and buffers, on every call t
 ## What's only tested
 - A lone voice stays within 0.001 of the plain version in plain/, on every sample, as far as the next
   section says. That version uses F64, the real tanh and bisection.
-- Crowded scores, with their stolen voices, stay as close to the plain version as a lone voice must.
-- The log agrees with a simple model, on crowded random scores.
+- Short crowded scores, with their stolen voices, stay that close too. It isn't promised, since the
+  voices' errors can add up: sixteen in unison, with perfect parts and at full volume, strayed 0.0012.
+- The log agrees with a simple model, on crowded random scores. A tail is logged exactly when some of
+  its sound is lost, if it was heard when it was released.
 - On one sample, knobs turn before notes start, and each knob's turns keep the order in which they
   were scheduled.
 - The output of sixteen voices stays under 64 at every combination of the tone knobs' ends, and while
@@ -137,12 +142,13 @@ the filter oscillates by itself, and then any slip in its phase stays or grows.
 |-|-|-|-|-|
 | up to 0.92 | up to 0.9 | up to 0.76 | none of 1,500 | 0.00015 |
 | 0.92 to 1 | up to 0.98 | up to 0.83 | none of 1,500 | 0.00015 |
-| 1 to 1.1 | higher | higher | 70 of 1,000 | 0.21 |
+| 1 to 1.1 | higher | higher | 70 of 1,000 | 0.22 |
 
 The knob's figures are for a voice with the highest feedback that its parts allow. The notes were
 random, and 60,000 samples long, and those in the first row were from 0.8 up. A search for the worst
 patch found 0.0003 in the first row and 0.0004 in the second. To survey a range, run
-`stet build bench/long_notes.stet -o tmp/long_notes && tmp/long_notes 1500 0.92 1`.
+`stet build bench/long_notes.stet -o tmp/long_notes && tmp/long_notes 1500 0.92 1`. Add `dark`
+for longer notes with the filter nearly shut at 384 kHz, where the search found 0.0003 too.
 
 Only the first row is promised, and the tests cover it with both grades of parts. Above it they check
 the filter's single steps, to 0.0001, and the loudness of a few patches, to 1%. They also follow one
