@@ -227,7 +227,7 @@ pub inline fn Charges.recenter(edit self) -> Row {
 
 // Works out the next two pushes afresh, for when those samples' positions aren't as foreseen.
 pub inline fn Charges.forecast(edit self, ladders: Ladders, first: Position, second: Position) {
-  claim @has_tame_stages() == (old self).has_tame_stages()
+  claim identical(@stages, old @stages) and identical(@baseline, old @baseline)
   claim every solver: Solver { @is_ready_for(solver) }
 
   own = ladders.weights(first.gains, first.resonance)
