@@ -65,6 +65,7 @@ fn Voice.give_way(edit self, take next: Voice, now: Int) {
     heir.circuit = @circuit
     heir.solo.first_brightness = @solo.brightness(now - 1)
     heir.solo.first_loudness = @solo.loudness(now - 1)
+    heir.solo.found_at_zero = now < @solo.end and @solo.stands_at_zero(now)
   }
 
   self = heir

@@ -18,6 +18,7 @@ pub data Solo {
   // The levels that the envelopes rise from, which are 0 unless the voice was stolen.
   first_brightness: F64 = 0.0,
   first_loudness: F64 = 0.0,
+  found_at_zero: Bool = true,  // Whether the voice was free, or stood at 0.
 }
 
 // What a voice carries from one sample to the next.
@@ -79,8 +80,18 @@ pub fn Solo.loudness(self, now: Int) -> F64 {
   @envelope([:attack, :decay, :sustain, :release], @first_loudness, now)
 }
 
+// Whether the loudness stands at 0, if the note has been held until this sample.
+pub fn Solo.stands_at_zero(self, now: Int) -> Bool {
+  if now == @start { return @found_at_zero }
+  F64(now - @start) >= @stage_length(:attack, @start) + @stage_length(:decay, @start)
+    and @knob(:sustain, now - 1) == 0.0
+}
+
 // The sample on which the note's release arrives at 0.
-pub fn Solo.silent_from(self) -> Int { @end + @stage_length(:release, @end).to_int_clamped() - 1 }
+pub fn Solo.silent_from(self) -> Int {
+  if @stands_at_zero(@end) { return @end }
+  @end + @stage_length(:release, @end).to_int_clamped() - 1
+}
 
 // The next three functions say where the waves' edges fall, and round just as the instrument does.
 // A difference in pitch too small to hear would otherwise pile up, until the edges missed each

@@ -44,6 +44,34 @@ test "crowded scores match the plain version, with their cues in any order" (see
   expect worst_error(cues, random_rate(edit rng), seed, length) <= tolerance
 }
 
+// Most notes outlast their decay or have no length, and the sustain keeps coming back to 0.
+fn plucked_score(sample_rate: Int, edit rng: random.Rng) -> List<Cue> {
+  var cues: List<Cue> = [:turn(Turn { knob: :sustain, to: 0.0, at: 0 })]
+  for (knob, longest) in [(Knob.attack, 6), (:decay, 12), (:release, 60)] {
+    for at in [0, rng.below(60)] {
+      cues.push(:turn(Turn { knob, to: F64(rng.below(longest)) / F64(sample_rate), at }))
+    }
+  }
+
+  for _ in 0..rng.below(6) {
+    (to, over) = (0.5 * F64(rng.below(2)), rng.below(2) * rng.below(10))
+    cues.push(:turn(Turn { knob: :sustain, to, at: rng.below(80), over }))
+  }
+
+  for _ in 0..rng.below(60) {
+    (at, length) = (5 * rng.below(8), if rng.chance(0.3) { 0 } else { rng.below(50) })
+    cues.push(:note(Played { key: rng.below(128), velocity: rng.between(1, 127), at, length }))
+  }
+
+  cues
+}
+
+test "crowded scores of plucked notes match the plain version" (seed: u64) {
+  var rng = random.new(seed)
+  sample_rate = random_rate(edit rng)
+  expect worst_error(plucked_score(sample_rate, edit rng), sample_rate, seed, 150) <= tolerance
+}
+
 test "the opening of the benchmark's performance matches the plain version" {
   set_time_limit(120s)
   sample_rate = each(48_000, 192_000)

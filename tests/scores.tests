@@ -67,21 +67,29 @@ test "a slow piece is the same, bit for bit, however the buffers are cut" (seed:
   expect record(edit cut, 2500, rng.between(1, 300)).bits() == record(edit whole, 2500, 2500).bits()
 }
 
+// A note that has a voice, and whether that was free or stood at 0 when the note took it.
+data Sounding { note: Note, end: Int, found_at_zero: Bool }
+
+// In samples. The sustain is 0 on those in `unsustained`.
+data Envelope { attack_and_decay: Int, unsustained: Set<Int>, tail: Int }
+
+fn Sounding.stands_at_zero(self, envelope: Envelope, now: Int) -> Bool {
+  last_held = min(now, @end) - 1
+  if last_held < @note.start { return @found_at_zero }
+  last_held + 1 - @note.start >= envelope.attack_and_decay and envelope.unsustained.has(last_held)
+}
+
 // The model knows nothing about voices. It keeps a list of the notes that are sounding, and when
 // there are sixteen, drops the tail that ends first, or else the oldest note.
-test "the log names exactly the notes that had to give up their voices" (seed: u64) {
-  var rng = random.new(seed), synth = Synth(50_000, seed)
-  tail = rng.between(0, 30) * 10
-
-  // A release takes one more sample than its tail, to arrive at 0.
-  synth.turn(:release, F64(tail + 1) / 50_000.0, 0)
-  score = play_random_notes(edit synth, edit rng)
-  var log = record(edit synth, length, rng.between(1, 300)).steals
-
-  var sounding = List<Played>()
+fn expect_log_of(score: [Played], envelope: Envelope, take log: List<Steal>) {
+  var sounding = List<Sounding>()
   for played in score.sorted_by(played => (played.note.start, played.note.id)) {
     now = played.note.start
-    sounding.retain(other => now < other.end + tail)
+    sounding.retain(other => {
+      now < other.end + if other.stands_at_zero(envelope, other.end) { 0 } else { envelope.tail }
+    })
+
+    var found_at_zero = true
     if sounding.size == 16 {
       steal = log.remove(0)
       victim = sounding.find_where(other => other.note == steal.note) else panic("it was sounding")
@@ -89,13 +97,48 @@ test "the log names exactly the notes that had to give up their voices" (seed: u
       expect steal.by == played.note
       expect steal.was_held == (first_end > now)
       expect if steal.was_held { victim == 0 } else { sounding[victim].end == first_end }
-      _ = sounding.remove(victim)
+      found_at_zero = sounding.remove(victim).stands_at_zero(envelope, now)
     }
 
-    sounding.push(played)
+    sounding.push(Sounding { note: played.note, end: played.end, found_at_zero })
   }
 
   expect log.is_empty()
+}
+
+test "the log names exactly the notes that had to give up their voices" (seed: u64) {
+  var rng = random.new(seed), synth = Synth(50_000, seed)
+  tail = rng.between(0, 30) * 10
+
+  // A release takes one more sample than its tail, to arrive at 0.
+  synth.turn(:release, F64(tail + 1) / 50_000.0, 0)
+  score = play_random_notes(edit synth, edit rng)
+  log = record(edit synth, length, rng.between(1, 300)).steals
+  expect_log_of(score, Envelope { attack_and_decay: 250 + 25_000, unsustained: Set(), tail }, log)
+}
+
+// The decays end, and the sustain jumps, on the notes' samples or just beside them.
+test "the log is as exact when notes decay to 0, and the sustain comes and goes" (seed: u64) {
+  var rng = random.new(seed), synth = Synth(50_000, seed), unsustained = Set<Int>()
+  (attack, decay) = (5, 10 * rng.below(8) + rng.between(4, 6))
+  tail = rng.between(0, 60) * 10
+  for (knob, samples) in [(Knob.attack, attack), (Knob.decay, decay), (Knob.release, tail + 1)] {
+    synth.turn(knob, F64(samples) / 50_000.0, 0)
+  }
+
+  var sustain = 0.0
+  for at in 0..length {
+    if at % 10 is 9 | 0 | 1 and rng.chance(0.1) {
+      sustain = [0.0, 0.0, 0.0, 0.5, 1e-9, 1e-300][rng.below(6)]
+    }
+
+    synth.turn(:sustain, sustain, at)
+    if sustain == 0.0 { unsustained.add(at) }
+  }
+
+  score = play_random_notes(edit synth, edit rng)
+  log = record(edit synth, length, rng.between(1, 300)).steals
+  expect_log_of(score, Envelope { attack_and_decay: attack + decay, unsustained, tail }, log)
 }
 
 // Sixteen notes from sample 0, of which only the fifth ends early.
@@ -160,6 +203,26 @@ test "a released note is logged exactly when some of its sound is lost" {
   var crowded = copy alone
   for _ in 0..15 { _ = crowded.note_on(48, 100, 0) }
   at = each(20..52)
+  _ = crowded.note_on(72, 100, at)
+  is_cut_short = record(edit alone, 60).left[at..].any(sample => sample != 0.0)
+  expect record(edit crowded, 60).steals.size == Int(is_cut_short)
+}
+
+// This listens too. The note is released at any stage, while the sustain glides to 0 or from it.
+test "a plucked note is logged exactly when some of its sound is lost" (seed: u64) {
+  var rng = random.new(seed), alone = Synth(48_000, seed)
+  for knob in [Knob.attack, :decay] { alone.turn(knob, F64(rng.below(5)) / 48_000.0, 0) }
+  alone.turn(:release, F64(rng.below(30)) / 48_000.0, 0)
+  alone.turn(:sustain, 0.0, 0)
+  for _ in 0..rng.below(5) {
+    alone.turn(:sustain, 0.5 * F64(rng.below(2)), rng.below(14), rng.below(2) * rng.below(6))
+  }
+
+  end = rng.below(14)
+  alone.play(60, 100, 0, end)
+  var crowded = copy alone
+  for _ in 0..15 { _ = crowded.note_on(48, 100, 0) }
+  at = end + rng.below(2) * rng.below(20)
   _ = crowded.note_on(72, 100, at)
   is_cut_short = record(edit alone, 60).left[at..].any(sample => sample != 0.0)
   expect record(edit crowded, 60).steals.size == Int(is_cut_short)
