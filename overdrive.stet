@@ -141,7 +141,8 @@ pub fn Synth.note_on(edit self, key: Key, velocity: Velocity, at: Time) -> Note 
   @player.add_note(key, velocity, at, none)
 }
 
-// Schedules a note's release. It does nothing if by then the note has been stolen or released.
+// Schedules a note's release. It does nothing if by then the note has been stolen or released. A
+// note that has decayed to a sustain of 0 has no tail, and its voice is free at once.
 pub fn Synth.note_off(edit self, note: Note, at: Time) fails Refusal {
   claim fails == (at < old @now() or at < note.start)
   claim if fails { identical(self, old self) } else { @has_added_release(old self, note, at) }

@@ -114,25 +114,22 @@ fn Allocator.most_expendable(self) -> Lane {
   best
 }
 
-// Lets go of a note, and returns its voice. Returns none if the note was stolen or already
-// released.
-pub fn Allocator.release(edit self, note: Note, silent_from: Int) -> Lane? {
-  spec before = old @voices
+// The voice that's holding a note. There's none if the note was stolen or has been released.
+pub fn Allocator.holder(self, note: Note) -> Lane? {
+  claim (result is none) == every voice in @voices { voice != :held(note) }
+  claim if result is some(lane) { @voices[lane] == :held(note) } else { @holders(note) == 0 }
 
-  claim (result is none) == every voice in before { voice != :held(note) }
-  claim every lane in 0..voice_count {
-    if result == lane {
-      before[lane] == :held(note) and @voices[lane] == :released(note, silent_from)
-    } else {
-      @voices[lane] == before[lane]
-    }
-  }
+  try @voices.find(:held(note))
+}
 
+// Lets go of the note that a voice is holding.
+pub fn Allocator.release(edit self, lane: Lane, note: Note, silent_from: Int) {
+  proved require @voices[lane] == :held(note)
+  claim @voices[lane] == :released(note, silent_from)
+  claim every other in 0..voice_count { other == lane or @voices[other] == (old @voices)[other] }
   claim every other: Note {
-    @holders(other) == max((old self).holders(other) - Int(other == note), 0)
+    @holders(other) == (old self).holders(other) - Int(other == note)
   }
 
-  lane = try @voices.find(:held(note))
   @voices[lane] = :released(note, silent_from)
-  lane
 }

@@ -11,7 +11,8 @@ test "short notes go round all the voices, and nothing is stolen" {
   var allocator = Allocator()
   for start in 0..40 {
     expect allocator.start(note_at(start)) == (start % 16, none)
-    expect allocator.release(note_at(start), start + 1) == start % 16
+    expect allocator.holder(note_at(start)) == start % 16
+    allocator.release(start % 16, note_at(start), start + 1)
   }
 }
 
@@ -31,8 +32,8 @@ test "of a chord's notes, the one that was scheduled first is stolen first" {
 
 test "the tail that would end soonest is stolen before an older note that's held" {
   var allocator = all_held()
-  _ = allocator.release(note_at(5), 900)
-  _ = allocator.release(note_at(9), 800)
+  allocator.release(5, note_at(5), 900)
+  allocator.release(9, note_at(9), 800)
   by = note_at(100)
   expect allocator.start(by).1 == Steal { note: note_at(9), by, voice: 9, was_held: false }
   expect allocator.start(note_at(101)).0 == 5
@@ -40,15 +41,15 @@ test "the tail that would end soonest is stolen before an older note that's held
 
 test "a tail counts as stolen until its last sample has played" {
   var allocator = all_held()
-  _ = allocator.release(note_at(3), 100)
+  allocator.release(3, note_at(3), 100)
   (start, is_stolen) = each((99, true), (100, false))
   (lane, steal) = allocator.start(note_at(start))
   expect lane == 3 and (steal is not none) == is_stolen
 }
 
-test "releasing a stolen note leaves the thief alone, though they share a key" {
+test "a stolen note has no voice to release, though the thief shares its key" {
   var allocator = all_held()
   _ = allocator.start(note_at(100))
-  expect allocator.release(note_at(0), 200) is none
+  expect allocator.holder(note_at(0)) is none
   expect allocator.voices[0] == :held(note_at(100))
 }

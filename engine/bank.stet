@@ -150,12 +150,14 @@ fn pitch(note: Note, cents: F64) -> F64 {
   440.0 * (F64(note.key - 69) / 12.0 + cents / 1200.0).exp2()
 }
 
-// How many samples a note would sound for if it were released now. A release's last sample is
+// How many samples a voice would sound for if it were released now. A release's last sample is
 // already 0, so an instant one has no tail.
-pub fn Bank.tail_length(self) -> Size { @panel.stage_length(:release, @now) - 1 }
+pub fn Bank.tail_length(self, lane: Lane) -> Size {
+  @modulation.release_length(lane, @panel, @now) - 1
+}
 
 pub fn Bank.release(edit self, lane: Lane) {
-  claim @has_changed_tail(old self, lane, @tail_length())
+  claim @has_changed_tail(old self, lane, (old self).tail_length(lane))
   claim if (old self).is_tame() { @is_tame() }
 
   @modulation.release(lane, @panel, @now)

@@ -69,6 +69,9 @@ pub inline fn Envelopes.advance(edit self, samples: BlockSize, sustain: F32) {
   @level = @level_at(-1.0, sustain)
 }
 
+// Whether a voice has played the whole of its decay, or of its release.
+pub inline fn Envelopes.is_at_rest(self, lane: Lane) -> Bool { @remaining[lane] == 0 }
+
 // Whether a voice is held, or its release has yet to arrive at 0.
 pub inline fn Envelopes.is_open(self, lane: Lane) -> Bool {
   @goal[lane] + F32(@remaining[lane]) > 0.0

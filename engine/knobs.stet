@@ -31,13 +31,15 @@ pub const knob_count = Knob.all.size
 pub fn Knob.allows(self, value: F64) -> Bool { @low <= value <= @high }
 
 // Drops the digits that the voices can't use, so that a waiting turn takes less room. A knob keeps
-// them all if it says where a wave's edge falls, or on which sample a stage ends.
+// them all if it says where a wave's edge falls, or on which sample a stage ends. A sustain is
+// never rounded to 0, which would take away a note's tail.
 pub fn Knob.rounded(self, value: F64) -> F64 {
   claim if @allows(value) {
     @is_safe_at(result) and (result - value).abs() <= 1e-7 * value.abs() + 1e-40
   }
 
   match self {
+    :sustain if F32(value) == 0.0 => value
     :pulse_mix | :drive | :cutoff | :resonance | :sweep | :tracking => F64(F32(value))
     :filter_sustain | :sustain | :spread | :volume => F64(F32(value))
     :pulse_width | :detune => value
@@ -113,6 +115,11 @@ pub fn Panel.turn(edit self, knob: Knob, value: F64, now: Elapsed, length: Time)
 }
 
 pub inline fn Panel.control(self, knob: Knob, now: Time) -> F32 { F32(@glides[Int(knob)].at(now)) }
+
+// Whether a knob's control is exactly 0, before it's rounded to an F32.
+pub inline fn Panel.is_zero(self, knob: Knob, now: Time) -> Bool {
+  @glides[Int(knob)].at(now) == 0.0
+}
 
 pub fn Panel.is_moving(self, knob: Knob, now: Time) -> Bool { not @glides[Int(knob)].is_over(now) }
 

@@ -9,7 +9,7 @@ import ./envelopes { Envelopes }
 import ./knobs { Knob, Line, Panel }
 import ./ladder { highest_cutoff }
 import ./rows { Row, at_least, at_most, greatest, zeros }
-import ./units { BlockSize, Elapsed, Lane, Time, block_size, voice_count }
+import ./units { BlockSize, Elapsed, Lane, StageLength, Time, block_size, voice_count }
 
 // Where the knobs that matter here are heading, from some sample on.
 pub type Course {
@@ -48,6 +48,11 @@ pub type Modulation {
   brightness: Envelopes = Envelopes(),
   loudness: Envelopes = Envelopes(),
   key_octaves: Row = zeros,  // Above middle C.
+
+  // Whether each voice's loudness stands at 0, until the next sample moves it. The level can't say,
+  // since it rounds to 0 before a decay ends. Nor can the panel, where the sustain may have been
+  // turned since the last sample.
+  stands_at_zero: [Bool; voice_count] = [true; voice_count],
 }
 
 pub fn Modulation.new(lowest_cutoff: F32) -> Modulation { Modulation { lowest_cutoff } }
@@ -55,6 +60,7 @@ pub fn Modulation.new(lowest_cutoff: F32) -> Modulation { Modulation { lowest_cu
 pub fn Modulation.discharge(edit self, lane: Lane) {
   @brightness.discharge(lane)
   @loudness.discharge(lane)
+  @stands_at_zero[lane] = true
 }
 
 pub fn Modulation.start(edit self, lane: Lane, note: Note, panel: Panel) {
@@ -65,8 +71,13 @@ pub fn Modulation.start(edit self, lane: Lane, note: Note, panel: Panel) {
   @brightness.start(lane, peak, filter_attack, panel.stage_length(:filter_decay, now))
 }
 
+// How long a voice's loudness would take to arrive at 0 if it were released now.
+pub fn Modulation.release_length(self, lane: Lane, panel: Panel, now: Time) -> StageLength {
+  if @stands_at_zero[lane] { 1 } else { panel.stage_length(:release, now) }
+}
+
 pub fn Modulation.release(edit self, lane: Lane, panel: Panel, now: Time) {
-  @loudness.release(lane, panel.stage_length(:release, now))
+  @loudness.release(lane, @release_length(lane, panel, now))
   @brightness.release(lane, panel.stage_length(:filter_release, now))
 }
 
@@ -74,6 +85,10 @@ pub fn Modulation.release(edit self, lane: Lane, panel: Panel, now: Time) {
 pub inline fn Modulation.advance(edit self, samples: BlockSize, panel: Panel, last: Time) {
   @brightness.advance(samples, panel.control(:filter_sustain, last))
   @loudness.advance(samples, panel.control(:sustain, last))
+  has_no_sustain = panel.is_zero(:sustain, last)
+  for k in 0..voice_count {
+    @stands_at_zero[k] = has_no_sustain and @loudness.is_at_rest(k)
+  }
 }
 
 // Here and below, a time is in samples after the next one, which is where the course starts.

@@ -279,8 +279,9 @@ fn Player.release(edit self, note: Note, at: Time) {
     other == note or @allocator.holders(other) == (old @allocator).holders(other)
   }
 
-  silent_from = at + @bank.tail_length()
-  if @allocator.release(note, silent_from) is some(lane) { @bank.release(lane) }
+  lane = @allocator.holder(note) else return
+  @allocator.release(lane, note, silent_from: at + @bank.tail_length(lane))
+  @bank.release(lane)
 }
 
 pub fn Player.is_finished(self) -> Bool {

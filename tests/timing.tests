@@ -1,4 +1,4 @@
-import overdrive { Synth }
+import overdrive { Knob, Synth }
 import ./recording { record }
 
 test "a note starts on its exact sample, whatever the buffer size" {
@@ -28,9 +28,16 @@ test "a turn that's waiting keeps the synthesizer from being finished" {
 
 test "a knob turns before a note on the same sample, though it was scheduled after" {
   var synth = Synth(48_000)
-  synth.play(60, 100, 5, 0)
-  synth.turn(:release, 0.0, 5)
-  _ = record(edit synth, 6)
+  synth.play(60, 100, 5, 2)
+
+  // Either the release is instant, or the note has decayed to 0 by then.
+  if each(true, false) {
+    synth.turn(:release, 0.0, 7)
+  } else {
+    for knob in [Knob.attack, :decay, :sustain] { synth.turn(knob, 0.0, 5) }
+  }
+
+  _ = record(edit synth, 8)
   expect synth.is_finished()
 }
 
