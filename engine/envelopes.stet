@@ -49,8 +49,16 @@ pub fn Envelopes.discharge(edit self, lane: Lane) { @level[lane] = 0.0 }
 
 // Every voice's level, `time` samples after the next one. `sustain` is a fraction of the peak.
 pub inline fn Envelopes.level_at(self, time: F32, sustain: F32) -> Row {
+  claim every k in 0..voice_count {
+    if time == -1.0 and sustain == 0.0 and @is_at_rest(k) and @is_ordinary(k) { result[k] == 0.0 }
+  }
+
   var level = zeros
   for k in 0..voice_count {
+    invariant every j in 0..k {
+      if time == -1.0 and sustain == 0.0 and @is_at_rest(j) and @is_ordinary(j) { level[j] == 0.0 }
+    }
+
     remaining = at_least(F32(@remaining[k]) - (time + 1.0), 0.0)
 
     // Each falls from 1 to 0 during its own stage.

@@ -1,3 +1,5 @@
+import random
+
 fn Envelopes.levels(edit self, count: BlockSize, sustain: F32 = 0.5) -> List<F32> {
   levels = List.filled_by(count, time => @level_at(F32(time), sustain)[7])
   @advance(count, sustain)
@@ -36,4 +38,19 @@ test "even the slowest attack is above 0 on its first sample" (a: KnobLength, d:
   var envelopes = Envelopes()
   envelopes.start(7, 1.0 / 127.0, 7_680_001 - a, d)
   expect envelopes.levels(1, sustain: 0.0)[0] > 0.0
+}
+
+// The proof that a dropped tail had no level rests on this.
+test "an envelope's numbers stay ordinary, however it's started and released" (seed: u64) {
+  var rng = random.new(seed), envelopes = Envelopes()
+  for _ in 0..100 {
+    lengths = List.filled_by(2, _ => 1 + rng.below(1 << rng.below(24)))
+    match rng.below(3) {
+      0 => envelopes.start(7, F32(rng.between(1, 127)) / 127.0, lengths[0], lengths[1])
+      1 => envelopes.release(7, lengths[0])
+      else => envelopes.advance(rng.between(1, block_size), F32(rng.below(3)) / 2.0)
+    }
+
+    claim envelopes.is_ordinary(7)
+  }
 }

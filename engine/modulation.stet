@@ -54,8 +54,18 @@ pub type Modulation {
   // turned since the last sample.
   stands_at_zero: [Bool; voice_count] = [true; voice_count],
 }
+  // A voice that's taken to stand at 0 really does. `advance_marks_rightly` covers the exception.
+  claim every method except [advance] {
+    every lane in 0..voice_count {
+      if (old self).is_marked_rightly(lane) { @is_marked_rightly(lane) }
+    }
+  }
 
-pub fn Modulation.new(lowest_cutoff: F32) -> Modulation { Modulation { lowest_cutoff } }
+pub fn Modulation.new(lowest_cutoff: F32) -> Modulation {
+  claim every lane in 0..voice_count { result.is_marked_rightly(lane) }
+
+  Modulation { lowest_cutoff }
+}
 
 pub fn Modulation.discharge(edit self, lane: Lane) {
   @brightness.discharge(lane)
@@ -77,6 +87,11 @@ pub fn Modulation.release_length(self, lane: Lane, panel: Panel, now: Time) -> S
 }
 
 pub fn Modulation.release(edit self, lane: Lane, panel: Panel, now: Time) {
+  // Freeing a voice early never cuts off any sound.
+  claim if (old self).is_marked_rightly(lane) {
+    @tail(lane) == panel.stage_length(:release, now) - 1 or (old @loudness).has_no_level(lane)
+  }
+
   @loudness.release(lane, @release_length(lane, panel, now))
   @brightness.release(lane, panel.stage_length(:filter_release, now))
 }

@@ -273,10 +273,20 @@ fn Player.start(edit self, note: Note, edit steals: List<Steal>) {
 
 // Afterward no voice holds the note, and it isn't waiting for one. Other notes stay held.
 fn Player.release(edit self, note: Note, at: Time) {
+  spec whole_tail = (old @bank).panel.stage_length(:release, at) - 1
+
   proved require at == @now(), @agenda.starts(note) == 0
   claim @now() == old @now() and @copies(note) == 0
   claim every other: Note {
     other == note or @allocator.holders(other) == (old @allocator).holders(other)
+  }
+
+  // A note that stands at 0 leaves its voice silent, so `start` robs nobody until that's taken.
+  // Any other gets its whole tail.
+  claim every voice in 0..voice_count {
+    if (old @allocator).voices[voice] == :held(note) {
+      @bank.tail(voice) == if (old @bank).is_at_zero(voice) { 0 } else { whole_tail }
+    }
   }
 
   lane = @allocator.holder(note) else return

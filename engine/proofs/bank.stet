@@ -212,6 +212,8 @@ pub spec fn Bank.tail(self, lane: Lane) -> Int? { @modulation.tail(lane) }
 
 pub spec fn Bank.is_silent(self, lane: Lane) -> Bool { @tail(lane) == 0 }
 
+pub spec fn Bank.is_at_zero(self, lane: Lane) -> Bool { @modulation.is_at_zero(lane) }
+
 pub spec fn Bank.has_tails_of(self, other: Bank) -> Bool {
   every lane in 0..voice_count { @tail(lane) == other.tail(lane) }
 }

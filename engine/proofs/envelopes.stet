@@ -28,3 +28,24 @@ pub spec fn Envelopes.tail(self, lane: Lane) -> Int? {
     none
   }
 }
+
+// Whether a voice's numbers are of an ordinary size, so that 0 times any of them is 0. That they
+// always are is only tested.
+pub spec fn Envelopes.is_ordinary(self, lane: Lane) -> Bool {
+  @goal[lane].abs() <= 2.0
+    and @gap[lane].abs() <= 2.0
+    and @decay_length[lane] >= 0.0
+    and @approach_rate[lane].abs() <= 2.0
+    and @decay_rate[lane].abs() <= 2.0
+}
+
+// Whether a voice's level is exactly 0. A release from there has no gap to close.
+pub spec fn Envelopes.has_no_level(self, lane: Lane) -> Bool { @level[lane] == 0.0 }
+
+pub proof fn rests_at_zero(envelopes: Envelopes, samples: BlockSize, sustain: F32, lane: Lane) {
+  spec moved = envelopes.advanced(samples, sustain)
+
+  require envelopes.is_ordinary(lane)
+
+  claim if moved.is_at_rest(lane) and sustain == 0.0 { moved.has_no_level(lane) }
+}

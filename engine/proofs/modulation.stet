@@ -41,6 +41,25 @@ pub proof fn advances_add_up(
 
 pub spec fn Modulation.tail(self, lane: Lane) -> Int? { @loudness.tail(lane) }
 
+pub spec fn Modulation.is_at_zero(self, lane: Lane) -> Bool { @stands_at_zero[lane] }
+
+spec fn Modulation.is_marked_rightly(self, lane: Lane) -> Bool {
+  not @stands_at_zero[lane] or @loudness.has_no_level(lane)
+}
+
+pub proof fn advance_marks_rightly(
+  modulation: Modulation,
+  samples: BlockSize,
+  panel: Panel,
+  last: Time,
+  lane: Lane,
+) {
+  require modulation.loudness.is_ordinary(lane)
+  claim modulation.advanced(samples, panel, last).is_marked_rightly(lane)
+
+  envelopes.rests_at_zero(modulation.loudness, samples, panel.control(:sustain, last), lane)
+}
+
 // A tail, some samples later.
 pub spec fn shortened(tail: Int?, samples: Int) -> Int? { max((try tail) - samples, 0) }
 
