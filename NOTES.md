@@ -1,23 +1,7 @@
 # Notes
 
 ## Open questions
-- The spec gives no tolerance for "a lone voice matches the plain version". It's taken as 0.001 on
-  every sample at full volume, for any parts, while the resonance times the voice's feedback is at
-  most 0.92. That covers a resonance of 0.9 with the default parts, but only 0.76 with the worst 20%
-  ones. Past 1 the filter oscillates and can be chaotic, so that no two versions stay together. Above
-  0.92 the rule is that each single step of the filter matches to 0.0001, given exact settings, and
-  the loudness to 1%. Should the match be promised at 0.9 with 20% parts too? That would take a
-  limit on a voice's feedback, which would change its sound.
-- Should a note that has decayed to nothing give up its voice first? Today voices are chosen by time
-  alone. With a sustain of 0, fifteen long notes that can't be heard keep their voices through their
-  release, while a short one that can be heard is cut off, if its tail ends sooner. Cutting one of the
-  fifteen is logged too, though nothing is lost. The alternative is to free a voice that's released
-  at a level of 0, which would change the log of such pieces.
-- The spec asks for "a few Newton steps on every sample". That's taken as two to four, as many as the
-  loop gain needs to get within about 0.00003. The first starts from 0, where it has a closed form, so
-  at a low cutoff only one step evaluates the tanh. `Solver` in engine/newton.stet has the thresholds.
-- The tuning ticket says to keep every answer. That's taken as the same log, and the same sound to
-  well within the tolerance, but not the same bits.
+None.
 
 ## Rules that must always hold
 1. Every note starts on its exact sample, and so does every release and every turn. None is lost.
@@ -26,8 +10,14 @@
    voice is unused or its tail has ended.
 4. Every note that has to give up its voice is in the log, and no other note is.
 5. Output stays finite at every knob setting.
-6. A lone voice matches the plain version within tolerance.
+6. A lone voice matches the plain version to 0.001 on every sample, at full volume and with any
+   parts, while the resonance times the voice's feedback is at most 0.92. Above that, each single
+   step of the filter matches to 0.0001, given exact settings, and the loudness to 1%.
 7. The chooser of voices takes a tail to have ended on the very sample that its envelope reaches 0.
+8. No note is stolen while there's a voice whose note was released at 0, and a note that was released
+   at 0 is never in the log.
+9. Freeing a voice early never cuts off any sound.
+10. A change for speed keeps the log, and the sound within the tolerance, but needn't keep the bits.
 
 ## Other rules
 - A new note takes a voice that has never played, or else the one that has been silent longest. A
@@ -35,16 +25,25 @@
 - Of held notes that started together, the one that was scheduled first is stolen first.
 - Cutting a released note's tail short is logged too, with `was_held` false. With a release of 0
   there's no tail, and the voice is free on the sample of the release.
+- A note that's released while its loudness stands at 0 has no tail either, whatever the release knob
+  says. Its voice counts as silent from the sample of the release.
+- The loudness stands at 0 if the note has been held for its whole attack and decay, and the sustain
+  was exactly 0 on the last sample that it was held. The filter's envelope has no say, and nor does
+  how faint the sound is: one sample of decay left, or a sustain of 1e-300, gives a whole tail.
 - A stolen voice carries on from its present level, phase and charges, so it needs no fade and the
   new note isn't delayed. A silent voice starts afresh.
 - On one sample, knobs turn first, in the order they were scheduled. Then older notes are released,
   and then new ones start.
-- A note with no length is released before it can rise. It still takes a voice, by theft if need be,
-  for its release time.
+- A note with no length takes a voice, by theft if need be, and is released at the level where it
+  found it. It has no tail if that voice was free or stood at 0, and otherwise fades over its release
+  time. A note that started on that same sample hasn't risen, so its voice stands where it found it.
 - Attack and decay times are read when a note starts, and release times when it's released. The other
   knobs act on sounding notes at once.
 - The cutoff glides evenly in octaves, the detuning evenly in hertz, and other knobs in their units.
 - A swept cutoff stops at 10 Hz, and at 0.45 of the sample rate.
+- The feedback is solved by two to four Newton steps, as many as the loop gain needs to get within
+  about 0.00003. The first starts from 0, where it has a closed form.
+- Nothing limits a voice's feedback, so that a bad voice can be heard to oscillate.
 - The voices share their choice of Newton steps and of points to interpolate between. So a chord
   isn't the sum of its notes bit for bit, though each voice stays within the tolerance.
 - A synthesizer renders at most 2^52 samples, which is 370 years at the highest rate.

@@ -37,6 +37,9 @@ If you don't know a note's length yet, call `note_on`, and later pass the note t
 `note_off`. You can schedule between buffers, from `synth.now()` on. A time that has passed, or a
 value outside a knob's range, fails with a `Refusal`. `synth.parts()` lists each voice's parts.
 
+A note that's released after it has decayed to a sustain of exactly 0 has no tail. Its voice is free
+at once, so it isn't logged as stolen, and `is_finished` doesn't wait for it.
+
 To hear it, run `stet build demo/main.stet -o tmp/demo && tmp/demo`, and play overdrive.wav.
 
 | Knob | Range | At first | What it does |
@@ -100,8 +103,13 @@ These hold for any notes, turns, parts, sample rate and buffers, on every call t
   output is of a sensible size, are only tested.
 - **Choosing a voice.** A held note is stolen only if all sixteen voices are held, and then no held
   note is older. A tail is cut short only if every voice is held or in its tail, and then no other
-  tail would have ended sooner. This goes by time and not by loudness, so a note that has decayed to
-  nothing still counts. No note starts while an older note's release is still due on the same sample.
+  tail would have ended sooner. A held note counts at any level, and a tail however faint it is. No
+  note starts while an older note's release is still due on the same sample.
+- **Releases at 0.** A note that's taken to stand at 0 when it's released has no tail, so it's never
+  stolen, and no note is stolen while its voice is free. Any other note gets its whole tail. A voice is
+  only taken to stand at 0 if its envelope's level is exactly 0, provided that the envelope's numbers
+  stay of an ordinary size. Three things are only tested: that they do, that just the right notes are
+  taken to stand at 0, and that a tail from there would have been silent.
 - **The log.** Your list gains an entry exactly when a note takes a voice that's held or still has
   some of its tail to come, in order, and nothing else in the list changes.
 - **Tails.** A tail's envelope ends on the very sample that the chooser of voices expects, and from
@@ -120,8 +128,8 @@ These hold for any notes, turns, parts, sample rate and buffers, on every call t
   section says. That version uses F64, the real tanh and bisection.
 - Short crowded scores, with their stolen voices, stay that close too. It isn't promised, since the
   voices' errors can add up: sixteen in unison, with perfect parts and at full volume, strayed 0.0012.
-- The log agrees with a simple model, on crowded random scores. A tail is logged exactly when some of
-  its sound is lost, if it was heard when it was released.
+- The log agrees with a simple model, on crowded random scores, plucked ones too. A released note is
+  logged exactly when some of its sound is lost, unless its tail is so faint that it rounds to 0.
 - On one sample, knobs turn before notes start, and each knob's turns keep the order in which they
   were scheduled.
 - The output of sixteen voices stays under 64 at every combination of the tone knobs' ends, and while
