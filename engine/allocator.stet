@@ -47,7 +47,13 @@ fn Voice.is_more_expendable(self, other: Voice) -> Bool {
   }
 }
 
-pub type Allocator { pub readonly voices: [Voice; voice_count] }
+// For each voice, whether it may take new notes. At least one may.
+pub type Choice = [Bool; voice_count] where it.has(true)
+
+pub type Allocator {
+  pub readonly voices: [Voice; voice_count],
+  pub readonly in_use: Choice = [true; voice_count],
+}
 
 // How many voices are holding this note.
 pub spec fn Allocator.holders(self, note: Note) -> Int {
@@ -64,27 +70,41 @@ pub fn Allocator.new() -> Allocator {
   Allocator { voices: [Voice.unused; voice_count] }
 }
 
+// A voice that's taken out keeps its note and its history. It's just never picked.
+pub fn Allocator.choose(edit self, in_use: Choice) {
+  claim @in_use == in_use and @voices == old @voices
+  claim every note: Note { @holders(note) == (old self).holders(note) }
+
+  @in_use = in_use
+}
+
 // Gives a note a voice. Returns that voice, and the theft if another note was sounding there.
 pub fn Allocator.start(edit self, note: Note) -> (Lane, Steal?) {
   spec before = old @voices
 
-  // The note gets a voice, and no other voice is disturbed.
+  // The note gets a voice that's in use, and no other voice is disturbed.
   claim @voices[result.0] == :held(note)
+  claim @in_use[result.0] and @in_use == old @in_use
   claim every lane in 0..voice_count { lane == result.0 or @voices[lane] == before[lane] }
   claim @holders(note) > 0
   claim every other: Note {
     @holders(other) <= (old self).holders(other) + Int(other == note)
   }
 
-  // A held note is stolen only if all the voices are held, and then none is older.
+  // A held note is stolen only if all the voices in use are held, and then none is older.
   claim if before[result.0] is :held(victim) {
-    every voice in before { voice is :held(other) and victim.start <= other.start }
+    every lane in 0..voice_count {
+      not @in_use[lane] or (before[lane] is :held(other) and victim.start <= other.start)
+    }
   }
 
-  // A tail is cut short only if no voice is silent, and then no other tail would end sooner.
+  // A tail is cut short only if no voice in use is silent, and then none of theirs would end
+  // sooner.
   claim if before[result.0] is :released(_, ends) and note.start < ends {
-    every voice in before {
-      voice is :held(_) or (voice is :released(_, other_ends) and ends <= other_ends)
+    every lane in 0..voice_count {
+      not @in_use[lane]
+        or before[lane] is :held(_)
+        or (before[lane] is :released(_, other_ends) and ends <= other_ends)
     }
   }
 
@@ -104,11 +124,15 @@ pub fn Allocator.start(edit self, note: Note) -> (Lane, Steal?) {
 }
 
 fn Allocator.most_expendable(self) -> Lane {
-  claim every voice in @voices { not voice.is_more_expendable(@voices[result]) }
+  claim @in_use[result]
+  claim every lane in 0..voice_count {
+    not (@in_use[lane] and @voices[lane].is_more_expendable(@voices[result]))
+  }
 
-  var best: Lane = 0
-  for lane in 1..voice_count {
-    if @voices[lane].is_more_expendable(@voices[best]) { best = lane }
+  first: Lane = @in_use.find(true) else never
+  var best = first
+  for lane in first + 1..voice_count {
+    if @in_use[lane] and @voices[lane].is_more_expendable(@voices[best]) { best = lane }
   }
 
   best
