@@ -51,7 +51,11 @@ pub type Tolerance = parts.Tolerance
 pub type Parts = parts.Parts
 
 // Why something wasn't scheduled.
-pub type Refusal = already_rendered(Time) | release_before_start(Note) | out_of_range(Knob, F64)
+pub type Refusal =
+  | already_rendered(Time)
+  | release_before_start(Note)
+  | out_of_range(Knob, F64)
+  | no_voices
 
 Refusal is Shown {
   fn text(self) -> Text {
@@ -59,6 +63,7 @@ Refusal is Shown {
       :already_rendered(at) => "sample {at} has already been rendered"
       :release_before_start(note) => "the note can't be released before sample {note.start}"
       :out_of_range(knob, value) => "{knob.name} goes from {knob.low} to {knob.high}, not {value}"
+      :no_voices => "at least one voice has to be in use"
     }
   }
 }
@@ -168,6 +173,19 @@ pub fn Synth.turn(edit self, knob: Knob, to: F64, at: Time, over: Time = 0) fail
   if at < @now() { fail :already_rendered(at) }
   if not knob.allows(to) { fail :out_of_range(knob, to) }
   @player.add_turn(knob, Turn { value: knob.rounded(to), start: at, length: over })
+}
+
+// Schedules a choice of the voices that may take new notes, which replaces the choice before it. A
+// voice that's taken out plays its note to the end, and can't be stolen.
+pub fn Synth.use_voices(edit self, voices: [Lane], at: Time) fails Refusal {
+  claim fails == (at < old @now() or voices.is_empty())
+  claim if fails { identical(self, old self) }
+
+  if at < @now() { fail :already_rendered(at) }
+  if voices.is_empty() { fail :no_voices }
+  var in_use = [false; voice_count]
+  for voice in voices { in_use[voice] = true }
+  @player.add_change(:choose(in_use), at)
 }
 
 // Overwrites `left` and `right` with the next samples, and appends any thefts of voices to

@@ -1,10 +1,11 @@
-// Plays the notes and turns that are waiting, each on its own sample. This is all that a
+// Plays the notes, turns and changes that are waiting, each on its own sample. This is all that a
 // synthesizer carries from one buffer to the next.
 part proofs/player
 
 import ./agenda { Agenda, Event }
 import ./allocator { Allocator, Key, Note, Steal, Velocity }
 import ./bank { Bank, Scratch }
+import ./changes { Change, Changes }
 import ./knobs { Knob }
 import ./parts { Parts }
 import ./turns { Turn, Turns }
@@ -13,6 +14,7 @@ import ./units { SampleRate, Time, block_size, last_sample, voice_count }
 pub type Player {
   pub readonly agenda: Agenda,
   pub readonly turns: Turns,
+  pub readonly changes: Changes,
   pub readonly allocator: Allocator,
   pub readonly bank: Bank,
   next_id: Int = 0,
@@ -48,6 +50,7 @@ pub fn Player.new(sample_rate: SampleRate, parts: [Parts; voice_count]) -> Playe
   Player {
     agenda: Agenda(),
     turns: Turns(),
+    changes: Changes(),
     allocator: Allocator(),
     bank: Bank(sample_rate, parts),
   }
@@ -78,6 +81,12 @@ pub fn Player.add_turn(edit self, knob: Knob, turn: Turn) {
 
   id = @new_id()
   @turns.add(knob, turn, id)
+}
+
+pub fn Player.add_change(edit self, change: Change, at: Time) {
+  proved require at >= @now()
+
+  @changes.add(change, at)
 }
 
 fn Player.new_id(edit self) -> Int {
@@ -140,6 +149,7 @@ pub fn Player.render(
     var size = min(left.size - done, block_size)
     if @agenda.next_at() is some(next) { size = min(size, next - @now()) }
     if @turns.next_at() is some(next) { size = min(size, next - @now()) }
+    if @changes.next_at() is some(next) { size = min(size, next - @now()) }
     prove @agenda.is_all_from(@now() + size) and @turns.is_all_from(@now() + size)
     proof bank.tails_run_out(@bank, size)
     proof bank.stays_tame(@bank, size)
@@ -153,14 +163,15 @@ pub fn Player.render(
 fn Player.is_clear(self) -> Bool {
   claim result == @is_clear_for(1)
 
-  @agenda.next_at() != @now() and @turns.next_at() != @now()
+  @agenda.next_at() != @now() and @turns.next_at() != @now() and @changes.next_at() != @now()
 }
 
-// Knobs turn first, so that notes on the same sample get the new settings.
+// Knobs turn and boards change first, so that notes on the same sample get the new settings.
 fn Player.catch_up(edit self, edit steals: List<Steal>) {
   claim @now() == old @now() and @is_clear_for(1)
 
   @apply_due_turns()
+  @apply_due_changes()
   @apply_due_notes(edit steals)
 }
 
@@ -209,6 +220,15 @@ fn Player.apply_due_turns(edit self) {
 
     (knob, turn) = @turns.take_due(@now()) else break
     @bank.turn(knob, turn)
+  }
+}
+
+fn Player.apply_due_changes(edit self) {
+  loop {
+    change = @changes.take_due(@now()) else break
+    match change {
+      :choose(in_use) => @allocator.choose(in_use)
+    }
   }
 }
 
@@ -263,8 +283,12 @@ fn Player.start(edit self, note: Note, edit steals: List<Steal>) {
   claim Bank.start(note: note) called
   claim steals == old steals + thefts()
 
-  // Nobody is robbed while some voice has nothing left to play.
-  claim if any voice in 0..voice_count { (old @bank).is_silent(voice) } { steals == old steals }
+  // Nobody is robbed while some voice in use has nothing left to play.
+  claim if any voice in 0..voice_count {
+    @allocator.in_use[voice] and (old @bank).is_silent(voice)
+  } {
+    steals == old steals
+  }
 
   (lane, steal) = @allocator.start(note)
   if steal is some(theft) { steals.push(theft) } else { @bank.reset(lane) }
@@ -299,9 +323,11 @@ pub fn Player.is_finished(self) -> Bool {
   claim result
     == (@agenda.next_at() is none
       and @turns.next_at() is none
+      and @changes.next_at() is none
       and every lane in 0..voice_count { @bank.tail(lane) == 0 })
 
   @agenda.next_at() is none
     and @turns.next_at() is none
+    and @changes.next_at() is none
     and @allocator.voices.all(voice => voice.sounding(@now()) is none)
 }

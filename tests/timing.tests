@@ -98,11 +98,13 @@ test "a refusal says what was wrong" {
     :already_rendered(9),
     :release_before_start(note),
     :out_of_range(:drive, 51.0),
+    :no_voices,
   ]
 
   expect refusals.map(refusal => "{refusal}") == [
     "sample 9 has already been rendered",
     "the note can't be released before sample 20",
     "drive goes from 0.1 to 50, not 51",
+    "at least one voice has to be in use",
   ]
 }
