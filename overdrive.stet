@@ -50,11 +50,15 @@ pub type Tolerance = parts.Tolerance
 // How one voice's tuning, capacitors, feedback and gain differ from the schematic.
 pub type Parts = parts.Parts
 
+// One of the values in `Parts`. Each has a `name`, and can be fitted from `low` to `high`.
+pub type Part = parts.Part
+
 // Why something wasn't scheduled.
 pub type Refusal =
   | already_rendered(Time)
   | release_before_start(Note)
   | out_of_range(Knob, F64)
+  | bad_part(Part, F64)
   | no_voices
 
 Refusal is Shown {
@@ -63,6 +67,7 @@ Refusal is Shown {
       :already_rendered(at) => "sample {at} has already been rendered"
       :release_before_start(note) => "the note can't be released before sample {note.start}"
       :out_of_range(knob, value) => "{knob.name} goes from {knob.low} to {knob.high}, not {value}"
+      :bad_part(part, value) => "{part.name} goes from {part.low} to {part.high}, not {value}"
       :no_voices => "at least one voice has to be in use"
     }
   }
@@ -108,6 +113,7 @@ pub fn Synth.new(sample_rate: SampleRate, seed: u64 = 0, tolerance: Tolerance = 
 // The sample that will be rendered next, which is the earliest that anything can be scheduled.
 pub fn Synth.now(self) -> Time { @player.now() }
 
+// Each voice's parts on the last sample that was rendered, or the drawn ones before the first.
 pub fn Synth.parts(self) -> [Parts; voice_count] { @player.bank.parts }
 
 // Schedules a note that's held for `length` samples, and then released.
@@ -173,6 +179,16 @@ pub fn Synth.turn(edit self, knob: Knob, to: F64, at: Time, over: Time = 0) fail
   if at < @now() { fail :already_rendered(at) }
   if not knob.allows(to) { fail :out_of_range(knob, to) }
   @player.add_turn(knob, Turn { value: knob.rounded(to), start: at, length: over })
+}
+
+// Schedules a whole set of parts for one voice, whatever the tolerance. They act at once, as a knob
+// that jumps does, and later notes on that voice keep them.
+pub fn Synth.fit(edit self, voice: Lane, parts: Parts, at: Time) fails Refusal {
+  claim if fails { identical(self, old self) }
+
+  if parts.bad_part() is some(part) { fail :bad_part(part, parts.value(part)) }
+  if at < @now() { fail :already_rendered(at) }
+  @player.add_change(:fit(voice, parts), at)
 }
 
 // Schedules a choice of the voices that may take new notes, which replaces the choice before it. A

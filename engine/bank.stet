@@ -6,7 +6,7 @@
 part proofs/bank
 
 import math { tau }
-import ./allocator { Note }
+import ./allocator { Key, Note }
 import ./curves { Curves, Walk, inner }
 import ./knobs { Knob, Panel }
 import ./ladder { Charges, Ladders, Position, Tuning, highest_output, safe_gains }
@@ -70,6 +70,7 @@ pub type Bank {
   pub readonly now: Elapsed = 0,  // How many samples have been rendered.
   pub readonly parts: [Parts; voice_count],
   pub readonly panel: Panel,
+  keys: [Key; voice_count] = [69; voice_count],  // Each voice's latest, for when it's retuned.
   oscillators: Oscillators,
   ladders: Ladders,
   charges: Charges = Charges(),
@@ -121,6 +122,18 @@ pub fn Bank.turn(edit self, knob: Knob, turn: Turn) {
   if modulation.follows(knob) { @walk.abandon() }
 }
 
+// Changes a voice's parts from the next sample. Its phases, charges and envelopes carry on.
+pub fn Bank.fit(edit self, lane: Lane, parts: Parts) {
+  claim @has_tails_of(old self)
+  claim if (old self).is_tame() { @is_tame() }
+
+  @parts[lane] = parts
+  @ladders.fit(lane, parts.capacitors, parts.feedback)
+  @gain[lane] = F32(parts.gain)
+  @tune(lane)
+  @walk.abandon()
+}
+
 // Clears what earlier notes left in a voice. That would click if the voice were still sounding.
 pub fn Bank.reset(edit self, lane: Lane) {
   proved require @tail(lane) == 0
@@ -140,15 +153,18 @@ pub fn Bank.start(edit self, lane: Lane, note: Note) {
   claim @has_changed_tail(old self, lane, none)
   claim if (old self).is_tame() { @is_tame() }
 
-  parts = @parts[lane]
-  @oscillators.tune(lane, pitch(note, parts.saw_cents), pitch(note, parts.pulse_cents))
+  @keys[lane] = note.key
+  @tune(lane)
   @modulation.start(lane, note, @panel)
   @walk.abandon()
 }
 
-fn pitch(note: Note, cents: F64) -> F64 {
-  440.0 * (F64(note.key - 69) / 12.0 + cents / 1200.0).exp2()
+fn Bank.tune(edit self, lane: Lane) {
+  (key, parts) = (@keys[lane], @parts[lane])
+  @oscillators.tune(lane, pitch(key, parts.saw_cents), pitch(key, parts.pulse_cents))
 }
+
+fn pitch(key: Key, cents: F64) -> F64 { 440.0 * (F64(key - 69) / 12.0 + cents / 1200.0).exp2() }
 
 // How many samples a voice would sound for if it were released now. A release's last sample is
 // already 0, so an instant one has no tail.

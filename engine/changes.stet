@@ -1,8 +1,9 @@
 // The changes to the boards that are still to come, in the order in which they will.
 import ./allocator { Choice }
-import ./units { Time }
+import ./parts { Parts }
+import ./units { Lane, Time }
 
-pub type Change = choose(Choice)
+pub type Change = fit(Lane, Parts) | choose(Choice)
 
 // Later calls get larger ids. They're counted apart from the notes' ids, which show in the log.
 type Entry { change: Change, at: Time, id: Int }

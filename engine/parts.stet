@@ -14,6 +14,36 @@ pub data Parts {
   gain: F64,
 }
 
+// Each value in `Parts`, and its range for fitting. The capacitors are numbered as in that array.
+pub table Part | low: F64 | high: F64 {
+  saw_cents    | -100.0   | 100.0
+  pulse_cents  | -100.0   | 100.0
+  capacitor_0  | 0.5      | 2.0
+  capacitor_1  | 0.5      | 2.0
+  capacitor_2  | 0.5      | 2.0
+  capacitor_3  | 0.5      | 2.0
+  feedback     | 0.0      | 1.5
+  gain         | 0.0      | 1.5
+}
+
+pub fn Parts.value(self, part: Part) -> F64 {
+  match part {
+    :saw_cents => @saw_cents
+    :pulse_cents => @pulse_cents
+    :capacitor_0 => @capacitors[0]
+    :capacitor_1 => @capacitors[1]
+    :capacitor_2 => @capacitors[2]
+    :capacitor_3 => @capacitors[3]
+    :feedback => @feedback
+    :gain => @gain
+  }
+}
+
+// The first part that's out of its range. A NaN always is.
+pub fn Parts.bad_part(self) -> Part? {
+  Part.all.first_where(part => not part.low <= @value(part) <= part.high)
+}
+
 // Oscillators get tuned after they're built, so each 1% of tolerance leaves only a cent of error.
 const cents_per_tolerance = 100.0
 

@@ -227,6 +227,7 @@ fn Player.apply_due_changes(edit self) {
   loop {
     change = @changes.take_due(@now()) else break
     match change {
+      :fit(lane, parts) => @bank.fit(lane, parts)
       :choose(in_use) => @allocator.choose(in_use)
     }
   }

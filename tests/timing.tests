@@ -98,6 +98,7 @@ test "a refusal says what was wrong" {
     :already_rendered(9),
     :release_before_start(note),
     :out_of_range(:drive, 51.0),
+    :bad_part(:capacitor_2, 0.49),
     :no_voices,
   ]
 
@@ -105,6 +106,7 @@ test "a refusal says what was wrong" {
     "sample 9 has already been rendered",
     "the note can't be released before sample 20",
     "drive goes from 0.1 to 50, not 51",
+    "capacitor_2 goes from 0.5 to 2, not 0.49",
     "at least one voice has to be in use",
   ]
 }
