@@ -6,6 +6,8 @@ import ./ladder { Ladder }
 
 pub data Turn { knob: Knob, to: F64, at: Int, over: Int = 0 }
 
+pub data Fitting { voice: Int, parts: Parts, at: Int }
+
 pub data Solo {
   sample_rate: Int,
   voice: Int,
@@ -38,10 +40,22 @@ pub fn Circuit.new(sample_rate: Int, parts: Parts) -> Circuit {
   }
 }
 
-// Returns the left and right of each sample.
-pub fn Solo.render(self, parts: Parts, length: Size) -> List<(F64, F64)> {
+// Phases and charges carry on.
+pub fn Circuit.fit(edit self, parts: Parts) {
+  @parts = parts
+  (@ladder.capacitors, @ladder.feedback) = (parts.capacitors, parts.feedback)
+}
+
+// Returns the left and right of each sample. The voice has `parts` until its first fitting.
+pub fn Solo.render(self, parts: Parts, length: Size, fittings: [Fitting] = []) -> List<(F64, F64)> {
   var circuit = Circuit(@sample_rate, parts)
-  List.filled_by(length, now => if now < @start { (0.0, 0.0) } else { @tick(edit circuit, now) })
+  List.filled_by(length, now => {
+    for fitting in fittings {
+      if fitting.at == now and fitting.voice == @voice { circuit.fit(fitting.parts) }
+    }
+
+    if now < @start { (0.0, 0.0) } else { @tick(edit circuit, now) }
+  })
 }
 
 pub fn Solo.tick(self, edit circuit: Circuit, now: Int) -> (F64, F64) {

@@ -2,9 +2,9 @@
 import overdrive { Knob, Synth }
 import random
 import ../bench/performance { Performance }
-import ../plain/ensemble { Cue, Played }
-import ../plain/voice { Turn }
-import ./patches { random_knob, random_rate, stable_value }
+import ../plain/ensemble { Choice, Cue, Played }
+import ../plain/voice { Fitting, Turn }
+import ./patches { random_knob, random_rate, random_voices, stable_parts, stable_value }
 import ./recording { record }
 
 // All the voices together are held to what's allowed for one.
@@ -13,8 +13,9 @@ const tolerance = 0.001
 fn worst_error(cues: [Cue], sample_rate: Int, seed: u64, length: Size) -> F64 {
   var synth = Synth(sample_rate, seed), worst = 0.0
   for cue in cues { cue.schedule(edit synth) }
+  drawn = synth.parts()
   sound = record(edit synth, length)
-  for at, (left, right) in ensemble.render(cues, sample_rate, synth.parts(), length) {
+  for at, (left, right) in ensemble.render(cues, sample_rate, drawn, length) {
     worst =
       max(worst, max((F64(sound.left[at]) - left).abs(), (F64(sound.right[at]) - right).abs()))
   }
@@ -22,9 +23,8 @@ fn worst_error(cues: [Cue], sample_rate: Int, seed: u64, length: Size) -> F64 {
   worst
 }
 
-test "crowded scores match the plain version, with their cues in any order" (seed: u64) {
-  length = 200
-  var rng = random.new(seed), cues = List<Cue>()
+fn crowded_score(edit rng: random.Rng) -> List<Cue> {
+  var cues = List<Cue>()
   for knob in Knob.all {
     cues.push(:turn(Turn { knob, to: stable_value(knob, edit rng), at: 0 }))
   }
@@ -41,7 +41,13 @@ test "crowded scores match the plain version, with their cues in any order" (see
     cues.push(:note(Played { key, velocity, at: 5 * rng.below(30), length: 5 * rng.below(30) }))
   }
 
-  expect worst_error(cues, random_rate(edit rng), seed, length) <= tolerance
+  cues
+}
+
+test "crowded scores match the plain version, with their cues in any order" (seed: u64) {
+  var rng = random.new(seed)
+  cues = crowded_score(edit rng)
+  expect worst_error(cues, random_rate(edit rng), seed, 200) <= tolerance
 }
 
 // Most notes outlast their decay or have no length, and the sustain keeps coming back to 0.
@@ -70,6 +76,27 @@ test "crowded scores of plucked notes match the plain version" (seed: u64) {
   var rng = random.new(seed)
   sample_rate = random_rate(edit rng)
   expect worst_error(plucked_score(sample_rate, edit rng), sample_rate, seed, 150) <= tolerance
+}
+
+test "crowded scores match the plain version while voices are fitted, and come and go" (seed: u64) {
+  var rng = random.new(seed)
+  sample_rate = random_rate(edit rng)
+  var cues = if rng.chance(0.5) {
+    crowded_score(edit rng)
+  } else {
+    plucked_score(sample_rate, edit rng)
+  }
+
+  for _ in 0..rng.below(8) {
+    cues.push(:choose(Choice { voices: random_voices(edit rng), at: 5 * rng.below(20) }))
+  }
+
+  for _ in 0..rng.below(30) {
+    voice = random_voices(edit rng)[0]
+    cues.push(:fit(Fitting { voice, parts: stable_parts(edit rng), at: 5 * rng.below(30) }))
+  }
+
+  expect worst_error(cues, sample_rate, seed, 200) <= tolerance
 }
 
 test "the opening of the benchmark's performance matches the plain version" {

@@ -1,5 +1,5 @@
-// Random knob settings for the other tests.
-import overdrive { Knob }
+// Random knob settings, parts and choices of voices for the other tests.
+import overdrive { Knob, Lane, Part, Parts }
 import random
 
 // A third of the values are at an end of the knob's range. The rest are spread as a player would
@@ -36,4 +36,30 @@ pub fn random_knob(edit rng: random.Rng) -> Knob { Knob.all[rng.below(Knob.all.s
 
 pub fn random_rate(edit rng: random.Rng) -> Int {
   [32_000, 44_100, 48_000, 96_000, 384_000][rng.below(5)]
+}
+
+// Half the values are at an end of their range.
+fn random_part(part: Part, edit rng: random.Rng) -> F64 {
+  position = [0.0, 1.0, rng.float(), rng.float()][rng.below(4)]
+  part.low + (part.high - part.low) * position
+}
+
+// Half the time the capacitors are alike, which is when the filter rings most.
+pub fn random_parts(edit rng: random.Rng) -> Parts {
+  [saw_cents, pulse_cents, a, b, c, d, feedback, gain] =
+    Part.all.map(part => random_part(part, edit rng)) else panic("there are eight parts")
+  capacitors = if rng.chance(0.5) { [a, b, c, d] } else { [a; 4] }
+  Parts { saw_cents, pulse_cents, capacitors, feedback, gain }
+}
+
+// The same, but they feed back no more than the highest 2% parts, to go with `stable_value`.
+pub fn stable_parts(edit rng: random.Rng) -> Parts {
+  parts = random_parts(edit rng)
+  Parts { ..parts, feedback: min(parts.feedback, 1.02) }
+}
+
+// Mostly a few of the lowest voices, so that choices overlap. They come in any order, with repeats.
+pub fn random_voices(edit rng: random.Rng) -> List<Lane> {
+  among = [3, 6, 16][rng.below(3)]
+  List.filled_by(rng.between(1, among), _ => rng.below(among))
 }
