@@ -1,7 +1,9 @@
 // Plays random scores that crowd the voices, in random buffers.
-import overdrive { Knob, Note, Steal, Synth }
+import overdrive { Knob, Lane, Note, Steal, Synth }
 import random
-import ./patches { gentle_value, random_knob, random_rate, random_value }
+import ./patches {
+  gentle_value, random_knob, random_parts, random_rate, random_value, random_voices,
+}
 import ./recording { Recording, record }
 
 const length = 600
@@ -26,12 +28,32 @@ fn turn_random_knobs(edit synth: Synth, edit rng: random.Rng) {
   }
 }
 
+fn fit_random_parts(edit synth: Synth, edit rng: random.Rng) {
+  for _ in 0..rng.below(40) {
+    synth.fit(random_voices(edit rng)[0], random_parts(edit rng), rng.below(length))
+  }
+}
+
+// Returns each choice's voices and sample, in the order they were scheduled.
+fn choose_random_voices(edit synth: Synth, edit rng: random.Rng) -> List<(List<Lane>, Int)> {
+  List.filled_by(rng.below(20), _ => {
+    (voices, at) = (random_voices(edit rng), 10 * rng.below(60) + Int(rng.chance(0.2)))
+    synth.use_voices(voices, at)
+    (voices, at)
+  })
+}
+
 fn Recording.bits(self) -> List<u32> { (@left + @right).map(sample => sample.bits()) }
 
 test "the sound and the log are the same, bit for bit, however the buffers are cut" (seed: u64) {
   var rng = random.new(seed), whole = Synth(48_000, seed)
   _ = play_random_notes(edit whole, edit rng)
   turn_random_knobs(edit whole, edit rng)
+  if each(false, true) {
+    fit_random_parts(edit whole, edit rng)
+    _ = choose_random_voices(edit whole, edit rng)
+  }
+
   var cut = copy whole
   expected = record(edit whole, length, buffer_size: length)
 
@@ -139,6 +161,85 @@ test "the log is as exact when notes decay to 0, and the sustain comes and goes"
   score = play_random_notes(edit synth, edit rng)
   log = record(edit synth, length, rng.between(1, 300)).steals
   expect_log_of(score, Envelope { attack_and_decay: attack + decay, unsustained, tail }, log)
+}
+
+// A voice's latest note, and the sample from which it's silent.
+data History { note: Note, end: Int, silent_from: Int, found_at_zero: Bool }
+
+// This model does know about voices, and looks up those in use afresh for each note. It returns the
+// log, and the sample from which every voice is silent.
+fn model_of(score: [Played], choices: [(List<Lane>, Int)], tail: Int) -> (List<Steal>, Int) {
+  var voices = List<History?>.filled(16, none), log = List<Steal>()
+  in_order = choices.sorted_by(choice => choice.1)
+  for played in score.sorted_by(played => (played.note.start, played.note.id)) {
+    (note, end, now) = (played.note, played.end, played.note.start)
+    in_use = in_order.last_where(choice => choice.1 <= now)?.0 else List<Lane>.filled_by(16, i => i)
+    best = in_use.min_by(voice => {
+      past = voices[voice] else return (0, 0, voice)
+      if past.end <= now {
+        (1, past.silent_from, voice)
+      } else {
+        (2, past.note.start, past.note.id)
+      }
+    })
+
+    voice: Lane = best else panic("some voice is in use")
+    var found_at_zero = true
+    if voices[voice] is some(past) and now < past.silent_from {
+      log.push(Steal { note: past.note, by: note, voice, was_held: now < past.end })
+      found_at_zero = past.note.start == now and past.found_at_zero
+    }
+
+    silent_from = if end == now and found_at_zero { end } else { end + tail }
+    voices[voice] = History { note, end, silent_from, found_at_zero }
+  }
+
+  (log, voices.map(past => past?.silent_from else 0).max() else panic("there are voices"))
+}
+
+test "the log is as exact when voices come and go" (seed: u64) {
+  var rng = random.new(seed), synth = Synth(50_000, seed)
+  tail = rng.between(0, 30) * 10
+  synth.turn(:release, F64(tail + 1) / 50_000.0, 0)
+  choices = choose_random_voices(edit synth, edit rng)
+  (log, silent_from) = model_of(play_random_notes(edit synth, edit rng), choices, tail)
+  sound = record(edit synth, 1500, rng.between(1, 300))
+  expect sound.steals == log
+  expect sound.left[silent_from..].all(sample => sample == 0.0)
+}
+
+// The fittings are scheduled first, so that it would show if they used up any of the notes' ids.
+test "fitting parts never changes the log" (seed: u64) {
+  logs = [false, true].map(is_fitted => {
+    var rng = random.new(seed), other_rng = random.new(~seed), synth = Synth(48_000, seed)
+    if is_fitted { fit_random_parts(edit synth, edit other_rng) }
+    _ = choose_random_voices(edit synth, edit rng)
+    _ = play_random_notes(edit synth, edit rng)
+    turn_random_knobs(edit synth, edit rng)
+    record(edit synth, length).steals
+  })
+
+  expect logs[0] == logs[1]
+}
+
+test "fittings and choices can be scheduled between buffers, to the same effect" (seed: u64) {
+  var rng = random.new(seed), early = Synth(48_000, seed), heard = List<F32>(), log = List<Steal>()
+  _ = play_random_notes(edit early, edit rng)
+  var live = copy early
+  while live.now() < length {
+    (voices, parts) = (random_voices(edit rng), random_parts(edit rng))
+    at = live.now() + rng.below(2) * rng.below(100)
+    early.use_voices(voices, at)
+    live.use_voices(voices, at)
+    early.fit(voices[0], parts, at)
+    live.fit(voices[0], parts, at)
+    piece = record(edit live, min(rng.between(1, 60), length - live.now()))
+    heard += piece.left
+    log += piece.steals
+  }
+
+  expected = record(edit early, length)
+  expect heard == expected.left and log == expected.steals
 }
 
 // Sixteen notes from sample 0, of which only the fifth ends early.
