@@ -33,7 +33,11 @@ const loop_gain_row = 4
 const echo_row = 5
 const amplifier_row = 11
 
-// The exact ones go from 0 to 1.2.
+// Only small capacitors with a lot of feedback can take a loop gain past this, and then only with
+// the cutoff near its stop. There each sample gets exact settings.
+const interpolated_loop_gains = Limits { low: safe_loop_gains.low, high: 4.6 }
+
+// The exact ones go from 0 to 1.5.
 const safe_amplifiers = Limits { low: -2.0, high: 2.0 }
 
 inline fn pack(tuning: Tuning, amplifier: Row) -> Settings {
@@ -279,13 +283,14 @@ inline fn Bank.is_plan_safe(self) -> Bool {
     if not @walk.keeps_within(stage, safe_gains) { return false }
   }
 
-  @walk.keeps_within(loop_gain_row, safe_loop_gains)
+  @walk.keeps_within(loop_gain_row, interpolated_loop_gains)
     and (not @solver.minds_echo() or @walk.keeps_within(echo_row, @solver.safe_echoes()))
     and @walk.keeps_within(amplifier_row, safe_amplifiers)
 }
 
-// Does without interpolation for one sample. That's only needed when a knob leaps. Exact settings
-// are within their limits anyway, but keeping them there is what the proof rests on.
+// Does without interpolation for one sample. That's only needed when a knob leaps, or at the
+// extremes of fitted parts. Exact settings are within their limits anyway, but keeping them there
+// is what the proof rests on.
 inline fn Bank.hold(edit self, exact: Settings) {
   claim @has_safe_settings() and @walk.samples_left == 1
   claim every lane in 0..voice_count {
@@ -302,7 +307,7 @@ inline fn Bank.hold(edit self, exact: Settings) {
       curves.holds_within(@walk, settings, stage, safe_gains)
     }
 
-    curves.holds_within(@walk, settings, loop_gain_row, safe_loop_gains)
+    curves.holds_within(@walk, settings, loop_gain_row, interpolated_loop_gains)
     curves.holds_within(@walk, settings, echo_row, @solver.safe_echoes())
     curves.holds_within(@walk, settings, amplifier_row, safe_amplifiers)
   }

@@ -66,12 +66,12 @@ fn Bank.set(edit self, knob: Knob, value: F64, length: Time = 0) {
 // So the limits that the proof of finite output rests on never change the sound.
 test "exact settings are inside their limits, even with the worst parts" {
   var ladders = Ladders(each(32_000, 384_000))
-  ladders.fit(0, [each(0.8, 1.2); 4], 1.2)
+  ladders.fit(0, [each(0.5, 0.8, 1.2, 2.0); 4], each(0.0, 1.2, 1.5))
   position = Position { gains: ladders.stage_gains([each(F32(-100), 100.0); 16]), resonance: 1.2 }
   expect position.gains.all(row => inner(safe_gains).nearest(row) == row)
   loop_gain = ladders.tuning([position; 3]).next_loop_gain
   expect safe_loop_gains.nearest(loop_gain) == loop_gain
-  expect inner(safe_amplifiers).has(1.2)
+  expect inner(safe_amplifiers).has(1.5)
 }
 
 test "a slow sweep is interpolated at either end of the range, and a leap isn't" {

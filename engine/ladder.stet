@@ -30,7 +30,7 @@ pub const highest_cutoff = F32((0.45 * pi).log2())
 pub type StageGains = [Row; stage_count]
 
 // A stage is proved never to run away while its gain is in here, however that changes. The exact
-// gains go from 0.00007 to 0.89.
+// gains go from 0.000041 to 0.93.
 pub const safe_gains = Limits { low: 1e-5, high: 0.981 }
 
 pub type Ladders {

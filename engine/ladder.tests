@@ -1,6 +1,7 @@
 import math { tau }
 import random
 import ../plain/ladder as plain
+import ../tests/patches { random_parts }
 import ./measure { amplitude_at, rate }
 
 fn Ladders.position(self, hertz: F64, resonance: F64) -> Position {
@@ -113,6 +114,35 @@ test "each sample matches as the cutoff drops and the resonance leaps from 0" {
   var rng = random.new(1)
   knobs = List.filled_by(202, at => if at % 2 == 0 { (20_000.0, 0.0) } else { (3000.0, 1.2) })
   expect_steps_to_match(knobs, 2, edit rng)
+}
+
+// As the bank does, this forecasts afresh whenever the parts change.
+test "each sample matches as any parts are fitted, with the cutoff often at its stop" (seed: u64) {
+  var rng = random.new(seed), ladders = Ladders(rate), charges = Charges()
+  for _ in 0..100 {
+    parts = random_parts(edit rng)
+    (hertz, resonance) = ((24.0 * rng.float()).exp2(), min(1.5 * rng.float(), 1.2))
+    ladders.fit(0, parts.capacitors, parts.feedback)
+    position = ladders.position(hertz, resonance)
+    tuning = ladders.tuning([position; 3])
+    _ = charges.recenter()
+    charges.forecast(ladders, position, position)
+    var model = plain.Ladder {
+      sample_rate: F64(rate),
+      capacitors: parts.capacitors,
+      feedback: parts.feedback,
+    }
+
+    for _ in 0..rng.between(1, 3) {
+      input = (rng.float() - 0.5) * (8.0 * rng.float()).exp2()
+      for stage in 0..4 { model.charges[stage] = F64(charges.whole()[stage][0]) }
+      output = charges.tick(input, tuning)[0] + charges.baseline[0]
+      expect F64(output).is_near(model.tick(input, hertz, resonance), 1e-4)
+      for stage in 0..4 {
+        expect F64(charges.whole()[stage][0]).is_near(model.charges[stage], 2e-4)
+      }
+    }
+  }
 }
 
 // A flat stretch of a pulse is such an input. A denormal float would slow down every lane.

@@ -11,7 +11,7 @@ import ./units { voice_count }
 
 // A step's error is about the square of the last one's times the loop gain, which is tiny unless
 // the cutoff is high. Each row is out by about 0.00003, at the loop gain that it gives. The
-// highest that the knobs and parts allow is 3.6.
+// highest that the knobs and parts allow is 5.31.
 //
 // An `overlapped` solver takes two steps, like `two_steps`, but places its second tangent before
 // the previous sample has been solved. So the processor can work on two samples at once.
@@ -19,7 +19,7 @@ pub table Solver | steps: Int | highest_loop_gain: F32 {
   overlapped     | 2          | 0.007
   two_steps      | 2          | 0.05
   three_steps    | 3          | 2.1
-  four_steps     | 4          | 4.0
+  four_steps     | 4          | 5.4
 }
 
 // The cheapest one that's good enough.
@@ -32,7 +32,7 @@ pub inline fn Solver.minds_echo(self) -> Bool { self is :overlapped | :two_steps
 
 // The solution is proved to stay finite for these loop gains, and for echoes up to twice what a
 // solver counts on.
-pub const safe_loop_gains = Limits { low: -0.51, high: 4.6 }
+pub const safe_loop_gains = Limits { low: -0.51, high: 5.4 }
 
 pub inline fn Solver.safe_echoes(self) -> Limits {
   if self is :overlapped {

@@ -20,7 +20,11 @@ test "each solver's steps solve the feedback at every loop gain that it's used f
 test "the largest push saturates the feedback" {
   solver = each(Solver.all)
   push = each(F32.max_value(), -F32.max_value())
-  u = solver.solve(push, 0.0, each(F32(0), min(solver.highest_loop_gain, 3.6)))
+  u = solver.solve(
+    push,
+    0.0,
+    each(F32(0), min(solver.highest_loop_gain, 3.6), solver.highest_loop_gain),
+  )
   expect u.is_near(F64(push.sign()), 1e-4)
 }
 

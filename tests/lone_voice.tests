@@ -1,7 +1,7 @@
 // Compares one note with the plain version.
-import overdrive { Knob, Synth, Tolerance }
+import overdrive { Knob, Parts, Synth, Tolerance }
 import random
-import ../plain/voice { Solo, Turn }
+import ../plain/voice { Fitting, Solo, Turn }
 import ./patches { gentle_value, random_knob, random_rate, stable_value }
 import ./recording { record }
 
@@ -9,9 +9,17 @@ import ./recording { record }
 const tolerance = 0.001
 
 // Each sample of both channels, from the engine and from the plain version.
-fn both_versions(solo: Solo, seed: u64, length: Size, grade: Tolerance = 0.02) -> List<(F64, F64)> {
+fn both_versions(
+  solo: Solo,
+  seed: u64,
+  length: Size,
+  grade: Tolerance = 0.02,
+  fittings: [Fitting] = [],
+) -> List<(F64, F64)> {
   var synth = Synth(solo.sample_rate, seed, grade)
   for turn in solo.turns { synth.turn(turn.knob, turn.to, turn.at, turn.over) }
+  for fitting in fittings { synth.fit(fitting.voice, fitting.parts, fitting.at) }
+  drawn = synth.parts()[solo.voice]
 
   // Notes with no length make no sound, and use up the voices before the one that's wanted.
   for _ in 0..solo.voice { synth.play(60, 100, 0, 0) }
@@ -19,7 +27,7 @@ fn both_versions(solo: Solo, seed: u64, length: Size, grade: Tolerance = 0.02) -
 
   sound = record(edit synth, length)
   var pairs = List<(F64, F64)>()
-  for at, (left, right) in solo.render(synth.parts()[solo.voice], length) {
+  for at, (left, right) in solo.render(drawn, length, fittings) {
     pairs.extend([(F64(sound.left[at]), left), (F64(sound.right[at]), right)])
   }
 
@@ -163,6 +171,23 @@ test "a voice whose filter oscillates is as loud as the plain version, to within
   ]
 
   expect loudness_ratio(both_versions(solo_with(settings, 9999), 1, 4800)).is_near(1.0, 0.01)
+}
+
+fn board(capacitors: [F64; 4], feedback: F64) -> Parts {
+  Parts { saw_cents: 0.0, pulse_cents: 0.0, capacitors, feedback, gain: 1.5 }
+}
+
+// With the smallest capacitors and the cutoff at its stop, the loop gain is 5.3.
+test "a fitted voice that oscillates is as loud as the plain version, to within 1%" {
+  settings: List<(Knob, F64)> = [
+    (:resonance, 1.2),
+    (:drive, each(0.1, 10.0)),
+    (:cutoff, each(500.0, 20_000.0)),
+  ]
+
+  fitting = Fitting { voice: 0, parts: board([each(0.5, 2.0); 4], 1.5), at: 0 }
+  pairs = both_versions(solo_with(settings, 9999), 1, 4800, fittings: [fitting])
+  expect loudness_ratio(pairs).is_near(1.0, 0.01)
 }
 
 // This voice's feedback is 19% high, so it starts to oscillate at a resonance of 0.84. From there

@@ -115,7 +115,7 @@ proof fn stays_in_span(bank: Bank, done: Int, samples: Int) {
 // Whether the settings will stay in their limits on every sample that's left in the span.
 spec fn Bank.has_safe_settings(self) -> Bool {
   (every stage in 0..4 { @walk.stays_within(stage, safe_gains) })
-    and @walk.stays_within(loop_gain_row, safe_loop_gains)
+    and @walk.stays_within(loop_gain_row, interpolated_loop_gains)
     and (not @solver.minds_echo() or @walk.stays_within(echo_row, @solver.safe_echoes()))
     and @walk.stays_within(amplifier_row, safe_amplifiers)
 }
@@ -138,7 +138,7 @@ proof fn settings_stay_safe(bank: Bank) {
     curves.steps_within(bank.walk, stage, safe_gains)
   }
 
-  curves.steps_within(bank.walk, loop_gain_row, safe_loop_gains)
+  curves.steps_within(bank.walk, loop_gain_row, interpolated_loop_gains)
   curves.steps_within(bank.walk, amplifier_row, safe_amplifiers)
   if bank.solver.minds_echo() {
     curves.steps_within(bank.walk, echo_row, bank.solver.safe_echoes())
