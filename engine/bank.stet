@@ -238,7 +238,7 @@ simd fn Bank.plan(edit self) {
   @coupling_charge = lowered(@coupling_charge, moved, highest_coupling)
 
   course = modulation.Course(@panel, @now)
-  span = @modulation.next_span(course)
+  span = @modulation.next_span(course, @ladders.pace_factors)
   times = span.times()
   var exact_gains = [[zeros; 4]; 3]
   for i in 0..3 {

@@ -37,6 +37,7 @@ pub type Ladders {
   pub readonly lowest_cutoff: F32,
   stage_speeds: [Row; stage_count] = [[1.0; voice_count]; stage_count],
   feedback: Row = [4.0; voice_count],  // The gain around the loop, when the resonance is 1.
+  pub readonly pace_factors: Row = [1.0; voice_count],  // 2 halves the spans that a voice allows.
 }
 
 pub fn Ladders.new(sample_rate: SampleRate) -> Ladders {
@@ -47,6 +48,11 @@ pub fn Ladders.new(sample_rate: SampleRate) -> Ladders {
 pub fn Ladders.fit(edit self, lane: Lane, capacitors: [F64; stage_count], feedback: F64) {
   for stage, capacitor in capacitors { @stage_speeds[stage][lane] = F32(1.0 / capacitor) }
   @feedback[lane] = F32(4.0 * feedback)
+
+  // The paces are worked out for capacitors within 20%. Others move the cutoff by up to an octave,
+  // to where the filter may ring for longer than they allow for.
+  is_ordinary = capacitors.all(capacitor => 0.8 <= capacitor <= 1.2)
+  @pace_factors[lane] = if is_ordinary { 1.0 } else { 2.0 }
 }
 
 // A cutoff is in the form that `cutoff_control` gives.

@@ -138,7 +138,7 @@ const ln_2: F32 = 0.6931472
 
 // The longest span, from the next sample, over which every sounding voice can be interpolated. It
 // stops at any corner: the end of a glide or of an envelope's stage, or a cutoff reaching its stop.
-pub inline fn Modulation.next_span(self, course: Course) -> Span {
+pub inline fn Modulation.next_span(self, course: Course, pace_factors: Row) -> Span {
   claim every lane in 0..voice_count {
     if @tail(lane) is some(tail) and tail > 0 { result.length <= tail }
   }
@@ -174,7 +174,7 @@ pub inline fn Modulation.next_span(self, course: Course) -> Span {
     amplifier = 2.0 * loud.rate + course.sustain.slope.abs()
     is_open = @loudness.is_open(k)
     paces[k] = if is_open {
-      at_least(filter + course.resonance.slope.abs(), amplifier)
+      pace_factors[k] * at_least(filter + course.resonance.slope.abs(), amplifier)
     } else {
       0.0
     }

@@ -37,7 +37,7 @@ test "the interpolated gain and loudness stay close to the exact ones on every s
     if index == release_after { modulation.release(5, panel, now) }
     if now > 3000 { break }
     course = Course(panel, now)
-    span = modulation.next_span(course)
+    span = modulation.next_span(course, ladders.pace_factors)
     var walk = Walk<2>.new(), points = [[zeros; 2]; 3], values = [zeros; 2]
     for i, time in span.times() { points[i] = modulation.settings(ladders, course, time) }
     walk.begin(span, points)
@@ -61,7 +61,7 @@ test "a silent voice doesn't shorten the span, however fast its filter's envelop
   modulation.start(0, Note { id: 0, key: 60, velocity: 127, start: 0 }, panel)
   modulation.advance(100, panel, 99)
   modulation.release(0, panel, 100)
-  expect modulation.next_span(Course(panel, 100)).length < 48
+  expect modulation.next_span(Course(panel, 100), [1.0; voice_count]).length < 48
   modulation.advance(1, panel, 100)
-  expect modulation.next_span(Course(panel, 101)).length == longest_span
+  expect modulation.next_span(Course(panel, 101), [1.0; voice_count]).length == longest_span
 }

@@ -177,6 +177,39 @@ fn board(capacitors: [F64; 4], feedback: F64) -> Parts {
   Parts { saw_cents: 0.0, pulse_cents: 0.0, capacitors, feedback, gain: 1.5 }
 }
 
+// A search found this. With the spans that drawn parts get, it was out of tolerance.
+test "a resonant filter with small capacitors matches the plain version as its cutoff glides" {
+  settings: List<(Knob, F64)> = [
+    (:pulse_mix, 0.2635),
+    (:pulse_width, 0.4273),
+    (:detune, 32.6842),
+    (:drive, 0.6527),
+    (:cutoff, 344.5417),
+    (:resonance, 0.3686),
+    (:sweep, 6.8197),
+    (:tracking, 0.5879),
+    (:filter_attack, 10.0),
+    (:attack, 0.0),
+    (:decay, 0.0),
+    (:sustain, 1.0),
+    (:spread, 1.0),
+  ]
+
+  var solo = Solo {
+    ..solo_with(settings, 4000),
+    sample_rate: 32_000,
+    voice: 15,
+    key: 103,
+    start: 5,
+  }
+
+  solo.turns.push(Turn { knob: :cutoff, to: 2548.0757, at: 200, over: 8696 })
+  solo.turns.push(Turn { knob: :resonance, to: 0.9, at: 200, over: 24 })
+  parts = Parts { ..board([0.5; 4], 1.0222), saw_cents: -42.97, pulse_cents: -73.17 }
+  fitting = Fitting { voice: 15, parts, at: 0 }
+  expect worst_error(both_versions(solo, 0, 4000, fittings: [fitting])) <= tolerance
+}
+
 // With the smallest capacitors and the cutoff at its stop, the loop gain is 5.3.
 test "a fitted voice that oscillates is as loud as the plain version, to within 1%" {
   settings: List<(Knob, F64)> = [
