@@ -3,9 +3,10 @@
 // It takes the number of notes, and then a range for each one's resonance times its voice's
 // feedback, such as `100 0.8 0.92`. It prints the worst error, and exits with 1 if that's too much.
 // With `dark` after those, the filters are nearly shut, and the notes last until they've settled.
-import overdrive { Knob, Steal, Synth, Tolerance }
+// With `fitted`, the voice gets parts from the whole of their ranges, and they change as it plays.
+import overdrive { Knob, Part, Parts, Steal, Synth, Tolerance }
 import random
-import ../plain/voice { Solo, Turn }
+import ../plain/voice { Fitting, Solo, Turn }
 
 const tolerance = 0.001
 
@@ -44,7 +45,31 @@ fn dark_value(knob: Knob, edit rng: random.Rng) -> F64 {
   }
 }
 
-fn worst_error(seed: u64, low: F64, high: F64, is_dark: Bool) -> F64 {
+// Half the values are at an end of their range, and half the time the capacitors are alike.
+fn random_parts(feedback: F64, edit rng: random.Rng) -> Parts {
+  values = Part.all.map(part => {
+    part.low + (part.high - part.low) * (2.0 * rng.float() - 0.5).clamp(0.0, 1.0)
+  })
+
+  [saw_cents, pulse_cents, a, b, c, d, _, _] = values else panic("there are eight parts")
+  capacitors = if rng.chance(0.5) { [a, b, c, d] } else { [a; 4] }
+  Parts { saw_cents, pulse_cents, capacitors, feedback, gain: Part.gain.high }
+}
+
+// The parts change a few times, or never. Some notes have them fitted again on every sample.
+fn random_fittings(voice: Int, feedback: F64, length: Size, edit rng: random.Rng) -> List<Fitting> {
+  (changes, is_restless) = (rng.below(2) * rng.below(20), rng.chance(0.3))
+  var fittings = List<Fitting>(), parts = random_parts(feedback, edit rng)
+  for at in 0..length {
+    is_new = at == 0 or rng.below(length) < changes
+    if is_new { parts = random_parts(feedback, edit rng) }
+    if is_new or is_restless { fittings.push(Fitting { voice, parts, at }) }
+  }
+
+  fittings
+}
+
+fn worst_error(seed: u64, low: F64, high: F64, is_dark: Bool, is_fitted: Bool) -> F64 {
   var rng = random.new(seed)
   sample_rate = if is_dark {
     384_000
@@ -63,18 +88,26 @@ fn worst_error(seed: u64, low: F64, high: F64, is_dark: Bool) -> F64 {
     Turn { knob, to, at: 0 }
   })
 
-  resonance = (low + (high - low) * rng.float()) / parts.feedback
+  feedback = if is_fitted {
+    spread_between(0.8, Part.feedback.high, edit rng)
+  } else {
+    parts.feedback
+  }
+
+  resonance = (low + (high - low) * rng.float()) / feedback
   turns[Int(Knob.resonance)].to = min(resonance, Knob.resonance.high)
   key = rng.between(if is_bright { 70 } else { 0 }, 127)
   solo = Solo { sample_rate, voice, key, velocity: 127, start: 5, end: length - 9995, turns }
   for turn in turns { synth.turn(turn.knob, turn.to, turn.at) }
+  fittings = if is_fitted { random_fittings(voice, feedback, length, edit rng) } else { [] }
+  for fitting in fittings { synth.fit(voice, fitting.parts, fitting.at) }
 
   // Notes with no length make no sound, and use up the voices before the one that's wanted.
   for _ in 0..voice { synth.play(60, 100, 0, 0) }
   synth.play(key, solo.velocity, solo.start, solo.end - solo.start)
   var left = List.filled(length, F32(0)), right = copy left, steals = List<Steal>(), worst = 0.0
   synth.render(edit left, edit right, edit steals)
-  for at, plain in solo.render(parts, length) {
+  for at, plain in solo.render(parts, length, fittings) {
     worst = max(worst, max((F64(left[at]) - plain.0).abs(), (F64(right[at]) - plain.1).abs()))
   }
 
@@ -82,21 +115,22 @@ fn worst_error(seed: u64, low: F64, high: F64, is_dark: Bool) -> F64 {
 }
 
 fn usage() -> u8 {
-  Log.line("usage: long_notes COUNT LOW HIGH [dark]")
+  Log.line("usage: long_notes COUNT LOW HIGH [dark] [fitted]")
   2
 }
 
 fn main() -> u8 {
   args = Env.args()
-  is_dark = args.last() is some(last) and last == "dark"
-  [count_arg, low_arg, high_arg] = args[..args.size - Int(is_dark)] else return usage()
+  (is_dark, is_fitted) = (args.any(arg => arg == "dark"), args.any(arg => arg == "fitted"))
+  [count_arg, low_arg, high_arg] =
+    args[..args.size - Int(is_dark) - Int(is_fitted)] else return usage()
   count = count_arg.to_u64() else return usage()
   low = low_arg.to_float() else return usage()
   high = high_arg.to_float() else return usage()
   limit = if is_dark { dark_tolerance } else { tolerance }
   var worst = 0.0, strays = 0
   for seed in 0..count {
-    error = worst_error(seed, low, high, is_dark)
+    error = worst_error(seed, low, high, is_dark, is_fitted)
     worst = max(worst, error)
     if not error <= limit { strays += 1 }
   }

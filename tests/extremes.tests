@@ -1,7 +1,7 @@
 // Tries to blow the instrument up, with all sixteen voices built from the worst parts.
-import overdrive { Knob, Synth }
+import overdrive { Knob, Parts, Synth }
 import random
-import ./patches { random_knob, random_rate, random_value }
+import ./patches { random_knob, random_parts, random_rate, random_value }
 import ./recording { Recording, record }
 
 fn full_synth(sample_rate: Int, seed: u64) -> Synth {
@@ -39,6 +39,33 @@ test "the output is finite while knobs jump and notes are stolen on every sample
   }
 
   expect is_bounded(record(edit synth, 500))
+}
+
+test "the output is finite while any parts are fitted on every sample" (seed: u64) {
+  var rng = random.new(seed), synth = full_synth(random_rate(edit rng), seed)
+  for at in 0..300 {
+    for _ in 0..4 { synth.fit(rng.below(16), random_parts(edit rng), at) }
+    knob = random_knob(edit rng)
+    synth.turn(knob, random_value(knob, edit rng), at, rng.below(2) * rng.below(20))
+  }
+
+  expect is_bounded(record(edit synth, 300))
+}
+
+// The top key is then as sharp as it can be, and still has to be under half the sample rate.
+test "the output is finite when every voice's capacitors are slammed from end to end" {
+  var synth = full_synth(32_000, 2)
+  for knob in [Knob.resonance, :cutoff, :detune] { synth.turn(knob, knob.high, 0) }
+  synth.turn(:drive, each(1.0, 50.0), 0)
+  period = each(2, 3, 5, 16)
+  boards = each([[0.5; 4], [2.0; 4]], [[0.5, 2.0, 0.5, 2.0], [2.0, 0.5, 2.0, 0.5]])
+  for at in 0..600 {
+    capacitors = boards[Int(2 * (at % period) < period)]
+    parts = Parts { saw_cents: 100.0, pulse_cents: 100.0, capacitors, feedback: 1.5, gain: 1.5 }
+    for voice in 0..16 { synth.fit(voice, parts, at) }
+  }
+
+  expect is_bounded(record(edit synth, 600))
 }
 
 // Switching a resonant filter in a steady rhythm can pump energy into it, as a child does a swing.

@@ -2,7 +2,7 @@
 import overdrive { Knob, Parts, Synth, Tolerance }
 import random
 import ../plain/voice { Fitting, Solo, Turn }
-import ./patches { gentle_value, random_knob, random_rate, stable_value }
+import ./patches { gentle_value, random_knob, random_rate, stable_parts, stable_value }
 import ./recording { record }
 
 // On any one sample, at full volume. It's 60 dB under full scale.
@@ -56,6 +56,17 @@ fn made_stable(take solo: Solo, seed: u64, grade: Tolerance) -> Solo {
 fn expect_match_with_any_parts(solo: Solo, seed: u64, length: Size) {
   expect worst_error(both_versions(solo, seed, length)) <= tolerance
   expect worst_error(both_versions(made_stable(solo, seed, 0.2), seed, length, 0.2)) <= tolerance
+
+  // These parts change every few samples, or hardly ever.
+  var rng = random.new(~seed), fittings = List<Fitting>()
+  gap = 1 << rng.below(12)
+  for at in 0..length {
+    if at == 0 or rng.below(gap) == 0 {
+      fittings.push(Fitting { voice: solo.voice, parts: stable_parts(edit rng), at })
+    }
+  }
+
+  expect worst_error(both_versions(solo, seed, length, fittings: fittings)) <= tolerance
 }
 
 fn solo_with(settings: [(Knob, F64)], end: Int) -> Solo {
