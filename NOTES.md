@@ -1,7 +1,12 @@
 # Notes
 
 ## Open questions
-None.
+**Should the match with the plain version be promised while capacitors pump the filter?** The ticket
+asks for it however often the parts change, and there it can't be had. Swapping a voice's capacitors
+back and forth about as fast as its filter rings can make it oscillate, though the resonance times
+the feedback is under 0.92. Any rounding then grows: the plain version strays from itself by more
+than 1 if its feedback is changed by a billionth. Such fittings are accepted and played, since the
+ticket allows them, and rule 6 makes an exception for them. README.md has figures.
 
 ## Rules that must always hold
 1. Every note starts on its exact sample, and so does every release, turn, fitting and choice of
@@ -14,7 +19,7 @@ None.
 6. A lone voice matches the plain version to 0.001 on every sample, at full volume and with any
    accepted parts, however often they change, while the resonance times the voice's feedback is at
    most 0.92. Above that, each single step of the filter matches to 0.0001, given exact settings, and
-   the loudness to 1%.
+   the loudness to 1%. While capacitors pump the filter, as above, only the single steps match.
 7. The chooser of voices takes a tail to have ended on the very sample that its envelope reaches 0.
 8. No note is stolen while there's a voice in use whose note was released at 0, and a note that was
    released at 0 is never in the log.

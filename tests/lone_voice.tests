@@ -251,3 +251,31 @@ test "with 20% parts, the match ends where resonance times feedback passes 1" {
   expect worst_error(pairs) <= if oscillates { 0.01 } else { tolerance / 10.0 }
   expect loudness_ratio(pairs).is_near(1.0, 0.01)
 }
+
+// Swapping capacitors in a quick rhythm can pump a filter, as a child does a swing, until it makes
+// a tone out of any rounding. So this is the limit of the rule. The ladder's tests check single
+// steps.
+test "where swapped capacitors pump the filter, the plain version doesn't even match itself" {
+  settings: List<(Knob, F64)> = [
+    (:drive, 10.0),
+    (:pulse_width, 0.8),
+    (:resonance, 0.9),
+    (:cutoff, 12_000.0),
+    (:sweep, 8.0),
+    (:tracking, 0.0),
+    (:filter_attack, 4.0),
+  ]
+
+  solo = solo_with(settings, 9999)
+  boards = [board([2.0, 0.5, 0.5, 2.0], 1.0), board([0.5, 2.0, 0.5, 0.5], 1.0)]
+  fittings = List.filled_by(1000, at => Fitting { voice: 0, parts: boards[at % 2], at })
+  var rng = random.new(1), nudged = copy fittings
+  for edit fitting in nudged { fitting.parts.feedback += 1e-9 * rng.float() }
+  (a, b) = (solo.render(boards[0], 1000, fittings), solo.render(boards[0], 1000, nudged))
+  expect worst_error(List.filled_by(1000, at => (a[at].0, b[at].0))) > 1.0
+
+  // The engine matches until the pumping sets in, and stays of a sensible size afterward.
+  pairs = both_versions(solo, 1, 1000, fittings: fittings)
+  expect worst_error(pairs[..2 * 120]) <= tolerance
+  expect pairs.all(((fast, _)) => fast.abs() < 8.0)
+}
