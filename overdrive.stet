@@ -9,8 +9,9 @@ must only panic explicitly
 
 part proofs/buffers
 
-import ./engine/allocator
+import ./engine/allocator { choice_of }
 import ./engine/bank { Scratch }
+import ./engine/changes { Change }
 import ./engine/knobs
 import ./engine/parts { pick_parts }
 import ./engine/player { Player, Session }
@@ -74,12 +75,15 @@ Refusal is Shown {
 }
 
 pub type Synth { player: Player, scratch: Scratch = Scratch() }
-  // No note, release or turn is dropped before its sample comes.
+  // No note, release, turn, fitting or choice is dropped before its sample comes.
   claim every pub method { @player.has_kept_all_of(old @player) }
   // Scheduling never touches what's sounding.
   claim every pub method except [render] {
     identical(@player.bank, old @player.bank)
       and identical(@player.allocator, old @player.allocator)
+  }
+  claim every pub method except [render, fit, use_voices] {
+    identical(@player.changes, old @player.changes)
   }
 
 // Whether the notes that are waiting are those from before, and this one.
@@ -103,6 +107,16 @@ spec fn Synth.has_added_release(self, before: Synth, note: Note, at: Int) -> Boo
   every n: Note, a: Int {
     @releases(n, a) == (before.releases(n, a) or (n == note and a == at))
   }
+}
+
+// Whether this change has been added, and all else that's waiting is as it was.
+spec fn Synth.has_added_change(self, before: Synth, change: Change, at: Int) -> Bool {
+  identical(@player.agenda, before.player.agenda)
+    and identical(@player.turns, before.player.turns)
+    and every c: Change, a: Int {
+      @player.changes.count(c, a)
+        == before.player.changes.count(c, a) + Int(identical(c, change) and a == at)
+    }
 }
 
 // Builds an instrument. The seed picks its parts, so the same seed always gives the same sound.
@@ -184,7 +198,15 @@ pub fn Synth.turn(edit self, knob: Knob, to: F64, at: Time, over: Time = 0) fail
 // Schedules a whole set of parts for one voice, whatever the tolerance. They act at once, as a knob
 // that jumps does, and later notes on that voice keep them.
 pub fn Synth.fit(edit self, voice: Lane, parts: Parts, at: Time) fails Refusal {
+  spec is_in_range = -100.0 <= parts.saw_cents <= 100.0
+    and -100.0 <= parts.pulse_cents <= 100.0
+    and (every capacitor in parts.capacitors { 0.5 <= capacitor <= 2.0 })
+    and 0.0 <= parts.feedback <= 1.5
+    and 0.0 <= parts.gain <= 1.5
+
+  claim succeeds == (at >= old @now() and is_in_range)
   claim if fails { identical(self, old self) }
+  claim if succeeds { @has_added_change(old self, :fit(voice, parts), at) }
 
   if parts.bad_part() is some(part) { fail :bad_part(part, parts.value(part)) }
   if at < @now() { fail :already_rendered(at) }
@@ -196,12 +218,11 @@ pub fn Synth.fit(edit self, voice: Lane, parts: Parts, at: Time) fails Refusal {
 pub fn Synth.use_voices(edit self, voices: [Lane], at: Time) fails Refusal {
   claim fails == (at < old @now() or voices.is_empty())
   claim if fails { identical(self, old self) }
+  claim if succeeds { @has_added_change(old self, :choose(choice_of(voices)), at) }
 
   if at < @now() { fail :already_rendered(at) }
   if voices.is_empty() { fail :no_voices }
-  var in_use = [false; voice_count]
-  for voice in voices { in_use[voice] = true }
-  @player.add_change(:choose(in_use), at)
+  @player.add_change(:choose(choice_of(voices)), at)
 }
 
 // Overwrites `left` and `right` with the next samples, and appends any thefts of voices to

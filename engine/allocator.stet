@@ -50,10 +50,20 @@ fn Voice.is_more_expendable(self, other: Voice) -> Bool {
 // For each voice, whether it may take new notes. At least one may.
 pub type Choice = [Bool; voice_count] where it.has(true)
 
+pub fn choice_of(lanes: [Lane]) -> Choice {
+  require lanes.size > 0
+  claim every lane in 0..voice_count { result[lane] == lanes.has(lane) }
+
+  var in_use = [false; voice_count]
+  for lane in lanes { in_use[lane] = true }
+  in_use
+}
+
 pub type Allocator {
   pub readonly voices: [Voice; voice_count],
   pub readonly in_use: Choice = [true; voice_count],
 }
+  claim every method except [choose] { @in_use == old @in_use }
 
 // How many voices are holding this note.
 pub spec fn Allocator.holders(self, note: Note) -> Int {
@@ -66,6 +76,7 @@ pub spec fn Allocator.holders(self, note: Note) -> Int {
 
 pub fn Allocator.new() -> Allocator {
   claim every note: Note { result.holders(note) == 0 }
+  claim every is_in_use in result.in_use { is_in_use }
 
   Allocator { voices: [Voice.unused; voice_count] }
 }
@@ -84,7 +95,7 @@ pub fn Allocator.start(edit self, note: Note) -> (Lane, Steal?) {
 
   // The note gets a voice that's in use, and no other voice is disturbed.
   claim @voices[result.0] == :held(note)
-  claim @in_use[result.0] and @in_use == old @in_use
+  claim @in_use[result.0]
   claim every lane in 0..voice_count { lane == result.0 or @voices[lane] == before[lane] }
   claim @holders(note) > 0
   claim every other: Note {
@@ -129,9 +140,13 @@ fn Allocator.most_expendable(self) -> Lane {
     not (@in_use[lane] and @voices[lane].is_more_expendable(@voices[result]))
   }
 
-  first: Lane = @in_use.find(true) else never
-  var best = first
-  for lane in first + 1..voice_count {
+  // A tie goes to the lowest voice.
+  claim every lane in 0..result {
+    not @in_use[lane] or @voices[result].is_more_expendable(@voices[lane])
+  }
+
+  var best: Lane = @in_use.find(true) else never
+  for lane in 1..voice_count {
     if @in_use[lane] and @voices[lane].is_more_expendable(@voices[best]) { best = lane }
   }
 

@@ -54,15 +54,9 @@ test "a stolen note has no voice to release, though the thief shares its key" {
   expect allocator.voices[0] == :held(note_at(100))
 }
 
-fn only(lanes: [Lane]) -> Choice {
-  var in_use = [false; voice_count]
-  for lane in lanes { in_use[lane] = true }
-  in_use
-}
-
 test "a note steals from a voice in use, though the others have never played" {
   var allocator = Allocator()
-  allocator.choose(only([15, 4]))
+  allocator.choose(choice_of([15, 4]))
   expect allocator.start(note_at(0)) == (4, none)
   expect allocator.start(note_at(1)) == (15, none)
   by = note_at(2)
@@ -71,17 +65,17 @@ test "a note steals from a voice in use, though the others have never played" {
 
 test "a voice that's out can be released but not stolen, and comes back with its history" {
   var allocator = all_held()
-  allocator.choose(only([7, 8]))
+  allocator.choose(choice_of([7, 8]))
   expect allocator.holder(note_at(2)) == 2
   allocator.release(2, note_at(2), 150)
   expect allocator.start(note_at(100)).0 == 7
-  allocator.choose(only([0, 2, 7, 8]))
+  allocator.choose(choice_of([0, 2, 7, 8]))
   expect [101, 102, 103].map(start => allocator.start(note_at(start)).0) == [2, 0, 8]
 }
 
 test "of tails that end together, the lowest voice in use is taken" {
   var allocator = all_held()
   for lane in [12, 3, 6] { allocator.release(lane, note_at(lane), 200) }
-  allocator.choose(only([1, 6, 12]))
+  allocator.choose(choice_of([1, 6, 12]))
   expect allocator.start(note_at(each(100, 300))).0 == 6
 }

@@ -128,7 +128,12 @@ pub fn Bank.turn(edit self, knob: Knob, turn: Turn) {
 
 // Changes a voice's parts from the next sample. Its phases, charges and envelopes carry on.
 pub fn Bank.fit(edit self, lane: Lane, parts: Parts) {
-  claim @has_tails_of(old self)
+  claim identical(@parts[lane], parts)
+  claim every other in 0..voice_count {
+    other == lane or identical(@parts[other], (old @parts)[other])
+  }
+
+  claim @has_tails_of(old self) and @has_envelopes_of(old self)
   claim if (old self).is_tame() { @is_tame() }
 
   @parts[lane] = parts

@@ -96,7 +96,7 @@ pub inline fn Solver.begin(self, expected: Row, surprise: Row, loop_gain: Row) -
       for taken in 2..@steps {
         invariant if safe_loop_gains.has(gain) {
           v[k].abs() <= 1000.0
-            and beyond[k].abs() <= if taken == 2 { 4.0 } else if taken == 3 { 70.0 } else { 990.0 }
+            and beyond[k].abs() <= if taken == 2 { 4.6 } else if taken == 3 { 70.0 } else { 990.0 }
         }
 
         invariant every i in 0..k {
@@ -132,6 +132,7 @@ inline fn step(above: F32, below: F32, beyond: F32, gain: F32) -> F32 {
     is_tanh_fraction(above, below) and safe_loop_gains.has(gain) and beyond.abs() <= 990.0
 
   claim if is_safe { result.abs() <= 2.9 + 2.9 * beyond.abs() }
+  claim if is_safe and gain >= 0.0 { result.abs() <= 2.9 + 1.1 * beyond.abs() }
 
   slope = (below - above) * (below + above)
   square = below * below
@@ -142,6 +143,7 @@ inline fn step(above: F32, below: F32, beyond: F32, gain: F32) -> F32 {
 
   // The fraction can be a little over 1, so the slope can be a little under 0.
   prove if is_safe { -0.11 * square <= slope <= 1.01 * square }
-  prove if is_safe { 0.45 * square <= bottom <= 6.0 * square }
+  prove if is_safe { 0.4 * square <= bottom <= 7.0 * square }
+  prove if is_safe and gain >= 0.0 and slope >= 0.0 { 0.99 * square <= bottom }
   top / bottom
 }

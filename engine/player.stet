@@ -21,6 +21,7 @@ pub type Player {
 }
   // Nothing is ever overdue.
   claim @agenda.is_all_from(@bank.now) and @turns.is_all_from(@bank.now)
+  claim @changes.is_all_from(@bank.now)
   // A note sounds in one voice at most, so one release is enough for it.
   claim every note: Note { @copies(note) <= Int(note.id <= @next_id) }
   // Each voice is really held, fading or silent when the allocator thinks so, to the sample.
@@ -33,7 +34,7 @@ pub type Player {
 
 spec fn Player.copies(self, note: Note) -> Int { @agenda.starts(note) + @allocator.holders(note) }
 
-// Whether each start, release and turn whose sample is still to come is still waiting.
+// Whether each start, release, turn and change whose sample is still to come is still waiting.
 pub spec fn Player.has_kept_all_of(self, before: Player) -> Bool {
   (every note: Note {
     if note.start >= @now() { @agenda.starts(note) >= before.agenda.starts(note) }
@@ -41,8 +42,13 @@ pub spec fn Player.has_kept_all_of(self, before: Player) -> Bool {
     and (every note: Note, at: Int {
       if at >= @now() and before.agenda.releases(note, at) { @agenda.releases(note, at) }
     })
-    and every knob: Knob, turn: Turn {
+    and (every knob: Knob, turn: Turn {
       if turn.start >= @now() { @turns.count(knob, turn) >= before.turns.count(knob, turn) }
+    })
+    and every change: Change, at: Int {
+      if at >= @now() {
+        @changes.count(change, at) >= before.changes.count(change, at)
+      }
     }
 }
 
@@ -85,6 +91,7 @@ pub fn Player.add_turn(edit self, knob: Knob, turn: Turn) {
 
 pub fn Player.add_change(edit self, change: Change, at: Time) {
   proved require at >= @now()
+  claim identical(self, Player { ..old self, changes: @changes })
 
   @changes.add(change, at)
 }
@@ -110,15 +117,19 @@ pub fn Player.render(
   claim every at in 0..left.size { left[at].is_finite() and right[at].is_finite() }
   claim terminates
 
-  // Each start, release and turn that the buffer passes is made, and no other is. The three
+  // Each start, release, turn and change that the buffer passes is made, and no other is. The four
   // functions that are named here accept one only on its exact sample.
   claim has_started_notes_of(old @agenda, @now())
   claim has_made_releases_of(old @agenda, @now())
   claim has_made_turns_of(old @turns, @now())
+  claim has_made_changes_of(old @changes, @now())
   claim before Player.start(_, note, _) { (old @agenda).starts(note) > 0 }
   claim before Player.release(_, note, at) { (old @agenda).releases(note, at) }
   claim before Bank.turn(_, knob, turn) { (old @turns).count(knob, turn) > 0 }
+  claim before Player.change(_, change, at) { (old @changes).count(change, at) > 0 }
   claim never uses Allocator.release except [Player.release]
+  claim never uses Allocator.choose except [Player.change]
+  claim never uses Bank.fit except [Player.change]
 
   // The list gains just the thefts that choosing voices reports, and no voice is taken otherwise.
   claim steals == old steals + thefts()
@@ -140,6 +151,8 @@ pub fn Player.render(
     invariant has_started_notes_of(old @agenda, @now())
     invariant has_made_releases_of(old @agenda, @now())
     invariant has_made_turns_of(old @turns, @now())
+    invariant @changes.is_rest_of(old @changes, @now())
+      and has_made_changes_of(old @changes, @now())
     decreases left.size - done
 
     if not @is_clear() { @catch_up(edit steals) }
@@ -151,6 +164,7 @@ pub fn Player.render(
     if @turns.next_at() is some(next) { size = min(size, next - @now()) }
     if @changes.next_at() is some(next) { size = min(size, next - @now()) }
     prove @agenda.is_all_from(@now() + size) and @turns.is_all_from(@now() + size)
+    prove @changes.is_all_from(@now() + size)
     proof bank.tails_run_out(@bank, size)
     proof bank.stays_tame(@bank, size)
     @bank.render(edit left[done..done + size], edit right[done..done + size], edit scratch)
@@ -175,7 +189,7 @@ fn Player.catch_up(edit self, edit steals: List<Steal>) {
   @apply_due_notes(edit steals)
 }
 
-// These four are about the calls that have been made so far.
+// These five are about the calls that have been made so far.
 spec fn has_started_notes_of(agenda: Agenda, end: Int) -> Bool {
   every note: Note {
     if agenda.starts(note) > 0 and note.start < end { Player.start(note: note) called }
@@ -191,6 +205,12 @@ spec fn has_made_releases_of(agenda: Agenda, end: Int) -> Bool {
 spec fn has_made_turns_of(turns: Turns, end: Int) -> Bool {
   every knob: Knob, turn: Turn {
     if turns.count(knob, turn) > 0 and turn.start < end { Bank.turn(knob: knob, turn: turn) called }
+  }
+}
+
+spec fn has_made_changes_of(changes: Changes, end: Int) -> Bool {
+  every change: Change, at: Time {
+    if changes.count(change, at) > 0 and at < end { Player.change(change: change, at: at) called }
   }
 }
 
@@ -224,18 +244,60 @@ fn Player.apply_due_turns(edit self) {
 }
 
 fn Player.apply_due_changes(edit self) {
+  spec waiting = old @changes
+
+  claim @now() == old @now() and @changes.is_all_from(@now() + 1)
+  claim @changes.is_rest_of(waiting, @now() + 1)
+  claim has_made_changes_of(waiting, @now() + 1)
+  claim before Player.change(_, change, at) { (old @changes).count(change, at) > 0 }
+
+  now = @now()
   loop {
-    change = @changes.take_due(@now()) else break
-    match change {
-      :fit(lane, parts) => @bank.fit(lane, parts)
-      :choose(in_use) => @allocator.choose(in_use)
+    invariant @now() == now
+    invariant every change: Change, at: Int {
+      @changes.count(change, at) == waiting.count(change, at)
+        or (at == now and @changes.count(change, at) < waiting.count(change, at))
     }
+
+    invariant every change: Change {
+      if @changes.count(change, now) < waiting.count(change, now) {
+        Player.change(change: change, at: now) called
+      }
+    }
+
+    decreases @changes.size()
+
+    change = @changes.take_due(now) else break
+    @change(change, now)
+  }
+}
+
+fn Player.change(edit self, change: Change, at: Time) {
+  proved require at == @now()
+  claim @now() == at
+
+  // A fitting doesn't touch the allocator, and a choice doesn't touch the sound.
+  claim match change {
+    :fit(lane, parts) =>
+      identical(@bank.parts[lane], parts) and identical(self, Player { ..old self, bank: @bank })
+    :choose(in_use) =>
+      @allocator.in_use == in_use and identical(self, Player { ..old self, allocator: @allocator })
+  }
+
+  // No note is lost or cut short, and none will get a different tail.
+  claim @allocator.voices == (old @allocator).voices and @bank.has_tails_of(old @bank)
+  claim @bank.has_envelopes_of(old @bank)
+
+  match change {
+    :fit(lane, parts) => @bank.fit(lane, parts)
+    :choose(in_use) => @allocator.choose(in_use)
   }
 }
 
 fn Player.apply_due_notes(edit self, edit steals: List<Steal>) {
   spec waiting = old @agenda
 
+  proved require @changes.is_all_from(@now() + 1)
   claim @now() == old @now() and @agenda.is_all_from(@now() + 1)
   claim @agenda.is_rest_of(waiting, @now() + 1)
   claim has_started_notes_of(waiting, @now() + 1)
@@ -280,9 +342,17 @@ fn Player.apply_due_notes(edit self, edit steals: List<Steal>) {
 
 fn Player.start(edit self, note: Note, edit steals: List<Steal>) {
   proved require note.start == @now(), @copies(note) == 0, note.id <= @next_id
+  proved require @changes.is_all_from(@now() + 1)
   claim @now() == old @now() and @allocator.holders(note) == 1
   claim Bank.start(note: note) called
   claim steals == old steals + thefts()
+
+  // A voice that's out of use gets no note, and loses none.
+  claim every voice in 0..voice_count {
+    (old @allocator).in_use[voice]
+      or (@allocator.voices[voice] == (old @allocator).voices[voice]
+        and @bank.tail(voice) == (old @bank).tail(voice))
+  }
 
   // Nobody is robbed while some voice in use has nothing left to play.
   claim if any voice in 0..voice_count {

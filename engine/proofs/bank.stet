@@ -59,6 +59,7 @@ spec fn Bank.ticked(self, samples: Int) -> Bank {
   claim result.walk.samples_left == max(@walk.samples_left - max(samples, 0), 0)
   claim identical(result.panel, @panel)
     and identical(result.parts, @parts)
+    and identical(result.keys, @keys)
     and identical(result.ladders, @ladders)
   claim identical(result.gain, @gain)
     and identical(result.coupling_speed, @coupling_speed)
@@ -216,6 +217,11 @@ pub spec fn Bank.is_at_zero(self, lane: Lane) -> Bool { @modulation.is_at_zero(l
 
 pub spec fn Bank.has_tails_of(self, other: Bank) -> Bool {
   every lane in 0..voice_count { @tail(lane) == other.tail(lane) }
+}
+
+// The envelopes and the knobs are all that a tail's length is worked out from.
+pub spec fn Bank.has_envelopes_of(self, other: Bank) -> Bool {
+  identical(@modulation, other.modulation) and identical(@panel, other.panel)
 }
 
 pub spec fn Bank.has_changed_tail(self, before: Bank, lane: Lane, tail: Int?) -> Bool {

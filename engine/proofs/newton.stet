@@ -12,7 +12,7 @@ pub spec fn Solution.is_tame(self, solver: Solver) -> Bool {
 }
 
 spec fn Solver.beyond_limit(self) -> F32 {
-  if @minds_echo() { 9.5 } else { 990.0 }
+  if @minds_echo() { 9.7 } else { 990.0 }
 }
 
 spec fn Tangent.is_tame(self, solver: Solver) -> Bool {

@@ -32,7 +32,9 @@ fn Session.after_catch_up(self) -> Session? {
 
 // Whether nothing is due on the next few samples.
 spec fn Player.is_clear_for(self, samples: Int) -> Bool {
-  @agenda.is_all_from(@now() + samples) and @turns.is_all_from(@now() + samples)
+  @agenda.is_all_from(@now() + samples)
+    and @turns.is_all_from(@now() + samples)
+    and @changes.is_all_from(@now() + samples)
 }
 
 // The session after some samples on which nothing is due.
