@@ -35,7 +35,7 @@ This prints `key 40 was cut off at 1600`.
 
 If you don't know a note's length yet, call `note_on`, and later pass the note that it returns to
 `note_off`. You can schedule between buffers, from `synth.now()` on. A time that has passed, or a
-value outside a knob's range, fails with a `Refusal`. `synth.parts()` lists each voice's parts.
+value outside a knob's range, fails with a `Refusal`.
 
 A note that's released after it has decayed to a sustain of exactly 0 has no tail. Its voice is free
 at once, so it isn't logged as stolen, and `is_finished` doesn't wait for it.
@@ -61,6 +61,57 @@ To hear it, run `stet build demo/main.stet -o tmp/demo && tmp/demo`, and play ov
 The sample rate can be from 32 to 384 kHz. Nothing is oversampled, so high notes alias when they're
 driven hard. To hear what the circuit would do there, render at 192 kHz.
 
+## Your own boards
+Two more things can be scheduled as turns are. On one sample they come after the turns and before the
+releases and starts, and the one that was scheduled later wins.
+
+**`synth.use_voices(voices, at)`** names the voices that may take new notes, from 0 to 15. At first all
+sixteen may, and each choice replaces the one before. A voice that's taken out plays its note to the
+end, and can't be stolen. A choice of no voices is refused.
+
+This finds the fewest voices that play a piece with no held note stolen:
+```stet
+import synth/overdrive { Lane, Steal, Synth }
+
+// `piece` has its notes scheduled, and each has an end. It's none if sixteen voices are too few.
+fn fewest_voices(piece: Synth) -> Int? {
+  var voices = List<Lane>()
+  for voice in 0..16 {
+    voices.push(voice)
+    var synth = copy piece
+    synth.use_voices(voices, at: 0)
+    var left = [F32(0); 256], right = [F32(0); 256], steals = List<Steal>()
+    while not synth.is_finished() { synth.render(edit left, edit right, edit steals) }
+    if not steals.any(steal => steal.was_held) { return voices.size }
+  }
+
+  none
+}
+```
+Tails may still be cut short with that many. To rule that out too, test `steals.is_empty()`.
+
+**`synth.fit(voice, parts, at)`** gives one voice a whole set of parts, whatever the tolerance. They act
+at once, on a held note or a tail too, and later notes keep them. `synth.parts()` lists each voice's
+parts as of the last sample that was rendered, so it doesn't show a fitting that's still waiting.
+
+| Part | Range | What it is |
+|-|-|-|
+| `saw_cents`, `pulse_cents` | ±100 | How far each oscillator is out |
+| `capacitors` | 0.5 to 2 | One for each of the filter's four stages. A larger one lowers its cutoff |
+| `feedback` | 0 to 1.5 | Multiplies the resonance |
+| `gain` | 0 to 1.5 | 0 is a dead board, which still takes notes |
+
+To hear one bad capacitor, play the same note twice on one perfect board, and change it in between:
+```stet
+var synth = Synth(48_000, tolerance: 0.0)
+synth.use_voices([3], at: 0)
+for at in [0, 48_000] { synth.play(key: 48, velocity: 100, at, length: 24_000) }
+
+var parts = copy synth.parts()[3]
+parts.capacitors[2] = 2.0
+synth.fit(3, parts, at: 48_000)  // Now render as above.
+```
+
 ## Speed
 `stet build bench/concert.stet -o tmp/concert && tmp/concert` times a ten-minute performance of
 12,000 notes and 240,000 turns, in buffers of 256. These are the best times on one core of an EPYC,
@@ -72,7 +123,7 @@ that was timed here.
 | 48 kHz, scheduled beforehand | 0.48 s, or 17 ns a sample | 1.0 s | 2.4 MB |
 | 192 kHz, scheduled as it goes | 1.23 s, or 11 ns a sample | 3.3 s | less |
 
-bench/main.stet times other loads. What a sample costs depends on two things:
+bench/main.stet times other loads. What a sample costs depends on three things:
 - **The highest cutoff that's sounding.** Above about a sixth of the sample rate, a resonant filter
   needs more Newton steps, and a sample takes 25 to 35 ns. A cutoff that moves up there also needs
   more of the points below.
@@ -80,19 +131,29 @@ bench/main.stet times other loads. What a sample costs depends on two things:
   out exactly at a few points and interpolated between them, and faster movement needs more points.
   A cutoff that leaps across its range every millisecond takes 75 ns a sample, and one that jumps on
   every sample takes 255.
+- **Fitted parts.** A fitting costs about what a jump of the cutoff does, and capacitors that are more
+  than 20% out double the points. At two extremes every sample is worked out exactly, which takes about
+  16 times as long as usual. One is capacitors under 0.75, with the resonance times the feedback over
+  1.5 and the cutoff near its upper stop. The other is capacitors near 2, with a cutoff that's moving
+  just above 10 Hz at the highest rates.
 
 A waiting note takes 32 bytes. A waiting turn takes 5 to 9 if its knob's turns come steadily and in
-order of time, and 40 if it's out of order. Scheduling can allocate, but `render` does so only to grow
-the list of steals.
+order of time, and 40 if it's out of order. A waiting fitting or choice takes about 90. Scheduling can
+allocate, but `render` does so only to grow the list of steals.
 
 ## What's proved
-These hold for any notes, turns, parts, sample rate and buffers, on every call that returns.
+These hold for any notes, turns, parts, choices of voices, sample rate and buffers, on every call that returns.
 
 - **Timing.** Each note's start, each release and each turn that's accepted stays scheduled until its
   sample comes, and is made when exactly that many samples have been rendered. None is lost, early,
   late or made up. A release lets go of its own note and no other. A turn moves only its own
   knob, which is at its value, to within an F32's rounding, once its length has passed. That each is
   heard on that very sample is only tested, and so is the knob's path on the way.
+- **Fittings and choices.** Each that's accepted is made on its exact sample too, before any note starts
+  there, and none is lost or made up. Neither changes which note a voice has, its envelopes or how much
+  of its tail is left. A fitting sets the parts that are listed for its own voice alone, and leaves the
+  chooser of voices and the notes' ids as they were. That those parts are heard, that a whole piece's log
+  is then the same, and that the later of two on one sample wins, are only tested.
 - **Buffers.** However a piece is cut into buffers, the samples and the log are the same, bit for bit,
   and so is all that the synthesizer carries on to the next buffer.
 - **Finite output.** Every sample is finite. This rests on a check that runs each time the settings
@@ -101,13 +162,14 @@ These hold for any notes, turns, parts, sample rate and buffers, on every call t
   held to very wide limits at the same time. It's proved that whatever passes the check stays in
   range, and that nothing can then overflow. That exact settings are always in range, and that the
   output is of a sensible size, are only tested.
-- **Choosing a voice.** A held note is stolen only if all sixteen voices are held, and then no held
-  note is older. A tail is cut short only if every voice is held or in its tail, and then no other
-  tail would have ended sooner. A held note counts at any level, and a tail however faint it is. No
-  note starts while an older note's release is still due on the same sample.
+- **Choosing a voice.** No note starts on a voice that's out of use, or steals from one. Among those in
+  use, a held note is stolen only if all are held, and then none is older. A tail is cut short only if
+  each is held or in its tail, and then no other of their tails would have ended sooner. A tie goes to
+  the lowest voice. A held note counts at any level, and a tail however faint it is. No note starts
+  while an older note's release is still due on the same sample.
 - **Releases at 0.** A note that's taken to stand at 0 when it's released has no tail, so it's never
-  stolen, and no note is stolen while its voice is free. Any other note gets its whole tail. A voice is
-  only taken to stand at 0 if its envelope's level is exactly 0, provided that the envelope's numbers
+  stolen, and no note is stolen while its voice is free and in use. Any other note gets its whole tail.
+  A voice is only taken to stand at 0 if its envelope's level is exactly 0, provided that its numbers
   stay of an ordinary size. Three things are only tested: that they do, that just the right notes are
   taken to stand at 0, and that a tail from there would have been silent.
 - **The log.** Your list gains an entry exactly when a note takes a voice that's held or still has
@@ -116,8 +178,8 @@ These hold for any notes, turns, parts, sample rate and buffers, on every call t
   there its voice adds exactly 0. Only such a voice is started afresh. Once `is_finished`, every
   sample is 0. That a tail can be heard until its end, and lasts as many seconds as the knob says, are
   only tested.
-- **Refusals.** Scheduling is refused only for a time that has passed, a release before its note, or a
-  value out of range, and a refusal changes nothing.
+- **Refusals.** Scheduling is refused only for a time that has passed, a release before its note, a
+  value or a part out of range, or a choice of no voices, and a refusal changes nothing.
 - **No hangs or stray panics.** `render` always ends, and the code that makes the sound never
   allocates. No index is out of range, and a packed turn always reads back as it was written. Three
   panics aren't ruled out: rendering more than 2^52 samples, an envelope's time outside its knob's
@@ -125,22 +187,24 @@ These hold for any notes, turns, parts, sample rate and buffers, on every call t
 
 ## What's only tested
 - A lone voice stays within 0.001 of the plain version in plain/, on every sample, as far as the next
-  section says. That version uses F64, the real tanh and bisection.
+  section says. That version uses F64, the real tanh and bisection. The tests fit parts from the whole
+  of their ranges, as often as on every sample.
 - Short crowded scores, with their stolen voices, stay that close too. It isn't promised, since the
   voices' errors can add up: sixteen in unison, with perfect parts and at full volume, strayed 0.0012.
-- The log agrees with a simple model, on crowded random scores, plucked ones too. A released note is
-  logged exactly when some of its sound is lost, unless its tail is so faint that it rounds to 0.
+- The log agrees with a simple model, on crowded random scores, plucked ones too, and while voices come
+  and go. A released note is logged exactly when some of its sound is lost, unless its tail is so faint
+  that it rounds to 0, or its voice's gain is 0.
 - On one sample, knobs turn before notes start, and each knob's turns keep the order in which they
-  were scheduled.
+  were scheduled. A refusal names the part that's bad.
 - The output of sixteen voices stays under 64 at every combination of the tone knobs' ends, and while
-  knobs jump on every sample.
+  knobs jump or parts change on every sample.
 - On every sample, the interpolated gain of a filter's stage is within 8 parts in 100,000 of the exact
   one, and the loudness is within 0.00008.
 - The filter and the oscillators have their textbook spectra.
 
-The ranges of keys, velocities, times, the sample rate and the tolerance are checked at run time, as
-is that both buffers have the same size. Breaking one is a panic, so pass outside input through
-`Key.of(n)` and the like.
+The ranges of keys, velocities, voices, times, the sample rate and the tolerance are checked at run
+time, as is that both buffers have the same size. Breaking one is a panic, so pass outside input through
+`Key.of(n)`, `Lane.of(n)` and the like.
 
 ## Where the match with the plain version ends
 It depends on the resonance knob times the voice's own `feedback`, which `synth.parts()` gives. Past 1
@@ -162,3 +226,12 @@ Only the first row is promised, and the tests cover it with both grades of parts
 the filter's single steps, to 0.0001, and the loudness of a few patches, to 1%. They also follow one
 voice whose feedback is 19% high across the edge: it's within 0.0001 at a resonance of 0.83, and
 strays 0.004 at 0.87.
+
+Add `fitted` to the survey for parts from the whole of their ranges, which change as the note plays. Up
+to 0.92, none of 2,800 such notes strayed, and the worst error was 0.00017. A search with gliding knobs
+found 0.0005.
+
+**Capacitors that are swapped back and forth can end the match sooner.** If that's done about as fast as
+the filter rings, it can pump the filter into oscillating, and the plain version then strays even from
+itself. A search over rhythms of 2 to 60 samples found such patches at a resonance times feedback of 0.92,
+one at 0.7, and none at 0.5 or below. The output stays finite, and the single steps still match.
