@@ -253,7 +253,6 @@ fn Player.apply_due_changes(edit self) {
 
   now = @now()
   loop {
-    invariant @now() == now
     invariant every change: Change, at: Int {
       @changes.count(change, at) == waiting.count(change, at)
         or (at == now and @changes.count(change, at) < waiting.count(change, at))

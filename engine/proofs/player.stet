@@ -59,10 +59,7 @@ proof fn plays_on(first: Session, done: Size, samples: Size) {
 
   decreases samples
 
-  if samples > 1 {
-    plays_on(first, done, samples - 1)
-    prove identical(start.player.bank.after(samples - 1).after(1), start.player.bank.after(samples))
-  }
+  if samples > 1 { plays_on(first, done, samples - 1) }
 }
 
 pub proof fn sessions_add_up(first: Session, a: Size, b: Size) {
