@@ -119,6 +119,11 @@ pub fn Allocator.start(edit self, note: Note) -> (Lane, Steal?) {
     }
   }
 
+  // A tie goes to the lowest voice: every lower one that's in use had more to lose.
+  claim every lane in 0..result.0 {
+    not @in_use[lane] or before[result.0].is_more_expendable(before[lane])
+  }
+
   // The theft is reported exactly when there is one.
   claim result.1 == match before[result.0] {
     :held(victim) => some(Steal { note: victim, by: note, voice: result.0, was_held: true })
@@ -140,7 +145,6 @@ fn Allocator.most_expendable(self) -> Lane {
     not (@in_use[lane] and @voices[lane].is_more_expendable(@voices[result]))
   }
 
-  // A tie goes to the lowest voice.
   claim every lane in 0..result {
     not @in_use[lane] or @voices[result].is_more_expendable(@voices[lane])
   }
