@@ -10,26 +10,27 @@ pub type Velocity = Int where 1 <= it <= 127
 pub data Note { id: Int, key: Key, velocity: Velocity, start: Time }
 
 // A note that was still sounding when it had to give up its voice, on the sample `by.start`.
-// `was_held` is false if it had been released, and only lost the end of its tail.
+// `was_held` is false if it had been released, and was ringing or in its tail.
 pub data Steal { note: Note, by: Note, voice: Lane, was_held: Bool }
 
-// A released voice is silent from the sample that it holds.
-pub type Voice = unused | held(Note) | released(Note, Int)
+// A ringing note has been released, but the pedal is putting off its tail. Once that has begun the
+// voice is `released`, and is silent from the sample that it holds.
+pub type Voice = unused | held(Note) | ringing(Note) | released(Note, Int)
 
 // The note that a voice is sounding, if there is one.
 pub fn Voice.sounding(self, now: Time) -> Note? {
   match self {
     :unused => none
-    :held(note) => note
+    :held(note) | :ringing(note) => note
     :released(note, silent_from) => if now < silent_from { note } else { none }
   }
 }
 
-// How many samples of its tail are still to come, or none if it's held.
+// How many samples of its tail are still to come, or none if it's held or ringing.
 pub spec fn Voice.tail(self, now: Int) -> Int? {
   match self {
     :unused => 0
-    :held(_) => none
+    :held(_) | :ringing(_) => none
     :released(_, silent_from) => max(silent_from - now, 0)
   }
 }
@@ -41,9 +42,12 @@ fn Voice.is_more_expendable(self, other: Voice) -> Bool {
     (_, :unused) => false
     (:unused, _) => true
     (:released(_, ends), :released(_, other_ends)) => ends < other_ends
-    (:released(_, _), :held(_)) => true
-    (:held(_), :released(_, _)) => false
-    (:held(a), :held(b)) => a.start < b.start or (a.start == b.start and a.id < b.id)
+    (:released(_, _), _) => true
+    (_, :released(_, _)) => false
+    (:ringing(_), :held(_)) => true
+    (:held(_), :ringing(_)) => false
+    (:held(a), :held(b)) | (:ringing(a), :ringing(b)) =>
+      a.start < b.start or (a.start == b.start and a.id < b.id)
   }
 }
 
@@ -109,12 +113,22 @@ pub fn Allocator.start(edit self, note: Note) -> (Lane, Steal?) {
     }
   }
 
+  // A ringing note is stolen only if all the voices in use are held or ringing, and then none of
+  // the ringing ones is older.
+  claim if before[result.0] is :ringing(victim) {
+    every lane in 0..voice_count {
+      not @in_use[lane]
+        or before[lane] is :held(_)
+        or (before[lane] is :ringing(other) and victim.start <= other.start)
+    }
+  }
+
   // A tail is cut short only if no voice in use is silent, and then none of theirs would end
   // sooner.
   claim if before[result.0] is :released(_, ends) and note.start < ends {
     every lane in 0..voice_count {
       not @in_use[lane]
-        or before[lane] is :held(_)
+        or before[lane] is :held(_) | :ringing(_)
         or (before[lane] is :released(_, other_ends) and ends <= other_ends)
     }
   }
@@ -127,6 +141,7 @@ pub fn Allocator.start(edit self, note: Note) -> (Lane, Steal?) {
   // The theft is reported exactly when there is one.
   claim result.1 == match before[result.0] {
     :held(victim) => some(Steal { note: victim, by: note, voice: result.0, was_held: true })
+    :ringing(victim) => some(Steal { note: victim, by: note, voice: result.0, was_held: false })
     :released(victim, ends) if note.start < ends =>
       some(Steal { note: victim, by: note, voice: result.0, was_held: false })
     else => none
@@ -165,13 +180,25 @@ pub fn Allocator.holder(self, note: Note) -> Lane? {
   try @voices.find(:held(note))
 }
 
-// Lets go of the note that a voice is holding.
-pub fn Allocator.release(edit self, lane: Lane, note: Note, silent_from: Int) {
+// Leaves the note that a voice is holding to ring on.
+pub fn Allocator.let_ring(edit self, lane: Lane, note: Note) {
   proved require @voices[lane] == :held(note)
-  claim @voices[lane] == :released(note, silent_from)
+  claim @voices[lane] == :ringing(note)
   claim every other in 0..voice_count { other == lane or @voices[other] == (old @voices)[other] }
   claim every other: Note {
     @holders(other) == (old self).holders(other) - Int(other == note)
+  }
+
+  @voices[lane] = :ringing(note)
+}
+
+// Lets go of a note that's held or ringing.
+pub fn Allocator.release(edit self, lane: Lane, note: Note, silent_from: Int) {
+  proved require @voices[lane] == :held(note) or @voices[lane] == :ringing(note)
+  claim @voices[lane] == :released(note, silent_from)
+  claim every other in 0..voice_count { other == lane or @voices[other] == (old @voices)[other] }
+  claim every other: Note {
+    @holders(other) == (old self).holders(other) - Int((old @voices)[lane] == :held(other))
   }
 
   @voices[lane] = :released(note, silent_from)

@@ -79,3 +79,32 @@ test "of tails that end together, the lowest voice in use is taken" {
   allocator.choose(choice_of([1, 6, 12]))
   expect allocator.start(note_at(each(100, 300))).0 == 6
 }
+
+test "tails are stolen first, then ringing notes from the oldest, and held notes last" {
+  var allocator = all_held()
+  for lane in [12, 4, 9] { allocator.let_ring(lane, note_at(lane)) }
+  allocator.release(15, note_at(15), 1 << 40)
+  for lane in [15, 4, 9, 12, 0] {
+    (by, was_held) = (note_at(100 + lane), lane == 0)
+    expect allocator.start(by).1 == Steal { note: note_at(lane), by, voice: lane, was_held }
+  }
+}
+
+test "of a chord that's ringing, the note that was scheduled first is stolen first" {
+  var allocator = Allocator()
+  for id in reverse 0..voice_count {
+    note = Note { ..note_at(0), id }
+    allocator.let_ring(allocator.start(note).0, note)
+  }
+
+  expect allocator.start(note_at(99)).1?.note.id == 0
+}
+
+test "a ringing note is no longer held, but sounds until its tail has ended" {
+  var allocator = all_held()
+  allocator.let_ring(3, note_at(3))
+  expect allocator.holder(note_at(3)) is none
+  expect allocator.voices[3].sounding(1 << 50) == note_at(3)
+  allocator.release(3, note_at(3), 100)
+  expect allocator.start(note_at(100)) == (3, none)
+}
