@@ -36,7 +36,7 @@ pub type Velocity = allocator.Velocity
 pub type Note = allocator.Note
 
 // An entry in the log: `note` gave up `voice` to the note `by`, on the sample `by.start`.
-// `was_held` is false if it had been released, and only lost the end of its tail.
+// `was_held` is false if it had been released, and was ringing or in its tail.
 pub type Steal = allocator.Steal
 
 // Which of the voices, from 0 to 15.
@@ -53,6 +53,9 @@ pub type Parts = parts.Parts
 
 // One of the values in `Parts`. Each has a `name`, and can be fitted from `low` to `high`.
 pub type Part = parts.Part
+
+// Where the sustain pedal is: `up` or `down`.
+pub type Pedal = changes.Pedal
 
 // Why something wasn't scheduled.
 pub type Refusal =
@@ -75,14 +78,15 @@ Refusal is Shown {
 }
 
 pub type Synth { player: Player, scratch: Scratch = Scratch() }
-  // No note, release, turn, fitting or choice is dropped before its sample comes.
+  // No note, release, turn, fitting, choice or move of the pedal is dropped before its sample
+  // comes.
   claim every pub method { @player.has_kept_all_of(old @player) }
   // Scheduling never touches what's sounding.
   claim every pub method except [render] {
     identical(@player.bank, old @player.bank)
       and identical(@player.allocator, old @player.allocator)
   }
-  claim every pub method except [render, fit, use_voices] {
+  claim every pub method except [render, fit, use_voices, pedal] {
     identical(@player.changes, old @player.changes)
   }
 
@@ -167,7 +171,8 @@ pub fn Synth.note_on(edit self, key: Key, velocity: Velocity, at: Time) -> Note 
 }
 
 // Schedules a note's release. It does nothing if by then the note has been stolen or released. A
-// note that has decayed to a sustain of 0 has no tail, and its voice is free at once.
+// note that has decayed to a sustain of 0 has no tail, and its voice is free at once. Any other
+// rings on if the pedal is down.
 pub fn Synth.note_off(edit self, note: Note, at: Time) fails Refusal {
   claim fails == (at < old @now() or at < note.start)
   claim if fails { identical(self, old self) } else { @has_added_release(old self, note, at) }
@@ -225,6 +230,16 @@ pub fn Synth.use_voices(edit self, voices: [Lane], at: Time) fails Refusal {
   @player.add_change(:choose(choice_of(voices)), at)
 }
 
+// Schedules a move of the sustain pedal, which starts up. A note that's released while it's down
+// rings on, and begins its tail when the pedal comes up.
+pub fn Synth.pedal(edit self, to: Pedal, at: Time) fails Refusal {
+  claim fails == (at < old @now())
+  claim if fails { identical(self, old self) } else { @has_added_change(old self, :pedal(to), at) }
+
+  if at < @now() { fail :already_rendered(at) }
+  @player.add_change(:pedal(to), at)
+}
+
 // Overwrites `left` and `right` with the next samples, and appends any thefts of voices to
 // `steals`. It doesn't allocate unless that list has to grow.
 pub fn Synth.render(edit self, edit left: [F32], edit right: [F32], edit steals: List<Steal>) {
@@ -247,5 +262,6 @@ pub fn Synth.render(edit self, edit left: [F32], edit right: [F32], edit steals:
   proof if first.player.is_finished() { player.finished_is_silent(first, left.size) }
 }
 
-// Whether nothing is scheduled and every tail has ended, so that only silence is left to render.
+// Whether nothing is scheduled, no note is held or ringing, and every tail has ended, so that only
+// silence is left to render. The pedal may still be down.
 pub fn Synth.is_finished(self) -> Bool { @player.is_finished() }

@@ -175,6 +175,8 @@ fn Bank.tune(edit self, lane: Lane) {
 
 fn pitch(key: Key, cents: F64) -> F64 { 440.0 * (F64(key - 69) / 12.0 + cents / 1200.0).exp2() }
 
+pub fn Bank.stands_at_zero(self, lane: Lane) -> Bool { @modulation.stands_at_zero[lane] }
+
 // How many samples a voice would sound for if it were released now. A release's last sample is
 // already 0, so an instant one has no tail.
 pub fn Bank.tail_length(self, lane: Lane) -> Size {

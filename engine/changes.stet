@@ -1,9 +1,11 @@
-// The changes to the boards that are still to come, in the order in which they will.
+// The changes to the boards and moves of the pedal that are still to come, in order.
 import ./allocator { Choice }
 import ./parts { Parts }
 import ./units { Lane, Time }
 
-pub type Change = fit(Lane, Parts) | choose(Choice)
+pub type Pedal = up | down
+
+pub type Change = fit(Lane, Parts) | choose(Choice) | pedal(Pedal)
 
 // Later calls get larger ids. They're counted apart from the notes' ids, which show in the log.
 type Entry { change: Change, at: Time, id: Int }

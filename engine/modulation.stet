@@ -52,7 +52,7 @@ pub type Modulation {
   // Whether each voice's loudness stands at 0, until the next sample moves it. The level can't say,
   // since it rounds to 0 before a decay ends. Nor can the panel, where the sustain may have been
   // turned since the last sample.
-  stands_at_zero: [Bool; voice_count] = [true; voice_count],
+  pub readonly stands_at_zero: [Bool; voice_count] = [true; voice_count],
 }
   // A voice that's taken to stand at 0 really does. `advance_marks_rightly` covers the exception.
   claim every method except [advance] {

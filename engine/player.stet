@@ -5,11 +5,11 @@ part proofs/player
 import ./agenda { Agenda, Event }
 import ./allocator { Allocator, Key, Note, Steal, Velocity }
 import ./bank { Bank, Scratch }
-import ./changes { Change, Changes }
+import ./changes { Change, Changes, Pedal }
 import ./knobs { Knob }
 import ./parts { Parts }
 import ./turns { Turn, Turns }
-import ./units { SampleRate, Time, block_size, last_sample, voice_count }
+import ./units { Lane, SampleRate, Time, block_size, last_sample, voice_count }
 
 pub type Player {
   pub readonly agenda: Agenda,
@@ -17,6 +17,7 @@ pub type Player {
   pub readonly changes: Changes,
   pub readonly allocator: Allocator,
   pub readonly bank: Bank,
+  pedal: Pedal = :up,
   next_id: Int = 0,
 }
   // Nothing is ever overdue.
@@ -127,7 +128,7 @@ pub fn Player.render(
   claim before Player.release(_, note, at) { (old @agenda).releases(note, at) }
   claim before Bank.turn(_, knob, turn) { (old @turns).count(knob, turn) > 0 }
   claim before Player.change(_, change, at) { (old @changes).count(change, at) > 0 }
-  claim never uses Allocator.release except [Player.release]
+  claim never uses Allocator.release except [Player.release, Player.lift_pedal]
   claim never uses Allocator.choose except [Player.change]
   claim never uses Bank.fit except [Player.change]
 
@@ -180,7 +181,8 @@ fn Player.is_clear(self) -> Bool {
   @agenda.next_at() != @now() and @turns.next_at() != @now() and @changes.next_at() != @now()
 }
 
-// Knobs turn and boards change first, so that notes on the same sample get the new settings.
+// Knobs turn first, and then boards change and the pedal moves, so that notes on the same sample
+// get the new settings.
 fn Player.catch_up(edit self, edit steals: List<Steal>) {
   claim @now() == old @now() and @is_clear_for(1)
 
@@ -281,16 +283,30 @@ fn Player.change(edit self, change: Change, at: Time) {
       identical(@bank.parts[lane], parts) and identical(self, Player { ..old self, bank: @bank })
     :choose(in_use) =>
       @allocator.in_use == in_use and identical(self, Player { ..old self, allocator: @allocator })
+    :pedal(to) => @pedal == to
   }
 
-  // No note is lost or cut short, and none will get a different tail.
-  claim @allocator.voices == (old @allocator).voices and @bank.has_tails_of(old @bank)
-  claim @bank.has_envelopes_of(old @bank)
+  // Unless the pedal comes up, no note is lost or cut short, and none will get a different tail.
+  claim if change is not :pedal(:up) {
+    @allocator.voices == (old @allocator).voices
+      and @bank.has_tails_of(old @bank)
+      and @bank.has_envelopes_of(old @bank)
+  }
 
   match change {
     :fit(lane, parts) => @bank.fit(lane, parts)
     :choose(in_use) => @allocator.choose(in_use)
+    :pedal(:down) => @pedal = :down
+    :pedal(:up) => @lift_pedal()
   }
+}
+
+fn Player.lift_pedal(edit self) {
+  for lane in 0..voice_count {
+    if @allocator.voices[lane] is :ringing(note) { @begin_tail(lane, note) }
+  }
+
+  @pedal = :up
 }
 
 fn Player.apply_due_notes(edit self, edit steals: List<Steal>) {
@@ -376,15 +392,32 @@ fn Player.release(edit self, note: Note, at: Time) {
   }
 
   // A note that stands at 0 leaves its voice silent, so `start` robs nobody until that's taken.
-  // Any other gets its whole tail.
+  // Any other gets its whole tail, or rings on if the pedal is down.
   claim every voice in 0..voice_count {
     if (old @allocator).voices[voice] == :held(note) {
-      @bank.tail(voice) == if (old @bank).is_at_zero(voice) { 0 } else { whole_tail }
+      if (old @bank).is_at_zero(voice) {
+        @bank.tail(voice) == 0
+      } else if old @pedal == :up {
+        @bank.tail(voice) == whole_tail
+      } else {
+        @allocator.voices[voice] == :ringing(note) and identical(@bank, old @bank)
+      }
     }
   }
 
   lane = @allocator.holder(note) else return
-  @allocator.release(lane, note, silent_from: at + @bank.tail_length(lane))
+  if @pedal == :down and not @bank.stands_at_zero(lane) {
+    @allocator.let_ring(lane, note)
+  } else {
+    @begin_tail(lane, note)
+  }
+}
+
+// A note that stands at 0 gets a tail of no samples.
+fn Player.begin_tail(edit self, lane: Lane, note: Note) {
+  proved require @allocator.voices[lane] == :held(note) or @allocator.voices[lane] == :ringing(note)
+
+  @allocator.release(lane, note, silent_from: @now() + @bank.tail_length(lane))
   @bank.release(lane)
 }
 

@@ -13,3 +13,10 @@ pub fn record(edit synth: Synth, length: Size, buffer_size: Size = 256) -> Recor
 
   Recording { left, right, steals }
 }
+
+pub fn expect_finished_after(take synth: Synth, samples: Size) {
+  _ = record(edit synth, samples - 1)
+  expect not synth.is_finished()
+  _ = record(edit synth, 1)
+  expect synth.is_finished()
+}

@@ -1,6 +1,6 @@
 // A note that's released while its loudness stands at 0 has no tail.
 import overdrive { Knob, Synth }
-import ./recording { record }
+import ./recording { expect_finished_after, record }
 
 // The attack and the decay take 5,040 samples together, and a tail takes 47,999.
 fn plucked() -> Synth {
@@ -44,13 +44,6 @@ fn plucked_chord(length: Int?) -> Synth {
 fn log_of(take synth: Synth, length: Size) -> List<(Int, Int, Int, Bool)> {
   record(edit synth, length).steals
     .map(steal => (steal.note.key, steal.voice, steal.by.key, steal.was_held))
-}
-
-fn expect_finished_after(take synth: Synth, samples: Size) {
-  _ = record(edit synth, samples - 1)
-  expect not synth.is_finished()
-  _ = record(edit synth, 1)
-  expect synth.is_finished()
 }
 
 test "a note has no tail once its whole decay has played, and a whole tail one sample sooner" {
