@@ -14,7 +14,7 @@ pub data Solo {
   key: Int,
   velocity: Int,
   start: Int,
-  end: Int,           // The sample on which the note is released.
+  end: Int,           // The sample on which the note's tail begins.
   turns: List<Turn>,  // In order of time.
 
   // The levels that the envelopes rise from, which are 0 unless the voice was stolen.

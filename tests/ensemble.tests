@@ -4,7 +4,9 @@ import random
 import ../bench/performance { Performance }
 import ../plain/ensemble { Choice, Cue, Played }
 import ../plain/voice { Fitting, Turn }
-import ./patches { random_knob, random_rate, random_voices, stable_parts, stable_value }
+import ./patches {
+  random_knob, random_moves, random_rate, random_voices, stable_parts, stable_value,
+}
 import ./recording { record }
 
 // All the voices together are held to what's allowed for one.
@@ -94,6 +96,22 @@ test "crowded scores match the plain version while voices are fitted, and come a
   for _ in 0..rng.below(30) {
     voice = random_voices(edit rng)[0]
     cues.push(:fit(Fitting { voice, parts: stable_parts(edit rng), at: 5 * rng.below(30) }))
+  }
+
+  expect worst_error(cues, sample_rate, seed, 200) <= tolerance
+}
+
+test "crowded scores match the plain version while the pedal moves" (seed: u64) {
+  var rng = random.new(seed)
+  sample_rate = random_rate(edit rng)
+  is_plucked = rng.chance(0.5)
+  var cues = if is_plucked { plucked_score(sample_rate, edit rng) } else { crowded_score(edit rng) }
+  for move in random_moves(edit rng, 5, if is_plucked { 80 } else { 180 }) {
+    cues.push(:pedal(move))
+  }
+
+  for _ in 0..rng.below(4) {
+    cues.push(:choose(Choice { voices: random_voices(edit rng), at: 5 * rng.below(20) }))
   }
 
   expect worst_error(cues, sample_rate, seed, 200) <= tolerance

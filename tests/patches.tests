@@ -1,6 +1,7 @@
-// Random knob settings, parts and choices of voices for the other tests.
+// Random knob settings, parts, choices of voices and moves of the pedal for the other tests.
 import overdrive { Knob, Lane, Part, Parts }
 import random
+import ../plain/ensemble { Move }
 
 // A third of the values are at an end of the knob's range. The rest are spread as a player would
 // hear them, apart from envelope times, which are mostly short enough to end within a test.
@@ -62,4 +63,14 @@ pub fn stable_parts(edit rng: random.Rng) -> Parts {
 pub fn random_voices(edit rng: random.Rng) -> List<Lane> {
   among = [3, 6, 16][rng.below(3)]
   List.filled_by(rng.between(1, among), _ => rng.below(among))
+}
+
+// They come in any order, before the sample `end`. Most are on multiples of `grid`, and some fall
+// on the same sample as the one before.
+pub fn random_moves(edit rng: random.Rng, grid: Int, end: Int) -> List<Move> {
+  var at = 0
+  List.filled_by(rng.between(1, 16), _ => {
+    if rng.chance(0.7) { at = grid * rng.below(end / grid) + Int(rng.chance(0.2)) }
+    Move { to: if rng.chance(0.6) { :down } else { :up }, at }
+  })
 }
