@@ -1,10 +1,11 @@
 // Plays random scores that crowd the voices, in random buffers.
 import overdrive { Knob, Lane, Note, Steal, Synth }
 import random
+import ../plain/ensemble { Move, tail_start }
 import ./patches {
-  gentle_value, random_knob, random_parts, random_rate, random_value, random_voices,
+  gentle_value, random_knob, random_moves, random_parts, random_rate, random_value, random_voices,
 }
-import ./recording { Recording, record }
+import ./recording { Recording, expect_finished_after, record }
 
 const length = 600
 
@@ -43,6 +44,13 @@ fn choose_random_voices(edit synth: Synth, edit rng: random.Rng) -> List<(List<L
   })
 }
 
+// Returns the moves in the order in which they act.
+fn pedal_at_random(edit synth: Synth, edit rng: random.Rng) -> List<Move> {
+  moves = random_moves(edit rng, 10, length)
+  for move in moves { synth.pedal(move.to, move.at) }
+  moves.sorted_by(move => move.at)
+}
+
 fn Recording.bits(self) -> List<u32> { (@left + @right).map(sample => sample.bits()) }
 
 test "the sound and the log are the same, bit for bit, however the buffers are cut" (seed: u64) {
@@ -53,6 +61,8 @@ test "the sound and the log are the same, bit for bit, however the buffers are c
     fit_random_parts(edit whole, edit rng)
     _ = choose_random_voices(edit whole, edit rng)
   }
+
+  if each(false, true) { _ = pedal_at_random(edit whole, edit rng) }
 
   var cut = copy whole
   expected = record(edit whole, length, buffer_size: length)
@@ -163,12 +173,17 @@ test "the log is as exact when notes decay to 0, and the sustain comes and goes"
   expect_log_of(score, Envelope { attack_and_decay: attack + decay, unsustained, tail }, log)
 }
 
-// A voice's latest note, and the sample from which it's silent.
-data History { note: Note, end: Int, silent_from: Int, found_at_zero: Bool }
+// A voice's latest note, and the samples where it's released, begins its tail and falls silent.
+data History { note: Note, end: Int, fades_from: Int, silent_from: Int, found_at_zero: Bool }
 
 // This model does know about voices, and looks up those in use afresh for each note. It returns the
 // log, and the sample from which every voice is silent.
-fn model_of(score: [Played], choices: [(List<Lane>, Int)], tail: Int) -> (List<Steal>, Int) {
+fn model_of(
+  score: [Played],
+  choices: [(List<Lane>, Int)],
+  tail: Int,
+  moves: [Move] = [],
+) -> (List<Steal>, Int) {
   var voices = List<History?>.filled(16, none), log = List<Steal>()
   in_order = choices.sorted_by(choice => choice.1)
   for played in score.sorted_by(played => (played.note.start, played.note.id)) {
@@ -176,10 +191,10 @@ fn model_of(score: [Played], choices: [(List<Lane>, Int)], tail: Int) -> (List<S
     in_use = in_order.last_where(choice => choice.1 <= now)?.0 else List<Lane>.filled_by(16, i => i)
     best = in_use.min_by(voice => {
       past = voices[voice] else return (0, 0, voice)
-      if past.end <= now {
+      if past.fades_from <= now {
         (1, past.silent_from, voice)
       } else {
-        (2, past.note.start, past.note.id)
+        (if past.end <= now { 2 } else { 3 }, past.note.start, past.note.id)
       }
     })
 
@@ -190,8 +205,10 @@ fn model_of(score: [Played], choices: [(List<Lane>, Int)], tail: Int) -> (List<S
       found_at_zero = past.note.start == now and past.found_at_zero
     }
 
-    silent_from = if end == now and found_at_zero { end } else { end + tail }
-    voices[voice] = History { note, end, silent_from, found_at_zero }
+    has_tail = end > now or not found_at_zero
+    fades_from = if has_tail { tail_start(moves, end) } else { end }
+    silent_from = if has_tail { fades_from + tail } else { end }
+    voices[voice] = History { note, end, fades_from, silent_from, found_at_zero }
   }
 
   (log, voices.map(past => past?.silent_from else 0).max() else panic("there are voices"))
@@ -208,6 +225,40 @@ test "the log is as exact when voices come and go" (seed: u64) {
   expect sound.left[silent_from..].all(sample => sample == 0.0)
 }
 
+test "the log is as exact when the pedal moves, and the piece ends on its very sample" (seed: u64) {
+  var rng = random.new(seed), synth = Synth(50_000, seed)
+  tail = rng.between(1, 30) * 10
+  synth.turn(:release, F64(tail + 1) / 50_000.0, 0)
+  choices = choose_random_voices(edit synth, edit rng)
+  last = Move { to: :up, at: 1200 }
+  synth.pedal(last.to, last.at)
+  moves = pedal_at_random(edit synth, edit rng) + [last]
+  (log, silent_from) = model_of(play_random_notes(edit synth, edit rng), choices, tail, moves)
+  expect_finished_after(synth, max(silent_from, last.at + 1))
+  sound = record(edit synth, 1600, rng.between(1, 300))
+  expect sound.steals == log
+  expect sound.left[silent_from..].all(sample => sample == 0.0)
+}
+
+// There are voices enough for every note, so it doesn't matter that a lengthened one counts as
+// held.
+test "the pedal sounds the same, bit for bit, as lengthening each note by hand" (seed: u64) {
+  var rng = random.new(seed), pedalled = Synth(48_000, seed)
+  turn_random_knobs(edit pedalled, edit rng)
+
+  // A note that stood at 0 wouldn't be lengthened, so each starts with a decay that outlasts it.
+  for at in 0..length by 10 { pedalled.turn(:decay, 1.0, at) }
+  var by_hand = copy pedalled
+  moves = pedal_at_random(edit pedalled, edit rng)
+  for _ in 0..16 {
+    (key, at, held_for) = (rng.below(128), 10 * rng.below(50), 10 * rng.between(1, 20))
+    pedalled.play(key, 100, at, held_for)
+    by_hand.play(key, 100, at, min(tail_start(moves, at + held_for), length) - at)
+  }
+
+  expect record(edit pedalled, length).bits() == record(edit by_hand, length).bits()
+}
+
 // The fittings are scheduled first, so that it would show if they used up any of the notes' ids.
 test "fitting parts never changes the log" (seed: u64) {
   logs = [false, true].map(is_fitted => {
@@ -222,7 +273,9 @@ test "fitting parts never changes the log" (seed: u64) {
   expect logs[0] == logs[1]
 }
 
-test "fittings and choices can be scheduled between buffers, to the same effect" (seed: u64) {
+test "fittings, choices and moves can be scheduled between buffers, to the same effect" (
+  seed: u64,
+) {
   var rng = random.new(seed), early = Synth(48_000, seed), heard = List<F32>(), log = List<Steal>()
   _ = play_random_notes(edit early, edit rng)
   var live = copy early
@@ -233,6 +286,11 @@ test "fittings and choices can be scheduled between buffers, to the same effect"
     live.use_voices(voices, at)
     early.fit(voices[0], parts, at)
     live.fit(voices[0], parts, at)
+    for move in random_moves(edit rng, 1, 3).first_items(rng.below(3)) {
+      early.pedal(move.to, at + move.at)
+      live.pedal(move.to, at + move.at)
+    }
+
     piece = record(edit live, min(rng.between(1, 60), length - live.now()))
     heard += piece.left
     log += piece.steals
