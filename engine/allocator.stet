@@ -9,6 +9,10 @@ pub type Velocity = Int where 1 <= it <= 127
 // The id tells apart two notes that are otherwise alike. Later calls get larger ids.
 pub data Note { id: Int, key: Key, velocity: Velocity, start: Time }
 
+fn Note.is_older(self, other: Note) -> Bool {
+  @start < other.start or (@start == other.start and @id < other.id)
+}
+
 // A note that was still sounding when it had to give up its voice, on the sample `by.start`.
 // `was_held` is false if it had been released, and was ringing or in its tail.
 pub data Steal { note: Note, by: Note, voice: Lane, was_held: Bool }
@@ -39,15 +43,13 @@ pub spec fn Voice.tail(self, now: Int) -> Int? {
 // longest makes a melody visit all sixteen, so that their differences are heard.
 fn Voice.is_more_expendable(self, other: Voice) -> Bool {
   match (self, other) {
-    (_, :unused) => false
-    (:unused, _) => true
+    (:held(a), :held(b)) => a.is_older(b)
+    (:held(_), _) => false
     (:released(_, ends), :released(_, other_ends)) => ends < other_ends
-    (:released(_, _), _) => true
-    (_, :released(_, _)) => false
-    (:ringing(_), :held(_)) => true
-    (:held(_), :ringing(_)) => false
-    (:held(a), :held(b)) | (:ringing(a), :ringing(b)) =>
-      a.start < b.start or (a.start == b.start and a.id < b.id)
+    (_, :unused) => false
+    (:ringing(a), :ringing(b)) => a.is_older(b)
+    (:ringing(_), :released(_, _)) => false
+    else => true
   }
 }
 
