@@ -27,6 +27,12 @@ pub type Player {
   claim every note: Note { @copies(note) <= Int(note.id <= @next_id) }
   // Each voice is really held, fading or silent when the allocator thinks so, to the sample.
   claim every lane in 0..voice_count { @bank.tail(lane) == @allocator.voices[lane].tail(@bank.now) }
+  // No note is left ringing once the pedal is up.
+  claim @pedal == :down or every voice in @allocator.voices { voice is not :ringing(_) }
+  // Only a move shifts the pedal.
+  claim every method except [render, catch_up, apply_due_changes, change, lift_pedal] {
+    @pedal == old @pedal
+  }
   // Nothing is on its way to overflowing.
   claim @bank.is_tame()
   claim every knob: Knob, turn: Turn {
@@ -53,7 +59,23 @@ pub spec fn Player.has_kept_all_of(self, before: Player) -> Bool {
     }
 }
 
+// Whether the pedal is down, and isn't due to come up before this sample.
+spec fn Player.is_pedalled_until(self, end: Int) -> Bool {
+  @pedal == :down and every at: Int { at >= end or @changes.count(:pedal(:up), at) == 0 }
+}
+
+// Whether each tail that's playing had begun already.
+spec fn Player.has_only_tails_of(self, before: Player) -> Bool {
+  every lane in 0..voice_count {
+    if @allocator.voices[lane] is :released(_, silent_from) and silent_from > @now() {
+      @allocator.voices[lane] == before.allocator.voices[lane]
+    }
+  }
+}
+
 pub fn Player.new(sample_rate: SampleRate, parts: [Parts; voice_count]) -> Player {
+  claim result.pedal == :up
+
   Player {
     agenda: Agenda(),
     turns: Turns(),
@@ -131,6 +153,10 @@ pub fn Player.render(
   claim never uses Allocator.release except [Player.release, Player.lift_pedal]
   claim never uses Allocator.choose except [Player.change]
   claim never uses Bank.fit except [Player.change]
+  claim never uses Player.lift_pedal except [Player.change]
+
+  // No tail begins while the pedal is down.
+  claim if (old self).is_pedalled_until(@now()) { @pedal == :down and @has_only_tails_of(old self) }
 
   // The list gains just the thefts that choosing voices reports, and no voice is taken otherwise.
   claim steals == old steals + thefts()
@@ -154,6 +180,10 @@ pub fn Player.render(
     invariant has_made_turns_of(old @turns, @now())
     invariant @changes.is_rest_of(old @changes, @now())
       and has_made_changes_of(old @changes, @now())
+    invariant if (old self).is_pedalled_until(@now()) {
+      @pedal == :down and @has_only_tails_of(old self)
+    }
+
     decreases left.size - done
 
     if not @is_clear() { @catch_up(edit steals) }
@@ -185,6 +215,9 @@ fn Player.is_clear(self) -> Bool {
 // get the new settings.
 fn Player.catch_up(edit self, edit steals: List<Steal>) {
   claim @now() == old @now() and @is_clear_for(1)
+  claim if (old self).is_pedalled_until(@now() + 1) {
+    @pedal == :down and @has_only_tails_of(old self)
+  }
 
   @apply_due_turns()
   @apply_due_changes()
@@ -247,6 +280,12 @@ fn Player.apply_due_turns(edit self) {
 
 fn Player.apply_due_changes(edit self) {
   spec waiting = old @changes
+  spec stays_down = old @pedal == :down and waiting.count(:pedal(:up), old @now()) == 0
+
+  proved require @turns.is_all_from(@now() + 1)
+  claim if stays_down {
+    @pedal == :down and @allocator.voices == (old @allocator).voices
+  }
 
   claim @now() == old @now() and @changes.is_all_from(@now() + 1)
   claim @changes.is_rest_of(waiting, @now() + 1)
@@ -266,6 +305,10 @@ fn Player.apply_due_changes(edit self) {
       }
     }
 
+    invariant if stays_down {
+      @pedal == :down and @allocator.voices == (old @allocator).voices
+    }
+
     decreases @changes.size()
 
     change = @changes.take_due(now) else break
@@ -274,7 +317,7 @@ fn Player.apply_due_changes(edit self) {
 }
 
 fn Player.change(edit self, change: Change, at: Time) {
-  proved require at == @now()
+  proved require at == @now(), @turns.is_all_from(at + 1)
   claim @now() == at
 
   // A fitting doesn't touch the allocator, and a choice doesn't touch the sound.
@@ -283,7 +326,8 @@ fn Player.change(edit self, change: Change, at: Time) {
       identical(@bank.parts[lane], parts) and identical(self, Player { ..old self, bank: @bank })
     :choose(in_use) =>
       @allocator.in_use == in_use and identical(self, Player { ..old self, allocator: @allocator })
-    :pedal(to) => @pedal == to
+    :pedal(:down) => identical(self, Player { ..old self, pedal: :down })
+    :pedal(:up) => @pedal == :up and @has_let_go_of(old self, voice_count)
   }
 
   // Unless the pedal comes up, no note is lost or cut short, and none will get a different tail.
@@ -301,8 +345,26 @@ fn Player.change(edit self, change: Change, at: Time) {
   }
 }
 
+// Whether each note that was ringing in the first few voices has its whole tail, or none if it
+// stood at 0, and all the other voices are as they were.
+spec fn Player.has_let_go_of(self, before: Player, voices: Int) -> Bool {
+  whole_tail = before.bank.panel.stage_length(:release, before.now()) - 1
+  every lane in 0..voice_count {
+    if lane < voices and before.allocator.voices[lane] is :ringing(note) {
+      tail = if before.bank.is_at_zero(lane) { 0 } else { whole_tail }
+      @allocator.voices[lane] == :released(note, before.now() + tail)
+    } else {
+      @allocator.voices[lane] == before.allocator.voices[lane]
+    }
+  }
+}
+
 fn Player.lift_pedal(edit self) {
+  claim @pedal == :up and @has_let_go_of(old self, voice_count)
+
   for lane in 0..voice_count {
+    invariant @has_let_go_of(old self, lane)
+
     if @allocator.voices[lane] is :ringing(note) { @begin_tail(lane, note) }
   }
 
@@ -320,10 +382,12 @@ fn Player.apply_due_notes(edit self, edit steals: List<Steal>) {
   claim before Player.start(_, note, _) { (old @agenda).starts(note) > 0 }
   claim before Player.release(_, note, at) { (old @agenda).releases(note, at) }
   claim steals == old steals + thefts()
+  claim if @pedal == :down { @has_only_tails_of(old self) }
 
   now = @now()
   loop {
     invariant @now() == now
+    invariant if @pedal == :down { @has_only_tails_of(old self) }
     invariant steals == old steals + thefts()
     invariant every note: Note {
       @agenda.starts(note) == waiting.starts(note)
@@ -385,8 +449,12 @@ fn Player.start(edit self, note: Note, edit steals: List<Steal>) {
 fn Player.release(edit self, note: Note, at: Time) {
   spec whole_tail = (old @bank).panel.stage_length(:release, at) - 1
 
-  proved require at == @now(), @agenda.starts(note) == 0
+  proved require at == @now(), @agenda.starts(note) == 0, @changes.is_all_from(at + 1)
   claim @now() == old @now() and @copies(note) == 0
+  claim if @pedal == :down { @has_only_tails_of(old self) }
+
+  // Releasing a note that's ringing, or that has gone, does nothing.
+  claim if not (old @allocator).voices.has(:held(note)) { identical(self, old self) }
   claim every other: Note {
     other == note or @allocator.holders(other) == (old @allocator).holders(other)
   }
