@@ -1,6 +1,6 @@
 # overdrive
 A sixteen-voice synthesizer, as a Stet package, for hearing an instrument before you solder it. Give
-it timed notes and knob turns, and it returns stereo samples and a log of stolen voices.
+it timed notes, knob turns and pedalling, and it returns stereo samples and a log of stolen voices.
 
 Each voice has a sawtooth and a pulse oscillator, two envelopes, and a four-stage ladder filter whose
 feedback passes through a tanh. The voices run side by side in SIMD lanes, and two to four Newton
@@ -61,6 +61,26 @@ To hear it, run `stet build demo/main.stet -o tmp/demo && tmp/demo`, and play ov
 The sample rate can be from 32 to 384 kHz. Nothing is oversampled, so high notes alias when they're
 driven hard. To hear what the circuit would do there, render at 192 kHz.
 
+## The sustain pedal
+**`synth.pedal(to, at)`** moves the pedal `:down` or `:up`, and is scheduled as a turn is. It starts up.
+A note that's released while it's down rings on as if it were held, and begins its tail when the pedal
+comes up. This rolls two chords of short notes, and changes the pedal between them:
+```stet
+var synth = Synth(48_000)
+for (at, chord) in [(0, [48, 55, 64]), (48_000, [53, 60, 69])] {
+  synth.pedal(:up, at)  // The chord before begins to fade,
+  synth.pedal(:down, at)  // and this one is caught.
+  for index, key in chord { synth.play(key, velocity: 100, at: at + 6000 * index, length: 2400) }
+}
+
+synth.pedal(:up, at: 96_000)  // Now render as above.
+```
+- Moves on one sample act in the order they were scheduled, after the turns and before the releases and
+  starts. The pedal doesn't catch a tail that has begun, or a note that's released at 0.
+- A ringing note keeps `is_finished` false, so end a piece with the pedal up.
+- When voices run short, tails are stolen first, then the oldest ringing note, and held notes last. A
+  ringing note is logged with `was_held` false, since its key is up.
+
 ## Your own boards
 Two more things can be scheduled as turns are. On one sample they come after the turns and before the
 releases and starts, and the one that was scheduled later wins.
@@ -88,7 +108,7 @@ fn fewest_voices(piece: Synth) -> Int? {
   none
 }
 ```
-Tails may still be cut short with that many. To rule that out too, test `steals.is_empty()`.
+Tails and ringing notes may still be cut short with that many. To rule that out too, test `steals.is_empty()`.
 
 **`synth.fit(voice, parts, at)`** gives one voice a whole set of parts, whatever the tolerance. They act
 at once, on a held note or a tail too, and later notes keep them. `synth.parts()` lists each voice's
@@ -138,11 +158,12 @@ bench/main.stet times other loads. What a sample costs depends on three things:
   just above 10 Hz at the highest rates.
 
 A waiting note takes 32 bytes. A waiting turn takes 5 to 9 if its knob's turns come steadily and in
-order of time, and 40 if it's out of order. A waiting fitting or choice takes about 90. Scheduling can
-allocate, but `render` does so only to grow the list of steals.
+order of time, and 40 if it's out of order. A waiting fitting, choice or move of the pedal takes about
+90. Scheduling can allocate, but `render` does so only to grow the list of steals.
 
 ## What's proved
-These hold for any notes, turns, parts, choices of voices, sample rate and buffers, on every call that returns.
+These hold for any notes, turns, parts, choices of voices, moves of the pedal, sample rate and buffers, on
+every call that returns.
 
 - **Timing.** Each note's start, each release and each turn that's accepted stays scheduled until its
   sample comes, and is made when exactly that many samples have been rendered. None is lost, early,
@@ -154,6 +175,12 @@ These hold for any notes, turns, parts, choices of voices, sample rate and buffe
   of its tail is left. A fitting sets the parts that are listed for its own voice alone, and leaves the
   chooser of voices and the notes' ids as they were. That those parts are heard, that a whole piece's log
   is then the same, and that the later of two on one sample wins, are only tested.
+- **The pedal.** Each move that's accepted is made on its exact sample, after the turns and before the
+  releases and starts, and none is lost or made up. No tail begins while the pedal is down, and no note is
+  ringing while it's up. A release under the pedal leaves its note ringing and the sound untouched,
+  unless it stands at 0, and a second release does nothing. Lifting the pedal gives each ringing note its
+  tail, with that sample's release time, and no other note. That several moves on one sample each act in
+  their order is only tested.
 - **Buffers.** However a piece is cut into buffers, the samples and the log are the same, bit for bit,
   and so is all that the synthesizer carries on to the next buffer.
 - **Finite output.** Every sample is finite. This rests on a check that runs each time the settings
@@ -163,16 +190,18 @@ These hold for any notes, turns, parts, choices of voices, sample rate and buffe
   range, and that nothing can then overflow. That exact settings are always in range, and that the
   output is of a sensible size, are only tested.
 - **Choosing a voice.** No note starts on a voice that's out of use, or steals from one. Among those in
-  use, a held note is stolen only if all are held, and then none is older. A tail is cut short only if
-  each is held or in its tail, and then no other of their tails would have ended sooner. A tie goes to
-  the lowest voice. A held note counts at any level, and a tail however faint it is. No note starts
-  while an older note's release is still due on the same sample.
+  use, a held note is stolen only if all are held, and then none is older. A ringing note is stolen only
+  if each is held or ringing, and then no ringing one is older. A tail is cut short only if each is held,
+  ringing or in its tail, and then no other of their tails would have ended sooner. A tie goes to the
+  lowest voice. A held or ringing note counts at any level, and a tail however faint it is. No note
+  starts while an older note's release is still due on the same sample.
 - **Releases at 0.** A note that's taken to stand at 0 when it's released has no tail, so it's never
-  stolen, and no note is stolen while its voice is free and in use. Any other note gets its whole tail.
+  stolen, and no note is stolen while its voice is free and in use. Any other note gets its whole tail,
+  unless it rings first and stands at 0 when the pedal comes up.
   A voice is only taken to stand at 0 if its envelope's level is exactly 0, provided that its numbers
   stay of an ordinary size. Three things are only tested: that they do, that just the right notes are
   taken to stand at 0, and that a tail from there would have been silent.
-- **The log.** Your list gains an entry exactly when a note takes a voice that's held or still has
+- **The log.** Your list gains an entry exactly when a note takes a voice that's held or ringing, or still has
   some of its tail to come, in order, and nothing else in the list changes.
 - **Tails.** A tail's envelope ends on the very sample that the chooser of voices expects, and from
   there its voice adds exactly 0. Only such a voice is started afresh. Once `is_finished`, every
@@ -192,8 +221,9 @@ These hold for any notes, turns, parts, choices of voices, sample rate and buffe
 - Short crowded scores, with their stolen voices, stay that close too. It isn't promised, since the
   voices' errors can add up: sixteen in unison, with perfect parts and at full volume, strayed 0.0012.
 - The log agrees with a simple model, on crowded random scores, plucked ones too, and while voices come
-  and go. A released note is logged exactly when some of its sound is lost, unless its tail is so faint
-  that it rounds to 0, or its voice's gain is 0.
+  and go and the pedal moves. A note in its tail is logged exactly when some of its sound is lost, unless
+  the tail is so faint that it rounds to 0, or its voice's gain is 0.
+- While there are voices enough, the pedal sounds the same as lengthening each note by hand, bit for bit.
 - On one sample, knobs turn before notes start, and each knob's turns keep the order in which they
   were scheduled. A refusal names the part that's bad.
 - The output of sixteen voices stays under 64 at every combination of the tone knobs' ends, and while
@@ -234,4 +264,5 @@ found 0.0005.
 **Capacitors that are swapped back and forth can end the match sooner.** If that's done about as fast as
 the filter rings, it can pump the filter into oscillating, and the plain version then strays even from
 itself. A search over rhythms of 2 to 60 samples found such patches at a resonance times feedback of 0.92,
-one at 0.7, and none at 0.5 or below. The output stays finite, and the single steps still match.
+one at 0.7, and none at 0.5 or below. Such fittings are accepted, and the match isn't promised for them.
+The output stays finite, and the single steps still match.

@@ -1,4 +1,4 @@
-// The two recipes in README.md.
+// The recipes in README.md.
 import overdrive { Lane, Steal, Synth }
 import ./recording { record }
 
@@ -34,4 +34,24 @@ test "one bad capacitor changes the second note, and leaves the first alone" {
   bad.fit(3, parts, at: 1000)
   (a, b) = (record(edit good, 1500).left, record(edit bad, 1500).left)
   expect a[..1000] == b[..1000] and a[1000] != b[1000]
+}
+
+test "each rolled chord rings until the pedal is changed" {
+  var synth = Synth(48_000)
+  for (at, chord) in [(0, [48, 55, 64]), (48_000, [53, 60, 69])] {
+    synth.pedal(:up, at)
+    synth.pedal(:down, at)
+    for index, key in chord {
+      synth.play(key, velocity: 100, at: at + 6000 * index, length: 2400)
+    }
+  }
+
+  synth.pedal(:up, at: 96_000)
+  var by_hand = Synth(48_000)
+  for index, key in [48, 55, 64, 53, 60, 69] {
+    delay = 6000 * (index % 3)
+    by_hand.play(key, 100, 48_000 * (index / 3) + delay, 48_000 - delay)
+  }
+
+  expect record(edit synth, 120_000) == record(edit by_hand, 120_000) and synth.is_finished()
 }
