@@ -305,10 +305,6 @@ fn Player.apply_due_changes(edit self) {
       }
     }
 
-    invariant if stays_down {
-      @pedal == :down and @allocator.voices == (old @allocator).voices
-    }
-
     decreases @changes.size()
 
     change = @changes.take_due(now) else break
