@@ -28,8 +28,6 @@ piece with its notes lengthened by hand, where they all count as held.
     taken out.
 12. Fitting parts never changes the log, not even the ids of its notes.
 13. No tail begins while the pedal is down, and no note is left ringing once it's up.
-14. A piece that doesn't use the pedal has the sound, the log and the speed that it had before there
-    was one.
 
 ## Other rules
 - Of the voices in use, a new note takes one that has never played, or else the one that has been
@@ -56,8 +54,8 @@ piece with its notes lengthened by hand, where they all count as held.
 - A stolen voice carries on from its present level, phase and charges, so it needs no fade and the
   new note isn't delayed. A silent voice starts afresh.
 - On one sample, knobs turn first, in the order they were scheduled. Then come fittings, choices of
-  voices and moves of the pedal, in that same order of scheduling, so the later one wins, and up and then
-  down lets the ringing notes go. Then older notes are released, and then new ones start.
+  voices and moves of the pedal, also in the order they were scheduled. So the later one wins, and up
+  and then down lets the ringing notes go. Then older notes are released, and then new ones start.
 - A fitting acts at once, on a sounding note too. Phases, charges and envelopes carry on.
 - Fittings that pump the filter are accepted and played like any others.
 - A voice with a gain of 0 takes notes, has tails and is logged like any other.

@@ -93,7 +93,8 @@ This finds the fewest voices that play a piece with no held note stolen:
 ```stet
 import synth/overdrive { Lane, Steal, Synth }
 
-// `piece` has its notes scheduled, and each has an end. It's none if sixteen voices are too few.
+// `piece` has its notes scheduled, each has an end, and the pedal ends up. It's none if sixteen
+// voices are too few.
 fn fewest_voices(piece: Synth) -> Int? {
   var voices = List<Lane>()
   for voice in 0..16 {
@@ -108,7 +109,8 @@ fn fewest_voices(piece: Synth) -> Int? {
   none
 }
 ```
-Tails and ringing notes may still be cut short with that many. To rule that out too, test `steals.is_empty()`.
+Tails and ringing notes may still be cut short with that many. To rule that out too, test
+`steals.is_empty()`.
 
 **`synth.fit(voice, parts, at)`** gives one voice a whole set of parts, whatever the tolerance. They act
 at once, on a held note or a tail too, and later notes keep them. `synth.parts()` lists each voice's
@@ -223,7 +225,8 @@ every call that returns.
 - The log agrees with a simple model, on crowded random scores, plucked ones too, and while voices come
   and go and the pedal moves. A note in its tail is logged exactly when some of its sound is lost, unless
   the tail is so faint that it rounds to 0, or its voice's gain is 0.
-- While there are voices enough, the pedal sounds the same as lengthening each note by hand, bit for bit.
+- While there are voices enough and no note is released at 0, the pedal sounds the same as lengthening
+  each note by hand, bit for bit.
 - On one sample, knobs turn before notes start, and each knob's turns keep the order in which they
   were scheduled. A refusal names the part that's bad.
 - The output of sixteen voices stays under 64 at every combination of the tone knobs' ends, and while
@@ -264,5 +267,5 @@ found 0.0005.
 **Capacitors that are swapped back and forth can end the match sooner.** If that's done about as fast as
 the filter rings, it can pump the filter into oscillating, and the plain version then strays even from
 itself. A search over rhythms of 2 to 60 samples found such patches at a resonance times feedback of 0.92,
-one at 0.7, and none at 0.5 or below. Such fittings are accepted, and the match isn't promised for them.
-The output stays finite, and the single steps still match.
+one at 0.7, and none at 0.5 or below. Such fittings are accepted, and the match isn't promised for
+them. The output stays finite, and the single steps still match.

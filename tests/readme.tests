@@ -2,7 +2,8 @@
 import overdrive { Lane, Steal, Synth }
 import ./recording { record }
 
-// `piece` has its notes scheduled, and each has an end. It's none if sixteen voices are too few.
+// `piece` has its notes scheduled, each has an end, and the pedal ends up. It's none if sixteen
+// voices are too few.
 fn fewest_voices(piece: Synth) -> Int? {
   var voices = List<Lane>()
   for voice in 0..16 {
