@@ -164,57 +164,51 @@ order of time, and 40 if it's out of order. A waiting fitting, choice or move of
 90. Scheduling can allocate, but `render` does so only to grow the list of steals.
 
 ## What's proved
-These hold for any notes, turns, parts, choices of voices, moves of the pedal, sample rate and buffers, on
-every call that returns.
+These hold for any piece, parts, sample rate and buffers, on every call that returns.
 
-- **Timing.** Each note's start, each release and each turn that's accepted stays scheduled until its
-  sample comes, and is made when exactly that many samples have been rendered. None is lost, early,
-  late or made up. A release lets go of its own note and no other. A turn moves only its own
-  knob, which is at its value, to within an F32's rounding, once its length has passed. That each is
-  heard on that very sample is only tested, and so is the knob's path on the way.
-- **Fittings and choices.** Each that's accepted is made on its exact sample too, before any note starts
-  there, and none is lost or made up. Neither changes which note a voice has, its envelopes or how much
-  of its tail is left. A fitting sets the parts that are listed for its own voice alone, and leaves the
-  chooser of voices and the notes' ids as they were. That those parts are heard, that a whole piece's log
-  is then the same, and that the later of two on one sample wins, are only tested.
-- **The pedal.** Each move that's accepted is made on its exact sample, after the turns and before the
-  releases and starts, and none is lost or made up. No tail begins while the pedal is down, and no note is
-  ringing while it's up. A release under the pedal leaves its note ringing and the sound untouched,
-  unless it stands at 0, and a second release does nothing. Lifting the pedal gives each ringing note its
-  tail, with that sample's release time, and no other note. That several moves on one sample each act in
-  their order is only tested.
-- **Buffers.** However a piece is cut into buffers, the samples and the log are the same, bit for bit,
-  and so is all that the synthesizer carries on to the next buffer.
-- **Finite output.** Every sample is finite. This rests on a check that runs each time the settings
-  are worked out: if interpolating could take a filter's gains or the loudness out of a safe range,
-  one exact sample is made instead, with its settings held to that range. The filters' charges are
-  held to very wide limits at the same time. It's proved that whatever passes the check stays in
-  range, and that nothing can then overflow. That exact settings are always in range, and that the
-  output is of a sensible size, are only tested.
-- **Choosing a voice.** No note starts on a voice that's out of use, or steals from one. Among those in
-  use, a held note is stolen only if all are held, and then none is older. A ringing note is stolen only
-  if each is held or ringing, and then no ringing one is older. A tail is cut short only if each is held,
-  ringing or in its tail, and then no other of their tails would have ended sooner. A tie goes to the
-  lowest voice. A held or ringing note counts at any level, and a tail however faint it is. No note
-  starts while an older note's release is still due on the same sample.
-- **Releases at 0.** A note that's taken to stand at 0 when it's released has no tail, so it's never
-  stolen, and no note is stolen while its voice is free and in use. Any other note gets its whole tail,
-  unless it rings first and stands at 0 when the pedal comes up.
-  A voice is only taken to stand at 0 if its envelope's level is exactly 0, provided that its numbers
-  stay of an ordinary size. Three things are only tested: that they do, that just the right notes are
-  taken to stand at 0, and that a tail from there would have been silent.
-- **The log.** Your list gains an entry exactly when a note takes a voice that's held or ringing, or still has
-  some of its tail to come, in order, and nothing else in the list changes.
-- **Tails.** A tail's envelope ends on the very sample that the chooser of voices expects, and from
-  there its voice adds exactly 0. Only such a voice is started afresh. Once `is_finished`, every
-  sample is 0. That a tail can be heard until its end, and lasts as many seconds as the knob says, are
-  only tested.
-- **Refusals.** Scheduling is refused only for a time that has passed, a release before its note, a
-  value or a part out of range, or a choice of no voices, and a refusal changes nothing.
-- **No hangs or stray panics.** `render` always ends, and the code that makes the sound never
-  allocates. No index is out of range, and a packed turn always reads back as it was written. Three
-  panics aren't ruled out: rendering more than 2^52 samples, an envelope's time outside its knob's
-  range, and a pitch above half the sample rate. No test reaches any of them.
+Most of them are about when things happen, and which voice they happen to. **How they sound is only
+tested:** that a note, a turn or a fitting is heard on its very sample, that a knob glides evenly, and that
+a tail can be heard for as many seconds as its knob says.
+
+- **Timing.** Each start, release, turn, fitting, choice of voices and move of the pedal that's accepted is
+  made on its exact sample. None is lost or made up. On one sample, fittings, choices and moves come after
+  the turns and before the releases and starts, and older notes are released before new ones start. That
+  several turns, fittings, choices or moves on one sample keep their order is only tested.
+- **Releases and turns.** A release lets go of its own note and no other. A turn moves only its own knob,
+  which is at its value, to within an F32's rounding, once the turn is over.
+- **Fittings and choices.** Neither changes which note a voice has, its envelopes or how much of its tail is
+  left. A fitting changes `parts()` for its own voice alone, and leaves the notes' ids as they were. That a
+  whole piece's log stays the same when parts are fitted is only tested.
+- **The pedal.** No tail begins while it's down, and no note is ringing while it's up. A note that's released
+  while it's down rings on with its sound untouched, and a second release does nothing. Lifting it begins
+  the tail of each ringing note, with that sample's release time, and of no other note. A note that stands
+  at 0 neither starts to ring nor gets a tail.
+- **Buffers.** Once a piece is scheduled, its samples and its log are the same, bit for bit, however it's cut
+  into buffers. That scheduling as you go gives the same as scheduling beforehand is only tested.
+- **Finite output.** No sample is infinite or NaN. This rests on checks that run as it plays, which hold the
+  filters and the loudness to very wide limits. That the output is of a sensible size is only tested.
+- **Choosing a voice.** No note starts on a voice that's out of use. Among those in use, nothing is stolen
+  while one is free. Otherwise the tail that would end soonest is stolen, or else the ringing note that
+  started first, or else the held one that did. How faint a note is makes no difference. Of tails that end
+  together, the lowest voice's goes first. Of a chord's notes, the one that was scheduled first does,
+  whatever its voice, but that's only tested.
+- **Releases at 0.** A note whose loudness stands at 0 when it's released, or when the pedal lets it go, has
+  no tail, and its voice is free at once. Any other gets its whole tail, unless it's stolen. That just the
+  right notes count as standing at 0, so that no sound is lost by this, is only tested.
+- **The log.** Your list gains an entry exactly when a note takes a voice that's held, ringing or in its
+  tail. The entries are in order, and nothing else in the list changes.
+- **Silence.** A voice counts as free from the very sample on which its tail ends, and then adds exactly 0 to
+  the sound. Only a free voice is started afresh. Once `is_finished`, every sample is 0 until you schedule more.
+- **Refusals.** Scheduling is refused exactly for a time that has passed, a release before its note, a knob's
+  value or a part out of range, or a choice of no voices. A refusal changes nothing.
+- **No hangs.** Each call of `render` ends. Working out the samples never allocates, but that proof leaves out
+  the part of `render` that acts on what's scheduled.
+- **Panics.** No index is out of range. Three panics aren't ruled out, though no test reaches them: rendering
+  more than 2^52 samples, an envelope's time outside its knob's range, and a pitch above half the sample rate.
+
+**A bad argument can still panic.** A key, velocity, voice, time, sample rate or tolerance that's out of range
+is a panic and not a refusal, and so are two buffers of different sizes. So pass outside input through
+`Key.of(n)`, `Lane.of(n)` and the like.
 
 ## What's only tested
 - A lone voice stays within 0.001 of the plain version in plain/, on every sample, as far as the next
@@ -227,17 +221,12 @@ every call that returns.
   the tail is so faint that it rounds to 0, or its voice's gain is 0.
 - While there are voices enough and no note is released at 0, the pedal sounds the same as lengthening
   each note by hand, bit for bit.
-- On one sample, knobs turn before notes start, and each knob's turns keep the order in which they
-  were scheduled. A refusal names the part that's bad.
+- A refusal names the part that's bad.
 - The output of sixteen voices stays under 64 at every combination of the tone knobs' ends, and while
   knobs jump or parts change on every sample.
 - On every sample, the interpolated gain of a filter's stage is within 8 parts in 100,000 of the exact
   one, and the loudness is within 0.00008.
 - The filter and the oscillators have their textbook spectra.
-
-The ranges of keys, velocities, voices, times, the sample rate and the tolerance are checked at run
-time, as is that both buffers have the same size. Breaking one is a panic, so pass outside input through
-`Key.of(n)`, `Lane.of(n)` and the like.
 
 ## Where the match with the plain version ends
 It depends on the resonance knob times the voice's own `feedback`, which `synth.parts()` gives. Past 1
