@@ -37,18 +37,47 @@ test "one bad capacitor changes the second note, and leaves the first alone" {
   expect a[..1000] == b[..1000] and a[1000] != b[1000]
 }
 
-test "each rolled chord rings until the pedal is changed" {
-  var synth = Synth(48_000)
+fn rolled_chords(is_pedalled: Bool) -> Synth {
+  var synth = Synth(48_000, tolerance: 0.0)
   for (at, chord) in [(0, [48, 55, 64]), (48_000, [53, 60, 69])] {
-    synth.pedal(:up, at)
-    synth.pedal(:down, at)
+    if is_pedalled {
+      synth.pedal(:up, at)
+      synth.pedal(:down, at)
+    }
+
     for index, key in chord {
       synth.play(key, velocity: 100, at: at + 6000 * index, length: 2400)
     }
   }
 
-  synth.pedal(:up, at: 96_000)
-  var by_hand = Synth(48_000)
+  if is_pedalled { synth.pedal(:up, at: 96_000) }
+  synth
+}
+
+test "the rolled chords need three voices with the pedal, and one without" {
+  (is_pedalled, fewest) = each((true, 3), (false, 1))
+  expect fewest_voices(rolled_chords(is_pedalled)) == fewest
+}
+
+// A bass note, and then taps of one key, all under the pedal.
+fn bass_and_taps(taps: Int) -> Synth {
+  var synth = Synth(48_000, tolerance: 0.0)
+  synth.pedal(:down, 0)
+  synth.pedal(:up, 120_000)
+  synth.play(36, 100, 0, 2400)
+  for tap in 1..=taps { synth.play(72, 100, 6000 * tap, 2400) }
+  synth
+}
+
+test "sixteen voices are too few for seventeen ringing notes, and just enough for sixteen" {
+  set_time_limit(120s)
+  (taps, fewest) = each((16, none), (15, some(16)))
+  expect fewest_voices(bass_and_taps(taps)) == fewest
+}
+
+test "each rolled chord rings until the pedal is changed" {
+  var synth = rolled_chords(is_pedalled: true)
+  var by_hand = Synth(48_000, tolerance: 0.0)
   for index, key in [48, 55, 64, 53, 60, 69] {
     delay = 6000 * (index % 3)
     by_hand.play(key, 100, 48_000 * (index / 3) + delay, 48_000 - delay)
