@@ -1,5 +1,8 @@
 // The recipes in README.md.
 import overdrive { Lane, Steal, Synth }
+import random
+import ../plain/ensemble { Move, tail_start }
+import ./patches { random_moves }
 import ./recording { record }
 
 // `piece` has its notes scheduled, each has an end, and the pedal ends up. It's none if sixteen
@@ -24,6 +27,23 @@ test "the fewest voices for a piece are as many as it holds at once" {
   piece.turn(:release, 0.005, 0)
   for index in 0..20 { piece.play(40 + index, 100, 10 * index, 10 * held_at_once) }
   expect fewest_voices(piece) == fewest
+}
+
+// This never looks at a log. A note needs a voice from its start until its tail begins.
+test "the fewest voices for any piece are as many as are held or ringing at once" (seed: u64) {
+  var rng = random.new(seed), piece = Synth(48_000)
+  piece.turn(:release, 0.001 * F64(rng.below(3)), 0)
+  moves = random_moves(edit rng, 10, 150) + [Move { to: :up, at: 150 }]
+  for move in moves { piece.pedal(move.to, move.at) }
+  needs = List.filled_by(rng.between(1, 30), _ => {
+    (at, length) = (10 * rng.below(10), 10 * rng.between(1, 5))
+    piece.play(rng.between(58, 62), 100, at, length)
+    (at, tail_start(moves.sorted_by(move => move.at), at + length))
+  })
+
+  at_once = needs.map(((now, _)) => needs.count(((from, until)) => from <= now < until))
+  expect fewest_voices(piece)
+    == if at_once.all(count => count <= 16) { at_once.max() } else { none }
 }
 
 test "one bad capacitor changes the second note, and leaves the first alone" {
