@@ -1,10 +1,7 @@
 # Notes
 
 ## Open questions
-**When voices run short, is a note that rings under the pedal held or released?** The ticket doesn't
-say. Its key is up, so it's taken as released: rule 3 has it stolen before any note whose key is down,
-and it's logged with `was_held` false. So a crowded pedalled piece can lose other notes than the same
-piece with its notes lengthened by hand, where they all count as held.
+None.
 
 ## Rules that must always hold
 1. Every note starts on its exact sample, and so does every release, turn, fitting, choice of
@@ -12,7 +9,8 @@ piece with its notes lengthened by hand, where they all count as held.
 2. The sound and the log are the same whatever the buffer size.
 3. Among the voices in use, a held note is never stolen while a released voice is available, even one
    that's ringing, and no note is stolen while a voice has never played or its tail has ended.
-4. Every note that has to give up its voice is in the log, and no other note is.
+4. Every note that has to give up its voice is in the log, and no other note is. Each entry says
+   rightly whether its note was held, ringing or in its tail.
 5. Output stays finite at every knob setting, with any accepted parts, however often they change.
 6. A lone voice matches the plain version to 0.001 on every sample, at full volume and with any
    accepted parts, however often they change, while the resonance times the voice's feedback is at
@@ -38,8 +36,9 @@ piece with its notes lengthened by hand, where they all count as held.
   Taking it out logs nothing. When it comes back it's judged by its own history, as if it had never left.
 - Of held notes that started together, the one that was scheduled first is stolen first, and so it is
   of ringing ones.
-- Stealing a ringing note or cutting a tail short is logged too, with `was_held` false. With a release
-  of 0 there's no tail, and the voice is free on the sample where one would have begun.
+- A ringing note counts as released when a voice is chosen. So a crowded pedalled piece can lose other
+  notes than the same piece with its notes lengthened by hand, where they all count as held.
+- With a release of 0 there's no tail, and the voice is free on the sample where one would have begun.
 - The pedal starts up, and acts on every voice, in use or not. A note that's released while it's down
   rings on with its envelopes unchanged, and releasing it again does nothing. When the pedal comes up,
   each ringing note begins its tail, or has none if it stands at 0 by then.

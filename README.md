@@ -31,7 +31,8 @@ fn main() {
   for steal in steals { Console.print("key {steal.note.key} was cut off at {steal.by.start}") }
 }
 ```
-This prints `key 40 was cut off at 1600`.
+This prints `key 40 was cut off at 1600`. Each entry's `state` says whether its note was `:held`,
+`:ringing` under the pedal or `:in_tail`, and its `was_held` is true for the first of those.
 
 If you don't know a note's length yet, call `note_on`, and later pass the note that it returns to
 `note_off`. You can schedule between buffers, from `synth.now()` on. A time that has passed, or a
@@ -79,7 +80,7 @@ synth.pedal(:up, at: 96_000)  // Now render as above.
   starts. The pedal doesn't catch a tail that has begun, or a note that's released at 0.
 - A ringing note keeps `is_finished` false, so end a piece with the pedal up.
 - When voices run short, tails are stolen first, then the oldest ringing note, and held notes last. A
-  ringing note is logged with `was_held` false, since its key is up.
+  ringing note is logged as `:ringing`, with `was_held` false, since its key is up.
 
 ## Your own boards
 Two more things can be scheduled as turns are. On one sample they come after the turns and before the
@@ -89,12 +90,12 @@ releases and starts, and the one that was scheduled later wins.
 sixteen may, and each choice replaces the one before. A voice that's taken out plays its note to the
 end, and can't be stolen. A choice of no voices is refused.
 
-This finds the fewest voices that play a piece with no held note stolen:
+This finds the fewest voices that play a piece with no held or ringing note stolen:
 ```stet
 import synth/overdrive { Lane, Steal, Synth }
 
-// `piece` has its notes scheduled, each has an end, and the pedal ends up. It's none if sixteen
-// voices are too few.
+// `piece` has its notes scheduled, each has an end, and the pedal ends up. It doesn't choose voices
+// itself. The answer is none if sixteen voices are too few.
 fn fewest_voices(piece: Synth) -> Int? {
   var voices = List<Lane>()
   for voice in 0..16 {
@@ -103,14 +104,14 @@ fn fewest_voices(piece: Synth) -> Int? {
     synth.use_voices(voices, at: 0)
     var left = [F32(0); 256], right = [F32(0); 256], steals = List<Steal>()
     while not synth.is_finished() { synth.render(edit left, edit right, edit steals) }
-    if not steals.any(steal => steal.was_held) { return voices.size }
+    if steals.all(steal => steal.state == :in_tail) { return voices.size }
   }
 
   none
 }
 ```
-Tails and ringing notes may still be cut short with that many. To rule that out too, test
-`steals.is_empty()`.
+Tails may still be cut short with that many. To rule that out too, test `steals.is_empty()`. The recipe
+is only for a piece that doesn't call `use_voices` itself, since a later choice would replace the recipe's.
 
 **`synth.fit(voice, parts, at)`** gives one voice a whole set of parts, whatever the tolerance. They act
 at once, on a held note or a tail too, and later notes keep them. `synth.parts()` lists each voice's
@@ -196,7 +197,8 @@ a tail can be heard for as many seconds as its knob says.
   no tail, and its voice is free at once. Any other gets its whole tail, unless it's stolen. That just the
   right notes count as standing at 0, so that no sound is lost by this, is only tested.
 - **The log.** Your list gains an entry exactly when a note takes a voice that's held, ringing or in its
-  tail. The entries are in order, and nothing else in the list changes.
+  tail, and the entry says which of the three it was. The entries are in order, and nothing else in the
+  list changes.
 - **Silence.** A voice counts as free from the very sample on which its tail ends, and then adds exactly 0 to
   the sound. Only a free voice is started afresh. Once `is_finished`, every sample is 0 until you schedule more.
 - **Refusals.** Scheduling is refused exactly for a time that has passed, a release before its note, a knob's
@@ -221,6 +223,8 @@ is a panic and not a refusal, and so are two buffers of different sizes. So pass
   the tail is so faint that it rounds to 0, or its voice's gain is 0.
 - While there are voices enough and no note is released at 0, the pedal sounds the same as lengthening
   each note by hand, bit for bit.
+- The recipe for the fewest voices answers with the most notes that are held or ringing at once, on
+  random pedalled pieces.
 - A refusal names the part that's bad.
 - The output of sixteen voices stays under 64 at every combination of the tone knobs' ends, and while
   knobs jump or parts change on every sample.

@@ -36,8 +36,11 @@ pub type Velocity = allocator.Velocity
 pub type Note = allocator.Note
 
 // An entry in the log: `note` gave up `voice` to the note `by`, on the sample `by.start`.
-// `was_held` is false if it had been released, and was ringing or in its tail.
+// `state` is what the note was doing then, and `was_held` is whether that's `held`.
 pub type Steal = allocator.Steal
+
+// A note is `held` until it's released, `ringing` while the pedal keeps it on, and then `in_tail`.
+pub type NoteState = allocator.NoteState
 
 // Which of the voices, from 0 to 15.
 pub type Lane = units.Lane

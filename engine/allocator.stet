@@ -13,20 +13,24 @@ fn Note.is_older(self, other: Note) -> Bool {
   @start < other.start or (@start == other.start and @id < other.id)
 }
 
+// What a note is doing while it sounds.
+pub type NoteState = held | ringing | in_tail
+
 // A note that was still sounding when it had to give up its voice, on the sample `by.start`.
 // `was_held` is false if it had been released, and was ringing or in its tail.
-pub data Steal { note: Note, by: Note, voice: Lane, was_held: Bool }
+pub data Steal { note: Note, by: Note, voice: Lane, was_held: Bool, state: NoteState }
 
 // A ringing note has been released, but the pedal is putting off its tail. Once that has begun the
 // voice is `released`, and is silent from the sample that it holds.
 pub type Voice = unused | held(Note) | ringing(Note) | released(Note, Int)
 
-// The note that a voice is sounding, if there is one.
-pub fn Voice.sounding(self, now: Time) -> Note? {
+// The note that a voice is sounding, if there is one, and what it's doing.
+pub fn Voice.sounding(self, now: Time) -> (Note, NoteState)? {
   match self {
     :unused => none
-    :held(note) | :ringing(note) => note
-    :released(note, silent_from) => if now < silent_from { note } else { none }
+    :held(note) => (note, :held)
+    :ringing(note) => (note, :ringing)
+    :released(note, silent_from) => if now < silent_from { (note, :in_tail) } else { none }
   }
 }
 
@@ -140,20 +144,22 @@ pub fn Allocator.start(edit self, note: Note) -> (Lane, Steal?) {
     not @in_use[lane] or before[result.0].is_more_expendable(before[lane])
   }
 
-  // The theft is reported exactly when there is one.
+  // The theft is reported exactly when there is one, and says what its note was doing.
   claim result.1 == match before[result.0] {
-    :held(victim) => some(Steal { note: victim, by: note, voice: result.0, was_held: true })
-    :ringing(victim) => some(Steal { note: victim, by: note, voice: result.0, was_held: false })
+    :held(victim) =>
+      some(Steal { note: victim, by: note, voice: result.0, was_held: true, state: :held })
+    :ringing(victim) =>
+      some(Steal { note: victim, by: note, voice: result.0, was_held: false, state: :ringing })
     :released(victim, ends) if note.start < ends =>
-      some(Steal { note: victim, by: note, voice: result.0, was_held: false })
+      some(Steal { note: victim, by: note, voice: result.0, was_held: false, state: :in_tail })
     else => none
   }
 
   lane = @most_expendable()
   previous = @voices[lane]
   @voices[lane] = :held(note)
-  victim = previous.sounding(note.start) else return (lane, none)
-  (lane, Steal { note: victim, by: note, voice: lane, was_held: previous is :held(_) })
+  (victim, state) = previous.sounding(note.start) else return (lane, none)
+  (lane, Steal { note: victim, by: note, voice: lane, was_held: state == :held, state })
 }
 
 fn Allocator.most_expendable(self) -> Lane {

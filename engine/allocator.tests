@@ -20,7 +20,8 @@ test "the oldest note is stolen when all are held" {
   var allocator = all_held()
   for lane in 0..voice_count {
     by = note_at(100 + lane)
-    expect allocator.start(by).1 == Steal { note: note_at(lane), by, voice: lane, was_held: true }
+    expect allocator.start(by).1
+      == Steal { note: note_at(lane), by, voice: lane, was_held: true, state: :held }
   }
 }
 
@@ -35,7 +36,8 @@ test "the tail that would end soonest is stolen before an older note that's held
   allocator.release(5, note_at(5), 900)
   allocator.release(9, note_at(9), 800)
   by = note_at(100)
-  expect allocator.start(by).1 == Steal { note: note_at(9), by, voice: 9, was_held: false }
+  expect allocator.start(by).1
+    == Steal { note: note_at(9), by, voice: 9, was_held: false, state: :in_tail }
   expect allocator.start(note_at(101)).0 == 5
 }
 
@@ -60,7 +62,8 @@ test "a note steals from a voice in use, though the others have never played" {
   expect allocator.start(note_at(0)) == (4, none)
   expect allocator.start(note_at(1)) == (15, none)
   by = note_at(2)
-  expect allocator.start(by).1 == Steal { note: note_at(0), by, voice: 4, was_held: true }
+  expect allocator.start(by).1
+    == Steal { note: note_at(0), by, voice: 4, was_held: true, state: :held }
 }
 
 test "a voice that's out can be released but not stolen, and comes back with its history" {
@@ -84,9 +87,15 @@ test "tails are stolen first, then ringing notes from the oldest, and held notes
   var allocator = all_held()
   for lane in [12, 4, 9] { allocator.let_ring(lane, note_at(lane)) }
   allocator.release(15, note_at(15), 1 << 40)
-  for lane in [15, 4, 9, 12, 0] {
+  for (lane, state) in [
+    (15, NoteState.in_tail),
+    (4, :ringing),
+    (9, :ringing),
+    (12, :ringing),
+    (0, :held),
+  ] {
     (by, was_held) = (note_at(100 + lane), lane == 0)
-    expect allocator.start(by).1 == Steal { note: note_at(lane), by, voice: lane, was_held }
+    expect allocator.start(by).1 == Steal { note: note_at(lane), by, voice: lane, was_held, state }
   }
 }
 
@@ -104,7 +113,7 @@ test "a ringing note is no longer held, but sounds until its tail has ended" {
   var allocator = all_held()
   allocator.let_ring(3, note_at(3))
   expect allocator.holder(note_at(3)) is none
-  expect allocator.voices[3].sounding(1 << 50) == note_at(3)
+  expect allocator.voices[3].sounding(1 << 50) == (note_at(3), :ringing)
   allocator.release(3, note_at(3), 100)
   expect allocator.start(note_at(100)) == (3, none)
 }

@@ -74,6 +74,15 @@ test "a ringing note can be stolen, and the pedal's coming up then leaves the th
   expect record(edit synth, 41_000).steals.map(summary) == [(60, 0, 62, false)]
 }
 
+test "the log says whether each note was held, ringing or in its tail" {
+  notes = [(60, 0, 5000), (62, 1000, 100), (64, 3000, 100), (65, 4000, 100), (67, 4500, 100)]
+  var synth = piece(notes, [(:down, 2000), (:up, 4500)])
+  synth.use_voices([0], at: 0)
+  log = record(edit synth, 6000).steals.map(steal => (steal.note.key, steal.state, steal.was_held))
+  expect log
+    == [(60, :held, true), (62, :in_tail, false), (64, :ringing, false), (65, :in_tail, false)]
+}
+
 test "a late move is refused, and a waiting one keeps the synthesizer from being finished" {
   var synth = piece([])
   _ = record(edit synth, 100)

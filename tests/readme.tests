@@ -5,8 +5,8 @@ import ../plain/ensemble { Move, tail_start }
 import ./patches { random_moves }
 import ./recording { record }
 
-// `piece` has its notes scheduled, each has an end, and the pedal ends up. It's none if sixteen
-// voices are too few.
+// `piece` has its notes scheduled, each has an end, and the pedal ends up. It doesn't choose voices
+// itself. The answer is none if sixteen voices are too few.
 fn fewest_voices(piece: Synth) -> Int? {
   var voices = List<Lane>()
   for voice in 0..16 {
@@ -15,7 +15,7 @@ fn fewest_voices(piece: Synth) -> Int? {
     synth.use_voices(voices, at: 0)
     var left = [F32(0); 256], right = [F32(0); 256], steals = List<Steal>()
     while not synth.is_finished() { synth.render(edit left, edit right, edit steals) }
-    if not steals.any(steal => steal.was_held) { return voices.size }
+    if steals.all(steal => steal.state == :in_tail) { return voices.size }
   }
 
   none
@@ -89,8 +89,14 @@ fn bass_and_taps(taps: Int) -> Synth {
   synth
 }
 
+test "a bass note that's cut off by taps under the pedal is logged as ringing, and not as held" {
+  var synth = bass_and_taps(16)
+  [steal] = record(edit synth, 140_000).steals else panic("there's one entry")
+  expect steal.note.key == 36 and steal.voice == 0 and steal.by.start == 96_000
+  expect steal.state == :ringing and not steal.was_held
+}
+
 test "sixteen voices are too few for seventeen ringing notes, and just enough for sixteen" {
-  set_time_limit(120s)
   (taps, fewest) = each((16, none), (15, some(16)))
   expect fewest_voices(bass_and_taps(taps)) == fewest
 }

@@ -1,5 +1,5 @@
 // Plays random scores that crowd the voices, in random buffers.
-import overdrive { Knob, Lane, Note, Steal, Synth }
+import overdrive { Knob, Lane, Note, NoteState, Steal, Synth }
 import random
 import ../plain/ensemble { Move, tail_start }
 import ./patches {
@@ -128,6 +128,7 @@ fn expect_log_of(score: [Played], envelope: Envelope, take log: List<Steal>) {
       first_end = sounding.map(other => other.end).min() else panic("there are sixteen")
       expect steal.by == played.note
       expect steal.was_held == (first_end > now)
+      expect steal.state == if first_end > now { :held } else { :in_tail }
       expect if steal.was_held { victim == 0 } else { sounding[victim].end == first_end }
       found_at_zero = sounding.remove(victim).stands_at_zero(envelope, now)
     }
@@ -201,7 +202,16 @@ fn model_of(
     voice: Lane = best else panic("some voice is in use")
     var found_at_zero = true
     if voices[voice] is some(past) and now < past.silent_from {
-      log.push(Steal { note: past.note, by: note, voice, was_held: now < past.end })
+      was_held = now < past.end
+      state: NoteState = if was_held {
+        :held
+      } else if now < past.fades_from {
+        :ringing
+      } else {
+        :in_tail
+      }
+
+      log.push(Steal { note: past.note, by: note, voice, was_held, state })
       found_at_zero = past.note.start == now and past.found_at_zero
     }
 
