@@ -44,7 +44,7 @@ pub fn render(cues: [Cue], sample_rate: Int, drawn: [Parts], length: Size) -> Li
 
   // A voice is none until it has played.
   var voices = List<Voice?>.filled(drawn.size, none), parts = copy drawn
-  var in_use = List<Lane>.filled_by(drawn.size, lane => lane)
+  var in_use = List<Lane>.filled_by(drawn.size, lane => lane), rank = 0
   List.filled_by(length, now => {
     for fitting in fittings {
       if fitting.at != now { continue }
@@ -56,8 +56,7 @@ pub fn render(cues: [Cue], sample_rate: Int, drawn: [Parts], length: Size) -> Li
       if choice.at == now { in_use = choice.voices }
     }
 
-    for rank, note in notes {
-      if note.at != now { continue }
+    while notes.get(rank) is some(note) and note.at == now {
       lane = most_expendable(voices, in_use, now)
       (key, velocity, end) = (note.key, note.velocity, now + note.length)
       solo = Solo { sample_rate, voice: lane, key, velocity, start: now, end, turns }
@@ -65,6 +64,7 @@ pub fn render(cues: [Cue], sample_rate: Int, drawn: [Parts], length: Size) -> Li
       if voices[lane] is some(previous) { next.take_over(previous, now) }
       if not next.solo.stands_at_zero(end) { next.solo.end = tail_start(moves, end) }
       voices[lane] = next
+      rank += 1
     }
 
     var sum = (0.0, 0.0)

@@ -1,5 +1,5 @@
 // Compares many notes at once with the plain version.
-import overdrive { Knob, Synth }
+import overdrive { Knob, Lane, Synth, Tolerance }
 import random
 import ../bench/performance { Performance }
 import ../plain/ensemble { Choice, Cue, Played }
@@ -12,8 +12,14 @@ import ./recording { record }
 // All the voices together are held to what's allowed for one.
 const tolerance = 0.001
 
-fn worst_error(cues: [Cue], sample_rate: Int, seed: u64, length: Size) -> F64 {
-  var synth = Synth(sample_rate, seed), worst = 0.0
+fn worst_error(
+  cues: [Cue],
+  sample_rate: Int,
+  seed: u64,
+  length: Size,
+  grade: Tolerance = 0.02,
+) -> F64 {
+  var synth = Synth(sample_rate, seed, grade), worst = 0.0
   for cue in cues { cue.schedule(edit synth) }
   drawn = synth.parts()
   sound = record(edit synth, length)
@@ -123,4 +129,27 @@ test "the opening of the benchmark's performance matches the plain version" {
   var score = Performance(sample_rate, is_jumpy: each(false, true)), cues = List<Cue>()
   score.read(6000, cue => cues.push(cue))
   expect worst_error(cues, sample_rate, 0, 6000) <= tolerance
+}
+
+// Each note takes up the filter's attack from where the last one left it.
+test "quick repeated notes on one voice match the plain version through a slow filter attack" {
+  set_time_limit(120s)
+  (voice, spread, gap) = each((0, 0.6, 3000), (14, 1.0, 3000), (0, 0.6, 480), (0, 0.6, 5))
+  settings: List<(Knob, F64)> = [
+    (:drive, 5.0),
+    (:cutoff, 200.0),
+    (:resonance, 0.9),
+    (:sweep, 8.0),
+    (:filter_attack, 18.0),
+    (:spread, spread),
+    (:volume, 1.0),
+  ]
+
+  var cues: List<Cue> = [:choose(Choice { voices: [voice], at: 0 })]
+  for (knob, to) in settings { cues.push(:turn(Turn { knob, to, at: 0 })) }
+  for at in 0..288_000 by gap {
+    cues.push(:note(Played { key: 108, velocity: 127, at, length: gap }))
+  }
+
+  expect worst_error(cues, 48_000, 0, 288_000, grade: 0.0) <= tolerance
 }
