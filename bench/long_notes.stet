@@ -4,9 +4,11 @@
 // feedback, such as `100 0.8 0.92`. It prints the worst error, and exits with 1 if that's too much.
 // With `dark` after those, the filters are nearly shut, and the notes last until they've settled.
 // With `fitted`, the voice gets parts from the whole of their ranges, and they change as it plays.
+// With `repeated`, each note is cut into many, which take the voice from each other.
 import overdrive { Knob, Part, Parts, Steal, Synth, Tolerance }
 import random
-import ../plain/voice { Fitting, Solo, Turn }
+import ../plain/ensemble { Choice, Cue, Played }
+import ../plain/voice { Fitting, Turn }
 
 const tolerance = 0.001
 
@@ -69,7 +71,47 @@ fn random_fittings(voice: Int, feedback: F64, length: Size, edit rng: random.Rng
   fittings
 }
 
-fn worst_error(seed: u64, low: F64, high: F64, is_dark: Bool, is_fitted: Bool) -> F64 {
+// The notes come as often as on every sample, and run into each other or into each other's tails.
+// Most of their attacks and releases are slow, so that an error in a level lasts for many notes.
+fn repeats_of(whole: Played, edit rng: random.Rng) -> List<Cue> {
+  var cues = List<Cue>()
+  for knob in [Knob.attack, :release, :filter_attack, :filter_release] {
+    if rng.chance(0.7) {
+      cues.push(:turn(Turn { knob, to: spread_between(1.0, knob.high, edit rng), at: 0 }))
+    }
+  }
+
+  gap = 1 + rng.below(1 << rng.below(12))
+  (length, is_varied) = (rng.between(1, 2 * gap), rng.chance(0.3))
+  for at in whole.at..whole.at + whole.length by gap {
+    note = Played { ..whole, at, length }
+    cues.push(
+      :note(
+        if is_varied {
+          Played {
+            key: rng.below(128),
+            velocity: rng.between(1, 127),
+            at,
+            length: rng.below(2 * gap),
+          }
+        } else {
+          note
+        }
+      )
+    )
+  }
+
+  cues
+}
+
+fn worst_error(
+  seed: u64,
+  low: F64,
+  high: F64,
+  is_dark: Bool,
+  is_fitted: Bool,
+  is_repeated: Bool,
+) -> F64 {
   var rng = random.new(seed)
   sample_rate = if is_dark {
     384_000
@@ -81,7 +123,7 @@ fn worst_error(seed: u64, low: F64, high: F64, is_dark: Bool, is_fitted: Bool) -
   grade: Tolerance = if rng.chance(0.75) { 0.2 } else { 0.02 }
   var synth = Synth(sample_rate, seed, grade)
   (voice, is_bright) = (rng.below(16), rng.chance(0.5))
-  parts = synth.parts()[voice]
+  drawn = synth.parts()
 
   var turns = Knob.all.map(knob => {
     to = if is_dark { dark_value(knob, edit rng) } else { random_value(knob, is_bright, edit rng) }
@@ -91,23 +133,24 @@ fn worst_error(seed: u64, low: F64, high: F64, is_dark: Bool, is_fitted: Bool) -
   feedback = if is_fitted {
     spread_between(0.8, Part.feedback.high, edit rng)
   } else {
-    parts.feedback
+    drawn[voice].feedback
   }
 
   resonance = (low + (high - low) * rng.float()) / feedback
   turns[Int(Knob.resonance)].to = min(resonance, Knob.resonance.high)
   key = rng.between(if is_bright { 70 } else { 0 }, 127)
-  solo = Solo { sample_rate, voice, key, velocity: 127, start: 5, end: length - 9995, turns }
-  for turn in turns { synth.turn(turn.knob, turn.to, turn.at) }
-  fittings = if is_fitted { random_fittings(voice, feedback, length, edit rng) } else { [] }
-  for fitting in fittings { synth.fit(voice, fitting.parts, fitting.at) }
+  var cues: List<Cue> = [:choose(Choice { voices: [voice], at: 0 })]
+  for turn in turns { cues.push(:turn(turn)) }
+  if is_fitted {
+    for fitting in random_fittings(voice, feedback, length, edit rng) { cues.push(:fit(fitting)) }
+  }
 
-  // Notes with no length make no sound, and use up the voices before the one that's wanted.
-  for _ in 0..voice { synth.play(60, 100, 0, 0) }
-  synth.play(key, solo.velocity, solo.start, solo.end - solo.start)
+  note = Played { key, velocity: 127, at: 5, length: length - 10_000 }
+  if is_repeated { cues += repeats_of(note, edit rng) } else { cues.push(:note(note)) }
+  for cue in cues { cue.schedule(edit synth) }
   var left = List.filled(length, F32(0)), right = copy left, steals = List<Steal>(), worst = 0.0
   synth.render(edit left, edit right, edit steals)
-  for at, plain in solo.render(parts, length, fittings) {
+  for at, plain in ensemble.render(cues, sample_rate, drawn, length) {
     worst = max(worst, max((F64(left[at]) - plain.0).abs(), (F64(right[at]) - plain.1).abs()))
   }
 
@@ -115,22 +158,23 @@ fn worst_error(seed: u64, low: F64, high: F64, is_dark: Bool, is_fitted: Bool) -
 }
 
 fn usage() -> u8 {
-  Log.line("usage: long_notes COUNT LOW HIGH [dark] [fitted]")
+  Log.line("usage: long_notes COUNT LOW HIGH [dark] [fitted] [repeated]")
   2
 }
 
 fn main() -> u8 {
   args = Env.args()
   (is_dark, is_fitted) = (args.any(arg => arg == "dark"), args.any(arg => arg == "fitted"))
+  is_repeated = args.any(arg => arg == "repeated")
   [count_arg, low_arg, high_arg] =
-    args[..args.size - Int(is_dark) - Int(is_fitted)] else return usage()
+    args[..args.size - Int(is_dark) - Int(is_fitted) - Int(is_repeated)] else return usage()
   count = count_arg.to_u64() else return usage()
   low = low_arg.to_float() else return usage()
   high = high_arg.to_float() else return usage()
   limit = if is_dark { dark_tolerance } else { tolerance }
   var worst = 0.0, strays = 0
   for seed in 0..count {
-    error = worst_error(seed, low, high, is_dark, is_fitted)
+    error = worst_error(seed, low, high, is_dark, is_fitted, is_repeated)
     worst = max(worst, error)
     if not error <= limit { strays += 1 }
   }

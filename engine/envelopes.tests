@@ -54,3 +54,24 @@ test "an envelope's numbers stay ordinary, however it's started and released" (s
     claim envelopes.is_ordinary(7)
   }
 }
+
+// No stage here lasts long enough to end, so each note leaves a known share of the way to its goal.
+test "rounding doesn't pile up, however often an envelope is started and released" (seed: u64) {
+  var rng = random.new(seed), envelopes = Envelopes(), exact = 0.0
+  lengths = List.filled_by(3, _ => block_size + rng.below(1 << rng.between(8, 22)))
+  (peak, gap) = (F32(rng.between(1, 127)) / 127.0, 1 + rng.below(1 << rng.below(8)))
+  release_chance = [0.0, 0.1, 0.5][rng.below(3)]
+  for _ in 0..2000 {
+    (goal, length) = if rng.chance(release_chance) {
+      envelopes.release(7, lengths[2])
+      (0.0, lengths[2])
+    } else {
+      envelopes.start(7, peak, lengths[0], lengths[1])
+      (F64(peak), lengths[0])
+    }
+
+    exact = goal + (exact - goal) * (1.0 - F64(gap) / F64(length)).powi(3)
+    expect F64(envelopes.level_at(F32(gap - 1), 0.5)[7]).is_near(exact, 1e-6)
+    envelopes.advance(gap, 0.5)
+  }
+}

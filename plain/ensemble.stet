@@ -40,16 +40,17 @@ pub fn render(cues: [Cue], sample_rate: Int, drawn: [Parts], length: Size) -> Li
 
   notes.sort_by(note => note.at)
   turns.sort_by(turn => turn.at)
+  fittings.sort_by(fitting => fitting.at)
   moves.sort_by(move => move.at)
 
   // A voice is none until it has played.
   var voices = List<Voice?>.filled(drawn.size, none), parts = copy drawn
-  var in_use = List<Lane>.filled_by(drawn.size, lane => lane), rank = 0
+  var in_use = List<Lane>.filled_by(drawn.size, lane => lane), made = 0, rank = 0
   List.filled_by(length, now => {
-    for fitting in fittings {
-      if fitting.at != now { continue }
+    while fittings.get(made) is some(fitting) and fitting.at == now {
       parts[fitting.voice] = fitting.parts
       if edit voices[fitting.voice] is some(voice) { voice.circuit.fit(fitting.parts) }
+      made += 1
     }
 
     for choice in choices {
