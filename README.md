@@ -215,7 +215,7 @@ is a panic and not a refusal, and so are two buffers of different sizes. So pass
 ## What's only tested
 - A lone voice stays within 0.001 of the plain version in plain/, on every sample, as far as the next
   section says. That version uses F64, the real tanh and bisection. The tests fit parts from the whole
-  of their ranges, as often as on every sample.
+  of their ranges, as often as on every sample, and have notes take the voice from each other as often.
 - Short crowded scores, with their stolen voices, stay that close too. It isn't promised, since the
   voices' errors can add up: sixteen in unison, with perfect parts and at full volume, strayed 0.0012.
 - The log agrees with a simple model, on crowded random scores, plucked ones too, and while voices come
@@ -256,6 +256,9 @@ strays 0.004 at 0.87.
 Add `fitted` to the survey for parts from the whole of their ranges, which change as the note plays. Up
 to 0.92, none of 2,800 such notes strayed, and the worst error was 0.00017. A search with gliding knobs
 found 0.0005.
+
+Add `repeated` to cut each note into many, which take the voice from each other. From 0.8 to 0.92, none
+of 1,000 such runs strayed, half of them `fitted`, and the worst error was 0.00012.
 
 **Capacitors that are swapped back and forth can end the match sooner.** If that's done about as fast as
 the filter rings, it can pump the filter into oscillating, and the plain version then strays even from

@@ -13,13 +13,16 @@ import ./units { BlockSize, Lane, StageLength, block_size, voice_count }
 type Countdown = i32 where 0 <= it <= 1 << 24
 
 pub type Envelopes {
-  level: Row = zeros,
+  origin: [F64; voice_count] = [0.0; voice_count],  // The level where the attack or release began.
+  has_moved: [Bool; voice_count] = [false; voice_count],  // Whether a sample has played since then.
   goal: Row = zeros,  // Where the attack or the release is heading.
   gap: Row = zeros,  // How far above its goal that stage began.
   remaining: [Countdown; voice_count] = [0; voice_count],  // Samples until the last stage ends.
+  approach_length: Row = [1.0; voice_count],  // Of the attack or the release.
   decay_length: Row = zeros,
-  approach_rate: Row = zeros,  // 1 / the length of the attack or the release.
+  approach_rate: Row = zeros,  // Each rate is 1 / its stage's length.
   decay_rate: Row = zeros,
+  last_sustain: F32 = 0.0,  // As it was on the last sample.
 }
 
 pub fn Envelopes.new() -> Envelopes { Envelopes {} }
@@ -37,35 +40,51 @@ pub fn Envelopes.release(edit self, lane: Lane, length: StageLength) {
 }
 
 fn Envelopes.approach(edit self, lane: Lane, goal: F32, length: StageLength) {
+  level = @level(lane)
+  (@origin[lane], @has_moved[lane]) = (level, false)
   @goal[lane] = goal
-  @gap[lane] = @level[lane] - goal
+  @gap[lane] = F32(level - F64(goal))
   @remaining[lane] = i32(length)
+  @approach_length[lane] = F32(length)
   @decay_length[lane] = 0.0
   @approach_rate[lane] = 1.0 / F32(length)
 }
 
 // Makes the next attack start from 0.
-pub fn Envelopes.discharge(edit self, lane: Lane) { @level[lane] = 0.0 }
+pub fn Envelopes.discharge(edit self, lane: Lane) {
+  (@origin[lane], @has_moved[lane]) = (0.0, false)
+}
+
+// A voice's level on the last sample. The next attack or release starts from it, so any error here
+// is handed on from note to note. A slow stage moves so little on one sample that an F32's rounding
+// would be much of that, so this takes the approach in F64.
+fn Envelopes.level(self, lane: Lane) -> F64 {
+  if not @has_moved[lane] { return @origin[lane] }
+  remaining = F32(@remaining[lane])
+  approach = F64(@approach_left(lane, remaining)) / F64(@approach_length[lane])
+  gap = @origin[lane] - F64(@goal[lane])
+  approach * approach * approach * gap + F64(@decayed_goal(lane, remaining, @last_sustain))
+}
+
+// How many of a voice's remaining samples are in its attack or its release.
+inline fn Envelopes.approach_left(self, lane: Lane, remaining: F32) -> F32 {
+  at_least(remaining - @decay_length[lane], 0.0)
+}
+
+// What the decay has left of a voice's goal, with this many samples remaining.
+inline fn Envelopes.decayed_goal(self, lane: Lane, remaining: F32, sustain: F32) -> F32 {
+  decay = at_most(remaining * @decay_rate[lane], 1.0)
+  (decay * decay).mul_add(decay, -1.0).mul_add(1.0 - sustain, 1.0) * @goal[lane]
+}
 
 // Every voice's level, `time` samples after the next one. `sustain` is a fraction of the peak.
 pub inline fn Envelopes.level_at(self, time: F32, sustain: F32) -> Row {
-  claim every k in 0..voice_count {
-    if time == -1.0 and sustain == 0.0 and @is_at_rest(k) and @is_ordinary(k) { result[k] == 0.0 }
-  }
-
   var level = zeros
   for k in 0..voice_count {
-    invariant every j in 0..k {
-      if time == -1.0 and sustain == 0.0 and @is_at_rest(j) and @is_ordinary(j) { level[j] == 0.0 }
-    }
-
     remaining = at_least(F32(@remaining[k]) - (time + 1.0), 0.0)
-
-    // Each falls from 1 to 0 during its own stage.
-    approach = at_least(remaining - @decay_length[k], 0.0) * @approach_rate[k]
-    decay = at_most(remaining * @decay_rate[k], 1.0)
-    decayed = (decay * decay).mul_add(decay, -1.0).mul_add(1.0 - sustain, 1.0)
-    level[k] = (approach * approach).mul_add(approach * @gap[k], decayed * @goal[k])
+    approach = @approach_left(k, remaining) * @approach_rate[k]
+    goal = @decayed_goal(k, remaining, sustain)
+    level[k] = (approach * approach).mul_add(approach * @gap[k], goal)
   }
 
   level
@@ -74,7 +93,7 @@ pub inline fn Envelopes.level_at(self, time: F32, sustain: F32) -> Row {
 // Moves on by some samples. `sustain` is as it was on the last of them.
 pub inline fn Envelopes.advance(edit self, samples: BlockSize, sustain: F32) {
   for k in 0..voice_count { @remaining[k] = max(@remaining[k] - i32(samples), 0) }
-  @level = @level_at(-1.0, sustain)
+  (@has_moved, @last_sustain) = ([true; voice_count], sustain)
 }
 
 // Whether a voice has played the whole of its decay, or of its release.

@@ -33,14 +33,14 @@ pub spec fn Envelopes.tail(self, lane: Lane) -> Int? {
 // always are is only tested.
 pub spec fn Envelopes.is_ordinary(self, lane: Lane) -> Bool {
   @goal[lane].abs() <= 2.0
-    and @gap[lane].abs() <= 2.0
+    and @origin[lane].abs() <= 2.0
+    and @approach_length[lane] >= 1.0
     and @decay_length[lane] >= 0.0
-    and @approach_rate[lane].abs() <= 2.0
     and @decay_rate[lane].abs() <= 2.0
 }
 
 // Whether a voice's level is exactly 0. A release from there has no gap to close.
-pub spec fn Envelopes.has_no_level(self, lane: Lane) -> Bool { @level[lane] == 0.0 }
+pub spec fn Envelopes.has_no_level(self, lane: Lane) -> Bool { @level(lane) == 0.0 }
 
 pub proof fn rests_at_zero(envelopes: Envelopes, samples: BlockSize, sustain: F32, lane: Lane) {
   spec moved = envelopes.advanced(samples, sustain)
