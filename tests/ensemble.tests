@@ -153,3 +153,20 @@ test "quick repeated notes on one voice match the plain version through a slow f
 
   expect worst_error(cues, 48_000, 0, 288_000, grade: 0.0) <= tolerance
 }
+
+// These glides add half a sample to a stage's time on each sample, so every other note gets a tie.
+test "repeated notes match the plain version while an envelope's time glides" {
+  knob = each(Knob.attack, :decay, :release, :filter_attack, :filter_decay, :filter_release)
+  var cues: List<Cue> = [:choose(Choice { voices: [0], at: 0 })]
+  for zeroed in [knob, :attack, :filter_attack] {
+    cues.push(:turn(Turn { knob: zeroed, to: 0.0, at: 0 }))
+  }
+
+  cues.push(:turn(Turn { knob, to: 0.01, at: 0, over: 960 }))
+  cues.push(:turn(Turn { knob: :volume, to: 1.0, at: 0 }))
+  for at in 0..960 by 7 {
+    cues.push(:note(Played { key: 60, velocity: 127, at, length: 4 }))
+  }
+
+  expect worst_error(cues, 48_000, 0, 960) <= tolerance
+}
