@@ -5,7 +5,7 @@ import ../bench/performance { Performance }
 import ../plain/ensemble { Choice, Cue, Played }
 import ../plain/voice { Fitting, Turn }
 import ./patches {
-  random_knob, random_moves, random_rate, random_voices, stable_parts, stable_value,
+  is_time, random_knob, random_moves, random_rate, random_voices, stable_parts, stable_value,
 }
 import ./recording { record }
 
@@ -169,4 +169,30 @@ test "repeated notes match the plain version while an envelope's time glides" {
   }
 
   expect worst_error(cues, 48_000, 0, 960) <= tolerance
+}
+
+// A person writes round numbers, which come to ties as a drawn fraction never does.
+test "one voice matches the plain version while any knobs glide between round values" (seed: u64) {
+  var rng = random.new(seed), cues: List<Cue> = [:choose(Choice { voices: [0], at: 0 })]
+  cues.push(:turn(Turn { knob: :volume, to: 1.0, at: 0 }))
+  for knob in Knob.all {
+    if knob == :volume { continue }
+    for (at, over) in [(0, 0), (0, 48 * rng.between(1, 6)), (24 * rng.below(8), 96)] {
+      steps = F64(rng.below(4))
+      to = if is_time(knob) {
+        0.0005 * steps
+      } else {
+        knob.low + (knob.high - knob.low) * steps / 4.0
+      }
+
+      cues.push(:turn(Turn { knob, to, at, over }))
+    }
+  }
+
+  gap = rng.between(1, 20)
+  for at in 0..300 by gap {
+    cues.push(:note(Played { key: 60, velocity: 127, at, length: rng.below(2 * gap) }))
+  }
+
+  expect worst_error(cues, 48_000, seed, 300) <= tolerance
 }

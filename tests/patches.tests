@@ -29,7 +29,7 @@ pub fn gentle_value(knob: Knob, edit rng: random.Rng) -> F64 {
   if is_time(knob) { 0.001 * (200.0).pow(rng.float()) } else { stable_value(knob, edit rng) }
 }
 
-fn is_time(knob: Knob) -> Bool {
+pub fn is_time(knob: Knob) -> Bool {
   knob is :attack | :decay | :release | :filter_attack | :filter_decay | :filter_release
 }
 
