@@ -181,7 +181,9 @@ fn Turn.value(self, from: F64, now: Int) -> F64 {
   match @knob {
     :cutoff => from * (@to / from).pow(progress)
     :detune => 1200.0 * blend((from / 1200.0).exp2(), (@to / 1200.0).exp2(), progress).log2()
-    else => blend(from, @to, progress)
+    // A time can come to a whole number of samples and a half, and then its last bit says how long
+    // the stage is. So this rounds just as the instrument does.
+    else => F64(now - @at).mul_add((@to - from) / F64(@over), from)
   }
 }
 
