@@ -1,6 +1,10 @@
 // Times knobs and parts that are very near 0 beside ordinary ones, and exits with 1 if any takes
 // more than twice as long. Denormal floats would do that, though not on every processor.
+//
+// It times five held chords, and then as many random pieces as its argument says.
+import arrays
 import overdrive { Knob, Parts, Steal, Synth }
+import random
 
 const most_slowdown = 2.0
 const buffer_size = 256
@@ -44,7 +48,62 @@ fn held_chord(
   synth
 }
 
+const piece_length = 30_000
+
+// Down to the smallest F32s, or to the smallest F64s. Many are only just tiny, since it may take a
+// product of several to be denormal.
+fn tiny_value(edit rng: random.Rng) -> F64 {
+  (low, high) = [(-12.0, -3.0), (-46.0, -12.0), (-40.0, -36.0), (-323.0, -300.0)][rng.below(4)]
+  (10.0).pow(low + (high - low) * rng.float())
+}
+
+// One piece, in which some knobs and parts are tiny, or else are 0.01.
+fn random_piece(seed: u64, is_tiny: Bool) -> Synth {
+  var rng = random.new(seed), synth = Synth([48_000, 384_000][rng.below(2)], seed)
+  synth.turn(:cutoff, [20.0, 800.0][rng.below(2)], 0)
+  synth.turn(:drive, [0.1, 1.5][rng.below(2)], 0)
+  for knob in [Knob.decay, :filter_decay, :release] { synth.turn(knob, 0.05, 0) }
+
+  // A knob jumps there once, or again and again, or is smoothed from there toward 0.
+  (share, gap, way) = ([0.1, 0.3, 0.8][rng.below(3)], 1 << rng.below(9), rng.below(3))
+  for knob in Knob.all {
+    if knob.low > 0.0 or not rng.chance(share) { continue }
+    tiny = tiny_value(edit rng) * if knob.low < 0.0 and rng.chance(0.5) { -1.0 } else { 1.0 }
+    (value, goal) = if is_tiny { (tiny, 0.0) } else { (0.01, 0.01) }
+    synth.turn(knob, value, 0)
+    for at in 0..piece_length by gap {
+      if way == 1 { synth.turn(knob, value, at) }
+      if way == 2 { synth.turn(knob, goal, at, over: 2 * gap) }
+    }
+  }
+
+  for voice, parts in copy synth.parts() {
+    [saw_cents, pulse_cents, feedback, gain] = arrays.map(
+      [parts.saw_cents, parts.pulse_cents, parts.feedback, parts.gain],
+      drawn => {
+        tiny = tiny_value(edit rng)
+        if not rng.chance(share / 4.0) { drawn } else if is_tiny { tiny } else { 0.01 }
+      },
+    )
+
+    synth.fit(voice, Parts { ..parts, saw_cents, pulse_cents, feedback, gain }, 0)
+  }
+
+  for _ in 0..1 << rng.below(6) {
+    synth.play(rng.below(128), rng.between(1, 127), rng.below(1000), rng.below(2 * piece_length))
+  }
+
+  synth
+}
+
+fn usage() -> u8 {
+  Log.line("usage: tiny_values COUNT")
+  2
+}
+
 fn main() -> u8 {
+  [count_arg] = Env.args() else return usage()
+  count = count_arg.to_u64() else return usage()
   chords = [
     ("a tiny resonance", held_chord([(:resonance, 1e-38)])),
     ("one tiny feedback", held_chord(voices: 1, feedback: 1e-38)),
@@ -60,5 +119,16 @@ fn main() -> u8 {
     worst = max(worst, ratio)
   }
 
+  var slow = 0
+  for seed in 0..count {
+    ratio =
+      slowdown(random_piece(seed, is_tiny: true), random_piece(seed, is_tiny: false), piece_length)
+    worst = max(worst, ratio)
+    if ratio > most_slowdown { slow += 1 }
+  }
+
+  Console.print(
+    "{slow} of {count} pieces were too slow, and the worst of all was {worst.to_fixed(2)}"
+  )
   if worst <= most_slowdown { 0 } else { 1 }
 }

@@ -1,3 +1,5 @@
+import arrays
+import random
 import ./measure { amplitude_at, rate }
 import ./parts { pick_parts }
 
@@ -89,4 +91,29 @@ test "a slow sweep is interpolated at either end of the range, and a leap isn't"
   bank.set(:cutoff, 20_000.0, 2)
   bank.plan()
   expect bank.walk.samples_left == 1
+}
+
+fn is_denormal(x: F32) -> Bool { 0.0 < x.abs() < F32.smallest_normal() }
+
+// Timing shows these only on some processors. This looks at what the voices multiply by, on any.
+test "no tiny knob or part gives the voices a denormal setting, or comes out as one" (seed: u64) {
+  var rng = random.new(seed), bank = Bank([48_000, 384_000][rng.below(2)], pick_parts(seed, 0.2))
+  for lane, parts in copy bank.parts {
+    [feedback, gain] = arrays.map([0, 1], _ => (0.1).powi(rng.below(2) * rng.below(46)))
+    bank.fit(lane, Parts { ..parts, feedback, gain })
+    if rng.chance(0.5) { bank.start(lane, note_on_key(rng.below(128))) }
+  }
+
+  var scratch = Scratch(), left = [F32(0); 16], right = [F32(0); 16]
+  for _ in 0..20 {
+    knob = Knob.all[rng.below(Knob.all.size)]
+    bank.set(knob, max((0.1).powi(rng.below(46)), knob.low))
+    if rng.chance(0.5) { bank.set(knob, max(0.0, knob.low), rng.below(100)) }
+    bank.render(edit left, edit right, edit scratch)
+    shape = scratch.waveform.shape(0)
+    expect not is_denormal(shape.saw_gain) and not is_denormal(shape.pulse_gain)
+    expect not Knob.all.any(each => is_denormal(bank.panel.control(each, bank.now)))
+    expect not bank.walk.resume().any(row => row.any(is_denormal))
+    expect not left.any(is_denormal) and not right.any(is_denormal)
+  }
 }

@@ -4,4 +4,4 @@ set -e
 folder=$(mktemp -d)
 trap 'rm -rf "$folder"' EXIT
 stet build bench/tiny_values.stet -o "$folder/tiny_values"
-"$folder/tiny_values"
+"$folder/tiny_values" 300
