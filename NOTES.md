@@ -26,6 +26,7 @@ None.
     taken out.
 12. Fitting parts never changes the log, not even the ids of its notes.
 13. No tail begins while the pedal is down, and no note is left ringing once it's up.
+14. In a native build, no tiny knob or part takes more than twice as long as an ordinary one.
 
 ## Other rules
 - Of the voices in use, a new note takes one that has never played, or else the one that has been
@@ -70,6 +71,8 @@ None.
 - A swept cutoff stops at 10 Hz, and at 0.45 of the sample rate. The capacitors apply after that.
 - The feedback is solved by two to four Newton steps, as many as the loop gain needs to get within
   about 0.00003. The first starts from 0, where it has a closed form.
+- A knob, a feedback or a gain that's within 1e-10 of 0 sounds as 0, and so does a resonance times a
+  feedback that's under 2.5e-8. Only the sound takes it so: `parts()` and the tails go by the value given.
 - Nothing limits a voice's feedback, so that a bad voice can be heard to oscillate.
 - The voices share their choice of Newton steps and of points to interpolate between. So a chord
   isn't the sum of its notes bit for bit, though each voice stays within the tolerance.

@@ -139,7 +139,7 @@ synth.fit(3, parts, at: 48_000)  // Now render as above.
 `stet build bench/concert.stet -o tmp/concert && tmp/concert` times a ten-minute performance of
 12,000 notes and 240,000 turns, in buffers of 256. These are the best times on one core of an EPYC,
 which was up to 30% slower when it was busy. The present code takes about 8% longer than the version
-that was timed here.
+that was timed here. Speed is promised only for native builds.
 
 | | With AVX-512 | With AVX2 | Peak memory |
 |-|-|-|-|
@@ -160,6 +160,9 @@ bench/main.stet times other loads. What a sample costs depends on three things:
   1.5 and the cutoff near its upper stop. The other is capacitors near 2, with a cutoff that's moving
   just above 10 Hz at the highest rates.
 
+A knob or a part that's very near 0 takes at most twice as long as an ordinary one, so you can smooth a knob
+toward 0. Within 1e-10 of 0, it sounds as 0. bench/tiny_values.stet times such values.
+
 A waiting note takes 32 bytes. A waiting turn takes 5 to 9 if its knob's turns come steadily and in
 order of time, and 40 if it's out of order. A waiting fitting, choice or move of the pedal takes about
 90. Scheduling can allocate, but `render` does so only to grow the list of steals.
@@ -176,7 +179,7 @@ a tail can be heard for as many seconds as its knob says.
   the turns and before the releases and starts, and older notes are released before new ones start. That
   several turns, fittings, choices or moves on one sample keep their order is only tested.
 - **Releases and turns.** A release lets go of its own note and no other. A turn moves only its own knob,
-  which is at its value, to within an F32's rounding, once the turn is over.
+  which is at its value, to within an F32's rounding, once the turn is over. What's negligible is read as 0.
 - **Fittings and choices.** Neither changes which note a voice has, its envelopes or how much of its tail is
   left. A fitting changes `parts()` for its own voice alone, and leaves the notes' ids as they were. That a
   whole piece's log stays the same when parts are fitted is only tested.
@@ -220,11 +223,13 @@ is a panic and not a refusal, and so are two buffers of different sizes. So pass
   voices' errors can add up: sixteen in unison, with perfect parts and at full volume, strayed 0.0012.
 - The log agrees with a simple model, on crowded random scores, plucked ones too, and while voices come
   and go and the pedal moves. A note in its tail is logged exactly when some of its sound is lost, unless
-  the tail is so faint that it rounds to 0, or its voice's gain is 0.
+  the tail is so faint that it rounds to 0, or the volume or its voice's gain sounds as 0.
 - While there are voices enough and no note is released at 0, the pedal sounds the same as lengthening
   each note by hand, bit for bit.
 - The recipe for the fewest voices answers with the most notes that are held or ringing at once, on
   random pedalled pieces.
+- Tiny knobs and parts take at most twice as long as ordinary ones. The worst of 1,000 random pieces took
+  1.13 times as long, on an Intel Xeon.
 - A refusal names the part that's bad.
 - The output of sixteen voices stays under 64 at every combination of the tone knobs' ends, and while
   knobs jump or parts change on every sample.

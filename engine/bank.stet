@@ -15,7 +15,7 @@ import ./modulation { Modulation }
 import ./newton { Solution, Solver, safe_loop_gains }
 import ./oscillators { Oscillators, Paused, Waveform }
 import ./parts { Parts }
-import ./rows { Limits, Row, at_least, greatest, is_within, lowered, zeros }
+import ./rows { Limits, Row, at_least, flushed, greatest, is_within, lifted, lowered, zeros }
 import ./turns { Turn }
 import ./units { BlockSize, Elapsed, Lane, SampleRate, Time, block_size, last_sample, voice_count }
 
@@ -101,7 +101,7 @@ pub fn Bank.new(sample_rate: SampleRate, parts: [Parts; voice_count]) -> Bank {
   var ladders = Ladders(sample_rate), gain = zeros
   for lane, fitted in parts {
     ladders.fit(lane, fitted.capacitors, fitted.feedback)
-    gain[lane] = F32(fitted.gain)
+    gain[lane] = F32(flushed(fitted.gain))
   }
 
   Bank {
@@ -138,7 +138,7 @@ pub fn Bank.fit(edit self, lane: Lane, parts: Parts) {
 
   @parts[lane] = parts
   @ladders.fit(lane, parts.capacitors, parts.feedback)
-  @gain[lane] = F32(parts.gain)
+  @gain[lane] = F32(flushed(parts.gain))
   @tune(lane)
   @walk.abandon()
 }
@@ -173,7 +173,9 @@ fn Bank.tune(edit self, lane: Lane) {
   @oscillators.tune(lane, pitch(key, parts.saw_cents), pitch(key, parts.pulse_cents))
 }
 
-fn pitch(key: Key, cents: F64) -> F64 { 440.0 * (F64(key - 69) / 12.0 + cents / 1200.0).exp2() }
+fn pitch(key: Key, cents: F64) -> F64 {
+  440.0 * (F64(key - 69) / 12.0 + lifted(cents) / 1200.0).exp2()
+}
 
 pub fn Bank.stands_at_zero(self, lane: Lane) -> Bool { @modulation.stands_at_zero[lane] }
 

@@ -2,6 +2,7 @@
 part proofs/knobs
 
 import math { pi }
+import ./rows { flushed, lifted }
 import ./units { BlockSize, Elapsed, SampleRate, StageLength, Time, block_size, groups_in }
 
 pub table Knob   | low: F64 | high: F64 | initial: F64 {
@@ -42,8 +43,8 @@ pub fn Knob.rounded(self, value: F64) -> F64 {
     :sustain if F32(value) == 0.0 => value
     :pulse_mix | :drive | :cutoff | :resonance | :sweep | :tracking => F64(F32(value))
     :filter_sustain | :sustain | :spread | :volume => F64(F32(value))
-    :pulse_width | :detune => value
-    :filter_attack | :filter_decay | :filter_release | :attack | :decay | :release => value
+    :pulse_width | :detune => lifted(value)
+    :filter_attack | :filter_decay | :filter_release | :attack | :decay | :release => lifted(value)
   }
 }
 
@@ -96,7 +97,7 @@ pub fn Panel.turn(edit self, knob: Knob, value: F64, now: Elapsed, length: Time)
   // The knob gets there in time and stays, and no other knob is moved.
   claim every later: Time {
     if later >= now + length {
-      identical(@control(knob, later), F32(knob.control(value, @sample_rate)))
+      identical(@control(knob, later), F32(flushed(knob.control(value, @sample_rate))))
     }
   }
 
@@ -108,15 +109,22 @@ pub fn Panel.turn(edit self, knob: Knob, value: F64, now: Elapsed, length: Time)
   edit glide = @glides[Int(knob)]
 
   // Rounding mustn't let a knob creep out of its range, however often it's turned on its way.
-  from = min(max(glide.at(now), min(glide.from, glide.to)), max(glide.from, glide.to))
+  reached = min(max(glide.at(now), min(glide.from, glide.to)), max(glide.from, glide.to))
+
+  // A knob that's turned toward 0 again and again would sink into the denormals. Only the
+  // sustain may, since whether it gets to exactly 0 decides which notes have tails.
+  from = if knob == :sustain { reached } else { lifted(reached) }
   proof if glide.is_tame(now) { glide_is_small(glide, now) }
   to = knob.control(value, @sample_rate)
   glide = Glide { from, to, slope: (to - from) / F64(max(length, 1)), start: now, length }
 }
 
-pub inline fn Panel.control(self, knob: Knob, now: Time) -> F32 { F32(@glides[Int(knob)].at(now)) }
+// The voices read a knob by this, `line` or `record`, and each gives 0 for a negligible control.
+pub inline fn Panel.control(self, knob: Knob, now: Time) -> F32 {
+  F32(flushed(@glides[Int(knob)].at(now)))
+}
 
-// Whether a knob's control is exactly 0, before it's rounded to an F32.
+// Whether a knob's control is exactly 0, before it's flushed and rounded to an F32.
 pub inline fn Panel.is_zero(self, knob: Knob, now: Time) -> Bool {
   @glides[Int(knob)].at(now) == 0.0
 }
@@ -131,12 +139,12 @@ pub inline fn Line.at(self, time: F32) -> F32 { @slope.mul_add(time, @start) }
 pub inline fn Panel.line(self, knob: Knob, now: Time) -> Line {
   glide = @glides[Int(knob)]
   if glide.is_over(now) {
-    return Line { start: F32(glide.to), slope: 0.0, length: Int.max_value() }
+    return Line { start: F32(flushed(glide.to)), slope: 0.0, length: Int.max_value() }
   }
 
   Line {
-    start: F32(glide.at(now)),
-    slope: F32(glide.slope),
+    start: F32(flushed(glide.at(now))),
+    slope: F32(flushed(glide.slope)),
     length: glide.start + glide.length - now,
   }
 }
@@ -152,7 +160,7 @@ pub inline fn Panel.record(self, knob: Knob, now: Elapsed, size: BlockSize, edit
   glide = @glides[Int(knob)]
   if glide.is_over(now) {
     for group in 0..groups_in(size) {
-      for k in 0..16 { track[16 * group + k] = F32(glide.to) }
+      for k in 0..16 { track[16 * group + k] = F32(flushed(glide.to)) }
     }
   } else {
     for group in 0..groups_in(size) {
@@ -161,7 +169,7 @@ pub inline fn Panel.record(self, knob: Knob, now: Elapsed, size: BlockSize, edit
         invariant every at in 0..16 * group + k { identical(track[at], @control(knob, now + at)) }
 
         prove identical(first + F64(k), F64(now - glide.start + 16 * group + k))
-        track[16 * group + k] = F32(glide.after(first + lane_numbers[k]))
+        track[16 * group + k] = F32(flushed(glide.after(first + lane_numbers[k])))
       }
     }
   }

@@ -145,3 +145,12 @@ test "each part is accepted at the ends of its range, and refused by name beyond
     expect said == "{part.name} goes from {low} to {high}, not {value}"
   }
 }
+
+test "tiny parts are accepted, and read back as they were fitted" {
+  var synth = perfect_synth()
+  tiny = each(1e-11, 1e-38, 1e-320)
+  parts = Parts { ..perfect, saw_cents: tiny, pulse_cents: -tiny, feedback: tiny, gain: tiny }
+  synth.fit(5, parts, at: 0)
+  _ = record(edit synth, 1)
+  expect synth.parts()[5] == parts
+}

@@ -130,6 +130,13 @@ test "any voice matches the plain version through slow stages and long glides" (
   expect_match_with_any_parts(solo, seed, length)
 }
 
+test "a voice matches the plain version with any knob very near 0" {
+  knob = each(Knob.all.filter(knob => knob.low <= 0.0))
+  var solo = solo_with([(:drive, 50.0), (:resonance, 0.9)], 400)
+  solo.turns.push(Turn { knob, to: each(1e-4, 2e-8, 9e-11, 1e-38, 1e-320), at: 0 })
+  expect worst_error(both_versions(solo, 1, 600)) <= tolerance
+}
+
 // A search found these. With spans three times as long near the stop, they were out of tolerance.
 test "a resonant filter that's swept slowly up to its stop matches the plain version" {
   knobs = [

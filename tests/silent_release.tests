@@ -79,7 +79,15 @@ test "a sustain that glides to 0 has to get there" {
 
 test "a sustain that's too faint to hear still gives a whole tail" {
   var synth = plucked()
-  synth.turn(:sustain, each(1e-9, 1e-300), 0)
+  synth.turn(:sustain, each(1e-9, 1e-38, 1e-300, 1e-320), 0)
+  synth.play(60, 100, 0, 6000)
+  expect_finished_after(synth, 53_999)
+}
+
+test "a sustain that's smoothed toward 0 and never gets there still gives a whole tail" {
+  var synth = plucked()
+  synth.turn(:sustain, 0.7, 0)
+  for at in 0..6000 by 4 { synth.turn(:sustain, 0.0, at, over: 8) }
   synth.play(60, 100, 0, 6000)
   expect_finished_after(synth, 53_999)
 }
