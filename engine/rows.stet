@@ -30,7 +30,7 @@ pub inline fn flushed(x: F64) -> F64 {
 // Keeps a value clear of the F64 denormals, where it has to be kept and not just read. Beside any
 // ordinary number, all that are this small round alike, so no pitch or stage's length changes.
 pub inline fn lifted(x: F64) -> F64 {
-  if 0.0 < x.abs() < 1e-40 { 1e-40 } else { x }
+  if 0.0 < x.abs() < 1e-41 { 1e-41 } else { x }
 }
 
 // A range of values, which never has a NaN in it.

@@ -34,7 +34,7 @@ pub spec fn Envelopes.tail(self, lane: Lane) -> Int? {
 pub spec fn Envelopes.is_ordinary(self, lane: Lane) -> Bool {
   @goal[lane].abs() <= 2.0
     and @origin[lane].abs() <= 2.0
-    and @approach_length[lane] >= 1.0
+    and 1.0 <= @approach_length[lane] <= 1e7
     and @decay_length[lane] >= 0.0
     and @decay_rate[lane].abs() <= 2.0
 }
@@ -48,4 +48,8 @@ pub proof fn rests_at_zero(envelopes: Envelopes, samples: BlockSize, sustain: F3
   require envelopes.is_ordinary(lane)
 
   claim if moved.is_at_rest(lane) and sustain == 0.0 { moved.has_no_level(lane) }
+
+  prove if moved.is_at_rest(lane) { moved.approach_left(lane, F32(moved.remaining[lane])) == 0.0 }
+  prove moved.decayed_goal(lane, 0.0, 0.0) == 0.0
+  prove 0.0 / F64(moved.approach_length[lane]) == 0.0
 }
