@@ -135,6 +135,28 @@ parts.capacitors[2] = 2.0
 synth.fit(3, parts, at: 48_000)  // Now render as above.
 ```
 
+## When a jump can pop
+A filter that's wide open, above about a seventh of the sample rate, can hold far more charge than its
+output shows. It builds up if the filter oscillates, or if a high note is driven hard. If the cutoff then
+drops at once, the charge comes out as a pop. A turn can do that, and so can a filter envelope with a time
+of 0, a fitting of larger capacitors, or a low note that steals a voice. The plain version pops too.
+
+These are the loudest peaks that have been measured, for sixteen voices in unison at full volume. **They
+aren't limits,** and other sounds may be louder.
+
+| | Perfect parts | Capacitors of 0.5 and a gain of 1.5 |
+|-|-|-|
+| Key 60, with a resonance of 1.2 and a feedback of 1.5, jumping from 20,000 Hz to 200 at 48 kHz | | 86, from 9.5 |
+| A search for the worst single jump | 55 | 139 |
+| A search with a jump every few samples | 64 | 162 |
+
+To avoid a pop:
+- **Glide.** Over 10 ms, the first of those peaks at 14.
+- **Render at 192 kHz,** where it has no pop. A filter that the sweep or the tracking opens just as wide
+  for that rate still can.
+- **Keep every cutoff under a seventh of the sample rate,** counting the sweep and the tracking. Then the
+  output stays under 50 at full volume, whatever the notes, the parts and the other knobs do.
+
 ## Speed
 `stet build bench/concert.stet -o tmp/concert && tmp/concert` times a ten-minute performance of
 12,000 notes and 240,000 turns, in buffers of 256. These are the best times on one core of an EPYC,
@@ -231,8 +253,8 @@ is a panic and not a refusal, and so are two buffers of different sizes. So pass
 - Tiny knobs and parts take at most twice as long as ordinary ones. The worst of 1,000 random pieces took
   1.13 times as long, on an Intel Xeon.
 - A refusal names the part that's bad.
-- The output of sixteen voices stays under 64 at every combination of the tone knobs' ends, and while
-  knobs jump or parts change on every sample.
+- The output stays under 50 while every cutoff stays under a seventh of the sample rate. The tests play
+  sixteen voices in unison, with any parts, while knobs jump, parts change and voices are stolen.
 - On every sample, the interpolated gain of a filter's stage is within 8 parts in 100,000 of the exact
   one, and the loudness is within 0.00008.
 - The filter and the oscillators have their textbook spectra.

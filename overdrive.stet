@@ -188,7 +188,8 @@ pub fn Synth.note_off(edit self, note: Note, at: Time) fails Refusal {
 }
 
 // Schedules a knob to start moving at a sample, and to reach `to` `over` samples later. A later
-// turn takes over from wherever the knob has got to. A jump can click while notes are sounding.
+// turn takes over from wherever the knob has got to. A jump can click while notes are sounding, and
+// one down from a wide-open cutoff can pop loudly.
 pub fn Synth.turn(edit self, knob: Knob, to: F64, at: Time, over: Time = 0) fails Refusal {
   claim succeeds == (at >= old @now() and knob.low <= to <= knob.high)
   claim if fails { identical(self, old self) }

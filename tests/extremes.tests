@@ -14,6 +14,7 @@ fn full_synth(sample_rate: Int, seed: u64) -> Synth {
 }
 
 // A filter that ran away would pass this limit long before it reached infinity. A NaN fails it too.
+// It suits these chords of different keys. Voices in unison can be louder, as pops.tests shows.
 fn is_bounded(sound: Recording) -> Bool {
   (sound.left + sound.right).all(sample => sample.abs() < 16.0 * 4.0)
 }
