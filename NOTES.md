@@ -14,9 +14,9 @@ None.
 5. Output stays finite at every knob setting, with any accepted parts, however often they change.
 6. A voice that sounds alone matches the plain version to 0.001 on every sample, however many notes
    it plays, at full volume and with any accepted parts, however often they change, while the
-   resonance times the voice's feedback is at most 0.92. Above that, each single step of the filter
-   matches to 0.0001, given exact settings, and the loudness to 1%. While capacitors that are swapped
-   back and forth pump the filter, only the single steps match.
+   resonance times the voice's feedback is at most 0.92. Above that, only each single step of the filter
+   matches, to 0.0001, given exact settings. So it is while capacitors that are swapped back and forth
+   pump the filter.
 7. The chooser of voices takes a tail to have ended on the very sample that its envelope reaches 0.
 8. No note is stolen while there's a voice in use whose note was released at 0, and a note that was
    released at 0 is never in the log.

@@ -275,10 +275,15 @@ patch found 0.0003 in the first row and 0.0004 in the second. To survey a range,
 `stet build bench/long_notes.stet -o tmp/long_notes && tmp/long_notes 1500 0.92 1`. Add `dark`
 for longer notes with the filter nearly shut at 384 kHz, where the search found 0.0003 too.
 
-Only the first row is promised, and the tests cover it with both grades of parts. Above it they check
-the filter's single steps, to 0.0001, and the loudness of a few patches, to 1%. They also follow one
-voice whose feedback is 19% high across the edge: it's within 0.0001 at a resonance of 0.83, and
-strays 0.004 at 0.87.
+Only the first row is promised, and the tests cover it with both grades of parts. Above it, just the
+filter's single steps are promised, to 0.0001. The tests also follow one voice whose feedback is 19% high
+across the edge: it's within 0.0001 at a resonance of 0.83, and strays 0.004 at 0.87.
+
+**Above 0.92 the loudness can differ too,** above all while an oscillation builds up. Key 55, with a
+resonance of 1.15, a drive of 0.5 and a cutoff of 100, is 5.3% louder than the plain version over its first
+two seconds, and nearly twice as loud for a quarter of a second of them. From five seconds on they agree.
+Of 2,000 random two-second notes with a low cutoff and a resonance over 1, 12 differed by more than 1%, and
+the worst by 13%. The tests check a few patches to 1%, but that isn't promised of others.
 
 Add `fitted` to the survey for parts from the whole of their ranges, which change as the note plays. Up
 to 0.92, none of 2,800 such notes strayed, and the worst error was 0.00017. A search with gliding knobs

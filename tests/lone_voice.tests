@@ -191,6 +191,16 @@ test "a voice whose filter oscillates is as loud as the plain version, to within
   expect loudness_ratio(both_versions(solo_with(settings, 9999), 1, 4800)).is_near(1.0, 0.01)
 }
 
+// Over the first two seconds they've been seen to differ by 5%, which hangs on rounding alone.
+test "an oscillation that's slow to build up ends as loud as the plain version's" {
+  set_time_limit(120s)
+  settings: List<(Knob, F64)> = [(:resonance, 1.15), (:drive, 0.5), (:cutoff, 100.0)]
+  pairs = both_versions(Solo { ..solo_with(settings, 480_000), key: 55, start: 0 }, 0, 480_000, 0.0)
+  late_left = List.filled_by(240_000, at => pairs[2 * (240_000 + at)])
+  expect (late_left.sum(pair => pair.1 * pair.1) / 240_000.0).sqrt().is_near(0.0474, 0.00005)
+  expect loudness_ratio(late_left).is_near(1.0, 0.01)
+}
+
 fn board(capacitors: [F64; 4], feedback: F64) -> Parts {
   Parts { saw_cents: 0.0, pulse_cents: 0.0, capacitors, feedback, gain: 1.5 }
 }
