@@ -15,8 +15,9 @@ None.
 6. A voice that sounds alone matches the plain version to 0.001 on every sample, however many notes
    it plays, at full volume and with any accepted parts, however often they change, while the
    resonance times the voice's feedback is at most 0.92. Above that, only each single step of the filter
-   matches, to 0.0001, given exact settings. So it is while capacitors that are swapped back and forth
-   pump the filter.
+   matches, to 0.0001, given exact settings. So it is while the filter is pumped, by capacitors, a
+   resonance or a feedback that's switched back and forth about as fast as it rings. Ordinary turns
+   and glides keep the match.
 7. The chooser of voices takes a tail to have ended on the very sample that its envelope reaches 0.
 8. No note is stolen while there's a voice in use whose note was released at 0, and a note that was
    released at 0 is never in the log.
@@ -57,7 +58,7 @@ None.
   voices and moves of the pedal, also in the order they were scheduled. So the later one wins, and up
   and then down lets the ringing notes go. Then older notes are released, and then new ones start.
 - A fitting acts at once, on a sounding note too. Phases, charges and envelopes carry on.
-- Fittings that pump the filter are accepted and played like any others.
+- Fittings and turns that pump the filter are accepted and played like any others.
 - A voice with a gain of 0 takes notes, has tails and is logged like any other.
 - A fitting with a bad part is refused for that part, even if its sample has passed too. If several
   parts are bad, the refusal names the first, in the order of the fields of `Parts`.

@@ -297,3 +297,7 @@ the filter rings, it can pump the filter into oscillating, and the plain version
 itself. A search over rhythms of 2 to 60 samples found such patches at a resonance times feedback of 0.92,
 one at 0.7, and none at 0.5 or below. Such fittings are accepted, and the match isn't promised for
 them. The output stays finite, and the single steps still match.
+
+The same goes for a resonance or a feedback that's switched back and forth that fast. Switching between
+0.92 and 0 on every sample has strayed 0.002, and a search found 0.0046. Ordinary turns and glides keep
+the match.

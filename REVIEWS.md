@@ -1,4 +1,6 @@
 # Reviews
+The four bugs and the seven questions of the two reviews below have been mended or settled. NOTES.md and
+README.md say what holds today.
 
 ## 2027-01-09, of c60be68
 Two bugs, both against rule 6 of NOTES.md, the match with the plain version. None was found in the

@@ -116,6 +116,12 @@ test "each sample matches as the cutoff drops and the resonance leaps from 0" {
   expect_steps_to_match(knobs, 2, edit rng)
 }
 
+test "each sample matches while a switched resonance pumps the filter" {
+  var rng = random.new(1)
+  knobs = List.filled_by(202, at => (12_500.0, if at % 2 == 0 { 0.92 } else { 0.0 }))
+  expect_steps_to_match(knobs, 1, edit rng)
+}
+
 // As the bank does, this forecasts afresh whenever the parts change.
 test "each sample matches as any parts are fitted, with the cutoff often at its stop" (seed: u64) {
   var rng = random.new(seed), ladders = Ladders(rate), charges = Charges()

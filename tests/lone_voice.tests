@@ -1,4 +1,5 @@
 // Compares one note with the plain version.
+import arrays
 import overdrive { Knob, Parts, Synth, Tolerance }
 import random
 import ../plain/voice { Fitting, Solo, Turn }
@@ -295,4 +296,27 @@ test "where swapped capacitors pump the filter, the plain version doesn't even m
   pairs = both_versions(solo, 1, 1000, fittings: fittings)
   expect worst_error(pairs[..2 * 120]) <= tolerance
   expect pairs.all(((fast, _)) => fast.abs() < 8.0)
+}
+
+// A feedback that's switched about as fast as the filter rings can pump it too.
+test "where a switched feedback pumps the filter, the plain version doesn't match itself either" {
+  set_time_limit(120s)
+  settings: List<(Knob, F64)> = [
+    (:resonance, 0.92),
+    (:drive, 0.5),
+    (:cutoff, 12_500.0),
+    (:sweep, 0.0),
+    (:tracking, 0.0),
+  ]
+  solo = Solo { ..solo_with(settings, 96_000), key: 48, start: 0 }
+  [a, b] = arrays.map([1.0, 1.000001], feedback => {
+    boards = arrays.map([feedback, 0.0], each => Parts { ..board([1.0; 4], each), gain: 1.0 })
+    solo.render(boards[0], 96_000, List.filled_by(96_000, at => Fitting {
+      voice: 0,
+      parts: boards[at % 2],
+      at,
+    }))
+  })
+
+  expect worst_error(List.filled_by(96_000, at => (a[at].0, b[at].0))) > tolerance
 }
