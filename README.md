@@ -201,7 +201,7 @@ a tail can be heard for as many seconds as its knob says.
   the turns and before the releases and starts, and older notes are released before new ones start. That
   several turns, fittings, choices or moves on one sample keep their order is only tested.
 - **Releases and turns.** A release lets go of its own note and no other. A turn moves only its own knob,
-  which is at its value, to within an F32's rounding, once the turn is over. What's negligible is read as 0.
+  which is at its value, to within an F32's rounding or 1e-10, once the turn is over.
 - **Fittings and choices.** Neither changes which note a voice has, its envelopes or how much of its tail is
   left. A fitting changes `parts()` for its own voice alone, and leaves the notes' ids as they were. That a
   whole piece's log stays the same when parts are fitted is only tested.

@@ -24,6 +24,9 @@ pub inline fn clamp(x: F32, limit: F32) -> F32 { at_least(at_most(x, limit), -li
 const negligible = 1e-10
 
 pub inline fn flushed(x: F64) -> F64 {
+  claim identical(result, x) or (result == 0.0 and x.abs() < 1e-10)
+  claim not 0.0 < result.abs() < 1e-10
+
   if x.abs() < negligible { 0.0 } else { x }
 }
 
