@@ -2,7 +2,6 @@
 // more than twice as long. Denormal floats would do that, though not on every processor.
 //
 // It times five held chords, and then as many random pieces as its argument says.
-import arrays
 import overdrive { Knob, Parts, Steal, Synth }
 import random
 
@@ -78,14 +77,15 @@ fn random_piece(seed: u64, is_tiny: Bool) -> Synth {
   }
 
   for voice, parts in copy synth.parts() {
-    [saw_cents, pulse_cents, feedback, gain] = arrays.map(
-      [parts.saw_cents, parts.pulse_cents, parts.feedback, parts.gain],
-      drawn => {
-        tiny = tiny_value(edit rng)
-        if not rng.chance(share / 4.0) { drawn } else if is_tiny { tiny } else { 0.01 }
-      },
-    )
+    var values = [parts.saw_cents, parts.pulse_cents, parts.feedback, parts.gain]
+    for edit value in values {
+      tiny = tiny_value(edit rng)
+      if rng.chance(share / 4.0) {
+        value = if is_tiny { tiny } else { 0.01 }
+      }
+    }
 
+    [saw_cents, pulse_cents, feedback, gain] = values
     synth.fit(voice, Parts { ..parts, saw_cents, pulse_cents, feedback, gain }, 0)
   }
 

@@ -1,4 +1,3 @@
-import arrays
 import random
 import ./measure { amplitude_at, rate }
 import ./parts { pick_parts }
@@ -99,7 +98,8 @@ fn is_denormal(x: F32) -> Bool { 0.0 < x.abs() < F32.smallest_normal() }
 test "no tiny knob or part gives the voices a denormal setting, or comes out as one" (seed: u64) {
   var rng = random.new(seed), bank = Bank([48_000, 384_000][rng.below(2)], pick_parts(seed, 0.2))
   for lane, parts in copy bank.parts {
-    [feedback, gain] = arrays.map([0, 1], _ => (0.1).powi(rng.below(2) * rng.below(46)))
+    feedback = (0.1).powi(rng.below(2) * rng.below(46))
+    gain = (0.1).powi(rng.below(2) * rng.below(46))
     bank.fit(lane, Parts { ..parts, feedback, gain })
     if rng.chance(0.5) { bank.start(lane, note_on_key(rng.below(128))) }
   }

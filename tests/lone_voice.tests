@@ -1,5 +1,4 @@
 // Compares one note with the plain version.
-import arrays
 import overdrive { Knob, Parts, Synth, Tolerance }
 import random
 import ../plain/voice { Fitting, Solo, Turn }
@@ -309,14 +308,11 @@ test "where a switched feedback pumps the filter, the plain version doesn't matc
     (:tracking, 0.0),
   ]
   solo = Solo { ..solo_with(settings, 96_000), key: 48, start: 0 }
-  [a, b] = arrays.map([1.0, 1.000001], feedback => {
-    boards = arrays.map([feedback, 0.0], each => Parts { ..board([1.0; 4], each), gain: 1.0 })
-    solo.render(boards[0], 96_000, List.filled_by(96_000, at => Fitting {
-      voice: 0,
-      parts: boards[at % 2],
-      at,
-    }))
+  sounds = [1.0, 1.000001].map(feedback => {
+    boards = [feedback, 0.0].map(switched => Parts { ..board([1.0; 4], switched), gain: 1.0 })
+    fittings = List.filled_by(96_000, at => Fitting { voice: 0, parts: boards[at % 2], at })
+    solo.render(boards[0], 96_000, fittings)
   })
 
-  expect worst_error(List.filled_by(96_000, at => (a[at].0, b[at].0))) > tolerance
+  expect worst_error(List.filled_by(96_000, at => (sounds[0][at].0, sounds[1][at].0))) > tolerance
 }

@@ -1,5 +1,4 @@
 // How loud a jump can make the instrument. All sixteen voices play in unison, so that they add up.
-import arrays
 import overdrive { Knob, Parts, Synth }
 import random
 import ./patches { random_knob, random_parts, random_rate, random_value }
@@ -27,9 +26,9 @@ fn unison(sample_rate: Int, key: Int, settings: [(Knob, F64)]) -> Synth {
 }
 
 // Of the next samples, on the left and on the right.
-fn peaks(edit synth: Synth, length: Size) -> [F64; 2] {
+fn peaks(edit synth: Synth, length: Size) -> List<F64> {
   sound = record(edit synth, length)
-  arrays.map([sound.left, sound.right], channel => {
+  [sound.left, sound.right].map(channel => {
     F64(channel.map(sample => sample.abs()).max() else panic("there are samples"))
   })
 }
