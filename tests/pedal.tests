@@ -138,3 +138,11 @@ test "a note with no length rings only if it finds its voice sounding" {
   expect_finished_after(alone, 51)
   expect_finished_after(thief, 19_399)
 }
+
+test "a piece that ends with the pedal down isn't finished until the pedal comes up" {
+  var synth = piece([(60, 0, 1000)], [(:down, 0)])
+  _ = record(edit synth, 480_000)
+  expect not synth.is_finished()
+  synth.pedal(:up, 480_000)
+  expect_finished_after(synth, 19_199)
+}

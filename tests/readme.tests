@@ -3,7 +3,21 @@ import overdrive { Lane, Steal, Synth }
 import random
 import ../plain/ensemble { Move, tail_start }
 import ./patches { random_moves }
-import ./recording { record }
+import ./recording { expect_finished_after, record }
+
+test "the first example's seventeenth note takes the voice of its first" {
+  var synth = Synth(48_000, seed: 7, tolerance: 0.02)
+  synth.turn(:drive, 8.0, at: 0)
+  synth.turn(:cutoff, 3000.0, at: 12_000, over: 24_000)
+  for index in 0..17 {
+    synth.play(key: 40 + 2 * index, velocity: 60, at: 100 * index, length: 48_000)
+  }
+
+  expect_finished_after(synth, 68_799)
+  [steal] = record(edit synth, 68_799).steals else panic("there's one entry")
+  expect steal.note.key == 40 and steal.state == :held and steal.was_held
+  expect steal.voice == 0 and steal.by.key == 72 and steal.by.start == 1600
+}
 
 // `piece` has its notes scheduled, each has an end, and the pedal ends up. It doesn't choose voices
 // itself. The answer is none if sixteen voices are too few.

@@ -1,5 +1,5 @@
-import overdrive { Knob, Synth }
-import ./recording { record }
+import overdrive { Knob, Parts, Synth }
+import ./recording { expect_finished_after, record }
 
 test "a note starts on its exact sample, whatever the buffer size" {
   start = each(0, 1, 63, 64, 65, 299)
@@ -108,5 +108,51 @@ test "a refusal says what was wrong" {
     "drive goes from 0.1 to 50, not 51",
     "capacitor_2 goes from 0.5 to 2, not 0.49",
     "at least one voice has to be in use",
+  ]
+}
+
+test "a waiting release delays the end, though its note has long been silent" {
+  var synth = Synth(48_000, tolerance: 0.0)
+  note = synth.play(60, 100, 0, 480_000)
+  synth.note_off(note, 1000)
+  expect_finished_after(synth, 480_001)
+  sound = record(edit synth, 480_001)
+  for channel in [sound.left, sound.right] {
+    expect channel.find_last_where(sample => sample != 0.0) == 20_198
+  }
+}
+
+test "of a knob's turns on one sample the last wins, though a later one was scheduled between" {
+  var synth = Synth(48_000, tolerance: 0.0)
+  synth.play(60, 100, 0, 1000)
+  for (to, at) in [(1.0, 500), (0.3, 600), (0.5, 500), (0.0, 500)] { synth.turn(:volume, to, at) }
+  for at, sample in record(edit synth, 1000).left { expect (sample == 0.0) == (500 <= at < 600) }
+}
+
+test "each note and each accepted turn uses up an id, and nothing else does" {
+  var synth = Synth(48_000, tolerance: 0.0)
+  first = synth.note_on(60, 100, 0)
+  synth.turn(:drive, 8.0, 0)
+  synth.fit(0, copy synth.parts()[0], 0)
+  synth.use_voices([0, 1], 0)
+  synth.pedal(:down, 0)
+  synth.note_off(first, 100)
+  expect synth.turn(:drive, 51.0, 0) fails :out_of_range(:drive, _)
+  second = synth.play(62, 100, 0, 100)
+  third = synth.note_on(64, 100, 0)
+  expect [first.id, second.id, third.id] == [1, 3, 4]
+}
+
+test "a late call is refused for its time first, but a late fitting for its first bad part" {
+  var synth = Synth(48_000, tolerance: 0.0), said = List<Text>()
+  _ = record(edit synth, 100)
+  bad = Parts { ..synth.parts()[0], pulse_cents: 101.0, gain: 2.0 }
+  synth.turn(:drive, 51.0, 99) catch refusal { said.push("{refusal}") }
+  synth.use_voices([], 99) catch refusal { said.push("{refusal}") }
+  synth.fit(0, bad, 99) catch refusal { said.push("{refusal}") }
+  expect said == [
+    "sample 99 has already been rendered",
+    "sample 99 has already been rendered",
+    "pulse_cents goes from -100 to 100, not 101",
   ]
 }

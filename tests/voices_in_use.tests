@@ -89,3 +89,15 @@ test "a choice of no voices, or for a sample that has been rendered, is refused"
   expect synth.is_finished()
   expect synth.use_voices([0], at: 100) succeeds
 }
+
+test "a volume within 1e-10 of 0 sounds as 0, and a note that nobody hears is still logged" {
+  (volume, is_heard) = each((9e-11, false), (2e-10, true))
+  var synth = perfect_synth()
+  synth.use_voices([0], at: 0)
+  synth.turn(:volume, volume, 0)
+  synth.play(60, 100, 0, 1000)
+  synth.play(62, 100, 500, 100)
+  sound = record(edit synth, 1000)
+  expect (sound.left + sound.right).any(sample => sample != 0.0) == is_heard
+  expect sound.steals.map(summary) == [(60, 0, 62, true)]
+}
