@@ -1,7 +1,7 @@
 // Times knobs and parts that are very near 0 beside ordinary ones, and exits with 1 if any takes
 // more than twice as long. Denormal floats would do that, though not on every processor.
 //
-// It times five held chords, and then as many random pieces as its argument says.
+// It times six held chords, and then as many random pieces as its argument says.
 import overdrive { Knob, Parts, Steal, Synth }
 import random
 
@@ -45,6 +45,30 @@ fn held_chord(
 
   for key in 48..64 { synth.play(key, 100, 0, chord_length) }
   synth
+}
+
+// Each has a name, a chord with tiny values, and the ordinary chord to time it against.
+fn chords() -> List<(Text, Synth, Synth)> {
+  usual = held_chord()
+  shut: List<(Knob, F64)> = [(:cutoff, 20.0), (:sweep, -8.0)]
+  [
+    ("a tiny resonance", held_chord([(:resonance, 1e-38)]), usual),
+    ("one tiny feedback", held_chord(voices: 1, feedback: 1e-38), usual),
+    ("tiny gains", held_chord(voices: 16, gain: 1e-38), usual),
+    ("a tiny product", held_chord([(:resonance, 1e-20)], voices: 16, feedback: 1e-20), usual),
+    (
+      "a shut filter",
+      held_chord([(:cutoff, 20.0), (:sweep, 0.0), (:resonance, 1e-25)], 384_000),
+      usual,
+    ),
+
+    // Neither of these is small enough to count as 0 by itself.
+    (
+      "a tiny product in a shut filter",
+      held_chord(shut + [(Knob.resonance, 2e-10)], 384_000, voices: 16, feedback: 2e-10),
+      held_chord(shut, 384_000),
+    ),
+  ]
 }
 
 const piece_length = 30_000
@@ -104,17 +128,9 @@ fn usage() -> u8 {
 fn main() -> u8 {
   [count_arg] = Env.args() else return usage()
   count = count_arg.to_u64() else return usage()
-  chords = [
-    ("a tiny resonance", held_chord([(:resonance, 1e-38)])),
-    ("one tiny feedback", held_chord(voices: 1, feedback: 1e-38)),
-    ("tiny gains", held_chord(voices: 16, gain: 1e-38)),
-    ("a tiny product", held_chord([(:resonance, 1e-20)], voices: 16, feedback: 1e-20)),
-    ("a shut filter", held_chord([(:cutoff, 20.0), (:sweep, 0.0), (:resonance, 1e-25)], 384_000)),
-  ]
-
   var worst = 0.0
-  for (name, chord) in chords {
-    ratio = slowdown(chord, held_chord(), chord_length)
+  for (name, tiny, ordinary) in chords() {
+    ratio = slowdown(tiny, ordinary, chord_length)
     Console.print("{name} took {ratio.to_fixed(2)} times as long")
     worst = max(worst, ratio)
   }

@@ -162,3 +162,14 @@ test "a steady input never leaves a denormal charge" {
     expect charges.stages.all(row => row[0] == 0.0 or row[0].abs() > 1e-30)
   }
 }
+
+// A shut filter would scale the first of these into the denormals. Timing shows that only on some
+// processors.
+test "a resonance times a feedback that's under 2.5e-8 feeds nothing back" {
+  (resonance, feedback, is_fed_back) =
+    each((2e-10, 2e-10, false), (2.4e-4, 1e-4, false), (2.6e-4, 1e-4, true))
+  var ladders = Ladders(rate)
+  ladders.fit(0, [1.0; 4], feedback)
+  tuning = ladders.tuning([ladders.position(1000.0, resonance); 3])
+  expect (tuning.next_loop_gain[0] != 0.0) == is_fed_back
+}
