@@ -17,8 +17,8 @@ test "tan is as close as its comment says" {
 test "tanh is as close as its comment says, and never passes 1" {
   for step in -6250..=6250 {
     x = F32(step) / 1000.0
-    tolerance = if x.abs() <= tanh_limit { 2e-5 } else { 1e-4 }
-    expect quotient(tanh_fraction(x)).is_near(F64(x).tanh(), tolerance)
+    allowed_error = if x.abs() <= tanh_limit { 2e-5 } else { 1e-4 }
+    expect quotient(tanh_fraction(x)).is_near(F64(x).tanh(), allowed_error)
     expect quotient(tanh_fraction(x)).abs() <= 1.0
   }
 

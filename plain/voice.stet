@@ -46,18 +46,10 @@ pub fn Circuit.fit(edit self, parts: Parts) {
   (@ladder.capacitors, @ladder.feedback) = (parts.capacitors, parts.feedback)
 }
 
-// Returns the left and right of each sample. The voice has `parts` until the first of its
-// fittings, which are in order of time.
-pub fn Solo.render(self, parts: Parts, length: Size, fittings: [Fitting] = []) -> List<(F64, F64)> {
-  var circuit = Circuit(@sample_rate, parts), made = 0
-  List.filled_by(length, now => {
-    while fittings.get(made) is some(fitting) and fitting.at == now {
-      circuit.fit(fitting.parts)
-      made += 1
-    }
-
-    if now < @start { (0.0, 0.0) } else { @tick(edit circuit, now) }
-  })
+// Returns the left and right of each sample.
+pub fn Solo.render(self, parts: Parts, length: Size) -> List<(F64, F64)> {
+  var circuit = Circuit(@sample_rate, parts)
+  List.filled_by(length, now => if now < @start { (0.0, 0.0) } else { @tick(edit circuit, now) })
 }
 
 pub fn Solo.tick(self, edit circuit: Circuit, now: Int) -> (F64, F64) {

@@ -1,34 +1,13 @@
-// Compares many notes at once with the plain version.
-import overdrive { Knob, Lane, Synth, Tolerance }
+// Compares many notes at once with the plain version. All the voices together are held to the error
+// that's allowed for one.
+import overdrive { Knob }
 import random
 import ../bench/performance { Performance }
+import ../plain/comparison { Piece, allowed_error }
 import ../plain/ensemble { Choice, Cue, Played }
 import ../plain/voice { Fitting, Turn }
 import ./patches {
   is_time, random_knob, random_moves, random_rate, random_voices, stable_parts, stable_value,
-}
-import ./recording { record }
-
-// All the voices together are held to what's allowed for one.
-const tolerance = 0.001
-
-fn worst_error(
-  cues: [Cue],
-  sample_rate: Int,
-  seed: u64,
-  length: Size,
-  grade: Tolerance = 0.02,
-) -> F64 {
-  var synth = Synth(sample_rate, seed, grade), worst = 0.0
-  for cue in cues { cue.schedule(edit synth) }
-  drawn = synth.parts()
-  sound = record(edit synth, length)
-  for at, (left, right) in ensemble.render(cues, sample_rate, drawn, length) {
-    worst =
-      max(worst, max((F64(sound.left[at]) - left).abs(), (F64(sound.right[at]) - right).abs()))
-  }
-
-  worst
 }
 
 fn crowded_score(edit rng: random.Rng) -> List<Cue> {
@@ -55,7 +34,8 @@ fn crowded_score(edit rng: random.Rng) -> List<Cue> {
 test "crowded scores match the plain version, with their cues in any order" (seed: u64) {
   var rng = random.new(seed)
   cues = crowded_score(edit rng)
-  expect worst_error(cues, random_rate(edit rng), seed, 200) <= tolerance
+  sample_rate = random_rate(edit rng)
+  expect Piece { cues, length: 200, sample_rate, seed }.worst_error() <= allowed_error
 }
 
 // Most notes outlast their decay or have no length, and the sustain keeps coming back to 0.
@@ -83,7 +63,8 @@ fn plucked_score(sample_rate: Int, edit rng: random.Rng) -> List<Cue> {
 test "crowded scores of plucked notes match the plain version" (seed: u64) {
   var rng = random.new(seed)
   sample_rate = random_rate(edit rng)
-  expect worst_error(plucked_score(sample_rate, edit rng), sample_rate, seed, 150) <= tolerance
+  cues = plucked_score(sample_rate, edit rng)
+  expect Piece { cues, length: 150, sample_rate, seed }.worst_error() <= allowed_error
 }
 
 test "crowded scores match the plain version while voices are fitted, and come and go" (seed: u64) {
@@ -104,7 +85,7 @@ test "crowded scores match the plain version while voices are fitted, and come a
     cues.push(:fit(Fitting { voice, parts: stable_parts(edit rng), at: 5 * rng.below(30) }))
   }
 
-  expect worst_error(cues, sample_rate, seed, 200) <= tolerance
+  expect Piece { cues, length: 200, sample_rate, seed }.worst_error() <= allowed_error
 }
 
 test "crowded scores match the plain version while the pedal moves" (seed: u64) {
@@ -120,7 +101,7 @@ test "crowded scores match the plain version while the pedal moves" (seed: u64) 
     cues.push(:choose(Choice { voices: random_voices(edit rng), at: 5 * rng.below(20) }))
   }
 
-  expect worst_error(cues, sample_rate, seed, 200) <= tolerance
+  expect Piece { cues, length: 200, sample_rate, seed }.worst_error() <= allowed_error
 }
 
 test "the opening of the benchmark's performance matches the plain version" {
@@ -128,7 +109,7 @@ test "the opening of the benchmark's performance matches the plain version" {
   sample_rate = each(48_000, 192_000)
   var score = Performance(sample_rate, is_jumpy: each(false, true)), cues = List<Cue>()
   score.read(6000, cue => cues.push(cue))
-  expect worst_error(cues, sample_rate, 0, 6000) <= tolerance
+  expect Piece { cues, length: 6000, sample_rate }.worst_error() <= allowed_error
 }
 
 // Each note takes up the filter's attack from where the last one left it.
@@ -151,7 +132,7 @@ test "quick repeated notes on one voice match the plain version through a slow f
     cues.push(:note(Played { key: 108, velocity: 127, at, length: gap }))
   }
 
-  expect worst_error(cues, 48_000, 0, 288_000, grade: 0.0) <= tolerance
+  expect Piece { cues, length: 288_000, tolerance: 0.0 }.worst_error() <= allowed_error
 }
 
 // These glides add half a sample to a stage's time on each sample, so every other note gets a tie.
@@ -168,7 +149,7 @@ test "repeated notes match the plain version while an envelope's time glides" {
     cues.push(:note(Played { key: 60, velocity: 127, at, length: 4 }))
   }
 
-  expect worst_error(cues, 48_000, 0, 960) <= tolerance
+  expect Piece { cues, length: 960 }.worst_error() <= allowed_error
 }
 
 // A person writes round numbers, which come to ties as a drawn fraction never does.
@@ -194,5 +175,5 @@ test "one voice matches the plain version while any knobs glide between round va
     cues.push(:note(Played { key: 60, velocity: 127, at, length: rng.below(2 * gap) }))
   }
 
-  expect worst_error(cues, 48_000, seed, 300) <= tolerance
+  expect Piece { cues, length: 300, seed }.worst_error() <= allowed_error
 }

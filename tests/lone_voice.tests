@@ -1,51 +1,37 @@
 // Compares one note with the plain version.
 import overdrive { Knob, Parts, Synth, Tolerance }
 import random
+import ../plain/comparison { Piece, Sound, allowed_error, worst_difference }
+import ../plain/ensemble { Choice, Cue, Played }
 import ../plain/voice { Fitting, Solo, Turn }
 import ./patches { gentle_value, random_knob, random_rate, stable_parts, stable_value }
-import ./recording { record }
 
-// On any one sample, at full volume. It's 60 dB under full scale.
-const tolerance = 0.001
-
-// Each sample of both channels, from the engine and from the plain version.
-fn both_versions(
+// The note as a piece, in which only its own voice is in use.
+fn piece_of(
   solo: Solo,
   seed: u64,
   length: Size,
-  grade: Tolerance = 0.02,
+  tolerance: Tolerance = 0.02,
   fittings: [Fitting] = [],
-) -> List<(F64, F64)> {
-  var synth = Synth(solo.sample_rate, seed, grade)
-  for turn in solo.turns { synth.turn(turn.knob, turn.to, turn.at, turn.over) }
-  for fitting in fittings { synth.fit(fitting.voice, fitting.parts, fitting.at) }
-  drawn = synth.parts()[solo.voice]
-
-  // Notes with no length make no sound, and use up the voices before the one that's wanted.
-  for _ in 0..solo.voice { synth.play(60, 100, 0, 0) }
-  synth.play(solo.key, solo.velocity, solo.start, solo.end - solo.start)
-
-  sound = record(edit synth, length)
-  var pairs = List<(F64, F64)>()
-  for at, (left, right) in solo.render(drawn, length, fittings) {
-    pairs.extend([(F64(sound.left[at]), left), (F64(sound.right[at]), right)])
-  }
-
-  pairs
+) -> Piece {
+  var cues: List<Cue> = [:choose(Choice { voices: [solo.voice], at: 0 })]
+  for turn in solo.turns { cues.push(:turn(turn)) }
+  for fitting in fittings { cues.push(:fit(fitting)) }
+  (key, velocity) = (solo.key, solo.velocity)
+  cues.push(:note(Played { key, velocity, at: solo.start, length: solo.end - solo.start }))
+  Piece { cues, length, sample_rate: solo.sample_rate, seed, tolerance }
 }
 
-fn worst_error(pairs: [(F64, F64)]) -> F64 {
-  pairs.map(((fast, plain)) => (fast - plain).abs()).max() else panic("there are samples")
-}
+// How many times as loud the first sound is as the second.
+fn loudness_ratio(a: [(F64, F64)], b: [(F64, F64)]) -> F64 { (energy(a) / energy(b)).sqrt() }
 
-// The engine's loudness over the plain version's.
-fn loudness_ratio(pairs: [(F64, F64)]) -> F64 {
-  (pairs.sum(pair => pair.0 * pair.0) / pairs.sum(pair => pair.1 * pair.1)).sqrt()
-}
+fn energy(sound: [(F64, F64)]) -> F64 { sound.sum(((left, right)) => left * left + right * right) }
+
+fn left_alone(sound: [(F64, F64)]) -> Sound { sound.map(((left, _)) => (left, 0.0)) }
 
 // Scales the resonance so that the voice feeds back as much as the highest 2% parts would.
-fn made_stable(take solo: Solo, seed: u64, grade: Tolerance) -> Solo {
-  feedback = Synth(solo.sample_rate, seed, grade).parts()[solo.voice].feedback
+fn made_stable(take solo: Solo, seed: u64, tolerance: Tolerance) -> Solo {
+  feedback = Synth(solo.sample_rate, seed, tolerance).parts()[solo.voice].feedback
   for edit turn in solo.turns {
     if turn.knob == :resonance { turn.to *= 1.02 / feedback }
   }
@@ -54,8 +40,8 @@ fn made_stable(take solo: Solo, seed: u64, grade: Tolerance) -> Solo {
 }
 
 fn expect_match_with_any_parts(solo: Solo, seed: u64, length: Size) {
-  expect worst_error(both_versions(solo, seed, length)) <= tolerance
-  expect worst_error(both_versions(made_stable(solo, seed, 0.2), seed, length, 0.2)) <= tolerance
+  expect piece_of(solo, seed, length).worst_error() <= allowed_error
+  expect piece_of(made_stable(solo, seed, 0.2), seed, length, 0.2).worst_error() <= allowed_error
 
   // These parts change every few samples, or hardly ever.
   var rng = random.new(~seed), fittings = List<Fitting>()
@@ -66,7 +52,7 @@ fn expect_match_with_any_parts(solo: Solo, seed: u64, length: Size) {
     }
   }
 
-  expect worst_error(both_versions(solo, seed, length, fittings: fittings)) <= tolerance
+  expect piece_of(solo, seed, length, fittings: fittings).worst_error() <= allowed_error
 }
 
 fn solo_with(settings: [(Knob, F64)], end: Int) -> Solo {
@@ -78,9 +64,9 @@ fn solo_with(settings: [(Knob, F64)], end: Int) -> Solo {
 test "a whole note matches the plain version, from its attack to the end of its tail" {
   drive = each(1.5, 50.0)
   solo = solo_with([(:drive, drive), (:resonance, 0.8), (:decay, 0.1), (:release, 0.1)], 9000)
-  pairs = both_versions(solo, 1, 14_400)
-  expect pairs.any(((_, plain)) => plain.abs() > 0.3)
-  expect worst_error(pairs) <= tolerance
+  (real, plain) = piece_of(solo, 1, 14_400).both_versions()
+  expect plain.any(((left, right)) => max(left.abs(), right.abs()) > 0.3)
+  expect worst_difference(real, plain) <= allowed_error
 }
 
 test "any voice matches the plain version, with its knobs anywhere and moving" (seed: u64) {
@@ -134,10 +120,10 @@ test "a voice matches the plain version with any knob very near 0" {
   knob = each(Knob.all.filter(knob => knob.low <= 0.0))
   var solo = solo_with([(:drive, 50.0), (:resonance, 0.9)], 400)
   solo.turns.push(Turn { knob, to: each(1e-4, 2e-8, 9e-11, 1e-38, 1e-320), at: 0 })
-  expect worst_error(both_versions(solo, 1, 600)) <= tolerance
+  expect piece_of(solo, 1, 600).worst_error() <= allowed_error
 }
 
-// A search found these. With spans three times as long near the stop, they were out of tolerance.
+// A search found these. With spans three times as long near the stop, they strayed too far.
 test "a resonant filter that's swept slowly up to its stop matches the plain version" {
   knobs = [
     Knob.pulse_mix,
@@ -157,7 +143,7 @@ test "a resonant filter that's swept slowly up to its stop matches the plain ver
   var settings: List<(Knob, F64)> = [(:resonance, 0.9), (:sustain, 1.0), (:spread, 1.0)]
   for i, knob in knobs { settings.push((knob, values[i])) }
   solo = Solo { ..solo_with(settings, 9999), sample_rate: 32_000, voice: 15, key, start: 5 }
-  expect worst_error(both_versions(solo, seed, 6000)) <= tolerance
+  expect piece_of(solo, seed, 6000).worst_error() <= allowed_error
 }
 
 // Only the pulse's steady offset gets through, and the charges take half a second to settle on it.
@@ -178,7 +164,7 @@ test "a nearly shut filter at the highest rate matches the plain version" {
   ]
 
   solo = Solo { ..solo_with(settings, 200_000), sample_rate: 384_000, voice: 15, key: 78 }
-  expect worst_error(both_versions(solo, 110, 200_000, 0.2)) <= tolerance
+  expect piece_of(solo, 110, 200_000, 0.2).worst_error() <= allowed_error
 }
 
 test "a voice whose filter oscillates is as loud as the plain version, to within 1%" {
@@ -188,24 +174,26 @@ test "a voice whose filter oscillates is as loud as the plain version, to within
     (:cutoff, each(500.0, 20_000.0)),
   ]
 
-  expect loudness_ratio(both_versions(solo_with(settings, 9999), 1, 4800)).is_near(1.0, 0.01)
+  (real, plain) = piece_of(solo_with(settings, 9999), 1, 4800).both_versions()
+  expect loudness_ratio(real, plain).is_near(1.0, 0.01)
 }
 
 // Over the first two seconds they've been seen to differ by 5%, which hangs on rounding alone.
 test "an oscillation that's slow to build up ends as loud as the plain version's" {
   set_time_limit(120s)
   settings: List<(Knob, F64)> = [(:resonance, 1.15), (:drive, 0.5), (:cutoff, 100.0)]
-  pairs = both_versions(Solo { ..solo_with(settings, 480_000), key: 55, start: 0 }, 0, 480_000, 0.0)
-  late_left = List.filled_by(240_000, at => pairs[2 * (240_000 + at)])
-  expect (late_left.sum(pair => pair.1 * pair.1) / 240_000.0).sqrt().is_near(0.0474, 0.00005)
-  expect loudness_ratio(late_left).is_near(1.0, 0.01)
+  solo = Solo { ..solo_with(settings, 480_000), key: 55, start: 0 }
+  (real, plain) = piece_of(solo, 0, 480_000, 0.0).both_versions()
+  (late_real, late_plain) = (left_alone(real[240_000..]), left_alone(plain[240_000..]))
+  expect (energy(late_plain) / 240_000.0).sqrt().is_near(0.0474, 0.00005)
+  expect loudness_ratio(late_real, late_plain).is_near(1.0, 0.01)
 }
 
 fn board(capacitors: [F64; 4], feedback: F64) -> Parts {
   Parts { saw_cents: 0.0, pulse_cents: 0.0, capacitors, feedback, gain: 1.5 }
 }
 
-// A search found this. With the spans that drawn parts get, it was out of tolerance.
+// A search found this. With the spans that drawn parts get, it strayed too far.
 test "a resonant filter with small capacitors matches the plain version as its cutoff glides" {
   settings: List<(Knob, F64)> = [
     (:pulse_mix, 0.2635),
@@ -235,7 +223,7 @@ test "a resonant filter with small capacitors matches the plain version as its c
   solo.turns.push(Turn { knob: :resonance, to: 0.9, at: 200, over: 24 })
   parts = Parts { ..board([0.5; 4], 1.0222), saw_cents: -42.97, pulse_cents: -73.17 }
   fitting = Fitting { voice: 15, parts, at: 0 }
-  expect worst_error(both_versions(solo, 0, 4000, fittings: [fitting])) <= tolerance
+  expect piece_of(solo, 0, 4000, fittings: [fitting]).worst_error() <= allowed_error
 }
 
 // With the smallest capacitors and the cutoff at its stop, the loop gain is 5.3.
@@ -247,8 +235,8 @@ test "a fitted voice that oscillates is as loud as the plain version, to within 
   ]
 
   fitting = Fitting { voice: 0, parts: board([each(0.5, 2.0); 4], 1.5), at: 0 }
-  pairs = both_versions(solo_with(settings, 9999), 1, 4800, fittings: [fitting])
-  expect loudness_ratio(pairs).is_near(1.0, 0.01)
+  (real, plain) = piece_of(solo_with(settings, 9999), 1, 4800, fittings: [fitting]).both_versions()
+  expect loudness_ratio(real, plain).is_near(1.0, 0.01)
 }
 
 // This voice's feedback is 19% high, so it starts to oscillate at a resonance of 0.84. From there
@@ -264,9 +252,9 @@ test "with 20% parts, the match ends where resonance times feedback passes 1" {
     (:sweep, 2.3),
   ]
   solo = Solo { ..solo_with(settings, 50_005), sample_rate: 32_000, key: 85, start: 5 }
-  pairs = both_versions(solo, 105, 50_005, 0.2)
-  expect worst_error(pairs) <= if oscillates { 0.01 } else { tolerance / 10.0 }
-  expect loudness_ratio(pairs).is_near(1.0, 0.01)
+  (real, plain) = piece_of(solo, 105, 50_005, 0.2).both_versions()
+  expect worst_difference(real, plain) <= if oscillates { 0.01 } else { allowed_error / 10.0 }
+  expect loudness_ratio(real, plain).is_near(1.0, 0.01)
 }
 
 // Swapping capacitors in a quick rhythm can pump a filter, as a child does a swing, until it makes
@@ -288,13 +276,13 @@ test "where swapped capacitors pump the filter, the plain version doesn't even m
   fittings = List.filled_by(1000, at => Fitting { voice: 0, parts: boards[at % 2], at })
   var rng = random.new(1), nudged = copy fittings
   for edit fitting in nudged { fitting.parts.feedback += 1e-9 * rng.float() }
-  (a, b) = (solo.render(boards[0], 1000, fittings), solo.render(boards[0], 1000, nudged))
-  expect worst_error(List.filled_by(1000, at => (a[at].0, b[at].0))) > 1.0
+  (real, plain) = piece_of(solo, 1, 1000, fittings: fittings).both_versions()
+  other = piece_of(solo, 1, 1000, fittings: nudged).plain_version()
+  expect worst_difference(left_alone(plain), left_alone(other)) > 1.0
 
   // The engine matches until the pumping sets in, and stays of a sensible size afterward.
-  pairs = both_versions(solo, 1, 1000, fittings: fittings)
-  expect worst_error(pairs[..2 * 120]) <= tolerance
-  expect pairs.all(((fast, _)) => fast.abs() < 8.0)
+  expect worst_difference(real[..120], plain[..120]) <= allowed_error
+  expect real.all(((left, right)) => left.abs() < 8.0 and right.abs() < 8.0)
 }
 
 // A feedback that's switched about as fast as the filter rings can pump it too.
@@ -311,8 +299,8 @@ test "where a switched feedback pumps the filter, the plain version doesn't matc
   sounds = [1.0, 1.000001].map(feedback => {
     boards = [feedback, 0.0].map(switched => Parts { ..board([1.0; 4], switched), gain: 1.0 })
     fittings = List.filled_by(96_000, at => Fitting { voice: 0, parts: boards[at % 2], at })
-    solo.render(boards[0], 96_000, fittings)
+    left_alone(piece_of(solo, 0, 96_000, fittings: fittings).plain_version())
   })
 
-  expect worst_error(List.filled_by(96_000, at => (sounds[0][at].0, sounds[1][at].0))) > tolerance
+  expect worst_difference(sounds[0], sounds[1]) > allowed_error
 }
