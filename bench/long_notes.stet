@@ -5,22 +5,25 @@
 // With `dark` after those, the filters are nearly shut, and the notes last until they've settled.
 // With `fitted`, the voice gets parts from the whole of their ranges, and they change as it plays.
 // With `repeated`, each note is cut into many, which take the voice from each other.
-import overdrive { Knob, Part, Parts, Steal, Synth, Tolerance }
+import overdrive { Knob, Part, Parts, Synth, Tolerance }
 import random
+import ../plain/comparison { Piece, allowed_error }
 import ../plain/ensemble { Choice, Cue, Played }
 import ../plain/voice { Fitting, Turn }
+import ../tests/patches { random_parts, random_rate }
 
-const tolerance = 0.001
+// What the arguments ask for.
+type Survey { count: u64, low: F64, high: F64, is_dark: Bool, is_fitted: Bool, is_repeated: Bool }
 
 // A search finds errors about three times those of a few random dark notes, so they get less room.
-const dark_tolerance = 0.0003
+const allowed_dark_error = 0.0003
 
 fn spread_between(low: F64, high: F64, edit rng: random.Rng) -> F64 {
   low * (high / low).pow(rng.float())
 }
 
 // Half the patches are the kind that strays furthest: a high note, with a slow sweep near the stop.
-fn random_value(knob: Knob, is_bright: Bool, edit rng: random.Rng) -> F64 {
+fn ordinary_value(knob: Knob, is_bright: Bool, edit rng: random.Rng) -> F64 {
   match knob {
     :volume => 1.0
     :attack => spread_between(0.001, 0.1, edit rng)
@@ -43,28 +46,22 @@ fn dark_value(knob: Knob, edit rng: random.Rng) -> F64 {
     :cutoff => spread_between(knob.low, 40.0, edit rng)
     :sweep => -2.0 * rng.float()
     :tracking => 0.0
-    else => random_value(knob, is_bright: false, edit rng)
+    else => ordinary_value(knob, is_bright: false, edit rng)
   }
 }
 
-// Half the values are at an end of their range, and half the time the capacitors are alike.
-fn random_parts(feedback: F64, edit rng: random.Rng) -> Parts {
-  values = Part.all.map(part => {
-    part.low + (part.high - part.low) * (2.0 * rng.float() - 0.5).clamp(0.0, 1.0)
-  })
-
-  [saw_cents, pulse_cents, a, b, c, d, _, _] = values else panic("there are eight parts")
-  capacitors = if rng.chance(0.5) { [a, b, c, d] } else { [a; 4] }
-  Parts { saw_cents, pulse_cents, capacitors, feedback, gain: Part.gain.high }
+// Any parts that have this feedback, with the gain that makes an error largest.
+fn loud_parts(feedback: F64, edit rng: random.Rng) -> Parts {
+  Parts { ..random_parts(edit rng), feedback, gain: Part.gain.high }
 }
 
 // The parts change a few times, or never. Some notes have them fitted again on every sample.
 fn random_fittings(voice: Int, feedback: F64, length: Size, edit rng: random.Rng) -> List<Fitting> {
   (changes, is_restless) = (rng.below(2) * rng.below(20), rng.chance(0.3))
-  var fittings = List<Fitting>(), parts = random_parts(feedback, edit rng)
+  var fittings = List<Fitting>(), parts = loud_parts(feedback, edit rng)
   for at in 0..length {
     is_new = at == 0 or rng.below(length) < changes
-    if is_new { parts = random_parts(feedback, edit rng) }
+    if is_new { parts = loud_parts(feedback, edit rng) }
     if is_new or is_restless { fittings.push(Fitting { voice, parts, at }) }
   }
 
@@ -104,81 +101,92 @@ fn repeats_of(whole: Played, edit rng: random.Rng) -> List<Cue> {
   cues
 }
 
-fn worst_error(
-  seed: u64,
-  low: F64,
-  high: F64,
-  is_dark: Bool,
-  is_fitted: Bool,
-  is_repeated: Bool,
-) -> F64 {
-  var rng = random.new(seed)
-  sample_rate = if is_dark {
-    384_000
-  } else {
-    [32_000, 44_100, 48_000, 96_000, 384_000][rng.below(5)]
-  }
+// A turn for each knob, in the order of `Knob.all`.
+fn Survey.patch(self, is_bright: Bool, edit rng: random.Rng) -> List<Turn> {
+  Knob.all.map(knob => {
+    to = if @is_dark {
+      dark_value(knob, edit rng)
+    } else {
+      ordinary_value(knob, is_bright, edit rng)
+    }
 
-  length = if is_dark { 270_000 } else { 60_000 }
-  grade: Tolerance = if rng.chance(0.75) { 0.2 } else { 0.02 }
-  var synth = Synth(sample_rate, seed, grade)
-  (voice, is_bright) = (rng.below(16), rng.chance(0.5))
-  drawn = synth.parts()
-
-  var turns = Knob.all.map(knob => {
-    to = if is_dark { dark_value(knob, edit rng) } else { random_value(knob, is_bright, edit rng) }
     Turn { knob, to, at: 0 }
   })
+}
 
-  feedback = if is_fitted {
+// A setting that puts a voice with this feedback in the range that's being surveyed.
+fn Survey.resonance(self, feedback: F64, edit rng: random.Rng) -> F64 {
+  min((@low + (@high - @low) * rng.float()) / feedback, Knob.resonance.high)
+}
+
+// The cues for one voice that was built with these parts.
+fn Survey.score(self, drawn: [Parts], length: Size, edit rng: random.Rng) -> List<Cue> {
+  (voice, is_bright) = (rng.below(16), rng.chance(0.5))
+  var turns = @patch(is_bright, edit rng)
+  feedback = if @is_fitted {
     spread_between(0.8, Part.feedback.high, edit rng)
   } else {
     drawn[voice].feedback
   }
 
-  resonance = (low + (high - low) * rng.float()) / feedback
-  turns[Int(Knob.resonance)].to = min(resonance, Knob.resonance.high)
+  turns[Int(Knob.resonance)].to = @resonance(feedback, edit rng)
   key = rng.between(if is_bright { 70 } else { 0 }, 127)
   var cues: List<Cue> = [:choose(Choice { voices: [voice], at: 0 })]
   for turn in turns { cues.push(:turn(turn)) }
-  if is_fitted {
+  if @is_fitted {
     for fitting in random_fittings(voice, feedback, length, edit rng) { cues.push(:fit(fitting)) }
   }
 
   note = Played { key, velocity: 127, at: 5, length: length - 10_000 }
-  if is_repeated { cues += repeats_of(note, edit rng) } else { cues.push(:note(note)) }
-  for cue in cues { cue.schedule(edit synth) }
-  var left = List.filled(length, F32(0)), right = copy left, steals = List<Steal>(), worst = 0.0
-  synth.render(edit left, edit right, edit steals)
-  for at, plain in ensemble.render(cues, sample_rate, drawn, length) {
-    worst = max(worst, max((F64(left[at]) - plain.0).abs(), (F64(right[at]) - plain.1).abs()))
+  if @is_repeated { cues += repeats_of(note, edit rng) } else { cues.push(:note(note)) }
+  cues
+}
+
+fn Survey.piece(self, seed: u64) -> Piece {
+  var rng = random.new(seed)
+  (sample_rate, length) = if @is_dark {
+    (384_000, 270_000)
+  } else {
+    (random_rate(edit rng), 60_000)
   }
 
-  worst
+  tolerance: Tolerance = if rng.chance(0.75) { 0.2 } else { 0.02 }
+  cues = @score(Synth(sample_rate, seed, tolerance).parts(), length, edit rng)
+  Piece { cues, length, sample_rate, seed, tolerance }
 }
 
-fn usage() -> u8 {
-  Log.line("usage: long_notes COUNT LOW HIGH [dark] [fitted] [repeated]")
-  2
-}
-
-fn main() -> u8 {
+fn read_arguments() -> Survey? {
   args = Env.args()
   (is_dark, is_fitted) = (args.any(arg => arg == "dark"), args.any(arg => arg == "fitted"))
   is_repeated = args.any(arg => arg == "repeated")
-  [count_arg, low_arg, high_arg] =
-    args[..args.size - Int(is_dark) - Int(is_fitted) - Int(is_repeated)] else return usage()
-  count = count_arg.to_u64() else return usage()
-  low = low_arg.to_float() else return usage()
-  high = high_arg.to_float() else return usage()
-  limit = if is_dark { dark_tolerance } else { tolerance }
+  [count, low, high] =
+    args[..args.size - Int(is_dark) - Int(is_fitted) - Int(is_repeated)] else return none
+  Survey {
+    count: try count.to_u64(),
+    low: try low.to_float(),
+    high: try high.to_float(),
+    is_dark,
+    is_fitted,
+    is_repeated,
+  }
+}
+
+fn main() -> u8 {
+  survey = read_arguments() else {
+    Log.line("usage: long_notes COUNT LOW HIGH [dark] [fitted] [repeated]")
+    return 2
+  }
+
+  limit = if survey.is_dark { allowed_dark_error } else { allowed_error }
   var worst = 0.0, strays = 0
-  for seed in 0..count {
-    error = worst_error(seed, low, high, is_dark, is_fitted, is_repeated)
+  for seed in 0..survey.count {
+    error = survey.piece(seed).worst_error()
     worst = max(worst, error)
     if not error <= limit { strays += 1 }
   }
 
-  Console.print("{strays} of {count} notes strayed, and the worst error was {worst.to_fixed(6)}")
+  Console.print(
+    "{strays} of {survey.count} notes strayed, and the worst error was {worst.to_fixed(6)}"
+  )
   if strays == 0 { 0 } else { 1 }
 }

@@ -1,4 +1,5 @@
-// Random knob settings, parts, choices of voices and moves of the pedal for the other tests.
+// Random knob settings, parts, choices of voices and moves of the pedal for the tests and for
+// bench/long_notes.stet. It isn't a .tests file, since a program can't import one.
 import overdrive { Knob, Lane, Part, Parts }
 import random
 import ../plain/ensemble { Move }
@@ -41,7 +42,7 @@ pub fn random_rate(edit rng: random.Rng) -> Int {
 
 // Half the values are at an end of their range.
 fn random_part(part: Part, edit rng: random.Rng) -> F64 {
-  position = [0.0, 1.0, rng.float(), rng.float()][rng.below(4)]
+  position = (2.0 * rng.float() - 0.5).clamp(0.0, 1.0)
   part.low + (part.high - part.low) * position
 }
 
