@@ -51,17 +51,17 @@ fn dark_value(knob: Knob, edit rng: random.Rng) -> F64 {
 }
 
 // Any parts that have this feedback, with the gain that makes an error largest.
-fn loud_parts(feedback: F64, edit rng: random.Rng) -> Parts {
+fn random_loud_parts(feedback: F64, edit rng: random.Rng) -> Parts {
   Parts { ..random_parts(edit rng), feedback, gain: Part.gain.high }
 }
 
 // The parts change a few times, or never. Some notes have them fitted again on every sample.
 fn random_fittings(voice: Int, feedback: F64, length: Size, edit rng: random.Rng) -> List<Fitting> {
   (changes, is_restless) = (rng.below(2) * rng.below(20), rng.chance(0.3))
-  var fittings = List<Fitting>(), parts = loud_parts(feedback, edit rng)
+  var fittings = List<Fitting>(), parts = random_loud_parts(feedback, edit rng)
   for at in 0..length {
     is_new = at == 0 or rng.below(length) < changes
-    if is_new { parts = loud_parts(feedback, edit rng) }
+    if is_new { parts = random_loud_parts(feedback, edit rng) }
     if is_new or is_restless { fittings.push(Fitting { voice, parts, at }) }
   }
 

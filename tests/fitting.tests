@@ -1,16 +1,7 @@
 // Fits parts to voices, as their builder would.
 import overdrive { Part, Parts, Synth }
-import ./recording { record }
-
-fn perfect_synth() -> Synth { Synth(48_000, tolerance: 0.0) }
-
-const perfect = Parts {
-  saw_cents: 0.0,
-  pulse_cents: 0.0,
-  capacitors: [1.0; 4],
-  feedback: 1.0,
-  gain: 1.0,
-}
+import ./instruments { perfect_parts, perfect_synth }
+import ./recording { expect_finished_after, expect_same_sound, record }
 
 test "an instrument that's fitted with another's parts gives the same samples and the same log" {
   var first = Synth(48_000, 7, 0.2), second = Synth(48_000, 9, 0.2)
@@ -31,14 +22,12 @@ test "a gain of 0 silences a held note from its exact sample, and the note keeps
   var synth = perfect_synth()
   synth.play(60, 100, 0, 20_000)
   synth.fit(0, Parts { ..synth.parts()[0], gain: 0.0 }, at: 10_000)
+  expect_finished_after(synth, 39_199)
   expect record(edit synth, 10_000).left[9999] != 0.0 and synth.parts()[0].gain == 1.0
   first = record(edit synth, 1)
   expect synth.parts()[0].gain == 0.0
-  rest = record(edit synth, 39_198 - 10_001)
-  expect not synth.is_finished()
-  last = record(edit synth, 1)
-  expect synth.is_finished()
-  expect [first, rest, last].all(sound => (sound.left + sound.right).all(sample => sample == 0.0))
+  rest = record(edit synth, 39_199 - 10_001)
+  expect [first, rest].all(sound => (sound.left + sound.right).all(sample => sample == 0.0))
 }
 
 test "capacitors of 2 sound like a cutoff that jumps down an octave" {
@@ -48,12 +37,9 @@ test "capacitors of 2 sound like a cutoff that jumps down an octave" {
   fitted.turn(:volume, 1.0, 0)
   _ = fitted.note_on(60, 100, 0)
   var turned = copy fitted
-  fitted.fit(0, Parts { ..perfect, capacitors: [2.0; 4] }, at: 10_000)
+  fitted.fit(0, Parts { ..perfect_parts, capacitors: [2.0; 4] }, at: 10_000)
   turned.turn(:cutoff, 1004.3, 10_000)
-  (a, b) = (record(edit fitted, 20_000), record(edit turned, 20_000))
-  for at in 0..20_000 {
-    expect a.left[at].is_near(b.left[at], 0.001) and a.right[at].is_near(b.right[at], 0.001)
-  }
+  expect_same_sound(fitted, turned, 20_000)
 }
 
 // In hertz, by counting cycles.
@@ -72,7 +58,7 @@ test "a sawtooth that's fitted 100 cents sharp takes a held note up a semitone" 
   synth.turn(:pulse_mix, 0.0, 0)
   synth.turn(:resonance, 0.0, 0)
   _ = synth.note_on(69, 100, 0)
-  synth.fit(0, Parts { ..perfect, saw_cents: 100.0 }, at: 48_000)
+  synth.fit(0, Parts { ..perfect_parts, saw_cents: 100.0 }, at: 48_000)
 
   // Until the filter's envelope has decayed, it keeps shifting the phase.
   expect pitch_of(record(edit synth, 48_000).left[30_000..]).is_near(440.0, 0.01)
@@ -82,23 +68,23 @@ test "a sawtooth that's fitted 100 cents sharp takes a held note up a semitone" 
 test "a voice can be fitted while it's out, and its later notes keep the parts" {
   var synth = perfect_synth()
   synth.use_voices([0], at: 0)
-  synth.fit(3, Parts { ..perfect, gain: 0.0 }, at: 5)
+  synth.fit(3, Parts { ..perfect_parts, gain: 0.0 }, at: 5)
   synth.use_voices([3], at: 10)
   for index in 1..4 { _ = synth.note_on(60 + index, 100, 10 * index) }
   sound = record(edit synth, 100)
   expect sound.left.all(sample => sample == 0.0)
-  expect sound.steals.map(steal => (steal.note.key, steal.voice)) == [(61, 3), (62, 3)]
+  expect sound.thefts() == [(61, 3, 62, true), (62, 3, 63, true)]
 }
 
 test "of two fittings of one voice on one sample, the one that was scheduled later wins" {
   var synth = perfect_synth()
   for gain in [0.3, 1.4, 0.2, 0.7] {
-    synth.fit(2, Parts { ..perfect, gain }, at: 5)
-    synth.fit(6, Parts { ..perfect, feedback: gain }, at: if gain == 1.4 { 5 } else { 4 })
+    synth.fit(2, Parts { ..perfect_parts, gain }, at: 5)
+    synth.fit(6, Parts { ..perfect_parts, feedback: gain }, at: if gain == 1.4 { 5 } else { 4 })
   }
 
   _ = record(edit synth, 6)
-  var expected = [perfect; 16]
+  var expected = [perfect_parts; 16]
   (expected[2].gain, expected[6].feedback) = (0.7, 1.4)
   expect synth.parts() == expected
 }
@@ -106,20 +92,23 @@ test "of two fittings of one voice on one sample, the one that was scheduled lat
 test "a refused fitting changes nothing, and one at the ends of the ranges waits for its sample" {
   var synth = perfect_synth()
   _ = record(edit synth, 100)
-  small = Parts { ..perfect, capacitors: [1.0, 1.0, 0.49, 1.0] }
+  small = Parts { ..perfect_parts, capacitors: [1.0, 1.0, 0.49, 1.0] }
   expect synth.fit(0, small, at: 500) fails :bad_part(:capacitor_2, _)
-  expect synth.fit(0, Parts { ..perfect, feedback: F64.nan() }, 500) fails :bad_part(:feedback, _)
-  expect synth.fit(0, perfect, at: 99) fails :already_rendered(99)
+  expect synth.fit(0, Parts { ..perfect_parts, feedback: F64.nan() }, 500) fails :bad_part(
+    :feedback, _,
+  )
+  expect synth.fit(0, perfect_parts, at: 99) fails :already_rendered(99)
   expect synth.fit(0, small, at: 99) fails :bad_part(:capacitor_2, _)
   expect synth.is_finished()
 
   capacitors = [0.5, 2.0, 0.5, 2.0]
   ends = Parts { saw_cents: -100.0, pulse_cents: 100.0, capacitors, feedback: 0.0, gain: 1.5 }
   synth.fit(0, ends, at: 500)
+  expect_finished_after(synth, 401)
   _ = record(edit synth, 400)
-  expect not synth.is_finished() and synth.parts()[0] == perfect
+  expect synth.parts()[0] == perfect_parts
   _ = record(edit synth, 1)
-  expect synth.is_finished() and synth.parts()[0] == ends
+  expect synth.parts()[0] == ends
 }
 
 fn with_value(part: Part, value: F64) -> Parts {
@@ -149,7 +138,7 @@ test "each part is accepted at the ends of its range, and refused by name beyond
 test "tiny parts are accepted, and read back as they were fitted" {
   var synth = perfect_synth()
   tiny = each(1e-11, 1e-38, 1e-320)
-  parts = Parts { ..perfect, saw_cents: tiny, pulse_cents: -tiny, feedback: tiny, gain: tiny }
+  parts = Parts { ..perfect_parts, saw_cents: tiny, pulse_cents: -tiny, feedback: tiny, gain: tiny }
   synth.fit(5, parts, at: 0)
   _ = record(edit synth, 1)
   expect synth.parts()[5] == parts

@@ -4,6 +4,7 @@ import random
 import ../plain/comparison { Piece, Sound, allowed_error, worst_difference }
 import ../plain/ensemble { Choice, Cue, Played }
 import ../plain/voice { Fitting, Solo, Turn }
+import ./instruments { loud_parts, perfect_parts }
 import ./patches { gentle_value, random_knob, random_rate, stable_parts, stable_value }
 
 // The note as a piece, in which only its own voice is in use.
@@ -189,10 +190,6 @@ test "an oscillation that's slow to build up ends as loud as the plain version's
   expect loudness_ratio(late_real, late_plain).is_near(1.0, 0.01)
 }
 
-fn board(capacitors: [F64; 4], feedback: F64) -> Parts {
-  Parts { saw_cents: 0.0, pulse_cents: 0.0, capacitors, feedback, gain: 1.5 }
-}
-
 // A search found this. With the spans that drawn parts get, it strayed too far.
 test "a resonant filter with small capacitors matches the plain version as its cutoff glides" {
   settings: List<(Knob, F64)> = [
@@ -221,7 +218,7 @@ test "a resonant filter with small capacitors matches the plain version as its c
 
   solo.turns.push(Turn { knob: :cutoff, to: 2548.0757, at: 200, over: 8696 })
   solo.turns.push(Turn { knob: :resonance, to: 0.9, at: 200, over: 24 })
-  parts = Parts { ..board([0.5; 4], 1.0222), saw_cents: -42.97, pulse_cents: -73.17 }
+  parts = Parts { ..loud_parts([0.5; 4], 1.0222), saw_cents: -42.97, pulse_cents: -73.17 }
   fitting = Fitting { voice: 15, parts, at: 0 }
   expect piece_of(solo, 0, 4000, fittings: [fitting]).worst_error() <= allowed_error
 }
@@ -234,7 +231,7 @@ test "a fitted voice that oscillates is as loud as the plain version, to within 
     (:cutoff, each(500.0, 20_000.0)),
   ]
 
-  fitting = Fitting { voice: 0, parts: board([each(0.5, 2.0); 4], 1.5), at: 0 }
+  fitting = Fitting { voice: 0, parts: loud_parts([each(0.5, 2.0); 4], 1.5), at: 0 }
   (real, plain) = piece_of(solo_with(settings, 9999), 1, 4800, fittings: [fitting]).both_versions()
   expect loudness_ratio(real, plain).is_near(1.0, 0.01)
 }
@@ -272,7 +269,7 @@ test "where swapped capacitors pump the filter, the plain version doesn't even m
   ]
 
   solo = solo_with(settings, 9999)
-  boards = [board([2.0, 0.5, 0.5, 2.0], 1.0), board([0.5, 2.0, 0.5, 0.5], 1.0)]
+  boards = [loud_parts([2.0, 0.5, 0.5, 2.0], 1.0), loud_parts([0.5, 2.0, 0.5, 0.5], 1.0)]
   fittings = List.filled_by(1000, at => Fitting { voice: 0, parts: boards[at % 2], at })
   var rng = random.new(1), nudged = copy fittings
   for edit fitting in nudged { fitting.parts.feedback += 1e-9 * rng.float() }
@@ -297,7 +294,7 @@ test "where a switched feedback pumps the filter, the plain version doesn't matc
   ]
   solo = Solo { ..solo_with(settings, 96_000), key: 48, start: 0 }
   sounds = [1.0, 1.000001].map(feedback => {
-    boards = [feedback, 0.0].map(switched => Parts { ..board([1.0; 4], switched), gain: 1.0 })
+    boards = [feedback, 0.0].map(switched => Parts { ..perfect_parts, feedback: switched })
     fittings = List.filled_by(96_000, at => Fitting { voice: 0, parts: boards[at % 2], at })
     left_alone(piece_of(solo, 0, 96_000, fittings: fittings).plain_version())
   })

@@ -1,26 +1,14 @@
 // The sustain pedal. With the knobs at their first settings, a tail takes 19,199 samples.
-import overdrive { Pedal, Steal, Synth }
-import ./recording { expect_finished_after, record }
+import overdrive { Pedal, Synth }
+import ./instruments { perfect_synth, plucked }
+import ./recording { expect_finished_after, expect_same_recording, expect_same_sound, record }
 
 // Each note is its key, start and length. The moves are scheduled in the order given.
 fn piece(notes: [(Int, Int, Int)], moves: [(Pedal, Int)] = []) -> Synth {
-  var synth = Synth(48_000, tolerance: 0.0)
+  var synth = perfect_synth()
   for (to, at) in moves { synth.pedal(to, at) }
   for (key, at, length) in notes { synth.play(key, 100, at, length) }
   synth
-}
-
-fn expect_same_sound(take a: Synth, take b: Synth, length: Size) {
-  (first, second) = (record(edit a, length), record(edit b, length))
-  for at in 0..length {
-    expect first.left[at].is_near(second.left[at], 0.001)
-    expect first.right[at].is_near(second.right[at], 0.001)
-  }
-}
-
-// The key that gave up a voice, that voice, the key that took it, and whether it was held.
-fn summary(steal: Steal) -> (Int, Int, Int, Bool) {
-  (steal.note.key, steal.voice, steal.by.key, steal.was_held)
 }
 
 test "a pedalled note sounds as if it had been held until the pedal came up" {
@@ -55,13 +43,6 @@ test "up and then down lets the ringing notes go, and catches that sample's rele
   expect_finished_after(synth, 59_199)
 }
 
-// The attack and the decay take 5,040 samples together.
-fn plucked(take synth: Synth) -> Synth {
-  synth.turn(:sustain, 0.0, 0)
-  synth.turn(:decay, 0.1, 0)
-  synth
-}
-
 test "a note that stands at 0 has no tail, when it's released or when the pedal comes up" {
   expect_finished_after(plucked(piece([(60, 0, 10_000)], [(:down, 0)])), 10_001)
   expect_finished_after(plucked(piece([(60, 0, 1000)], [(:down, 0), (:up, 30_000)])), 30_001)
@@ -71,7 +52,7 @@ test "a ringing note can be stolen, and the pedal's coming up then leaves the th
   var synth = piece([(60, 0, 100), (62, 1000, 20_000)], [(:down, 0), (:up, 5000)])
   synth.use_voices([0], at: 0)
   expect_finished_after(synth, 40_199)
-  expect record(edit synth, 41_000).steals.map(summary) == [(60, 0, 62, false)]
+  expect record(edit synth, 41_000).thefts() == [(60, 0, 62, false)]
 }
 
 test "the log says whether each note was held, ringing or in its tail" {
@@ -105,8 +86,7 @@ test "moving the pedal to where it is does nothing, and down and then up catches
     [(:down, 100), (:up, 100)],
     [(:down, 0), (:down, 50), (:up, 60)],
   )
-  var synth = piece([(60, 0, 100)], moves), without = piece([(60, 0, 100)])
-  expect record(edit synth, 200) == record(edit without, 200)
+  expect_same_recording(piece([(60, 0, 100)], moves), piece([(60, 0, 100)]), 200)
 }
 
 test "a note that dies away as it rings keeps its voice, even if it's released again" {
@@ -128,7 +108,7 @@ test "the pedal acts on a voice that's out of use" {
 test "a key that's down keeps its voice while a newer note is only ringing" {
   var synth = piece([(40, 0, 1000), (60, 10, 10), (62, 100, 10)], [(:down, 0)])
   synth.use_voices([0, 1], at: 0)
-  expect record(edit synth, 200).steals.map(summary) == [(60, 1, 62, false)]
+  expect record(edit synth, 200).thefts() == [(60, 1, 62, false)]
 }
 
 test "a note with no length rings only if it finds its voice sounding" {

@@ -1,24 +1,19 @@
 // How loud a jump can make the instrument. All sixteen voices play in unison, so that they add up.
-import overdrive { Knob, Parts, Synth }
+import overdrive { Knob, Synth }
 import random
+import ./instruments { loud_parts, perfect_synth }
 import ./patches { random_knob, random_parts, random_rate, random_value }
 import ./recording { record }
 
-// The board that pops most.
-const hot_board = Parts {
-  saw_cents: 0.0,
-  pulse_cents: 0.0,
-  capacitors: [0.5; 4],
-  feedback: 1.5,
-  gain: 1.5,
-}
+// The parts that pop most.
+const hot_parts = loud_parts([0.5; 4], 1.5)
 
 fn unison(sample_rate: Int, key: Int, settings: [(Knob, F64)]) -> Synth {
-  var synth = Synth(sample_rate, tolerance: 0.0)
+  var synth = perfect_synth(sample_rate)
   for knob in [Knob.volume, :sustain] { synth.turn(knob, 1.0, 0) }
   for (knob, value) in settings { synth.turn(knob, value, 0) }
   for voice in 0..16 {
-    synth.fit(voice, hot_board, 0)
+    synth.fit(voice, hot_parts, 0)
     synth.play(key, 127, 0, sample_rate)
   }
 
@@ -69,7 +64,7 @@ test "nothing passes the limit while the cutoff stays under a seventh of the sam
       0 => synth.turn(:cutoff, Knob.cutoff.low, at)
       1 | 2 => synth.turn(:cutoff, top, at)
       3 => {
-        parts = if rng.chance(0.5) { hot_board } else { random_parts(edit rng) }
+        parts = if rng.chance(0.5) { hot_parts } else { random_parts(edit rng) }
         for voice in 0..16 { synth.fit(voice, parts, at) }
       }
       4 => {

@@ -3,7 +3,7 @@ import overdrive { Lane, Steal, Synth }
 import random
 import ../plain/ensemble { Move, tail_start }
 import ./patches { random_moves }
-import ./recording { expect_finished_after, record }
+import ./recording { expect_finished_after, expect_same_recording, record }
 
 test "the first example's seventeenth note takes the voice of its first" {
   var synth = Synth(48_000, seed: 7, tolerance: 0.02)
@@ -116,12 +116,13 @@ test "sixteen voices are too few for seventeen ringing notes, and just enough fo
 }
 
 test "each rolled chord rings until the pedal is changed" {
-  var synth = rolled_chords(is_pedalled: true)
+  synth = rolled_chords(is_pedalled: true)
   var by_hand = Synth(48_000, tolerance: 0.0)
   for index, key in [48, 55, 64, 53, 60, 69] {
     delay = 6000 * (index % 3)
     by_hand.play(key, 100, 48_000 * (index / 3) + delay, 48_000 - delay)
   }
 
-  expect record(edit synth, 120_000) == record(edit by_hand, 120_000) and synth.is_finished()
+  expect_same_recording(synth, by_hand, 120_000)
+  expect_finished_after(synth, 115_199)
 }

@@ -5,7 +5,7 @@ import ../plain/ensemble { Move, tail_start }
 import ./patches {
   gentle_value, random_knob, random_moves, random_parts, random_rate, random_value, random_voices,
 }
-import ./recording { Recording, expect_finished_after, record }
+import ./recording { Recording, expect_finished_after, expect_same_recording, record }
 
 const length = 600
 
@@ -50,8 +50,6 @@ fn pedal_at_random(edit synth: Synth, edit rng: random.Rng) -> List<Move> {
   for move in moves { synth.pedal(move.to, move.at) }
   moves.sorted_by(move => move.at)
 }
-
-fn Recording.bits(self) -> List<u32> { (@left + @right).map(sample => sample.bits()) }
 
 test "the sound and the log are the same, bit for bit, however the buffers are cut" (seed: u64) {
   var rng = random.new(seed), whole = Synth(48_000, seed)
@@ -266,7 +264,7 @@ test "the pedal sounds the same, bit for bit, as lengthening each note by hand" 
     by_hand.play(key, 100, at, min(tail_start(moves, at + held_for), length) - at)
   }
 
-  expect record(edit pedalled, length).bits() == record(edit by_hand, length).bits()
+  expect_same_recording(pedalled, by_hand, length)
 }
 
 // The fittings are scheduled first, so that it would show if they used up any of the notes' ids.
@@ -320,13 +318,11 @@ fn full_chord(early_end: Int) -> Synth {
   synth
 }
 
-fn summary(steal: Steal) -> (Int, Bool) { (steal.note.key, steal.was_held) }
-
 test "a note that's released on the very sample of a theft spares the held ones" {
-  (early_end, key, was_held) = each((100, 52, false), (101, 48, true))
+  (early_end, theft) = each((100, (52, 4, 90, false)), (101, (48, 0, 90, true)))
   var synth = full_chord(early_end)
   synth.play(90, 100, 100, 50)
-  expect record(edit synth, 200).steals.map(summary) == [(key, was_held)]
+  expect record(edit synth, 200).thefts() == [theft]
 }
 
 test "a note that has to steal a voice still starts on its exact sample" {

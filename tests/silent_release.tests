@@ -1,18 +1,13 @@
-// A note that's released while its loudness stands at 0 has no tail.
+// A note that's released while its loudness stands at 0 has no tail. Here the attack and the decay
+// take 5,040 samples together, and a tail takes 47,999.
 import overdrive { Knob, Synth }
+import ./instruments { plucked }
 import ./recording { expect_finished_after, record }
 
-// The attack and the decay take 5,040 samples together, and a tail takes 47,999.
-fn plucked() -> Synth {
-  var synth = Synth(48_000)
-  synth.turn(:sustain, 0.0, 0)
-  synth.turn(:decay, 0.1, 0)
-  synth.turn(:release, 1.0, 0)
-  synth
-}
+fn long_tailed() -> Synth { plucked(Synth(48_000), release: 1.0) }
 
 test "a tail that can be heard plays to its end while a chord that died away gives up its voices" {
-  var first = plucked(), second = plucked()
+  var first = long_tailed(), second = long_tailed()
   for key in 40..55 { first.play(key, 100, 0, 10_000) }
   first.play(80, 100, 9000, 500)
   var both = copy first
@@ -28,7 +23,7 @@ test "a tail that can be heard plays to its end while a chord that died away giv
 }
 
 fn plucked_chord(length: Int?) -> Synth {
-  var synth = plucked()
+  var synth = long_tailed()
   for key in 40..56 {
     if length is some(held) {
       synth.play(key, 100, 0, held)
@@ -40,15 +35,9 @@ fn plucked_chord(length: Int?) -> Synth {
   synth
 }
 
-// For each entry: the key that gave up a voice, that voice, the key that took it, and `was_held`.
-fn log_of(take synth: Synth, length: Size) -> List<(Int, Int, Int, Bool)> {
-  record(edit synth, length).steals
-    .map(steal => (steal.note.key, steal.voice, steal.by.key, steal.was_held))
-}
-
 test "a note has no tail once its whole decay has played, and a whole tail one sample sooner" {
   (length, finished_after) = each((5040, 5041), (5039, 53_038))
-  var synth = plucked()
+  var synth = long_tailed()
   synth.play(60, 100, 0, length)
 
   // Neither a later decay nor the filter's envelope has any say.
@@ -65,12 +54,12 @@ test "what counts is the sustain on the last sample that a note was held" {
   var synth = plucked_chord(10_000)
   synth.play(80, 100, 10_000, 500)
   synth.turn(:sustain, 0.5, at)
-  expect log_of(synth, 11_000) == if at == 10_000 { [] } else { [(40, 0, 80, false)] }
+  expect record(edit synth, 11_000).thefts() == if at == 10_000 { [] } else { [(40, 0, 80, false)] }
 }
 
 test "a sustain that glides to 0 has to get there" {
   (length, finished_after) = each((8001, 8002), (8000, 55_999))
-  var synth = plucked()
+  var synth = long_tailed()
   synth.turn(:sustain, 0.7, 0)
   synth.turn(:sustain, 0.0, 6000, 2000)
   synth.play(60, 100, 0, length)
@@ -78,14 +67,14 @@ test "a sustain that glides to 0 has to get there" {
 }
 
 test "a sustain that's too faint to hear still gives a whole tail" {
-  var synth = plucked()
+  var synth = long_tailed()
   synth.turn(:sustain, each(1e-9, 1e-38, 1e-300, 1e-320), 0)
   synth.play(60, 100, 0, 6000)
   expect_finished_after(synth, 53_999)
 }
 
 test "a sustain that's smoothed toward 0 and never gets there still gives a whole tail" {
-  var synth = plucked()
+  var synth = long_tailed()
   synth.turn(:sustain, 0.7, 0)
   for at in 0..6000 by 4 { synth.turn(:sustain, 0.0, at, over: 8) }
   synth.play(60, 100, 0, 6000)
@@ -95,13 +84,13 @@ test "a sustain that's smoothed toward 0 and never gets there still gives a whol
 test "a held note counts as sounding at any level" {
   var synth = plucked_chord(none)
   synth.play(80, 100, 20_000, 500)
-  expect log_of(synth, 21_000) == [(40, 0, 80, true)]
+  expect record(edit synth, 21_000).thefts() == [(40, 0, 80, true)]
 }
 
 test "a note with no length that finds a free voice leaves it free" {
   var synth = plucked_chord(0)
   synth.play(80, 100, 100, 500)
-  expect log_of(synth, 1000).is_empty()
+  expect record(edit synth, 1000).thefts().is_empty()
 }
 
 // On sample 0, key 40 has been given the voice but has yet to rise.
@@ -110,6 +99,6 @@ test "a note with no length that steals a voice has a tail unless that stood at 
   var synth = plucked_chord(none)
   synth.play(80, 100, at, 0)
   synth.play(81, 100, at + 1000, 500)
-  log = log_of(synth, at + 2000)
+  log = record(edit synth, at + 2000).thefts()
   expect log == if has_tail { [(40, 0, 80, true), (80, 0, 81, false)] } else { [(40, 0, 80, true)] }
 }

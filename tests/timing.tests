@@ -1,4 +1,5 @@
 import overdrive { Knob, Parts, Synth }
+import ./instruments { perfect_synth }
 import ./recording { expect_finished_after, record }
 
 test "a note starts on its exact sample, whatever the buffer size" {
@@ -20,10 +21,7 @@ test "a knob turns on its exact sample" {
 test "a turn that's waiting keeps the synthesizer from being finished" {
   var synth = Synth(48_000)
   synth.turn(:volume, 0.0, 50)
-  _ = record(edit synth, 50)
-  expect not synth.is_finished()
-  _ = record(edit synth, 1)
-  expect synth.is_finished()
+  expect_finished_after(synth, 51)
 }
 
 test "a knob turns before a note on the same sample, though it was scheduled after" {
@@ -37,8 +35,7 @@ test "a knob turns before a note on the same sample, though it was scheduled aft
     for knob in [Knob.attack, :decay, :sustain] { synth.turn(knob, 0.0, 5) }
   }
 
-  _ = record(edit synth, 8)
-  expect synth.is_finished()
+  expect_finished_after(synth, 8)
 }
 
 test "a tail lasts as long as the release knob says, and then the synthesizer is finished" {
@@ -51,8 +48,8 @@ test "a tail lasts as long as the release knob says, and then the synthesizer is
 
   // The release's 48th sample is its first at 0.
   synth.note_off(note, 110)
-  expect not record(edit synth, 10 + 46).left.has(0.0) and not synth.is_finished()
-  expect record(edit synth, 1).left != [0.0] and synth.is_finished()
+  expect_finished_after(synth, 10 + 47)
+  expect not record(edit synth, 10 + 47).left.has(0.0)
   expect record(edit synth, 100).left.all(sample => sample == 0.0)
 }
 
@@ -60,8 +57,7 @@ test "a note with no length doesn't hang" {
   var synth = Synth(48_000)
   synth.turn(:release, 0.0, 0)
   synth.play(60, 100, 5, 0)
-  _ = record(edit synth, 6)
-  expect synth.is_finished()
+  expect_finished_after(synth, 6)
 }
 
 test "an empty buffer leaves the next sample open" {
@@ -112,7 +108,7 @@ test "a refusal says what was wrong" {
 }
 
 test "a waiting release delays the end, though its note has long been silent" {
-  var synth = Synth(48_000, tolerance: 0.0)
+  var synth = perfect_synth()
   note = synth.play(60, 100, 0, 480_000)
   synth.note_off(note, 1000)
   expect_finished_after(synth, 480_001)
@@ -123,14 +119,14 @@ test "a waiting release delays the end, though its note has long been silent" {
 }
 
 test "of a knob's turns on one sample the last wins, though a later one was scheduled between" {
-  var synth = Synth(48_000, tolerance: 0.0)
+  var synth = perfect_synth()
   synth.play(60, 100, 0, 1000)
   for (to, at) in [(1.0, 500), (0.3, 600), (0.5, 500), (0.0, 500)] { synth.turn(:volume, to, at) }
   for at, sample in record(edit synth, 1000).left { expect (sample == 0.0) == (500 <= at < 600) }
 }
 
 test "each note and each accepted turn uses up an id, and nothing else does" {
-  var synth = Synth(48_000, tolerance: 0.0)
+  var synth = perfect_synth()
   first = synth.note_on(60, 100, 0)
   synth.turn(:drive, 8.0, 0)
   synth.fit(0, copy synth.parts()[0], 0)
@@ -144,7 +140,7 @@ test "each note and each accepted turn uses up an id, and nothing else does" {
 }
 
 test "a late call is refused for its time first, but a late fitting for its first bad part" {
-  var synth = Synth(48_000, tolerance: 0.0), said = List<Text>()
+  var synth = perfect_synth(), said = List<Text>()
   _ = record(edit synth, 100)
   bad = Parts { ..synth.parts()[0], pulse_cents: 101.0, gain: 2.0 }
   synth.turn(:drive, 51.0, 99) catch refusal { said.push("{refusal}") }

@@ -1,13 +1,7 @@
 // Takes voices out of use, and brings them back.
-import overdrive { Lane, Steal, Synth }
-import ./recording { record }
-
-// The key that gave up a voice, that voice, the key that took it, and whether it was held.
-fn summary(steal: Steal) -> (Int, Int, Int, Bool) {
-  (steal.note.key, steal.voice, steal.by.key, steal.was_held)
-}
-
-fn perfect_synth() -> Synth { Synth(48_000, tolerance: 0.0) }
+import overdrive { Lane, Synth }
+import ./instruments { perfect_synth }
+import ./recording { expect_finished_after, expect_same_recording, record }
 
 test "a seventh note steals from six voices, unless a later choice for that sample has seven" {
   var synth = perfect_synth()
@@ -15,7 +9,7 @@ test "a seventh note steals from six voices, unless a later choice for that samp
   for index in 0..7 { _ = synth.note_on(40 + index, 100, 100 * index) }
   var roomier = copy synth
   roomier.use_voices([0, 1, 2, 3, 4, 5, 6], at: 0)
-  expect record(edit synth, 700).steals.map(summary) == [(40, 0, 46, true)]
+  expect record(edit synth, 700).thefts() == [(40, 0, 46, true)]
   expect record(edit roomier, 700).steals.is_empty()
 }
 
@@ -24,7 +18,7 @@ test "order and repeats within a choice don't matter" {
   synth.use_voices([9, 3, 9], at: 0)
   synth.play(60, 100, 0, 100)
   for (key, at) in [(62, 10), (64, 200), (65, 300)] { _ = synth.note_on(key, 100, at) }
-  expect record(edit synth, 400).steals.map(summary) == [(60, 3, 64, false), (62, 9, 65, true)]
+  expect record(edit synth, 400).thefts() == [(60, 3, 64, false), (62, 9, 65, true)]
 }
 
 // Voice 0 is taken out while it holds key 60.
@@ -39,16 +33,16 @@ fn down_to_one_voice() -> Synth {
 
 test "a voice that's taken out can't be stolen, and plays its note to the end" {
   var synth = down_to_one_voice()
-  expect record(edit synth, 29_198).steals.map(summary) == [(62, 1, 64, true)]
-  expect not synth.is_finished()
-  expect record(edit synth, 1).left != [0.0] and synth.is_finished()
+  expect_finished_after(synth, 29_199)
+  sound = record(edit synth, 29_199)
+  expect sound.thefts() == [(62, 1, 64, true)] and sound.left[29_198] != 0.0
 }
 
 test "a voice that comes back can be stolen from that very sample" {
   (at, steal) = each((2000, (60, 0, 64, true)), (2001, (62, 1, 64, true)))
   var synth = down_to_one_voice()
   synth.use_voices([0, 1], at)
-  expect record(edit synth, 3000).steals.map(summary) == [steal]
+  expect record(edit synth, 3000).thefts() == [steal]
 }
 
 test "a voice that's taken out sounds as if it hadn't been, and follows the knobs" {
@@ -58,7 +52,7 @@ test "a voice that's taken out sounds as if it hadn't been, and follows the knob
   kept.turn(:release, 0.005, 250)
   var taken_out = copy kept
   taken_out.use_voices([5], at: each(1, 300, 350))
-  expect record(edit taken_out, 600) == record(edit kept, 600)
+  expect_same_recording(taken_out, kept, 600)
 }
 
 test "a voice keeps its place in the stereo field when it's the only one in use" {
@@ -75,10 +69,7 @@ test "a voice keeps its place in the stereo field when it's the only one in use"
 test "a choice that's waiting keeps the synthesizer from being finished" {
   var synth = perfect_synth()
   synth.use_voices([0], at: 50)
-  _ = record(edit synth, 50)
-  expect not synth.is_finished()
-  _ = record(edit synth, 1)
-  expect synth.is_finished()
+  expect_finished_after(synth, 51)
 }
 
 test "a choice of no voices, or for a sample that has been rendered, is refused" {
@@ -99,5 +90,5 @@ test "a volume within 1e-10 of 0 sounds as 0, and a note that nobody hears is st
   synth.play(62, 100, 500, 100)
   sound = record(edit synth, 1000)
   expect (sound.left + sound.right).any(sample => sample != 0.0) == is_heard
-  expect sound.steals.map(summary) == [(60, 0, 62, true)]
+  expect sound.thefts() == [(60, 0, 62, true)]
 }
