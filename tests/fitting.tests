@@ -1,7 +1,11 @@
 // Fits parts to voices, as their builder would.
 import overdrive { Part, Parts, Synth }
+import random
 import ./instruments { perfect_parts, perfect_synth }
 import ./recording { expect_finished_after, expect_same_sound, record }
+import ./scores {
+  choose_random_voices, fit_random_parts, play_random_notes, score_length, turn_random_knobs,
+}
 
 test "an instrument that's fitted with another's parts gives the same samples and the same log" {
   var first = Synth(48_000, 7, 0.2), second = Synth(48_000, 9, 0.2)
@@ -142,4 +146,18 @@ test "tiny parts are accepted, and read back as they were fitted" {
   synth.fit(5, parts, at: 0)
   _ = record(edit synth, 1)
   expect synth.parts()[5] == parts
+}
+
+// The fittings are scheduled first, so that it would show if they used up any of the notes' ids.
+test "fitting parts never changes the log" (seed: u64) {
+  logs = [false, true].map(is_fitted => {
+    var rng = random.new(seed), other_rng = random.new(~seed), synth = Synth(48_000, seed)
+    if is_fitted { fit_random_parts(edit synth, edit other_rng) }
+    _ = choose_random_voices(edit synth, edit rng)
+    _ = play_random_notes(edit synth, edit rng)
+    turn_random_knobs(edit synth, edit rng)
+    record(edit synth, score_length).steals
+  })
+
+  expect logs[0] == logs[1]
 }

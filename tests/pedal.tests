@@ -1,7 +1,10 @@
 // The sustain pedal. With the knobs at their first settings, a tail takes 19,199 samples.
 import overdrive { Pedal, Synth }
+import random
+import ../plain/ensemble { tail_start }
 import ./instruments { perfect_synth, plucked }
 import ./recording { expect_finished_after, expect_same_recording, expect_same_sound, record }
+import ./scores { pedal_at_random, score_length, turn_random_knobs }
 
 // Each note is its key, start and length. The moves are scheduled in the order given.
 fn piece(notes: [(Int, Int, Int)], moves: [(Pedal, Int)] = []) -> Synth {
@@ -125,4 +128,23 @@ test "a piece that ends with the pedal down isn't finished until the pedal comes
   expect not synth.is_finished()
   synth.pedal(:up, 480_000)
   expect_finished_after(synth, 19_199)
+}
+
+// There are voices enough for every note, so it doesn't matter that a lengthened one counts as
+// held.
+test "the pedal sounds the same, bit for bit, as lengthening each note by hand" (seed: u64) {
+  var rng = random.new(seed), pedalled = Synth(48_000, seed)
+  turn_random_knobs(edit pedalled, edit rng)
+
+  // A note that stood at 0 wouldn't be lengthened, so each starts with a decay that outlasts it.
+  for at in 0..score_length by 10 { pedalled.turn(:decay, 1.0, at) }
+  var by_hand = copy pedalled
+  moves = pedal_at_random(edit pedalled, edit rng)
+  for _ in 0..16 {
+    (key, at, held_for) = (rng.below(128), 10 * rng.below(50), 10 * rng.between(1, 20))
+    pedalled.play(key, 100, at, held_for)
+    by_hand.play(key, 100, at, min(tail_start(moves, at + held_for), score_length) - at)
+  }
+
+  expect_same_recording(pedalled, by_hand, score_length)
 }
