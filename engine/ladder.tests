@@ -69,15 +69,35 @@ test "past a resonance of 1 the filter sings at its cutoff, and below it falls s
   expect if sings { level > 0.05 } else { level < 1e-6 }
 }
 
-// Starting both from the same charges on each sample lets this cover the settings at which the
-// filter oscillates or is chaotic, where any two versions would drift apart.
+// Gives a voice's filter and the plain one the same random input for one sample. Starting both from
+// the same charges lets this cover the settings at which the filter oscillates or is chaotic, where
+// any two versions would drift apart.
+fn Charges.expect_step_to_match(
+  edit self,
+  lane: Lane,
+  tuning: Tuning,
+  solver: Solver?,
+  take model: plain.Ladder,
+  knobs: (F64, F64),
+  edit rng: random.Rng,
+) {
+  input = (rng.float() - 0.5) * (8.0 * rng.float()).exp2()
+  (hertz, resonance) = knobs
+  for stage in 0..stage_count { model.charges[stage] = F64(@whole()[stage][lane]) }
+  output = @tick(input, tuning, solver)[lane] + @baseline[lane]
+  expect F64(output).is_near(model.tick(input, hertz, resonance), 1e-4)
+  for stage in 0..stage_count {
+    expect F64(@whole()[stage][lane]).is_near(model.charges[stage], 2e-4)
+  }
+}
+
 // `knobs` has the cutoff and the resonance of 202 samples.
 fn expect_steps_to_match(knobs: [(F64, F64)], span_length: Size, edit rng: random.Rng) {
   var ladders = Ladders(rate)
   lane = rng.below(voice_count)
   var capacitors = [0.0; 4]
   for edit capacitor in capacitors { capacitor = 0.8 + 0.4 * rng.float() }
-  var model = plain.Ladder { sample_rate: F64(rate), capacitors, feedback: 0.8 + 0.4 * rng.float() }
+  model = plain.Ladder { sample_rate: F64(rate), capacitors, feedback: 0.8 + 0.4 * rng.float() }
   ladders.fit(lane, capacitors, model.feedback)
   positions = knobs.map(((hertz, resonance)) => ladders.position(hertz, resonance))
   tunings =
@@ -92,14 +112,7 @@ fn expect_steps_to_match(knobs: [(F64, F64)], span_length: Size, edit rng: rando
       solver = Solver.for_gain(demands.max() else panic("a span has a sample"))
     }
 
-    input = (rng.float() - 0.5) * (8.0 * rng.float()).exp2()
-    (hertz, resonance) = knobs[at]
-    for stage in 0..4 { model.charges[stage] = F64(charges.whole()[stage][lane]) }
-    output = charges.tick(input, tuning, solver)[lane] + charges.baseline[lane]
-    expect F64(output).is_near(model.tick(input, hertz, resonance), 1e-4)
-    for stage in 0..4 {
-      expect F64(charges.whole()[stage][lane]).is_near(model.charges[stage], 2e-4)
-    }
+    charges.expect_step_to_match(lane, tuning, solver, model, knobs[at], edit rng)
   }
 }
 
@@ -133,20 +146,14 @@ test "each sample matches as any parts are fitted, with the cutoff often at its 
     tuning = ladders.tuning([position; 3])
     _ = charges.recenter()
     charges.forecast(ladders, position, position)
-    var model = plain.Ladder {
+    model = plain.Ladder {
       sample_rate: F64(rate),
       capacitors: parts.capacitors,
       feedback: parts.feedback,
     }
 
     for _ in 0..rng.between(1, 3) {
-      input = (rng.float() - 0.5) * (8.0 * rng.float()).exp2()
-      for stage in 0..4 { model.charges[stage] = F64(charges.whole()[stage][0]) }
-      output = charges.tick(input, tuning)[0] + charges.baseline[0]
-      expect F64(output).is_near(model.tick(input, hertz, resonance), 1e-4)
-      for stage in 0..4 {
-        expect F64(charges.whole()[stage][0]).is_near(model.charges[stage], 2e-4)
-      }
+      charges.expect_step_to_match(0, tuning, none, model, (hertz, resonance), edit rng)
     }
   }
 }
