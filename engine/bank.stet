@@ -15,7 +15,8 @@ import ./modulation { Modulation }
 import ./newton { Solution, Solver, safe_loop_gains }
 import ./oscillators { Oscillators, Paused, Waveform }
 import ./parts { Parts }
-import ./rows { Limits, Row, at_least, flushed, greatest, is_within, lifted, lowered, zeros }
+import ./rows { Limits, Row, at_least, greatest, is_within, lowered, zeros }
+import ./tiny { as_heard, lifted }
 import ./turns { Turn }
 import ./units { BlockSize, Elapsed, Lane, SampleRate, Time, block_size, last_sample, voice_count }
 
@@ -101,7 +102,7 @@ pub fn Bank.new(sample_rate: SampleRate, parts: [Parts; voice_count]) -> Bank {
   var ladders = Ladders(sample_rate), gain = zeros
   for lane, fitted in parts {
     ladders.fit(lane, fitted.capacitors, fitted.feedback)
-    gain[lane] = F32(flushed(fitted.gain))
+    gain[lane] = as_heard(fitted.gain)
   }
 
   Bank {
@@ -138,7 +139,7 @@ pub fn Bank.fit(edit self, lane: Lane, parts: Parts) {
 
   @parts[lane] = parts
   @ladders.fit(lane, parts.capacitors, parts.feedback)
-  @gain[lane] = F32(flushed(parts.gain))
+  @gain[lane] = as_heard(parts.gain)
   @tune(lane)
   @walk.abandon()
 }

@@ -6,7 +6,8 @@
 // There's no state for which stage it's in: a countdown gives every stage's share, with no branch.
 part proofs/envelopes
 
-import ./rows { Row, at_least, at_most, flushed, zeros }
+import ./rows { Row, at_least, at_most, zeros }
+import ./tiny { flushed }
 import ./units { BlockSize, Lane, StageLength, block_size, voice_count }
 
 // It's at most 2^24, so an F32 holds it exactly.
@@ -40,7 +41,7 @@ pub fn Envelopes.release(edit self, lane: Lane, length: StageLength) {
 }
 
 fn Envelopes.approach(edit self, lane: Lane, goal: F32, length: StageLength) {
-  level = flushed(@level(lane))  // Notes with no length can take it ever nearer to 0.
+  level = flushed(@level(lane))
   (@origin[lane], @has_moved[lane]) = (level, false)
   @goal[lane] = goal
   @gap[lane] = F32(level - F64(goal))

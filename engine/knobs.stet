@@ -2,7 +2,7 @@
 part proofs/knobs
 
 import math { pi }
-import ./rows { flushed, lifted }
+import ./tiny { as_heard, lifted_for, narrowed_for }
 import ./units { BlockSize, Elapsed, SampleRate, StageLength, Time, block_size, groups_in }
 
 pub table Knob   | low: F64 | high: F64 | initial: F64 {
@@ -32,19 +32,17 @@ pub const knob_count = Knob.all.size
 pub fn Knob.allows(self, value: F64) -> Bool { @low <= value <= @high }
 
 // Drops the digits that the voices can't use, so that a waiting turn takes less room. A knob keeps
-// them all if it says where a wave's edge falls, or on which sample a stage ends. A sustain is
-// never rounded to 0, which would take away a note's tail.
+// them all if it says where a wave's edge falls, or on which sample a stage ends.
 pub fn Knob.rounded(self, value: F64) -> F64 {
   claim if @allows(value) {
     @is_safe_at(result) and (result - value).abs() <= 1e-7 * value.abs() + 1e-40
   }
 
   match self {
-    :sustain if F32(value) == 0.0 => value
-    :pulse_mix | :drive | :cutoff | :resonance | :sweep | :tracking => F64(F32(value))
-    :filter_sustain | :sustain | :spread | :volume => F64(F32(value))
-    :pulse_width | :detune => lifted(value)
-    :filter_attack | :filter_decay | :filter_release | :attack | :decay | :release => lifted(value)
+    :pulse_mix | :drive | :cutoff | :resonance | :sweep | :tracking => narrowed_for(self, value)
+    :filter_sustain | :sustain | :spread | :volume => narrowed_for(self, value)
+    :pulse_width | :detune | :attack | :decay | :release => lifted_for(self, value)
+    :filter_attack | :filter_decay | :filter_release => lifted_for(self, value)
   }
 }
 
@@ -97,7 +95,7 @@ pub fn Panel.turn(edit self, knob: Knob, value: F64, now: Elapsed, length: Time)
   // The knob gets there in time and stays, and no other knob is moved.
   claim every later: Time {
     if later >= now + length {
-      identical(@control(knob, later), F32(flushed(knob.control(value, @sample_rate))))
+      identical(@control(knob, later), as_heard(knob.control(value, @sample_rate)))
     }
   }
 
@@ -110,10 +108,7 @@ pub fn Panel.turn(edit self, knob: Knob, value: F64, now: Elapsed, length: Time)
 
   // Rounding mustn't let a knob creep out of its range, however often it's turned on its way.
   reached = min(max(glide.at(now), min(glide.from, glide.to)), max(glide.from, glide.to))
-
-  // A knob that's turned toward 0 again and again would sink into the denormals. Only the
-  // sustain may, since whether it gets to exactly 0 decides which notes have tails.
-  from = if knob == :sustain { reached } else { lifted(reached) }
+  from = lifted_for(knob, reached)
   proof if glide.is_tame(now) { glide_is_small(glide, now) }
   to = knob.control(value, @sample_rate)
   glide = Glide { from, to, slope: (to - from) / F64(max(length, 1)), start: now, length }
@@ -121,7 +116,7 @@ pub fn Panel.turn(edit self, knob: Knob, value: F64, now: Elapsed, length: Time)
 
 // The voices read a knob by this, `line` or `record`, and each gives 0 for a negligible control.
 pub inline fn Panel.control(self, knob: Knob, now: Time) -> F32 {
-  F32(flushed(@glides[Int(knob)].at(now)))
+  as_heard(@glides[Int(knob)].at(now))
 }
 
 // Whether a knob's control is exactly 0, before it's flushed and rounded to an F32.
@@ -139,12 +134,12 @@ pub inline fn Line.at(self, time: F32) -> F32 { @slope.mul_add(time, @start) }
 pub inline fn Panel.line(self, knob: Knob, now: Time) -> Line {
   glide = @glides[Int(knob)]
   if glide.is_over(now) {
-    return Line { start: F32(flushed(glide.to)), slope: 0.0, length: Int.max_value() }
+    return Line { start: as_heard(glide.to), slope: 0.0, length: Int.max_value() }
   }
 
   Line {
-    start: F32(flushed(glide.at(now))),
-    slope: F32(flushed(glide.slope)),
+    start: as_heard(glide.at(now)),
+    slope: as_heard(glide.slope),
     length: glide.start + glide.length - now,
   }
 }
@@ -160,7 +155,7 @@ pub inline fn Panel.record(self, knob: Knob, now: Elapsed, size: BlockSize, edit
   glide = @glides[Int(knob)]
   if glide.is_over(now) {
     for group in 0..groups_in(size) {
-      for k in 0..16 { track[16 * group + k] = F32(flushed(glide.to)) }
+      for k in 0..16 { track[16 * group + k] = as_heard(glide.to) }
     }
   } else {
     for group in 0..groups_in(size) {
@@ -169,7 +164,7 @@ pub inline fn Panel.record(self, knob: Knob, now: Elapsed, size: BlockSize, edit
         invariant every at in 0..16 * group + k { identical(track[at], @control(knob, now + at)) }
 
         prove identical(first + F64(k), F64(now - glide.start + 16 * group + k))
-        track[16 * group + k] = F32(flushed(glide.after(first + lane_numbers[k])))
+        track[16 * group + k] = as_heard(glide.after(first + lane_numbers[k]))
       }
     }
   }

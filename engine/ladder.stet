@@ -15,9 +15,9 @@ import math { pi }
 import ./knobs { cutoff_control }
 import ./newton { Solution, Solver, Tangent, safe_loop_gains }
 import ./rows {
-  Limits, Row, at_least, at_most, clamp, copy_rows, exp2, flushed, is_within, lowered, tan_fraction,
-  zeros,
+  Limits, Row, at_least, at_most, clamp, copy_rows, exp2, is_within, lowered, tan_fraction, zeros,
 }
+import ./tiny { as_heard, flushed_feedback }
 import ./units { Lane, SampleRate, voice_count }
 
 const stage_count = 4
@@ -48,7 +48,7 @@ pub fn Ladders.new(sample_rate: SampleRate) -> Ladders {
 // Builds one voice's filter from parts that are these multiples of their nominal values.
 pub fn Ladders.fit(edit self, lane: Lane, capacitors: [F64; stage_count], feedback: F64) {
   for stage, capacitor in capacitors { @stage_speeds[stage][lane] = F32(1.0 / capacitor) }
-  @feedback[lane] = F32(4.0 * flushed(feedback))
+  @feedback[lane] = 4.0 * as_heard(feedback)
 
   // The paces are worked out for capacitors within 20%. Others move the cutoff by up to an octave,
   // to where the filter may ring for longer than they allow for.
@@ -78,18 +78,10 @@ pub inline fn Ladders.stage_gains(self, cutoff: Row) -> StageGains {
 // What something adds to a sample's push: a weight for each stage's charge, and one for the input.
 type Weights { charges: [Row; stage_count], input: Row }
 
-// Less feedback than this counts as none, and is no more than an F32 rounds off at full scale. A
-// shut filter scales it by 1e-18, and its curves bend by far less again, so they would be denormal.
-const least_feedback: F32 = 1e-7
-
 // The weights of a sample's own charges and input.
 inline fn Ladders.weights(self, gains: StageGains, resonance: F32) -> Weights {
   var charges = [zeros; stage_count], carried = zeros
-  for k in 0..voice_count {
-    fed_back = resonance * @feedback[k]
-    carried[k] = if fed_back.abs() < least_feedback { 0.0 } else { -fed_back }
-  }
-
+  for k in 0..voice_count { carried[k] = flushed_feedback(-(resonance * @feedback[k])) }
   for stage in reverse 0..stage_count {
     for k in 0..voice_count {
       charges[stage][k] = (-gains[stage][k]).mul_add(carried[k], carried[k])

@@ -18,24 +18,6 @@ pub inline fn at_least(x: F32, limit: F32) -> F32 {
 // Keeps x between −limit and limit, even if it's a NaN.
 pub inline fn clamp(x: F32, limit: F32) -> F32 { at_least(at_most(x, limit), -limit) }
 
-// On many processors, one denormal float in any lane makes a multiplication take tens of times as
-// long. So a knob or a part is taken as 0 if it's nearer to that than this. It's under one step of
-// a phase, so it doesn't even move a wave's edge.
-const negligible = 1e-10
-
-pub inline fn flushed(x: F64) -> F64 {
-  claim identical(result, x) or (result == 0.0 and x.abs() < 1e-10)
-  claim not 0.0 < result.abs() < 1e-10
-
-  if x.abs() < negligible { 0.0 } else { x }
-}
-
-// Keeps a value clear of the F64 denormals, where it has to be kept and not just read. Beside any
-// ordinary number, all that are this small round alike, so no pitch or stage's length changes.
-pub inline fn lifted(x: F64) -> F64 {
-  if 0.0 < x.abs() < 1e-41 { 1e-41 } else { x }
-}
-
 // A range of values, which never has a NaN in it.
 pub data Limits { low: F32, high: F32 }
 
