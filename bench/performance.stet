@@ -13,7 +13,8 @@ pub const seconds = 600
 // A track's next entry, in ticks of 10 ms.
 type Cursor { rng: random.Rng, tick: Int = 0 }
 
-type Part = bass | chords | low_arpeggio | high_arpeggio
+// Each is one line of the music.
+type Role = bass | chords | low_arpeggio | high_arpeggio
 
 // A hand on a knob. It eases from one place to another, each from 0 to 1, and then picks the next.
 type Hand {
@@ -28,7 +29,7 @@ type Hand {
 pub type Performance {
   sample_rate: Int,
   is_jumpy: Bool,  // Whether each turn goes anywhere in the range, as no hand could.
-  parts: List<(Part, Cursor)>,
+  roles: List<(Role, Cursor)>,
   hands: List<Hand>,
 }
 
@@ -37,7 +38,7 @@ pub fn Performance.new(sample_rate: Int, is_jumpy: Bool = false) -> Performance 
   Performance {
     sample_rate,
     is_jumpy,
-    parts: Part.all.map(part => (part, Cursor { rng: random.new(u64(Int(part))) })),
+    roles: Role.all.map(role => (role, Cursor { rng: random.new(u64(Int(role))) })),
     hands: knobs.map(knob => Hand {
       knob,
       cursor: Cursor { rng: random.new(u64(10 + Int(knob))) },
@@ -51,11 +52,11 @@ pub fn Performance.schedule(edit self, edit synth: Synth, end: Int) fails Refusa
 }
 
 pub fn Performance.read<E>(edit self, end: Int, accept: fn(Cue) fails E) fails E {
-  if @parts[0].1.tick == 0 { accept(:turn(Turn { knob: :release, to: 1.0, at: 0 })) }
+  if @roles[0].1.tick == 0 { accept(:turn(Turn { knob: :release, to: 1.0, at: 0 })) }
   tick_size = @sample_rate / 100
-  for edit (part, cursor) in @parts {
+  for edit (role, cursor) in @roles {
     while cursor.tick * tick_size < end and cursor.tick < 100 * seconds {
-      part.play(edit cursor, tick_size, accept)
+      role.play(edit cursor, tick_size, accept)
     }
   }
 
@@ -73,7 +74,7 @@ pub fn Performance.read<E>(edit self, end: Int, accept: fn(Cue) fails E) fails E
 const harmony = [[45, 48, 52, 55], [41, 45, 48, 52], [48, 52, 55, 59], [43, 47, 50, 53]]
 
 // Plays one note or chord, and moves on to the next.
-fn Part.play<E>(self, edit cursor: Cursor, tick_size: Int, accept: fn(Cue) fails E) fails E {
+fn Role.play<E>(self, edit cursor: Cursor, tick_size: Int, accept: fn(Cue) fails E) fails E {
   is_crowded = cursor.tick % 6000 < 4000
   chord = harmony[cursor.tick / 200 % 4]
 

@@ -20,9 +20,9 @@ pub type NoteState = held | ringing | in_tail
 // `was_held` is false if it had been released, and was ringing or in its tail.
 pub data Steal { note: Note, by: Note, voice: Lane, was_held: Bool, state: NoteState }
 
-// A ringing note has been released, but the pedal is putting off its tail. Once that has begun the
-// voice is `released`, and is silent from the sample that it holds.
-pub type Voice = unused | held(Note) | ringing(Note) | released(Note, Int)
+// A note is released when its key comes up. It's then `ringing` for as long as the pedal puts off
+// its tail. Once that has begun, it's `fading_until` some sample, and silent from there on.
+pub type Voice = unused | held(Note) | ringing(Note) | fading_until(Note, Int)
 
 // The note that a voice is sounding, if there is one, and what it's doing.
 pub fn Voice.sounding(self, now: Time) -> (Note, NoteState)? {
@@ -30,7 +30,7 @@ pub fn Voice.sounding(self, now: Time) -> (Note, NoteState)? {
     :unused => none
     :held(note) => (note, :held)
     :ringing(note) => (note, :ringing)
-    :released(note, silent_from) => if now < silent_from { (note, :in_tail) } else { none }
+    :fading_until(note, silent_from) => if now < silent_from { (note, :in_tail) } else { none }
   }
 }
 
@@ -39,7 +39,7 @@ pub spec fn Voice.tail(self, now: Int) -> Int? {
   match self {
     :unused => 0
     :held(_) | :ringing(_) => none
-    :released(_, silent_from) => max(silent_from - now, 0)
+    :fading_until(_, silent_from) => max(silent_from - now, 0)
   }
 }
 
@@ -49,10 +49,10 @@ fn Voice.is_more_expendable(self, other: Voice) -> Bool {
   match (self, other) {
     (:held(a), :held(b)) => a.is_older(b)
     (:held(_), _) => false
-    (:released(_, ends), :released(_, other_ends)) => ends < other_ends
+    (:fading_until(_, ends), :fading_until(_, other_ends)) => ends < other_ends
     (_, :unused) => false
     (:ringing(a), :ringing(b)) => a.is_older(b)
-    (:ringing(_), :released(_, _)) => false
+    (:ringing(_), :fading_until(_, _)) => false
     else => true
   }
 }
@@ -131,11 +131,11 @@ pub fn Allocator.start(edit self, note: Note) -> (Lane, Steal?) {
 
   // A tail is cut short only if no voice in use is silent, and then none of theirs would end
   // sooner.
-  claim if before[result.0] is :released(_, ends) and note.start < ends {
+  claim if before[result.0] is :fading_until(_, ends) and note.start < ends {
     every lane in 0..voice_count {
       not @in_use[lane]
         or before[lane] is :held(_) | :ringing(_)
-        or (before[lane] is :released(_, other_ends) and ends <= other_ends)
+        or (before[lane] is :fading_until(_, other_ends) and ends <= other_ends)
     }
   }
 
@@ -150,7 +150,7 @@ pub fn Allocator.start(edit self, note: Note) -> (Lane, Steal?) {
       some(Steal { note: victim, by: note, voice: result.0, was_held: true, state: :held })
     :ringing(victim) =>
       some(Steal { note: victim, by: note, voice: result.0, was_held: false, state: :ringing })
-    :released(victim, ends) if note.start < ends =>
+    :fading_until(victim, ends) if note.start < ends =>
       some(Steal { note: victim, by: note, voice: result.0, was_held: false, state: :in_tail })
     else => none
   }
@@ -200,14 +200,14 @@ pub fn Allocator.let_ring(edit self, lane: Lane, note: Note) {
   @voices[lane] = :ringing(note)
 }
 
-// Lets go of a note that's held or ringing.
-pub fn Allocator.release(edit self, lane: Lane, note: Note, silent_from: Int) {
+// Records that a note that was held or ringing has begun its tail.
+pub fn Allocator.begin_tail(edit self, lane: Lane, note: Note, silent_from: Int) {
   proved require @voices[lane] == :held(note) or @voices[lane] == :ringing(note)
-  claim @voices[lane] == :released(note, silent_from)
+  claim @voices[lane] == :fading_until(note, silent_from)
   claim every other in 0..voice_count { other == lane or @voices[other] == (old @voices)[other] }
   claim every other: Note {
     @holders(other) == (old self).holders(other) - Int((old @voices)[lane] == :held(other))
   }
 
-  @voices[lane] = :released(note, silent_from)
+  @voices[lane] = :fading_until(note, silent_from)
 }

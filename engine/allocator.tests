@@ -12,7 +12,7 @@ test "short notes go round all the voices, and nothing is stolen" {
   for start in 0..40 {
     expect allocator.start(note_at(start)) == (start % 16, none)
     expect allocator.holder(note_at(start)) == start % 16
-    allocator.release(start % 16, note_at(start), start + 1)
+    allocator.begin_tail(start % 16, note_at(start), start + 1)
   }
 }
 
@@ -33,8 +33,8 @@ test "of a chord's notes, the one that was scheduled first is stolen first" {
 
 test "the tail that would end soonest is stolen before an older note that's held" {
   var allocator = all_held()
-  allocator.release(5, note_at(5), 900)
-  allocator.release(9, note_at(9), 800)
+  allocator.begin_tail(5, note_at(5), 900)
+  allocator.begin_tail(9, note_at(9), 800)
   by = note_at(100)
   expect allocator.start(by).1
     == Steal { note: note_at(9), by, voice: 9, was_held: false, state: :in_tail }
@@ -43,7 +43,7 @@ test "the tail that would end soonest is stolen before an older note that's held
 
 test "a tail counts as stolen until its last sample has played" {
   var allocator = all_held()
-  allocator.release(3, note_at(3), 100)
+  allocator.begin_tail(3, note_at(3), 100)
   (start, is_stolen) = each((99, true), (100, false))
   (lane, steal) = allocator.start(note_at(start))
   expect lane == 3 and (steal is not none) == is_stolen
@@ -70,7 +70,7 @@ test "a voice that's out can be released but not stolen, and comes back with its
   var allocator = all_held()
   allocator.choose(choice_of([7, 8]))
   expect allocator.holder(note_at(2)) == 2
-  allocator.release(2, note_at(2), 150)
+  allocator.begin_tail(2, note_at(2), 150)
   expect allocator.start(note_at(100)).0 == 7
   allocator.choose(choice_of([0, 2, 7, 8]))
   expect [101, 102, 103].map(start => allocator.start(note_at(start)).0) == [2, 0, 8]
@@ -78,7 +78,7 @@ test "a voice that's out can be released but not stolen, and comes back with its
 
 test "of tails that end together, the lowest voice in use is taken" {
   var allocator = all_held()
-  for lane in [12, 3, 6] { allocator.release(lane, note_at(lane), 200) }
+  for lane in [12, 3, 6] { allocator.begin_tail(lane, note_at(lane), 200) }
   allocator.choose(choice_of([1, 6, 12]))
   expect allocator.start(note_at(each(100, 300))).0 == 6
 }
@@ -86,7 +86,7 @@ test "of tails that end together, the lowest voice in use is taken" {
 test "tails are stolen first, then ringing notes from the oldest, and held notes last" {
   var allocator = all_held()
   for lane in [12, 4, 9] { allocator.let_ring(lane, note_at(lane)) }
-  allocator.release(15, note_at(15), 1 << 40)
+  allocator.begin_tail(15, note_at(15), 1 << 40)
   for (lane, state) in [
     (15, NoteState.in_tail),
     (4, :ringing),
@@ -114,6 +114,6 @@ test "a ringing note is no longer held, but sounds until its tail has ended" {
   allocator.let_ring(3, note_at(3))
   expect allocator.holder(note_at(3)) is none
   expect allocator.voices[3].sounding(1 << 50) == (note_at(3), :ringing)
-  allocator.release(3, note_at(3), 100)
+  allocator.begin_tail(3, note_at(3), 100)
   expect allocator.start(note_at(100)) == (3, none)
 }

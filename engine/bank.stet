@@ -180,17 +180,17 @@ fn pitch(key: Key, cents: F64) -> F64 {
 
 pub fn Bank.stands_at_zero(self, lane: Lane) -> Bool { @modulation.stands_at_zero[lane] }
 
-// How many samples a voice would sound for if it were released now. A release's last sample is
+// How many samples a voice would sound for if its tail began now. A release's last sample is
 // already 0, so an instant one has no tail.
 pub fn Bank.tail_length(self, lane: Lane) -> Size {
   @modulation.release_length(lane, @panel, @now) - 1
 }
 
-pub fn Bank.release(edit self, lane: Lane) {
+pub fn Bank.begin_tail(edit self, lane: Lane) {
   claim @has_changed_tail(old self, lane, (old self).tail_length(lane))
   claim if (old self).is_tame() { @is_tame() }
 
-  @modulation.release(lane, @panel, @now)
+  @modulation.begin_tail(lane, @panel, @now)
   @walk.abandon()
 }
 

@@ -36,7 +36,8 @@ pub fn Envelopes.start(edit self, lane: Lane, peak: F32, attack: StageLength, de
   @decay_rate[lane] = 1.0 / F32(decay)
 }
 
-pub fn Envelopes.release(edit self, lane: Lane, length: StageLength) {
+// The tail is the release stage, which falls from the present level to 0.
+pub fn Envelopes.begin_tail(edit self, lane: Lane, length: StageLength) {
   @approach(lane, 0.0, length)
 }
 
@@ -100,7 +101,7 @@ pub inline fn Envelopes.advance(edit self, samples: BlockSize, sustain: F32) {
 // Whether a voice has played the whole of its decay, or of its release.
 pub inline fn Envelopes.is_at_rest(self, lane: Lane) -> Bool { @remaining[lane] == 0 }
 
-// Whether a voice is held, or its release has yet to arrive at 0.
+// Whether a voice is held or ringing, or its tail has yet to arrive at 0.
 pub inline fn Envelopes.is_open(self, lane: Lane) -> Bool {
   @goal[lane] + F32(@remaining[lane]) > 0.0
 }

@@ -11,7 +11,7 @@ test "each stage arrives on its last sample" {
   expect envelopes.levels(2) == [0.0, 0.0]
   envelopes.start(7, 1.0, 2, 2)
   expect envelopes.levels(6) == [0.875, 1.0, 0.5625, 0.5, 0.5, 0.5]
-  envelopes.release(7, 2)
+  envelopes.begin_tail(7, 2)
   expect envelopes.levels(4) == [0.0625, 0.0, 0.0, 0.0]
 }
 
@@ -19,7 +19,7 @@ test "a release or a new attack starts from the present level" {
   var envelopes = Envelopes()
   envelopes.start(7, 1.0, 2, 2)
   expect envelopes.levels(1) == [0.875]
-  envelopes.release(7, 2)
+  envelopes.begin_tail(7, 2)
   expect envelopes.levels(1) == [0.875 / 8.0]
   envelopes.start(7, 0.5, 2, 2)
   expect envelopes.levels(2) == [0.5 - (0.5 - 0.875 / 8.0) / 8.0, 0.5]
@@ -47,7 +47,7 @@ test "an envelope's numbers stay ordinary, however it's started and released" (s
     lengths = List.filled_by(2, _ => 1 + rng.below(1 << rng.below(24)))
     match rng.below(3) {
       0 => envelopes.start(7, F32(rng.between(1, 127)) / 127.0, lengths[0], lengths[1])
-      1 => envelopes.release(7, lengths[0])
+      1 => envelopes.begin_tail(7, lengths[0])
       else => envelopes.advance(rng.between(1, block_size), F32(rng.below(3)) / 2.0)
     }
 
@@ -63,7 +63,7 @@ test "rounding doesn't pile up, however often an envelope is started and release
   release_chance = [0.0, 0.1, 0.5][rng.below(3)]
   for _ in 0..2000 {
     (goal, length) = if rng.chance(release_chance) {
-      envelopes.release(7, lengths[2])
+      envelopes.begin_tail(7, lengths[2])
       (0.0, lengths[2])
     } else {
       envelopes.start(7, peak, lengths[0], lengths[1])

@@ -81,19 +81,19 @@ pub fn Modulation.start(edit self, lane: Lane, note: Note, panel: Panel) {
   @brightness.start(lane, peak, filter_attack, panel.stage_length(:filter_decay, now))
 }
 
-// How long a voice's loudness would take to arrive at 0 if it were released now.
+// How long a voice's loudness would take to arrive at 0 if its tail began now.
 pub fn Modulation.release_length(self, lane: Lane, panel: Panel, now: Time) -> StageLength {
   if @stands_at_zero[lane] { 1 } else { panel.stage_length(:release, now) }
 }
 
-pub fn Modulation.release(edit self, lane: Lane, panel: Panel, now: Time) {
+pub fn Modulation.begin_tail(edit self, lane: Lane, panel: Panel, now: Time) {
   // Freeing a voice early never cuts off any sound.
   claim if (old self).is_marked_rightly(lane) {
     @tail(lane) == panel.stage_length(:release, now) - 1 or (old @loudness).has_no_level(lane)
   }
 
-  @loudness.release(lane, @release_length(lane, panel, now))
-  @brightness.release(lane, panel.stage_length(:filter_release, now))
+  @loudness.begin_tail(lane, @release_length(lane, panel, now))
+  @brightness.begin_tail(lane, panel.stage_length(:filter_release, now))
 }
 
 // Moves on by some samples, of which `last` was the last.

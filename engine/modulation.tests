@@ -34,7 +34,7 @@ test "the interpolated gain and loudness stay close to the exact ones on every s
   modulation.start(5, note, panel)
   release_after = rng.below(60)
   for index in 0..60 {
-    if index == release_after { modulation.release(5, panel, now) }
+    if index == release_after { modulation.begin_tail(5, panel, now) }
     if now > 3000 { break }
     course = Course(panel, now)
     span = modulation.next_span(course, ladders.pace_factors)
@@ -60,7 +60,7 @@ test "a silent voice doesn't shorten the span, however fast its filter's envelop
   panel.turn(:filter_release, 0.001, 0, 0)
   modulation.start(0, Note { id: 0, key: 60, velocity: 127, start: 0 }, panel)
   modulation.advance(100, panel, 99)
-  modulation.release(0, panel, 100)
+  modulation.begin_tail(0, panel, 100)
   expect modulation.next_span(Course(panel, 100), [1.0; voice_count]).length < 48
   modulation.advance(1, panel, 100)
   expect modulation.next_span(Course(panel, 101), [1.0; voice_count]).length == longest_span

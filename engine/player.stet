@@ -25,7 +25,7 @@ pub type Player {
   claim @changes.is_all_from(@bank.now)
   // A note sounds in one voice at most, so one release is enough for it.
   claim every note: Note { @copies(note) <= Int(note.id <= @next_id) }
-  // Each voice is really held, fading or silent when the allocator thinks so, to the sample.
+  // Each voice's tail really begins and ends when the allocator thinks so, to the sample.
   claim every lane in 0..voice_count { @bank.tail(lane) == @allocator.voices[lane].tail(@bank.now) }
   // No note is left ringing once the pedal is up.
   claim @pedal == :down or every voice in @allocator.voices { voice is not :ringing(_) }
@@ -67,7 +67,7 @@ spec fn Player.is_pedalled_until(self, end: Int) -> Bool {
 // Whether each tail that's playing had begun already.
 spec fn Player.has_only_tails_of(self, before: Player) -> Bool {
   every lane in 0..voice_count {
-    if @allocator.voices[lane] is :released(_, silent_from) and silent_from > @now() {
+    if @allocator.voices[lane] is :fading_until(_, silent_from) and silent_from > @now() {
       @allocator.voices[lane] == before.allocator.voices[lane]
     }
   }
@@ -150,7 +150,7 @@ pub fn Player.render(
   claim before Player.release(_, note, at) { (old @agenda).releases(note, at) }
   claim before Bank.turn(_, knob, turn) { (old @turns).count(knob, turn) > 0 }
   claim before Player.change(_, change, at) { (old @changes).count(change, at) > 0 }
-  claim never uses Allocator.release except [Player.release, Player.lift_pedal]
+  claim never uses Allocator.begin_tail except [Player.release, Player.lift_pedal]
   claim never uses Allocator.choose except [Player.change]
   claim never uses Bank.fit except [Player.change]
   claim never uses Player.lift_pedal except [Player.change]
@@ -348,7 +348,7 @@ spec fn Player.has_let_go_of(self, before: Player, voices: Int) -> Bool {
   every lane in 0..voice_count {
     if lane < voices and before.allocator.voices[lane] is :ringing(note) {
       tail = if before.bank.is_at_zero(lane) { 0 } else { whole_tail }
-      @allocator.voices[lane] == :released(note, before.now() + tail)
+      @allocator.voices[lane] == :fading_until(note, before.now() + tail)
     } else {
       @allocator.voices[lane] == before.allocator.voices[lane]
     }
@@ -441,7 +441,8 @@ fn Player.start(edit self, note: Note, edit steals: List<Steal>) {
   @bank.start(lane, note)
 }
 
-// Afterward no voice holds the note, and it isn't waiting for one. Other notes stay held.
+// A note's key comes up. Afterward no voice holds the note, and it isn't waiting for one. Other
+// notes stay held.
 fn Player.release(edit self, note: Note, at: Time) {
   spec whole_tail = (old @bank).panel.stage_length(:release, at) - 1
 
@@ -481,8 +482,8 @@ fn Player.release(edit self, note: Note, at: Time) {
 fn Player.begin_tail(edit self, lane: Lane, note: Note) {
   proved require @allocator.voices[lane] == :held(note) or @allocator.voices[lane] == :ringing(note)
 
-  @allocator.release(lane, note, silent_from: @now() + @bank.tail_length(lane))
-  @bank.release(lane)
+  @allocator.begin_tail(lane, note, silent_from: @now() + @bank.tail_length(lane))
+  @bank.begin_tail(lane)
 }
 
 pub fn Player.is_finished(self) -> Bool {

@@ -208,7 +208,7 @@ pub proof fn sound_is_finite(bank: Bank) {
   mixer.mix_is_finite(bank.voices(), bank.panel, bank.now)
 }
 
-// How many samples of a voice's tail are still to come, or none if it's held.
+// How many samples of a voice's tail are still to come, or none if it's held or ringing.
 pub spec fn Bank.tail(self, lane: Lane) -> Int? { @modulation.tail(lane) }
 
 pub spec fn Bank.is_silent(self, lane: Lane) -> Bool { @tail(lane) == 0 }

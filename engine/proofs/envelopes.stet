@@ -19,8 +19,8 @@ pub proof fn advances_add_up(
   claim identical(envelopes.advanced(a, early).advanced(b, late), envelopes.advanced(a + b, late))
 }
 
-// How many samples of a voice's tail are still to come, or none if it's held. The sample on which
-// the release arrives at 0 isn't one of them.
+// How many samples of a voice's tail are still to come, or none if it's held or ringing. The
+// sample on which the release arrives at 0 isn't one of them.
 pub spec fn Envelopes.tail(self, lane: Lane) -> Int? {
   if @goal[lane] == 0.0 and identical(@decay_length[lane], F32(0)) {
     max(Int(@remaining[lane]) - 1, 0)
