@@ -39,40 +39,6 @@ pub type Player {
     if @turns.count(knob, turn) > 0 { knob.is_safe_at(turn.value) }
   }
 
-spec fn Player.copies(self, note: Note) -> Int { @agenda.starts(note) + @allocator.holders(note) }
-
-// Whether each start, release, turn and change whose sample is still to come is still waiting.
-pub spec fn Player.has_kept_all_of(self, before: Player) -> Bool {
-  (every note: Note {
-    if note.start >= @now() { @agenda.starts(note) >= before.agenda.starts(note) }
-  })
-    and (every note: Note, at: Int {
-      if at >= @now() and before.agenda.releases(note, at) { @agenda.releases(note, at) }
-    })
-    and (every knob: Knob, turn: Turn {
-      if turn.start >= @now() { @turns.count(knob, turn) >= before.turns.count(knob, turn) }
-    })
-    and every change: Change, at: Int {
-      if at >= @now() {
-        @changes.count(change, at) >= before.changes.count(change, at)
-      }
-    }
-}
-
-// Whether the pedal is down, and isn't due to come up before this sample.
-spec fn Player.is_pedalled_until(self, end: Int) -> Bool {
-  @pedal == :down and every at: Int { at >= end or @changes.count(:pedal(:up), at) == 0 }
-}
-
-// Whether each tail that's playing had begun already.
-spec fn Player.has_only_tails_of(self, before: Player) -> Bool {
-  every lane in 0..voice_count {
-    if @allocator.voices[lane] is :fading_until(_, silent_from) and silent_from > @now() {
-      @allocator.voices[lane] == before.allocator.voices[lane]
-    }
-  }
-}
-
 pub fn Player.new(sample_rate: SampleRate, parts: [Parts; voice_count]) -> Player {
   claim result.pedal == :up
 
@@ -224,33 +190,6 @@ fn Player.catch_up(edit self, edit steals: List<Steal>) {
   @apply_due_notes(edit steals)
 }
 
-// These five are about the calls that have been made so far.
-spec fn has_started_notes_of(agenda: Agenda, end: Int) -> Bool {
-  every note: Note {
-    if agenda.starts(note) > 0 and note.start < end { Player.start(note: note) called }
-  }
-}
-
-spec fn has_made_releases_of(agenda: Agenda, end: Int) -> Bool {
-  every note: Note, at: Time {
-    if agenda.releases(note, at) and at < end { Player.release(note: note, at: at) called }
-  }
-}
-
-spec fn has_made_turns_of(turns: Turns, end: Int) -> Bool {
-  every knob: Knob, turn: Turn {
-    if turns.count(knob, turn) > 0 and turn.start < end { Bank.turn(knob: knob, turn: turn) called }
-  }
-}
-
-spec fn has_made_changes_of(changes: Changes, end: Int) -> Bool {
-  every change: Change, at: Time {
-    if changes.count(change, at) > 0 and at < end { Player.change(change: change, at: at) called }
-  }
-}
-
-spec fn thefts() -> [Steal] { Allocator.start.calls.filter_map(call => call.result?.1) }
-
 fn Player.apply_due_turns(edit self) {
   spec waiting = old @turns
 
@@ -338,20 +277,6 @@ fn Player.change(edit self, change: Change, at: Time) {
     :choose(in_use) => @allocator.choose(in_use)
     :pedal(:down) => @pedal = :down
     :pedal(:up) => @lift_pedal()
-  }
-}
-
-// Whether each note that was ringing in the first few voices has its whole tail, or none if it
-// stood at 0, and all the other voices are as they were.
-spec fn Player.has_let_go_of(self, before: Player, voices: Int) -> Bool {
-  whole_tail = before.bank.panel.stage_length(:release, before.now()) - 1
-  every lane in 0..voice_count {
-    if lane < voices and before.allocator.voices[lane] is :ringing(note) {
-      tail = if before.bank.is_at_zero(lane) { 0 } else { whole_tail }
-      @allocator.voices[lane] == :fading_until(note, before.now() + tail)
-    } else {
-      @allocator.voices[lane] == before.allocator.voices[lane]
-    }
   }
 }
 

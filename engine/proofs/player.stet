@@ -1,7 +1,84 @@
-// The player as it would be if it made one sample at a time. There are no buffers here.
+// The terms that the player's claims use, and the player as it would be if it made one sample at a
+// time.
 part of player
 
-// A player, and its caller's list of thefts.
+// How many times a note is waiting to start or is held.
+spec fn Player.copies(self, note: Note) -> Int { @agenda.starts(note) + @allocator.holders(note) }
+
+// Whether each start, release, turn and change whose sample is still to come is still waiting.
+pub spec fn Player.has_kept_all_of(self, before: Player) -> Bool {
+  (every note: Note {
+    if note.start >= @now() { @agenda.starts(note) >= before.agenda.starts(note) }
+  })
+    and (every note: Note, at: Int {
+      if at >= @now() and before.agenda.releases(note, at) { @agenda.releases(note, at) }
+    })
+    and (every knob: Knob, turn: Turn {
+      if turn.start >= @now() { @turns.count(knob, turn) >= before.turns.count(knob, turn) }
+    })
+    and every change: Change, at: Int {
+      if at >= @now() {
+        @changes.count(change, at) >= before.changes.count(change, at)
+      }
+    }
+}
+
+// Whether the pedal is down, and isn't due to come up before this sample.
+spec fn Player.is_pedalled_until(self, end: Int) -> Bool {
+  @pedal == :down and every at: Int { at >= end or @changes.count(:pedal(:up), at) == 0 }
+}
+
+// Whether each tail that's playing had begun already.
+spec fn Player.has_only_tails_of(self, before: Player) -> Bool {
+  every lane in 0..voice_count {
+    if @allocator.voices[lane] is :fading_until(_, silent_from) and silent_from > @now() {
+      @allocator.voices[lane] == before.allocator.voices[lane]
+    }
+  }
+}
+
+// Whether each note that was ringing in the first few voices has its whole tail, or none if it
+// stood at 0, and all the other voices are as they were.
+spec fn Player.has_let_go_of(self, before: Player, voices: Int) -> Bool {
+  whole_tail = before.bank.panel.stage_length(:release, before.now()) - 1
+  every lane in 0..voice_count {
+    if lane < voices and before.allocator.voices[lane] is :ringing(note) {
+      tail = if before.bank.is_at_zero(lane) { 0 } else { whole_tail }
+      @allocator.voices[lane] == :fading_until(note, before.now() + tail)
+    } else {
+      @allocator.voices[lane] == before.allocator.voices[lane]
+    }
+  }
+}
+
+// These five are about the calls that have been made so far.
+spec fn has_started_notes_of(agenda: Agenda, end: Int) -> Bool {
+  every note: Note {
+    if agenda.starts(note) > 0 and note.start < end { Player.start(note: note) called }
+  }
+}
+
+spec fn has_made_releases_of(agenda: Agenda, end: Int) -> Bool {
+  every note: Note, at: Time {
+    if agenda.releases(note, at) and at < end { Player.release(note: note, at: at) called }
+  }
+}
+
+spec fn has_made_turns_of(turns: Turns, end: Int) -> Bool {
+  every knob: Knob, turn: Turn {
+    if turns.count(knob, turn) > 0 and turn.start < end { Bank.turn(knob: knob, turn: turn) called }
+  }
+}
+
+spec fn has_made_changes_of(changes: Changes, end: Int) -> Bool {
+  every change: Change, at: Time {
+    if changes.count(change, at) > 0 and at < end { Player.change(change: change, at: at) called }
+  }
+}
+
+spec fn thefts() -> [Steal] { Allocator.start.calls.filter_map(call => call.result?.1) }
+
+// From here on there are no buffers. A session is a player, and its caller's list of thefts.
 pub data Session { player: Player, steals: List<Steal> }
 
 // The session some samples later.
