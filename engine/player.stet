@@ -152,16 +152,13 @@ pub fn Player.render(
 
     decreases left.size - done
 
-    if not @is_clear() { @catch_up(edit steals) }
+    if @next_at() == @now() { @catch_up(edit steals) }
     prove identical(Session { player: self, steals }, first.after(done).caught_up())
 
     // A block stops short of the next event, so that event falls on the start of another.
     var size = min(left.size - done, block_size)
-    if @agenda.next_at() is some(next) { size = min(size, next - @now()) }
-    if @turns.next_at() is some(next) { size = min(size, next - @now()) }
-    if @changes.next_at() is some(next) { size = min(size, next - @now()) }
-    prove @agenda.is_all_from(@now() + size) and @turns.is_all_from(@now() + size)
-    prove @changes.is_all_from(@now() + size)
+    if @next_at() is some(next) { size = min(size, next - @now()) }
+    prove @is_clear_for(size)
     proof bank.tails_run_out(@bank, size)
     proof bank.stays_tame(@bank, size)
     @bank.render(edit left[done..done + size], edit right[done..done + size], edit scratch)
@@ -170,11 +167,17 @@ pub fn Player.render(
   }
 }
 
-// Whether nothing is due on the next sample.
-fn Player.is_clear(self) -> Bool {
-  claim result == @is_clear_for(1)
+// The sample of the next start, release, turn or change.
+inline fn Player.next_at(self) -> Int? {
+  claim (result == @now()) == not @is_clear_for(1)
+  claim if result is some(at) { at >= @now() and @is_clear_for(at - @now()) }
 
-  @agenda.next_at() != @now() and @turns.next_at() != @now() and @changes.next_at() != @now()
+  earlier(@agenda.next_at(), earlier(@turns.next_at(), @changes.next_at()))
+}
+
+inline fn earlier(a: Int?, b: Int?) -> Int? {
+  first = a else return b
+  min(first, b else first)
 }
 
 // Knobs turn first, and then boards change and the pedal moves, so that notes on the same sample
@@ -419,8 +422,5 @@ pub fn Player.is_finished(self) -> Bool {
       and @changes.next_at() is none
       and every lane in 0..voice_count { @bank.tail(lane) == 0 })
 
-  @agenda.next_at() is none
-    and @turns.next_at() is none
-    and @changes.next_at() is none
-    and @allocator.voices.all(voice => voice.sounding(@now()) is none)
+  @next_at() is none and @allocator.voices.all(voice => voice.sounding(@now()) is none)
 }
