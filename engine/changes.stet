@@ -7,7 +7,7 @@ pub type Pedal = up | down
 
 pub type Change = fit(Lane, Parts) | choose(Choice) | pedal(Pedal)
 
-// Later calls get larger ids. They're counted apart from the notes' ids, which show in the log.
+// Later calls get larger ids, which keep the changes of one sample in order.
 type Entry { change: Change, at: Time, id: Int }
 
 fn is_earlier(a: Entry, b: Entry) -> Bool { (a.at, a.id) < (b.at, b.id) }

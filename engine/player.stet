@@ -18,13 +18,13 @@ pub type Player {
   pub readonly allocator: Allocator,
   pub readonly bank: Bank,
   pedal: Pedal = :up,
-  next_id: Int = 0,
+  last_note_id: Int = 0,
 }
   // Nothing is ever overdue.
   claim @agenda.is_all_from(@bank.now) and @turns.is_all_from(@bank.now)
   claim @changes.is_all_from(@bank.now)
   // A note sounds in one voice at most, so one release is enough for it.
-  claim every note: Note { @copies(note) <= Int(note.id <= @next_id) }
+  claim every note: Note { @copies(note) <= Int(note.id <= @last_note_id) }
   // Each voice's tail really begins and ends when the allocator thinks so, to the sample.
   claim every lane in 0..voice_count { @bank.tail(lane) == @allocator.voices[lane].tail(@bank.now) }
   // No note is left ringing once the pedal is up.
@@ -57,7 +57,8 @@ pub fn Player.now(self) -> Time { @bank.now }
 pub fn Player.add_note(edit self, key: Key, velocity: Velocity, at: Time, length: Time?) -> Note {
   proved require at >= @now()
 
-  note = Note { id: @new_id(), key, velocity, start: at }
+  @last_note_id += 1
+  note = Note { id: @last_note_id, key, velocity, start: at }
   @agenda.add(
     if length is some(held) { Event(:play, note, at + held) } else { Event(:start, note, at) }
   )
@@ -74,8 +75,10 @@ pub fn Player.add_release(edit self, note: Note, at: Time) {
 pub fn Player.add_turn(edit self, knob: Knob, turn: Turn) {
   proved require turn.start >= @now(), knob.is_safe_at(turn.value)
 
-  id = @new_id()
-  @turns.add(knob, turn, id)
+  // A turn has no use for a note's id. But each has always used one up, and callers see the ids in
+  // their notes and in the log, so those have to stay as they are.
+  @last_note_id += 1
+  @turns.add(knob, turn)
 }
 
 pub fn Player.add_change(edit self, change: Change, at: Time) {
@@ -83,11 +86,6 @@ pub fn Player.add_change(edit self, change: Change, at: Time) {
   claim identical(self, Player { ..old self, changes: @changes })
 
   @changes.add(change, at)
-}
-
-fn Player.new_id(edit self) -> Int {
-  @next_id += 1
-  @next_id
 }
 
 // Renders in blocks, each of which ends where something is due.
@@ -344,7 +342,7 @@ fn Player.apply_due_notes(edit self, edit steals: List<Steal>) {
 }
 
 fn Player.start(edit self, note: Note, edit steals: List<Steal>) {
-  proved require note.start == @now(), @copies(note) == 0, note.id <= @next_id
+  proved require note.start == @now(), @copies(note) == 0, note.id <= @last_note_id
   proved require @changes.is_all_from(@now() + 1)
   claim @now() == old @now() and @allocator.holders(note) == 1
   claim Bank.start(note: note) called

@@ -140,12 +140,17 @@ fn Queue.take_due(edit self, now: Time) -> Turn? {
   due
 }
 
-// Later calls get larger ids.
+// Later calls get larger ids, which keep the turns of one sample in order.
 type Straggler { turn: Turn, knob: Knob, id: Int }
 
 fn is_earlier(a: Straggler, b: Straggler) -> Bool { (a.turn.start, a.id) < (b.turn.start, b.id) }
 
-pub type Turns { queues: [Queue; knob_count], stragglers: Heap<Straggler>, soonest: Int = no_time }
+pub type Turns {
+  queues: [Queue; knob_count],
+  stragglers: Heap<Straggler>,
+  soonest: Int = no_time,
+  last_id: Int = 0,
+}
   claim is_heap(@stragglers.items(), is_earlier)
   claim is_earliest(@soonest, @queues, @stragglers.items())
 
@@ -191,13 +196,14 @@ pub fn Turns.next_at(self) -> Int? {
   if @soonest == no_time { none } else { @soonest }
 }
 
-pub fn Turns.add(edit self, knob: Knob, turn: Turn, id: Int) {
+pub fn Turns.add(edit self, knob: Knob, turn: Turn) {
   claim every k: Knob, t: Turn {
     @count(k, t) == (old self).count(k, t) + Int(k == knob and identical(t, turn))
   }
 
   if not @queues[Int(knob)].push(turn) {
-    @stragglers.push(Straggler { turn, knob, id }, is_earlier)
+    @last_id += 1
+    @stragglers.push(Straggler { turn, knob, id: @last_id }, is_earlier)
   }
 
   @soonest = min(@soonest, turn.start)

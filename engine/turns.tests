@@ -15,18 +15,18 @@ test "each knob's turns come out on their samples, in the order they went in" (s
   var rng = random.new(seed), turns = Turns(), model = List<(Knob, Turn)>(), now: Time = 0
   var latest = [0; knob_count]
   in_order = rng.float()
-  for id in 0..600 {
-    if id < 300 and rng.chance(0.7) {
+  for step in 0..600 {
+    if step < 300 and rng.chance(0.7) {
       knob = [Knob.pulse_mix, :cutoff, :volume][rng.below(3)]
       turn =
         random_turn(if rng.chance(in_order) { max(latest[Int(knob)], now) } else { now }, edit rng)
       latest[Int(knob)] = turn.start
-      turns.add(knob, turn, id)
+      turns.add(knob, turn)
       model.push((knob, turn))
     } else {
       soonest = model.map(entry => entry.1.start).min()
       expect turns.next_at() == soonest
-      now = min(soonest else now, if id < 300 { min(now + 3, 1 << 56) } else { 1 << 56 })
+      now = min(soonest else now, if step < 300 { min(now + 3, 1 << 56) } else { 1 << 56 })
       var taken = List<(Knob, Turn)>()
       while turns.take_due(now) is some(entry) { taken.push(entry) }
       due = model.filter(entry => entry.1.start == now)
