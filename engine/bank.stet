@@ -9,11 +9,14 @@ import math { tau }
 import ./allocator { Key, Note }
 import ./curves { Curves, Walk, inner }
 import ./knobs { Knob, Panel }
-import ./ladder { Charges, Ladders, Position, Tuning, highest_output, safe_gains }
+import ./ladder { Charges, Ladders, Position, highest_output, safe_gains, stage_count }
 import ./mixer { Mixer, loudest_voice }
 import ./modulation { Modulation }
 import ./newton { Solution, Solver, safe_loop_gains }
 import ./oscillators { Oscillators, Paused, Waveform }
+import ./packing {
+  Settings, amplifier_row, echo_row, gain_row, loop_gain_row, pack, setting_count, unpack,
+}
 import ./parts { Parts }
 import ./rows { Limits, Row, at_least, greatest, is_within, lowered, zeros }
 import ./tiny { as_heard, lifted }
@@ -24,52 +27,12 @@ import ./units { BlockSize, Elapsed, Lane, SampleRate, Time, block_size, last_sa
 // a thump. The coupling capacitor blocks what's below this.
 const coupling_hertz = 5.0
 
-// The filters' tuning and the amplifiers' gain, as plain rows that can be interpolated.
-const setting_count = 12
-
-type Settings = [Row; setting_count]
-
-// Where `pack` puts the settings that have limits, after the four stages' gains.
-const loop_gain_row = 4
-const echo_row = 5
-const amplifier_row = 11
-
 // Only small capacitors with a lot of feedback can take a loop gain past this, and then only with
 // the cutoff near its stop. There each sample gets exact settings.
 const interpolated_loop_gains = Limits { low: safe_loop_gains.low, high: 4.6 }
 
 // The exact ones go from 0 to 1.5.
 const safe_amplifiers = Limits { low: -2.0, high: 2.0 }
-
-inline fn pack(tuning: Tuning, amplifier: Row) -> Settings {
-  (gains, weights) = (tuning.gains, tuning.late_weights)
-  [
-    gains[0],
-    gains[1],
-    gains[2],
-    gains[3],
-    tuning.next_loop_gain,
-    tuning.echo,
-    tuning.late_echo,
-    weights[0],
-    weights[1],
-    weights[2],
-    weights[3],
-    amplifier,
-  ]
-}
-
-inline fn unpack(rows: Settings) -> (Tuning, Row) {
-  tuning = Tuning {
-    gains: [rows[0], rows[1], rows[2], rows[3]],
-    next_loop_gain: rows[4],
-    echo: rows[5],
-    late_echo: rows[6],
-    late_weights: [rows[7], rows[8], rows[9], rows[10]],
-  }
-
-  (tuning, rows[11])
-}
 
 pub type Bank {
   pub readonly now: Elapsed = 0,  // How many samples have been rendered.
@@ -250,7 +213,7 @@ simd fn Bank.plan(edit self) {
   course = modulation.Course(@panel, @now)
   span = @modulation.next_span(course, @ladders.pace_factors)
   times = span.times()
-  var exact_gains = [[zeros; 4]; 3]
+  var exact_gains = [[zeros; stage_count]; 3]
   for i in 0..3 {
     exact_gains[i] = @ladders.stage_gains(@modulation.cutoff_at(course, times[i]))
   }
@@ -289,8 +252,8 @@ inline fn Bank.is_plan_safe(self) -> Bool {
   proved require @walk.has_just_begun()
   claim if result { @has_safe_settings() }
 
-  for stage in 0..4 {
-    if not @walk.keeps_within(stage, safe_gains) { return false }
+  for stage in 0..stage_count {
+    if not @walk.keeps_within(gain_row(stage), safe_gains) { return false }
   }
 
   @walk.keeps_within(loop_gain_row, interpolated_loop_gains)
@@ -307,14 +270,20 @@ inline fn Bank.hold(edit self, exact: Settings) {
     if exact[amplifier_row][lane] == 0.0 { @walk.stays_zero(amplifier_row, lane) }
   }
 
+  // The other settings look ahead to later samples, which the next span forecasts afresh.
   var settings = [zeros; setting_count]
-  for stage in 0..4 { settings[stage] = inner(safe_gains).nearest(exact[stage]) }
+  for stage in 0..stage_count {
+    settings[gain_row(stage)] = inner(safe_gains).nearest(exact[gain_row(stage)])
+  }
+
   settings[amplifier_row] = inner(safe_amplifiers).nearest(exact[amplifier_row])
 
   // A setting that stands still stays within any limits that it starts in.
   proof {
-    prove every stage in 0..4 { @walk.holding(settings).stays_within(stage, safe_gains) } by {
-      curves.holds_within(@walk, settings, stage, safe_gains)
+    prove every stage in 0..stage_count {
+      @walk.holding(settings).stays_within(gain_row(stage), safe_gains)
+    } by {
+      curves.holds_within(@walk, settings, gain_row(stage), safe_gains)
     }
 
     curves.holds_within(@walk, settings, loop_gain_row, interpolated_loop_gains)

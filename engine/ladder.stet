@@ -20,7 +20,7 @@ import ./rows {
 import ./tiny { as_heard, flushed_feedback }
 import ./units { Lane, SampleRate, voice_count }
 
-const stage_count = 4
+pub const stage_count = 4
 
 // The envelope and the key can push a cutoff far past its knob's range. It stops at 10 Hz, and at
 // 0.45 of the sample rate, since a stage's gain has no limit as it nears a half.

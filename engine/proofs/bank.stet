@@ -115,7 +115,7 @@ proof fn stays_in_span(bank: Bank, done: Int, samples: Int) {
 
 // Whether the settings will stay in their limits on every sample that's left in the span.
 spec fn Bank.has_safe_settings(self) -> Bool {
-  (every stage in 0..4 { @walk.stays_within(stage, safe_gains) })
+  (every stage in 0..stage_count { @walk.stays_within(gain_row(stage), safe_gains) })
     and @walk.stays_within(loop_gain_row, interpolated_loop_gains)
     and (not @solver.minds_echo() or @walk.stays_within(echo_row, @solver.safe_echoes()))
     and @walk.stays_within(amplifier_row, safe_amplifiers)
@@ -132,11 +132,11 @@ proof fn settings_stay_safe(bank: Bank) {
   claim settings.0.is_safe(bank.solver) and safe_amplifiers.has_all(settings.1)
   claim Bank { ..bank, walk: bank.walk.stepped() }.has_safe_settings()
 
-  prove every stage in 0..4 {
-    safe_gains.has_all(bank.walk.settings()[stage])
-      and bank.walk.stepped().stays_within(stage, safe_gains)
+  prove every stage in 0..stage_count {
+    safe_gains.has_all(bank.walk.settings()[gain_row(stage)])
+      and bank.walk.stepped().stays_within(gain_row(stage), safe_gains)
   } by {
-    curves.steps_within(bank.walk, stage, safe_gains)
+    curves.steps_within(bank.walk, gain_row(stage), safe_gains)
   }
 
   curves.steps_within(bank.walk, loop_gain_row, interpolated_loop_gains)
