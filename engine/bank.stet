@@ -45,7 +45,7 @@ pub type Bank {
   coupling_speed: F32,
   coupling_charge: Row = zeros,  // It's measured from the filter's baseline, as its input is.
   modulation: Modulation,
-  gain: Row,
+  gain: Row = zeros,
 
   // The plan for the present span, and how far it has got.
   walk: Walk<setting_count> = Walk(),
@@ -62,21 +62,19 @@ pub fn Bank.new(sample_rate: SampleRate, parts: [Parts; voice_count]) -> Bank {
   claim result.now == 0 and result.is_tame()
   claim every lane in 0..voice_count { result.tail(lane) == 0 }
 
-  var ladders = Ladders(sample_rate), gain = zeros
-  for lane, fitted in parts {
-    ladders.fit(lane, fitted.capacitors, fitted.feedback)
-    gain[lane] = as_heard(fitted.gain)
-  }
-
-  Bank {
+  ladders = Ladders(sample_rate)
+  var bank = Bank {
     parts,
     panel: Panel(sample_rate),
     oscillators: Oscillators(sample_rate),
+    modulation: Modulation(ladders.lowest_cutoff),
     ladders,
     coupling_speed: F32(tau * coupling_hertz / F64(sample_rate)),
-    modulation: Modulation(ladders.lowest_cutoff),
-    gain,
   }
+
+  // The oscillators are tuned when a note starts.
+  for lane in 0..voice_count { bank.build_circuit(lane) }
+  bank
 }
 
 // Starts a knob moving, from the next sample that's rendered.
@@ -101,10 +99,16 @@ pub fn Bank.fit(edit self, lane: Lane, parts: Parts) {
   claim if (old self).is_tame() { @is_tame() }
 
   @parts[lane] = parts
-  @ladders.fit(lane, parts.capacitors, parts.feedback)
-  @gain[lane] = as_heard(parts.gain)
+  @build_circuit(lane)
   @tune(lane)
   @walk.abandon()
+}
+
+// Sets a voice's filter and amplifier by its parts.
+inline fn Bank.build_circuit(edit self, lane: Lane) {
+  parts = @parts[lane]
+  @ladders.fit(lane, parts.capacitors, parts.feedback)
+  @gain[lane] = as_heard(parts.gain)
 }
 
 // Clears what earlier notes left in a voice. That would click if the voice were still sounding.
