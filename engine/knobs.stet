@@ -3,7 +3,9 @@ part proofs/knobs
 
 import math { pi }
 import ./tiny { as_heard, lifted_for, narrowed_for }
-import ./units { BlockSize, Elapsed, SampleRate, StageLength, Time, block_size, groups_in }
+import ./units {
+  BlockSize, Elapsed, SampleRate, StageLength, Time, block_size, group_size, groups_in,
+}
 
 pub table Knob   | low: F64 | high: F64 | initial: F64 {
   pulse_mix      | 0.0      | 1.0       | 0.5  // 0 is all sawtooth, and 1 is all pulse.
@@ -144,27 +146,32 @@ pub inline fn Panel.line(self, knob: Knob, now: Time) -> Line {
   }
 }
 
-const lane_numbers: [F64; 16] = [
+// Each sample's place in its group.
+const group_offsets: [F64; group_size] = [
   0.0, 1.0, 2.0, 3.0, 4.0, 5.0, 6.0, 7.0, 8.0, 9.0, 10.0, 11.0, 12.0, 13.0, 14.0, 15.0,
 ]
 
 // Writes a knob's controls for a block that starts at `now`, and perhaps a few more.
 pub inline fn Panel.record(self, knob: Knob, now: Elapsed, size: BlockSize, edit track: Track) {
-  claim every at in 0..16 * groups_in(size) { identical(track[at], @control(knob, now + at)) }
+  claim every at in 0..group_size * groups_in(size) {
+    identical(track[at], @control(knob, now + at))
+  }
 
   glide = @glides[Int(knob)]
   if glide.is_over(now) {
     for group in 0..groups_in(size) {
-      for k in 0..16 { track[16 * group + k] = as_heard(glide.to) }
+      for k in 0..group_size { track[group_size * group + k] = as_heard(glide.to) }
     }
   } else {
     for group in 0..groups_in(size) {
-      first = F64(now - glide.start + 16 * group)
-      for k in 0..16 {
-        invariant every at in 0..16 * group + k { identical(track[at], @control(knob, now + at)) }
+      first = F64(now - glide.start + group_size * group)
+      for k in 0..group_size {
+        invariant every at in 0..group_size * group + k {
+          identical(track[at], @control(knob, now + at))
+        }
 
-        prove identical(first + F64(k), F64(now - glide.start + 16 * group + k))
-        track[16 * group + k] = as_heard(glide.after(first + lane_numbers[k]))
+        prove identical(first + F64(k), F64(now - glide.start + group_size * group + k))
+        track[group_size * group + k] = as_heard(glide.after(first + group_offsets[k]))
       }
     }
   }

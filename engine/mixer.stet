@@ -1,12 +1,18 @@
 // Pans the voices and adds them up.
 //
-// Adding across one row wastes most of a vector, so this takes sixteen samples' rows at a time, and
-// folds them into one row that has a sample in each lane.
+// Adding across one row wastes most of a vector, so this takes a group of samples' rows at a time,
+// and folds them into one vector that has a sample in each lane.
 part proofs/mixer
 
 import ./knobs { Panel, Track }
 import ./rows { Row, is_within, zeros }
-import ./units { Elapsed, Time, block_size, groups_in, voice_count }
+import ./units { Elapsed, Time, block_size, group_size, groups_in, voice_count }
+
+// One number for each sample of a group. The folding needs as many samples in a group as there are
+// voices, so that this is the same type as a Row.
+type Group = [F32; group_size]
+
+const half_row = voice_count / 2
 
 // Scratch space for one block.
 pub type Mixer {
@@ -34,26 +40,26 @@ pub simd fn Mixer.mix(edit self, panel: Panel, now: Elapsed, edit left: [F32], e
   panel.record(:spread, now, left.size, edit @spread)
   panel.record(:volume, now, left.size, edit @volume)
   for group in 0..groups_in(left.size) {
-    invariant every i in 0..min(16 * group, left.size) {
+    invariant every i in 0..min(group_size * group, left.size) {
       identical((left[i], right[i]), mixed(@voices[i], panel, now + i))
     }
 
     // The last group overlaps the one before, so that it can be stored whole.
-    at = max(min(16 * group, left.size - 16), 0)
+    at = max(min(group_size * group, left.size - group_size), 0)
     (middle, side) = middles_and_sides(@voices, at)
-    var new_left = zeros, new_right = zeros
-    for k in 0..16 {
+    var new_left: Group = zeros, new_right: Group = zeros
+    for k in 0..group_size {
       new_left[k] = (-side[k]).mul_add(@spread[at + k], middle[k]) * @volume[at + k]
       new_right[k] = side[k].mul_add(@spread[at + k], middle[k]) * @volume[at + k]
     }
 
-    prove every k in 0..16 {
+    prove every k in 0..group_size {
       identical((new_left[k], new_right[k]), mixed(@voices[at + k], panel, now + at + k))
     }
 
-    if left.size >= 16 {
-      for k in 0..16 { left[at + k] = new_left[k] }
-      for k in 0..16 { right[at + k] = new_right[k] }
+    if left.size >= group_size {
+      for k in 0..group_size { left[at + k] = new_left[k] }
+      for k in 0..group_size { right[at + k] = new_right[k] }
     } else {
       left.copy_from(new_left[..left.size])
       right.copy_from(new_right[..left.size])
@@ -61,14 +67,15 @@ pub simd fn Mixer.mix(edit self, panel: Panel, now: Elapsed, edit left: [F32], e
   }
 }
 
-// Each lane of the results is one of the sixteen samples from `at` on.
-inline fn middles_and_sides(voices: [Row; block_size], at: Size) -> (Row, Row) {
-  require at + 16 <= block_size
-  claim every k in 0..16 { identical(result.0[k], middle_of(voices[at + k])) }
-  claim every k in 0..16 { identical(result.1[k], side_of(voices[at + k])) }
+// Each lane of the results is one sample of the group that starts at `at`.
+inline fn middles_and_sides(voices: [Row; block_size], at: Size) -> (Group, Group) {
+  require at + group_size <= block_size
+  claim every k in 0..group_size { identical(result.0[k], middle_of(voices[at + k])) }
+  claim every k in 0..group_size { identical(result.1[k], side_of(voices[at + k])) }
 
-  var sums = [zeros; 8], differences = [zeros; 8]
-  for i in 0..8 {
+  // Each of these rows has two samples, with a lane for each pair of voices.
+  var sums = [zeros; group_size / 2], differences = [zeros; group_size / 2]
+  for i in 0..group_size / 2 {
     (lefts, rights) = deal(voices[at + 2 * i], voices[at + 2 * i + 1])
     for k in 0..voice_count {
       sums[i][k] = rights[k] + lefts[k]
@@ -82,12 +89,12 @@ inline fn middles_and_sides(voices: [Row; block_size], at: Size) -> (Row, Row) {
 // The even lanes of both rows, and the odd ones.
 inline fn deal(a: Row, b: Row) -> (Row, Row) {
   var even = zeros, odd = zeros
-  for k in 0..16 {
-    even[k] = if k < 8 { a[2 * k] } else { b[2 * k - 16] }
+  for k in 0..voice_count {
+    even[k] = if k < half_row { a[2 * k] } else { b[2 * k - voice_count] }
   }
 
-  for k in 0..16 {
-    odd[k] = if k < 8 { a[2 * k + 1] } else { b[2 * k - 15] }
+  for k in 0..voice_count {
+    odd[k] = if k < half_row { a[2 * k + 1] } else { b[2 * k + 1 - voice_count] }
   }
 
   (even, odd)
@@ -97,12 +104,12 @@ inline fn deal(a: Row, b: Row) -> (Row, Row) {
 inline fn fold(a: Row, b: Row) -> Row {
   (even, odd) = deal(a, b)
   var sums = zeros
-  for k in 0..16 { sums[k] = even[k] + odd[k] }
+  for k in 0..voice_count { sums[k] = even[k] + odd[k] }
   sums
 }
 
 // The total of each half of each row.
-inline fn totals(rows: [Row; 8]) -> Row {
+inline fn totals(rows: [Row; group_size / 2]) -> Group {
   first = fold(fold(rows[0], rows[1]), fold(rows[2], rows[3]))
   fold(first, fold(fold(rows[4], rows[5]), fold(rows[6], rows[7])))
 }

@@ -3,7 +3,9 @@ part proofs/oscillators
 
 import ./knobs { Panel, Track }
 import ./rows { Row, at_least, at_most, zeros }
-import ./units { BlockSize, Elapsed, Lane, SampleRate, Time, block_size, groups_in, voice_count }
+import ./units {
+  BlockSize, Elapsed, Lane, SampleRate, Time, block_size, group_size, groups_in, voice_count,
+}
 
 // A phase counts 2^32 to a cycle and is meant to wrap, so it never gathers rounding errors. It's
 // signed and a wave's edge is at 0, which is where its conversion to a float is most precise.
@@ -16,6 +18,7 @@ pub type Waveform {
   saw_gains: Track = [0.0; block_size],
   pulse_gains: Track = [0.0; block_size],
   widths: [i32; block_size] = [0; block_size],
+  width_controls: Track = [0.0; block_size],  // What `widths` is worked out from.
   pub readonly is_detuning: Bool = false,
   pub readonly detunes: Track = [0.0; block_size],  // Only kept up while `is_detuning`.
 }
@@ -43,14 +46,15 @@ inline fn Shape.new(width: F32, drive: F32, mix: F32) -> Shape {
 pub simd fn Waveform.prepare(edit self, panel: Panel, now: Elapsed, size: BlockSize) {
   claim @follows(panel, now, size)
 
-  // The tracks hold the knobs' controls at first, and are then converted in place.
-  panel.record(:pulse_width, now, size, edit @detunes)
+  panel.record(:pulse_width, now, size, edit @width_controls)
+
+  // These two hold the knobs' controls at first, and are then converted in place.
   panel.record(:drive, now, size, edit @saw_gains)
   panel.record(:pulse_mix, now, size, edit @pulse_gains)
   for group in 0..groups_in(size) {
-    for k in 0..16 {
-      at = 16 * group + k
-      shape = Shape(@detunes[at], @saw_gains[at], @pulse_gains[at])
+    for k in 0..group_size {
+      at = group_size * group + k
+      shape = Shape(@width_controls[at], @saw_gains[at], @pulse_gains[at])
       @widths[at] = shape.width
       @saw_gains[at] = shape.saw_gain
       @pulse_gains[at] = shape.pulse_gain

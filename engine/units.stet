@@ -23,9 +23,12 @@ pub const block_size = 256
 
 pub type BlockSize = Int where 0 <= it <= block_size
 
-// Work that's the same for all the voices is done for sixteen samples at once. This is how many
-// such groups it takes to cover a block.
-pub inline fn groups_in(size: BlockSize) -> Int { (size + 15) / 16 }
+// Work that's the same for all the voices is done for a group of samples at once, with a sample in
+// each lane of a vector.
+pub const group_size = 16
+
+// How many groups it takes to cover a block.
+pub inline fn groups_in(size: BlockSize) -> Int { (size + group_size - 1) / group_size }
 
 // Which of the voices, counted from 0. It's also the voice's lane in a vector.
 pub type Lane = Int where 0 <= it < voice_count
