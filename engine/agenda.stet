@@ -1,6 +1,6 @@
 // The notes' starts and releases that are still to happen, in the order in which they will.
 import ./allocator { Note }
-import ./units { Time }
+import ./units { Time, no_time }
 
 // A `play` is a start that knows its release, and turns into that release once it has happened. So
 // a note that's waiting takes one event and not two.
@@ -18,10 +18,10 @@ pub type Event {
   id: Int,
   start: Time,
   end: Int,
-} where end >= start
+} where start <= end < no_time
 
 pub fn Event.new(action: Action, note: Note, end: Int) -> Event {
-  require end >= note.start
+  require note.start <= end < no_time
 
   Event {
     action,

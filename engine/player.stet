@@ -9,7 +9,7 @@ import ./changes { Change, Changes, Pedal }
 import ./knobs { Knob }
 import ./parts { Parts }
 import ./turns { Turn, Turns }
-import ./units { Lane, SampleRate, Time, block_size, last_sample, voice_count }
+import ./units { Lane, SampleRate, Time, block_size, last_sample, no_time, voice_count }
 
 pub type Player {
   pub readonly agenda: Agenda,
@@ -150,12 +150,16 @@ pub fn Player.render(
 
     decreases left.size - done
 
-    if @next_at() == @now() { @catch_up(edit steals) }
+    var next_due = @next_at()
+    if next_due == @now() {
+      @catch_up(edit steals)
+      next_due = @next_at()
+    }
+
     prove identical(Session { player: self, steals }, first.after(done).caught_up())
 
     // A block stops short of the next event, so that event falls on the start of another.
-    var size = min(left.size - done, block_size)
-    if @next_at() is some(next) { size = min(size, next - @now()) }
+    size = min(min(left.size - done, block_size), next_due - @now())
     prove @is_clear_for(size)
     proof bank.tails_run_out(@bank, size)
     proof bank.stays_tame(@bank, size)
@@ -165,17 +169,13 @@ pub fn Player.render(
   }
 }
 
-// The sample of the next start, release, turn or change.
-inline fn Player.next_at(self) -> Int? {
+// The sample of the next start, release, turn or change, or `no_time` if nothing is waiting.
+inline fn Player.next_at(self) -> Int {
   claim (result == @now()) == not @is_clear_for(1)
-  claim if result is some(at) { at >= @now() and @is_clear_for(at - @now()) }
+  claim result >= @now() and @is_clear_for(result - @now())
 
-  earlier(@agenda.next_at(), earlier(@turns.next_at(), @changes.next_at()))
-}
-
-inline fn earlier(a: Int?, b: Int?) -> Int? {
-  first = a else return b
-  min(first, b else first)
+  next_change = @changes.next_at() else no_time
+  min(@agenda.next_at() else no_time, min(@turns.next_at() else no_time, next_change))
 }
 
 // Knobs turn first, and then boards change and the pedal moves, so that notes on the same sample
@@ -420,5 +420,5 @@ pub fn Player.is_finished(self) -> Bool {
       and @changes.next_at() is none
       and every lane in 0..voice_count { @bank.tail(lane) == 0 })
 
-  @next_at() is none and @allocator.voices.all(voice => voice.sounding(@now()) is none)
+  @next_at() == no_time and @allocator.voices.all(voice => voice.sounding(@now()) is none)
 }

@@ -7,12 +7,9 @@ part proofs/turns
 
 import leb128
 import ./knobs { Knob, knob_count }
-import ./units { Time }
+import ./units { Time, no_time }
 
 pub data Turn { value: F64, start: Time, length: Time }
-
-// Later than any sample.
-const no_time = Int.max_value()
 
 // What the writer and the reader of a queue each remember of the turn that they saw last.
 type Rhythm { start: Time = 0, gap: Time = 0, length: Time = 0 }

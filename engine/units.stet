@@ -9,6 +9,9 @@ pub type SampleRate = Int where 32_000 <= it <= 384_000
 // A sample's position, counted from the first that was rendered, or a number of samples.
 pub type Time = Size
 
+// Later than anything can be scheduled.
+pub const no_time = Int.max_value()
+
 // A sample that's really reached. The limit is 370 years at the highest rate, and an F64 holds the
 // distance between any two exactly.
 pub const last_sample = 1 << 52
