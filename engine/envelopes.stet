@@ -81,8 +81,19 @@ inline fn Envelopes.decayed_goal(self, lane: Lane, remaining: F32, sustain: F32)
 
 // Every voice's level, `time` samples after the next one. `sustain` is a fraction of the peak.
 pub inline fn Envelopes.level_at(self, time: F32, sustain: F32) -> Row {
+  spec has_no_sustain = time >= -1.0 and sustain == 0.0
+
+  // A voice at rest with no sustain is at 0, on the last sample and from then on.
+  claim every k in 0..voice_count {
+    if has_no_sustain and @is_at_rest(k) and @has_ordinary_curve(k) { result[k] == 0.0 }
+  }
+
   var level = zeros
   for k in 0..voice_count {
+    invariant every j in 0..k {
+      if has_no_sustain and @is_at_rest(j) and @has_ordinary_curve(j) { level[j] == 0.0 }
+    }
+
     remaining = at_least(F32(@remaining[k]) - (time + 1.0), 0.0)
     approach = @approach_left(k, remaining) * @approach_rate[k]
     goal = @decayed_goal(k, remaining, sustain)

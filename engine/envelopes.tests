@@ -40,7 +40,7 @@ test "even the slowest attack is above 0 on its first sample" (a: KnobLength, d:
   expect envelopes.levels(1, sustain: 0.0)[0] > 0.0
 }
 
-// The proof that a dropped tail had no level rests on this.
+// The proofs that a dropped tail had no level, and that none was heard, rest on this.
 test "an envelope's numbers stay ordinary, however it's started and released" (seed: u64) {
   var rng = random.new(seed), envelopes = Envelopes()
   for _ in 0..100 {
@@ -51,7 +51,7 @@ test "an envelope's numbers stay ordinary, however it's started and released" (s
       else => envelopes.advance(rng.between(1, block_size), F32(rng.below(3)) / 2.0)
     }
 
-    claim envelopes.is_ordinary(7)
+    claim envelopes.is_ordinary(7) and envelopes.has_ordinary_curve(7)
   }
 }
 

@@ -29,12 +29,21 @@ pub spec fn Envelopes.tail(self, lane: Lane) -> Int? {
   }
 }
 
-// Whether a voice's numbers are of an ordinary size, so that 0 times any of them is 0. That they
-// always are is only tested.
+// Whether the numbers that `level` reads are of an ordinary size, so that 0 times any of them is 0.
+// That they always are is only tested.
 pub spec fn Envelopes.is_ordinary(self, lane: Lane) -> Bool {
   @goal[lane].abs() <= 2.0
     and @origin[lane].abs() <= 2.0
     and 1.0 <= @approach_length[lane] <= 1e7
+    and @decay_length[lane] >= 0.0
+    and @decay_rate[lane].abs() <= 2.0
+}
+
+// The same, for the numbers that `level_at` reads.
+pub spec fn Envelopes.has_ordinary_curve(self, lane: Lane) -> Bool {
+  @goal[lane].abs() <= 2.0
+    and @gap[lane].abs() <= 2.0
+    and @approach_rate[lane].abs() <= 2.0
     and @decay_length[lane] >= 0.0
     and @decay_rate[lane].abs() <= 2.0
 }
